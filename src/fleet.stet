@@ -1,0 +1,26 @@
+// What the two input files describe. Any units will do, as long as they're used throughout.
+
+pub type Fuel = Decimal(3)
+pub type Distance = Decimal(3)
+pub type DistancePerFuel = Decimal(3)
+
+// The upper limits are far beyond any vehicle's, and keep the arithmetic exact.
+pub type Quantity = Fuel where it >= 0
+pub type TankSize = Fuel where 0 < it <= 1_000_000
+pub type Economy = DistancePerFuel where 0 < it <= 10_000
+pub type Reading = Distance where 0 <= it <= 1_000_000_000_000
+
+pub data Vehicle { name: Text, tank: TankSize, worst_economy: Economy, best_economy: Economy }
+  where worst_economy <= best_economy
+
+pub data Purchase {
+  line: Int,  // in the purchases file
+  time: Moment,
+  time_as_written: Text,
+  quantity: Quantity,
+  reading: Reading?,  // none if what was typed isn't a usable number
+  reading_as_typed: Text,
+}
+
+// One vehicle's purchases, oldest first.
+pub data Card { vehicle_name: Text, purchases: List<Purchase> }

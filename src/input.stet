@@ -1,0 +1,126 @@
+// Reads the two CSV files. Both are keyed by vehicle name, ignoring case and surrounding spaces.
+import csv
+import time
+import unicode
+import ./fleet { Card, Distance, DistancePerFuel, Economy, Fuel, Purchase, Quantity, Reading }
+import ./fleet { TankSize, Vehicle }
+
+pub data BadInput { line: Int, message: Text }
+
+// Calls `handle` with each row that isn't blank, once the header is known to have these columns.
+fn each_row(text: Str, columns: [Str], handle: fn(csv.Reader) fails BadInput) {
+  {
+    var row = csv.named_reader(text, ',')
+    row.rename_columns(name => name.trim().lower_ascii())
+    for column in columns {
+      if not row.names.any(name => name == column) {
+        fail BadInput { line: 1, message: "the header has no column named {column}" }
+      }
+    }
+
+    while row.next() {
+      if row.row.any(cell => not cell.is_blank()) { handle(row) }
+    }
+  } catch csv.ParseError(e) {
+    fail BadInput { line: e.line, message: "{e.kind.message()}" }
+  }
+}
+
+fn cell(row: csv.Reader, column: Str) -> Text {
+  unicode.trim(row.get(column) else panic("the header was checked"))
+}
+
+fn bad_cell(row: csv.Reader, column: Str, expected: Str) -> BadInput {
+  BadInput {
+    line: row.line,
+    message: "{column} is \"{cell(row, column)}\", but must be {expected}",
+  }
+}
+
+fn vehicle_name(row: csv.Reader) -> Text {
+  name = cell(row, "vehicle")
+  if name.is_empty() {
+    fail BadInput { line: row.line, message: "the vehicle is blank" }
+  }
+
+  name
+}
+
+fn parse_tank(text: Str) -> TankSize? { TankSize.of(try Fuel.read(text)) }
+fn parse_economy(text: Str) -> Economy? { Economy.of(try DistancePerFuel.read(text)) }
+fn parse_quantity(text: Str) -> Quantity? { Quantity.of(try Fuel.read(text)) }
+fn parse_reading(text: Str) -> Reading? { Reading.of(try Distance.read(text)) }
+
+fn economy(row: csv.Reader, column: Str) -> Economy {
+  parse_economy(cell(row, column))
+    else fail bad_cell(row, column, "above 0 and at most 10000, with up to 3 decimals")
+}
+
+pub fn read_vehicles(text: Str) -> Map<Text, Vehicle> {
+  var vehicles = Map<Text, Vehicle>()
+  each_row(text, ["vehicle", "tank", "min_economy", "max_economy"], row => {
+    name = vehicle_name(row)
+    key = unicode.name_key(name)
+    if vehicles.has(key) {
+      fail BadInput { line: row.line, message: "{name} is listed twice" }
+    }
+
+    tank = parse_tank(cell(row, "tank"))
+      else fail bad_cell(row, "tank", "above 0 and at most 1000000, with up to 3 decimals")
+    worst_economy = economy(row, "min_economy")
+    best_economy = economy(row, "max_economy")
+    if best_economy < worst_economy { fail bad_cell(row, "max_economy", "at least min_economy") }
+    vehicles[key] = Vehicle { name, tank, worst_economy, best_economy }
+  })
+
+  vehicles
+}
+
+data Stamp { moment: Moment, has_offset: Bool }
+
+// A time with no offset is read as UTC, which is enough to put such times in order.
+fn parse_time(text: Str) -> Stamp? {
+  standard = text.replace(" ", "T")
+  if time.parse(standard) is some(moment) { return Stamp { moment, has_offset: true } }
+
+  (day, time_of_day) = standard.cut('T')
+  date = try time.Date.parse(day)
+  Stamp { moment: date.at(try time.TimeOfDay.parse(try time_of_day)), has_offset: false }
+}
+
+// Purchases made at the same time keep the file's order. Ordering them by their readings would let
+// a typo move one.
+pub fn read_cards(text: Str) -> Map<Text, Card> {
+  var cards = Map<Text, Card>()
+  var has_offsets: Bool? = none
+  each_row(text, ["vehicle", "time", "quantity", "odometer"], row => {
+    name = vehicle_name(row)
+    time_as_written = cell(row, "time")
+    stamp = parse_time(time_as_written)
+      else fail bad_cell(row, "time", "like 2026-03-01 14:30 or 2026-03-01T14:30:00-05:00")
+    if has_offsets is some(earlier) and earlier != stamp.has_offset {
+      fail BadInput { line: row.line, message: "either every time needs a UTC offset, or none" }
+    }
+
+    has_offsets = stamp.has_offset
+    quantity = parse_quantity(cell(row, "quantity"))
+      else fail bad_cell(row, "quantity", "0 or more, with up to 3 decimals")
+
+    // Drivers type the reading, so a bad one is something to report and not a broken file.
+    reading_as_typed = cell(row, "odometer")
+    reading = parse_reading(reading_as_typed)
+    edit card =
+      cards.get_or_insert(unicode.name_key(name), Card { vehicle_name: name, purchases: [] })
+    card.purchases.push(Purchase {
+      line: row.line,
+      time: stamp.moment,
+      time_as_written,
+      quantity,
+      reading,
+      reading_as_typed,
+    })
+  })
+
+  for _, edit card in cards { card.purchases.sort_by(purchase => purchase.time) }
+  cards
+}

@@ -1,0 +1,74 @@
+const vehicles_header = "vehicle,tank,min_economy,max_economy\n"
+const purchases_header = "vehicle,time,quantity,odometer\n"
+
+fn purchases_of_a(rows: Str) -> List<Purchase> {
+  cards = read_cards(purchases_header + rows)
+  (cards.get("a") else panic("the rows are for vehicle a")).purchases
+}
+
+test "columns are found by name, in a spreadsheet's export" {
+  text =
+    "\u{feff}Max_Economy,Driver, Vehicle ,TANK,min_economy\r\n25,Ann, Van 1 ,24.5,15\r\n,,,,\r\n"
+  expect read_vehicles(text).values()
+    == [Vehicle { name: "Van 1", tank: 24.5, worst_economy: 15, best_economy: 25 }]
+}
+
+test "a bad vehicle is refused with its line" {
+  row = each(
+    "b,0,15,25",
+    "b,big,15,25",
+    "b,1000001,15,25",
+    "b,25,0,25",
+    "b,25,15,10001",
+    "b,25,26,25",
+    ",25,15,25",
+    "A,25,15,25",
+    "b,25,15",
+    "\"b,25,15,25",
+  )
+  expect read_vehicles("{vehicles_header}a,25,15,25\n{row}\n") fails BadInput { line: 3, .. }
+}
+
+test "a bad purchase is refused with its line" {
+  row = each(
+    ",2026-03-02 08:00,10,100",
+    "a,2026-02-30 08:00,10,100",
+    "a,2026-03-02,10,100",
+    "a,2026-03-02 08:00,-1,100",
+    "a,2026-03-02 08:00,,100",
+    "a,2026-03-02 08:00,1.0001,100",
+    "a,2026-03-02T08:00:00Z,10,100",
+  )
+  expect purchases_of_a("a,2026-03-01 08:00,10,50\n{row}\n") fails BadInput { line: 3, .. }
+}
+
+test "a missing column is named" {
+  expect read_cards("vehicle,time,quantity\n") fails BadInput {
+    line: 1,
+    message: "the header has no column named odometer",
+  }
+
+  expect read_cards("") fails BadInput { line: 1, .. }
+}
+
+test "purchases go by time, and ties by line" {
+  purchases = purchases_of_a("""
+    a,2026-03-02 08:00,10,300
+    A,2026-03-01T08:00:30,10,100
+    b,2026-03-01 08:00,10,100
+    a,2026-03-02 08:00,10,200
+    """)
+  expect purchases.map(purchase => purchase.line) == [3, 2, 5]
+}
+
+test "offsets count toward the order" {
+  purchases = purchases_of_a("a,2026-03-01T08:00:00-05:00,1,2\na,2026-03-01 09:00:00Z,1,1\n")
+  expect purchases.map(purchase => purchase.line) == [3, 2]
+}
+
+test "a reading that isn't a number keeps its purchase" {
+  typed = each("", "1O400", "-5", "99999999999999999999")
+  [purchase] = purchases_of_a("a,2026-03-01 08:00,10.5,{typed}\n") else panic("there's one row")
+  expect purchase.quantity == 10.5 and purchase.reading is none
+  expect purchase.reading_as_typed == typed
+}
