@@ -1,16 +1,24 @@
 // fuelcheck VEHICLES PURCHASES
+//
+// Exits with 0 if there's nothing to flag, 1 if there is, and 2 if it couldn't do the check.
 import cli
 import io
 import printf
+import ./history { Tolerance }
 import ./input
+import ./report
 
 // Flags fuel card purchases that couldn't have happened, and odometer readings that look mistyped.
 data Options {
-  vehicles: cli.File,   // CSV with the columns vehicle, tank, min_economy, max_economy
-  purchases: cli.File,  // CSV with the columns vehicle, time, quantity, odometer
+  vehicles: cli.File,        // CSV with the columns vehicle, tank, min_economy, max_economy
+  purchases: cli.File,       // CSV with the columns vehicle, time, quantity, odometer
+  tolerance: Tolerance = 5,  // how much more than its size a tank may take
+  metric: Bool,              // label figures as liters and kilometers, and not gallons and miles
 }
 
-Options is cli.Cli { vehicles as "VEHICLES", purchases as "PURCHASES" }
+Options is cli.Cli {
+  vehicles as "VEHICLES", purchases as "PURCHASES", tolerance as "--tolerance PERCENT"
+}
 
 data Failure { message: Text }
 
@@ -24,8 +32,13 @@ fn load<T: Owned>(file: cli.File, parse: fn(Str) -> T fails input.BadInput) -> T
 fn run(options: Options) -> u8 {
   vehicles = load(options.vehicles, text => input.read_vehicles(text))
   cards = load(options.purchases, text => input.read_cards(text))
-  Console.print("Read {vehicles.size} vehicles and the purchases of {cards.size}.")
-  0
+  units: report.Units = if options.metric { :metric } else { :us }
+  outcome = report.report(vehicles, cards, options.tolerance, units)
+  io.write_stdout(outcome.text) catch e {
+    fail Failure { message: "the report is incomplete: {e}" }
+  }
+
+  if outcome.flag_count == 0 { 0 } else { 1 }
 }
 
 fn main() -> u8 {

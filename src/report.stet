@@ -1,0 +1,131 @@
+// Words the findings for the fleet manager.
+import printf
+import unicode
+import ./audit { Finding }
+import ./fleet { Card, Distance, Fuel, Purchase, Vehicle }
+import ./history { History, Tolerance }
+
+// These are only labels. Nothing is converted.
+pub table Units | fuel_label: Str | distance_label: Str | economy_label: Str {
+  us            | "gal"           | "mi"                | "mpg"
+  metric        | "L"             | "km"                | "km/L"
+}
+
+fn figure<D: Decimal>(value: D) -> Text { value.text().without_trailing_zeros() }
+fn Units.fuel(self, amount: Fuel) -> Text { "{figure(amount)} {@fuel_label}" }
+
+table Kind    | label: Str {
+  impossible  | "IMPOSSIBLE"
+  not_checked | "NOT CHECKED"
+}
+
+data Flag { kind: Kind, lines: List<Int>, title: Text, reasons: List<Text>, rows: List<Row> }
+data Row { purchase: Purchase, note: Text = "" }
+
+fn over_tank_flag(history: History, at: Size, units: Units) -> Flag {
+  purchase = history.purchases[at]
+  Flag {
+    kind: :impossible,
+    lines: [purchase.line],
+    title: "more than the tank holds",
+    reasons: [
+      "An empty tank takes {units.fuel(history.capacity)}, so {units.fuel(purchase.quantity)} is "
+        + "{units.fuel(purchase.quantity - history.capacity)} too much.",
+    ],
+    rows: [Row { purchase }],
+  }
+}
+
+fn flag_for(history: History, finding: Finding, units: Units) -> Flag {
+  match finding {
+    :over_tank(at) => over_tank_flag(history, at, units)
+  }
+}
+
+fn unknown_vehicle_flag(card: Card) -> Flag {
+  Flag {
+    kind: :not_checked,
+    lines: [],
+    title: "no tank size or economy",
+    reasons: ["This vehicle isn't in the vehicles file."],
+    rows: card.purchases.map(purchase => Row { purchase }),
+  }
+}
+
+fn heading(history: History, units: Units) -> Text {
+  vehicle = history.vehicle
+  "{vehicle.name}: tank {units.fuel(vehicle.tank)} ({figure(history.capacity)} with tolerance), "
+    + "{figure(vehicle.worst_economy)} to {figure(vehicle.best_economy)} {units.economy_label}"
+}
+
+fn Flag.text(self, units: Units) -> Text {
+  lines = match @lines {
+    [] => ""
+    [line] => ", line {line}"
+    else => ", lines {@lines.map(line => "{line}").join(", ")}"
+  }
+
+  var text = "  {@kind.label}{lines}: {@title}\n"
+  for reason in @reasons { text += "    {reason}\n" }
+
+  var cells: List<List<Text>> = [["line", "time", units.fuel_label, "odometer"]]
+  for row in @rows {
+    purchase = row.purchase
+    cells.push([
+      "{purchase.line}",
+      purchase.time_as_written,
+      figure(purchase.quantity),
+      purchase.reading_as_typed,
+      row.note,
+    ])
+  }
+
+  for line in unicode.format_table(cells, [:right, :left, :right, :right]).lines() {
+    text += "      {line.trim_end()}\n"
+  }
+
+  text
+}
+
+pub data Report { text: Text, flag_count: Int }
+
+// Checks every card, and lists the flags by vehicle, in order of name.
+pub fn report(
+  vehicles: Map<Text, Vehicle>,
+  cards: Map<Text, Card>,
+  tolerance: Tolerance,
+  units: Units,
+) -> Report {
+  var text = "", kinds = List<Kind>(), purchase_count = 0
+  for key in cards.keys().sorted() {
+    card = cards.get(key) else panic("the key came from this map")
+    purchase_count += card.purchases.size
+    (title, flags): (Text, List<Flag>) = if vehicles.get(key) is some(vehicle) {
+      history = History(vehicle, card.purchases, tolerance)
+      (
+        heading(history, units),
+        audit.audit(history).map(finding => flag_for(history, finding, units)),
+      )
+    } else {
+      (card.vehicle_name, [unknown_vehicle_flag(card)])
+    }
+
+    if not flags.is_empty() { text += "{printf.replace_control_chars(title)}\n\n" }
+    for flag in flags {
+      text += "{flag.text(units)}\n"
+      kinds.push(flag.kind)
+    }
+  }
+
+  text += "{purchase_count.with_noun("purchase", "purchases")} for "
+    + "{cards.size.with_noun("vehicle", "vehicles")}. {tally(kinds)}\n"
+  Report { text, flag_count: kinds.size }
+}
+
+fn tally(kinds: [Kind]) -> Text {
+  if kinds.is_empty() { return "Nothing to flag." }
+  counts = Kind.all
+    .filter(kind => kinds.has(kind))
+    .map(kind => "{kinds.count(each => each == kind)} {kind.label.lower_ascii()}")
+  "Flags: {counts.join(", ")}."
+}
