@@ -1,5 +1,6 @@
-// One vehicle's purchases, oldest first, and what its tank and economy allow between them.
-import ./fleet { Fuel, Purchase, Vehicle }
+// One vehicle's purchases, oldest first, and what its tank and economy allow between them. A
+// position is an index into the purchases.
+import ./fleet { Distance, Fuel, Purchase, Reading, Vehicle }
 
 // How much more than its stated size a tank may take, as a percentage.
 pub type Tolerance = Int where 0 <= it <= 100
@@ -10,6 +11,12 @@ pub type History {
   pub readonly vehicle: Vehicle,
   pub readonly capacity: Capacity,  // the tank's size plus the tolerance
   pub readonly purchases: List<Purchase>,
+  fuel_before: List<Fuel>,  // running totals of fuel_at, with one more for the end
+}
+
+// Nobody knows how much of an oversized purchase went in the tank, so none of it counts.
+fn fuel_that_counts(purchase: Purchase, capacity: Capacity) -> Fuel {
+  if purchase.quantity > capacity { 0 } else { purchase.quantity }
 }
 
 pub fn History.new(
@@ -18,7 +25,50 @@ pub fn History.new(
   tolerance: Tolerance,
 ) -> History {
   capacity = (vehicle.tank * (100 + tolerance)).div(100, :ceiling)
-  History { vehicle, capacity, purchases }
+  var fuel_before: List<Fuel> = [0]
+  for at, purchase in purchases {
+    fuel_before.push(fuel_before[at] + fuel_that_counts(purchase, capacity))
+  }
+
+  History { vehicle, capacity, purchases, fuel_before }
 }
 
 pub fn History.exceeds_tank(self, at: Size) -> Bool { @purchases[at].quantity > @capacity }
+
+// The fuel that counts, from the purchase at `first` up to and including the one at `last`.
+pub fn History.fuel_through(self, first: Size, last: Size) -> Fuel {
+  @fuel_before[last + 1] - @fuel_before[first]
+}
+
+pub fn History.reading(self, at: Size) -> Reading {
+  @purchases[at].reading else panic("only readable readings are compared")
+}
+
+pub fn History.distance(self, from: Size, to: Size) -> Distance { @reading(to) - @reading(from) }
+
+// The most fuel that driving this far could use. It's rounded up, in the driver's favor.
+pub fn History.most_burned(self, distance: Distance) -> Fuel {
+  Fuel.units((distance.units * 1000).ceil_div(@vehicle.worst_economy.units))
+}
+
+// Whether this much fuel could go in between two readings, if the tank began empty.
+pub fn History.has_room(self, fuel: Fuel, from: Size, to: Size) -> Bool {
+  fuel <= @capacity + @most_burned(@distance(from, to))
+}
+
+// The farthest that a full tank could go.
+pub fn History.range(self) -> Distance {
+  Distance.units((@capacity.units * @vehicle.best_economy.units).ceil_div(1000))
+}
+
+pub type Disagreement = backward | too_far
+
+// Why two readings can't both be right, whatever was bought, or none if they can. Each stop may
+// have left the tank full. An unreadable reading disagrees with nothing.
+pub fn History.disagreement(self, from: Size, to: Size) -> Disagreement? {
+  distance = (try @purchases[to].reading) - (try @purchases[from].reading)
+  if distance < 0 { return :backward }
+  if distance.units > i128(@range().units) * (to - from) { :too_far } else { none }
+}
+
+pub fn History.disagree(self, from: Size, to: Size) -> Bool { @disagreement(from, to) is not none }

@@ -1,0 +1,29 @@
+// Builds histories for the tests.
+import ./fleet { Fuel, Distance, Purchase, Vehicle }
+import ./history { History }
+
+// A full tank takes the van between 250 and 625 miles.
+pub fn van() -> Vehicle {
+  Vehicle { name: "Van", tank: 25, worst_economy: 10, best_economy: 25 }
+}
+
+pub fn purchase(quantity: Fuel, reading: Distance?) -> Purchase {
+  Purchase {
+    line: 0,
+    time: Moment.epoch(),
+    time_as_written: "",
+    quantity,
+    reading: if reading is some(distance) { distance } else { none },
+    reading_as_typed: "",
+  }
+}
+
+// Reads stops such as "20@10400 5@?", which is 20 gallons at 10,400 miles and 5 with no reading.
+pub fn van_history(stops: Str) -> History {
+  purchases = stops.words().map(stop => {
+    (quantity, some(reading)) = stop.cut('@') else panic("a stop has an @")
+    purchase(Fuel.read(quantity) else panic("a stop has a quantity"), Distance.read(reading))
+  })
+
+  History(van(), purchases, 0)
+}
