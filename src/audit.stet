@@ -1,7 +1,66 @@
-// Decides what to flag in one vehicle's history. A position is an index into its purchases.
+// Decides what to flag in one vehicle's history.
 import ./history { History }
+import ./readings { Standing }
 
-pub type Finding = over_tank(Size)
+// Readings in a row that aren't trusted, and the trusted ones on either side.
+pub data Dispute {
+  before: Size?,
+  suspects: List<Size>,
+  odd: List<Size>,  // the suspects that are singled out
+  after: Size?,
+}
+
+pub type Finding =
+  | over_tank(Size)
+  | unreadable(Size)
+  | dispute(Dispute)
+  | jump(from: Size, to: Size)  // trusted readings that disagree, as when an odometer is replaced
+
+// The purchase that a finding is listed at.
+fn Finding.position(self) -> Size {
+  match self {
+    :over_tank(at) | :unreadable(at) | :jump(_, at) => at
+    :dispute(dispute) => dispute.suspects[0]
+  }
+}
+
+fn dispute(
+  standings: [Standing],
+  before: Size?,
+  take suspects: List<Size>,
+  after: Size?,
+) -> Finding {
+  odd = suspects.filter(at => standings[at] == :odd)
+  :dispute(Dispute { before, suspects, odd, after })
+}
+
+fn reading_findings(history: History, standings: [Standing]) -> List<Finding> {
+  var findings = List<Finding>(), suspects = List<Size>()
+  var last_trusted: Size? = none
+  for at, standing in standings {
+    match standing {
+      :unreadable => findings.push(:unreadable(at))
+      :odd | :doubtful => suspects.push(at)
+      :trusted => {
+        if not suspects.is_empty() {
+          findings.push(dispute(standings, last_trusted, replace(edit suspects, []), at))
+        }
+
+        if last_trusted is some(from) and history.disagree(from, at) {
+          findings.push(:jump(from, at))
+        }
+
+        last_trusted = at
+      }
+    }
+  }
+
+  if not suspects.is_empty() {
+    findings.push(dispute(standings, last_trusted, suspects, none))
+  }
+
+  findings
+}
 
 pub fn audit(history: History) -> List<Finding> {
   var findings = List<Finding>()
@@ -9,5 +68,7 @@ pub fn audit(history: History) -> List<Finding> {
     if history.exceeds_tank(at) { findings.push(:over_tank(at)) }
   }
 
+  findings.append(reading_findings(history, readings.standings(history)))
+  findings.sort_by(finding => finding.position())
   findings
 }

@@ -73,3 +73,66 @@ test "an unlisted vehicle is flagged, and its name is made safe to show" with sc
       """,
   )
 }
+
+// Turns stops such as "20@10400" into Van 1's purchases, one each day.
+fn daily(stops: Str) -> Text {
+  var rows = ""
+  for index, stop in stops.words().list() {
+    rows += "Van 1,2026-03-{(index + 1).zero_pad(2)} 08:00,{stop.replace("@", ",")}\n"
+  }
+
+  rows
+}
+
+test "a mistyped reading is singled out" with scenarios {
+  expect_report(daily("20@10000 20@1040 20@10800"), """
+    Van 1: tank 25 gal (26.25 with tolerance), 15 to 25 mpg
+
+      ODD READING, line 3: probably mistyped
+        From line 2 to line 3 the odometer goes back 8960 mi.
+        From line 3 to line 4 is 9760 mi, but the most on 1 full tank is 656.25 mi. Was fuel bought off this card?
+        Lines 2 and 4 agree with each other, 800 mi apart.
+        The fuel bought with a marked reading still counts.
+          line  time              gal  odometer
+             2  2026-03-01 08:00   20     10000
+             3  2026-03-02 08:00   20      1040  <- odd one out
+             4  2026-03-03 08:00   20     10800
+
+    3 purchases for 1 vehicle. Flags: 1 odd reading.
+    """)
+}
+
+test "equally good explanations are reported together" with scenarios {
+  expect_report(daily("5@10000 5@9900"), """
+    Van 1: tank 25 gal (26.25 with tolerance), 15 to 25 mpg
+
+      UNCLEAR, lines 2, 3: these readings can't all be right
+        From line 2 to line 3 the odometer goes back 100 mi.
+        The fuel bought with a marked reading still counts.
+          line  time              gal  odometer
+             2  2026-03-01 08:00    5     10000  <- may be mistyped
+             3  2026-03-02 08:00    5      9900  <- may be mistyped
+
+    2 purchases for 1 vehicle. Flags: 1 unclear.
+    """)
+}
+
+test "an unreadable reading, and a new odometer" with scenarios {
+  expect_report(daily("20@10000 20@1O400 20@10800 20@100 20@500"), """
+    Van 1: tank 25 gal (26.25 with tolerance), 15 to 25 mpg
+
+      ODD READING, line 3: the odometer is blank or isn't a usable number
+        The reading was set aside, but not the purchase.
+          line  time              gal  odometer
+             3  2026-03-02 08:00   20     1O400
+
+      ODOMETER JUMP, line 5: the readings carry on from a different figure
+        From line 4 to line 5 the odometer goes back 10700 mi.
+        The purchases before and after this were checked separately.
+          line  time              gal  odometer
+             4  2026-03-03 08:00   20     10800
+             5  2026-03-04 08:00   20       100
+
+    5 purchases for 1 vehicle. Flags: 1 odd reading, 1 odometer jump.
+    """)
+}

@@ -1,7 +1,7 @@
 // Words the findings for the fleet manager.
 import printf
 import unicode
-import ./audit { Finding }
+import ./audit { Dispute, Finding }
 import ./fleet { Card, Distance, Fuel, Purchase, Vehicle }
 import ./history { History, Tolerance }
 
@@ -13,14 +13,21 @@ pub table Units | fuel_label: Str | distance_label: Str | economy_label: Str {
 
 fn figure<D: Decimal>(value: D) -> Text { value.text().without_trailing_zeros() }
 fn Units.fuel(self, amount: Fuel) -> Text { "{figure(amount)} {@fuel_label}" }
+fn Units.distance(self, amount: Distance) -> Text { "{figure(amount)} {@distance_label}" }
 
-table Kind    | label: Str {
-  impossible  | "IMPOSSIBLE"
-  not_checked | "NOT CHECKED"
+table Kind      | label: Str {
+  impossible    | "IMPOSSIBLE"
+  unclear       | "UNCLEAR"
+  odd_reading   | "ODD READING"
+  odometer_jump | "ODOMETER JUMP"
+  not_checked   | "NOT CHECKED"
 }
 
 data Flag { kind: Kind, lines: List<Int>, title: Text, reasons: List<Text>, rows: List<Row> }
 data Row { purchase: Purchase, note: Text = "" }
+
+const odd_note = "<- odd one out"
+const doubtful_note = "<- may be mistyped"
 
 fn over_tank_flag(history: History, at: Size, units: Units) -> Flag {
   purchase = history.purchases[at]
@@ -36,9 +43,92 @@ fn over_tank_flag(history: History, at: Size, units: Units) -> Flag {
   }
 }
 
+fn unreadable_flag(history: History, at: Size) -> Flag {
+  purchase = history.purchases[at]
+  Flag {
+    kind: :odd_reading,
+    lines: [purchase.line],
+    title: "the odometer is blank or isn't a usable number",
+    reasons: ["The reading was set aside, but not the purchase."],
+    rows: [Row { purchase }],
+  }
+}
+
+// Says how two readings disagree, or returns none if they don't.
+fn disagreement_text(history: History, from: Size, to: Size, units: Units) -> Text? {
+  span = "From line {history.purchases[from].line} to line {history.purchases[to].line}"
+  distance = history.distance(from, to)
+  match try history.disagreement(from, to) {
+    :backward => "{span} the odometer goes back {units.distance(-distance)}."
+    :too_far => {
+      tanks = to - from
+      "{span} is {units.distance(distance)}, but the most on "
+        + "{tanks.with_noun("full tank", "full tanks")} is {units.distance(history.range() * tanks)}. "
+        + "Was fuel bought off this card?"
+    }
+  }
+}
+
+fn dispute_flag(history: History, dispute: Dispute, units: Units) -> Flag {
+  var shown = List<Size>(), rows = List<Row>()
+  if dispute.before is some(at) { shown.push(at) }
+  shown.extend(dispute.suspects)
+  if dispute.after is some(at) { shown.push(at) }
+
+  odd = Set.of(dispute.odd)
+  var reasons = List<Text>()
+  for index, at in shown {
+    note = if at == dispute.before or at == dispute.after {
+      ""
+    } else if odd.has(at) {
+      odd_note
+    } else {
+      doubtful_note
+    }
+
+    rows.push(Row { purchase: history.purchases[at], note })
+    if index > 0 and disagreement_text(history, shown[index - 1], at, units) is some(reason) {
+      reasons.push(reason)
+    }
+  }
+
+  if dispute.before is some(from) and dispute.after is some(to) and not history.disagree(from, to) {
+    reasons.push(
+      "Lines {history.purchases[from].line} and {history.purchases[to].line} agree with each other, "
+        + "{units.distance(history.distance(from, to))} apart."
+    )
+  }
+
+  reasons.push("The fuel bought with a marked reading still counts.")
+  is_settled = dispute.odd.size == dispute.suspects.size
+  Flag {
+    kind: if is_settled { :odd_reading } else { :unclear },
+    lines: dispute.suspects.map(at => history.purchases[at].line),
+    title: if is_settled { "probably mistyped" } else { "these readings can't all be right" },
+    reasons,
+    rows,
+  }
+}
+
+fn jump_flag(history: History, from: Size, to: Size, units: Units) -> Flag {
+  Flag {
+    kind: :odometer_jump,
+    lines: [history.purchases[to].line],
+    title: "the readings carry on from a different figure",
+    reasons: [
+      disagreement_text(history, from, to, units) else panic("a jump's ends disagree"),
+      "The purchases before and after this were checked separately.",
+    ],
+    rows: [Row { purchase: history.purchases[from] }, Row { purchase: history.purchases[to] }],
+  }
+}
+
 fn flag_for(history: History, finding: Finding, units: Units) -> Flag {
   match finding {
     :over_tank(at) => over_tank_flag(history, at, units)
+    :unreadable(at) => unreadable_flag(history, at)
+    :dispute(dispute) => dispute_flag(history, dispute, units)
+    :jump(from, to) => jump_flag(history, from, to, units)
   }
 }
 
