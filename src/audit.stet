@@ -1,6 +1,7 @@
 // Decides what to flag in one vehicle's history.
 import ./history { History }
 import ./readings { Standing }
+import ./room { Run }
 
 // Readings in a row that aren't trusted, and the trusted ones on either side.
 pub data Dispute {
@@ -12,6 +13,7 @@ pub data Dispute {
 
 pub type Finding =
   | over_tank(Size)
+  | no_room(Run)
   | unreadable(Size)
   | dispute(Dispute)
   | jump(from: Size, to: Size)  // trusted readings that disagree, as when an odometer is replaced
@@ -20,6 +22,7 @@ pub type Finding =
 fn Finding.position(self) -> Size {
   match self {
     :over_tank(at) | :unreadable(at) | :jump(_, at) => at
+    :no_room(run) => run.last
     :dispute(dispute) => dispute.suspects[0]
   }
 }
@@ -68,7 +71,9 @@ pub fn audit(history: History) -> List<Finding> {
     if history.exceeds_tank(at) { findings.push(:over_tank(at)) }
   }
 
-  findings.append(reading_findings(history, readings.standings(history)))
+  standings = readings.standings(history)
+  findings.append(reading_findings(history, standings))
+  for run in room.find_overflows(history, standings) { findings.push(:no_room(run)) }
   findings.sort_by(finding => finding.position())
   findings
 }

@@ -136,3 +136,29 @@ test "an unreadable reading, and a new odometer" with scenarios {
     5 purchases for 1 vehicle. Flags: 1 odd reading, 1 odometer jump.
     """)
 }
+
+test "a purchase with no room" with scenarios {
+  expect_report(daily("24@9600 24@10000 24@10015 24@10400"), """
+    Van 1: tank 25 gal (26.25 with tolerance), 15 to 25 mpg
+
+      IMPOSSIBLE, line 4: not driven far enough to make room
+        The purchases from line 3 through line 4 come to 48 gal.
+        From line 3 to line 4 is 15 mi, which burns at most 1 gal at 15 mpg.
+        Even from empty there was room for 26.25 + 1 = 27.25 gal, so that's 20.75 gal too much.
+          line  time              gal  odometer
+             3  2026-03-02 08:00   24     10000
+             4  2026-03-03 08:00   24     10015
+
+    4 purchases for 1 vehicle. Flags: 1 impossible.
+    """)
+}
+
+test "a long run is shortened, and says what wasn't counted" with scenarios {
+  with_purchases(daily("2@500 ".repeat(11) + "30@500 9@500 9@500 9@500 9@500"), () => {
+    report = run_command("v.csv p.csv").stdout
+    expect report.contains(
+      "line 2 through line 15 come to 31 gal, not counting 9 gal that had no room."
+    )
+    expect report.contains("(4 more)") and report.contains("(over the tank, not counted)")
+  })
+}

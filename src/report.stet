@@ -4,6 +4,7 @@ import unicode
 import ./audit { Dispute, Finding }
 import ./fleet { Card, Distance, Fuel, Purchase, Vehicle }
 import ./history { History, Tolerance }
+import ./room { Run }
 
 // These are only labels. Nothing is converted.
 pub table Units | fuel_label: Str | distance_label: Str | economy_label: Str {
@@ -24,7 +25,7 @@ table Kind      | label: Str {
 }
 
 data Flag { kind: Kind, lines: List<Int>, title: Text, reasons: List<Text>, rows: List<Row> }
-data Row { purchase: Purchase, note: Text = "" }
+data Row { purchase: Purchase, note: Text = "", omitted_after: Size = 0 }
 
 const odd_note = "<- odd one out"
 const doubtful_note = "<- may be mistyped"
@@ -40,6 +41,62 @@ fn over_tank_flag(history: History, at: Size, units: Units) -> Flag {
         + "{units.fuel(purchase.quantity - history.capacity)} too much.",
     ],
     rows: [Row { purchase }],
+  }
+}
+
+// The sums that show why a run of purchases doesn't fit.
+fn overflow_reasons(history: History, run: Run, units: Units) -> List<Text> {
+  opening_line = history.purchases[run.opening].line
+  fuel = run.fuel(history)
+  distance = history.distance(run.opening, run.closing)
+  burned = history.most_burned(distance)
+  room = history.capacity + burned
+  omitted = if run.left_out > 0 {
+    ", not counting {units.fuel(run.left_out)} that had no room"
+  } else {
+    ""
+  }
+
+  [
+    "The purchases from line {opening_line} through line {history.purchases[run.last].line} "
+      + "come to {units.fuel(fuel)}{omitted}.",
+    "From line {opening_line} to line {history.purchases[run.closing].line} is "
+      + "{units.distance(distance)}, which burns at most {units.fuel(burned)} at "
+      + "{figure(history.vehicle.worst_economy)} {units.economy_label}.",
+    "Even from empty there was room for {figure(history.capacity)} + {figure(burned)} = "
+      + "{units.fuel(room)}, so that's {units.fuel(fuel - room)} too much.",
+  ]
+}
+
+// A run can be as long as the history, so the middle of a long one isn't listed.
+const most_rows_before_last = 8
+
+fn run_rows(history: History, run: Run) -> List<Row> {
+  var rows: List<Row> = [Row { purchase: history.purchases[run.opening] }]
+  resumes = max(run.opening + 1, run.last - most_rows_before_last)
+  rows[0].omitted_after = resumes - run.opening - 1
+  for at in resumes..=run.last {
+    rows.push(Row {
+      purchase: history.purchases[at],
+      note: if history.exceeds_tank(at) { "(over the tank, not counted)" } else { "" },
+    })
+  }
+
+  if run.closing > run.last {
+    rows[rows.size - 1].omitted_after = run.closing - run.last - 1
+    rows.push(Row { purchase: history.purchases[run.closing], note: "(next trusted reading)" })
+  }
+
+  rows
+}
+
+fn no_room_flag(history: History, run: Run, units: Units) -> Flag {
+  Flag {
+    kind: :impossible,
+    lines: [history.purchases[run.last].line],
+    title: "not driven far enough to make room",
+    reasons: overflow_reasons(history, run, units),
+    rows: run_rows(history, run),
   }
 }
 
@@ -126,6 +183,7 @@ fn jump_flag(history: History, from: Size, to: Size, units: Units) -> Flag {
 fn flag_for(history: History, finding: Finding, units: Units) -> Flag {
   match finding {
     :over_tank(at) => over_tank_flag(history, at, units)
+    :no_room(run) => no_room_flag(history, run, units)
     :unreadable(at) => unreadable_flag(history, at)
     :dispute(dispute) => dispute_flag(history, dispute, units)
     :jump(from, to) => jump_flag(history, from, to, units)
@@ -168,6 +226,7 @@ fn Flag.text(self, units: Units) -> Text {
       purchase.reading_as_typed,
       row.note,
     ])
+    if row.omitted_after > 0 { cells.push(["", "({row.omitted_after} more)"]) }
   }
 
   for line in unicode.format_table(cells, [:right, :left, :right, :right]).lines() {
