@@ -1,7 +1,7 @@
 // Decides what to flag in one vehicle's history.
 import ./history { History }
 import ./readings { Standing }
-import ./room { Run }
+import ./room { Overflow }
 
 // Readings in a row that aren't trusted, and the trusted ones on either side.
 pub data Dispute {
@@ -13,7 +13,7 @@ pub data Dispute {
 
 pub type Finding =
   | over_tank(Size)
-  | no_room(Run)
+  | no_room(Overflow)
   | unreadable(Size)
   | dispute(Dispute)
   | jump(from: Size, to: Size)  // trusted readings that disagree, as when an odometer is replaced
@@ -22,7 +22,7 @@ pub type Finding =
 fn Finding.position(self) -> Size {
   match self {
     :over_tank(at) | :unreadable(at) | :jump(_, at) => at
-    :no_room(run) => run.last
+    :no_room(overflow) => overflow.run.last
     :dispute(dispute) => dispute.suspects[0]
   }
 }
@@ -73,7 +73,7 @@ pub fn audit(history: History) -> List<Finding> {
 
   standings = readings.standings(history)
   findings.append(reading_findings(history, standings))
-  for run in room.find_overflows(history, standings) { findings.push(:no_room(run)) }
+  for overflow in room.find_overflows(history, standings) { findings.push(:no_room(overflow)) }
   findings.sort_by(finding => finding.position())
   findings
 }

@@ -4,7 +4,7 @@ import unicode
 import ./audit { Dispute, Finding }
 import ./fleet { Card, Distance, Fuel, Purchase, Vehicle }
 import ./history { History, Tolerance }
-import ./room { Run }
+import ./room { Overflow, Run }
 
 // These are only labels. Nothing is converted.
 pub table Units | fuel_label: Str | distance_label: Str | economy_label: Str {
@@ -71,32 +71,64 @@ fn overflow_reasons(history: History, run: Run, units: Units) -> List<Text> {
 // A run can be as long as the history, so the middle of a long one isn't listed.
 const most_rows_before_last = 8
 
-fn run_rows(history: History, run: Run) -> List<Row> {
-  var rows: List<Row> = [Row { purchase: history.purchases[run.opening] }]
-  resumes = max(run.opening + 1, run.last - most_rows_before_last)
-  rows[0].omitted_after = resumes - run.opening - 1
-  for at in resumes..=run.last {
-    rows.push(Row {
-      purchase: history.purchases[at],
-      note: if history.exceeds_tank(at) { "(over the tank, not counted)" } else { "" },
-    })
-  }
+fn overflow_rows(history: History, overflow: Overflow) -> List<Row> {
+  run = overflow.run
+  var shown: List<Size> = [run.opening, run.closing]
+  for at in max(run.opening, run.last - most_rows_before_last)..=run.last { shown.push(at) }
+  if overflow.verdict is :odd_reading(before, _, after) { shown.extend([before, after]) }
+  shown.sort()
+  shown.dedup()
 
-  if run.closing > run.last {
-    rows[rows.size - 1].omitted_after = run.closing - run.last - 1
-    rows.push(Row { purchase: history.purchases[run.closing], note: "(next trusted reading)" })
+  var rows = List<Row>()
+  for index, at in shown {
+    note = match overflow.verdict {
+      :odd_reading(_, typo, _) if at == typo => odd_note
+      :unclear(suspects) if suspects.has(at) => doubtful_note
+      else => if history.exceeds_tank(at) { "(over the tank, not counted)" } else { "" }
+    }
+
+    omitted_after = if shown.get(index + 1) is some(next) { next - at - 1 } else { 0 }
+    rows.push(Row { purchase: history.purchases[at], note, omitted_after })
   }
 
   rows
 }
 
-fn no_room_flag(history: History, run: Run, units: Units) -> Flag {
-  Flag {
-    kind: :impossible,
-    lines: [history.purchases[run.last].line],
-    title: "not driven far enough to make room",
-    reasons: overflow_reasons(history, run, units),
-    rows: run_rows(history, run),
+fn agreement_text(history: History, from: Size, to: Size, units: Units) -> Text {
+  "Lines {history.purchases[from].line} and {history.purchases[to].line} agree with each other, "
+    + "{units.distance(history.distance(from, to))} apart."
+}
+
+fn no_room_flag(history: History, overflow: Overflow, units: Units) -> Flag {
+  line = history.purchases[overflow.run.last].line
+  sums = overflow_reasons(history, overflow.run, units)
+  rows = overflow_rows(history, overflow)
+  match overflow.verdict {
+    :impossible => Flag {
+      kind: :impossible,
+      lines: [line],
+      title: "not driven far enough to make room",
+      reasons: sums + ["No single mistyped reading explains this."],
+      rows,
+    }
+    :odd_reading(before, typo, after) => Flag {
+      kind: :odd_reading,
+      lines: [history.purchases[typo].line],
+      title: "probably mistyped, or else line {line} had no room",
+      reasons: sums + [
+        agreement_text(history, before, after, units),
+        "Without the marked reading the fuel fits, so it still counts.",
+      ],
+      rows,
+    }
+    :unclear(_) => Flag {
+      kind: :unclear,
+      lines: [line],
+      title: "no room for this purchase, unless a reading is mistyped",
+      reasons: sums
+        + ["A typo in one marked reading would also explain it, so the fuel still counts."],
+      rows,
+    }
   }
 }
 
@@ -150,10 +182,7 @@ fn dispute_flag(history: History, dispute: Dispute, units: Units) -> Flag {
   }
 
   if dispute.before is some(from) and dispute.after is some(to) and not history.disagree(from, to) {
-    reasons.push(
-      "Lines {history.purchases[from].line} and {history.purchases[to].line} agree with each other, "
-        + "{units.distance(history.distance(from, to))} apart."
-    )
+    reasons.push(agreement_text(history, from, to, units))
   }
 
   reasons.push("The fuel bought with a marked reading still counts.")
@@ -183,7 +212,7 @@ fn jump_flag(history: History, from: Size, to: Size, units: Units) -> Flag {
 fn flag_for(history: History, finding: Finding, units: Units) -> Flag {
   match finding {
     :over_tank(at) => over_tank_flag(history, at, units)
-    :no_room(run) => no_room_flag(history, run, units)
+    :no_room(overflow) => no_room_flag(history, overflow, units)
     :unreadable(at) => unreadable_flag(history, at)
     :dispute(dispute) => dispute_flag(history, dispute, units)
     :jump(from, to) => jump_flag(history, from, to, units)

@@ -4,6 +4,9 @@
 // burn from the run's first purchase to its last. If every run fits, some starting level explains
 // the history. Distances come from trusted readings only, so a purchase whose reading was set aside
 // is placed as far along as the next trusted one.
+//
+// A typo can be in order and in range, and still shorten a run. So before a purchase is called
+// impossible, the readings at both ends of its run are tried as typos.
 import ./fleet { Fuel, Quantity }
 import ./history { History }
 import ./readings { Standing }
@@ -47,6 +50,109 @@ fn Anchor.run(self, last: Size, closing: Size, left_out: Fuel) -> Run {
   Run { opening: @at, last, closing, left_out: left_out - @left_out_before }
 }
 
+// A run that doesn't fit, and what would take the place of either of its readings.
+data Conflict {
+  opening: Anchor,
+  last: Size,
+  closing: Size,
+  left_out: Fuel,      // the total so far
+  runner_up: Anchor?,  // the next tightest anchor
+  beyond: Size?,       // the trusted reading after `closing`
+} where not (runner_up is some(other) and other.at == opening.at)
+
+// With no reading at one end, the vehicle may have gone any distance.
+fn fits(history: History, opening: Anchor?, last: Size, closing: Size?, left_out: Fuel) -> Bool {
+  (some(anchor), some(end)) = (opening, closing) else return true
+  anchor.run(last, end, left_out).fits(history)
+}
+
+type Theory =
+  | ruled_out
+  | possible   // the purchase fits, but the next is in trouble with or without it
+  | borne_out  // the purchase fits, and so does the next
+
+// Tries the theory that the reading at `typo`, one of the run's ends, is wrong and the fuel is
+// right.
+fn Conflict.try_typo(self, history: History, typo: Size) -> Theory {
+  opening: Anchor? = if typo == @opening.at { @runner_up } else { @opening }
+  closing: Size? = if typo == @closing { @beyond } else { @closing }
+  if not fits(history, opening, @last, closing, @left_out) { return :ruled_out }
+
+  // Moving a reading takes room from its other side, so the next purchase has to fit too.
+  has_own_reading = @last == @closing
+  next_closing = if has_own_reading { @beyond } else { closing }
+  own: Anchor? = if has_own_reading and typo != @last {
+    Anchor(history, @last, @left_out)
+  } else {
+    none
+  }
+
+  if fits(history, opening, @last + 1, next_closing, @left_out)
+      and fits(history, own, @last + 1, next_closing, @left_out) {
+    return :borne_out
+  }
+
+  // The next purchase only tells against the typo if it would fit without this one's fuel.
+  typed_closing: Size? = if has_own_reading { @beyond } else { @closing }
+  left_out = @left_out + history.fuel_through(@last, @last)
+  if fits(history, @opening, @last + 1, typed_closing, left_out) { :ruled_out } else { :possible }
+}
+
+pub type Verdict =
+  | impossible
+  // one typo explains it, and its neighbors agree
+  | odd_reading(before: Size, at: Size, after: Size)
+  | unclear(suspects: List<Size>)  // a typo in any one of these would explain it
+
+pub fn Verdict.suspects(self) -> List<Size> {
+  match self {
+    :impossible => []
+    :odd_reading(_, at, _) => [at]
+    :unclear(suspects) => suspects
+  }
+}
+
+fn Conflict.verdict(self, history: History, stretch: [Size], vouched: [Bool]) -> Verdict {
+  var suspects = List<Size>()
+  if not vouched[@opening.at] and @try_typo(history, @opening.at) != :ruled_out {
+    suspects.push(@opening.at)
+  }
+
+  if not vouched[@closing] and @try_typo(history, @closing) != :ruled_out {
+    suspects.push(@closing)
+  }
+
+  if suspects.is_empty() { return :impossible }
+
+  if suspects is [typo] and @try_typo(history, typo) == :borne_out {
+    index = stretch.partition_point(at => at < typo)
+    if 0 < index < stretch.size - 1 {
+      return :odd_reading(stretch[index - 1], typo, stretch[index + 1])
+    }
+  }
+
+  :unclear(suspects)
+}
+
+// A reading that helped to single out its neighbor is taken as right. Otherwise each could excuse
+// the next, and a string of purchases with no driving between them would never be impossible.
+fn is_vouched_for(history: History, standings: [Standing], at: Size) -> Bool {
+  (at > 0 and is_odd_without(history, standings, at - 1, at))
+    or (at + 1 < standings.size and is_odd_without(history, standings, at + 1, at))
+}
+
+// Whether the reading at `at` is odd, in a way that a typo at `neighbor` wouldn't account for.
+fn is_odd_without(history: History, standings: [Standing], at: Size, neighbor: Size) -> Bool {
+  if standings[at] != :odd { return false }
+  for other in max(at - 2, 0)..min(at + 3, standings.size) {
+    if other != neighbor and other != at and history.disagree(min(at, other), max(at, other)) {
+      return true
+    }
+  }
+
+  false
+}
+
 // Splits the trusted readings at each jump, since no distance is known across one.
 fn stretches(history: History, standings: [Standing]) -> List<List<Size>> {
   var stretches = List<List<Size>>(), stretch = List<Size>()
@@ -63,31 +169,65 @@ fn stretches(history: History, standings: [Standing]) -> List<List<Size>> {
   stretches
 }
 
-fn check_stretch(history: History, stretch: [Size], edit overflows: List<Run>) {
-  var anchors = Heap<Anchor>(), left_out: Fuel = 0
-  var next = 0  // the first of the stretch's readings that's still ahead
-  for at in stretch[0]..stretch[stretch.size - 1] + 1 {
-    closing = stretch[next]
-    left_out_before = left_out
-    if anchors.peek() is some(opening) {
-      run = opening.run(at, closing, left_out)
-      if not run.fits(history) {
-        overflows.push(run)
+pub data Overflow { run: Run, verdict: Verdict }
 
-        // It may all have gone elsewhere, so it mustn't crowd out later purchases.
-        left_out += history.fuel_through(at, at)
+fn runner_up(edit anchors: Heap<Anchor>) -> Anchor? {
+  tightest = try anchors.pop((a, b) => is_tighter(a, b))
+  second: Anchor? = anchors.peek()
+  anchors.push(tightest, (a, b) => is_tighter(a, b))
+  second
+}
+
+fn check_stretch(
+  history: History,
+  stretch: [Size],
+  edit vouched: List<Bool>,
+  edit overflows: List<Overflow>,
+) {
+  var anchors = Heap<Anchor>(), left_out: Fuel = 0
+  var next = 0  // the first of the stretch's readings that's still ahead, and still trusted
+  for at in stretch[0]..stretch[stretch.size - 1] + 1 {
+    closing = stretch.get(next) else break
+    left_out_before = left_out
+    var suspects = List<Size>()
+    if anchors.peek() is some(opening) and not fits(history, opening, at, closing, left_out) {
+      conflict = Conflict {
+        opening,
+        last: at,
+        closing,
+        left_out,
+        runner_up: runner_up(edit anchors),
+        beyond: stretch.get(next + 1),
+      }
+
+      verdict = conflict.verdict(history, stretch, vouched)
+      suspects = verdict.suspects()
+      overflows.push(Overflow { run: opening.run(at, closing, left_out), verdict })
+
+      // Impossible fuel may all have gone elsewhere, so it mustn't crowd out later purchases.
+      if suspects.is_empty() { left_out += history.fuel_through(at, at) }
+      if suspects.has(opening.at) { anchors.pop((a, b) => is_tighter(a, b)) }
+      if suspects is [typo] {
+        if typo > 0 { vouched[typo - 1] = true }
+        if typo + 1 < vouched.size { vouched[typo + 1] = true }
       }
     }
 
-    if at == closing {
+    if suspects.has(closing) {
+      next += 1
+    } else if at == closing {
       anchors.push(Anchor(history, at, left_out_before), (a, b) => is_tighter(a, b))
       next += 1
     }
   }
 }
 
-pub fn find_overflows(history: History, standings: [Standing]) -> List<Run> {
-  var overflows = List<Run>()
-  for stretch in stretches(history, standings) { check_stretch(history, stretch, edit overflows) }
+pub fn find_overflows(history: History, standings: [Standing]) -> List<Overflow> {
+  var vouched = List.filled_by(standings.size, at => is_vouched_for(history, standings, at))
+  var overflows = List<Overflow>()
+  for stretch in stretches(history, standings) {
+    check_stretch(history, stretch, edit vouched, edit overflows)
+  }
+
   overflows
 }

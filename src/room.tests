@@ -3,7 +3,13 @@ import ./samples { van_history }
 // The positions of the purchases that have no room.
 fn overflowing(stops: Str) -> List<Size> {
   history = van_history(stops)
-  find_overflows(history, readings.standings(history)).map(run => run.last)
+  find_overflows(history, readings.standings(history)).map(overflow => overflow.run.last)
+}
+
+fn verdicts(stops: Str) -> List<(Size, Verdict)> {
+  history = van_history(stops)
+  find_overflows(history, readings.standings(history))
+    .map(overflow => (overflow.run.last, overflow.verdict))
 }
 
 test "the tank may have begun empty, and be filled to the brim" {
@@ -40,4 +46,40 @@ test "a purchase with an odd reading has to fit by the next trusted one" {
 
 test "nothing is compared across a jump" {
   expect overflowing("5@9600 25@10000 25@100 5@500") == []
+}
+
+test "a purchase is impossible when neither reading could be a typo" {
+  expect verdicts("24@9700 24@10000 24@10010 24@10300") == [(2, :impossible)]
+}
+
+test "a typo that's in order and in range is singled out" {
+  expect verdicts("24@9750 24@10000 24@10030 24@10600") == [(2, :odd_reading(1, 2, 3))]
+  expect verdicts("24@9700 24@10270 24@10300 24@10550") == [(2, :odd_reading(0, 1, 2))]
+}
+
+test "when either reading could be the typo, neither is singled out" {
+  expect verdicts("20@9500 20@10000 20@10010 20@10500") == [(2, :unclear([1, 2]))]
+  expect verdicts("20@10000 20@10010") == [(1, :unclear([0, 1]))]
+}
+
+test "a first or last reading has no neighbors to settle it" {
+  expect verdicts("24@9700 24@10000 24@10010") == [(2, :unclear([2]))]
+  expect verdicts("24@10000 24@10010 24@10300") == [(1, :unclear([0]))]
+}
+
+test "the typo can be several purchases back" {
+  expect verdicts("20@9500 10@10100 10@10110 10@10120 5@10130") == [(3, :odd_reading(0, 1, 2))]
+}
+
+test "the readings that single out a typo aren't excused in turn" {
+  expect verdicts("12@10000 12@1005 12@10100") == [(2, :impossible)]
+}
+
+test "a typo isn't blamed for the next purchase, which had no room anyway" {
+  expect verdicts("24@9760 24@10000 5@10010 25@10100 24@10350")[0] == (2, :unclear([2]))
+}
+
+test "fills with no driving between them can't all be typos" {
+  expect verdicts("20@500 20@500 20@500 20@500 20@500")
+    == [(1, :unclear([0])), (2, :impossible), (3, :impossible), (4, :unclear([4]))]
 }
