@@ -1,0 +1,176 @@
+// Checks the audit against a van that's really driven, and against a plain simulation of its tank.
+// Both work in whole gallons, and share no arithmetic with the code.
+import ./fleet { Distance, Fuel }
+import ./samples
+
+const tank = 25
+const worst_mpg = 10
+
+type Gallons = Int where 0 <= it <= 25
+type Mpg = Int where 10 <= it <= 25
+type Miles = Int where 0 <= it <= 3000
+
+data Stop { gallons: Int, miles: Int? }
+
+fn findings_for(stops: [Stop]) -> List<Finding> {
+  purchases =
+    stops.map(stop => samples.purchase(Fuel(stop.gallons), stop.miles.map(n => Distance(n))))
+  audit(History(samples.van(), purchases, 0))
+}
+
+// A drive and the purchase that ends it. Small numbers, which are generated most often, give the
+// tightest histories: the worst economy, and a tank that's filled to the brim.
+data Leg { burn: Gallons, mpg: Mpg, left_unfilled: Gallons }
+
+fn honest_trip(starting_level: Gallons, legs: [Leg]) -> List<Stop> {
+  var level: Int = starting_level, miles = 1000
+  var stops = List<Stop>()
+  for leg in legs {
+    burned = min(leg.burn, level)
+    miles += burned * leg.mpg
+    level -= burned
+    gallons = max(tank - leg.left_unfilled - level, 0)
+    level += gallons
+    stops.push(Stop { gallons, miles })
+  }
+
+  stops
+}
+
+fn suspects_of(finding: Finding) -> List<Size> {
+  match finding {
+    :dispute(dispute) => dispute.suspects
+    :no_room(overflow) => overflow.verdict.suspects()
+    :unreadable(at) => [at]
+    :over_tank(_) | :jump(_, _) => []
+  }
+}
+
+test "an honest trip has nothing to flag" (starting_level: Gallons, legs: List<Leg>) {
+  expect findings_for(honest_trip(starting_level, legs)).is_empty()
+}
+
+test "one typo gets at most one flag, which names it" (
+  starting_level: Gallons,
+  legs: List<Leg>,
+  typed: Miles?,
+) {
+  trip = honest_trip(starting_level, legs)
+  for typo, stop in trip {
+    miles = stop.miles else panic("an honest trip has every reading")
+    for wrong in [typed, miles - 200, miles - 30, miles + 30, miles + 200, miles * 10] {
+      var stops = copy trip
+      stops[typo].miles = wrong
+      findings = findings_for(stops)
+      expect findings.size <= 1
+      expect findings.all(finding => suspects_of(finding).has(typo))
+    }
+  }
+}
+
+test "every wild typo between two good pairs is singled out" (
+  starting_level: Gallons,
+  legs: List<Leg>,
+) {
+  var stops = honest_trip(starting_level, legs)
+  var expected = List<Finding>()
+  for typo in 2..stops.size - 2 by 3 {
+    stops[typo].miles = 1_000_000 * typo
+    expected.push(:dispute(Dispute {
+      before: typo - 1,
+      suspects: [typo],
+      odd: [typo],
+      after: typo + 1,
+    }))
+  }
+
+  expect findings_for(stops) == expected
+}
+
+// Whether the fuel fits from this starting level, burning all that the distances allow. Where a
+// reading is missing, the miles up to the next one are driven as soon as they'd help.
+fn tank_holds(stops: [Stop], starting_level: Int) -> Bool {
+  var level = starting_level, driven_to: Int? = none
+  for at, stop in stops {
+    ahead = stops[at..].filter_map(later => later.miles).first()
+    spare = if (driven_to, ahead) is (some(from), some(to)) {
+      (to - from) / worst_mpg
+    } else {
+      tank
+    }
+
+    burned = if at == 0 { 0 } else { min(spare, level) }
+    level += stop.gallons - burned
+    if level > tank { return false }
+    driven_to = stop.miles else driven_to.map(from => from + burned * worst_mpg)
+  }
+
+  true
+}
+
+// Any purchases at all, with readings in tens of miles that mostly rise.
+data Wild { gallons: WildGallons, tens_driven: WildTens, typed_tens: Tens?, is_typed: Rarely }
+type WildGallons = Int where 0 <= it <= 27
+type WildTens = Int where 0 <= it <= 30
+type Tens = Int where 0 <= it <= 300
+type Rarely = Int where 0 <= it <= 5
+
+fn wild_stops(wilds: [Wild]) -> List<Stop> {
+  var stops = List<Stop>(), tens = 100
+  for wild in wilds {
+    tens += wild.tens_driven
+    miles: Int? = if wild.is_typed == 3 { wild.typed_tens.map(n => n * 10) } else { tens * 10 }
+    stops.push(Stop { gallons: wild.gallons, miles })
+  }
+
+  stops
+}
+
+test "no starting level explains a run that's flagged" (wilds: List<Wild>) {
+  stops = wild_stops(wilds)
+  var counted =
+    stops.map(stop => if stop.gallons > tank { Stop { ..stop, gallons: 0 } } else { stop })
+  for finding in findings_for(stops) {
+    :no_room(overflow) = finding else continue
+
+    // Only the readings at the ends are used, since the others might be wrong.
+    run = overflow.run
+    var flagged = copy counted[run.opening..=run.closing]
+    for at in 1..flagged.size - 1 { flagged[at].miles = none }
+    for at in run.last - run.opening + 1..flagged.size { flagged[at].gallons = 0 }
+    for level in 0..=tank { expect not tank_holds(flagged, level) }
+    expect run.fuel(
+      History(samples.van(), stops.map(stop => samples.purchase(Fuel(stop.gallons), none)), 0)
+    ) == Fuel(flagged.sum(stop => stop.gallons))
+    if overflow.verdict == :impossible { counted[run.last].gallons = 0 }
+  }
+}
+
+test "what's left once the flags are taken out could have happened" (wilds: List<Wild>) {
+  stops = wild_stops(wilds)
+  var left = copy stops
+  var jumps = List<(Size, Size)>()
+  for finding in findings_for(stops) {
+    for at in suspects_of(finding) { left[at].miles = none }
+    match finding {
+      :over_tank(at) => {
+        expect stops[at].gallons > tank
+        left[at].gallons = 0
+      }
+      :no_room(overflow) => if overflow.verdict == :impossible {
+        left[overflow.run.last].gallons = 0
+      }
+      :jump(from, to) => jumps.push((from, to))
+      :dispute(_) | :unreadable(_) => {}
+    }
+  }
+
+  expect left.all(stop => stop.gallons <= tank)
+  var start = 0
+  for (from, to) in jumps {
+    expect tank_holds(left[start..=from], 0)
+    start = to
+  }
+
+  expect tank_holds(left[start..], 0)
+}
