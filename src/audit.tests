@@ -142,7 +142,7 @@ test "no starting level explains a run that's flagged" (wilds: List<Wild>) {
     expect run.fuel(
       History(samples.van(), stops.map(stop => samples.purchase(Fuel(stop.gallons), none)), 0)
     ) == Fuel(flagged.sum(stop => stop.gallons))
-    if overflow.verdict == :impossible { counted[run.last].gallons = 0 }
+    if overflow.verdict.suspects().is_empty() { counted[run.last].gallons = 0 }
   }
 }
 
@@ -157,7 +157,7 @@ test "what's left once the flags are taken out could have happened" (wilds: List
         expect stops[at].gallons > tank
         left[at].gallons = 0
       }
-      :no_room(overflow) => if overflow.verdict == :impossible {
+      :no_room(overflow) => if overflow.verdict.suspects().is_empty() {
         left[overflow.run.last].gallons = 0
       }
       :jump(from, to) => jumps.push((from, to))

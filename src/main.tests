@@ -199,3 +199,13 @@ test "no room, where a typo is as good an explanation" with scenarios {
     2 purchases for 1 vehicle. Flags: 1 unclear.
     """)
 }
+
+test "a later overflow points back to a purchase that's in doubt" with scenarios {
+  with_purchases(daily("24@9640 24@10000 15@10015 5@10375 25@10525 20@10825"), () => {
+    report = run_command("v.csv p.csv").stdout
+    expect report.contains("UNCLEAR, lines 4, 6: no room for both of these purchases")
+    expect report.contains(
+      "Line 6 would fit without the 15 gal on line 4, which is already in doubt."
+    )
+  })
+}

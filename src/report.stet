@@ -121,6 +121,16 @@ fn no_room_flag(history: History, overflow: Overflow, units: Units) -> Flag {
       ],
       rows,
     }
+    :this_or_earlier(at) => Flag {
+      kind: :unclear,
+      lines: [history.purchases[at].line, line],
+      title: "no room for both of these purchases",
+      reasons: sums + [
+        "Line {line} would fit without the {units.fuel(history.purchases[at].quantity)} on line "
+          + "{history.purchases[at].line}, which is already in doubt.",
+      ],
+      rows,
+    }
     :unclear(_) => Flag {
       kind: :unclear,
       lines: [line],

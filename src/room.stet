@@ -100,19 +100,34 @@ fn Conflict.try_typo(self, history: History, typo: Size) -> Theory {
 
 pub type Verdict =
   | impossible
-  // one typo explains it, and its neighbors agree
-  | odd_reading(before: Size, at: Size, after: Size)
+  | odd_reading(before: Size, at: Size, after: Size)  // a typo between readings that agree
   | unclear(suspects: List<Size>)  // a typo in any one of these would explain it
+  | this_or_earlier(Size)  // it would fit without an earlier purchase that was put down to a typo
 
 pub fn Verdict.suspects(self) -> List<Size> {
   match self {
-    :impossible => []
+    :impossible | :this_or_earlier(_) => []
     :odd_reading(_, at, _) => [at]
     :unclear(suspects) => suspects
   }
 }
 
-fn Conflict.verdict(self, history: History, stretch: [Size], vouched: [Bool]) -> Verdict {
+// Whether this conflict goes away if an earlier one was a bad purchase after all, and not a typo.
+fn Conflict.follows_from(self, history: History, earlier: Conflict) -> Bool {
+  left_out = @left_out + history.fuel_through(earlier.last, earlier.last)
+  @opening.at <= earlier.last
+    and fits(history, @opening, @last, @closing, left_out)
+    and fits(history, earlier.opening, @last, @closing, left_out)
+}
+
+// `excused` is the previous conflict, if that was put down to a typo.
+fn Conflict.verdict(
+  self,
+  history: History,
+  stretch: [Size],
+  vouched: [Bool],
+  excused: Conflict?,
+) -> Verdict {
   var suspects = List<Size>()
   if not vouched[@opening.at] and @try_typo(history, @opening.at) != :ruled_out {
     suspects.push(@opening.at)
@@ -122,7 +137,13 @@ fn Conflict.verdict(self, history: History, stretch: [Size], vouched: [Bool]) ->
     suspects.push(@closing)
   }
 
-  if suspects.is_empty() { return :impossible }
+  if suspects.is_empty() {
+    if excused is some(earlier) and @follows_from(history, earlier) {
+      return :this_or_earlier(earlier.last)
+    }
+
+    return :impossible
+  }
 
   if suspects is [typo] and @try_typo(history, typo) == :borne_out {
     index = stretch.partition_point(at => at < typo)
@@ -184,7 +205,7 @@ fn check_stretch(
   edit vouched: List<Bool>,
   edit overflows: List<Overflow>,
 ) {
-  var anchors = Heap<Anchor>(), left_out: Fuel = 0
+  var anchors = Heap<Anchor>(), left_out: Fuel = 0, excused: Conflict? = none
   var next = 0  // the first of the stretch's readings that's still ahead, and still trusted
   for at in stretch[0]..stretch[stretch.size - 1] + 1 {
     closing = stretch.get(next) else break
@@ -200,11 +221,13 @@ fn check_stretch(
         beyond: stretch.get(next + 1),
       }
 
-      verdict = conflict.verdict(history, stretch, vouched)
+      verdict = conflict.verdict(history, stretch, vouched, excused)
       suspects = verdict.suspects()
+      excused = if suspects.is_empty() { none } else { conflict }
       overflows.push(Overflow { run: opening.run(at, closing, left_out), verdict })
 
-      // Impossible fuel may all have gone elsewhere, so it mustn't crowd out later purchases.
+      // Fuel that no typo makes room for may all have gone elsewhere, so it mustn't crowd out later
+      // purchases.
       if suspects.is_empty() { left_out += history.fuel_through(at, at) }
       if suspects.has(opening.at) { anchors.pop((a, b) => is_tighter(a, b)) }
       if suspects is [typo] {

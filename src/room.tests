@@ -83,3 +83,8 @@ test "fills with no driving between them can't all be typos" {
   expect verdicts("20@500 20@500 20@500 20@500 20@500")
     == [(1, :unclear([0])), (2, :impossible), (3, :impossible), (4, :unclear([4]))]
 }
+
+test "a purchase that was let off as a typo doesn't make a later one impossible" {
+  expect verdicts("24@9760 24@10000 15@10010 5@10250 25@10350 20@10550")
+    == [(2, :odd_reading(1, 2, 3)), (4, :this_or_earlier(2))]
+}
