@@ -12,11 +12,13 @@ type Miles = Int where 0 <= it <= 3000
 
 data Stop { gallons: Int, miles: Int? }
 
-fn findings_for(stops: [Stop]) -> List<Finding> {
+fn history_of(stops: [Stop]) -> History {
   purchases =
     stops.map(stop => samples.purchase(Fuel(stop.gallons), stop.miles.map(n => Distance(n))))
-  audit(History(samples.van(), purchases, 0))
+  samples.daily_history(purchases)
 }
+
+fn findings_for(stops: [Stop]) -> List<Finding> { audit(history_of(stops)) }
 
 // A drive and the purchase that ends it. Small numbers, which are generated most often, give the
 // tightest histories: the worst economy, and a tank that's filled to the brim.
@@ -139,9 +141,7 @@ test "no starting level explains a run that's flagged" (wilds: List<Wild>) {
     for at in 1..flagged.size - 1 { flagged[at].miles = none }
     for at in run.last - run.opening + 1..flagged.size { flagged[at].gallons = 0 }
     for level in 0..=tank { expect not tank_holds(flagged, level) }
-    expect run.fuel(
-      History(samples.van(), stops.map(stop => samples.purchase(Fuel(stop.gallons), none)), 0)
-    ) == Fuel(flagged.sum(stop => stop.gallons))
+    expect run.fuel(history_of(stops)) == Fuel(flagged.sum(stop => stop.gallons))
     if overflow.verdict.suspects().is_empty() { counted[run.last].gallons = 0 }
   }
 }

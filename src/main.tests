@@ -168,7 +168,7 @@ test "a reading that leaves no room, between two that agree" with scenarios {
   expect_report(daily("24@9640 24@10000 24@10150 24@10750"), """
     Van 1: tank 25 gal (26.25 with tolerance), 15 to 25 mpg
 
-      ODD READING, line 4: probably mistyped, or else line 4 had no room
+      ODD READING, line 4: mistyped, or else line 4 had no room
         The purchases from line 3 through line 4 come to 48 gal.
         From line 3 to line 4 is 150 mi, which burns at most 10 gal at 15 mpg.
         Even from empty there was room for 26.25 + 10 = 36.25 gal, so that's 11.75 gal too much.
@@ -206,6 +206,16 @@ test "a later overflow points back to a purchase that's in doubt" with scenarios
     expect report.contains("UNCLEAR, lines 4, 6: no room for both of these purchases")
     expect report.contains(
       "Line 6 would fit without the 15 gal on line 4, which is already in doubt."
+    )
+  })
+}
+
+test "a second swipe at the same stop isn't put down to an odd reading" with scenarios {
+  rows = daily("24@9640 24@10000 24@10150 24@10750")
+  with_purchases(rows.replace("03-03 08:00", "03-02 08:59"), () => {
+    report = run_command("v.csv p.csv").stdout
+    expect report.contains(
+      "UNCLEAR, line 4: no room for this purchase, unless a reading is mistyped"
     )
   })
 }

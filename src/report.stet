@@ -114,7 +114,7 @@ fn no_room_flag(history: History, overflow: Overflow, units: Units) -> Flag {
     :odd_reading(before, typo, after) => Flag {
       kind: :odd_reading,
       lines: [history.purchases[typo].line],
-      title: "probably mistyped, or else line {line} had no room",
+      title: "mistyped, or else line {line} had no room",
       reasons: sums + [
         agreement_text(history, before, after, units),
         "Without the marked reading the fuel fits, so it still counts.",

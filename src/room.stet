@@ -120,6 +120,10 @@ fn Conflict.follows_from(self, history: History, earlier: Conflict) -> Bool {
     and fits(history, earlier.opening, @last, @closing, left_out)
 }
 
+// A short distance between purchases this close in time is just what a second swipe looks like, so
+// it's no reason to single out a reading. Clocks aren't trusted enough to rule a typo out, though.
+const same_stop = 1h
+
 // `excused` is the previous conflict, if that was put down to a typo.
 fn Conflict.verdict(
   self,
@@ -145,7 +149,8 @@ fn Conflict.verdict(
     return :impossible
   }
 
-  if suspects is [typo] and @try_typo(history, typo) == :borne_out {
+  elapsed = history.purchases[@last].time - history.purchases[@opening.at].time
+  if suspects is [typo] and @try_typo(history, typo) == :borne_out and elapsed >= same_stop {
     index = stretch.partition_point(at => at < typo)
     if 0 < index < stretch.size - 1 {
       return :odd_reading(stretch[index - 1], typo, stretch[index + 1])

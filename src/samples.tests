@@ -25,5 +25,11 @@ pub fn van_history(stops: Str) -> History {
     purchase(Fuel.read(quantity) else panic("a stop has a quantity"), Distance.read(reading))
   })
 
+  daily_history(purchases)
+}
+
+// The van's history, with these purchases a day apart.
+pub fn daily_history(take purchases: List<Purchase>) -> History {
+  for at in 0..purchases.size { purchases[at].time = Moment.epoch() + 24h * at }
   History(van(), purchases, 0)
 }
