@@ -2,6 +2,7 @@
 import ./history { History }
 import ./readings { Standing }
 import ./room { Overflow }
+import ./truth { Trip, explained_readings_agree, explains, agree_except }
 
 // Readings in a row that aren't trusted, and the trusted ones on either side.
 pub data Dispute {
@@ -38,6 +39,8 @@ fn dispute(
 }
 
 fn reading_findings(history: History, standings: [Standing]) -> List<Finding> {
+  claim every finding in result { finding is not (:over_tank(_) | :no_room(_)) }
+
   var findings = List<Finding>(), suspects = List<Size>()
   var last_trusted: Size? = none
   for at, standing in standings {
@@ -66,6 +69,28 @@ fn reading_findings(history: History, standings: [Standing]) -> List<Finding> {
 }
 
 pub fn audit(history: History) -> List<Finding> {
+  // A purchase is reported as bigger than the tank exactly when it is.
+  claim every at, purchase in history.purchases {
+    result.has(:over_tank(at)) == (purchase.quantity > history.capacity)
+  }
+
+  // If the purchases really happened, from any starting level, and at most one reading is wrong,
+  // then any lack of room is put down to that reading. So nothing is impossible for lack of room,
+  // and with no typo (a position past the end) no lack of room is reported at all.
+  claim every trip: Trip, typo: Size {
+    if explains(history, trip, typo) {
+      every finding in result {
+        if finding is :no_room(overflow) { overflow.verdict.blames(typo) }
+      }
+    }
+  }
+
+  prove every trip: Trip, typo: Size {
+    if explains(history, trip, typo) { agree_except(history, typo) }
+  } by {
+    explained_readings_agree(history, trip, typo)
+  }
+
   var findings = List<Finding>()
   for at in 0..history.purchases.size {
     if history.exceeds_tank(at) { findings.push(:over_tank(at)) }

@@ -11,7 +11,48 @@ pub type History {
   pub readonly vehicle: Vehicle,
   pub readonly capacity: Capacity,  // the tank's size plus the tolerance
   pub readonly purchases: List<Purchase>,
-  fuel_before: List<Fuel>,  // running totals of fuel_at, with one more for the end
+  fuel_before: List<Fuel>,  // running totals of the fuel that counts, with one more for the end
+}
+  claim @fuel_before.size == @purchases.size + 1
+  claim every at, total in @fuel_before {
+    total.units == total_counted(@purchases, @capacity.units, at)
+  }
+
+spec fn counted_of(purchases: [Purchase], capacity: Int, at: Int) -> Int {
+  claim result >= 0
+
+  if 0 <= at < purchases.size and purchases[at].quantity.units <= capacity {
+    purchases[at].quantity.units
+  } else {
+    0
+  }
+}
+
+spec fn total_counted(purchases: [Purchase], capacity: Int, end: Int) -> Int {
+  if end <= 0 {
+    0
+  } else {
+    total_counted(purchases, capacity, end - 1) + counted_of(purchases, capacity, end - 1)
+  }
+}
+
+// These three are in thousandths, for claims.
+pub spec fn History.counted(self, at: Int) -> Int { counted_of(@purchases, @capacity.units, at) }
+
+pub spec fn History.counted_before(self, end: Int) -> Int {
+  total_counted(@purchases, @capacity.units, end)
+}
+
+pub spec fn History.exact_range(self) -> Int {
+  (@capacity.units * @vehicle.best_economy.units).ceil_div(1000)
+}
+
+pub proof fn total_never_falls(history: History, from: Int, to: Int) {
+  require from <= to
+  claim history.counted_before(from) <= history.counted_before(to)
+  decreases to - from
+
+  if from < to { total_never_falls(history, from, to - 1) }
 }
 
 // Nobody knows how much of an oversized purchase went in the tank, so none of it counts.
@@ -24,9 +65,19 @@ pub fn History.new(
   take purchases: List<Purchase>,
   tolerance: Tolerance,
 ) -> History {
+  claim result.vehicle == old vehicle and result.purchases == old purchases
+
+  // The capacity is the tank plus the tolerance, rounded up to a thousandth.
+  claim 0 <= result.capacity.units * 100 - result.vehicle.tank.units * (100 + tolerance) < 100
+
   capacity = (vehicle.tank * (100 + tolerance)).div(100, :ceiling)
   var fuel_before: List<Fuel> = [0]
   for at, purchase in purchases {
+    invariant fuel_before.size == at + 1
+    invariant every end, total in fuel_before {
+      total.units == total_counted(purchases, capacity.units, end)
+    }
+
     fuel_before.push(fuel_before[at] + fuel_that_counts(purchase, capacity))
   }
 
@@ -37,6 +88,8 @@ pub fn History.exceeds_tank(self, at: Size) -> Bool { @purchases[at].quantity > 
 
 // The fuel that counts, from the purchase at `first` up to and including the one at `last`.
 pub fn History.fuel_through(self, first: Size, last: Size) -> Fuel {
+  claim result.units == @counted_before(last + 1) - @counted_before(first)
+
   @fuel_before[last + 1] - @fuel_before[first]
 }
 

@@ -8,8 +8,9 @@
 // A typo can be in order and in range, and still shorten a run. So before a purchase is called
 // impossible, the readings at both ends of its run are tried as typos.
 import ./fleet { Fuel, Quantity }
-import ./history { History }
+import ./history { History, total_never_falls }
 import ./readings { Standing }
+import ./truth { agree_except, pair_agrees }
 
 // The purchases from `opening` through `last`, and the reading that the last was made by.
 pub data Run {
@@ -23,7 +24,13 @@ pub fn Run.fuel(self, history: History) -> Fuel {
   history.fuel_through(@opening, @last) - @left_out
 }
 
-fn Run.fits(self, history: History) -> Bool { history.has_room(@fuel(history), @opening, @closing) }
+fn Run.fits(self, history: History) -> Bool {
+  claim if pair_agrees(history, @opening, @closing) { result }
+  claim @closing < history.purchases.size
+
+  proof total_never_falls(history, @last + 1, @closing + 1)
+  history.has_room(@fuel(history), @opening, @closing)
+}
 
 // A trusted reading where a run can begin.
 data Anchor {
@@ -58,10 +65,19 @@ data Conflict {
   left_out: Fuel,      // the total so far
   runner_up: Anchor?,  // the next tightest anchor
   beyond: Size?,       // the trusted reading after `closing`
-} where not (runner_up is some(other) and other.at == opening.at)
+}
+  where opening.at < last <= closing
+    and not (runner_up is some(other) and other.at == opening.at)
+    and not (beyond is some(at) and at <= closing)
 
 // With no reading at one end, the vehicle may have gone any distance.
 fn fits(history: History, opening: Anchor?, last: Size, closing: Size?, left_out: Fuel) -> Bool {
+  claim every typo: Size {
+    if agree_except(history, typo) and not result {
+      (opening is some(anchor) and anchor.at == typo) or closing == typo
+    }
+  }
+
   (some(anchor), some(end)) = (opening, closing) else return true
   anchor.run(last, end, left_out).fits(history)
 }
@@ -74,6 +90,10 @@ type Theory =
 // Tries the theory that the reading at `typo`, one of the run's ends, is wrong and the fuel is
 // right.
 fn Conflict.try_typo(self, history: History, typo: Size) -> Theory {
+  claim if agree_except(history, typo) and (typo == @opening.at or typo == @closing) {
+    result == :borne_out
+  }
+
   opening: Anchor? = if typo == @opening.at { @runner_up } else { @opening }
   closing: Size? = if typo == @closing { @beyond } else { @closing }
   if not fits(history, opening, @last, closing, @left_out) { return :ruled_out }
@@ -104,6 +124,15 @@ pub type Verdict =
   | unclear(suspects: List<Size>)  // a typo in any one of these would explain it
   | this_or_earlier(Size)  // it would fit without an earlier purchase that was put down to a typo
 
+// Whether the verdict puts an overflow down to this reading, alone or as one of two.
+pub spec fn Verdict.blames(self, typo: Size) -> Bool {
+  match self {
+    :impossible | :this_or_earlier(_) => false
+    :odd_reading(_, at, _) => at == typo
+    :unclear(suspects) => suspects.has(typo)
+  }
+}
+
 pub fn Verdict.suspects(self) -> List<Size> {
   match self {
     :impossible | :this_or_earlier(_) => []
@@ -132,6 +161,10 @@ fn Conflict.verdict(
   vouched: [Bool],
   excused: Conflict?,
 ) -> Verdict {
+  claim every typo in [@opening.at, @closing] {
+    if agree_except(history, typo) and not vouched[typo] { result.blames(typo) }
+  }
+
   var suspects = List<Size>()
   if not vouched[@opening.at] and @try_typo(history, @opening.at) != :ruled_out {
     suspects.push(@opening.at)
@@ -163,12 +196,16 @@ fn Conflict.verdict(
 // A reading that helped to single out its neighbor is taken as right. Otherwise each could excuse
 // the next, and a string of purchases with no driving between them would never be impossible.
 fn is_vouched_for(history: History, standings: [Standing], at: Size) -> Bool {
+  claim if agree_except(history, at) { not result }
+
   (at > 0 and is_odd_without(history, standings, at - 1, at))
     or (at + 1 < standings.size and is_odd_without(history, standings, at + 1, at))
 }
 
 // Whether the reading at `at` is odd, in a way that a typo at `neighbor` wouldn't account for.
 fn is_odd_without(history: History, standings: [Standing], at: Size, neighbor: Size) -> Bool {
+  claim if agree_except(history, neighbor) and at != neighbor { not result }
+
   if standings[at] != :odd { return false }
   for other in max(at - 2, 0)..min(at + 3, standings.size) {
     if other != neighbor and other != at and history.disagree(min(at, other), max(at, other)) {
@@ -204,15 +241,31 @@ fn runner_up(edit anchors: Heap<Anchor>) -> Anchor? {
   second
 }
 
+// If one typo is all that's wrong, it's still open to suspicion, and every overflow is put down to
+// it.
+spec fn is_fair(history: History, vouched: [Bool], overflows: [Overflow]) -> Bool {
+  every typo: Size {
+    if agree_except(history, typo) {
+      not (typo < vouched.size and vouched[typo])
+        and every overflow in overflows { overflow.verdict.blames(typo) }
+    }
+  }
+}
+
 fn check_stretch(
   history: History,
   stretch: [Size],
   edit vouched: List<Bool>,
   edit overflows: List<Overflow>,
 ) {
+  proved require is_fair(history, vouched, overflows)
+  claim is_fair(history, vouched, overflows)
+
   var anchors = Heap<Anchor>(), left_out: Fuel = 0, excused: Conflict? = none
   var next = 0  // the first of the stretch's readings that's still ahead, and still trusted
   for at in stretch[0]..stretch[stretch.size - 1] + 1 {
+    invariant is_fair(history, vouched, overflows)
+
     closing = stretch.get(next) else break
     left_out_before = left_out
     var suspects = List<Size>()
@@ -251,9 +304,17 @@ fn check_stretch(
 }
 
 pub fn find_overflows(history: History, standings: [Standing]) -> List<Overflow> {
+  claim every typo: Size {
+    if agree_except(history, typo) {
+      every overflow in result { overflow.verdict.blames(typo) }
+    }
+  }
+
   var vouched = List.filled_by(standings.size, at => is_vouched_for(history, standings, at))
   var overflows = List<Overflow>()
   for stretch in stretches(history, standings) {
+    invariant is_fair(history, vouched, overflows)
+
     check_stretch(history, stretch, edit vouched, edit overflows)
   }
 

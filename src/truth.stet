@@ -1,0 +1,99 @@
+// What it means for a history to be innocent, in terms of a real tank and a real road. Only claims
+// use this. Amounts are in thousandths.
+import ./history { History }
+
+// What really happened at each purchase.
+pub spec data Trip {
+  odometer: [Int],
+  level: [Int],  // just before the purchase, so the first is the starting level
+}
+
+// Every purchase fit in the tank, and between them the vehicle did no worse than its worst economy
+// and went no farther than a full tank could take it. It may have had other fuel too.
+pub spec fn could_happen(history: History, trip: Trip) -> Bool {
+  size = history.purchases.size
+  trip.odometer.size == size
+    and trip.level.size == size
+    and (every at in 0..size {
+      0 <= trip.level[at] and trip.level[at] + history.counted(at) <= history.capacity.units
+    })
+    and (every at in 0..size - 1 { leg_could_happen(history, trip, at) })
+}
+
+spec fn leg_could_happen(history: History, trip: Trip, at: Int) -> Bool {
+  if not (0 <= at and at + 1 < trip.odometer.size and at + 1 < trip.level.size) { return false }
+  driven = trip.odometer[at + 1] - trip.odometer[at]
+  burned = trip.level[at] + history.counted(at) - trip.level[at + 1]
+  0 <= driven
+    and burned * history.vehicle.worst_economy.units <= driven * 1000
+    and driven * 1000 <= history.capacity.units * history.vehicle.best_economy.units
+}
+
+// The trip could happen, and every usable reading is true, except perhaps the one at `typo`.
+pub spec fn explains(history: History, trip: Trip, typo: Int) -> Bool {
+  could_happen(history, trip) and every at in 0..history.purchases.size {
+    if at != typo and history.purchases[at].reading is some(reading) {
+      reading.units == trip.odometer[at]
+    }
+  }
+}
+
+// What the code relies on: apart from the one at `typo`, any two readings pass both of its checks.
+pub spec fn agree_except(history: History, typo: Int) -> Bool {
+  every from in 0..history.purchases.size {
+    every to in from + 1..history.purchases.size {
+      if from != typo and to != typo { pair_agrees(history, from, to) }
+    }
+  }
+}
+
+pub spec fn pair_agrees(history: History, from: Int, to: Int) -> Bool {
+  if not (0 <= from <= to < history.purchases.size) { return false }
+  (some(start), some(end)) =
+    (history.purchases[from].reading, history.purchases[to].reading) else return true
+  driven = end.units - start.units
+  excess = history.counted_before(to + 1) - history.counted_before(from) - history.capacity.units
+  0 <= driven <= history.exact_range() * (to - from)
+    and excess * history.vehicle.worst_economy.units <= driven * 1000
+}
+
+proof fn legs_add_up(history: History, trip: Trip, from: Int, to: Int) {
+  require could_happen(history, trip), 0 <= from <= to < history.purchases.size
+  claim 0 <= trip.odometer[to] - trip.odometer[from] <= history.exact_range() * (to - from)
+  claim (
+    trip.level[from] + history.counted_before(to) - history.counted_before(from) - trip.level[to]
+  ) * history.vehicle.worst_economy.units <= (trip.odometer[to] - trip.odometer[from]) * 1000
+
+  if from < to {
+    legs_add_up(history, trip, from, to - 1)
+    prove leg_could_happen(history, trip, to - 1)
+  }
+}
+
+proof fn explained_pair_agrees(history: History, trip: Trip, typo: Int, from: Int, to: Int) {
+  require explains(history, trip, typo), 0 <= from < to < history.purchases.size
+  claim if from != typo and to != typo { pair_agrees(history, from, to) }
+
+  legs_add_up(history, trip, from, to)
+}
+
+pub proof fn explained_readings_agree(history: History, trip: Trip, typo: Int) {
+  require explains(history, trip, typo)
+  claim agree_except(history, typo)
+  prove every from in 0..history.purchases.size {
+    every to in from + 1..history.purchases.size {
+      if from != typo and to != typo { pair_agrees(history, from, to) }
+    }
+  } by {
+    explained_pair_agrees(history, trip, typo, from, to)
+  }
+}
+
+// The definitions above aren't empty: a van that fills up, burns it all and fills up again is
+// innocent, whatever is typed the second time.
+pub proof fn two_full_tanks_are_explained(history: History) {
+  require history.purchases.size == 2, history.purchases[0].reading == 0
+  require history.capacity == 25, history.purchases.all(purchase => purchase.quantity == 25)
+  require history.vehicle.worst_economy == 10, history.vehicle.best_economy == 20
+  claim explains(history, Trip { odometer: [0, 250_000], level: [0, 0] }, 1)
+}
