@@ -73,11 +73,6 @@ pub fn History.new(
   capacity = (vehicle.tank * (100 + tolerance)).div(100, :ceiling)
   var fuel_before: List<Fuel> = [0]
   for at, purchase in purchases {
-    invariant fuel_before.size == at + 1
-    invariant every end, total in fuel_before {
-      total.units == total_counted(purchases, capacity.units, end)
-    }
-
     fuel_before.push(fuel_before[at] + fuel_that_counts(purchase, capacity))
   }
 

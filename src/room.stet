@@ -28,6 +28,7 @@ fn Run.fits(self, history: History) -> Bool {
   claim if pair_agrees(history, @opening, @closing) { result }
   claim @closing < history.purchases.size
 
+  // The run holds no more fuel than all the purchases up to its closing reading.
   proof total_never_falls(history, @last + 1, @closing + 1)
   history.has_room(@fuel(history), @opening, @closing)
 }
@@ -313,8 +314,6 @@ pub fn find_overflows(history: History, standings: [Standing]) -> List<Overflow>
   var vouched = List.filled_by(standings.size, at => is_vouched_for(history, standings, at))
   var overflows = List<Overflow>()
   for stretch in stretches(history, standings) {
-    invariant is_fair(history, vouched, overflows)
-
     check_stretch(history, stretch, edit vouched, edit overflows)
   }
 

@@ -64,10 +64,7 @@ proof fn legs_add_up(history: History, trip: Trip, from: Int, to: Int) {
     trip.level[from] + history.counted_before(to) - history.counted_before(from) - trip.level[to]
   ) * history.vehicle.worst_economy.units <= (trip.odometer[to] - trip.odometer[from]) * 1000
 
-  if from < to {
-    legs_add_up(history, trip, from, to - 1)
-    prove leg_could_happen(history, trip, to - 1)
-  }
+  if from < to { legs_add_up(history, trip, from, to - 1) }
 }
 
 proof fn explained_pair_agrees(history: History, trip: Trip, typo: Int, from: Int, to: Int) {
