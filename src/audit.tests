@@ -174,3 +174,14 @@ test "what's left once the flags are taken out could have happened" (wilds: List
 
   expect tank_holds(left[start..], 0)
 }
+
+test "miles driven on other fuel never cast doubt on a purchase" (legs: List<(Leg, Miles)>) {
+  var stops = honest_trip(0, legs.map(((leg, _)) => leg))
+  var extra = 0
+  for at, (_, miles_on_other_fuel) in legs {
+    extra += miles_on_other_fuel
+    stops[at].miles = stops[at].miles.map(miles => miles + extra)
+  }
+
+  expect findings_for(stops).all(finding => finding is :dispute(_) | :jump(_, _))
+}

@@ -72,3 +72,12 @@ test "a reading that isn't a number keeps its purchase" {
   expect purchase.quantity == 10.5 and purchase.reading is none
   expect purchase.reading_as_typed == typed
 }
+
+test "a damaged file is read or refused" (position: u16, new_byte: u8?) {
+  var bytes = copy "vehicle,tank,min_economy,max_economy,time,quantity,odometer\n\"a\",25,15,25,2026-03-01 08:00,9.5,100\n".bytes
+  index = Int(position) % bytes.size
+  if new_byte is some(byte) { bytes[index] = byte } else { bytes.truncate(index) }
+  text = bytes.utf8_lossy()
+  _ = read_vehicles(text) catch e { expect e.line >= 1 }
+  _ = read_cards(text) catch e { expect e.line >= 1 }
+}

@@ -1,0 +1,22 @@
+#!/bin/sh
+# Runs long histories of one vehicle through $PROGRAM. Anything quadratic would take hours.
+set -eu
+
+printf 'vehicle,tank,min_economy,max_economy\nVan,25,15,25\n' > vehicles.csv
+
+# Takes an awk expression for the reading of purchase i, and the summary that's expected.
+check() {
+  awk 'BEGIN {
+    print "vehicle,time,quantity,odometer"
+    for (i = 0; i < 200000; i++) printf "Van,%d-01-01 08:00,20,%d\n", 2000 + i / 100, '"$1"'
+  }' > purchases.csv
+  code=0
+  "$PROGRAM" vehicles.csv purchases.csv > out || code=$?
+  actual="$code $(tail -n 1 out)"
+  [ "$actual" = "$2" ] || { echo "readings $1: expected '$2', but got '$actual'"; exit 1; }
+}
+
+all='200,000 purchases for 1 vehicle.'
+check 'i * 400' "0 $all Nothing to flag."
+check '(i % 10 == 5 ? 7 : i * 400)' "1 $all Flags: 20000 odd reading."
+check '500' "1 $all Flags: 199997 impossible, 2 unclear."
