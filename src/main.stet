@@ -38,7 +38,7 @@ fn run(options: Options) -> u8 {
     fail Failure { message: "the report is incomplete: {e}" }
   }
 
-  if outcome.flag_count == 0 { 0 } else { 1 }
+  if outcome.has_flags() { 1 } else { 0 }
 }
 
 fn main() -> u8 {

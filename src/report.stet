@@ -275,7 +275,18 @@ fn Flag.text(self, units: Units) -> Text {
   text
 }
 
-pub data Report { text: Text, flag_count: Int }
+pub type Report { pub readonly text: Text = "", kinds: List<Kind> = [] }
+
+pub fn Report.has_flags(self) -> Bool { not @kinds.is_empty() }
+
+fn Report.add_heading(edit self, heading: Str) {
+  @text += "{printf.replace_control_chars(heading)}\n\n"
+}
+
+fn Report.add_flag(edit self, flag: Flag, units: Units) {
+  @text += "{flag.text(units)}\n"
+  @kinds.push(flag.kind)
+}
 
 // Checks every card, and lists the flags by vehicle, in order of name.
 pub fn report(
@@ -284,30 +295,25 @@ pub fn report(
   tolerance: Tolerance,
   units: Units,
 ) -> Report {
-  var text = "", kinds = List<Kind>(), purchase_count = 0
+  var report = Report {}, purchase_count = 0
   for key in cards.keys().sorted() {
     card = cards.get(key) else panic("the key came from this map")
     purchase_count += card.purchases.size
-    (title, flags): (Text, List<Flag>) = if vehicles.get(key) is some(vehicle) {
-      history = History(vehicle, card.purchases, tolerance)
-      (
-        heading(history, units),
-        audit.audit(history).map(finding => flag_for(history, finding, units)),
-      )
-    } else {
-      (card.vehicle_name, [unknown_vehicle_flag(card)])
+    vehicle = vehicles.get(key) else {
+      report.add_heading(card.vehicle_name)
+      report.add_flag(unknown_vehicle_flag(card), units)
+      continue
     }
 
-    if not flags.is_empty() { text += "{printf.replace_control_chars(title)}\n\n" }
-    for flag in flags {
-      text += "{flag.text(units)}\n"
-      kinds.push(flag.kind)
-    }
+    history = History(vehicle, card.purchases, tolerance)
+    findings = audit.audit(history)
+    if not findings.is_empty() { report.add_heading(heading(history, units)) }
+    for finding in findings { report.add_flag(flag_for(history, finding, units), units) }
   }
 
-  text += "{purchase_count.with_noun("purchase", "purchases")} for "
-    + "{cards.size.with_noun("vehicle", "vehicles")}. {tally(kinds)}\n"
-  Report { text, flag_count: kinds.size }
+  report.text += "{purchase_count.with_noun("purchase", "purchases")} for "
+    + "{cards.size.with_noun("vehicle", "vehicles")}. {tally(report.kinds)}\n"
+  report
 }
 
 fn tally(kinds: [Kind]) -> Text {
