@@ -90,7 +90,7 @@ test "a mistyped reading is singled out" with scenarios {
 
       ODD READING, line 3: probably mistyped
         From line 2 to line 3 the odometer goes back 8960 mi.
-        From line 3 to line 4 is 9760 mi, but the most on 1 full tank is 656.25 mi. Was fuel bought off this card?
+        From line 3 to line 4 is 9760 mi, but the most on 1 full tank is 656.25 mi. Was fuel bought without the card?
         Lines 2 and 4 agree with each other, 800 mi apart.
         The fuel bought with a marked reading still counts.
           line  time              gal  odometer

@@ -163,7 +163,7 @@ fn disagreement_text(history: History, from: Size, to: Size, units: Units) -> Te
       tanks = to - from
       "{span} is {units.distance(distance)}, but the most on "
         + "{tanks.with_noun("full tank", "full tanks")} is {units.distance(history.range() * tanks)}. "
-        + "Was fuel bought off this card?"
+        + "Was fuel bought without the card?"
     }
   }
 }
