@@ -27,7 +27,8 @@
 - A purchase that would fit without an earlier one, whose own lack of room was put down to a typo, is
   UNCLEAR along with that one. Only the earlier one's fuel counts from then on.
 - Lack of room among purchases less than an hour apart is never called just an ODD READING.
-- One or two bad readings in a row are typos. Three or more that agree with each other are a jump.
+- One or two stray readings in a row are typos. Three that agree with each other are a jump, and so
+  are two at either end of a history.
 - Purchases on either side of a jump are checked separately.
 - Vehicle names match whatever their case or surrounding spaces. The report goes by name.
 - Purchases with the same time keep the file's order. A repeated row is two purchases.

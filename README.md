@@ -53,4 +53,5 @@ The rest is only tested, much of it on generated histories against a plain simul
 - that a reading which is out of order or out of range is singled out, and that its fuel counts
 - histories with several typos, or typos and bad purchases together. Two typos side by side can get
   a good purchase called impossible, and so can a typo beside a stretch driven on other fuel.
+  A bad purchase that just fits, or whose reading is wrong, may only show up at a later purchase.
 - reading the files, ordering the purchases, and the report's wording and figures
