@@ -76,6 +76,7 @@ fn overflow_rows(history: History, overflow: Overflow) -> List<Row> {
   var shown: List<Size> = [run.opening, run.closing]
   for at in max(run.opening, run.last - most_rows_before_last)..=run.last { shown.push(at) }
   if overflow.verdict is :odd_reading(before, _, after) { shown.extend([before, after]) }
+  if overflow.verdict is :this_or_earlier(at) { shown.push(at) }
   shown.sort()
   shown.dedup()
 

@@ -35,7 +35,7 @@ test "every flag shows its figures, for any numbers that the files allow" (
 type Gallons = Int where 5 <= it <= 26
 type Step = Int where -10 <= it <= 70
 
-test "every flag shows its figures, in a crowded history" (steps: List<(Gallons, Step)>) {
+fn expect_figures_for_van(steps: [(Gallons, Step)]) {
   var stops = List<(Quantity, Reading?)>(), miles = 1_000_000
   for (gallons, step) in steps {
     miles += step * 10
@@ -43,4 +43,28 @@ test "every flag shows its figures, in a crowded history" (steps: List<(Gallons,
   }
 
   expect_figures(samples.van(), stops, 0)
+}
+
+test "every flag shows its figures, in a crowded history" (steps: List<(Gallons, Step)>) {
+  expect_figures_for_van(steps)
+}
+
+test "a purchase that a flag names is listed, even from the middle of a long run" {
+  expect_figures_for_van([
+    (5, 0),
+    (10, 2),
+    (6, 2),
+    (7, 2),
+    (7, 0),
+    (26, 6),
+    (5, 4),
+    (5, 7),
+    (5, 5),
+    (5, 7),
+    (5, 10),
+    (5, 0),
+    (5, 0),
+    (5, 0),
+    (5, 0),
+  ])
 }
