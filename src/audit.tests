@@ -185,3 +185,80 @@ test "miles driven on other fuel never cast doubt on a purchase" (legs: List<(Le
 
   expect findings_for(stops).all(finding => finding is :dispute(_) | :jump(_, _))
 }
+
+test "a swipe with a wild or blank reading never gets a good purchase called impossible" (
+  starting_level: Gallons,
+  legs: List<Leg>,
+  gallons: Gallons,
+) {
+  trip = honest_trip(starting_level, legs)
+  for swipe in 0..=trip.size {
+    for miles in [none, some(1_000_000)] {
+      var stops = copy trip
+      stops.insert(swipe, Stop { gallons, miles })
+      for finding in findings_for(stops) {
+        if finding is :no_room(overflow) and overflow.verdict == :impossible {
+          expect overflow.run.last == swipe
+        }
+      }
+    }
+  }
+}
+
+// Whether the run's last purchase fits without the fuel at `earlier`. The run keeps the readings at
+// its ends, which are the ones that its flag shows.
+fn fits_without(stops: [Stop], marked: [Size], run: room.Run, earlier: Size) -> Bool {
+  var left = copy stops
+  for at in marked {
+    if at != run.opening and at != run.closing { left[at].miles = none }
+  }
+
+  left[earlier].gallons = 0
+  for at in run.last + 1..=run.closing { left[at].gallons = 0 }
+  tank_holds(left[run.opening..=run.closing], 0)
+}
+
+fn expect_blame_is_shared(stops: [Stop]) {
+  findings = findings_for(stops)
+  marked = findings.flat_map(finding => suspects_of(finding)).sorted()
+  var counted =
+    stops.map(stop => if stop.gallons > tank { Stop { ..stop, gallons: 0 } } else { stop })
+  var excused: Size? = none
+  for finding in findings {
+    :no_room(overflow) = finding else continue
+    run = overflow.run
+    if not overflow.verdict.suspects().is_empty() {
+      excused = run.last
+      continue
+    }
+
+    latest = marked.filter(at => at < run.last and fits_without(counted, marked, run, at)).last()
+    match overflow.verdict {
+      // The previous purchase with no room goes first, if it was put down to a typo.
+      :this_or_earlier(earlier) => expect earlier == latest or earlier == excused
+      else => expect latest is none
+    }
+
+    counted[run.last].gallons = 0
+    excused = none
+  }
+}
+
+test "the latest set-aside purchase that would make room shares the blame" (wilds: List<Wild>) {
+  expect_blame_is_shared(wild_stops(wilds))
+}
+
+// Short drives, with a third of the readings blank.
+data Crowded { gallons: Gallons, tens_driven: CrowdedTens, kind: OneOfThree }
+type CrowdedTens = Int where 0 <= it <= 20
+type OneOfThree = Int where 0 <= it <= 2
+
+test "the blame is shared in a crowded history too" (crowd: List<Crowded>) {
+  var stops = List<Stop>(), miles = 1000
+  for stop in crowd {
+    miles += stop.tens_driven * 10
+    stops.push(Stop { gallons: stop.gallons, miles: if stop.kind == 1 { none } else { miles } })
+  }
+
+  expect_blame_is_shared(stops)
+}
