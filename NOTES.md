@@ -1,17 +1,9 @@
 # Notes
 
 ## Open questions
-- **Should a fill with no room be called impossible when one typo would also explain it?** The spec
-  says a typo must never make good purchases look guilty, so it isn't. It's still flagged with its
-  figures, as UNCLEAR or as an ODD READING. So lack of room at a vehicle's latest purchase is usually
-  UNCLEAR, until a later reading settles it.
-- **Which purchase is to blame when several together overflow the tank?** The figures can't say. The
-  flag goes on the first that doesn't fit, and shows where the run began.
-- **Is driving too far on the fuel bought an exception?** The spec's two reasons don't include it,
-  and the driver may have paid cash. So the best economy is only used to doubt readings that are
-  more than a full tank's range apart.
-- **Should times rule out a typo, as when two fills are minutes apart?** The spec gives no top speed,
-  and pump clocks can be wrong, so times never make a purchase impossible.
+- **Is a reading set aside if only a later flag marks it as maybe mistyped?** It's taken to be, so
+  that no report calls a purchase impossible while it marks one that could share the blame. So a
+  new purchase can turn an earlier IMPOSSIBLE into an UNCLEAR.
 
 ## Rules that must always hold
 1. One mistyped odometer reading never gets a good purchase called impossible.
@@ -20,12 +12,23 @@
 4. When a reading's neighbors agree with each other and not with it, it's the one singled out.
 5. Fuel bought with a mistyped reading still counts.
 6. Every flag shows the figures behind it.
+7. No purchase is called impossible for lack of room if it would fit without one earlier purchase
+   whose reading was set aside: blank, unusable, or marked as odd or as maybe mistyped.
 
 ## Other rules
+- A fill with no room that one typo would explain isn't impossible. It's flagged with its figures, as
+  UNCLEAR or as an ODD READING, as a vehicle's latest purchase usually is.
+- When several purchases together overflow the tank, the flag goes on the first that doesn't fit, and
+  shows where the run began.
+- Driving far on little fuel isn't an exception. The best economy is only used to doubt readings that
+  are more than a full tank's range apart.
+- Times alone never make a purchase impossible.
 - An impossible purchase's fuel isn't counted against later purchases, but its reading is still used.
 - A reading next to one that was singled out is taken as right.
 - A purchase that would fit without an earlier one, whose own lack of room was put down to a typo, is
-  UNCLEAR along with that one. Only the earlier one's fuel counts from then on.
+  UNCLEAR along with that one. Failing that, one that rule 7 covers is UNCLEAR along with the latest
+  set-aside purchase that would do. Either way, only the earlier one's fuel counts from then on, and
+  its reading keeps its own flag.
 - Lack of room among purchases less than an hour apart is never called just an ODD READING.
 - One or two stray readings in a row are typos. Three that agree with each other are a jump, and so
   are two at either end of a history.

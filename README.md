@@ -34,11 +34,14 @@ up to three decimals, and no thousands separators.
 ## The flags
 | Flag | What it means |
 |-|-|
-| IMPOSSIBLE | The purchase is bigger than the tank. Or it had no room, even from an empty tank at the worst economy, and no single typo explains that. Call about these first, and about the purchases listed with them. |
-| UNCLEAR | Something is wrong, and there are several equally good explanations: either of two readings, or a reading or a purchase. All are shown. |
+| IMPOSSIBLE | The purchase is bigger than the tank. Or it had no room, even from an empty tank at the worst economy, and neither a single typo nor one earlier purchase with a set-aside reading explains that. Call about these first, and about the purchases listed with them. |
+| UNCLEAR | Something is wrong, and there are several equally good explanations: either of two readings, a reading or a purchase, or either of two purchases. All are shown. |
 | ODD READING | This reading doesn't fit the ones around it, or isn't a number. If it might instead be a purchase with no room, the flag says so. |
 | ODOMETER JUMP | The readings leap and carry on from there, as with a new odometer or missing purchases. |
 | NOT CHECKED | The vehicle isn't in the vehicles file. |
+
+A bad purchase that just fits, or whose wrong reading looks ordinary, can still show up at a later
+one. The flag then falls on a good purchase, so look at the whole run that it lists.
 
 ## What's proved and what's tested
 These are proved of the findings for one vehicle, whenever the check finishes:
@@ -51,7 +54,8 @@ These are proved of the findings for one vehicle, whenever the check finishes:
 The rest is only tested, much of it on generated histories against a plain simulation of the tank:
 - that every lack of room is flagged, and that no starting level explains a flagged run
 - that a reading which is out of order or out of range is singled out, and that its fuel counts
+- that a purchase isn't called impossible if it would fit without an earlier one whose reading was set
+  aside, and which of those is named
 - histories with several typos, or typos and bad purchases together. Two typos side by side can get
   a good purchase called impossible, and so can a typo beside a stretch driven on other fuel.
-  A bad purchase that just fits, or whose reading is wrong, may only show up at a later purchase.
 - reading the files, ordering the purchases, and the report's wording and figures

@@ -6,7 +6,8 @@
 // is placed as far along as the next trusted one.
 //
 // A typo can be in order and in range, and still shorten a run. So before a purchase is called
-// impossible, the readings at both ends of its run are tried as typos.
+// impossible, the readings at both ends of its run are tried as typos. Nor is it impossible if the
+// bad purchase could as well be an earlier one, whose reading was set aside.
 import ./fleet { Fuel, Quantity }
 import ./history { History, total_never_falls }
 import ./readings { Standing }
@@ -123,7 +124,7 @@ pub type Verdict =
   | impossible
   | odd_reading(before: Size, at: Size, after: Size)  // a typo between readings that agree
   | unclear(suspects: List<Size>)  // a typo in any one of these would explain it
-  | this_or_earlier(Size)  // it would fit without an earlier purchase that was put down to a typo
+  | this_or_earlier(Size)  // it would fit without an earlier purchase that's already in doubt
 
 // Whether the verdict puts an overflow down to this reading, alone or as one of two.
 pub spec fn Verdict.blames(self, typo: Size) -> Bool {
@@ -304,6 +305,68 @@ fn check_stretch(
   }
 }
 
+// What's needed of the purchases so far, to find one that could share the blame for an overflow.
+// Both lists are oldest first, and in an order that allows a binary search, since a run can be as
+// long as the history.
+data Past {
+  doubted: List<Size> = [],    // set-aside purchases that count, each bigger than any later one
+  anchors: List<Anchor> = [],  // the other readings, each tighter than any later one
+  left_out: Fuel = 0,
+}
+
+fn Past.add(edit self, history: History, at: Size, is_set_aside: Bool, is_left_out: Bool) {
+  fuel = history.fuel_through(at, at)
+  if not is_set_aside {
+    anchor = Anchor(history, at, @left_out)
+    @anchors.truncate(@anchors.partition_point(other => is_tighter(other, anchor)))
+    @anchors.push(anchor)
+  } else if not is_left_out {
+    @doubted.truncate(@doubted.partition_point(other => history.fuel_through(other, other) > fuel))
+    @doubted.push(at)
+  }
+
+  if is_left_out { @left_out += fuel }
+}
+
+// The latest set-aside purchase without which the run's last one would fit.
+fn Past.sharer_of_blame(self, history: History, run: Run) -> Size? {
+  big_enough = @doubted.partition_point(at => {
+    Run { ..run, left_out: run.left_out + history.fuel_through(at, at) }.fits(history)
+  })
+
+  earlier = try @doubted[..big_enough].last()
+  if earlier < run.opening { return none }
+
+  // Leaving it out is no help to the runs that begin after it, so the tightest has to fit as it is.
+  tightest: Anchor? = @anchors.get(@anchors.partition_point(anchor => anchor.at < earlier))
+  if fits(history, tightest, run.last, run.closing, @left_out) { earlier } else { none }
+}
+
+// Has an impossible purchase share the blame with an earlier one, where it can. Its fuel is left
+// out either way, so this can wait until it's known which readings the whole report marks.
+fn share_blame(history: History, standings: [Standing], edit overflows: List<Overflow>) {
+  claim if not (old overflows).any(overflow => overflow.verdict == :impossible) {
+    overflows == old overflows
+  }
+
+  var is_set_aside = standings.map(standing => standing != :trusted)
+  for overflow in overflows {
+    for at in overflow.verdict.suspects() { is_set_aside[at] = true }
+  }
+
+  var past = Past {}, next = 0
+  for edit overflow in overflows {
+    last = overflow.run.last
+    for at in next..last { past.add(history, at, is_set_aside[at], is_left_out: false) }
+    if overflow.verdict == :impossible and past.sharer_of_blame(history, overflow.run) is some(at) {
+      overflow.verdict = :this_or_earlier(at)
+    }
+
+    past.add(history, last, is_set_aside[last], is_left_out: overflow.verdict.suspects().is_empty())
+    next = last + 1
+  }
+}
+
 pub fn find_overflows(history: History, standings: [Standing]) -> List<Overflow> {
   claim every typo: Size {
     if agree_except(history, typo) {
@@ -317,5 +380,6 @@ pub fn find_overflows(history: History, standings: [Standing]) -> List<Overflow>
     check_stretch(history, stretch, edit vouched, edit overflows)
   }
 
+  share_blame(history, standings, edit overflows)
   overflows
 }

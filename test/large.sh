@@ -8,7 +8,7 @@ printf 'vehicle,tank,min_economy,max_economy\nVan,25,15,25\n' > vehicles.csv
 check() {
   awk 'BEGIN {
     print "vehicle,time,quantity,odometer"
-    for (i = 0; i < 200000; i++) printf "Van,%d-01-01 08:00,20,%d\n", 2000 + i / 100, '"$1"'
+    for (i = 0; i < 200000; i++) printf "Van,%d-01-01 08:00,20,%s\n", 2000 + i / 100, '"$1"'
   }' > purchases.csv
   code=0
   "$PROGRAM" vehicles.csv purchases.csv > out || code=$?
@@ -20,3 +20,7 @@ all='200,000 purchases for 1 vehicle.'
 check 'i * 400' "0 $all Nothing to flag."
 check '(i % 10 == 5 ? 7 : i * 400)' "1 $all Flags: 20000 odd reading."
 check '500' "1 $all Flags: 199997 impossible, 2 unclear."
+
+# Every tenth purchase is a second swipe with no reading.
+check '(i % 10 == 5 ? "" : (i - int((i + 5) / 10)) * 300)' \
+  "1 $all Flags: 20000 unclear, 20000 odd reading."
