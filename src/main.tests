@@ -421,3 +421,55 @@ test "a purchase can be impossible although its own reading was set aside" with 
     5 purchases for 1 vehicle. Flags: 1 impossible, 1 odd reading.
     """)
 }
+
+test "a second swipe isn't an odd reading, even if its run began days before" with scenarios {
+  rows = """
+    Van 1,2026-03-02 08:00,24,48000
+    Van 1,2026-03-06 08:00,22,48300
+    Van 1,2026-03-06 08:05,10,48300
+    Van 1,2026-03-10 08:00,12,48700
+    Van 1,2026-03-14 08:00,20,49050
+    """
+  expect_report(rows, """
+    Van 1: tank 25 gal (26.25 with tolerance), 15 to 25 mpg
+
+      UNCLEAR, line 4: no room for this purchase, unless a reading is mistyped
+        The purchases from line 2 through line 4 come to 56 gal.
+        From line 2 to line 4 is 300 mi, which burns at most 20 gal at 15 mpg.
+        Even from empty there was room for 26.25 + 20 = 46.25 gal, so that's 9.75 gal too much.
+        A typo in one marked reading would also explain it, so the fuel still counts.
+          line  time              gal  odometer
+             2  2026-03-02 08:00   24     48000
+             3  2026-03-06 08:00   22     48300
+             4  2026-03-06 08:05   10     48300  <- may be mistyped
+
+    5 purchases for 1 vehicle. Flags: 1 unclear.
+    """)
+}
+
+test "a full hour after the previous purchase, it can be an odd reading" with scenarios {
+  rows = """
+    Van 1,2026-03-02 08:00,24,48000
+    Van 1,2026-03-06 08:00,22,48300
+    Van 1,2026-03-06 09:00,10,48300
+    Van 1,2026-03-10 08:00,12,48700
+    Van 1,2026-03-14 08:00,20,49050
+    """
+  expect_report(rows, """
+    Van 1: tank 25 gal (26.25 with tolerance), 15 to 25 mpg
+
+      ODD READING, line 4: mistyped, or else line 4 had no room
+        The purchases from line 2 through line 4 come to 56 gal.
+        From line 2 to line 4 is 300 mi, which burns at most 20 gal at 15 mpg.
+        Even from empty there was room for 26.25 + 20 = 46.25 gal, so that's 9.75 gal too much.
+        Lines 3 and 5 agree with each other, 400 mi apart.
+        Without the marked reading the fuel fits, so it still counts.
+          line  time              gal  odometer
+             2  2026-03-02 08:00   24     48000
+             3  2026-03-06 08:00   22     48300
+             4  2026-03-06 09:00   10     48300  <- odd one out
+             5  2026-03-10 08:00   12     48700
+
+    5 purchases for 1 vehicle. Flags: 1 odd reading.
+    """)
+}
