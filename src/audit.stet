@@ -85,6 +85,13 @@ pub fn audit(history: History) -> List<Finding> {
     }
   }
 
+  // Lack of room less than an hour after the previous purchase is never just an odd reading.
+  claim every finding in result {
+    if finding is :no_room(overflow) and overflow.verdict is :odd_reading(_, _, _) {
+      history.is_hour_after_previous(overflow.run.last)
+    }
+  }
+
   prove every trip: Trip, typo: Size {
     if explains(history, trip, typo) { agree_except(history, typo) }
   } by {

@@ -262,3 +262,32 @@ test "the blame is shared in a crowded history too" (crowd: List<Crowded>) {
 
   expect_blame_is_shared(stops)
 }
+
+table Pause | length: Duration {
+  instant   | 0s
+  minutes   | 5m
+  near_hour | 3599s
+  hour      | 1h
+  days      | 96h
+}
+
+test "times only turn an odd reading into an unclear one, within an hour of the previous purchase" (
+  steps: List<(Wild, Pause)>,
+) {
+  stops = wild_stops(steps.map(((wild, _)) => wild))
+  var purchases = copy history_of(stops).purchases
+  for at in 1..steps.size {
+    purchases[at].time = purchases[at - 1].time + steps[at].1.length
+  }
+
+  var expected = findings_for(stops)
+  for edit finding in expected {
+    if finding is :no_room(overflow)
+        and overflow.verdict is :odd_reading(_, typo, _)
+        and steps[overflow.run.last].1 is :instant | :minutes | :near_hour {
+      finding = :no_room(Overflow { run: overflow.run, verdict: :unclear([typo]) })
+    }
+  }
+
+  expect audit(History(samples.van(), purchases, 0)) == expected
+}

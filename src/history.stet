@@ -47,6 +47,10 @@ pub spec fn History.exact_range(self) -> Int {
   (@capacity.units * @vehicle.best_economy.units).ceil_div(1000)
 }
 
+pub spec fn History.is_hour_after_previous(self, at: Int) -> Bool {
+  0 < at < @purchases.size and @purchases[at].time - @purchases[at - 1].time >= 1h
+}
+
 pub proof fn total_never_falls(history: History, from: Int, to: Int) {
   require from <= to
   claim history.counted_before(from) <= history.counted_before(to)
