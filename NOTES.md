@@ -14,6 +14,7 @@
 6. Every flag shows the figures behind it.
 7. No purchase is called impossible for lack of room if it would fit without one earlier purchase
    whose reading was set aside: blank, unusable, or marked as odd or as maybe mistyped.
+8. Lack of room less than an hour after the vehicle's previous purchase is never just an ODD READING.
 
 ## Other rules
 - A fill with no room that one typo would explain isn't impossible. It's flagged with its figures, as
@@ -29,7 +30,6 @@
   UNCLEAR along with that one. Failing that, one that rule 7 covers is UNCLEAR along with the latest
   set-aside purchase that would do. Either way, only the earlier one's fuel counts from then on, and
   its reading keeps its own flag.
-- Lack of room among purchases less than an hour apart is never called just an ODD READING.
 - One or two stray readings in a row are typos. Three that agree with each other are a jump, and so
   are two at either end of a history.
 - Purchases on either side of a jump are checked separately.

@@ -50,6 +50,8 @@ These are proved of the findings for one vehicle, whenever the check finishes:
   went farther between two of them than a full tank could take it. Then if the readings are right, no
   lack of room is found. If one reading is wrong, by any amount, no purchase is found impossible for
   lack of room, and any lack of room is put down to that reading, alone or as one of two.
+- Lack of room that's found less than an hour after the previous purchase is never put down to just
+  an odd reading.
 
 The rest is only tested, much of it on generated histories against a plain simulation of the tank:
 - that every lack of room is flagged, and that no starting level explains a flagged run

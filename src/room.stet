@@ -151,8 +151,8 @@ fn Conflict.follows_from(self, history: History, earlier: Conflict) -> Bool {
     and fits(history, earlier.opening, @last, @closing, left_out)
 }
 
-// A short distance between purchases this close in time is just what a second swipe looks like, so
-// it's no reason to single out a reading. Clocks aren't trusted enough to rule a typo out, though.
+// No room this soon after the previous purchase is just what a second swipe looks like, so it's no
+// reason to single out a reading. Clocks aren't trusted enough to rule a typo out, though.
 const same_stop = 1h
 
 // `excused` is the previous conflict, if that was put down to a typo.
@@ -166,6 +166,8 @@ fn Conflict.verdict(
   claim every typo in [@opening.at, @closing] {
     if agree_except(history, typo) and not vouched[typo] { result.blames(typo) }
   }
+
+  claim if result is :odd_reading(_, _, _) { history.is_hour_after_previous(@last) }
 
   var suspects = List<Size>()
   if not vouched[@opening.at] and @try_typo(history, @opening.at) != :ruled_out {
@@ -184,7 +186,7 @@ fn Conflict.verdict(
     return :impossible
   }
 
-  elapsed = history.purchases[@last].time - history.purchases[@opening.at].time
+  elapsed = history.purchases[@last].time - history.purchases[@last - 1].time
   if suspects is [typo] and @try_typo(history, typo) == :borne_out and elapsed >= same_stop {
     index = stretch.partition_point(at => at < typo)
     if 0 < index < stretch.size - 1 {
@@ -254,6 +256,15 @@ spec fn is_fair(history: History, vouched: [Bool], overflows: [Overflow]) -> Boo
   }
 }
 
+// Whether no overflow that may be a second swipe passes as just an odd reading.
+spec fn hides_no_swipe(history: History, overflows: [Overflow]) -> Bool {
+  every overflow in overflows {
+    if overflow.verdict is :odd_reading(_, _, _) {
+      history.is_hour_after_previous(overflow.run.last)
+    }
+  }
+}
+
 fn check_stretch(
   history: History,
   stretch: [Size],
@@ -261,12 +272,15 @@ fn check_stretch(
   edit overflows: List<Overflow>,
 ) {
   proved require is_fair(history, vouched, overflows)
+  proved require hides_no_swipe(history, overflows)
   claim is_fair(history, vouched, overflows)
+  claim hides_no_swipe(history, overflows)
 
   var anchors = Heap<Anchor>(), left_out: Fuel = 0, excused: Conflict? = none
   var next = 0  // the first of the stretch's readings that's still ahead, and still trusted
   for at in stretch[0]..stretch[stretch.size - 1] + 1 {
     invariant is_fair(history, vouched, overflows)
+    invariant hides_no_swipe(history, overflows)
 
     closing = stretch.get(next) else break
     left_out_before = left_out
@@ -349,6 +363,8 @@ fn share_blame(history: History, standings: [Standing], edit overflows: List<Ove
     overflows == old overflows
   }
 
+  claim if hides_no_swipe(history, old overflows) { hides_no_swipe(history, overflows) }
+
   var is_set_aside = standings.map(standing => standing != :trusted)
   for overflow in overflows {
     for at in overflow.verdict.suspects() { is_set_aside[at] = true }
@@ -373,6 +389,8 @@ pub fn find_overflows(history: History, standings: [Standing]) -> List<Overflow>
       every overflow in result { overflow.verdict.blames(typo) }
     }
   }
+
+  claim hides_no_swipe(history, result)
 
   var vouched = List.filled_by(standings.size, at => is_vouched_for(history, standings, at))
   var overflows = List<Overflow>()
