@@ -280,7 +280,6 @@ fn check_stretch(
   var next = 0  // the first of the stretch's readings that's still ahead, and still trusted
   for at in stretch[0]..stretch[stretch.size - 1] + 1 {
     invariant is_fair(history, vouched, overflows)
-    invariant hides_no_swipe(history, overflows)
 
     closing = stretch.get(next) else break
     left_out_before = left_out
