@@ -4,6 +4,10 @@
 - **Is a reading set aside if only a later flag marks it as maybe mistyped?** It's taken to be, so
   that no report calls a purchase impossible while it marks one that could share the blame. So a
   new purchase can turn an earlier IMPOSSIBLE into an UNCLEAR.
+- **Should a second swipe be more than an ODD READING when its reading is set aside for another
+  reason, and its fuel then fits?** Say that 22 gal and then 10 gal go in five minutes apart, and the
+  second reading is blank, out of order, or more than a tank's range before the next. No lack of room
+  is found without that reading, and times alone convict nobody, so it's an ODD READING.
 
 ## Rules that must always hold
 1. One mistyped odometer reading never gets a good purchase called impossible.
@@ -14,7 +18,7 @@
 6. Every flag shows the figures behind it.
 7. No purchase is called impossible for lack of room if it would fit without one earlier purchase
    whose reading was set aside: blank, unusable, or marked as odd or as maybe mistyped.
-8. Lack of room less than an hour after the vehicle's previous purchase is never just an ODD READING.
+8. Lack of room less than an hour after the previous purchase is never just an ODD READING.
 
 ## Other rules
 - A fill with no room that one typo would explain isn't impossible. It's flagged with its figures, as

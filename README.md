@@ -41,7 +41,9 @@ up to three decimals, and no thousands separators.
 | NOT CHECKED | The vehicle isn't in the vehicles file. |
 
 A bad purchase that just fits, or whose wrong reading looks ordinary, can still show up at a later
-one. The flag then falls on a good purchase, so look at the whole run that it lists.
+one. The flag then falls on a good purchase, so look at the whole run that it lists. And a second
+swipe whose reading is blank, out of order or too far from a neighbor's may be only an ODD READING,
+if its fuel fits between the readings on either side.
 
 ## What's proved and what's tested
 These are proved of the findings for one vehicle, whenever the check finishes:
