@@ -1,6 +1,9 @@
 # Notes
 
 ## Open questions
+- **Is there a limit to how far a vehicle may have gone on other fuel?** None is assumed, so that
+  rule 1 always holds. With readings of 10000, 1005 and 10100, the first could be the only typo, with
+  9,095 mi on other fuel after the second. So lack of room there is UNCLEAR, and not IMPOSSIBLE.
 - **Is a reading set aside if only a later flag marks it as maybe mistyped?** It's taken to be, so
   that no report calls a purchase impossible while it marks one that could share the blame. So a
   new purchase can turn an earlier IMPOSSIBLE into an UNCLEAR.
@@ -29,7 +32,8 @@
   are more than a full tank's range apart.
 - Times alone never make a purchase impossible.
 - An impossible purchase's fuel isn't counted against later purchases, but its reading is still used.
-- A reading next to one that was singled out is taken as right.
+- A reading next to one that was singled out is taken as right. The exception is when that one is in
+  order with the other readings within two rows of it, since other fuel could then make it true.
 - A purchase that would fit without an earlier one, whose own lack of room was put down to a typo, is
   UNCLEAR along with that one. Failing that, one that rule 7 covers is UNCLEAR along with the latest
   set-aside purchase that would do. Either way, only the earlier one's fuel counts from then on, and

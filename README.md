@@ -48,8 +48,8 @@ if its fuel fits between the readings on either side.
 ## What's proved and what's tested
 These are proved of the findings for one vehicle, whenever the check finishes:
 - A purchase is found to be bigger than the tank exactly when it exceeds the tank plus the tolerance.
-- Suppose that the other purchases really fit, from any starting level, and that the vehicle never
-  went farther between two of them than a full tank could take it. Then if the readings are right, no
+- Suppose that the other purchases really fit, from any starting level, however far the vehicle went
+  on other fuel. Then if the readings are right, no
   lack of room is found. If one reading is wrong, by any amount, no purchase is found impossible for
   lack of room, and any lack of room is put down to that reading, alone or as one of two.
 - Lack of room that's found less than an hour after the previous purchase is never put down to just
@@ -61,5 +61,5 @@ The rest is only tested, much of it on generated histories against a plain simul
 - that a purchase isn't called impossible if it would fit without an earlier one whose reading was set
   aside, and which of those is named
 - histories with several typos, or typos and bad purchases together. Two typos side by side can get
-  a good purchase called impossible, and so can a typo beside a stretch driven on other fuel.
+  a good purchase called impossible.
 - reading the files, ordering the purchases, and the report's wording and figures

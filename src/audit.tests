@@ -186,6 +186,26 @@ test "miles driven on other fuel never cast doubt on a purchase" (legs: List<(Le
   expect findings_for(stops).all(finding => finding is :dispute(_) | :jump(_, _))
 }
 
+test "one typo beside miles driven on other fuel is blamed for any lack of room" (legs: List<Leg>) {
+  trip = honest_trip(0, legs)
+  for gap in 1..trip.size {
+    var driven = copy trip
+    for at in gap..trip.size { driven[at].miles = trip[at].miles.map(miles => miles + 700) }
+
+    // The typo repeats a nearby reading, which can put it on the wrong side of the gap.
+    (first, end) = (max(gap - 2, 0), min(gap + 2, trip.size))
+    for typo in first..end {
+      for repeated in first..end {
+        var stops = copy driven
+        stops[typo].miles = driven[repeated].miles
+        for finding in findings_for(stops) {
+          if finding is :no_room(_) { expect suspects_of(finding).has(typo) }
+        }
+      }
+    }
+  }
+}
+
 test "a swipe with a wild or blank reading never gets a good purchase called impossible" (
   starting_level: Gallons,
   legs: List<Leg>,

@@ -36,15 +36,11 @@ spec fn total_counted(purchases: [Purchase], capacity: Int, end: Int) -> Int {
   }
 }
 
-// These three are in thousandths, for claims.
+// These two are in thousandths, for claims.
 pub spec fn History.counted(self, at: Int) -> Int { counted_of(@purchases, @capacity.units, at) }
 
 pub spec fn History.counted_before(self, end: Int) -> Int {
   total_counted(@purchases, @capacity.units, end)
-}
-
-pub spec fn History.exact_range(self) -> Int {
-  (@capacity.units * @vehicle.best_economy.units).ceil_div(1000)
 }
 
 pub spec fn History.is_hour_after_previous(self, at: Int) -> Bool {

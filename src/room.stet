@@ -207,14 +207,15 @@ fn is_vouched_for(history: History, standings: [Standing], at: Size) -> Bool {
 }
 
 // Whether the reading at `at` is odd, in a way that a typo at `neighbor` wouldn't account for.
+// Being too far from another reading isn't enough, since that may be true of a vehicle that had
+// other fuel.
 fn is_odd_without(history: History, standings: [Standing], at: Size, neighbor: Size) -> Bool {
   claim if agree_except(history, neighbor) and at != neighbor { not result }
 
   if standings[at] != :odd { return false }
   for other in max(at - 2, 0)..min(at + 3, standings.size) {
-    if other != neighbor and other != at and history.disagree(min(at, other), max(at, other)) {
-      return true
-    }
+    if other == neighbor or other == at { continue }
+    if history.disagreement(min(at, other), max(at, other)) == :backward { return true }
   }
 
   false

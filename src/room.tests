@@ -72,8 +72,17 @@ test "the typo can be several purchases back" {
 }
 
 test "the readings that single out a typo aren't excused in turn" {
-  expect verdicts("12@10000 12@1005 12@10100") == [(2, :this_or_earlier(1))]
-  expect verdicts("20@10000 1@1005 20@10100") == [(2, :impossible)]
+  expect verdicts("1@9900 12@10000 12@1005 12@10100") == [(3, :this_or_earlier(2))]
+  expect verdicts("1@9900 20@10000 1@1005 20@10100") == [(3, :impossible)]
+}
+
+test "a reading that's only too far from the others doesn't vouch for its neighbor" {
+  // The van really went 700 miles, partly on other fuel, and then 11010 was typed as 10010.
+  expect verdicts("24@9750 24@10000 1@10700 24@10010") == [(3, :unclear([3]))]
+
+  // The first reading may really be 900, with other fuel after the second.
+  expect verdicts("12@10000 12@1005 12@10100") == [(2, :unclear([0]))]
+  expect verdicts("20@10000 1@1005 20@10100") == [(2, :unclear([0]))]
 }
 
 test "a typo isn't blamed for the next purchase, which had no room anyway" {

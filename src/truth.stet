@@ -8,8 +8,8 @@ pub spec data Trip {
   level: [Int],  // just before the purchase, so the first is the starting level
 }
 
-// Every purchase fit in the tank, and between them the vehicle did no worse than its worst economy
-// and went no farther than a full tank could take it. It may have had other fuel too.
+// Every purchase fit in the tank, and between them the vehicle did no worse than its worst economy.
+// It may have had other fuel too, and so have gone any distance.
 pub spec fn could_happen(history: History, trip: Trip) -> Bool {
   size = history.purchases.size
   trip.odometer.size == size
@@ -24,9 +24,7 @@ spec fn leg_could_happen(history: History, trip: Trip, at: Int) -> Bool {
   if not (0 <= at and at + 1 < trip.odometer.size and at + 1 < trip.level.size) { return false }
   driven = trip.odometer[at + 1] - trip.odometer[at]
   burned = trip.level[at] + history.counted(at) - trip.level[at + 1]
-  0 <= driven
-    and burned * history.vehicle.worst_economy.units <= driven * 1000
-    and driven * 1000 <= history.capacity.units * history.vehicle.best_economy.units
+  0 <= driven and burned * history.vehicle.worst_economy.units <= driven * 1000
 }
 
 // The trip could happen, and every usable reading is true, except perhaps the one at `typo`.
@@ -38,7 +36,8 @@ pub spec fn explains(history: History, trip: Trip, typo: Int) -> Bool {
   }
 }
 
-// What the code relies on: apart from the one at `typo`, any two readings pass both of its checks.
+// What the code relies on: apart from the one at `typo`, any two readings are in order, and leave
+// room for the fuel between them.
 pub spec fn agree_except(history: History, typo: Int) -> Bool {
   every from in 0..history.purchases.size {
     every to in from + 1..history.purchases.size {
@@ -53,13 +52,12 @@ pub spec fn pair_agrees(history: History, from: Int, to: Int) -> Bool {
     (history.purchases[from].reading, history.purchases[to].reading) else return true
   driven = end.units - start.units
   excess = history.counted_before(to + 1) - history.counted_before(from) - history.capacity.units
-  0 <= driven <= history.exact_range() * (to - from)
-    and excess * history.vehicle.worst_economy.units <= driven * 1000
+  0 <= driven and excess * history.vehicle.worst_economy.units <= driven * 1000
 }
 
 proof fn legs_add_up(history: History, trip: Trip, from: Int, to: Int) {
   require could_happen(history, trip), 0 <= from <= to < history.purchases.size
-  claim 0 <= trip.odometer[to] - trip.odometer[from] <= history.exact_range() * (to - from)
+  claim trip.odometer[from] <= trip.odometer[to]
   claim (
     trip.level[from] + history.counted_before(to) - history.counted_before(from) - trip.level[to]
   ) * history.vehicle.worst_economy.units <= (trip.odometer[to] - trip.odometer[from]) * 1000
