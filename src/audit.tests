@@ -1,7 +1,7 @@
 // Checks the audit against a van that's really driven, and against a plain simulation of its tank.
 // Both work in whole gallons, and share no arithmetic with the code.
 import ./fleet { Distance, Fuel }
-import ./samples
+import ./samples { suspects_of }
 
 const tank = 25
 const worst_mpg = 10
@@ -37,15 +37,6 @@ fn honest_trip(starting_level: Gallons, legs: [Leg]) -> List<Stop> {
   }
 
   stops
-}
-
-fn suspects_of(finding: Finding) -> List<Size> {
-  match finding {
-    :dispute(dispute) => dispute.suspects
-    :no_room(overflow) => overflow.verdict.suspects()
-    :unreadable(at) => [at]
-    :over_tank(_) | :jump(_, _) => []
-  }
 }
 
 test "an honest trip has nothing to flag" (starting_level: Gallons, legs: List<Leg>) {

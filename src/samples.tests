@@ -1,4 +1,5 @@
-// Builds histories for the tests.
+// Builds histories for the tests, and reads their findings.
+import ./audit { Finding }
 import ./fleet { Fuel, Distance, Purchase, Vehicle }
 import ./history { History }
 
@@ -28,8 +29,22 @@ pub fn van_history(stops: Str) -> History {
   daily_history(purchases)
 }
 
-// The van's history, with these purchases a day apart.
-pub fn daily_history(take purchases: List<Purchase>) -> History {
+// The same purchases, a day apart.
+pub fn daily(take purchases: List<Purchase>) -> List<Purchase> {
   for at in 0..purchases.size { purchases[at].time = Moment.epoch() + 24h * at }
-  History(van(), purchases, 0)
+  purchases
+}
+
+pub fn daily_history(take purchases: List<Purchase>) -> History {
+  History(van(), daily(purchases), 0)
+}
+
+// The readings that a finding sets aside.
+pub fn suspects_of(finding: Finding) -> List<Size> {
+  match finding {
+    :dispute(dispute) => dispute.suspects
+    :no_room(overflow) => overflow.verdict.suspects()
+    :unreadable(at) => [at]
+    :over_tank(_) | :jump(_, _) => []
+  }
 }

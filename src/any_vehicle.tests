@@ -1,0 +1,161 @@
+// Checks the rules on lack of room for any tank, economy and tolerance, to the last thousandth. The
+// judge is a plain simulation of the tank, which shares no arithmetic with the code.
+import random
+import ./audit { Finding }
+import ./fleet { Distance, DistancePerFuel, Fuel, Vehicle }
+import ./history { History, Tolerance }
+import ./room { Run }
+import ./samples
+
+// Amounts are in thousandths.
+data Stop { fuel: Int, reading: Int? }
+data Case { tank: Int, tolerance: Tolerance, worst: Int, best: Int, stops: List<Stop> }
+
+fn Case.capacity(self) -> Int { (@tank * (100 + @tolerance) + 99) / 100 }
+
+// Every number of digits is as likely as any other.
+fn draw_amount(edit rng: random.Rng, most_digits: Int) -> Int {
+  1 + rng.below(Int(10).pow(1 + rng.below(most_digits)))
+}
+
+// Most drives burn what's then bought, and some are too short by a thousandth, or by a lot.
+fn draw_case(edit rng: random.Rng) -> Case {
+  (tank, worst) = (draw_amount(edit rng, 9), draw_amount(edit rng, 6))
+  best = worst + rng.below(3 * worst)
+  var case = Case { tank, tolerance: rng.below(101), worst, best, stops: [] }
+  var odometer = 1000
+  for at in 0..rng.below(14) {
+    fuel = if at == 0 or rng.below(8) == 0 {
+      case.capacity() + rng.below(3) - 1
+    } else {
+      rng.below(case.capacity() + 1)
+    }
+
+    burned = match rng.below(6) {
+      0 => 0
+      1 => rng.below(fuel + 1)
+      2 => max(fuel - 1, 0)
+      else => fuel
+    }
+
+    odometer += burned * worst / 1000 + rng.below(2)
+    reading: Int? = match rng.below(12) {
+      0 | 1 => none
+      2 => rng.below(2 * odometer)
+      else => odometer
+    }
+
+    case.stops.push(Stop { fuel, reading })
+  }
+
+  case
+}
+
+fn Case.findings(self) -> List<Finding> {
+  vehicle = Vehicle {
+    name: "Truck",
+    tank: Fuel.units(@tank),
+    worst_economy: DistancePerFuel.units(@worst),
+    best_economy: DistancePerFuel.units(@best),
+  }
+
+  purchases = @stops.map(
+    stop => samples.purchase(Fuel.units(stop.fuel), stop.reading.map(n => Distance.units(n)))
+  )
+  audit.audit(History(vehicle, samples.daily(purchases), @tolerance))
+}
+
+// Whether these stops fit in a tank that began empty. Fuel is kept as the distance that it's good
+// for, so nothing is rounded. The driver is allowed anything less than a thousandth over the brim.
+fn Case.holds(self, stops: [Stop]) -> Bool {
+  var level = 0, driven: Int? = none
+  for at, stop in stops {
+    // With no reading, the vehicle drives only as far as it can use, up to the next one.
+    ahead = stops[at..].filter_map(later => later.reading).first()
+    burned = if (driven, ahead) is (some(from), some(to)) {
+      min(to * 1000 - from, level)
+    } else {
+      level
+    }
+
+    level += stop.fuel * @worst - burned
+    if level >= (@capacity() + 1) * @worst { return false }
+    driven = stop.reading.map(reading => reading * 1000) else driven.map(from => from + burned)
+  }
+
+  true
+}
+
+// Whether the run's last purchase fits, by the readings at its ends and any that are left between.
+fn Case.holds_run(self, left: [Stop], run: Run) -> Bool {
+  var stops = copy left
+  for at in [run.opening, run.closing] { stops[at].reading = @stops[at].reading }
+  for at in run.last + 1..=run.closing { stops[at].fuel = 0 }
+  @holds(stops[run.opening..=run.closing])
+}
+
+fn with_no_fuel_at(stops: [Stop], at: Size) -> List<Stop> {
+  var left = copy stops
+  left[at].fuel = 0
+  left
+}
+
+// Takes out what each flag objects to, checking the flag as it goes, and then checks what's left.
+fn Case.expect_rules(self) {
+  findings = @findings()
+  marked = findings.flat_map(finding => samples.suspects_of(finding)).sorted()
+  var left = copy @stops
+  for at in marked { left[at].reading = none }
+  for at, stop in @stops {
+    expect findings.has(:over_tank(at)) == (stop.fuel > @capacity())
+    if stop.fuel > @capacity() { left[at].fuel = 0 }
+  }
+
+  var excused: Size? = none
+  for finding in findings {
+    :no_room(overflow) = finding else continue
+    run = overflow.run
+    expect not @holds_run(left.map(stop => Stop { ..stop, reading: none }), run)
+    if not overflow.verdict.suspects().is_empty() {
+      excused = run.last
+      continue
+    }
+
+    latest = marked.last_where(at => at < run.last and @holds_run(with_no_fuel_at(left, at), run))
+    match overflow.verdict {
+      :this_or_earlier(earlier) => expect earlier == latest or earlier == excused
+      else => expect latest is none
+    }
+
+    left[run.last].fuel = 0
+    excused = none
+  }
+
+  var start = 0
+  for finding in findings {
+    :jump(from, to) = finding else continue
+    expect @holds(left[start..=from])
+    start = to
+  }
+
+  expect @holds(left[start..])
+}
+
+test "the flags agree with a simulated tank" (seed: u64) {
+  var rng = random.new(seed)
+  for _ in 0..40 { draw_case(edit rng).expect_rules() }
+}
+
+test "the drawn histories get every verdict" {
+  var rng = random.new(1), verdicts = List<room.Verdict>()
+  for _ in 0..200 {
+    for finding in draw_case(edit rng).findings() {
+      if finding is :no_room(overflow) { verdicts.push(overflow.verdict) }
+    }
+  }
+
+  expect verdicts.count(verdict => verdict is :impossible) >= 10
+  expect verdicts.count(verdict => verdict is :this_or_earlier(_)) >= 10
+  expect verdicts.count(verdict => verdict is :unclear(_)) >= 10
+  expect verdicts.count(verdict => verdict is :odd_reading(_, _, _)) >= 10
+}
