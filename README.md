@@ -52,11 +52,14 @@ These are proved of the findings for one vehicle, whenever the check finishes:
   on other fuel. Then if the readings are right, no
   lack of room is found. If one reading is wrong, by any amount, no purchase is found impossible for
   lack of room, and any lack of room is put down to that reading, alone or as one of two.
+- Whatever really happened, with any number of typos and bad purchases, no starting level explains a
+  run that's flagged for lack of room. One of its two readings is wrong, or it has a purchase that
+  didn't all go in the tank, and that no earlier flag took out.
 - Lack of room that's found less than an hour after the previous purchase is never put down to just
   an odd reading.
 
 The rest is only tested, much of it on generated histories against a plain simulation of the tank:
-- that every lack of room is flagged, and that no starting level explains a flagged run
+- that every lack of room is flagged
 - that a reading which is out of order or out of range is singled out, and that its fuel counts
 - that a purchase isn't called impossible if it would fit without an earlier one whose reading was set
   aside, and which of those is named

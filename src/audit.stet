@@ -1,8 +1,11 @@
 // Decides what to flag in one vehicle's history.
+part proofs/audit
+
 import ./history { History }
 import ./readings { Standing }
-import ./room { Overflow }
-import ./truth { Trip, explained_readings_agree, explains, agree_except }
+import ./room { Overflow, Run }
+import ./rules { accepted_before, is_innocent, is_refused, lacks_room }
+import ./truth { Trip, could_happen, explained_readings_agree, explains, agree_except }
 
 // Readings in a row that aren't trusted, and the trusted ones on either side.
 pub data Dispute {
@@ -85,6 +88,22 @@ pub fn audit(history: History) -> List<Finding> {
     }
   }
 
+  // A run that's flagged doesn't fit, and has all the fuel that wasn't already refused, even if it
+  // was bought with a mistyped reading.
+  claim every finding in result {
+    if finding is :no_room(overflow) { lacks_room(history, result, overflow.run) }
+  }
+
+  // So whatever really happened, from any starting level, with any number of typos and bad
+  // purchases, something that no earlier flag accounts for is wrong with that run.
+  claim every trip: Trip {
+    every finding in result {
+      if could_happen(history, trip) and finding is :no_room(overflow) {
+        not is_innocent(history, result, trip, overflow.run)
+      }
+    }
+  }
+
   // Lack of room less than an hour after the previous purchase is never just an odd reading.
   claim every finding in result {
     if finding is :no_room(overflow) and overflow.verdict is :odd_reading(_, _, _) {
@@ -105,7 +124,10 @@ pub fn audit(history: History) -> List<Finding> {
 
   standings = readings.standings(history)
   findings.append(reading_findings(history, standings))
-  for overflow in room.find_overflows(history, standings) { findings.push(:no_room(overflow)) }
+  overflows = room.find_overflows(history, standings)
+  for overflow in overflows { findings.push(:no_room(overflow)) }
   findings.sort_by(finding => finding.position())
+  prove lists_overflows(findings, overflows)
+  proof runs_lack_room(history, findings, overflows)
   findings
 }

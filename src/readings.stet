@@ -35,6 +35,8 @@ fn step_cost(history: History, readable: [Size], from_node: Size, to_node: Size)
 }
 
 pub fn standings(history: History) -> List<Standing> {
+  claim result.size == history.purchases.size
+
   var readable = List<Size>()
   for at, purchase in history.purchases {
     if purchase.reading is not none { readable.push(at) }

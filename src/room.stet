@@ -8,10 +8,12 @@
 // A typo can be in order and in range, and still shorten a run. So before a purchase is called
 // impossible, the readings at both ends of its run are tried as typos. Nor is it impossible if the
 // bad purchase could as well be an earlier one, whose reading was set aside.
+part proofs/room
+
 import ./fleet { Fuel, Quantity }
 import ./history { History, total_never_falls }
 import ./readings { Standing }
-import ./truth { agree_except, pair_agrees }
+import ./truth { agree_except, has_reading, has_room_for, pair_agrees }
 
 // The purchases from `opening` through `last`, and the reading that the last was made by.
 pub data Run {
@@ -27,7 +29,8 @@ pub fn Run.fuel(self, history: History) -> Fuel {
 
 fn Run.fits(self, history: History) -> Bool {
   claim if pair_agrees(history, @opening, @closing) { result }
-  claim @closing < history.purchases.size
+  claim has_reading(history, @opening) and has_reading(history, @closing)
+  claim result == @has_room(history)
 
   // The run holds no more fuel than all the purchases up to its closing reading.
   proof total_never_falls(history, @last + 1, @closing + 1)
@@ -135,6 +138,9 @@ pub spec fn Verdict.blames(self, typo: Size) -> Bool {
   }
 }
 
+// Whether the verdict is that the fuel can't be counted, since no typo makes room for it.
+pub spec fn Verdict.refuses(self) -> Bool { self is :impossible | :this_or_earlier(_) }
+
 pub fn Verdict.suspects(self) -> List<Size> {
   match self {
     :impossible | :this_or_earlier(_) => []
@@ -168,6 +174,7 @@ fn Conflict.verdict(
   }
 
   claim if result is :odd_reading(_, _, _) { history.is_hour_after_previous(@last) }
+  claim if result is :unclear(suspects) { suspects.size > 0 }
 
   var suspects = List<Size>()
   if not vouched[@opening.at] and @try_typo(history, @opening.at) != :ruled_out {
@@ -223,6 +230,13 @@ fn is_odd_without(history: History, standings: [Standing], at: Size, neighbor: S
 
 // Splits the trusted readings at each jump, since no distance is known across one.
 fn stretches(history: History, standings: [Standing]) -> List<List<Size>> {
+  claim every stretch in result {
+    stretch.size > 0 and every at in stretch { at < standings.size }
+  }
+
+  claim every i in 1..result.size { result[i - 1][result[i - 1].size - 1] < result[i][0] }
+  claim every stretch in result { stretch[0] <= stretch[stretch.size - 1] }
+
   var stretches = List<List<Size>>(), stretch = List<Size>()
   for at, standing in standings {
     if standing != :trusted { continue }
@@ -240,30 +254,12 @@ fn stretches(history: History, standings: [Standing]) -> List<List<Size>> {
 pub data Overflow { run: Run, verdict: Verdict }
 
 fn runner_up(edit anchors: Heap<Anchor>) -> Anchor? {
+  claim is_permutation(anchors.items(), (old anchors).items())
+
   tightest = try anchors.pop((a, b) => is_tighter(a, b))
   second: Anchor? = anchors.peek()
   anchors.push(tightest, (a, b) => is_tighter(a, b))
   second
-}
-
-// If one typo is all that's wrong, it's still open to suspicion, and every overflow is put down to
-// it.
-spec fn is_fair(history: History, vouched: [Bool], overflows: [Overflow]) -> Bool {
-  every typo: Size {
-    if agree_except(history, typo) {
-      not (typo < vouched.size and vouched[typo])
-        and every overflow in overflows { overflow.verdict.blames(typo) }
-    }
-  }
-}
-
-// Whether no overflow that may be a second swipe passes as just an odd reading.
-spec fn hides_no_swipe(history: History, overflows: [Overflow]) -> Bool {
-  every overflow in overflows {
-    if overflow.verdict is :odd_reading(_, _, _) {
-      history.is_hour_after_previous(overflow.run.last)
-    }
-  }
 }
 
 fn check_stretch(
@@ -274,13 +270,19 @@ fn check_stretch(
 ) {
   proved require is_fair(history, vouched, overflows)
   proved require hides_no_swipe(history, overflows)
+  proved require stretch.size > 0 and stretch[0] <= stretch[stretch.size - 1]
+  proved require are_real(history, overflows, stretch[0])
   claim is_fair(history, vouched, overflows)
   claim hides_no_swipe(history, overflows)
+  claim are_real(history, overflows, stretch[stretch.size - 1] + 1)
 
   var anchors = Heap<Anchor>(), left_out: Fuel = 0, excused: Conflict? = none
   var next = 0  // the first of the stretch's readings that's still ahead, and still trusted
   for at in stretch[0]..stretch[stretch.size - 1] + 1 {
     invariant is_fair(history, vouched, overflows)
+    invariant hides_no_swipe(history, overflows)
+    invariant are_real(history, overflows, at)
+    invariant are_in_step(history, overflows, anchors.items(), left_out.units, at)
 
     closing = stretch.get(next) else break
     left_out_before = left_out
@@ -295,10 +297,14 @@ fn check_stretch(
         beyond: stretch.get(next + 1),
       }
 
+      prove are_in_step(history, overflows, anchors.items(), left_out.units, at)
       verdict = conflict.verdict(history, stretch, vouched, excused)
       suspects = verdict.suspects()
       excused = if suspects.is_empty() { none } else { conflict }
-      overflows.push(Overflow { run: opening.run(at, closing, left_out), verdict })
+      overflow = Overflow { run: opening.run(at, closing, left_out), verdict }
+      proof one_more_overflow(history, overflows, overflow)
+      overflows.push(overflow)
+      prove are_in_step(history, overflows, anchors.items(), left_out.units, at)
 
       // Fuel that no typo makes room for may all have gone elsewhere, so it mustn't crowd out later
       // purchases.
@@ -310,6 +316,9 @@ fn check_stretch(
       }
     }
 
+    prove left_out.units - left_out_before.units
+      == left_out_total(history, overflows, at + 1) - left_out_total(history, overflows, at)
+    prove are_in_step(history, overflows, anchors.items(), left_out_before.units, at)
     if suspects.has(closing) {
       next += 1
     } else if at == closing {
@@ -359,11 +368,7 @@ fn Past.sharer_of_blame(self, history: History, run: Run) -> Size? {
 // Has an impossible purchase share the blame with an earlier one, where it can. Its fuel is left
 // out either way, so this can wait until it's known which readings the whole report marks.
 fn share_blame(history: History, standings: [Standing], edit overflows: List<Overflow>) {
-  claim if not (old overflows).any(overflow => overflow.verdict == :impossible) {
-    overflows == old overflows
-  }
-
-  claim if hides_no_swipe(history, old overflows) { hides_no_swipe(history, overflows) }
+  claim only_shares_blame(old overflows, overflows)
 
   var is_set_aside = standings.map(standing => standing != :trusted)
   for overflow in overflows {
@@ -384,6 +389,7 @@ fn share_blame(history: History, standings: [Standing], edit overflows: List<Ove
 }
 
 pub fn find_overflows(history: History, standings: [Standing]) -> List<Overflow> {
+  proved require standings.size == history.purchases.size
   claim every typo: Size {
     if agree_except(history, typo) {
       every overflow in result { overflow.verdict.blames(typo) }
@@ -391,13 +397,24 @@ pub fn find_overflows(history: History, standings: [Standing]) -> List<Overflow>
   }
 
   claim hides_no_swipe(history, result)
+  claim are_real(history, result, history.purchases.size)
 
   var vouched = List.filled_by(standings.size, at => is_vouched_for(history, standings, at))
   var overflows = List<Overflow>()
-  for stretch in stretches(history, standings) {
+  all_stretches = stretches(history, standings)
+  for index, stretch in all_stretches {
+    invariant is_fair(history, vouched, overflows) and hides_no_swipe(history, overflows)
+    invariant are_real(
+      history,
+      overflows,
+      if index < all_stretches.size { all_stretches[index][0] } else { standings.size },
+    )
+
     check_stretch(history, stretch, edit vouched, edit overflows)
   }
 
+  spec unshared = overflows
   share_blame(history, standings, edit overflows)
+  proof sharing_keeps_totals(history, unshared, overflows)
   overflows
 }

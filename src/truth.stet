@@ -5,35 +5,68 @@ import ./history { History }
 // What really happened at each purchase.
 pub spec data Trip {
   odometer: [Int],
-  level: [Int],  // just before the purchase, so the first is the starting level
+  level: [Int],   // just before the purchase, so the first is the starting level
+  pumped: [Int],  // what went in the tank, whatever was paid for
 }
 
-// Every purchase fit in the tank, and between them the vehicle did no worse than its worst economy.
+// The tank never ran over, and between purchases the vehicle did no worse than its worst economy.
 // It may have had other fuel too, and so have gone any distance.
 pub spec fn could_happen(history: History, trip: Trip) -> Bool {
   size = history.purchases.size
   trip.odometer.size == size
     and trip.level.size == size
+    and trip.pumped.size == size
     and (every at in 0..size {
-      0 <= trip.level[at] and trip.level[at] + history.counted(at) <= history.capacity.units
+      0 <= trip.level[at]
+        and 0 <= trip.pumped[at]
+        and trip.level[at] + trip.pumped[at] <= history.capacity.units
     })
     and (every at in 0..size - 1 { leg_could_happen(history, trip, at) })
 }
 
 spec fn leg_could_happen(history: History, trip: Trip, at: Int) -> Bool {
-  if not (0 <= at and at + 1 < trip.odometer.size and at + 1 < trip.level.size) { return false }
+  if not (0 <= at and at + 1 < min(trip.odometer.size, min(trip.level.size, trip.pumped.size))) {
+    return false
+  }
+
   driven = trip.odometer[at + 1] - trip.odometer[at]
-  burned = trip.level[at] + history.counted(at) - trip.level[at + 1]
+  burned = trip.level[at] + trip.pumped[at] - trip.level[at + 1]
   0 <= driven and burned * history.vehicle.worst_economy.units <= driven * 1000
 }
 
-// The trip could happen, and every usable reading is true, except perhaps the one at `typo`.
+// Whether what was typed at this purchase is what the odometer showed.
+pub spec fn is_true(history: History, trip: Trip, at: Int) -> Bool {
+  has_reading(history, at)
+    and at < trip.odometer.size
+    and reading_at(history, at) == trip.odometer[at]
+}
+
+// The trip could happen, all the fuel that counts went in the tank, and every usable reading is
+// true, except perhaps the one at `typo`.
 pub spec fn explains(history: History, trip: Trip, typo: Int) -> Bool {
   could_happen(history, trip) and every at in 0..history.purchases.size {
-    if at != typo and history.purchases[at].reading is some(reading) {
-      reading.units == trip.odometer[at]
-    }
+    trip.pumped[at] == history.counted(at)
+      and (at == typo or not has_reading(history, at) or is_true(history, trip, at))
   }
+}
+
+pub spec fn has_reading(history: History, at: Int) -> Bool {
+  0 <= at < history.purchases.size and history.purchases[at].reading is not none
+}
+
+pub spec fn reading_at(history: History, at: Int) -> Int {
+  if 0 <= at < history.purchases.size and history.purchases[at].reading is some(reading) {
+    reading.units
+  } else {
+    0
+  }
+}
+
+// Whether this much fuel fits in a tank that began empty, if the distance between two readings was
+// driven at the worst economy. The driver is allowed anything less than a thousandth more.
+pub spec fn has_room_for(history: History, fuel: Int, from: Int, to: Int) -> Bool {
+  (fuel - history.capacity.units - 1) * history.vehicle.worst_economy.units
+    < (reading_at(history, to) - reading_at(history, from)) * 1000
 }
 
 // What the code relies on: apart from the one at `typo`, any two readings are in order, and leave
@@ -58,18 +91,38 @@ pub spec fn pair_agrees(history: History, from: Int, to: Int) -> Bool {
 proof fn legs_add_up(history: History, trip: Trip, from: Int, to: Int) {
   require could_happen(history, trip), 0 <= from <= to < history.purchases.size
   claim trip.odometer[from] <= trip.odometer[to]
-  claim (
-    trip.level[from] + history.counted_before(to) - history.counted_before(from) - trip.level[to]
-  ) * history.vehicle.worst_economy.units <= (trip.odometer[to] - trip.odometer[from]) * 1000
+  claim (trip.level[from] + trip.pumped[from..to].sum() - trip.level[to])
+      * history.vehicle.worst_economy.units
+    <= (trip.odometer[to] - trip.odometer[from]) * 1000
 
   if from < to { legs_add_up(history, trip, from, to - 1) }
+}
+
+// What went in from `from` through `last` is at most a tank, plus what was burned by `to`.
+pub proof fn pumped_fuel_fits(history: History, trip: Trip, from: Int, last: Int, to: Int) {
+  require could_happen(history, trip), 0 <= from <= last <= to < history.purchases.size
+  claim trip.odometer[from] <= trip.odometer[to]
+  claim (trip.pumped[from..last].sum() + trip.pumped[last] - history.capacity.units)
+      * history.vehicle.worst_economy.units
+    <= (trip.odometer[to] - trip.odometer[from]) * 1000
+
+  legs_add_up(history, trip, from, last)
+  legs_add_up(history, trip, last, to)
+}
+
+proof fn counted_was_pumped(history: History, trip: Trip, typo: Int, from: Int, to: Int) {
+  require explains(history, trip, typo), 0 <= from <= to <= history.purchases.size
+  claim trip.pumped[from..to].sum() == history.counted_before(to) - history.counted_before(from)
+
+  if from < to { counted_was_pumped(history, trip, typo, from, to - 1) }
 }
 
 proof fn explained_pair_agrees(history: History, trip: Trip, typo: Int, from: Int, to: Int) {
   require explains(history, trip, typo), 0 <= from < to < history.purchases.size
   claim if from != typo and to != typo { pair_agrees(history, from, to) }
 
-  legs_add_up(history, trip, from, to)
+  pumped_fuel_fits(history, trip, from, to, to)
+  counted_was_pumped(history, trip, typo, from, to)
 }
 
 pub proof fn explained_readings_agree(history: History, trip: Trip, typo: Int) {
@@ -90,5 +143,9 @@ pub proof fn two_full_tanks_are_explained(history: History) {
   require history.purchases.size == 2, history.purchases[0].reading == 0
   require history.capacity == 25, history.purchases.all(purchase => purchase.quantity == 25)
   require history.vehicle.worst_economy == 10, history.vehicle.best_economy == 20
-  claim explains(history, Trip { odometer: [0, 250_000], level: [0, 0] }, 1)
+  claim explains(
+    history,
+    Trip { odometer: [0, 250_000], level: [0, 0], pumped: [25_000, 25_000] },
+    1,
+  )
 }

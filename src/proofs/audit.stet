@@ -1,0 +1,76 @@
+// Carries what's proved of the search over to the terms of rules.stet.
+part of audit
+
+// Whether the findings of no room are just these overflows.
+spec fn lists_overflows(findings: [Finding], overflows: [Overflow]) -> Bool {
+  (every overflow in overflows { findings.has(:no_room(overflow)) }) and every finding in findings {
+    if finding is :no_room(overflow) { overflows.has(overflow) }
+  }
+}
+
+proof fn totals_match(history: History, findings: [Finding], overflows: [Overflow], end: Int) {
+  require lists_overflows(findings, overflows)
+  claim every at in 0..=end {
+    accepted_before(history, findings, at)
+      == history.counted_before(at) - room.left_out_total(history, overflows, at)
+  }
+
+  decreases end
+
+  if end > 0 {
+    totals_match(history, findings, overflows, end - 1)
+    prove is_refused(findings, end - 1) == room.leaves_out(overflows, end - 1)
+  }
+}
+
+proof fn accepted_was_pumped(
+  history: History,
+  findings: [Finding],
+  trip: Trip,
+  run: Run,
+  end: Int,
+) {
+  require could_happen(history, trip), is_innocent(history, findings, trip, run)
+  require run.opening <= end <= run.last
+  claim accepted_before(history, findings, end) - accepted_before(history, findings, run.opening)
+    <= trip.pumped[run.opening..end].sum()
+  decreases end
+
+  if end > run.opening { accepted_was_pumped(history, findings, trip, run, end - 1) }
+}
+
+proof fn no_trip_explains(history: History, findings: [Finding], trip: Trip, run: Run) {
+  require lacks_room(history, findings, run)
+  claim not (could_happen(history, trip) and is_innocent(history, findings, trip, run))
+
+  if could_happen(history, trip) and is_innocent(history, findings, trip, run) {
+    accepted_was_pumped(history, findings, trip, run, run.last)
+    truth.pumped_fuel_fits(history, trip, run.opening, run.last, run.closing)
+  }
+}
+
+proof fn runs_lack_room(history: History, findings: [Finding], overflows: [Overflow]) {
+  require lists_overflows(findings, overflows)
+  require room.are_real(history, overflows, history.purchases.size)
+  claim every finding in findings {
+    if finding is :no_room(overflow) { lacks_room(history, findings, overflow.run) }
+  }
+
+  claim every trip: Trip {
+    every finding in findings {
+      if could_happen(history, trip) and finding is :no_room(overflow) {
+        not is_innocent(history, findings, trip, overflow.run)
+      }
+    }
+  }
+
+  totals_match(history, findings, overflows, history.purchases.size)
+  prove every overflow in overflows { lacks_room(history, findings, overflow.run) }
+  prove every trip: Trip {
+    every overflow in overflows {
+      not (could_happen(history, trip) and is_innocent(history, findings, trip, overflow.run))
+    }
+  } by {
+    no_trip_explains(history, findings, trip, overflow.run)
+  }
+}

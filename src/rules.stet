@@ -1,0 +1,47 @@
+// The terms in which the rules are claimed of one vehicle's findings. Only claims use them, and
+// they use nothing of the search that makes the findings. Amounts are in thousandths.
+import ./audit { Finding }
+import ./history { History }
+import ./room { Run }
+import ./truth { Trip, has_reading, has_room_for, is_true }
+
+// Whether the purchase is flagged as having no room, with no typo to account for that.
+pub spec fn is_refused(findings: [Finding], at: Int) -> Bool {
+  any finding in findings {
+    finding is :no_room(overflow) and overflow.run.last == at and overflow.verdict.refuses()
+  }
+}
+
+// All the fuel bought before `end`, whatever was typed with it, except what was refused or was more
+// than the tank holds.
+pub spec fn accepted_before(history: History, findings: [Finding], end: Int) -> Int {
+  if end <= 0 { return 0 }
+  accepted_before(history, findings, end - 1)
+    + if is_refused(findings, end - 1) { 0 } else { history.counted(end - 1) }
+}
+
+// The run's last purchase, and the fuel that was accepted ahead of it.
+pub spec fn fuel_of(history: History, findings: [Finding], run: Run) -> Int {
+  accepted_before(history, findings, run.last)
+    - accepted_before(history, findings, run.opening)
+    + history.counted(run.last)
+}
+
+// Whether the run has just that fuel, and it doesn't fit between the run's readings.
+pub spec fn lacks_room(history: History, findings: [Finding], run: Run) -> Bool {
+  has_reading(history, run.opening)
+    and has_reading(history, run.closing)
+    and run.amount(history) == fuel_of(history, findings, run)
+    and not has_room_for(history, fuel_of(history, findings, run), run.opening, run.closing)
+}
+
+// Whether nothing was wrong with the run on this trip. The readings at its ends were true, and all
+// its fuel went in the tank, apart from purchases that were refused before its last.
+pub spec fn is_innocent(history: History, findings: [Finding], trip: Trip, run: Run) -> Bool {
+  is_true(history, trip, run.opening)
+    and is_true(history, trip, run.closing)
+    and run.last < trip.pumped.size
+    and every at in run.opening..=run.last {
+      trip.pumped[at] >= history.counted(at) or (at < run.last and is_refused(findings, at))
+    }
+}
