@@ -1,6 +1,7 @@
 // One vehicle's purchases, oldest first, and what its tank and economy allow between them. A
 // position is an index into the purchases.
 import ./fleet { Distance, Fuel, Purchase, Reading, Vehicle }
+import ./truth { readings_disagree }
 
 // How much more than its stated size a tank may take, as a percentage.
 pub type Tolerance = Int where 0 <= it <= 100
@@ -119,4 +120,8 @@ pub fn History.disagreement(self, from: Size, to: Size) -> Disagreement? {
   if distance.units > i128(@range().units) * (to - from) { :too_far } else { none }
 }
 
-pub fn History.disagree(self, from: Size, to: Size) -> Bool { @disagreement(from, to) is not none }
+pub fn History.disagree(self, from: Size, to: Size) -> Bool {
+  claim result == readings_disagree(self, from, to)
+
+  @disagreement(from, to) is not none
+}

@@ -3,6 +3,7 @@
 // An explanation of a history keeps some readings and calls the rest typos. The cheapest ones are
 // found as shortest paths, from each end, and a reading is trusted only if all of them keep it.
 import ./history { History }
+import ./truth { has_reading, readings_disagree }
 
 pub type Standing =
   | trusted   // every best explanation keeps it
@@ -34,11 +35,44 @@ fn step_cost(history: History, readable: [Size], from_node: Size, to_node: Size)
   }
 }
 
+pub spec fn trusted_are_readable(history: History, standings: [Standing]) -> Bool {
+  standings.size == history.purchases.size and every at, standing in standings {
+    (standing == :unreadable) == not has_reading(history, at)
+  }
+}
+
+// The position of the latest trusted reading before `end`, or -1.
+pub spec fn trusted_before(standings: [Standing], end: Int) -> Int {
+  claim -1 <= result < max(end, 0)
+
+  if not (0 < end <= standings.size) { return -1 }
+  if standings[end - 1] == :trusted { end - 1 } else { trusted_before(standings, end - 1) }
+}
+
+pub spec fn is_jump(history: History, standings: [Standing], at: Int) -> Bool {
+  0 <= at < standings.size
+    and standings[at] == :trusted
+    and readings_disagree(history, trusted_before(standings, at), at)
+}
+
+// Whether both readings are trusted, with no jump between them.
+pub spec fn are_linked(history: History, standings: [Standing], from: Int, to: Int) -> Bool {
+  0 <= from <= to < standings.size
+    and standings[from] == :trusted
+    and standings[to] == :trusted
+    and every at in from + 1..=to { not is_jump(history, standings, at) }
+}
+
 pub fn standings(history: History) -> List<Standing> {
-  claim result.size == history.purchases.size
+  claim trusted_are_readable(history, result)
 
   var readable = List<Size>()
   for at, purchase in history.purchases {
+    invariant every done in readable { done < at and has_reading(history, done) }
+    invariant every done in 0..at {
+      if has_reading(history, done) { readable.has(done) }
+    }
+
     if purchase.reading is not none { readable.push(at) }
   }
 
@@ -67,6 +101,12 @@ pub fn standings(history: History) -> List<Standing> {
 
   var standings = List.filled(history.purchases.size, Standing.unreadable)
   for index, at in readable {
+    invariant standings.size == history.purchases.size
+    invariant every i in 0..index { standings[readable[i]] != :unreadable }
+    invariant every other, standing in standings {
+      standing == :unreadable or has_reading(history, other)
+    }
+
     node = index + 1
     may_be_right = cost_from_start[node] + cost_to_end[node] == least
     standings[at] = if not may_be_typo[node] {

@@ -12,8 +12,8 @@ part proofs/room
 
 import ./fleet { Fuel, Quantity }
 import ./history { History, total_never_falls }
-import ./readings { Standing }
-import ./truth { agree_except, has_reading, has_room_for, pair_agrees }
+import ./readings { Standing, are_linked, is_jump, trusted_are_readable, trusted_before }
+import ./truth { agree_except, has_reading, has_room_for, pair_agrees, reading_at }
 
 // The purchases from `opening` through `last`, and the reading that the last was made by.
 pub data Run {
@@ -48,6 +48,8 @@ data Anchor {
 }
 
 fn Anchor.new(history: History, at: Size, left_out_before: Fuel) -> Anchor {
+  claim result.at == at and result.left_out_before == left_out_before and result.is_ranked(history)
+
   counted = history.fuel_through(0, at) - history.fuel_through(at, at) - left_out_before
   rank =
     i128(counted.units) * history.vehicle.worst_economy.units - history.reading(at).units * 1000
@@ -77,6 +79,11 @@ data Conflict {
 
 // With no reading at one end, the vehicle may have gone any distance.
 fn fits(history: History, opening: Anchor?, last: Size, closing: Size?, left_out: Fuel) -> Bool {
+  claim result == has_room_from(history, opening, last + 1, closing, left_out.units)
+  claim if opening is some(anchor) and closing is some(end) {
+    has_reading(history, anchor.at) and has_reading(history, end)
+  }
+
   claim every typo: Size {
     if agree_except(history, typo) and not result {
       (opening is some(anchor) and anchor.at == typo) or closing == typo
@@ -98,6 +105,8 @@ fn Conflict.try_typo(self, history: History, typo: Size) -> Theory {
   claim if agree_except(history, typo) and (typo == @opening.at or typo == @closing) {
     result == :borne_out
   }
+
+  claim if result != :ruled_out { @fits_without(history, typo) }
 
   opening: Anchor? = if typo == @opening.at { @runner_up } else { @opening }
   closing: Size? = if typo == @closing { @beyond } else { @closing }
@@ -130,11 +139,11 @@ pub type Verdict =
   | this_or_earlier(Size)  // it would fit without an earlier purchase that's already in doubt
 
 // Whether the verdict puts an overflow down to this reading, alone or as one of two.
-pub spec fn Verdict.blames(self, typo: Size) -> Bool {
+pub spec fn Verdict.blames(self, typo: Int) -> Bool {
   match self {
     :impossible | :this_or_earlier(_) => false
     :odd_reading(_, at, _) => at == typo
-    :unclear(suspects) => suspects.has(typo)
+    :unclear(suspects) => any at in suspects { at == typo }
   }
 }
 
@@ -174,7 +183,7 @@ fn Conflict.verdict(
   }
 
   claim if result is :odd_reading(_, _, _) { history.is_hour_after_previous(@last) }
-  claim if result is :unclear(suspects) { suspects.size > 0 }
+  claim @is_answered_by(history, result)
 
   var suspects = List<Size>()
   if not vouched[@opening.at] and @try_typo(history, @opening.at) != :ruled_out {
@@ -230,15 +239,28 @@ fn is_odd_without(history: History, standings: [Standing], at: Size, neighbor: S
 
 // Splits the trusted readings at each jump, since no distance is known across one.
 fn stretches(history: History, standings: [Standing]) -> List<List<Size>> {
-  claim every stretch in result {
-    stretch.size > 0 and every at in stretch { at < standings.size }
-  }
-
-  claim every i in 1..result.size { result[i - 1][result[i - 1].size - 1] < result[i][0] }
-  claim every stretch in result { stretch[0] <= stretch[stretch.size - 1] }
+  proved require trusted_are_readable(history, standings)
+  claim are_stretches(history, standings, result)
 
   var stretches = List<List<Size>>(), stretch = List<Size>()
   for at, standing in standings {
+    invariant if stretch.is_empty() {
+      stretches.is_empty() and trusted_before(standings, at) < 0
+    } else {
+      stretch[stretch.size - 1] == trusted_before(standings, at) and is_in_order(history, stretch)
+    }
+
+    invariant every earlier in stretches {
+      is_in_order(history, earlier) and earlier[earlier.size - 1] < stretch[0]
+    }
+
+    invariant stretches.is_empty() or is_jump(history, standings, stretch[0])
+    invariant are_split_at_jumps(history, standings, stretches)
+    invariant every done in 0..at {
+      (standings[done] == :trusted)
+        == (stretch.has(done) or any earlier in stretches { earlier.has(done) })
+    }
+
     if standing != :trusted { continue }
     if stretch.last() is some(from) and history.disagree(from, at) {
       stretches.push(replace(edit stretch, []))
@@ -254,12 +276,144 @@ fn stretches(history: History, standings: [Standing]) -> List<List<Size>> {
 pub data Overflow { run: Run, verdict: Verdict }
 
 fn runner_up(edit anchors: Heap<Anchor>) -> Anchor? {
-  claim is_permutation(anchors.items(), (old anchors).items())
+  proved require is_by_rank(anchors.items()) and anchors.size > 0
+  claim is_by_rank(anchors.items()) and is_permutation(anchors.items(), (old anchors).items())
+  claim anchors.items()[0].at == (old anchors).items()[0].at
+  claim are_tightest(anchors.items(), (old anchors).items()[0], result)
 
+  proof root_is_tightest(anchors.items())
   tightest = try anchors.pop((a, b) => is_tighter(a, b))
+  proof root_is_tightest(anchors.items())
   second: Anchor? = anchors.peek()
   anchors.push(tightest, (a, b) => is_tighter(a, b))
+  proof root_is_tightest(anchors.items())
   second
+}
+
+// How far the search of one stretch has got.
+data Search {
+  anchors: Heap<Anchor> = Heap(),
+  left_out: Fuel = 0,
+  next: Size = 0,  // the first of the stretch's readings that's still ahead, and still trusted
+}
+
+// The tightest run that ends at `at`, unless it fits.
+fn Search.conflict_at(
+  edit self,
+  history: History,
+  stretch: [Size],
+  overflows: [Overflow],
+  at: Size,
+) -> Conflict? {
+  proved require is_in_order(history, stretch) and @next < stretch.size
+  proved require @is_sound(history, stretch, overflows, at, at) and not leaves_out(overflows, at)
+  claim @left_out == old @left_out and @next == old @next
+  claim match result {
+    none => @is_sound(history, stretch, overflows, at, at + 1)
+    some(conflict) => @is_sound(history, stretch, overflows, at, at)
+      and @is_stuck_at(history, stretch, conflict)
+      and conflict.last == at
+  }
+
+  closing = stretch[@next]
+  opening = try @anchors.peek()
+  if fits(history, opening, at, closing, @left_out) {
+    proof root_is_tightest(@anchors.items())
+    proof looser_anchors_have_room(
+      history,
+      @anchors.items(),
+      opening,
+      at + 1,
+      closing,
+      @left_out.units,
+    )
+    return none
+  }
+
+  Conflict {
+    opening,
+    last: at,
+    closing,
+    left_out: @left_out,
+    runner_up: runner_up(edit @anchors),
+    beyond: stretch.get(@next + 1),
+  }
+}
+
+// Lists the conflict as an overflow, and goes on without whatever the verdict blames.
+fn Search.settle(
+  edit self,
+  history: History,
+  stretch: [Size],
+  conflict: Conflict,
+  take verdict: Verdict,
+  edit overflows: List<Overflow>,
+) {
+  proved require is_in_order(history, stretch) and are_real(history, overflows, conflict.last)
+  proved require @is_sound(history, stretch, overflows, conflict.last, conflict.last)
+  proved require @is_stuck_at(history, stretch, conflict)
+    and conflict.is_answered_by(history, verdict)
+  claim overflows.size == old overflows.size + 1
+    and overflows == old overflows + [overflows[overflows.size - 1]]
+  claim overflows[overflows.size - 1].verdict == old verdict
+    and overflows[overflows.size - 1].run.last == conflict.last
+  claim are_real(history, overflows, conflict.last + 1)
+  claim adds_from(history, old overflows, overflows, conflict.last)
+  claim @is_sound(history, stretch, overflows, conflict.last, conflict.last + 1)
+  claim @left_out.units - old @left_out.units
+    == left_out_total(history, overflows, conflict.last + 1)
+      - left_out_total(history, overflows, conflict.last)
+
+  proof verdict_makes_room(history, stretch, overflows, self, conflict, verdict)
+  suspects = verdict.suspects()
+  overflow = Overflow {
+    run: conflict.opening.run(conflict.last, conflict.closing, @left_out),
+    verdict,
+  }
+
+  proof one_more_overflow(history, overflows, overflow)
+  overflows.push(overflow)
+  prove every at: Size {
+    is_suspected(overflows, at) == (is_suspected(old overflows, at) or suspects.has(at))
+  }
+
+  // Fuel that no typo makes room for may all have gone elsewhere, so it mustn't crowd out later
+  // purchases.
+  if suspects.is_empty() {
+    @left_out += history.fuel_through(conflict.last, conflict.last)
+  }
+
+  if suspects.has(conflict.opening.at) { @anchors.pop((a, b) => is_tighter(a, b)) }
+  prove every anchor in @anchors.items() { (old @anchors).items().has(anchor) }
+  prove every anchor in (old @anchors).items() {
+    is_suspected(overflows, anchor.at) or @anchors.items().has(anchor)
+  }
+
+  if suspects.has(conflict.closing) { @next += 1 }
+}
+
+// Moves past a purchase that has been checked. If its reading is still trusted, runs can begin
+// there.
+fn Search.pass(
+  edit self,
+  history: History,
+  stretch: [Size],
+  overflows: [Overflow],
+  at: Size,
+  left_out_before: Fuel,
+) {
+  proved require is_in_order(history, stretch)
+    and @is_sound(history, stretch, overflows, at, at + 1)
+  proved require @left_out.units - left_out_before.units
+    == left_out_total(history, overflows, at + 1) - left_out_total(history, overflows, at)
+  claim @is_sound(history, stretch, overflows, at + 1, at + 1)
+
+  if stretch.get(@next) != at { return }
+  anchor = Anchor(history, at, left_out_before)
+  @anchors.push(anchor, (a, b) => is_tighter(a, b))
+  prove @anchors.items().has(anchor)
+  prove every other in (old @anchors).items() { @anchors.items().has(other) }
+  @next += 1
 }
 
 fn check_stretch(
@@ -270,61 +424,39 @@ fn check_stretch(
 ) {
   proved require is_fair(history, vouched, overflows)
   proved require hides_no_swipe(history, overflows)
-  proved require stretch.size > 0 and stretch[0] <= stretch[stretch.size - 1]
-  proved require are_real(history, overflows, stretch[0])
+  proved require is_in_order(history, stretch) and are_real(history, overflows, stretch[0])
   claim is_fair(history, vouched, overflows)
   claim hides_no_swipe(history, overflows)
   claim are_real(history, overflows, stretch[stretch.size - 1] + 1)
+  claim adds_from(history, old overflows, overflows, stretch[0])
+  claim misses_none(history, stretch, overflows, stretch[stretch.size - 1] + 1)
 
-  var anchors = Heap<Anchor>(), left_out: Fuel = 0, excused: Conflict? = none
-  var next = 0  // the first of the stretch's readings that's still ahead, and still trusted
+  var search = Search {}, excused: Conflict? = none
   for at in stretch[0]..stretch[stretch.size - 1] + 1 {
     invariant is_fair(history, vouched, overflows)
     invariant hides_no_swipe(history, overflows)
     invariant are_real(history, overflows, at)
-    invariant are_in_step(history, overflows, anchors.items(), left_out.units, at)
+    invariant adds_from(history, old overflows, overflows, stretch[0])
+    invariant search.is_sound(history, stretch, overflows, at, at)
+    invariant misses_none(history, stretch, overflows, at)
 
-    closing = stretch.get(next) else break
-    left_out_before = left_out
-    var suspects = List<Size>()
-    if anchors.peek() is some(opening) and not fits(history, opening, at, closing, left_out) {
-      conflict = Conflict {
-        opening,
-        last: at,
-        closing,
-        left_out,
-        runner_up: runner_up(edit anchors),
-        beyond: stretch.get(next + 1),
-      }
-
-      prove are_in_step(history, overflows, anchors.items(), left_out.units, at)
+    if search.next == stretch.size { break }
+    left_out_before = search.left_out
+    spec earlier = overflows
+    if search.conflict_at(history, stretch, overflows, at) is some(conflict) {
       verdict = conflict.verdict(history, stretch, vouched, excused)
       suspects = verdict.suspects()
+      search.settle(history, stretch, conflict, verdict, edit overflows)
+      proof still_misses_none(history, stretch, earlier, overflows, at)
       excused = if suspects.is_empty() { none } else { conflict }
-      overflow = Overflow { run: opening.run(at, closing, left_out), verdict }
-      proof one_more_overflow(history, overflows, overflow)
-      overflows.push(overflow)
-      prove are_in_step(history, overflows, anchors.items(), left_out.units, at)
-
-      // Fuel that no typo makes room for may all have gone elsewhere, so it mustn't crowd out later
-      // purchases.
-      if suspects.is_empty() { left_out += history.fuel_through(at, at) }
-      if suspects.has(opening.at) { anchors.pop((a, b) => is_tighter(a, b)) }
       if suspects is [typo] {
         if typo > 0 { vouched[typo - 1] = true }
         if typo + 1 < vouched.size { vouched[typo + 1] = true }
       }
     }
 
-    prove left_out.units - left_out_before.units
-      == left_out_total(history, overflows, at + 1) - left_out_total(history, overflows, at)
-    prove are_in_step(history, overflows, anchors.items(), left_out_before.units, at)
-    if suspects.has(closing) {
-      next += 1
-    } else if at == closing {
-      anchors.push(Anchor(history, at, left_out_before), (a, b) => is_tighter(a, b))
-      next += 1
-    }
+    proof misses_none_at(history, stretch, overflows, search, at)
+    search.pass(history, stretch, overflows, at, left_out_before)
   }
 }
 
@@ -389,7 +521,7 @@ fn share_blame(history: History, standings: [Standing], edit overflows: List<Ove
 }
 
 pub fn find_overflows(history: History, standings: [Standing]) -> List<Overflow> {
-  proved require standings.size == history.purchases.size
+  proved require trusted_are_readable(history, standings)
   claim every typo: Size {
     if agree_except(history, typo) {
       every overflow in result { overflow.verdict.blames(typo) }
@@ -398,6 +530,7 @@ pub fn find_overflows(history: History, standings: [Standing]) -> List<Overflow>
 
   claim hides_no_swipe(history, result)
   claim are_real(history, result, history.purchases.size)
+  claim misses_none_anywhere(history, standings, result)
 
   var vouched = List.filled_by(standings.size, at => is_vouched_for(history, standings, at))
   var overflows = List<Overflow>()
@@ -409,10 +542,21 @@ pub fn find_overflows(history: History, standings: [Standing]) -> List<Overflow>
       overflows,
       if index < all_stretches.size { all_stretches[index][0] } else { standings.size },
     )
+    invariant every i in 0..index {
+      misses_none(history, all_stretches[i], overflows, standings.size)
+    }
 
+    spec earlier = overflows
     check_stretch(history, stretch, edit vouched, edit overflows)
+    prove every i in 0..index {
+      misses_none(history, all_stretches[i], overflows, standings.size)
+    } by {
+      prove every at in all_stretches[i] { at < stretch[0] }
+      still_misses_none(history, all_stretches[i], earlier, overflows, stretch[0])
+    }
   }
 
+  proof stretches_cover_all(history, standings, all_stretches, overflows)
   spec unshared = overflows
   share_blame(history, standings, edit overflows)
   proof sharing_keeps_totals(history, unshared, overflows)

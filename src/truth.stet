@@ -62,6 +62,15 @@ pub spec fn reading_at(history: History, at: Int) -> Int {
   }
 }
 
+// Whether the odometer goes back, or on by more than a full tank's range for each stop.
+pub spec fn readings_disagree(history: History, from: Int, to: Int) -> Bool {
+  driven = reading_at(history, to) - reading_at(history, from)
+  range = (history.capacity.units * history.vehicle.best_economy.units).ceil_div(1000)
+  has_reading(history, from)
+    and has_reading(history, to)
+    and not (0 <= driven <= range * (to - from))
+}
+
 // Whether this much fuel fits in a tank that began empty, if the distance between two readings was
 // driven at the worst economy. The driver is allowed anything less than a thousandth more.
 pub spec fn has_room_for(history: History, fuel: Int, from: Int, to: Int) -> Bool {

@@ -71,18 +71,14 @@ pub spec fn are_real(history: History, overflows: [Overflow], end: Int) -> Bool 
     }
 }
 
-// Each anchor is before `end`, and knows how much has been left out since.
-spec fn are_in_step(
-  history: History,
-  overflows: [Overflow],
-  anchors: [Anchor],
-  left_out: Int,
-  end: Int,
-) -> Bool {
-  every anchor in anchors {
-    anchor.at < end
-      and left_out - anchor.left_out_before.units
-        == left_out_total(history, overflows, end) - left_out_total(history, overflows, anchor.at)
+pub spec fn is_suspected(overflows: [Overflow], at: Int) -> Bool {
+  any overflow in overflows { overflow.verdict.blames(at) }
+}
+
+// Whether `after` only adds overflows, of purchases from `start` on.
+spec fn adds_from(history: History, before: [Overflow], after: [Overflow], start: Int) -> Bool {
+  (every overflow in before { after.has(overflow) }) and every at in 0..=start {
+    left_out_total(history, after, at) == left_out_total(history, before, at)
   }
 }
 
@@ -115,5 +111,294 @@ proof fn sharing_keeps_totals(history: History, before: [Overflow], after: [Over
     left_out_total(history, after, at) == left_out_total(history, before, at)
   }
 
+  claim every at in 0..history.purchases.size {
+    is_suspected(after, at) == is_suspected(before, at)
+  }
+
   same_left_out(history, after, before, history.purchases.size)
+}
+
+spec fn is_in_order(history: History, stretch: [Size]) -> Bool {
+  stretch.size > 0
+    and (every at in stretch { has_reading(history, at) })
+    and every i in 0..stretch.size {
+      every j in i + 1..stretch.size {
+        stretch[i] < stretch[j]
+          and reading_at(history, stretch[i]) <= reading_at(history, stretch[j])
+      }
+    }
+}
+
+pub spec fn kept_before(history: History, overflows: [Overflow], end: Int) -> Int {
+  history.counted_before(end) - left_out_total(history, overflows, end)
+}
+
+// Whether the fuel that's kept fits between two readings, unless one of them is suspected.
+pub spec fn is_clear(history: History, overflows: [Overflow], from: Int, to: Int) -> Bool {
+  fuel = kept_before(history, overflows, to + 1) - kept_before(history, overflows, from)
+  is_suspected(overflows, from)
+    or is_suspected(overflows, to)
+    or has_room_for(history, fuel, from, to)
+}
+
+spec fn misses_none(history: History, stretch: [Size], overflows: [Overflow], end: Int) -> Bool {
+  every from in stretch {
+    every to in stretch {
+      if from < to < end { is_clear(history, overflows, from, to) }
+    }
+  }
+}
+
+pub spec fn misses_none_anywhere(
+  history: History,
+  standings: [Standing],
+  overflows: [Overflow],
+) -> Bool {
+  every from in 0..standings.size {
+    every to in from + 1..standings.size {
+      if are_linked(history, standings, from, to) { is_clear(history, overflows, from, to) }
+    }
+  }
+}
+
+spec fn are_split_at_jumps(
+  history: History,
+  standings: [Standing],
+  stretches: [List<Size>],
+) -> Bool {
+  (every stretch in stretches { is_in_order(history, stretch) })
+    and (every i in 1..stretches.size { is_jump(history, standings, stretches[i][0]) })
+    and every i in 0..stretches.size {
+      every j in i + 1..stretches.size { stretches[i][stretches[i].size - 1] < stretches[j][0] }
+    }
+}
+
+spec fn are_stretches(history: History, standings: [Standing], stretches: [List<Size>]) -> Bool {
+  are_split_at_jumps(history, standings, stretches) and every at, standing in standings {
+    (standing == :trusted) == any stretch in stretches { stretch.has(at) }
+  }
+}
+
+proof fn linked_readings_share_a_stretch(
+  history: History,
+  standings: [Standing],
+  stretches: [List<Size>],
+  from: Size,
+  to: Size,
+) {
+  require are_stretches(history, standings, stretches)
+  claim if are_linked(history, standings, from, to) {
+    every stretch in stretches { stretch.has(from) == stretch.has(to) }
+  }
+
+  prove every i in 0..stretches.size {
+    every at in stretches[i] { stretches[i][0] <= at <= stretches[i][stretches[i].size - 1] }
+  }
+
+  if are_linked(history, standings, from, to) {
+    prove every i in 0..stretches.size {
+      every j in 0..stretches.size {
+        if stretches[i].has(from) and stretches[j].has(to) { i == j }
+      }
+    }
+  }
+}
+
+proof fn stretches_cover_all(
+  history: History,
+  standings: [Standing],
+  stretches: [List<Size>],
+  overflows: [Overflow],
+) {
+  require are_stretches(history, standings, stretches)
+  require every stretch in stretches { misses_none(history, stretch, overflows, standings.size) }
+  claim misses_none_anywhere(history, standings, overflows)
+
+  prove every from in 0..standings.size {
+    every to in from + 1..standings.size {
+      if are_linked(history, standings, from, to) { is_clear(history, overflows, from, to) }
+    }
+  } by {
+    linked_readings_share_a_stretch(history, standings, stretches, from, to)
+  }
+}
+
+proof fn still_misses_none(
+  history: History,
+  stretch: [Size],
+  before: [Overflow],
+  after: [Overflow],
+  end: Int,
+) {
+  require misses_none(history, stretch, before, end), adds_from(history, before, after, end)
+  claim misses_none(history, stretch, after, end)
+}
+
+spec fn Anchor.is_ranked(self, history: History) -> Bool {
+  has_reading(history, @at)
+    and @rank
+      == (history.counted_before(@at) - @left_out_before.units)
+          * history.vehicle.worst_economy.units
+        - reading_at(history, @at) * 1000
+}
+
+// Whether the fuel from the anchor up to `end` fits by the closing reading. `left_out` is the total
+// so far.
+spec fn has_room_from(
+  history: History,
+  opening: Anchor?,
+  end: Int,
+  closing: Size?,
+  left_out: Int,
+) -> Bool {
+  (some(anchor), some(to)) = (opening, closing) else return true
+  bought = history.counted_before(end) - history.counted_before(anchor.at)
+  has_room_for(history, bought - (left_out - anchor.left_out_before.units), anchor.at, to)
+}
+
+// This is why only the tightest anchor has to be tried.
+proof fn looser_anchors_have_room(
+  history: History,
+  anchors: [Anchor],
+  tightest: Anchor,
+  end: Int,
+  closing: Size?,
+  left_out: Int,
+) {
+  require tightest.is_ranked(history), every anchor in anchors { anchor.is_ranked(history) }
+  claim every anchor in anchors {
+    if tightest.rank <= anchor.rank and has_room_from(history, tightest, end, closing, left_out) {
+      has_room_from(history, anchor, end, closing, left_out)
+    }
+  }
+}
+
+spec fn is_by_rank(anchors: [Anchor]) -> Bool { is_heap(anchors, (a, b) => is_tighter(a, b)) }
+
+proof fn root_is_tightest(anchors: [Anchor]) {
+  require is_by_rank(anchors)
+  claim every anchor in anchors { not is_tighter(anchor, anchors[0]) }
+
+  heap_root_is_minimum(anchors, (a, b) => is_tighter(a, b))
+}
+
+spec fn are_tightest(anchors: [Anchor], first: Anchor, second: Anchor?) -> Bool {
+  anchors.has(first)
+    and (if second is some(other) { anchors.has(other) })
+    and every anchor in anchors {
+      first.rank <= anchor.rank
+        and (anchor.at == first.at or (second is some(other) and other.rank <= anchor.rank))
+    }
+}
+
+// The search has passed the readings before `at`, and has made room for the fuel before `end`.
+spec fn Search.is_sound(
+  self,
+  history: History,
+  stretch: [Size],
+  overflows: [Overflow],
+  at: Int,
+  end: Int,
+) -> Bool {
+  anchors = @anchors.items()
+  @next <= stretch.size
+    and (@next == stretch.size or at <= stretch[@next])
+    and is_by_rank(anchors)
+    and (every anchor in anchors { anchor.at < at and anchor.is_ranked(history) })
+    and (every anchor in anchors {
+      @left_out.units - anchor.left_out_before.units
+        == left_out_total(history, overflows, end) - left_out_total(history, overflows, anchor.at)
+    })
+    and (every i in 0..@next {
+      is_suspected(overflows, stretch[i]) or any anchor in anchors { anchor.at == stretch[i] }
+    })
+    and every anchor in anchors {
+      is_suspected(overflows, anchor.at)
+        or has_room_from(history, anchor, end, stretch.get(@next), @left_out.units)
+    }
+}
+
+spec fn Search.is_stuck_at(self, history: History, stretch: [Size], conflict: Conflict) -> Bool {
+  conflict.left_out == @left_out
+    and stretch.get(@next) == conflict.closing
+    and stretch.get(@next + 1) == conflict.beyond
+    and @anchors.size > 0
+    and @anchors.items()[0].at == conflict.opening.at
+    and are_tightest(@anchors.items(), conflict.opening, conflict.runner_up)
+    and not has_room_from(
+      history,
+      conflict.opening,
+      conflict.last + 1,
+      conflict.closing,
+      @left_out.units,
+    )
+}
+
+spec fn Conflict.fits_without(self, history: History, typo: Int) -> Bool {
+  opening: Anchor? = if typo == @opening.at { @runner_up } else { @opening }
+  closing: Size? = if typo == @closing { @beyond } else { @closing }
+  has_room_from(history, opening, @last + 1, closing, @left_out.units)
+}
+
+// The verdict refuses the fuel, or else blames one or both of the run's readings, and the run fits
+// without each one that it blames.
+spec fn Conflict.is_answered_by(self, history: History, verdict: Verdict) -> Bool {
+  verdict.refuses() == not (verdict.blames(@opening.at) or verdict.blames(@closing))
+    and (if verdict.blames(@opening.at) { @fits_without(history, @opening.at) })
+    and (if verdict.blames(@closing) { @fits_without(history, @closing) })
+    and every at: Size {
+      if verdict.blames(at) { at == @opening.at or at == @closing }
+    }
+}
+
+// Whichever reading is blamed, all the runs that do without it have room.
+proof fn verdict_makes_room(
+  history: History,
+  stretch: [Size],
+  overflows: [Overflow],
+  search: Search,
+  conflict: Conflict,
+  verdict: Verdict,
+) {
+  require search.is_sound(history, stretch, overflows, conflict.last, conflict.last)
+  require search.is_stuck_at(history, stretch, conflict), conflict.is_answered_by(history, verdict)
+  claim if verdict.blames(conflict.closing) {
+    every anchor in search.anchors.items() {
+      has_room_from(history, anchor, conflict.last + 1, conflict.beyond, search.left_out.units)
+    }
+  }
+
+  claim if verdict.blames(conflict.opening.at) {
+    every anchor in search.anchors.items() {
+      anchor.at == conflict.opening.at
+        or has_room_from(
+          history,
+          anchor,
+          conflict.last + 1,
+          conflict.closing,
+          search.left_out.units,
+        )
+    }
+  }
+
+  (anchors, end) = (search.anchors.items(), conflict.last + 1)
+  looser_anchors_have_room(
+    history, anchors, conflict.opening, end, conflict.beyond, search.left_out.units,
+  )
+  if conflict.runner_up is some(second) {
+    looser_anchors_have_room(history, anchors, second, end, conflict.closing, search.left_out.units)
+  }
+}
+
+// Once the purchase at `at` has been checked, no overflow that ends there is missed.
+proof fn misses_none_at(
+  history: History,
+  stretch: [Size],
+  overflows: [Overflow],
+  search: Search,
+  at: Int,
+) {
+  require is_in_order(history, stretch), search.is_sound(history, stretch, overflows, at, at + 1)
+  require misses_none(history, stretch, overflows, at)
+  claim misses_none(history, stretch, overflows, at + 1)
 }
