@@ -55,12 +55,14 @@ These are proved of the findings for one vehicle, whenever the check finishes:
 - Whatever really happened, with any number of typos and bad purchases, no starting level explains a
   run that's flagged for lack of room. One of its two readings is wrong, or it has a purchase that
   didn't all go in the tank, and that no earlier flag took out.
+- No overflow goes unmentioned. Take any two readings that aren't flagged, with no jump between them.
+  All the fuel from one through the other fits, apart from purchases that are flagged as not fitting.
+  Fuel that was bought with a mistyped or blank reading counts, here and in a flagged run.
 - Lack of room that's found less than an hour after the previous purchase is never put down to just
   an odd reading.
 
 The rest is only tested, much of it on generated histories against a plain simulation of the tank:
-- that every lack of room is flagged
-- that a reading which is out of order or out of range is singled out, and that its fuel counts
+- that a reading which is out of order or out of range is singled out
 - that a purchase isn't called impossible if it would fit without an earlier one whose reading was set
   aside, and which of those is named
 - histories with several typos, or typos and bad purchases together. Two typos side by side can get

@@ -2,9 +2,10 @@
 part proofs/audit
 
 import ./history { History }
-import ./readings { Standing }
+import ./readings { Standing, are_linked, is_jump, trusted_before }
 import ./room { Overflow, Run }
-import ./rules { accepted_before, is_innocent, is_refused, lacks_room }
+import ./rules { accepted_before, has_jump_between, is_accounted_for, is_innocent, is_refused }
+import ./rules { is_set_aside, lacks_room, sets_aside }
 import ./truth { Trip, could_happen, explained_readings_agree, explains, agree_except }
 
 // Readings in a row that aren't trusted, and the trusted ones on either side.
@@ -43,10 +44,25 @@ fn dispute(
 
 fn reading_findings(history: History, standings: [Standing]) -> List<Finding> {
   claim every finding in result { finding is not (:over_tank(_) | :no_room(_)) }
+  claim lists_readings(history, standings, result)
 
   var findings = List<Finding>(), suspects = List<Size>()
   var last_trusted: Size? = none
   for at, standing in standings {
+    invariant (last_trusted else -1) == trusted_before(standings, at)
+    invariant every other: Size {
+      (other < at and standings[other] != :trusted)
+        == (suspects.has(other) or is_set_aside(findings, other))
+    }
+
+    invariant every other in 0..at {
+      if is_jump(history, standings, other) { has_jump_between(findings, other - 1, other) }
+    }
+
+    invariant every finding in findings {
+      if finding is :jump(_, to) { is_jump(history, standings, to) }
+    }
+
     match standing {
       :unreadable => findings.push(:unreadable(at))
       :odd | :doubtful => suspects.push(at)
@@ -104,6 +120,11 @@ pub fn audit(history: History) -> List<Finding> {
     }
   }
 
+  // No overflow goes unmentioned. Fuel that was bought with a mistyped reading counts here too.
+  claim every from in 0..history.purchases.size {
+    every to in from + 1..history.purchases.size { is_accounted_for(history, result, from, to) }
+  }
+
   // Lack of room less than an hour after the previous purchase is never just an odd reading.
   claim every finding in result {
     if finding is :no_room(overflow) and overflow.verdict is :odd_reading(_, _, _) {
@@ -123,11 +144,20 @@ pub fn audit(history: History) -> List<Finding> {
   }
 
   standings = readings.standings(history)
-  findings.append(reading_findings(history, standings))
+  of_readings = reading_findings(history, standings)
+  spec listed = of_readings
+  findings.append(of_readings)
   overflows = room.find_overflows(history, standings)
   for overflow in overflows { findings.push(:no_room(overflow)) }
   findings.sort_by(finding => finding.position())
   prove lists_overflows(findings, overflows)
+  prove every finding in listed { findings.has(finding) }
+  prove every finding in findings {
+    finding is :over_tank(_) | :no_room(_) or listed.has(finding)
+  }
+
+  prove lists_readings(history, standings, findings)
   proof runs_lack_room(history, findings, overflows)
+  proof all_is_accounted_for(history, standings, findings, overflows)
   findings
 }

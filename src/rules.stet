@@ -12,6 +12,24 @@ pub spec fn is_refused(findings: [Finding], at: Int) -> Bool {
   }
 }
 
+pub spec fn sets_aside(finding: Finding, at: Int) -> Bool {
+  match finding {
+    :unreadable(unreadable) => unreadable == at
+    :dispute(dispute) => any suspect in dispute.suspects { suspect == at }
+    :no_room(overflow) => overflow.verdict.blames(at)
+    :over_tank(_) | :jump(_, _) => false
+  }
+}
+
+// Whether the reading is flagged as unusable, odd or maybe mistyped.
+pub spec fn is_set_aside(findings: [Finding], at: Int) -> Bool {
+  any finding in findings { sets_aside(finding, at) }
+}
+
+pub spec fn has_jump_between(findings: [Finding], from: Int, to: Int) -> Bool {
+  any finding in findings { finding is :jump(_, at) and from < at <= to }
+}
+
 // All the fuel bought before `end`, whatever was typed with it, except what was refused or was more
 // than the tank holds.
 pub spec fn accepted_before(history: History, findings: [Finding], end: Int) -> Int {
@@ -44,4 +62,16 @@ pub spec fn is_innocent(history: History, findings: [Finding], trip: Trip, run: 
     and every at in run.opening..=run.last {
       trip.pumped[at] >= history.counted(at) or (at < run.last and is_refused(findings, at))
     }
+}
+
+// Whether all the accepted fuel from one reading through another fits between them, or else the
+// findings give a reason not to compare the two.
+pub spec fn is_accounted_for(history: History, findings: [Finding], from: Int, to: Int) -> Bool {
+  fuel = accepted_before(history, findings, to + 1) - accepted_before(history, findings, from)
+  is_set_aside(findings, from)
+    or is_set_aside(findings, to)
+    or has_jump_between(findings, from, to)
+    or (has_reading(history, from)
+      and has_reading(history, to)
+      and has_room_for(history, fuel, from, to))
 }

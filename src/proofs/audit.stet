@@ -8,6 +8,32 @@ spec fn lists_overflows(findings: [Finding], overflows: [Overflow]) -> Bool {
   }
 }
 
+// Whether the findings list just the readings that aren't trusted, and the jumps.
+spec fn lists_readings(history: History, standings: [Standing], findings: [Finding]) -> Bool {
+  (every at, standing in standings {
+    (standing != :trusted)
+      == any finding in findings { finding is not :no_room(_) and sets_aside(finding, at) }
+  })
+    and (every at in 0..standings.size {
+      if is_jump(history, standings, at) { has_jump_between(findings, at - 1, at) }
+    })
+    and every finding in findings {
+      if finding is :jump(_, to) { is_jump(history, standings, to) }
+    }
+}
+
+proof fn set_aside_matches(
+  history: History,
+  standings: [Standing],
+  findings: [Finding],
+  overflows: [Overflow],
+) {
+  require lists_readings(history, standings, findings), lists_overflows(findings, overflows)
+  claim every at, standing in standings {
+    is_set_aside(findings, at) == (standing != :trusted or room.is_suspected(overflows, at))
+  }
+}
+
 proof fn totals_match(history: History, findings: [Finding], overflows: [Overflow], end: Int) {
   require lists_overflows(findings, overflows)
   claim every at in 0..=end {
@@ -72,5 +98,30 @@ proof fn runs_lack_room(history: History, findings: [Finding], overflows: [Overf
     }
   } by {
     no_trip_explains(history, findings, trip, overflow.run)
+  }
+}
+
+proof fn all_is_accounted_for(
+  history: History,
+  standings: [Standing],
+  findings: [Finding],
+  overflows: [Overflow],
+) {
+  require lists_readings(history, standings, findings), lists_overflows(findings, overflows)
+  require readings.trusted_are_readable(history, standings)
+  require room.misses_none_anywhere(history, standings, overflows)
+  claim every from in 0..history.purchases.size {
+    every to in from + 1..history.purchases.size { is_accounted_for(history, findings, from, to) }
+  }
+
+  totals_match(history, findings, overflows, history.purchases.size)
+  set_aside_matches(history, standings, findings, overflows)
+  prove every from in 0..history.purchases.size {
+    every to in from + 1..history.purchases.size {
+      is_set_aside(findings, from)
+        or is_set_aside(findings, to)
+        or has_jump_between(findings, from, to)
+        or are_linked(history, standings, from, to)
+    }
   }
 }
