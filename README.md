@@ -58,13 +58,14 @@ These are proved of the findings for one vehicle, whenever the check finishes:
 - No overflow goes unmentioned. Take any two readings that aren't flagged, with no jump between them.
   All the fuel from one through the other fits, apart from purchases that are flagged as not fitting.
   Fuel that was bought with a mistyped or blank reading counts, here and in a flagged run.
+- No purchase is impossible if it would fit without one earlier purchase whose reading is set aside.
+  And it only shares the blame with one that's in doubt, and without which the run that's shown fits.
 - Lack of room that's found less than an hour after the previous purchase is never put down to just
   an odd reading.
 
 The rest is only tested, much of it on generated histories against a plain simulation of the tank:
 - that a reading which is out of order or out of range is singled out
-- that a purchase isn't called impossible if it would fit without an earlier one whose reading was set
-  aside, and which of those is named
+- which earlier purchase is named, when several could share the blame
 - histories with several typos, or typos and bad purchases together. Two typos side by side can get
   a good purchase called impossible.
 - reading the files, ordering the purchases, and the report's wording and figures

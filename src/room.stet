@@ -37,6 +37,12 @@ fn Run.fits(self, history: History) -> Bool {
   history.has_room(@fuel(history), @opening, @closing)
 }
 
+fn Run.fits_without(self, history: History, at: Size) -> Bool {
+  claim result == @has_room_without(history, at)
+
+  Run { ..self, left_out: @left_out + history.fuel_through(at, at) }.fits(history)
+}
+
 // A trusted reading where a run can begin.
 data Anchor {
   at: Size,
@@ -76,6 +82,8 @@ data Conflict {
   where opening.at < last <= closing
     and not (runner_up is some(other) and other.at == opening.at)
     and not (beyond is some(at) and at <= closing)
+
+fn Conflict.run(self) -> Run { @opening.run(@last, @closing, @left_out) }
 
 // With no reading at one end, the vehicle may have gone any distance.
 fn fits(history: History, opening: Anchor?, last: Size, closing: Size?, left_out: Fuel) -> Bool {
@@ -184,6 +192,19 @@ fn Conflict.verdict(
 
   claim if result is :odd_reading(_, _, _) { history.is_hour_after_previous(@last) }
   claim @is_answered_by(history, result)
+  claim if result is :unclear(suspects) { suspects.size > 0 }
+  claim if result is :this_or_earlier(at) {
+    excused is some(earlier)
+      and earlier.last == at
+      and @opening.at <= at
+      and has_room_from(
+        history,
+        @opening,
+        @last + 1,
+        @closing,
+        @left_out.units + history.counted(at),
+      )
+  }
 
   var suspects = List<Size>()
   if not vouched[@opening.at] and @try_typo(history, @opening.at) != :ruled_out {
@@ -353,10 +374,7 @@ fn Search.settle(
   proved require @is_sound(history, stretch, overflows, conflict.last, conflict.last)
   proved require @is_stuck_at(history, stretch, conflict)
     and conflict.is_answered_by(history, verdict)
-  claim overflows.size == old overflows.size + 1
-    and overflows == old overflows + [overflows[overflows.size - 1]]
-  claim overflows[overflows.size - 1].verdict == old verdict
-    and overflows[overflows.size - 1].run.last == conflict.last
+  claim overflows == old overflows + [Overflow { run: conflict.run(), verdict: old verdict }]
   claim are_real(history, overflows, conflict.last + 1)
   claim adds_from(history, old overflows, overflows, conflict.last)
   claim @is_sound(history, stretch, overflows, conflict.last, conflict.last + 1)
@@ -366,11 +384,7 @@ fn Search.settle(
 
   proof verdict_makes_room(history, stretch, overflows, self, conflict, verdict)
   suspects = verdict.suspects()
-  overflow = Overflow {
-    run: conflict.opening.run(conflict.last, conflict.closing, @left_out),
-    verdict,
-  }
-
+  overflow = Overflow { run: conflict.run(), verdict }
   proof one_more_overflow(history, overflows, overflow)
   overflows.push(overflow)
   prove every at: Size {
@@ -423,10 +437,10 @@ fn check_stretch(
   edit overflows: List<Overflow>,
 ) {
   proved require is_fair(history, vouched, overflows)
-  proved require hides_no_swipe(history, overflows)
+  proved require hides_no_swipe(history, overflows) and shares_with_excused(history, overflows)
   proved require is_in_order(history, stretch) and are_real(history, overflows, stretch[0])
   claim is_fair(history, vouched, overflows)
-  claim hides_no_swipe(history, overflows)
+  claim hides_no_swipe(history, overflows) and shares_with_excused(history, overflows)
   claim are_real(history, overflows, stretch[stretch.size - 1] + 1)
   claim adds_from(history, old overflows, overflows, stretch[0])
   claim misses_none(history, stretch, overflows, stretch[stretch.size - 1] + 1)
@@ -435,6 +449,11 @@ fn check_stretch(
   for at in stretch[0]..stretch[stretch.size - 1] + 1 {
     invariant is_fair(history, vouched, overflows)
     invariant hides_no_swipe(history, overflows)
+    invariant shares_with_excused(history, overflows)
+    invariant if excused is some(conflict) {
+      conflict.last < at and was_excused(overflows, conflict.last)
+    }
+
     invariant are_real(history, overflows, at)
     invariant adds_from(history, old overflows, overflows, stretch[0])
     invariant search.is_sound(history, stretch, overflows, at, at)
@@ -467,9 +486,15 @@ data Past {
   doubted: List<Size> = [],    // set-aside purchases that count, each bigger than any later one
   anchors: List<Anchor> = [],  // the other readings, each tighter than any later one
   left_out: Fuel = 0,
+  marks: ProofOnly<Marks>,
 }
 
 fn Past.add(edit self, history: History, at: Size, is_set_aside: Bool, is_left_out: Bool) {
+  proved require @is_sound(history, at)
+  proved require is_set_aside == @marks.sets_aside(at)
+    and is_left_out == leaves_out(@marks.overflows, at)
+  claim @is_sound(history, at + 1) and @marks == old @marks
+
   fuel = history.fuel_through(at, at)
   if not is_set_aside {
     anchor = Anchor(history, at, @left_out)
@@ -478,6 +503,11 @@ fn Past.add(edit self, history: History, at: Size, is_set_aside: Bool, is_left_o
   } else if not is_left_out {
     @doubted.truncate(@doubted.partition_point(other => history.fuel_through(other, other) > fuel))
     @doubted.push(at)
+    prove every other in old @doubted {
+      @doubted.has(other) or history.counted(other) <= history.counted(at)
+    }
+
+    prove @doubted.has(at)
   }
 
   if is_left_out { @left_out += fuel }
@@ -485,10 +515,18 @@ fn Past.add(edit self, history: History, at: Size, is_set_aside: Bool, is_left_o
 
 // The latest set-aside purchase without which the run's last one would fit.
 fn Past.sharer_of_blame(self, history: History, run: Run) -> Size? {
-  big_enough = @doubted.partition_point(at => {
-    Run { ..run, left_out: run.left_out + history.fuel_through(at, at) }.fits(history)
-  })
+  proved require @is_sound(history, run.last) and is_real(history, @marks.overflows, run)
+  claim match result {
+    none => @marks.leave_no_excuse(history, run)
+    some(at) => run.is_eased_by(history, at)
+      and @marks.sets_aside(at)
+      and not leaves_out(@marks.overflows, at)
+  }
 
+  big_enough = @doubted.partition_point(at => run.fits_without(history, at))
+  prove if big_enough > 0 { run.has_room_without(history, @doubted[big_enough - 1]) }
+  prove if big_enough < @doubted.size { not run.has_room_without(history, @doubted[big_enough]) }
+  prove every i in big_enough..@doubted.size { not run.has_room_without(history, @doubted[i]) }
   earlier = try @doubted[..big_enough].last()
   if earlier < run.opening { return none }
 
@@ -497,24 +535,71 @@ fn Past.sharer_of_blame(self, history: History, run: Run) -> Size? {
   if fits(history, tightest, run.last, run.closing, @left_out) { earlier } else { none }
 }
 
+// For each reading, whether any flag marks it.
+fn set_aside(standings: [Standing], overflows: [Overflow]) -> List<Bool> {
+  claim result.size == standings.size
+  claim every at, is_set_aside in result {
+    is_set_aside == Marks { standings, overflows }.sets_aside(at)
+  }
+
+  var is_set_aside = standings.map(standing => standing != :trusted)
+  for index, overflow in overflows {
+    invariant is_set_aside.size == standings.size
+    invariant every at in 0..standings.size {
+      is_set_aside[at]
+        == (standings[at] != :trusted or any i in 0..index { overflows[i].verdict.blames(at) })
+    }
+
+    spec earlier = is_set_aside
+    suspects = overflow.verdict.suspects()
+    for done, at in suspects {
+      invariant is_set_aside.size == standings.size
+      invariant every other in 0..standings.size {
+        is_set_aside[other] == (earlier[other] or any i in 0..done { suspects[i] == other })
+      }
+
+      is_set_aside[at] = true
+    }
+  }
+
+  is_set_aside
+}
+
 // Has an impossible purchase share the blame with an earlier one, where it can. Its fuel is left
 // out either way, so this can wait until it's known which readings the whole report marks.
 fn share_blame(history: History, standings: [Standing], edit overflows: List<Overflow>) {
+  proved require standings.size == history.purchases.size
+    and are_real(history, overflows, standings.size)
+  proved require shares_with_excused(history, overflows)
   claim only_shares_blame(old overflows, overflows)
-
-  var is_set_aside = standings.map(standing => standing != :trusted)
-  for overflow in overflows {
-    for at in overflow.verdict.suspects() { is_set_aside[at] = true }
+  claim every overflow in overflows {
+    Marks { standings, overflows: old overflows }.allow(history, overflow)
   }
 
-  var past = Past {}, next = 0
-  for edit overflow in overflows {
+  spec marks = Marks { standings, overflows }
+  is_set_aside = set_aside(standings, overflows)
+  var past = Past { marks: proof_only(marks) }, next = 0
+  for index in 0..overflows.size {
+    invariant only_shares_blame(marks.overflows, overflows)
+    invariant every i in index..overflows.size { overflows[i] == marks.overflows[i] }
+    invariant every i in 0..index { marks.allow(history, overflows[i]) }
+    invariant next == if index == 0 { 0 } else { marks.overflows[index - 1].run.last + 1 }
+    invariant past.marks == marks and past.is_sound(history, next)
+
+    edit overflow = overflows[index]
     last = overflow.run.last
-    for at in next..last { past.add(history, at, is_set_aside[at], is_left_out: false) }
+    proof left_out_up_to(history, marks.overflows, index)
+    for at in next..last {
+      invariant past.marks == marks and past.is_sound(history, at)
+
+      past.add(history, at, is_set_aside[at], is_left_out: false)
+    }
+
     if overflow.verdict == :impossible and past.sharer_of_blame(history, overflow.run) is some(at) {
       overflow.verdict = :this_or_earlier(at)
     }
 
+    prove marks.allow(history, overflow)
     past.add(history, last, is_set_aside[last], is_left_out: overflow.verdict.suspects().is_empty())
     next = last + 1
   }
@@ -531,12 +616,16 @@ pub fn find_overflows(history: History, standings: [Standing]) -> List<Overflow>
   claim hides_no_swipe(history, result)
   claim are_real(history, result, history.purchases.size)
   claim misses_none_anywhere(history, standings, result)
+  claim every overflow in result {
+    Marks { standings, overflows: result }.allow(history, overflow)
+  }
 
   var vouched = List.filled_by(standings.size, at => is_vouched_for(history, standings, at))
   var overflows = List<Overflow>()
   all_stretches = stretches(history, standings)
   for index, stretch in all_stretches {
     invariant is_fair(history, vouched, overflows) and hides_no_swipe(history, overflows)
+    invariant shares_with_excused(history, overflows)
     invariant are_real(
       history,
       overflows,
@@ -560,5 +649,6 @@ pub fn find_overflows(history: History, standings: [Standing]) -> List<Overflow>
   spec unshared = overflows
   share_blame(history, standings, edit overflows)
   proof sharing_keeps_totals(history, unshared, overflows)
+  proof sharing_keeps_marks(history, standings, unshared, overflows)
   overflows
 }

@@ -2,7 +2,7 @@
 // they use nothing of the search that makes the findings. Amounts are in thousandths.
 import ./audit { Finding }
 import ./history { History }
-import ./room { Run }
+import ./room { Overflow, Run }
 import ./truth { Trip, has_reading, has_room_for, is_true }
 
 // Whether the purchase is flagged as having no room, with no typo to account for that.
@@ -74,4 +74,56 @@ pub spec fn is_accounted_for(history: History, findings: [Finding], from: Int, t
     or (has_reading(history, from)
       and has_reading(history, to)
       and has_room_for(history, fuel, from, to))
+}
+
+// Whether the run's last purchase would fit without the fuel at `earlier`. It has to fit in the run
+// that's shown, and in each shorter one that begins at a reading which isn't set aside.
+pub spec fn would_fit_without(
+  history: History,
+  findings: [Finding],
+  run: Run,
+  earlier: Int,
+) -> Bool {
+  fits_from(history, findings, run, run.opening, earlier) and every from in run.opening..run.last {
+    is_set_aside(findings, from) or fits_from(history, findings, run, from, earlier)
+  }
+}
+
+pub spec fn fits_from(
+  history: History,
+  findings: [Finding],
+  run: Run,
+  from: Int,
+  earlier: Int,
+) -> Bool {
+  accepted = accepted_before(history, findings, run.last) - accepted_before(history, findings, from)
+  spared = if from <= earlier and not is_refused(findings, earlier) {
+    history.counted(earlier)
+  } else {
+    0
+  }
+
+  has_room_for(history, accepted + history.counted(run.last) - spared, from, run.closing)
+}
+
+// Whether the purchase's reading is set aside, or its own lack of room was put down to a typo.
+pub spec fn is_in_doubt(findings: [Finding], at: Int) -> Bool {
+  is_set_aside(findings, at) or any finding in findings {
+    finding is :no_room(overflow) and overflow.run.last == at and not overflow.verdict.refuses()
+  }
+}
+
+// A purchase isn't impossible if it would fit without an earlier one whose reading is set aside.
+// And it only shares the blame with one that's in doubt, and without which its run fits.
+pub spec fn shares_blame_fairly(history: History, findings: [Finding], overflow: Overflow) -> Bool {
+  run = overflow.run
+  match overflow.verdict {
+    :impossible => every earlier in 0..run.last {
+      not (is_set_aside(findings, earlier) and would_fit_without(history, findings, run, earlier))
+    }
+    :this_or_earlier(earlier) => run.opening <= earlier < run.last
+      and is_in_doubt(findings, earlier)
+      and fits_from(history, findings, run, run.opening, earlier)
+    :unclear(_) | :odd_reading(_, _, _) => true
+  }
 }

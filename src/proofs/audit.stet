@@ -125,3 +125,26 @@ proof fn all_is_accounted_for(
     }
   }
 }
+
+proof fn blame_is_shared_fairly(
+  history: History,
+  standings: [Standing],
+  findings: [Finding],
+  overflows: [Overflow],
+) {
+  require lists_readings(history, standings, findings), lists_overflows(findings, overflows)
+  require standings.size == history.purchases.size,
+    room.are_real(history, overflows, standings.size)
+  require every overflow in overflows {
+    room.Marks { standings, overflows }.allow(history, overflow)
+  }
+
+  claim every finding in findings {
+    if finding is :no_room(overflow) { shares_blame_fairly(history, findings, overflow) }
+  }
+
+  totals_match(history, findings, overflows, history.purchases.size)
+  set_aside_matches(history, standings, findings, overflows)
+  prove every at in 0..standings.size { is_refused(findings, at) == room.leaves_out(overflows, at) }
+  prove every overflow in overflows { shares_blame_fairly(history, findings, overflow) }
+}

@@ -402,3 +402,125 @@ proof fn misses_none_at(
   require misses_none(history, stretch, overflows, at)
   claim misses_none(history, stretch, overflows, at + 1)
 }
+
+spec fn Run.has_room_without(self, history: History, at: Int) -> Bool {
+  has_room_for(history, @amount(history) - history.counted(at), @opening, @closing)
+}
+
+// Whether the run has an earlier purchase at `at`, and fits without its fuel.
+spec fn Run.is_eased_by(self, history: History, at: Int) -> Bool {
+  @opening <= at < @last and @has_room_without(history, at)
+}
+
+// Whether the purchase had no room, and that was put down to a typo.
+pub spec fn was_excused(overflows: [Overflow], at: Int) -> Bool {
+  any overflow in overflows { overflow.run.last == at and not overflow.verdict.refuses() }
+}
+
+// What the search says of each verdict, before the blame is shared with set-aside purchases.
+spec fn shares_with_excused(history: History, overflows: [Overflow]) -> Bool {
+  every overflow in overflows {
+    match overflow.verdict {
+      :this_or_earlier(at) => overflow.run.is_eased_by(history, at) and was_excused(overflows, at)
+      :unclear(suspects) => suspects.size > 0
+      :impossible | :odd_reading(_, _, _) => true
+    }
+  }
+}
+
+// Everything that the report objects to.
+pub spec data Marks { standings: [Standing], overflows: [Overflow] }
+
+pub spec fn Marks.sets_aside(self, at: Int) -> Bool {
+  0 <= at < @standings.size and (@standings[at] != :trusted or is_suspected(@overflows, at))
+}
+
+// Whether the run's last purchase fits from `from` on, without the fuel at `earlier`.
+pub spec fn Marks.fit_from(self, history: History, run: Run, from: Int, earlier: Int) -> Bool {
+  kept = kept_before(history, @overflows, run.last) - kept_before(history, @overflows, from)
+  spared = if from <= earlier and not leaves_out(@overflows, earlier) {
+    history.counted(earlier)
+  } else {
+    0
+  }
+
+  has_room_for(history, kept + history.counted(run.last) - spared, from, run.closing)
+}
+
+pub spec fn Marks.leave_no_excuse(self, history: History, run: Run) -> Bool {
+  every earlier in 0..run.last {
+    if @sets_aside(earlier) {
+      not @fit_from(history, run, run.opening, earlier) or any from in run.opening..run.last {
+        not @sets_aside(from) and not @fit_from(history, run, from, earlier)
+      }
+    }
+  }
+}
+
+// Whether the blame is shared just when it should be.
+pub spec fn Marks.allow(self, history: History, overflow: Overflow) -> Bool {
+  match overflow.verdict {
+    :impossible => @leave_no_excuse(history, overflow.run)
+    :this_or_earlier(at) => overflow.run.is_eased_by(history, at)
+      and not leaves_out(@overflows, at)
+      and (@sets_aside(at) or was_excused(@overflows, at))
+    :unclear(_) | :odd_reading(_, _, _) => true
+  }
+}
+
+spec fn Past.is_sound(self, history: History, end: Int) -> Bool {
+  overflows = @marks.overflows
+  @left_out.units == left_out_total(history, overflows, end)
+    and (every anchor in @anchors {
+      anchor.at < end
+        and not @marks.sets_aside(anchor.at)
+        and anchor.left_out_before.units == left_out_total(history, overflows, anchor.at)
+    })
+    and (every at in @doubted {
+      at < end and @marks.sets_aside(at) and not leaves_out(overflows, at)
+    })
+    and (every i in 0..@doubted.size {
+      every j in i + 1..@doubted.size {
+        @doubted[i] < @doubted[j] and history.counted(@doubted[i]) > history.counted(@doubted[j])
+      }
+    })
+    and every at in 0..end {
+      if @marks.sets_aside(at) and not leaves_out(overflows, at) {
+        any other in @doubted {
+          other >= at and history.counted(other) >= history.counted(at)
+        }
+      }
+    }
+}
+
+// Nothing is left out between one overflow and the next.
+proof fn left_out_up_to(history: History, overflows: [Overflow], index: Int) {
+  require are_real(history, overflows, history.purchases.size), 0 <= index < overflows.size
+  claim leaves_out(overflows, overflows[index].run.last) == overflows[index].verdict.refuses()
+  claim every at in 0..overflows[index].run.last {
+    if index == 0 or at > overflows[index - 1].run.last { not leaves_out(overflows, at) }
+  }
+}
+
+proof fn sharing_keeps_marks(
+  history: History,
+  standings: [Standing],
+  before: [Overflow],
+  after: [Overflow],
+) {
+  require only_shares_blame(before, after), are_real(history, before, history.purchases.size)
+  require standings.size == history.purchases.size
+  require every overflow in after {
+    Marks { standings, overflows: before }.allow(history, overflow)
+  }
+
+  claim every overflow in after {
+    Marks { standings, overflows: after }.allow(history, overflow)
+  }
+
+  sharing_keeps_totals(history, before, after)
+  prove every at in 0..standings.size {
+    leaves_out(after, at) == leaves_out(before, at)
+      and was_excused(after, at) == was_excused(before, at)
+  }
+}
