@@ -58,6 +58,8 @@ These are proved of the findings for one vehicle, whenever the check finishes:
 - No overflow goes unmentioned. Take any two readings that aren't flagged, with no jump between them.
   All the fuel from one through the other fits, apart from purchases that are flagged as not fitting.
   Fuel that was bought with a mistyped or blank reading counts, here and in a flagged run.
+- Lack of room is only put down to a reading at one end of its run, and only if the purchase fits
+  when any unflagged reading takes that one's place.
 - No purchase is impossible if it would fit without one earlier purchase whose reading is set aside.
   And it only shares the blame with one that's in doubt, and without which the run that's shown fits.
 - Lack of room that's found less than an hour after the previous purchase is never put down to just

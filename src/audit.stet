@@ -5,7 +5,7 @@ import ./history { History }
 import ./readings { Standing, are_linked, is_jump, trusted_before }
 import ./room { Overflow, Run }
 import ./rules { accepted_before, has_jump_between, is_accounted_for, is_innocent, is_refused }
-import ./rules { is_set_aside, lacks_room, sets_aside, shares_blame_fairly }
+import ./rules { blames_typos_fairly, is_set_aside, lacks_room, sets_aside, shares_blame_fairly }
 import ./truth { Trip, could_happen, explained_readings_agree, explains, agree_except }
 
 // Readings in a row that aren't trusted, and the trusted ones on either side.
@@ -130,6 +130,11 @@ pub fn audit(history: History) -> List<Finding> {
     if finding is :no_room(overflow) { shares_blame_fairly(history, result, overflow) }
   }
 
+  // Nor is a purchase let off by a typo that wouldn't make room for it.
+  claim every finding in result {
+    if finding is :no_room(overflow) { blames_typos_fairly(history, result, overflow) }
+  }
+
   // Lack of room less than an hour after the previous purchase is never just an odd reading.
   claim every finding in result {
     if finding is :no_room(overflow) and overflow.verdict is :odd_reading(_, _, _) {
@@ -164,6 +169,7 @@ pub fn audit(history: History) -> List<Finding> {
   prove lists_readings(history, standings, findings)
   proof runs_lack_room(history, findings, overflows)
   proof all_is_accounted_for(history, standings, findings, overflows)
+  proof typos_are_blamed_fairly(history, standings, findings, overflows)
   proof blame_is_shared_fairly(history, standings, findings, overflows)
   findings
 }

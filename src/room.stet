@@ -376,6 +376,7 @@ fn Search.settle(
     and conflict.is_answered_by(history, verdict)
   claim overflows == old overflows + [Overflow { run: conflict.run(), verdict: old verdict }]
   claim are_real(history, overflows, conflict.last + 1)
+  claim is_excused_in(history, stretch, overflows, overflows[overflows.size - 1])
   claim adds_from(history, old overflows, overflows, conflict.last)
   claim @is_sound(history, stretch, overflows, conflict.last, conflict.last + 1)
   claim @left_out.units - old @left_out.units
@@ -386,6 +387,7 @@ fn Search.settle(
   suspects = verdict.suspects()
   overflow = Overflow { run: conflict.run(), verdict }
   proof one_more_overflow(history, overflows, overflow)
+  proof excuse_holds(history, stretch, overflows, self, conflict, overflow)
   overflows.push(overflow)
   prove every at: Size {
     is_suspected(overflows, at) == (is_suspected(old overflows, at) or suspects.has(at))
@@ -443,6 +445,7 @@ fn check_stretch(
   claim hides_no_swipe(history, overflows) and shares_with_excused(history, overflows)
   claim are_real(history, overflows, stretch[stretch.size - 1] + 1)
   claim adds_from(history, old overflows, overflows, stretch[0])
+  claim adds_excused(history, stretch, old overflows, overflows)
   claim misses_none(history, stretch, overflows, stretch[stretch.size - 1] + 1)
 
   var search = Search {}, excused: Conflict? = none
@@ -456,6 +459,7 @@ fn check_stretch(
 
     invariant are_real(history, overflows, at)
     invariant adds_from(history, old overflows, overflows, stretch[0])
+    invariant adds_excused(history, stretch, old overflows, overflows)
     invariant search.is_sound(history, stretch, overflows, at, at)
     invariant misses_none(history, stretch, overflows, at)
 
@@ -467,6 +471,7 @@ fn check_stretch(
       suspects = verdict.suspects()
       search.settle(history, stretch, conflict, verdict, edit overflows)
       proof still_misses_none(history, stretch, earlier, overflows, at)
+      proof still_excused_in(history, stretch, earlier, overflows, at)
       excused = if suspects.is_empty() { none } else { conflict }
       if suspects is [typo] {
         if typo > 0 { vouched[typo - 1] = true }
@@ -616,6 +621,7 @@ pub fn find_overflows(history: History, standings: [Standing]) -> List<Overflow>
   claim hides_no_swipe(history, result)
   claim are_real(history, result, history.purchases.size)
   claim misses_none_anywhere(history, standings, result)
+  claim every overflow in result { is_excused(history, standings, result, overflow) }
   claim every overflow in result {
     Marks { standings, overflows: result }.allow(history, overflow)
   }
@@ -626,6 +632,7 @@ pub fn find_overflows(history: History, standings: [Standing]) -> List<Overflow>
   for index, stretch in all_stretches {
     invariant is_fair(history, vouched, overflows) and hides_no_swipe(history, overflows)
     invariant shares_with_excused(history, overflows)
+    invariant every overflow in overflows { is_excused(history, standings, overflows, overflow) }
     invariant are_real(
       history,
       overflows,
@@ -637,6 +644,7 @@ pub fn find_overflows(history: History, standings: [Standing]) -> List<Overflow>
 
     spec earlier = overflows
     check_stretch(history, stretch, edit vouched, edit overflows)
+    proof still_excused(history, standings, all_stretches, index, earlier, overflows)
     prove every i in 0..index {
       misses_none(history, all_stretches[i], overflows, standings.size)
     } by {
@@ -650,5 +658,6 @@ pub fn find_overflows(history: History, standings: [Standing]) -> List<Overflow>
   share_blame(history, standings, edit overflows)
   proof sharing_keeps_totals(history, unshared, overflows)
   proof sharing_keeps_marks(history, standings, unshared, overflows)
+  proof sharing_keeps_excuses(history, standings, unshared, overflows)
   overflows
 }

@@ -38,19 +38,20 @@ pub spec fn accepted_before(history: History, findings: [Finding], end: Int) -> 
     + if is_refused(findings, end - 1) { 0 } else { history.counted(end - 1) }
 }
 
-// The run's last purchase, and the fuel that was accepted ahead of it.
-pub spec fn fuel_of(history: History, findings: [Finding], run: Run) -> Int {
+// The run's last purchase, and the fuel that was accepted from `from` up to it.
+pub spec fn fuel_from(history: History, findings: [Finding], from: Int, run: Run) -> Int {
   accepted_before(history, findings, run.last)
-    - accepted_before(history, findings, run.opening)
+    - accepted_before(history, findings, from)
     + history.counted(run.last)
 }
 
 // Whether the run has just that fuel, and it doesn't fit between the run's readings.
 pub spec fn lacks_room(history: History, findings: [Finding], run: Run) -> Bool {
+  fuel = fuel_from(history, findings, run.opening, run)
   has_reading(history, run.opening)
     and has_reading(history, run.closing)
-    and run.amount(history) == fuel_of(history, findings, run)
-    and not has_room_for(history, fuel_of(history, findings, run), run.opening, run.closing)
+    and run.amount(history) == fuel
+    and not has_room_for(history, fuel, run.opening, run.closing)
 }
 
 // Whether nothing was wrong with the run on this trip. The readings at its ends were true, and all
@@ -96,14 +97,13 @@ pub spec fn fits_from(
   from: Int,
   earlier: Int,
 ) -> Bool {
-  accepted = accepted_before(history, findings, run.last) - accepted_before(history, findings, from)
   spared = if from <= earlier and not is_refused(findings, earlier) {
     history.counted(earlier)
   } else {
     0
   }
 
-  has_room_for(history, accepted + history.counted(run.last) - spared, from, run.closing)
+  has_room_for(history, fuel_from(history, findings, from, run) - spared, from, run.closing)
 }
 
 // Whether the purchase's reading is set aside, or its own lack of room was put down to a typo.
@@ -126,4 +126,28 @@ pub spec fn shares_blame_fairly(history: History, findings: [Finding], overflow:
       and fits_from(history, findings, run, run.opening, earlier)
     :unclear(_) | :odd_reading(_, _, _) => true
   }
+}
+
+// Lack of room is only put down to a reading at one end of the run, and only if the purchase fits
+// when any other that's in good standing takes its place.
+pub spec fn blames_typos_fairly(history: History, findings: [Finding], overflow: Overflow) -> Bool {
+  (run, verdict) = (overflow.run, overflow.verdict)
+  (verdict.refuses() or verdict.blames(run.opening) or verdict.blames(run.closing))
+    and (every at: Size {
+      if verdict.blames(at) { at == run.opening or at == run.closing }
+    })
+    and (every to in run.closing + 1..history.purchases.size {
+      if verdict.blames(run.closing)
+          and not is_set_aside(findings, to)
+          and not has_jump_between(findings, run.opening, to) {
+        has_room_for(history, fuel_from(history, findings, run.opening, run), run.opening, to)
+      }
+    })
+    and every from in 0..run.last {
+      if verdict.blames(run.opening)
+          and not is_set_aside(findings, from)
+          and not has_jump_between(findings, from, run.closing) {
+        has_room_for(history, fuel_from(history, findings, from, run), from, run.closing)
+      }
+    }
 }

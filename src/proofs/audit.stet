@@ -34,6 +34,17 @@ proof fn set_aside_matches(
   }
 }
 
+proof fn jumps_match(history: History, standings: [Standing], findings: [Finding]) {
+  require lists_readings(history, standings, findings)
+  claim every from in 0..standings.size {
+    every to in from + 1..standings.size {
+      if standings[from] == :trusted and standings[to] == :trusted {
+        has_jump_between(findings, from, to) or are_linked(history, standings, from, to)
+      }
+    }
+  }
+}
+
 proof fn totals_match(history: History, findings: [Finding], overflows: [Overflow], end: Int) {
   require lists_overflows(findings, overflows)
   claim every at in 0..=end {
@@ -116,14 +127,7 @@ proof fn all_is_accounted_for(
 
   totals_match(history, findings, overflows, history.purchases.size)
   set_aside_matches(history, standings, findings, overflows)
-  prove every from in 0..history.purchases.size {
-    every to in from + 1..history.purchases.size {
-      is_set_aside(findings, from)
-        or is_set_aside(findings, to)
-        or has_jump_between(findings, from, to)
-        or are_linked(history, standings, from, to)
-    }
-  }
+  jumps_match(history, standings, findings)
 }
 
 proof fn blame_is_shared_fairly(
@@ -147,4 +151,24 @@ proof fn blame_is_shared_fairly(
   set_aside_matches(history, standings, findings, overflows)
   prove every at in 0..standings.size { is_refused(findings, at) == room.leaves_out(overflows, at) }
   prove every overflow in overflows { shares_blame_fairly(history, findings, overflow) }
+}
+
+proof fn typos_are_blamed_fairly(
+  history: History,
+  standings: [Standing],
+  findings: [Finding],
+  overflows: [Overflow],
+) {
+  require lists_readings(history, standings, findings), lists_overflows(findings, overflows)
+  require standings.size == history.purchases.size,
+    room.are_real(history, overflows, standings.size)
+  require every overflow in overflows { room.is_excused(history, standings, overflows, overflow) }
+  claim every finding in findings {
+    if finding is :no_room(overflow) { blames_typos_fairly(history, findings, overflow) }
+  }
+
+  totals_match(history, findings, overflows, history.purchases.size)
+  set_aside_matches(history, standings, findings, overflows)
+  jumps_match(history, standings, findings)
+  prove every overflow in overflows { blames_typos_fairly(history, findings, overflow) }
 }

@@ -304,7 +304,9 @@ spec fn Search.is_sound(
   @next <= stretch.size
     and (@next == stretch.size or at <= stretch[@next])
     and is_by_rank(anchors)
-    and (every anchor in anchors { anchor.at < at and anchor.is_ranked(history) })
+    and (every anchor in anchors {
+      anchor.at < at and stretch.has(anchor.at) and anchor.is_ranked(history)
+    })
     and (every anchor in anchors {
       @left_out.units - anchor.left_out_before.units
         == left_out_total(history, overflows, end) - left_out_total(history, overflows, anchor.at)
@@ -437,14 +439,13 @@ pub spec fn Marks.sets_aside(self, at: Int) -> Bool {
 
 // Whether the run's last purchase fits from `from` on, without the fuel at `earlier`.
 pub spec fn Marks.fit_from(self, history: History, run: Run, from: Int, earlier: Int) -> Bool {
-  kept = kept_before(history, @overflows, run.last) - kept_before(history, @overflows, from)
   spared = if from <= earlier and not leaves_out(@overflows, earlier) {
     history.counted(earlier)
   } else {
     0
   }
 
-  has_room_for(history, kept + history.counted(run.last) - spared, from, run.closing)
+  has_room_for(history, kept_from(history, @overflows, from, run) - spared, from, run.closing)
 }
 
 pub spec fn Marks.leave_no_excuse(self, history: History, run: Run) -> Bool {
@@ -523,4 +524,194 @@ proof fn sharing_keeps_marks(
     leaves_out(after, at) == leaves_out(before, at)
       and was_excused(after, at) == was_excused(before, at)
   }
+}
+
+// The run's last purchase, and the fuel that's kept from `from` up to it.
+pub spec fn kept_from(history: History, overflows: [Overflow], from: Int, run: Run) -> Int {
+  kept_before(history, overflows, run.last)
+    - kept_before(history, overflows, from)
+    + history.counted(run.last)
+}
+
+spec fn blames_only_its_ends(overflow: Overflow) -> Bool {
+  (run, verdict) = (overflow.run, overflow.verdict)
+  (verdict.refuses() or verdict.blames(run.opening) or verdict.blames(run.closing))
+    and every at: Size {
+      if verdict.blames(at) { at == run.opening or at == run.closing }
+    }
+}
+
+// Without a reading that the overflow is put down to, its purchase fits by the stretch's others.
+spec fn is_excused_in(
+  history: History,
+  stretch: [Size],
+  overflows: [Overflow],
+  overflow: Overflow,
+) -> Bool {
+  run = overflow.run
+  stretch.has(run.opening)
+    and stretch.has(run.closing)
+    and blames_only_its_ends(overflow)
+    and (every to in stretch {
+      if overflow.verdict.blames(run.closing) and to > run.closing {
+        has_room_for(history, run.amount(history), run.opening, to)
+      }
+    })
+    and every from in stretch {
+      if overflow.verdict.blames(run.opening)
+          and from < run.last
+          and not is_suspected(overflows, from) {
+        has_room_for(history, kept_from(history, overflows, from, run), from, run.closing)
+      }
+    }
+}
+
+// The same, with no mention of stretches.
+pub spec fn is_excused(
+  history: History,
+  standings: [Standing],
+  overflows: [Overflow],
+  overflow: Overflow,
+) -> Bool {
+  run = overflow.run
+  run.closing < standings.size
+    and standings[run.opening] == :trusted
+    and standings[run.closing] == :trusted
+    and blames_only_its_ends(overflow)
+    and (every to in run.closing + 1..standings.size {
+      if overflow.verdict.blames(run.closing) and are_linked(history, standings, run.opening, to) {
+        has_room_for(history, run.amount(history), run.opening, to)
+      }
+    })
+    and every from in 0..run.last {
+      if overflow.verdict.blames(run.opening)
+          and are_linked(history, standings, from, run.closing)
+          and not is_suspected(overflows, from) {
+        has_room_for(history, kept_from(history, overflows, from, run), from, run.closing)
+      }
+    }
+}
+
+spec fn adds_excused(
+  history: History,
+  stretch: [Size],
+  before: [Overflow],
+  after: [Overflow],
+) -> Bool {
+  every overflow in after {
+    before.has(overflow) or is_excused_in(history, stretch, after, overflow)
+  }
+}
+
+proof fn excuse_holds(
+  history: History,
+  stretch: [Size],
+  overflows: [Overflow],
+  search: Search,
+  conflict: Conflict,
+  overflow: Overflow,
+) {
+  require is_in_order(history, stretch), are_real(history, overflows, conflict.last)
+  require search.is_sound(history, stretch, overflows, conflict.last, conflict.last)
+  require search.is_stuck_at(history, stretch, conflict),
+    conflict.is_answered_by(history, overflow.verdict)
+  require overflow.run == conflict.run(), is_real(history, overflows, overflow.run)
+  claim is_excused_in(history, stretch, overflows + [overflow], overflow)
+
+  verdict_makes_room(history, stretch, overflows, search, conflict, overflow.verdict)
+  one_more_overflow(history, overflows, overflow)
+  prove every from in stretch {
+    if from < conflict.last and not is_suspected(overflows, from) {
+      any anchor in search.anchors.items() { anchor.at == from }
+    }
+  }
+
+  prove every to in stretch {
+    if to > conflict.closing {
+      conflict.beyond is some(beyond) and reading_at(history, beyond) <= reading_at(history, to)
+    }
+  }
+}
+
+proof fn still_excused_in(
+  history: History,
+  stretch: [Size],
+  before: [Overflow],
+  after: [Overflow],
+  end: Int,
+) {
+  require are_real(history, before, end), adds_from(history, before, after, end)
+  claim every overflow in before {
+    if is_excused_in(history, stretch, before, overflow) {
+      is_excused_in(history, stretch, after, overflow)
+    }
+  }
+}
+
+proof fn excused_in_a_stretch(
+  history: History,
+  standings: [Standing],
+  stretches: [List<Size>],
+  index: Int,
+  overflows: [Overflow],
+  overflow: Overflow,
+) {
+  require are_stretches(history, standings, stretches),
+    0 <= index < stretches.size,
+    standings.size == history.purchases.size
+  claim if is_excused_in(history, stretches[index], overflows, overflow) {
+    is_excused(history, standings, overflows, overflow)
+  }
+
+  (stretch, run) = (stretches[index], overflow.run)
+  if is_excused_in(history, stretch, overflows, overflow) {
+    prove every to in run.closing + 1..standings.size {
+      if are_linked(history, standings, run.opening, to) { stretch.has(to) }
+    } by {
+      linked_readings_share_a_stretch(history, standings, stretches, run.opening, to)
+    }
+
+    prove every from in 0..run.last {
+      if are_linked(history, standings, from, run.closing) { stretch.has(from) }
+    } by {
+      linked_readings_share_a_stretch(history, standings, stretches, from, run.closing)
+    }
+  }
+}
+
+proof fn still_excused(
+  history: History,
+  standings: [Standing],
+  stretches: [List<Size>],
+  index: Int,
+  before: [Overflow],
+  after: [Overflow],
+) {
+  require are_stretches(history, standings, stretches),
+    0 <= index < stretches.size,
+    standings.size == history.purchases.size
+  require are_real(history, before, stretches[index][0]),
+    adds_from(history, before, after, stretches[index][0])
+  require every overflow in before { is_excused(history, standings, before, overflow) }
+  require adds_excused(history, stretches[index], before, after)
+  claim every overflow in after { is_excused(history, standings, after, overflow) }
+
+  prove every overflow in before { is_excused(history, standings, after, overflow) }
+  prove every overflow in after { is_excused(history, standings, after, overflow) } by {
+    excused_in_a_stretch(history, standings, stretches, index, after, overflow)
+  }
+}
+
+proof fn sharing_keeps_excuses(
+  history: History,
+  standings: [Standing],
+  before: [Overflow],
+  after: [Overflow],
+) {
+  require only_shares_blame(before, after), are_real(history, before, history.purchases.size)
+  require every overflow in before { is_excused(history, standings, before, overflow) }
+  claim every overflow in after { is_excused(history, standings, after, overflow) }
+
+  sharing_keeps_totals(history, before, after)
+  prove every i in 0..after.size { is_excused(history, standings, after, before[i]) }
 }
