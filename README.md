@@ -49,9 +49,10 @@ if its fuel fits between the readings on either side.
 These are proved of the findings for one vehicle, whenever the check finishes:
 - A purchase is found to be bigger than the tank exactly when it exceeds the tank plus the tolerance.
 - Suppose that the other purchases really fit, from any starting level, however far the vehicle went
-  on other fuel. Then if the readings are right, no
-  lack of room is found. If one reading is wrong, by any amount, no purchase is found impossible for
-  lack of room, and any lack of room is put down to that reading, alone or as one of two.
+  on other fuel. Then if the readings are right, no lack of room is found. If one reading is wrong, by
+  any amount, no purchase is found impossible for lack of room, and any lack of room is put down to
+  that reading, alone or as one of two. If there are bad purchases, this still holds for all that come
+  before the first of them, except the one just before it.
 - Whatever really happened, with any number of typos and bad purchases, no starting level explains a
   run that's flagged for lack of room. One of its two readings is wrong, or it has a purchase that
   didn't all go in the tank, and that no earlier flag took out.

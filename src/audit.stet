@@ -93,13 +93,16 @@ pub fn audit(history: History) -> List<Finding> {
     result.has(:over_tank(at)) == (purchase.quantity > history.capacity)
   }
 
-  // If the purchases really happened, from any starting level, and at most one reading is wrong,
-  // then any lack of room is put down to that reading. So nothing is impossible for lack of room,
-  // and with no typo (a position past the end) no lack of room is reported at all.
-  claim every trip: Trip, typo: Size {
-    if explains(history, trip, typo) {
+  // If at most one reading is wrong, then any lack of room is put down to that reading, from any
+  // starting level, until the purchase just before the first bad one. So with no bad purchase
+  // nothing is impossible for lack of room, and with no typo either, no lack of room is reported at
+  // all.
+  claim every trip: Trip, typo: Size, first_bad: Size {
+    if explains(history, trip, typo, first_bad) {
       every finding in result {
-        if finding is :no_room(overflow) { overflow.verdict.blames(typo) }
+        if finding is :no_room(overflow) and overflow.run.last + 1 < first_bad {
+          overflow.verdict.blames(typo)
+        }
       }
     }
   }
@@ -142,10 +145,10 @@ pub fn audit(history: History) -> List<Finding> {
     }
   }
 
-  prove every trip: Trip, typo: Size {
-    if explains(history, trip, typo) { agree_except(history, typo) }
+  prove every trip: Trip, typo: Size, first_bad: Size {
+    if explains(history, trip, typo, first_bad) { agree_except(history, typo, first_bad) }
   } by {
-    explained_readings_agree(history, trip, typo)
+    explained_readings_agree(history, trip, typo, first_bad)
   }
 
   var findings = List<Finding>()

@@ -48,14 +48,6 @@ pub spec fn History.is_hour_after_previous(self, at: Int) -> Bool {
   0 < at < @purchases.size and @purchases[at].time - @purchases[at - 1].time >= 1h
 }
 
-pub proof fn total_never_falls(history: History, from: Int, to: Int) {
-  require from <= to
-  claim history.counted_before(from) <= history.counted_before(to)
-  decreases to - from
-
-  if from < to { total_never_falls(history, from, to - 1) }
-}
-
 // Nobody knows how much of an oversized purchase went in the tank, so none of it counts.
 fn fuel_that_counts(purchase: Purchase, capacity: Capacity) -> Fuel {
   if purchase.quantity > capacity { 0 } else { purchase.quantity }

@@ -11,9 +11,9 @@
 part proofs/room
 
 import ./fleet { Fuel, Quantity }
-import ./history { History, total_never_falls }
+import ./history { History }
 import ./readings { Standing, are_linked, is_jump, trusted_are_readable, trusted_before }
-import ./truth { agree_except, has_reading, has_room_for, pair_agrees, reading_at }
+import ./truth { agree_except, all_fits, has_reading, has_room_for, reading_at, rise_except }
 
 // The purchases from `opening` through `last`, and the reading that the last was made by.
 pub data Run {
@@ -28,12 +28,10 @@ pub fn Run.fuel(self, history: History) -> Fuel {
 }
 
 fn Run.fits(self, history: History) -> Bool {
-  claim if pair_agrees(history, @opening, @closing) { result }
+  claim if all_fits(history, @opening, @last, @closing) { result }
   claim has_reading(history, @opening) and has_reading(history, @closing)
   claim result == @has_room(history)
 
-  // The run holds no more fuel than all the purchases up to its closing reading.
-  proof total_never_falls(history, @last + 1, @closing + 1)
   history.has_room(@fuel(history), @opening, @closing)
 }
 
@@ -92,8 +90,8 @@ fn fits(history: History, opening: Anchor?, last: Size, closing: Size?, left_out
     has_reading(history, anchor.at) and has_reading(history, end)
   }
 
-  claim every typo: Size {
-    if agree_except(history, typo) and not result {
+  claim every typo: Size, first_bad: Size {
+    if agree_except(history, typo, first_bad) and last < first_bad and not result {
       (opening is some(anchor) and anchor.at == typo) or closing == typo
     }
   }
@@ -110,8 +108,12 @@ type Theory =
 // Tries the theory that the reading at `typo`, one of the run's ends, is wrong and the fuel is
 // right.
 fn Conflict.try_typo(self, history: History, typo: Size) -> Theory {
-  claim if agree_except(history, typo) and (typo == @opening.at or typo == @closing) {
-    result == :borne_out
+  claim every first_bad: Size {
+    if agree_except(history, typo, first_bad)
+        and @last + 1 < first_bad
+        and (typo == @opening.at or typo == @closing) {
+      result == :borne_out
+    }
   }
 
   claim if result != :ruled_out { @fits_without(history, typo) }
@@ -187,7 +189,11 @@ fn Conflict.verdict(
   excused: Conflict?,
 ) -> Verdict {
   claim every typo in [@opening.at, @closing] {
-    if agree_except(history, typo) and not vouched[typo] { result.blames(typo) }
+    every first_bad: Size {
+      if agree_except(history, typo, first_bad) and @last + 1 < first_bad and not vouched[typo] {
+        result.blames(typo)
+      }
+    }
   }
 
   claim if result is :odd_reading(_, _, _) { history.is_hour_after_previous(@last) }
@@ -237,7 +243,7 @@ fn Conflict.verdict(
 // A reading that helped to single out its neighbor is taken as right. Otherwise each could excuse
 // the next, and a string of purchases with no driving between them would never be impossible.
 fn is_vouched_for(history: History, standings: [Standing], at: Size) -> Bool {
-  claim if agree_except(history, at) { not result }
+  claim if rise_except(history, at) { not result }
 
   (at > 0 and is_odd_without(history, standings, at - 1, at))
     or (at + 1 < standings.size and is_odd_without(history, standings, at + 1, at))
@@ -247,7 +253,7 @@ fn is_vouched_for(history: History, standings: [Standing], at: Size) -> Bool {
 // Being too far from another reading isn't enough, since that may be true of a vehicle that had
 // other fuel.
 fn is_odd_without(history: History, standings: [Standing], at: Size, neighbor: Size) -> Bool {
-  claim if agree_except(history, neighbor) and at != neighbor { not result }
+  claim if rise_except(history, neighbor) and at != neighbor { not result }
 
   if standings[at] != :odd { return false }
   for other in max(at - 2, 0)..min(at + 3, standings.size) {
@@ -612,9 +618,11 @@ fn share_blame(history: History, standings: [Standing], edit overflows: List<Ove
 
 pub fn find_overflows(history: History, standings: [Standing]) -> List<Overflow> {
   proved require trusted_are_readable(history, standings)
-  claim every typo: Size {
-    if agree_except(history, typo) {
-      every overflow in result { overflow.verdict.blames(typo) }
+  claim every typo: Size, first_bad: Size {
+    if agree_except(history, typo, first_bad) {
+      every overflow in result {
+        overflow.run.last + 1 >= first_bad or overflow.verdict.blames(typo)
+      }
     }
   }
 

@@ -41,11 +41,11 @@ pub spec fn is_true(history: History, trip: Trip, at: Int) -> Bool {
     and reading_at(history, at) == trip.odometer[at]
 }
 
-// The trip could happen, all the fuel that counts went in the tank, and every usable reading is
-// true, except perhaps the one at `typo`.
-pub spec fn explains(history: History, trip: Trip, typo: Int) -> Bool {
+// The trip could happen, every usable reading is true except perhaps the one at `typo`, and all the
+// fuel that counts went in the tank until `first_bad`. Either position may be past the end.
+pub spec fn explains(history: History, trip: Trip, typo: Int, first_bad: Int) -> Bool {
   could_happen(history, trip) and every at in 0..history.purchases.size {
-    trip.pumped[at] == history.counted(at)
+    (at >= first_bad or trip.pumped[at] == history.counted(at))
       and (at == typo or not has_reading(history, at) or is_true(history, trip, at))
   }
 }
@@ -78,23 +78,34 @@ pub spec fn has_room_for(history: History, fuel: Int, from: Int, to: Int) -> Boo
     < (reading_at(history, to) - reading_at(history, from)) * 1000
 }
 
-// What the code relies on: apart from the one at `typo`, any two readings are in order, and leave
-// room for the fuel between them.
-pub spec fn agree_except(history: History, typo: Int) -> Bool {
+// Whether the usable readings never go back, apart from the one at `typo`.
+pub spec fn rise_except(history: History, typo: Int) -> Bool {
   every from in 0..history.purchases.size {
     every to in from + 1..history.purchases.size {
-      if from != typo and to != typo { pair_agrees(history, from, to) }
+      if from != typo and to != typo and has_reading(history, from) and has_reading(history, to) {
+        reading_at(history, from) <= reading_at(history, to)
+      }
     }
   }
 }
 
-pub spec fn pair_agrees(history: History, from: Int, to: Int) -> Bool {
-  if not (0 <= from <= to < history.purchases.size) { return false }
-  (some(start), some(end)) =
-    (history.purchases[from].reading, history.purchases[to].reading) else return true
-  driven = end.units - start.units
-  excess = history.counted_before(to + 1) - history.counted_before(from) - history.capacity.units
-  0 <= driven and excess * history.vehicle.worst_economy.units <= driven * 1000
+// What the code relies on: apart from the one at `typo`, the readings are in order, and leave room
+// for the fuel before `first_bad`.
+pub spec fn agree_except(history: History, typo: Int, first_bad: Int) -> Bool {
+  rise_except(history, typo) and every from in 0..history.purchases.size {
+    every to in from + 1..history.purchases.size {
+      every last in from..=to {
+        if from != typo and to != typo and last < first_bad { all_fits(history, from, last, to) }
+      }
+    }
+  }
+}
+
+// Whether all the fuel from `from` through `last` fits by the reading at `to`, if both are usable.
+pub spec fn all_fits(history: History, from: Int, last: Int, to: Int) -> Bool {
+  fuel = history.counted_before(last + 1) - history.counted_before(from)
+  not (has_reading(history, from) and has_reading(history, to))
+    or has_room_for(history, fuel, from, to)
 }
 
 proof fn legs_add_up(history: History, trip: Trip, from: Int, to: Int) {
@@ -119,30 +130,42 @@ pub proof fn pumped_fuel_fits(history: History, trip: Trip, from: Int, last: Int
   legs_add_up(history, trip, last, to)
 }
 
-proof fn counted_was_pumped(history: History, trip: Trip, typo: Int, from: Int, to: Int) {
-  require explains(history, trip, typo), 0 <= from <= to <= history.purchases.size
+proof fn counted_was_pumped(
+  history: History,
+  trip: Trip,
+  typo: Int,
+  first_bad: Int,
+  from: Int,
+  to: Int,
+) {
+  require explains(history, trip, typo, first_bad),
+    0 <= from <= to <= min(history.purchases.size, first_bad)
   claim trip.pumped[from..to].sum() == history.counted_before(to) - history.counted_before(from)
 
-  if from < to { counted_was_pumped(history, trip, typo, from, to - 1) }
+  if from < to {
+    counted_was_pumped(history, trip, typo, first_bad, from, to - 1)
+  }
 }
 
-proof fn explained_pair_agrees(history: History, trip: Trip, typo: Int, from: Int, to: Int) {
-  require explains(history, trip, typo), 0 <= from < to < history.purchases.size
-  claim if from != typo and to != typo { pair_agrees(history, from, to) }
+pub proof fn explained_readings_agree(history: History, trip: Trip, typo: Int, first_bad: Int) {
+  require explains(history, trip, typo, first_bad)
+  claim agree_except(history, typo, first_bad)
 
-  pumped_fuel_fits(history, trip, from, to, to)
-  counted_was_pumped(history, trip, typo, from, to)
-}
+  prove every from in 0..history.purchases.size {
+    every to in from + 1..history.purchases.size { trip.odometer[from] <= trip.odometer[to] }
+  } by {
+    legs_add_up(history, trip, from, to)
+  }
 
-pub proof fn explained_readings_agree(history: History, trip: Trip, typo: Int) {
-  require explains(history, trip, typo)
-  claim agree_except(history, typo)
   prove every from in 0..history.purchases.size {
     every to in from + 1..history.purchases.size {
-      if from != typo and to != typo { pair_agrees(history, from, to) }
+      every last in from..=to {
+        if from != typo and to != typo and last < first_bad { all_fits(history, from, last, to) }
+      }
     }
   } by {
-    explained_pair_agrees(history, trip, typo, from, to)
+    pumped_fuel_fits(history, trip, from, last, to)
+    counted_was_pumped(history, trip, typo, first_bad, from, last)
   }
 }
 
@@ -155,6 +178,7 @@ pub proof fn two_full_tanks_are_explained(history: History) {
   claim explains(
     history,
     Trip { odometer: [0, 250_000], level: [0, 0], pumped: [25_000, 25_000] },
-    1,
+    typo: 1,
+    first_bad: 2,
   )
 }

@@ -2,13 +2,16 @@
 // in thousandths.
 part of room
 
-// If one typo is all that's wrong, it's still open to suspicion, and every overflow is put down to
-// it.
+// If one typo is all that's wrong so far, it's still open to suspicion, and every overflow is put
+// down to it. A verdict looks one purchase ahead.
 spec fn is_fair(history: History, vouched: [Bool], overflows: [Overflow]) -> Bool {
-  every typo: Size {
-    if agree_except(history, typo) {
-      not (typo < vouched.size and vouched[typo])
-        and every overflow in overflows { overflow.verdict.blames(typo) }
+  every typo: Size, first_bad: Size {
+    if agree_except(history, typo, first_bad) {
+      (not (typo < vouched.size and vouched[typo])
+          or any overflow in overflows { overflow.run.last + 1 >= first_bad })
+        and every overflow in overflows {
+          overflow.run.last + 1 >= first_bad or overflow.verdict.blames(typo)
+        }
     }
   }
 }
