@@ -71,6 +71,44 @@ pub spec fn readings_disagree(history: History, from: Int, to: Int) -> Bool {
     and not (0 <= driven <= range * (to - from))
 }
 
+// The positions of the readings that are numbers. A reading's neighbors are the ones beside it
+// here, and the next three functions take an index into this list.
+pub spec fn usable(history: History) -> [Int] {
+  claim every at in result { has_reading(history, at) }
+  claim every at in 0..history.purchases.size {
+    if has_reading(history, at) { result.has(at) }
+  }
+
+  claim every i in 0..result.size {
+    every j in i + 1..result.size { result[i] < result[j] }
+  }
+
+  range_list(0, history.purchases.size).filter(at => has_reading(history, at))
+}
+
+pub spec fn are_apart(history: History, i: Int, j: Int) -> Bool {
+  0 <= i < j < usable(history).size
+    and readings_disagree(history, usable(history)[i], usable(history)[j])
+}
+
+// Whether each reading from two before this one to two after it follows on from the last.
+pub spec fn is_in_line(history: History, index: Int) -> Bool {
+  every i in index - 2..index + 2 { not are_apart(history, i, i + 1) }
+}
+
+// Whether the reading disagrees with both its neighbors, or with the nearest two on one side, while
+// up to three on each side agree among themselves.
+pub spec fn stands_out(history: History, index: Int) -> Bool {
+  (before, after) = (are_apart(history, index - 1, index), are_apart(history, index, index + 1))
+  is_outvoted = (before and after)
+    or (before and are_apart(history, index - 2, index))
+    or (after and are_apart(history, index, index + 2))
+  is_outvoted
+    and not are_apart(history, index - 1, index + 1)
+    and (every i in index - 3..index - 1 { not are_apart(history, i, i + 1) })
+    and every i in index + 1..index + 3 { not are_apart(history, i, i + 1) }
+}
+
 // Whether this much fuel fits in a tank that began empty, if the distance between two readings was
 // driven at the worst economy. The driver is allowed anything less than a thousandth more.
 pub spec fn has_room_for(history: History, fuel: Int, from: Int, to: Int) -> Bool {
