@@ -63,11 +63,16 @@ These are proved of the findings for one vehicle, whenever the check finishes:
   when any unflagged reading takes that one's place.
 - No purchase is impossible if it would fit without one earlier purchase whose reading is set aside.
   And it only shares the blame with one that's in doubt, and without which the run that's shown fits.
+- A reading is singled out, and its neighbors aren't, if it's out of order or range with both of them,
+  or with the nearest two on one side, while up to three readings on each side agree. A reading that's
+  in line with two on each side is never disputed, and one is flagged as unusable exactly when it is.
+- There's nothing to flag if every purchase went in the tank, and the readings are all right and never
+  more than a tank's range apart.
 - Lack of room that's found less than an hour after the previous purchase is never put down to just
   an odd reading.
 
 The rest is only tested, much of it on generated histories against a plain simulation of the tank:
-- that a reading which is out of order or out of range is singled out
+- ties between readings, typos within three readings of each other, and jumps
 - which earlier purchase is named, when several could share the blame
 - histories with several typos, or typos and bad purchases together. Two typos side by side can get
   a good purchase called impossible.

@@ -6,6 +6,9 @@ import ./readings { Standing, are_linked, is_jump, trusted_before }
 import ./room { Overflow, Run }
 import ./rules { accepted_before, has_jump_between, is_accounted_for, is_innocent, is_refused }
 import ./rules { blames_typos_fairly, is_set_aside, lacks_room, sets_aside, shares_blame_fairly }
+import ./rules { is_disputed, is_singled_out }
+import ./truth { has_reading, is_in_line, readings_disagree, stands_out, usable }
+import ./truth { is_blameless, is_true }
 import ./truth { Trip, could_happen, explained_readings_agree, explains, agree_except }
 
 // Readings in a row that aren't trusted, and the trusted ones on either side.
@@ -45,10 +48,14 @@ fn dispute(
 fn reading_findings(history: History, standings: [Standing]) -> List<Finding> {
   claim every finding in result { finding is not (:over_tank(_) | :no_room(_)) }
   claim lists_readings(history, standings, result)
+  claim every finding in result { is_well_formed(standings, finding) }
 
   var findings = List<Finding>(), suspects = List<Size>()
   var last_trusted: Size? = none
   for at, standing in standings {
+    invariant every finding in findings { is_well_formed(standings, finding) }
+    invariant are_in_a_row(standings, suspects, trusted_before(standings, at))
+    invariant every suspect in suspects { suspect < at }
     invariant (last_trusted else -1) == trusted_before(standings, at)
     invariant every other: Size {
       (other < at and standings[other] != :trusted)
@@ -138,6 +145,32 @@ pub fn audit(history: History) -> List<Finding> {
     if finding is :no_room(overflow) { blames_typos_fairly(history, result, overflow) }
   }
 
+  // A reading that stands out from its neighbors is the one that's singled out, and one that's in
+  // line with them is never disputed.
+  claim every index, at in usable(history) {
+    if stands_out(history, index) {
+      is_singled_out(result, at)
+        and every other in max(index - 1, 0)..min(index + 2, usable(history).size) {
+          other == index or not is_disputed(result, usable(history)[other])
+        }
+    }
+  }
+
+  claim every index, at in usable(history) {
+    if is_in_line(history, index) { not is_disputed(result, at) }
+  }
+
+  // A reading is flagged as unusable exactly when it is.
+  claim every at, purchase in history.purchases {
+    result.has(:unreadable(at)) == (purchase.reading is none)
+  }
+
+  // An honest history has nothing to flag, if its readings are right and never a tank's range
+  // apart.
+  claim every trip: Trip {
+    if is_blameless(history, trip) { result.is_empty() }
+  }
+
   // Lack of room less than an hour after the previous purchase is never just an odd reading.
   claim every finding in result {
     if finding is :no_room(overflow) and overflow.verdict is :odd_reading(_, _, _) {
@@ -171,7 +204,21 @@ pub fn audit(history: History) -> List<Finding> {
 
   prove lists_readings(history, standings, findings)
   proof runs_lack_room(history, findings, overflows)
+  prove every finding in findings { is_well_formed(standings, finding) }
+  prove every finding in findings {
+    if finding is :over_tank(at) {
+      at < standings.size and history.purchases[at].quantity > history.capacity
+    }
+  }
+
+  proof disputes_follow_standings(history, standings, findings)
   proof all_is_accounted_for(history, standings, findings, overflows)
+  prove every trip: Trip {
+    if is_blameless(history, trip) { findings.is_empty() }
+  } by {
+    nothing_to_flag(history, standings, findings, trip)
+  }
+
   proof typos_are_blamed_fairly(history, standings, findings, overflows)
   proof blame_is_shared_fairly(history, standings, findings, overflows)
   findings

@@ -51,6 +51,10 @@ pub spec fn trusted_are_readable(history: History, standings: [Standing]) -> Boo
 // The position of the latest trusted reading before `end`, or -1.
 pub spec fn trusted_before(standings: [Standing], end: Int) -> Int {
   claim -1 <= result < max(end, 0)
+  claim if result >= 0 { result < standings.size and standings[result] == :trusted }
+  claim every at in result + 1..end {
+    if end <= standings.size { standings[at] != :trusted }
+  }
 
   if not (0 < end <= standings.size) { return -1 }
   if standings[end - 1] == :trusted { end - 1 } else { trusted_before(standings, end - 1) }

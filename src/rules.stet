@@ -151,3 +151,15 @@ pub spec fn blames_typos_fairly(history: History, findings: [Finding], overflow:
       }
     }
 }
+
+// Whether the reading has a flag of its own, as the odd one out.
+pub spec fn is_singled_out(findings: [Finding], at: Size) -> Bool {
+  any finding in findings {
+    finding is :dispute(dispute) and dispute.suspects == [at] and dispute.odd == [at]
+  }
+}
+
+// Whether the reading is flagged for being out of order or out of range.
+pub spec fn is_disputed(findings: [Finding], at: Int) -> Bool {
+  any finding in findings { finding is :dispute(_) and sets_aside(finding, at) }
+}

@@ -50,6 +50,16 @@ pub spec fn explains(history: History, trip: Trip, typo: Int, first_bad: Int) ->
   }
 }
 
+// Every purchase went in the tank, every reading is true, and the vehicle never went farther
+// between two of them than a full tank could take it.
+pub spec fn is_blameless(history: History, trip: Trip) -> Bool {
+  could_happen(history, trip) and every at, purchase in history.purchases {
+    trip.pumped[at] == purchase.quantity.units
+      and is_true(history, trip, at)
+      and not readings_disagree(history, at - 1, at)
+  }
+}
+
 pub spec fn has_reading(history: History, at: Int) -> Bool {
   0 <= at < history.purchases.size and history.purchases[at].reading is not none
 }

@@ -172,3 +172,96 @@ proof fn typos_are_blamed_fairly(
   jumps_match(history, standings, findings)
   prove every overflow in overflows { blames_typos_fairly(history, findings, overflow) }
 }
+
+// Whether the suspects are in order, and all come next after the same trusted reading.
+spec fn are_in_a_row(standings: [Standing], suspects: [Size], trusted: Int) -> Bool {
+  (every at in suspects {
+    at < standings.size
+      and standings[at] is :odd | :doubtful
+      and trusted_before(standings, at) == trusted
+  }) and every i in 1..suspects.size { suspects[i - 1] < suspects[i] }
+}
+
+spec fn is_well_formed(standings: [Standing], finding: Finding) -> Bool {
+  match finding {
+    :dispute(dispute) => dispute.suspects.size > 0
+      and are_in_a_row(standings, dispute.suspects, dispute.before else -1)
+      and dispute.odd == dispute.suspects.filter(at => standings.get(at) == :odd)
+    :unreadable(at) => standings.get(at) == :unreadable
+    :over_tank(_) | :no_room(_) | :jump(_, _) => true
+  }
+}
+
+proof fn outlier_is_alone(history: History, standings: [Standing], index: Int, dispute: Dispute) {
+  require readings.trusted_are_readable(history, standings),
+    readings.single_out_outliers(history, standings)
+  require 0 <= index < usable(history).size, stands_out(history, index)
+  require is_well_formed(standings, :dispute(dispute)), dispute.suspects.has(usable(history)[index])
+  claim dispute.suspects == [usable(history)[index]] and dispute.odd == dispute.suspects
+
+  (readable, at) = (usable(history), usable(history)[index])
+  prove every i, other in readable {
+    if dispute.suspects.has(other) { i == index }
+  }
+
+  prove every other in dispute.suspects { readable.has(other) and other == at }
+  prove dispute.suspects.size == 1 by {
+    prove if dispute.suspects.size > 1 { dispute.suspects[0] < dispute.suspects[1] }
+  }
+}
+
+proof fn disputes_follow_standings(history: History, standings: [Standing], findings: [Finding]) {
+  require readings.trusted_are_readable(history, standings),
+    readings.single_out_outliers(history, standings)
+  require lists_readings(history, standings, findings)
+  require every finding in findings { is_well_formed(standings, finding) }
+  claim every at, standing in standings {
+    if standing == :trusted { not is_disputed(findings, at) }
+  }
+
+  claim every at, standing in standings {
+    findings.has(:unreadable(at)) == (standing == :unreadable)
+  }
+
+  claim every index, at in usable(history) {
+    if stands_out(history, index) { is_singled_out(findings, at) }
+  }
+
+  prove every index, at in usable(history) {
+    every finding in findings {
+      if stands_out(history, index) and finding is :dispute(dispute) and dispute.suspects.has(at) {
+        dispute.suspects == [at] and dispute.odd == [at]
+      }
+    }
+  } by {
+    if stands_out(history, index) and finding is :dispute(found) and found.suspects.has(at) {
+      outlier_is_alone(history, standings, index, found)
+    }
+  }
+}
+
+proof fn nothing_to_flag(history: History, standings: [Standing], findings: [Finding], trip: Trip) {
+  require is_blameless(history, trip)
+  require readings.trusted_are_readable(history, standings),
+    readings.single_out_outliers(history, standings)
+  require lists_readings(history, standings, findings)
+  require every finding in findings {
+    is_well_formed(standings, finding) and match finding {
+      :over_tank(at) => at < standings.size and history.purchases[at].quantity > history.capacity
+      :no_room(overflow) => lacks_room(history, findings, overflow.run)
+      else => true
+    }
+  }
+
+  claim findings.is_empty()
+
+  prove usable(history) == range_list(0, standings.size)
+  prove every at in 0..standings.size { is_in_line(history, at) and standings[at] == :trusted }
+  prove every at in 0..standings.size { not is_jump(history, standings, at) }
+
+  if findings.first() is some(:no_room(overflow)) {
+    no_trip_explains(history, findings, trip, overflow.run)
+  }
+
+  prove if findings.size > 0 { is_well_formed(standings, findings[0]) }
+}
