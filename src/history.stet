@@ -44,6 +44,18 @@ pub spec fn History.counted_before(self, end: Int) -> Int {
   total_counted(@purchases, @capacity.units, end)
 }
 
+// The capacity is the tank plus the tolerance, rounded up to a thousandth.
+pub spec fn History.is_of(
+  self,
+  vehicle: Vehicle,
+  purchases: [Purchase],
+  tolerance: Tolerance,
+) -> Bool {
+  @vehicle == vehicle
+    and @purchases == purchases
+    and 0 <= @capacity.units * 100 - vehicle.tank.units * (100 + tolerance) < 100
+}
+
 pub spec fn History.is_hour_after_previous(self, at: Int) -> Bool {
   0 < at < @purchases.size and @purchases[at].time - @purchases[at - 1].time >= 1h
 }
@@ -58,10 +70,7 @@ pub fn History.new(
   take purchases: List<Purchase>,
   tolerance: Tolerance,
 ) -> History {
-  claim result.vehicle == old vehicle and result.purchases == old purchases
-
-  // The capacity is the tank plus the tolerance, rounded up to a thousandth.
-  claim 0 <= result.capacity.units * 100 - result.vehicle.tank.units * (100 + tolerance) < 100
+  claim result.is_of(old vehicle, old purchases, tolerance)
 
   capacity = (vehicle.tank * (100 + tolerance)).div(100, :ceiling)
   var fuel_before: List<Fuel> = [0]

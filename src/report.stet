@@ -1,4 +1,6 @@
 // Words the findings for the fleet manager.
+part proofs/report
+
 import printf
 import unicode
 import ./audit { Dispute, Finding }
@@ -221,6 +223,8 @@ fn jump_flag(history: History, from: Size, to: Size, units: Units) -> Flag {
 }
 
 fn flag_for(history: History, finding: Finding, units: Units) -> Flag {
+  claim result.kind.label == label_for(finding) and result.lines == lines_for(history, finding)
+
   match finding {
     :over_tank(at) => over_tank_flag(history, at, units)
     :no_room(overflow) => no_room_flag(history, overflow, units)
@@ -246,14 +250,22 @@ fn heading(history: History, units: Units) -> Text {
     + "{figure(vehicle.worst_economy)} to {figure(vehicle.best_economy)} {units.economy_label}"
 }
 
-fn Flag.text(self, units: Units) -> Text {
+fn Flag.headline(self) -> Text {
+  claim is_headed(result.bytes, @kind.label, @lines)
+
   lines = match @lines {
     [] => ""
     [line] => ", line {line}"
     else => ", lines {@lines.map(line => "{line}").join(", ")}"
   }
 
-  var text = "  {@kind.label}{lines}: {@title}\n"
+  "  {@kind.label}{lines}: {@title}\n"
+}
+
+fn Flag.text(self, units: Units) -> Text {
+  claim is_headed(result.bytes, @kind.label, @lines)
+
+  var text = @headline()
   for reason in @reasons { text += "    {reason}\n" }
 
   var cells: List<List<Text>> = [["line", "time", units.fuel_label, "odometer"]]
@@ -276,7 +288,11 @@ fn Flag.text(self, units: Units) -> Text {
   text
 }
 
-pub type Report { pub readonly text: Text = "", kinds: List<Kind> = [] }
+pub type Report {
+  pub readonly text: Text = "",
+  kinds: List<Kind> = [],
+  pub readonly sections: ProofOnly<List<Section>> = proof_only([]),
+}
 
 pub fn Report.has_flags(self) -> Bool { not @kinds.is_empty() }
 
@@ -285,8 +301,63 @@ fn Report.add_heading(edit self, heading: Str) {
 }
 
 fn Report.add_flag(edit self, flag: Flag, units: Units) {
+  claim (old @text).bytes.is_prefix_of(@text.bytes)
+    and is_headed(@text.bytes[old @text.size..], flag.kind.label, flag.lines)
+  claim @kinds == old @kinds + [flag.kind] and @sections == old @sections
+
   @text += "{flag.text(units)}\n"
   @kinds.push(flag.kind)
+}
+
+fn Report.add_section(
+  edit self,
+  vehicle: read Vehicle?,
+  card: Card,
+  tolerance: Tolerance,
+  units: Units,
+) {
+  claim @sections.size == old @sections.size + 1
+    and @sections == old @sections + [@sections[@sections.size - 1]]
+  claim @sections[@sections.size - 1].reports_on(vehicle, card, tolerance)
+  claim @text.bytes == (old @text).bytes + @sections[@sections.size - 1].text()
+  claim @kinds.size == old @kinds.size + @sections[@sections.size - 1].flags.size
+
+  spec start = @text.size
+  listed = vehicle else {
+    @add_heading(card.vehicle_name)
+    spec middle = @text.size
+    @add_flag(unknown_vehicle_flag(card), units)
+    @sections = proof_only(
+      @sections + [
+        Section {
+          history: none,
+          findings: [],
+          heading: @text.bytes[start..middle],
+          flags: [@text.bytes[middle..]],
+        },
+      ]
+    )
+    return
+  }
+
+  history = History(listed, card.purchases, tolerance)
+  findings = audit.audit(history)
+  if not findings.is_empty() { @add_heading(heading(history, units)) }
+  spec var section = Section { history, findings, heading: @text.bytes[start..], flags: [] }
+  for index, finding in findings {
+    invariant @text.bytes == (old @text).bytes + section.text() and @sections == old @sections
+    invariant section.history == history and section.findings == findings
+    invariant section.flags.size == index and @kinds.size == old @kinds.size + index
+    invariant every i in 0..index {
+      is_headed(section.flags[i], label_for(findings[i]), lines_for(history, findings[i]))
+    }
+
+    spec end = @text.size
+    @add_flag(flag_for(history, finding, units), units)
+    spec section = Section { ..section, flags: section.flags + [@text.bytes[end..]] }
+  }
+
+  @sections = proof_only(@sections + [section])
 }
 
 // Checks every card, and lists the flags by vehicle, in order of name.
@@ -296,20 +367,28 @@ pub fn report(
   tolerance: Tolerance,
   units: Units,
 ) -> Report {
+  // The text is a section for each card, with its audit's flags, and then the summary.
+  claim result.sections.flat_map(section => section.text()).is_prefix_of(result.text.bytes)
+  claim result.sections.size == cards.size and every i, key in cards.keys().sorted() {
+    cards.get(key) is some(card)
+      and result.sections[i].reports_on(vehicles.get(key), card, tolerance)
+  }
+
+  claim result.has_flags() == any section in result.sections { section.flags.size > 0 }
+
   var report = Report {}, purchase_count = 0
-  for key in cards.keys().sorted() {
-    card = cards.get(key) else panic("the key came from this map")
-    purchase_count += card.purchases.size
-    vehicle = vehicles.get(key) else {
-      report.add_heading(card.vehicle_name)
-      report.add_flag(unknown_vehicle_flag(card), units)
-      continue
+  keys = cards.keys().sorted()
+  for index, key in keys {
+    invariant report.text.bytes == report.sections.flat_map(section => section.text())
+    invariant report.has_flags() == any section in report.sections { section.flags.size > 0 }
+    invariant report.sections.size == index and every i in 0..index {
+      cards.get(keys[i]) is some(card)
+        and report.sections[i].reports_on(vehicles.get(keys[i]), card, tolerance)
     }
 
-    history = History(vehicle, card.purchases, tolerance)
-    findings = audit.audit(history)
-    if not findings.is_empty() { report.add_heading(heading(history, units)) }
-    for finding in findings { report.add_flag(flag_for(history, finding, units), units) }
+    card = cards.get(key) else panic("the key came from this map")
+    purchase_count += card.purchases.size
+    report.add_section(vehicles.get(key), card, tolerance, units)
   }
 
   report.text += "{purchase_count.with_noun("purchase", "purchases")} for "
