@@ -91,6 +91,12 @@ fn parse_time(text: Str) -> Stamp? {
 // Purchases made at the same time keep the file's order. Ordering them by their readings would let
 // a typo move one.
 pub fn read_cards(text: Str) -> Map<Text, Card> {
+  claim if succeeds {
+    every _, card in result {
+      every i in 1..card.purchases.size { card.purchases[i - 1].time <= card.purchases[i].time }
+    }
+  }
+
   var cards = Map<Text, Card>()
   var has_offsets: Bool? = none
   each_row(text, ["vehicle", "time", "quantity", "odometer"], row => {

@@ -30,6 +30,19 @@ fn load<T: Owned>(file: cli.File, parse: fn(Str) -> T fails input.BadInput) -> T
 }
 
 fn run(options: Options) -> u8 {
+  // What's printed is the report on the two files, and the exit code says whether it has flags.
+  claim if succeeds {
+    any report.report(_, _, _, _) returned outcome {
+      io.printed() == outcome.text.bytes and result == if outcome.has_flags() { 1 } else { 0 }
+    }
+  }
+
+  claim before report.report(vehicles, cards, tolerance, _) {
+    tolerance == options.tolerance
+      and (any input.read_vehicles(_) returned listed { identical(listed, vehicles) })
+      and any input.read_cards(_) returned bought { identical(bought, cards) }
+  }
+
   vehicles = load(options.vehicles, text => input.read_vehicles(text))
   cards = load(options.purchases, text => input.read_cards(text))
   units: report.Units = if options.metric { :metric } else { :us }
@@ -42,6 +55,10 @@ fn run(options: Options) -> u8 {
 }
 
 fn main() -> u8 {
+  claim every run(_) returned code { result == code }
+  claim if run failed _ { result == 2 }
+  claim after cli.read returned _ { run called }
+
   options = cli.read<Options>("fuelcheck") catch e { return cli.report(e) }
   run(options) catch e {
     io.print_error("fuelcheck: {printf.replace_control_chars(e.message)}")
