@@ -4,6 +4,8 @@ import random
 import ./audit { Finding }
 import ./fleet { Distance, DistancePerFuel, Fuel, Vehicle }
 import ./history { History, Tolerance }
+import ./input
+import ./report
 import ./room { Run }
 import ./samples
 
@@ -158,4 +160,104 @@ test "the drawn histories get every verdict" {
   expect verdicts.count(verdict => verdict is :this_or_earlier(_)) >= 10
   expect verdicts.count(verdict => verdict is :unclear(_)) >= 10
   expect verdicts.count(verdict => verdict is :odd_reading(_, _, _)) >= 10
+}
+
+fn decimal(thousandths: Int) -> Text {
+  digits = "{thousandths / 1000}.{(thousandths % 1000).zero_pad(3)}"
+  digits.without_trailing_zeros()
+}
+
+// The purchases file has the newest first.
+fn Case.line(self, at: Size) -> Int { @stops.size - at + 1 }
+
+fn Case.report_text(self) -> Text {
+  var rows = "vehicle,time,quantity,odometer\n"
+  for at, stop in reverse @stops {
+    typed = stop.reading.map(reading => decimal(reading)) else ""
+    rows += "Truck,2026-03-{(at + 1).zero_pad(2)} 08:00,{decimal(stop.fuel)},{typed}\n"
+  }
+
+  vehicles = input.read_vehicles(
+    "vehicle,tank,min_economy,max_economy\nTruck,{decimal(@tank)},{decimal(@worst)},{decimal(@best)}\n"
+  )
+  report.report(vehicles, input.read_cards(rows), @tolerance, :us).text
+}
+
+fn Case.miles(self, from: Size, to: Size) -> Int {
+  (some(start), some(end)) =
+    (@stops[from].reading, @stops[to].reading) else panic("a flag compares readings")
+  end - start
+}
+
+// What the flag has to say of two readings that disagree. It's empty if they don't.
+fn Case.disagreement(self, from: Size, to: Size) -> Text {
+  (miles, most) = (@miles(from, to), (@capacity() * @best + 999) / 1000 * (to - from))
+  span = "From line {@line(from)} to line {@line(to)}"
+  if miles < 0 { return "{span} the odometer goes back {decimal(-miles)} mi." }
+  if miles <= most { return "" }
+  tanks = if to - from == 1 { "1 full tank" } else { "{to - from} full tanks" }
+  "{span} is {decimal(miles)} mi, but the most on {tanks} is {decimal(most)} mi."
+}
+
+// The phrases that a finding's flag has to contain. `left` has only the fuel that still counts.
+fn Case.figures(self, left: [Stop], finding: Finding) -> List<Text> {
+  capacity = decimal(@capacity())
+  match finding {
+    :over_tank(at) => {
+      fuel = @stops[at].fuel
+      ["takes {capacity} gal, so {decimal(fuel)} gal is {decimal(fuel - @capacity())} gal too much"]
+    }
+    :no_room(overflow) => {
+      run = overflow.run
+      fuel = left[run.opening..=run.last].sum(stop => stop.fuel)
+      miles = @miles(run.opening, run.closing)
+      burned = (miles * 1000 + @worst - 1) / @worst
+      room = @capacity() + burned
+      [
+        "line {@line(run.opening)} through line {@line(run.last)} come to {decimal(fuel)} gal",
+        "line {@line(run.opening)} to line {@line(run.closing)} is {decimal(miles)} mi",
+        "at most {decimal(burned)} gal at {decimal(@worst)} mpg",
+        "{capacity} + {decimal(burned)} = {decimal(room)} gal, so that's {decimal(fuel - room)} gal",
+      ]
+    }
+    :dispute(dispute) => {
+      var shown = copy dispute.suspects
+      if dispute.before is some(at) { shown.insert(0, at) }
+      if dispute.after is some(at) { shown.push(at) }
+      List.filled_by(shown.size - 1, i => @disagreement(shown[i], shown[i + 1]))
+    }
+    :jump(from, to) => [@disagreement(from, to)]
+    :unreadable(at) => ["{@line(at)}  2026-03-{(at + 1).zero_pad(2)} 08:00"]
+  }
+}
+
+// The lines of the rows that a flag marks with an arrow.
+fn marked_lines(flag: Str) -> List<Int> {
+  flag.lines().filter(row => row.contains("<- ")).filter_map(row => row.words().first()?.to_int())
+}
+
+fn Case.expect_figures(self) {
+  findings = @findings()
+  flags = @report_text().split_text("\n\n").filter(part => part.starts_with("  "))
+  expect flags.size == findings.size
+
+  var left =
+    @stops.map(stop => if stop.fuel > @capacity() { Stop { ..stop, fuel: 0 } } else { stop })
+  for index, finding in findings {
+    phrases = @figures(left, finding)
+    expect phrases.any(phrase => not phrase.is_empty())
+    for phrase in phrases { expect flags[index].contains(phrase) }
+    if finding is not :unreadable(_) {
+      expect marked_lines(flags[index]) == samples.suspects_of(finding).map(at => @line(at))
+    }
+
+    if finding is :no_room(overflow) and overflow.verdict.suspects().is_empty() {
+      left[overflow.run.last].fuel = 0
+    }
+  }
+}
+
+test "from the files to the report, every flag has the right figures and marks" (seed: u64) {
+  var rng = random.new(seed)
+  for _ in 0..10 { draw_case(edit rng).expect_figures() }
 }

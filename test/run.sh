@@ -22,6 +22,12 @@ printf 'vehicle,tank,min_economy,max_economy\nVan 1,25,15,25\n' > vehicles.csv
 printf 'vehicle,time,quantity,odometer\nVan 1,2026-03-01 08:00,20,10000\n' > purchases.csv
 expect_exit 0 "$PROGRAM" vehicles.csv purchases.csv
 
+# A report that couldn't be written mustn't pass for a clean one.
+if [ -w /dev/full ]; then
+  expect_exit 2 sh -c '"$PROGRAM" vehicles.csv purchases.csv > /dev/full'
+  expect_text err 'the report is incomplete'
+fi
+
 expect_exit 2 "$PROGRAM" vehicles.csv missing.csv
 expect_text err 'no such file or folder'
 
