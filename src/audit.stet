@@ -4,12 +4,11 @@ part proofs/audit
 import ./history { History }
 import ./readings { Standing, are_linked, is_jump, trusted_before }
 import ./room { Overflow, Run }
-import ./rules { accepted_before, has_jump_between, is_accounted_for, is_innocent, is_refused }
-import ./rules { blames_typos_fairly, is_set_aside, lacks_room, sets_aside, shares_blame_fairly }
-import ./rules { is_disputed, is_singled_out }
-import ./truth { has_reading, is_in_line, readings_disagree, stands_out, usable }
-import ./truth { is_blameless, is_true }
-import ./truth { Trip, could_happen, explained_readings_agree, explains, agree_except }
+import ./rules { accepted_before, blames_typos_fairly, has_jump_between, is_accounted_for }
+import ./rules { is_disputed, is_innocent, is_refused, is_set_aside, is_singled_out, lacks_room }
+import ./rules { sets_aside, shares_blame_fairly }
+import ./truth { Trip, agree_except, could_happen, explained_readings_agree, explains }
+import ./truth { is_blameless, is_in_line, stands_out, usable }
 
 // Readings in a row that aren't trusted, and the trusted ones on either side.
 pub data Dispute {
@@ -53,9 +52,7 @@ fn reading_findings(history: History, standings: [Standing]) -> List<Finding> {
   var findings = List<Finding>(), suspects = List<Size>()
   var last_trusted: Size? = none
   for at, standing in standings {
-    invariant every finding in findings { is_well_formed(standings, finding) }
     invariant are_in_a_row(standings, suspects, trusted_before(standings, at))
-    invariant every suspect in suspects { suspect < at }
     invariant (last_trusted else -1) == trusted_before(standings, at)
     invariant every other: Size {
       (other < at and standings[other] != :trusted)
@@ -189,6 +186,12 @@ pub fn audit(history: History) -> List<Finding> {
     if history.exceeds_tank(at) { findings.push(:over_tank(at)) }
   }
 
+  // Without this step, the claim on purchases that exceed the tank takes a long search.
+  spec oversized = findings
+  prove every at, purchase in history.purchases {
+    oversized.has(:over_tank(at)) == (purchase.quantity > history.capacity)
+  }
+
   standings = readings.standings(history)
   of_readings = reading_findings(history, standings)
   spec listed = of_readings
@@ -196,6 +199,18 @@ pub fn audit(history: History) -> List<Finding> {
   overflows = room.find_overflows(history, standings)
   for overflow in overflows { findings.push(:no_room(overflow)) }
   findings.sort_by(finding => finding.position())
+
+  // The sorted list has just the findings that went into it.
+  prove every at: Size {
+    findings.has(:over_tank(at)) == oversized.has(:over_tank(at))
+  }
+
+  prove every finding in findings {
+    if finding is :over_tank(at) {
+      at < standings.size and history.purchases[at].quantity > history.capacity
+    }
+  }
+
   prove lists_overflows(findings, overflows)
   prove every finding in listed { findings.has(finding) }
   prove every finding in findings {
@@ -203,23 +218,18 @@ pub fn audit(history: History) -> List<Finding> {
   }
 
   prove lists_readings(history, standings, findings)
-  proof runs_lack_room(history, findings, overflows)
   prove every finding in findings { is_well_formed(standings, finding) }
-  prove every finding in findings {
-    if finding is :over_tank(at) {
-      at < standings.size and history.purchases[at].quantity > history.capacity
-    }
-  }
 
-  proof disputes_follow_standings(history, standings, findings)
+  proof runs_lack_room(history, findings, overflows)
   proof all_is_accounted_for(history, standings, findings, overflows)
+  proof blame_is_shared_fairly(history, standings, findings, overflows)
+  proof typos_are_blamed_fairly(history, standings, findings, overflows)
+  proof disputes_follow_standings(history, standings, findings)
   prove every trip: Trip {
     if is_blameless(history, trip) { findings.is_empty() }
   } by {
     nothing_to_flag(history, standings, findings, trip)
   }
 
-  proof typos_are_blamed_fairly(history, standings, findings, overflows)
-  proof blame_is_shared_fairly(history, standings, findings, overflows)
   findings
 }

@@ -99,7 +99,6 @@ fn costs_from_start(history: History, readable: [Size]) -> List<Int> {
         least >= least_to(history, to)
       }
 
-      proof step_bounds(history, from, to)
       least = min(least, costs[from] + step_cost(history, readable, from, to))
     }
 
@@ -120,15 +119,10 @@ fn judge(history: History, readable: [Size]) -> List<Standing> {
   least = cost_from_start[end]
   var cost_to_end = List.filled(end + 1, 0), may_be_typo = List.filled(end + 1, false)
   for from in reverse 0..end {
-    invariant cost_to_end.size == end + 1 and may_be_typo.size == end + 1
     invariant every node in from..end + 1 { cost_to_end[node] == least_from(history, node) }
-    invariant every node in 0..end + 1 {
-      may_be_typo[node] == is_skipped_so_far(history, node, from, end + 1)
-    }
 
     var cheapest = Int.max_value()
     for to in from + 1..min(from + longest_step, end) + 1 {
-      invariant may_be_typo.size == end + 1
       invariant every node in 0..end + 1 {
         may_be_typo[node] == is_skipped_so_far(history, node, from, to)
       }
@@ -143,19 +137,10 @@ fn judge(history: History, readable: [Size]) -> List<Standing> {
         cheapest >= least_from(history, from)
       }
 
-      proof step_bounds(history, from, to)
       onward = step_cost(history, readable, from, to) + cost_to_end[to]
       cheapest = min(cheapest, onward)
       if cost_from_start[from] + onward == least {
-        spec earlier = may_be_typo
-        for skipped in from + 1..to {
-          invariant may_be_typo.size == end + 1
-          invariant every node in 0..end + 1 {
-            may_be_typo[node] == (earlier[node] or from < node < skipped)
-          }
-
-          may_be_typo[skipped] = true
-        }
+        for skipped in from + 1..to { may_be_typo[skipped] = true }
       }
     }
 
@@ -164,9 +149,6 @@ fn judge(history: History, readable: [Size]) -> List<Standing> {
 
   var standings = List<Standing>()
   for node in 1..end {
-    invariant standings.size == node - 1
-    invariant every index, standing in standings { standing == standing_of(history, index + 1) }
-
     may_be_right = cost_from_start[node] + cost_to_end[node] == least
     standings.push(
       if not may_be_typo[node] { :trusted } else if may_be_right { :doubtful } else { :odd }
@@ -204,8 +186,6 @@ pub fn standings(history: History) -> List<Standing> {
   judged = judge(history, readable)
   var standings = List.filled(history.purchases.size, Standing.unreadable)
   for index, at in readable {
-    invariant standings.size == history.purchases.size
-    invariant every i in 0..index { standings[readable[i]] == judged[i] }
     invariant every other, standing in standings {
       standing == :unreadable or has_reading(history, other)
     }

@@ -380,7 +380,6 @@ pub fn report(
   keys = cards.keys().sorted()
   for index, key in keys {
     invariant report.text.bytes == report.sections.flat_map(section => section.text())
-    invariant report.has_flags() == any section in report.sections { section.flags.size > 0 }
     invariant report.sections.size == index and every i in 0..index {
       cards.get(keys[i]) is some(card)
         and report.sections[i].reports_on(vehicles.get(keys[i]), card, tolerance)

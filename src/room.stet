@@ -308,16 +308,14 @@ fn runner_up(edit anchors: Heap<Anchor>) -> Anchor? {
   claim anchors.items()[0].at == (old anchors).items()[0].at
   claim are_tightest(anchors.items(), (old anchors).items()[0], result)
 
-  proof root_is_tightest(anchors.items())
   tightest = try anchors.pop((a, b) => is_tighter(a, b))
-  proof root_is_tightest(anchors.items())
   second: Anchor? = anchors.peek()
   anchors.push(tightest, (a, b) => is_tighter(a, b))
-  proof root_is_tightest(anchors.items())
   second
 }
 
-// How far the search of one stretch has got.
+// How far the search of one stretch has got. Only `settle` uses the overflows so far, and the other
+// methods take them for their claims.
 data Search {
   anchors: Heap<Anchor> = Heap(),
   left_out: Fuel = 0,
@@ -344,18 +342,7 @@ fn Search.conflict_at(
 
   closing = stretch[@next]
   opening = try @anchors.peek()
-  if fits(history, opening, at, closing, @left_out) {
-    proof root_is_tightest(@anchors.items())
-    proof looser_anchors_have_room(
-      history,
-      @anchors.items(),
-      opening,
-      at + 1,
-      closing,
-      @left_out.units,
-    )
-    return none
-  }
+  if fits(history, opening, at, closing, @left_out) { return none }
 
   Conflict {
     opening,
@@ -433,8 +420,6 @@ fn Search.pass(
   if stretch.get(@next) != at { return }
   anchor = Anchor(history, at, left_out_before)
   @anchors.push(anchor, (a, b) => is_tighter(a, b))
-  prove @anchors.items().has(anchor)
-  prove every other in (old @anchors).items() { @anchors.items().has(other) }
   @next += 1
 }
 
@@ -456,18 +441,13 @@ fn check_stretch(
 
   var search = Search {}, excused: Conflict? = none
   for at in stretch[0]..stretch[stretch.size - 1] + 1 {
-    invariant is_fair(history, vouched, overflows)
-    invariant hides_no_swipe(history, overflows)
-    invariant shares_with_excused(history, overflows)
+    // Every run from a reading that's still trusted has room so far, so no overflow has been
+    // missed.
+    invariant search.is_sound(history, stretch, overflows, at, at)
+      and misses_none(history, stretch, overflows, at)
     invariant if excused is some(conflict) {
       conflict.last < at and was_excused(overflows, conflict.last)
     }
-
-    invariant are_real(history, overflows, at)
-    invariant adds_from(history, old overflows, overflows, stretch[0])
-    invariant adds_excused(history, stretch, old overflows, overflows)
-    invariant search.is_sound(history, stretch, overflows, at, at)
-    invariant misses_none(history, stretch, overflows, at)
 
     if search.next == stretch.size { break }
     left_out_before = search.left_out
@@ -514,11 +494,6 @@ fn Past.add(edit self, history: History, at: Size, is_set_aside: Bool, is_left_o
   } else if not is_left_out {
     @doubted.truncate(@doubted.partition_point(other => history.fuel_through(other, other) > fuel))
     @doubted.push(at)
-    prove every other in old @doubted {
-      @doubted.has(other) or history.counted(other) <= history.counted(at)
-    }
-
-    prove @doubted.has(at)
   }
 
   if is_left_out { @left_out += fuel }
@@ -536,7 +511,6 @@ fn Past.sharer_of_blame(self, history: History, run: Run) -> Size? {
 
   big_enough = @doubted.partition_point(at => run.fits_without(history, at))
   prove if big_enough > 0 { run.has_room_without(history, @doubted[big_enough - 1]) }
-  prove if big_enough < @doubted.size { not run.has_room_without(history, @doubted[big_enough]) }
   prove every i in big_enough..@doubted.size { not run.has_room_without(history, @doubted[i]) }
   earlier = try @doubted[..big_enough].last()
   if earlier < run.opening { return none }
@@ -555,7 +529,6 @@ fn set_aside(standings: [Standing], overflows: [Overflow]) -> List<Bool> {
 
   var is_set_aside = standings.map(standing => standing != :trusted)
   for index, overflow in overflows {
-    invariant is_set_aside.size == standings.size
     invariant every at in 0..standings.size {
       is_set_aside[at]
         == (standings[at] != :trusted or any i in 0..index { overflows[i].verdict.blames(at) })
@@ -564,7 +537,6 @@ fn set_aside(standings: [Standing], overflows: [Overflow]) -> List<Bool> {
     spec earlier = is_set_aside
     suspects = overflow.verdict.suspects()
     for done, at in suspects {
-      invariant is_set_aside.size == standings.size
       invariant every other in 0..standings.size {
         is_set_aside[other] == (earlier[other] or any i in 0..done { suspects[i] == other })
       }
@@ -591,26 +563,17 @@ fn share_blame(history: History, standings: [Standing], edit overflows: List<Ove
   is_set_aside = set_aside(standings, overflows)
   var past = Past { marks: proof_only(marks) }, next = 0
   for index in 0..overflows.size {
-    invariant only_shares_blame(marks.overflows, overflows)
-    invariant every i in index..overflows.size { overflows[i] == marks.overflows[i] }
-    invariant every i in 0..index { marks.allow(history, overflows[i]) }
     invariant next == if index == 0 { 0 } else { marks.overflows[index - 1].run.last + 1 }
     invariant past.marks == marks and past.is_sound(history, next)
 
     edit overflow = overflows[index]
     last = overflow.run.last
-    proof left_out_up_to(history, marks.overflows, index)
-    for at in next..last {
-      invariant past.marks == marks and past.is_sound(history, at)
-
-      past.add(history, at, is_set_aside[at], is_left_out: false)
-    }
+    for at in next..last { past.add(history, at, is_set_aside[at], is_left_out: false) }
 
     if overflow.verdict == :impossible and past.sharer_of_blame(history, overflow.run) is some(at) {
       overflow.verdict = :this_or_earlier(at)
     }
 
-    prove marks.allow(history, overflow)
     past.add(history, last, is_set_aside[last], is_left_out: overflow.verdict.suspects().is_empty())
     next = last + 1
   }
@@ -639,26 +602,10 @@ pub fn find_overflows(history: History, standings: [Standing]) -> List<Overflow>
   all_stretches = stretches(history, standings)
   for index, stretch in all_stretches {
     invariant is_fair(history, vouched, overflows) and hides_no_swipe(history, overflows)
-    invariant shares_with_excused(history, overflows)
-    invariant every overflow in overflows { is_excused(history, standings, overflows, overflow) }
-    invariant are_real(
-      history,
-      overflows,
-      if index < all_stretches.size { all_stretches[index][0] } else { standings.size },
-    )
-    invariant every i in 0..index {
-      misses_none(history, all_stretches[i], overflows, standings.size)
-    }
 
     spec earlier = overflows
     check_stretch(history, stretch, edit vouched, edit overflows)
     proof still_excused(history, standings, all_stretches, index, earlier, overflows)
-    prove every i in 0..index {
-      misses_none(history, all_stretches[i], overflows, standings.size)
-    } by {
-      prove every at in all_stretches[i] { at < stretch[0] }
-      still_misses_none(history, all_stretches[i], earlier, overflows, stretch[0])
-    }
   }
 
   proof stretches_cover_all(history, standings, all_stretches, overflows)

@@ -200,12 +200,6 @@ pub proof fn explained_readings_agree(history: History, trip: Trip, typo: Int, f
   claim agree_except(history, typo, first_bad)
 
   prove every from in 0..history.purchases.size {
-    every to in from + 1..history.purchases.size { trip.odometer[from] <= trip.odometer[to] }
-  } by {
-    legs_add_up(history, trip, from, to)
-  }
-
-  prove every from in 0..history.purchases.size {
     every to in from + 1..history.purchases.size {
       every last in from..=to {
         if from != typo and to != typo and last < first_bad { all_fits(history, from, last, to) }

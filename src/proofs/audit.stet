@@ -54,10 +54,7 @@ proof fn totals_match(history: History, findings: [Finding], overflows: [Overflo
 
   decreases end
 
-  if end > 0 {
-    totals_match(history, findings, overflows, end - 1)
-    prove is_refused(findings, end - 1) == room.leaves_out(overflows, end - 1)
-  }
+  if end > 0 { totals_match(history, findings, overflows, end - 1) }
 }
 
 proof fn accepted_was_pumped(
@@ -102,7 +99,6 @@ proof fn runs_lack_room(history: History, findings: [Finding], overflows: [Overf
   }
 
   totals_match(history, findings, overflows, history.purchases.size)
-  prove every overflow in overflows { lacks_room(history, findings, overflow.run) }
   prove every trip: Trip {
     every overflow in overflows {
       not (could_happen(history, trip) and is_innocent(history, findings, trip, overflow.run))
@@ -205,9 +201,6 @@ proof fn outlier_is_alone(history: History, standings: [Standing], index: Int, d
   }
 
   prove every other in dispute.suspects { readable.has(other) and other == at }
-  prove dispute.suspects.size == 1 by {
-    prove if dispute.suspects.size > 1 { dispute.suspects[0] < dispute.suspects[1] }
-  }
 }
 
 proof fn disputes_follow_standings(history: History, standings: [Standing], findings: [Finding]) {

@@ -115,45 +115,8 @@ proof fn kept_or_skipped(history: History, node: Int) {
   }
 }
 
-// Cheapest paths are no dearer than any one step allows.
-proof fn step_bounds(history: History, from: Int, to: Int) {
-  claim if 0 <= from < to <= min(from + longest_step, last_node(history)) {
-    least_to(history, to) <= least_to(history, from) + cost(history, from, to)
-      and least_from(history, from) <= cost(history, from, to) + least_from(history, to)
-  }
-}
-
-proof fn calm_is_trusted(history: History, index: Int) {
-  require 0 <= index < usable(history).size
-  claim if is_in_line(history, index) { standing_of(history, index + 1) == :trusted }
-
-  node = index + 1
-  no_negative_regret(history, node)
-  step_bounds(history, node - 2, node - 1)
-  step_bounds(history, node - 1, node)
-  step_bounds(history, node, node + 1)
-  step_bounds(history, node + 1, node + 2)
-}
-
-// Going around a reading that stands out is cheaper than any way through it.
-proof fn outlier_is_regretted(history: History, index: Int) {
-  require 0 <= index < usable(history).size, stands_out(history, index)
-  claim regret(history, index + 1) > 0
-
-  node = index + 1
-  no_negative_regret(history, node + 1)
-  step_bounds(history, node - 3, node - 2)
-  step_bounds(history, node - 2, node - 1)
-  step_bounds(history, node - 1, node + 1)
-  step_bounds(history, node + 1, node + 2)
-  step_bounds(history, node + 2, node + 3)
-  prove not are_apart(history, index - 3, index - 2)
-    and not are_apart(history, index - 2, index - 1)
-  prove not are_apart(history, index - 1, index + 1)
-  prove not are_apart(history, index + 1, index + 2)
-    and not are_apart(history, index + 2, index + 3)
-}
-
+// Going around a reading that stands out is cheaper than any way through it, since keeping it takes
+// a jump or two typos.
 proof fn outlier_is_singled_out(history: History, index: Int) {
   require 0 <= index < usable(history).size
   claim if stands_out(history, index) {
@@ -164,19 +127,8 @@ proof fn outlier_is_singled_out(history: History, index: Int) {
 
   node = index + 1
   if stands_out(history, index) {
-    outlier_is_regretted(history, index)
     kept_or_skipped(history, node)
     no_negative_regret(history, node + 1)
-    step_bounds(history, node - 3, node)
-    step_bounds(history, node - 2, node)
-    step_bounds(history, node, node + 2)
-    step_bounds(history, node, node + 3)
-    step_bounds(history, node - 2, node - 1)
-    step_bounds(history, node - 1, node + 1)
-    step_bounds(history, node + 1, node + 2)
-    prove not are_apart(history, index - 2, index - 1)
-      and not are_apart(history, index + 1, index + 2)
-    prove not are_apart(history, index - 1, index + 1)
   }
 }
 
@@ -193,7 +145,6 @@ proof fn standings_are_right(history: History, standings: [Standing]) {
           and standing_of(history, index + 2) == :trusted
       }
   } by {
-    calm_is_trusted(history, index)
     outlier_is_singled_out(history, index)
   }
 }

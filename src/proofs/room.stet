@@ -182,31 +182,6 @@ spec fn are_stretches(history: History, standings: [Standing], stretches: [List<
   }
 }
 
-proof fn linked_readings_share_a_stretch(
-  history: History,
-  standings: [Standing],
-  stretches: [List<Size>],
-  from: Size,
-  to: Size,
-) {
-  require are_stretches(history, standings, stretches)
-  claim if are_linked(history, standings, from, to) {
-    every stretch in stretches { stretch.has(from) == stretch.has(to) }
-  }
-
-  prove every i in 0..stretches.size {
-    every at in stretches[i] { stretches[i][0] <= at <= stretches[i][stretches[i].size - 1] }
-  }
-
-  if are_linked(history, standings, from, to) {
-    prove every i in 0..stretches.size {
-      every j in 0..stretches.size {
-        if stretches[i].has(from) and stretches[j].has(to) { i == j }
-      }
-    }
-  }
-}
-
 proof fn stretches_cover_all(
   history: History,
   standings: [Standing],
@@ -216,14 +191,6 @@ proof fn stretches_cover_all(
   require are_stretches(history, standings, stretches)
   require every stretch in stretches { misses_none(history, stretch, overflows, standings.size) }
   claim misses_none_anywhere(history, standings, overflows)
-
-  prove every from in 0..standings.size {
-    every to in from + 1..standings.size {
-      if are_linked(history, standings, from, to) { is_clear(history, overflows, from, to) }
-    }
-  } by {
-    linked_readings_share_a_stretch(history, standings, stretches, from, to)
-  }
 }
 
 proof fn still_misses_none(
@@ -277,13 +244,6 @@ proof fn looser_anchors_have_room(
 }
 
 spec fn is_by_rank(anchors: [Anchor]) -> Bool { is_heap(anchors, (a, b) => is_tighter(a, b)) }
-
-proof fn root_is_tightest(anchors: [Anchor]) {
-  require is_by_rank(anchors)
-  claim every anchor in anchors { not is_tighter(anchor, anchors[0]) }
-
-  heap_root_is_minimum(anchors, (a, b) => is_tighter(a, b))
-}
 
 spec fn are_tightest(anchors: [Anchor], first: Anchor, second: Anchor?) -> Bool {
   anchors.has(first)
@@ -390,9 +350,6 @@ proof fn verdict_makes_room(
   looser_anchors_have_room(
     history, anchors, conflict.opening, end, conflict.beyond, search.left_out.units,
   )
-  if conflict.runner_up is some(second) {
-    looser_anchors_have_room(history, anchors, second, end, conflict.closing, search.left_out.units)
-  }
 }
 
 // Once the purchase at `at` has been checked, no overflow that ends there is missed.
@@ -495,15 +452,6 @@ spec fn Past.is_sound(self, history: History, end: Int) -> Bool {
         }
       }
     }
-}
-
-// Nothing is left out between one overflow and the next.
-proof fn left_out_up_to(history: History, overflows: [Overflow], index: Int) {
-  require are_real(history, overflows, history.purchases.size), 0 <= index < overflows.size
-  claim leaves_out(overflows, overflows[index].run.last) == overflows[index].verdict.refuses()
-  claim every at in 0..overflows[index].run.last {
-    if index == 0 or at > overflows[index - 1].run.last { not leaves_out(overflows, at) }
-  }
 }
 
 proof fn sharing_keeps_marks(
@@ -623,17 +571,6 @@ proof fn excuse_holds(
 
   verdict_makes_room(history, stretch, overflows, search, conflict, overflow.verdict)
   one_more_overflow(history, overflows, overflow)
-  prove every from in stretch {
-    if from < conflict.last and not is_suspected(overflows, from) {
-      any anchor in search.anchors.items() { anchor.at == from }
-    }
-  }
-
-  prove every to in stretch {
-    if to > conflict.closing {
-      conflict.beyond is some(beyond) and reading_at(history, beyond) <= reading_at(history, to)
-    }
-  }
 }
 
 proof fn still_excused_in(
@@ -647,37 +584,6 @@ proof fn still_excused_in(
   claim every overflow in before {
     if is_excused_in(history, stretch, before, overflow) {
       is_excused_in(history, stretch, after, overflow)
-    }
-  }
-}
-
-proof fn excused_in_a_stretch(
-  history: History,
-  standings: [Standing],
-  stretches: [List<Size>],
-  index: Int,
-  overflows: [Overflow],
-  overflow: Overflow,
-) {
-  require are_stretches(history, standings, stretches),
-    0 <= index < stretches.size,
-    standings.size == history.purchases.size
-  claim if is_excused_in(history, stretches[index], overflows, overflow) {
-    is_excused(history, standings, overflows, overflow)
-  }
-
-  (stretch, run) = (stretches[index], overflow.run)
-  if is_excused_in(history, stretch, overflows, overflow) {
-    prove every to in run.closing + 1..standings.size {
-      if are_linked(history, standings, run.opening, to) { stretch.has(to) }
-    } by {
-      linked_readings_share_a_stretch(history, standings, stretches, run.opening, to)
-    }
-
-    prove every from in 0..run.last {
-      if are_linked(history, standings, from, run.closing) { stretch.has(from) }
-    } by {
-      linked_readings_share_a_stretch(history, standings, stretches, from, run.closing)
     }
   }
 }
@@ -700,9 +606,6 @@ proof fn still_excused(
   claim every overflow in after { is_excused(history, standings, after, overflow) }
 
   prove every overflow in before { is_excused(history, standings, after, overflow) }
-  prove every overflow in after { is_excused(history, standings, after, overflow) } by {
-    excused_in_a_stretch(history, standings, stretches, index, after, overflow)
-  }
 }
 
 proof fn sharing_keeps_excuses(
@@ -716,5 +619,4 @@ proof fn sharing_keeps_excuses(
   claim every overflow in after { is_excused(history, standings, after, overflow) }
 
   sharing_keeps_totals(history, before, after)
-  prove every i in 0..after.size { is_excused(history, standings, after, before[i]) }
 }
