@@ -8,7 +8,7 @@ import ./rules { accepted_before, blames_typos_fairly, has_jump_between, is_acco
 import ./rules { is_disputed, is_innocent, is_refused, is_set_aside, is_singled_out, lacks_room }
 import ./rules { sets_aside, shares_blame_fairly }
 import ./truth { Trip, agree_except, could_happen, explained_readings_agree, explains }
-import ./truth { is_blameless, is_in_line, stands_out, usable }
+import ./truth { is_blameless, is_in_line, readings_disagree, stands_out, usable }
 
 // Readings in a row that aren't trusted, and the trusted ones on either side.
 pub data Dispute {
@@ -64,7 +64,9 @@ fn reading_findings(history: History, standings: [Standing]) -> List<Finding> {
     }
 
     invariant every finding in findings {
-      if finding is :jump(_, to) { is_jump(history, standings, to) }
+      if finding is :jump(from, to) {
+        is_jump(history, standings, to) and from == trusted_before(standings, to)
+      }
     }
 
     match standing {
@@ -155,6 +157,11 @@ pub fn audit(history: History) -> List<Finding> {
 
   claim every index, at in usable(history) {
     if is_in_line(history, index) { not is_disputed(result, at) }
+  }
+
+  // A jump stops purchases from being compared, so it's only found where two readings disagree.
+  claim every finding in result {
+    if finding is :jump(from, to) { readings_disagree(history, from, to) }
   }
 
   // A reading is flagged as unusable exactly when it is.

@@ -18,7 +18,9 @@ spec fn lists_readings(history: History, standings: [Standing], findings: [Findi
       if is_jump(history, standings, at) { has_jump_between(findings, at - 1, at) }
     })
     and every finding in findings {
-      if finding is :jump(_, to) { is_jump(history, standings, to) }
+      if finding is :jump(from, to) {
+        is_jump(history, standings, to) and from == trusted_before(standings, to)
+      }
     }
 }
 
