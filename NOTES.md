@@ -4,6 +4,10 @@
 - **Is there a limit to how far a vehicle may have gone on other fuel?** None is assumed, so that
   rule 1 always holds. With readings of 10000, 1005 and 10100, the first could be the only typo, with
   9,095 mi on other fuel after the second. So lack of room there is UNCLEAR, and not IMPOSSIBLE.
+- **Do rules 1 and 4 have to hold when there's a second fault close by?** They're taken not to, since
+  the figures are then just those of a history with other faults, and no more of them. A typo just
+  before a second swipe looks like a swipe itself, and is IMPOSSIBLE. A good reading between two typos
+  that agree looks odd, and only the readings beyond them can outvote that.
 - **Is a reading set aside if only a later flag marks it as maybe mistyped?** It's taken to be, so
   that no report calls a purchase impossible while it marks one that could share the blame. So a
   new purchase can turn an earlier IMPOSSIBLE into an UNCLEAR.

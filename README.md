@@ -46,34 +46,59 @@ swipe whose reading is blank, out of order or too far from a neighbor's may be o
 if its fuel fits between the readings on either side.
 
 ## What's proved and what's tested
-These are proved of the findings for one vehicle, whenever the check finishes:
-- A purchase is found to be bigger than the tank exactly when it exceeds the tank plus the tolerance.
-- Suppose that the other purchases really fit, from any starting level, however far the vehicle went
-  on other fuel. Then if the readings are right, no lack of room is found. If one reading is wrong, by
-  any amount, no purchase is found impossible for lack of room, and any lack of room is put down to
-  that reading, alone or as one of two. If there are bad purchases, this still holds for all that come
-  before the first of them, except the one just before it.
-- Whatever really happened, with any number of typos and bad purchases, no starting level explains a
-  run that's flagged for lack of room. One of its two readings is wrong, or it has a purchase that
-  didn't all go in the tank, and that no earlier flag took out.
-- No overflow goes unmentioned. Take any two readings that aren't flagged, with no jump between them.
-  All the fuel from one through the other fits, apart from purchases that are flagged as not fitting.
-  Fuel that was bought with a mistyped or blank reading counts, here and in a flagged run.
+The proofs cover any vehicle, tolerance and history, whenever the check finishes. The claims are at
+the top of `audit` in src/audit.stet, `report` in src/report.stet, and `run` and `main` in
+src/main.stet. Fuel "fits" if an empty tank, plus what the worst economy burns, has room for it.
+
+**Nobody is blamed without cause.**
+- A purchase is flagged as bigger than the tank exactly when it exceeds the tank plus the tolerance.
+- No starting level explains a run that's flagged for lack of room, however many typos and bad
+  purchases there are. One of its two readings is wrong, or it has a purchase that didn't all go in
+  the tank, and that no other flag took out.
+- If the purchases are good and one reading is wrong, by any amount, any lack of room is put down to
+  that reading, alone or as one of two, and so isn't IMPOSSIBLE. That holds however far the vehicle
+  went on other fuel. If there are bad purchases, it still holds of those that come before the first
+  of them, except the one just before it.
+- No purchase is IMPOSSIBLE for lack of room if it would fit without one earlier purchase whose
+  reading is set aside.
+- There's nothing to flag if every purchase went in the tank, and the readings are all right and
+  never more than a tank's range apart.
+
+**No overflow is missed, or let off without cause.**
+- Between any two readings that aren't flagged, with no jump between them, all the fuel fits, apart
+  from purchases that are flagged as not fitting. A jump is only found where two readings disagree.
+- Fuel that was bought with a mistyped or blank reading counts, there and in a flagged run.
 - Lack of room is only put down to a reading at one end of its run, and only if the purchase fits
-  when any unflagged reading takes that one's place.
-- No purchase is impossible if it would fit without one earlier purchase whose reading is set aside.
-  And it only shares the blame with one that's in doubt, and without which the run that's shown fits.
-- A reading is singled out, and its neighbors aren't, if it's out of order or range with both of them,
-  or with the nearest two on one side, while up to three readings on each side agree. A reading that's
-  in line with two on each side is never disputed, and one is flagged as unusable exactly when it is.
-- There's nothing to flag if every purchase went in the tank, and the readings are all right and never
-  more than a tank's range apart.
+  when any unflagged reading on that side takes its place, short of a jump.
+- The blame is only shared with a purchase that's in doubt, and without which the run shown fits.
 - Lack of room that's found less than an hour after the previous purchase is never put down to just
   an odd reading.
 
-The rest is only tested, much of it on generated histories against a plain simulation of the tank:
-- ties between readings, typos within three readings of each other, and jumps
-- which earlier purchase is named, when several could share the blame
-- histories with several typos, or typos and bad purchases together. Two typos side by side can get
-  a good purchase called impossible.
-- reading the files, ordering the purchases, and the report's wording and figures
+**The right reading is singled out.**
+- A reading is singled out if it's out of order or range with both its neighbors, or with the nearest
+  two on one side, while the others, up to three on each side, follow on from each other. Its
+  neighbors aren't flagged as out of order or range.
+- Nor is any reading that, with two on each side, is in order and in range.
+- A reading is flagged as unusable exactly when it was read as unusable.
+
+**The report says what was found.**
+- Every vehicle's purchases are checked in order of time, with its own tank and the chosen tolerance.
+  Each finding gets one flag, which begins with the right label and lines. An unlisted vehicle gets
+  NOT CHECKED.
+- That report is what's printed. The exit code is then 1 if it has a flag, and 0 if it has none. If a
+  file can't be used or the report can't be written, it's 2.
+
+**Only tested,** much of it on generated vehicles and histories, against a plain simulation of the
+tank and sums that are done separately:
+- reading the files: that each row becomes the right purchase, for the right vehicle
+- all of a flag after its label and lines, including its figures and marked rows, and the headings
+  and the summary
+- ties between readings, typos within three readings of each other, and where a jump falls
+- who is blamed when there are several typos, or from just before a bad purchase on. Two typos side
+  by side can get a good purchase called impossible, and so can a typo just before a bad purchase.
+- whether lack of room that a typo would explain is UNCLEAR or an ODD READING, apart from the hour,
+  and which earlier purchase is named when several could share the blame
+- that the check finishes, without a panic, and in good time on 200,000 purchases
+
+Indexes, overflow and the order of a run's positions are checked at run time, wherever the compiler
+hasn't ruled a fault out. A failed check ends the program with 101.
