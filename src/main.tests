@@ -473,3 +473,14 @@ test "a full hour after the previous purchase, it can be an odd reading" with sc
     5 purchases for 1 vehicle. Flags: 1 odd reading.
     """)
 }
+
+test "an earlier typo doesn't share the blame for a purchase that has no room without it"
+    with scenarios {
+  // Line 4 should be 10360. Lines 5 and 6 come to 34 gal at one reading, whatever line 4 was.
+  with_purchases(daily("24@9640 24@10000 24@10150 24@10710 10@10710 24@11080"), () => {
+    report = run_command("v.csv p.csv").stdout
+    expect report.contains("ODD READING, line 4:")
+    expect not report.contains("would fit without")
+    expect report.contains("IMPOSSIBLE, line 6: not driven far enough to make room")
+  })
+}
