@@ -125,7 +125,10 @@ fn Case.expect_rules(self) {
 
     latest = marked.last_where(at => at < run.last and @holds_run(with_no_fuel_at(left, at), run))
     match overflow.verdict {
-      :this_or_earlier(earlier) => expect earlier == latest or earlier == excused
+      :this_or_earlier(earlier) => {
+        expect earlier == latest or earlier == excused
+        expect @holds_run(with_no_fuel_at(left, earlier), run)
+      }
       else => expect latest is none
     }
 

@@ -246,7 +246,10 @@ fn expect_blame_is_shared(stops: [Stop]) {
     latest = marked.filter(at => at < run.last and fits_without(counted, marked, run, at)).last()
     match overflow.verdict {
       // The previous purchase with no room goes first, if it was put down to a typo.
-      :this_or_earlier(earlier) => expect earlier == latest or earlier == excused
+      :this_or_earlier(earlier) => {
+        expect earlier == latest or earlier == excused
+        expect fits_without(counted, marked, run, earlier)
+      }
       else => expect latest is none
     }
 

@@ -114,7 +114,7 @@ pub spec fn is_in_doubt(findings: [Finding], at: Int) -> Bool {
 }
 
 // A purchase isn't impossible if it would fit without an earlier one whose reading is set aside.
-// And it only shares the blame with one that's in doubt, and without which its run fits.
+// And it only shares the blame with one that's in doubt, and without which it would fit.
 pub spec fn shares_blame_fairly(history: History, findings: [Finding], overflow: Overflow) -> Bool {
   run = overflow.run
   match overflow.verdict {
@@ -123,7 +123,7 @@ pub spec fn shares_blame_fairly(history: History, findings: [Finding], overflow:
     }
     :this_or_earlier(earlier) => run.opening <= earlier < run.last
       and is_in_doubt(findings, earlier)
-      and fits_from(history, findings, run, run.opening, earlier)
+      and would_fit_without(history, findings, run, earlier)
     :unclear(_) | :odd_reading(_, _, _) => true
   }
 }
