@@ -70,7 +70,8 @@ src/main.stet. Fuel "fits" if an empty tank, plus what the worst economy burns, 
 - Fuel that was bought with a mistyped or blank reading counts, there and in a flagged run.
 - Lack of room is only put down to a reading at one end of its run, and only if the purchase fits
   when any unflagged reading on that side takes its place, short of a jump.
-- The blame is only shared with a purchase that's in doubt, and without which the run shown fits.
+- The blame is only shared with a purchase that's in doubt, and only if the flagged one then fits, in
+  the run shown and in each shorter one that begins at an unflagged reading.
 - Lack of room that's found less than an hour after the previous purchase is never put down to just
   an odd reading.
 

@@ -168,26 +168,11 @@ pub fn Verdict.suspects(self) -> List<Size> {
   }
 }
 
-// Whether this conflict goes away if an earlier one was a bad purchase after all, and not a typo.
-fn Conflict.follows_from(self, history: History, earlier: Conflict) -> Bool {
-  left_out = @left_out + history.fuel_through(earlier.last, earlier.last)
-  @opening.at <= earlier.last
-    and fits(history, @opening, @last, @closing, left_out)
-    and fits(history, earlier.opening, @last, @closing, left_out)
-}
-
 // No room this soon after the previous purchase is just what a second swipe looks like, so it's no
 // reason to single out a reading. Clocks aren't trusted enough to rule a typo out, though.
 const same_stop = 1h
 
-// `excused` is the previous conflict, if that was put down to a typo.
-fn Conflict.verdict(
-  self,
-  history: History,
-  stretch: [Size],
-  vouched: [Bool],
-  excused: Conflict?,
-) -> Verdict {
+fn Conflict.verdict(self, history: History, stretch: [Size], vouched: [Bool]) -> Verdict {
   claim every typo in [@opening.at, @closing] {
     every first_bad: Size {
       if agree_except(history, typo, first_bad) and @last + 1 < first_bad and not vouched[typo] {
@@ -199,18 +184,7 @@ fn Conflict.verdict(
   claim if result is :odd_reading(_, _, _) { history.is_hour_after_previous(@last) }
   claim @is_answered_by(history, result)
   claim if result is :unclear(suspects) { suspects.size > 0 }
-  claim if result is :this_or_earlier(at) {
-    excused is some(earlier)
-      and earlier.last == at
-      and @opening.at <= at
-      and has_room_from(
-        history,
-        @opening,
-        @last + 1,
-        @closing,
-        @left_out.units + history.counted(at),
-      )
-  }
+  claim result is not :this_or_earlier(_)
 
   var suspects = List<Size>()
   if not vouched[@opening.at] and @try_typo(history, @opening.at) != :ruled_out {
@@ -221,13 +195,7 @@ fn Conflict.verdict(
     suspects.push(@closing)
   }
 
-  if suspects.is_empty() {
-    if excused is some(earlier) and @follows_from(history, earlier) {
-      return :this_or_earlier(earlier.last)
-    }
-
-    return :impossible
-  }
+  if suspects.is_empty() { return :impossible }
 
   elapsed = history.purchases[@last].time - history.purchases[@last - 1].time
   if suspects is [typo] and @try_typo(history, typo) == :borne_out and elapsed >= same_stop {
@@ -430,35 +398,31 @@ fn check_stretch(
   edit overflows: List<Overflow>,
 ) {
   proved require is_fair(history, vouched, overflows)
-  proved require hides_no_swipe(history, overflows) and shares_with_excused(history, overflows)
+  proved require hides_no_swipe(history, overflows) and shares_no_blame(overflows)
   proved require is_in_order(history, stretch) and are_real(history, overflows, stretch[0])
   claim is_fair(history, vouched, overflows)
-  claim hides_no_swipe(history, overflows) and shares_with_excused(history, overflows)
+  claim hides_no_swipe(history, overflows) and shares_no_blame(overflows)
   claim are_real(history, overflows, stretch[stretch.size - 1] + 1)
   claim adds_from(history, old overflows, overflows, stretch[0])
   claim adds_excused(history, stretch, old overflows, overflows)
   claim misses_none(history, stretch, overflows, stretch[stretch.size - 1] + 1)
 
-  var search = Search {}, excused: Conflict? = none
+  var search = Search {}
   for at in stretch[0]..stretch[stretch.size - 1] + 1 {
     // Every run from a reading that's still trusted has room so far, so no overflow has been
     // missed.
     invariant search.is_sound(history, stretch, overflows, at, at)
       and misses_none(history, stretch, overflows, at)
-    invariant if excused is some(conflict) {
-      conflict.last < at and was_excused(overflows, conflict.last)
-    }
 
     if search.next == stretch.size { break }
     left_out_before = search.left_out
     spec earlier = overflows
     if search.conflict_at(history, stretch, overflows, at) is some(conflict) {
-      verdict = conflict.verdict(history, stretch, vouched, excused)
+      verdict = conflict.verdict(history, stretch, vouched)
       suspects = verdict.suspects()
       search.settle(history, stretch, conflict, verdict, edit overflows)
       proof still_misses_none(history, stretch, earlier, overflows, at)
       proof still_excused_in(history, stretch, earlier, overflows, at)
-      excused = if suspects.is_empty() { none } else { conflict }
       if suspects is [typo] {
         if typo > 0 { vouched[typo - 1] = true }
         if typo + 1 < vouched.size { vouched[typo + 1] = true }
@@ -499,25 +463,46 @@ fn Past.add(edit self, history: History, at: Size, is_set_aside: Bool, is_left_o
   if is_left_out { @left_out += fuel }
 }
 
-// The latest set-aside purchase without which the run's last one would fit.
-fn Past.sharer_of_blame(self, history: History, run: Run) -> Size? {
+// Whether the run's last purchase would fit without the fuel at `earlier`.
+fn Past.fits_without(self, history: History, run: Run, earlier: Size) -> Bool {
   proved require @is_sound(history, run.last) and is_real(history, @marks.overflows, run)
+  proved require earlier < run.last
+  claim result == (run.is_eased_by(history, earlier) and @marks.fit_after(history, run, earlier))
+
+  if earlier < run.opening or not run.fits_without(history, earlier) { return false }
+
+  // Leaving it out is no help to the runs that begin after it, so the tightest has to fit as it is.
+  tightest: Anchor? = @anchors.get(@anchors.partition_point(anchor => anchor.at <= earlier))
+  fits(history, tightest, run.last, run.closing, @left_out)
+}
+
+// The purchase in doubt without which the run's last one would fit. `excused` is the previous run
+// with no room, if that was put down to a typo. Its purchase goes first, and then the latest
+// set-aside one.
+fn Past.sharer_of_blame(self, history: History, run: Run, excused: Run?) -> Size? {
+  proved require @is_sound(history, run.last) and is_real(history, @marks.overflows, run)
+  proved require if excused is some(previous) {
+    previous.last < run.last
+      and was_excused(@marks.overflows, previous.last)
+      and not leaves_out(@marks.overflows, previous.last)
+  }
+
   claim match result {
     none => @marks.leave_no_excuse(history, run)
-    some(at) => run.is_eased_by(history, at)
-      and @marks.sets_aside(at)
-      and not leaves_out(@marks.overflows, at)
+    some(at) => @marks.let_share(history, run, at)
+  }
+
+  // If that purchase was bad after all, there was no typo, so its run's first reading counts again.
+  if excused is some(previous) and @fits_without(history, run, previous.last) {
+    whole = Run { ..run, opening: previous.opening, left_out: previous.left_out }
+    if whole.fits_without(history, previous.last) { return previous.last }
   }
 
   big_enough = @doubted.partition_point(at => run.fits_without(history, at))
   prove if big_enough > 0 { run.has_room_without(history, @doubted[big_enough - 1]) }
   prove every i in big_enough..@doubted.size { not run.has_room_without(history, @doubted[i]) }
   earlier = try @doubted[..big_enough].last()
-  if earlier < run.opening { return none }
-
-  // Leaving it out is no help to the runs that begin after it, so the tightest has to fit as it is.
-  tightest: Anchor? = @anchors.get(@anchors.partition_point(anchor => anchor.at < earlier))
-  if fits(history, tightest, run.last, run.closing, @left_out) { earlier } else { none }
+  if @fits_without(history, run, earlier) { earlier } else { none }
 }
 
 // For each reading, whether any flag marks it.
@@ -553,7 +538,7 @@ fn set_aside(standings: [Standing], overflows: [Overflow]) -> List<Bool> {
 fn share_blame(history: History, standings: [Standing], edit overflows: List<Overflow>) {
   proved require standings.size == history.purchases.size
     and are_real(history, overflows, standings.size)
-  proved require shares_with_excused(history, overflows)
+  proved require shares_no_blame(overflows)
   claim only_shares_blame(old overflows, overflows)
   claim every overflow in overflows {
     Marks { standings, overflows: old overflows }.allow(history, overflow)
@@ -561,20 +546,28 @@ fn share_blame(history: History, standings: [Standing], edit overflows: List<Ove
 
   spec marks = Marks { standings, overflows }
   is_set_aside = set_aside(standings, overflows)
-  var past = Past { marks: proof_only(marks) }, next = 0
+  var past = Past { marks: proof_only(marks) }, next = 0, excused: Run? = none
   for index in 0..overflows.size {
     invariant next == if index == 0 { 0 } else { marks.overflows[index - 1].run.last + 1 }
     invariant past.marks == marks and past.is_sound(history, next)
+    invariant if excused is some(previous) {
+      previous.last < next
+        and was_excused(marks.overflows, previous.last)
+        and not leaves_out(marks.overflows, previous.last)
+    }
 
     edit overflow = overflows[index]
     last = overflow.run.last
     for at in next..last { past.add(history, at, is_set_aside[at], is_left_out: false) }
 
-    if overflow.verdict == :impossible and past.sharer_of_blame(history, overflow.run) is some(at) {
+    if overflow.verdict == :impossible
+        and past.sharer_of_blame(history, overflow.run, excused) is some(at) {
       overflow.verdict = :this_or_earlier(at)
     }
 
-    past.add(history, last, is_set_aside[last], is_left_out: overflow.verdict.suspects().is_empty())
+    is_left_out = overflow.verdict.suspects().is_empty()
+    past.add(history, last, is_set_aside[last], is_left_out)
+    excused = if is_left_out { none } else { overflow.run }
     next = last + 1
   }
 }

@@ -128,6 +128,33 @@ proof fn all_is_accounted_for(
   jumps_match(history, standings, findings)
 }
 
+proof fn allowed_is_fair(
+  history: History,
+  findings: [Finding],
+  marks: room.Marks,
+  overflow: Overflow,
+) {
+  require lists_overflows(findings, marks.overflows)
+  require every at in 0..=overflow.run.last {
+    accepted_before(history, findings, at) == room.kept_before(history, marks.overflows, at)
+      and is_refused(findings, at) == room.leaves_out(marks.overflows, at)
+      and is_set_aside(findings, at) == marks.sets_aside(at)
+  }
+
+  require marks.allow(history, overflow), room.is_real(history, marks.overflows, overflow.run)
+  require room.is_excused(history, marks.standings, marks.overflows, overflow)
+  claim shares_blame_fairly(history, findings, overflow)
+
+  run = overflow.run
+  room.every_run_is_eased(history, marks, overflow)
+  prove every from in 0..run.last {
+    every earlier in 0..run.last {
+      rules.fits_from(history, findings, run, from, earlier)
+        == marks.fit_from(history, run, from, earlier)
+    }
+  }
+}
+
 proof fn blame_is_shared_fairly(
   history: History,
   standings: [Standing],
@@ -139,6 +166,7 @@ proof fn blame_is_shared_fairly(
     room.are_real(history, overflows, standings.size)
   require every overflow in overflows {
     room.Marks { standings, overflows }.allow(history, overflow)
+      and room.is_excused(history, standings, overflows, overflow)
   }
 
   claim every finding in findings {
@@ -148,7 +176,10 @@ proof fn blame_is_shared_fairly(
   totals_match(history, findings, overflows, history.purchases.size)
   set_aside_matches(history, standings, findings, overflows)
   prove every at in 0..standings.size { is_refused(findings, at) == room.leaves_out(overflows, at) }
-  prove every overflow in overflows { shares_blame_fairly(history, findings, overflow) }
+  spec marks = room.Marks { standings, overflows }
+  prove every overflow in overflows { shares_blame_fairly(history, findings, overflow) } by {
+    allowed_is_fair(history, findings, marks, overflow)
+  }
 }
 
 proof fn typos_are_blamed_fairly(

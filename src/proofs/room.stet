@@ -379,11 +379,11 @@ pub spec fn was_excused(overflows: [Overflow], at: Int) -> Bool {
   any overflow in overflows { overflow.run.last == at and not overflow.verdict.refuses() }
 }
 
-// What the search says of each verdict, before the blame is shared with set-aside purchases.
-spec fn shares_with_excused(history: History, overflows: [Overflow]) -> Bool {
+// What the search says of each verdict, before the blame is shared.
+spec fn shares_no_blame(overflows: [Overflow]) -> Bool {
   every overflow in overflows {
     match overflow.verdict {
-      :this_or_earlier(at) => overflow.run.is_eased_by(history, at) and was_excused(overflows, at)
+      :this_or_earlier(_) => false
       :unclear(suspects) => suspects.size > 0
       :impossible | :odd_reading(_, _, _) => true
     }
@@ -418,13 +418,26 @@ pub spec fn Marks.leave_no_excuse(self, history: History, run: Run) -> Bool {
   }
 }
 
+// Whether the run's last purchase fits in the runs that begin after `earlier`.
+spec fn Marks.fit_after(self, history: History, run: Run, earlier: Int) -> Bool {
+  every from in earlier + 1..run.last {
+    @sets_aside(from)
+      or has_room_for(history, kept_from(history, @overflows, from, run), from, run.closing)
+  }
+}
+
+spec fn Marks.let_share(self, history: History, run: Run, earlier: Int) -> Bool {
+  run.is_eased_by(history, earlier)
+    and @fit_after(history, run, earlier)
+    and not leaves_out(@overflows, earlier)
+    and (@sets_aside(earlier) or was_excused(@overflows, earlier))
+}
+
 // Whether the blame is shared just when it should be.
 pub spec fn Marks.allow(self, history: History, overflow: Overflow) -> Bool {
   match overflow.verdict {
     :impossible => @leave_no_excuse(history, overflow.run)
-    :this_or_earlier(at) => overflow.run.is_eased_by(history, at)
-      and not leaves_out(@overflows, at)
-      and (@sets_aside(at) or was_excused(@overflows, at))
+    :this_or_earlier(at) => @let_share(history, overflow.run, at)
     :unclear(_) | :odd_reading(_, _, _) => true
   }
 }
@@ -436,6 +449,19 @@ spec fn Past.is_sound(self, history: History, end: Int) -> Bool {
       anchor.at < end
         and not @marks.sets_aside(anchor.at)
         and anchor.left_out_before.units == left_out_total(history, overflows, anchor.at)
+    })
+    and (every anchor in @anchors {
+      anchor.is_ranked(history) and anchor.rank == rank_at(history, overflows, anchor.at)
+    })
+    and (every i in 0..@anchors.size {
+      every j in i + 1..@anchors.size {
+        @anchors[i].at < @anchors[j].at and @anchors[i].rank < @anchors[j].rank
+      }
+    })
+    and (every at in 0..end {
+      @marks.sets_aside(at) or any anchor in @anchors {
+        anchor.at >= at and anchor.rank <= rank_at(history, overflows, at)
+      }
     })
     and (every at in @doubted {
       at < end and @marks.sets_aside(at) and not leaves_out(overflows, at)
@@ -484,6 +510,12 @@ pub spec fn kept_from(history: History, overflows: [Overflow], from: Int, run: R
     + history.counted(run.last)
 }
 
+// The rank that an anchor would have here.
+spec fn rank_at(history: History, overflows: [Overflow], at: Int) -> Int {
+  kept_before(history, overflows, at) * history.vehicle.worst_economy.units
+    - reading_at(history, at) * 1000
+}
+
 spec fn blames_only_its_ends(overflow: Overflow) -> Bool {
   (run, verdict) = (overflow.run, overflow.verdict)
   (verdict.refuses() or verdict.blames(run.opening) or verdict.blames(run.closing))
@@ -493,6 +525,7 @@ spec fn blames_only_its_ends(overflow: Overflow) -> Bool {
 }
 
 // Without a reading that the overflow is put down to, its purchase fits by the stretch's others.
+// None of those begins a tighter run.
 spec fn is_excused_in(
   history: History,
   stretch: [Size],
@@ -503,6 +536,11 @@ spec fn is_excused_in(
   stretch.has(run.opening)
     and stretch.has(run.closing)
     and blames_only_its_ends(overflow)
+    and (every from in stretch {
+      if from < run.last and not is_suspected(overflows, from) {
+        rank_at(history, overflows, run.opening) <= rank_at(history, overflows, from)
+      }
+    })
     and (every to in stretch {
       if overflow.verdict.blames(run.closing) and to > run.closing {
         has_room_for(history, run.amount(history), run.opening, to)
@@ -529,6 +567,11 @@ pub spec fn is_excused(
     and standings[run.opening] == :trusted
     and standings[run.closing] == :trusted
     and blames_only_its_ends(overflow)
+    and (every from in run.opening..run.last {
+      if standings[from] == :trusted and not is_suspected(overflows, from) {
+        rank_at(history, overflows, run.opening) <= rank_at(history, overflows, from)
+      }
+    })
     and (every to in run.closing + 1..standings.size {
       if overflow.verdict.blames(run.closing) and are_linked(history, standings, run.opening, to) {
         has_room_for(history, run.amount(history), run.opening, to)
@@ -554,6 +597,27 @@ spec fn adds_excused(
   }
 }
 
+proof fn opening_is_tightest(
+  history: History,
+  stretch: [Size],
+  overflows: [Overflow],
+  search: Search,
+  conflict: Conflict,
+) {
+  require search.is_sound(history, stretch, overflows, conflict.last, conflict.last)
+  require search.is_stuck_at(history, stretch, conflict)
+  claim every anchor in search.anchors.items() {
+    rank_at(history, overflows, conflict.opening.at) <= rank_at(history, overflows, anchor.at)
+  }
+
+  // The search doesn't count what was left out before its stretch, which shifts every rank alike.
+  uncounted = left_out_total(history, overflows, conflict.last) - search.left_out.units
+  prove every anchor in search.anchors.items() {
+    anchor.rank
+      == rank_at(history, overflows, anchor.at) + uncounted * history.vehicle.worst_economy.units
+  }
+}
+
 proof fn excuse_holds(
   history: History,
   stretch: [Size],
@@ -571,6 +635,7 @@ proof fn excuse_holds(
 
   verdict_makes_room(history, stretch, overflows, search, conflict, overflow.verdict)
   one_more_overflow(history, overflows, overflow)
+  opening_is_tightest(history, stretch, overflows, search, conflict)
 }
 
 proof fn still_excused_in(
@@ -619,4 +684,15 @@ proof fn sharing_keeps_excuses(
   claim every overflow in after { is_excused(history, standings, after, overflow) }
 
   sharing_keeps_totals(history, before, after)
+}
+
+// The run that's shown is the tightest, so any other that includes the earlier purchase fits too.
+pub proof fn every_run_is_eased(history: History, marks: Marks, overflow: Overflow) {
+  require marks.allow(history, overflow), is_real(history, marks.overflows, overflow.run)
+  require is_excused(history, marks.standings, marks.overflows, overflow)
+  claim if overflow.verdict is :this_or_earlier(earlier) {
+    every from in overflow.run.opening..overflow.run.last {
+      marks.sets_aside(from) or marks.fit_from(history, overflow.run, from, earlier)
+    }
+  }
 }
