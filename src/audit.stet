@@ -6,9 +6,9 @@ import ./readings { Standing, are_linked, is_jump, trusted_before }
 import ./room { Overflow, Run }
 import ./rules { accepted_before, blames_typos_fairly, has_jump_between, is_accounted_for }
 import ./rules { is_disputed, is_innocent, is_refused, is_set_aside, is_singled_out, lacks_room }
-import ./rules { sets_aside, shares_blame_fairly }
+import ./rules { is_questioned, sets_aside, shares_blame_fairly }
 import ./truth { Trip, agree_except, could_happen, explained_readings_agree, explains }
-import ./truth { is_blameless, is_in_line, readings_disagree, stands_out, usable }
+import ./truth { is_blameless, is_in_line, is_second_swipe, readings_disagree, stands_out, usable }
 
 // Readings in a row that aren't trusted, and the trusted ones on either side.
 pub data Dispute {
@@ -180,6 +180,11 @@ pub fn audit(history: History) -> List<Finding> {
     if finding is :no_room(overflow) and overflow.verdict is :odd_reading(_, _, _) {
       history.is_hour_after_previous(overflow.run.last)
     }
+  }
+
+  // And setting a reading aside never hides a second swipe.
+  claim every at in 1..history.purchases.size {
+    if is_second_swipe(history, at) { is_questioned(result, at) or is_refused(result, at - 1) }
   }
 
   prove every trip: Trip, typo: Size, first_bad: Size {

@@ -305,3 +305,29 @@ test "times only turn an odd reading into an unclear one, within an hour of the 
 
   expect audit(History(samples.van(), purchases, 0)) == expected
 }
+
+// The purchases that are flagged for lack of room, if the one at `swipe` comes five minutes after
+// the previous one.
+fn lacking_room(stops: [Stop], swipe: Size) -> List<Size> {
+  var purchases = copy history_of(stops).purchases
+  purchases[swipe].time = purchases[swipe - 1].time + 5m
+  audit(History(samples.van(), purchases, 0)).filter_map(finding => match finding {
+    :no_room(overflow) => some(overflow.run.last)
+    else => none
+  })
+}
+
+test "a second swipe is flagged just when it has no room, wherever a long drive falls" (
+  legs: List<Leg>,
+  gallons: Gallons,
+) {
+  trip = honest_trip(0, legs.first_items(10))
+  for swipe in 1..=trip.size {
+    for gap in 0..=trip.size {
+      var stops = copy trip
+      for at in gap..trip.size { stops[at].miles = trip[at].miles.map(miles => miles + 700) }
+      stops.insert(swipe, Stop { gallons, miles: stops[swipe - 1].miles })
+      expect lacking_room(stops, swipe).has(swipe) == not tank_holds(stops[..=swipe], 0)
+    }
+  }
+}

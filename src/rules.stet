@@ -12,6 +12,15 @@ pub spec fn is_refused(findings: [Finding], at: Int) -> Bool {
   }
 }
 
+// Whether the purchase is flagged as having no room, and not just by way of an odd reading.
+pub spec fn is_questioned(findings: [Finding], at: Int) -> Bool {
+  any finding in findings {
+    finding is :no_room(overflow)
+      and overflow.run.last == at
+      and overflow.verdict is not :odd_reading(_, _, _)
+  }
+}
+
 pub spec fn sets_aside(finding: Finding, at: Int) -> Bool {
   match finding {
     :unreadable(unreadable) => unreadable == at

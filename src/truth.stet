@@ -126,6 +126,16 @@ pub spec fn has_room_for(history: History, fuel: Int, from: Int, to: Int) -> Boo
     < (reading_at(history, to) - reading_at(history, from)) * 1000
 }
 
+// Whether the purchase came less than an hour after the previous one, and the two don't fit between
+// the readings that were typed with them, which are in order.
+pub spec fn is_second_swipe(history: History, at: Int) -> Bool {
+  has_reading(history, at - 1)
+    and has_reading(history, at)
+    and not history.is_hour_after_previous(at)
+    and not readings_disagree(history, at - 1, at)
+    and not has_room_for(history, history.counted(at - 1) + history.counted(at), at - 1, at)
+}
+
 // Whether the usable readings never go back, apart from the one at `typo`.
 pub spec fn rise_except(history: History, typo: Int) -> Bool {
   every from in 0..history.purchases.size {
