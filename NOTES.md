@@ -11,10 +11,10 @@
 - **Is a reading set aside if only a later flag marks it as maybe mistyped?** It's taken to be, so
   that no report calls a purchase impossible while it marks one that could share the blame. So a
   new purchase can turn an earlier IMPOSSIBLE into an UNCLEAR.
-- **Should a second swipe be more than an ODD READING when its reading is set aside for another
-  reason, and its fuel then fits?** Say that 22 gal and then 10 gal go in five minutes apart, and the
-  second reading is blank, out of order, or more than a tank's range before the next. No lack of room
-  is found without that reading, and times alone convict nobody, so it's an ODD READING.
+- **Should a second swipe be more than an ODD READING when its reading is blank, or disagrees with the
+  one before, and its fuel fits by the next?** Say that 22 gal go in at 48350, and 10 gal five minutes
+  later at 4835. Only the clock shows any lack of room, and times alone convict nobody, so it's an
+  ODD READING. It could be UNCLEAR instead.
 
 ## Rules that must always hold
 1. One mistyped odometer reading never gets a good purchase called impossible.
@@ -25,7 +25,8 @@
 6. Every flag shows the figures behind it.
 7. No purchase is called impossible for lack of room if it would fit without one earlier purchase
    whose reading was set aside: blank, unusable, or marked as odd or as maybe mistyped.
-8. Lack of room less than an hour after the previous purchase is never just an ODD READING.
+8. Lack of room less than an hour after the previous purchase is never just an ODD READING, even if
+   it only shows by a reading that was set aside.
 
 ## Other rules
 - A fill with no room that one typo would explain isn't impossible. It's flagged with its figures, as
@@ -34,6 +35,8 @@
   shows where the run began.
 - Driving far on little fuel isn't an exception. The best economy is only used to doubt readings that
   are more than a full tank's range apart.
+- A second swipe that only a set-aside reading shows is UNCLEAR, and its fuel still counts. Its run
+  doesn't reach back past two readings that disagree, or past an earlier lack of room.
 - Times alone never make a purchase impossible.
 - An impossible purchase's fuel isn't counted against later purchases, but its reading is still used.
 - A reading next to one that was singled out is taken as right. The exception is when that one is in

@@ -42,7 +42,7 @@ up to three decimals, and no thousands separators.
 
 A bad purchase that just fits, or whose wrong reading looks ordinary, can still show up at a later
 one. The flag then falls on a good purchase, so look at the whole run that it lists. And a second
-swipe whose reading is blank, out of order or too far from a neighbor's may be only an ODD READING,
+swipe whose reading is blank, or disagrees with the one before it, may be only an ODD READING,
 if its fuel fits between the readings on either side.
 
 ## What's proved and what's tested
@@ -58,7 +58,8 @@ src/main.stet. Fuel "fits" if an empty tank, plus what the worst economy burns, 
 - If the purchases are good and one reading is wrong, by any amount, any lack of room is put down to
   that reading, alone or as one of two, and so isn't IMPOSSIBLE. That holds however far the vehicle
   went on other fuel. If there are bad purchases, it still holds of those that come before the first
-  of them, except the one just before it.
+  of them, except the one just before it. This leaves out a second swipe that only a set-aside reading
+  shows, which is always UNCLEAR, and marks no reading.
 - No purchase is IMPOSSIBLE for lack of room if it would fit without one earlier purchase whose
   reading is set aside.
 - There's nothing to flag if every purchase went in the tank, and the readings are all right and
@@ -74,6 +75,9 @@ src/main.stet. Fuel "fits" if an empty tank, plus what the worst economy burns, 
   the run shown and in each shorter one that begins at an unflagged reading.
 - Lack of room that's found less than an hour after the previous purchase is never put down to just
   an odd reading.
+- If two purchases in a row are under an hour apart, and don't fit between their own readings, which
+  are in order and in range, then one is IMPOSSIBLE or UNCLEAR, even if a reading is set aside. For a
+  longer run with a set-aside reading, that's only tested.
 
 **The right reading is singled out.**
 - A reading is singled out if it's out of order or range with both its neighbors, or with the nearest

@@ -210,8 +210,7 @@ fn Case.figures(self, left: [Stop], finding: Finding) -> List<Text> {
       fuel = @stops[at].fuel
       ["takes {capacity} gal, so {decimal(fuel)} gal is {decimal(fuel - @capacity())} gal too much"]
     }
-    :no_room(overflow) => {
-      run = overflow.run
+    :no_room(room.Overflow { run, .. }) | :swipe(run) => {
       fuel = left[run.opening..=run.last].sum(stop => stop.fuel)
       miles = @miles(run.opening, run.closing)
       burned = (miles * 1000 + @worst - 1) / @worst

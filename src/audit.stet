@@ -7,6 +7,7 @@ import ./room { Overflow, Run }
 import ./rules { accepted_before, blames_typos_fairly, has_jump_between, is_accounted_for }
 import ./rules { is_disputed, is_innocent, is_refused, is_set_aside, is_singled_out, lacks_room }
 import ./rules { is_questioned, sets_aside, shares_blame_fairly }
+import ./swipes
 import ./truth { Trip, agree_except, could_happen, explained_readings_agree, explains }
 import ./truth { is_blameless, is_in_line, is_second_swipe, readings_disagree, stands_out, usable }
 
@@ -21,6 +22,7 @@ pub data Dispute {
 pub type Finding =
   | over_tank(Size)
   | no_room(Overflow)
+  | swipe(Run)  // no room soon after the previous purchase, by a reading that's set aside
   | unreadable(Size)
   | dispute(Dispute)
   | jump(from: Size, to: Size)  // trusted readings that disagree, as when an odometer is replaced
@@ -30,6 +32,7 @@ fn Finding.position(self) -> Size {
   match self {
     :over_tank(at) | :unreadable(at) | :jump(_, at) => at
     :no_room(overflow) => overflow.run.last
+    :swipe(run) => run.last
     :dispute(dispute) => dispute.suspects[0]
   }
 }
@@ -45,7 +48,7 @@ fn dispute(
 }
 
 fn reading_findings(history: History, standings: [Standing]) -> List<Finding> {
-  claim every finding in result { finding is not (:over_tank(_) | :no_room(_)) }
+  claim every finding in result { finding is not (:over_tank(_) | :no_room(_) | :swipe(_)) }
   claim lists_readings(history, standings, result)
   claim every finding in result { is_well_formed(standings, finding) }
 
@@ -90,6 +93,47 @@ fn reading_findings(history: History, standings: [Standing]) -> List<Finding> {
     findings.push(dispute(standings, last_trusted, suspects, none))
   }
 
+  findings
+}
+
+// Adds the purchases that are bigger than the tank, and sorts everything into one list.
+fn all_in_order(
+  history: History,
+  take of_readings: List<Finding>,
+  overflows: [Overflow],
+  hidden: [Run],
+) -> List<Finding> {
+  proved require every finding in of_readings {
+    finding is not (:over_tank(_) | :no_room(_) | :swipe(_))
+  }
+
+  claim every at: Size {
+    result.has(:over_tank(at))
+      == (at < history.purchases.size and history.purchases[at].quantity > history.capacity)
+  }
+
+  claim lists_overflows(result, overflows) and lists_swipes(result, hidden)
+  claim every finding in old of_readings { result.has(finding) }
+  claim every finding in result {
+    finding is :over_tank(_) | :no_room(_) | :swipe(_) or (old of_readings).has(finding)
+  }
+
+  var findings = List<Finding>()
+  for at in 0..history.purchases.size {
+    invariant every finding: Finding {
+      findings.has(finding)
+        == (finding is :over_tank(done)
+          and done < at
+          and history.purchases[done].quantity > history.capacity)
+    }
+
+    if history.exceeds_tank(at) { findings.push(:over_tank(at)) }
+  }
+
+  findings.append(of_readings)
+  findings.append(overflows.map(overflow => Finding.no_room(overflow)))
+  findings.append(hidden.map(run => Finding.swipe(run)))
+  findings.sort_by(finding => finding.position())
   findings
 }
 
@@ -187,47 +231,27 @@ pub fn audit(history: History) -> List<Finding> {
     if is_second_swipe(history, at) { is_questioned(result, at) or is_refused(result, at - 1) }
   }
 
+  // No starting level explains a run that's flagged that way, either.
+  claim every trip: Trip {
+    every finding in result {
+      if finding is :swipe(run) {
+        not history.is_hour_after_previous(run.last)
+          and not (could_happen(history, trip) and is_innocent(history, result, trip, run))
+      }
+    }
+  }
+
   prove every trip: Trip, typo: Size, first_bad: Size {
     if explains(history, trip, typo, first_bad) { agree_except(history, typo, first_bad) }
   } by {
     explained_readings_agree(history, trip, typo, first_bad)
   }
 
-  var findings = List<Finding>()
-  for at in 0..history.purchases.size {
-    if history.exceeds_tank(at) { findings.push(:over_tank(at)) }
-  }
-
-  // Without this step, the claim on purchases that exceed the tank takes a long search.
-  spec oversized = findings
-  prove every at, purchase in history.purchases {
-    oversized.has(:over_tank(at)) == (purchase.quantity > history.capacity)
-  }
-
   standings = readings.standings(history)
   of_readings = reading_findings(history, standings)
-  spec listed = of_readings
-  findings.append(of_readings)
   overflows = room.find_overflows(history, standings)
-  for overflow in overflows { findings.push(:no_room(overflow)) }
-  findings.sort_by(finding => finding.position())
-
-  // The sorted list has just the findings that went into it.
-  prove every at: Size {
-    findings.has(:over_tank(at)) == oversized.has(:over_tank(at))
-  }
-
-  prove every finding in findings {
-    if finding is :over_tank(at) {
-      at < standings.size and history.purchases[at].quantity > history.capacity
-    }
-  }
-
-  prove lists_overflows(findings, overflows)
-  prove every finding in listed { findings.has(finding) }
-  prove every finding in findings {
-    finding is :over_tank(_) | :no_room(_) or listed.has(finding)
-  }
+  hidden = swipes.find_hidden(history, overflows)
+  findings = all_in_order(history, of_readings, overflows, hidden)
 
   prove lists_readings(history, standings, findings)
   prove every finding in findings { is_well_formed(standings, finding) }
@@ -236,6 +260,7 @@ pub fn audit(history: History) -> List<Finding> {
   proof all_is_accounted_for(history, standings, findings, overflows)
   proof blame_is_shared_fairly(history, standings, findings, overflows)
   proof typos_are_blamed_fairly(history, standings, findings, overflows)
+  proof swipes_are_flagged(history, findings, overflows, hidden)
   proof disputes_follow_standings(history, standings, findings)
   prove every trip: Trip {
     if is_blameless(history, trip) { findings.is_empty() }

@@ -81,21 +81,18 @@ test "every wild typo between two good pairs is singled out" (
 }
 
 // Whether the fuel fits from this starting level, burning all that the distances allow. Where a
-// reading is missing, the miles up to the next one are driven as soon as they'd help.
+// reading is missing, the miles up to the next one are driven as soon as they'd help. Fuel is kept
+// as the miles that it's good for, so nothing is rounded.
 fn tank_holds(stops: [Stop], starting_level: Int) -> Bool {
-  var level = starting_level, driven_to: Int? = none
+  var level = starting_level * worst_mpg, driven_to: Int? = none
   for at, stop in stops {
     ahead = stops[at..].filter_map(later => later.miles).first()
-    spare = if (driven_to, ahead) is (some(from), some(to)) {
-      (to - from) / worst_mpg
-    } else {
-      tank
-    }
+    spare = if (driven_to, ahead) is (some(from), some(to)) { to - from } else { level }
 
     burned = if at == 0 { 0 } else { min(spare, level) }
-    level += stop.gallons - burned
-    if level > tank { return false }
-    driven_to = stop.miles else driven_to.map(from => from + burned * worst_mpg)
+    level += stop.gallons * worst_mpg - burned
+    if level > tank * worst_mpg { return false }
+    driven_to = stop.miles else driven_to.map(from => from + burned)
   }
 
   true
@@ -152,7 +149,7 @@ test "what's left once the flags are taken out could have happened" (wilds: List
         left[overflow.run.last].gallons = 0
       }
       :jump(from, to) => jumps.push((from, to))
-      :dispute(_) | :unreadable(_) => {}
+      :swipe(_) | :dispute(_) | :unreadable(_) => {}
     }
   }
 
@@ -285,7 +282,7 @@ table Pause | length: Duration {
   days      | 96h
 }
 
-test "times only turn an odd reading into an unclear one, within an hour of the previous purchase" (
+test "times only matter to lack of room within an hour, where a reading is in doubt" (
   steps: List<(Wild, Pause)>,
 ) {
   stops = wild_stops(steps.map(((wild, _)) => wild))
@@ -303,7 +300,19 @@ test "times only turn an odd reading into an unclear one, within an hour of the 
     }
   }
 
-  expect audit(History(samples.van(), purchases, 0)) == expected
+  findings = audit(History(samples.van(), purchases, 0))
+  expect findings.filter(finding => finding is not :swipe(_)) == expected
+
+  marked = expected.flat_map(finding => suspects_of(finding))
+  counted = stops.map(stop => if stop.gallons > tank { Stop { ..stop, gallons: 0 } } else { stop })
+  for finding in findings {
+    :swipe(run) = finding else continue
+    expect steps[run.last].1 is :instant | :minutes | :near_hour
+    expect marked.has(run.opening) or marked.has(run.closing)
+    expect tank_holds(counted[run.opening..run.last], 0)
+    expect not tank_holds(counted[run.opening..=run.last], 0)
+    expect not expected.any(other => other is :no_room(overflow) and overflow.run.last == run.last)
+  }
 }
 
 // The purchases that are flagged for lack of room, if the one at `swipe` comes five minutes after
@@ -313,6 +322,7 @@ fn lacking_room(stops: [Stop], swipe: Size) -> List<Size> {
   purchases[swipe].time = purchases[swipe - 1].time + 5m
   audit(History(samples.van(), purchases, 0)).filter_map(finding => match finding {
     :no_room(overflow) => some(overflow.run.last)
+    :swipe(run) => some(run.last)
     else => none
   })
 }
@@ -328,6 +338,26 @@ test "a second swipe is flagged just when it has no room, wherever a long drive 
       for at in gap..trip.size { stops[at].miles = trip[at].miles.map(miles => miles + 700) }
       stops.insert(swipe, Stop { gallons, miles: stops[swipe - 1].miles })
       expect lacking_room(stops, swipe).has(swipe) == not tank_holds(stops[..=swipe], 0)
+    }
+  }
+}
+
+test "one typo only looks like a hidden swipe if it's marked, and at one end of the run" (
+  legs: List<Leg>,
+) {
+  trip = honest_trip(0, legs.first_items(10))
+  for typo, stop in trip {
+    for slip in [-700, -200, -30, 30, 200, 700] {
+      var stops = copy trip
+      stops[typo].miles = stop.miles.map(miles => miles + slip)
+      var purchases = copy history_of(stops).purchases
+      for edit purchase in purchases { purchase.time = Moment.epoch() }
+      findings = audit(History(samples.van(), purchases, 0))
+      for finding in findings {
+        :swipe(run) = finding else continue
+        expect typo == run.opening or typo == run.closing
+        expect findings.any(other => suspects_of(other).has(typo))
+      }
     }
   }
 }

@@ -83,6 +83,10 @@ pub fn History.new(
 
 pub fn History.exceeds_tank(self, at: Size) -> Bool { @purchases[at].quantity > @capacity }
 
+pub fn History.is_soon_after_previous(self, at: Size) -> Bool {
+  @purchases[at].time - @purchases[at - 1].time < 1h
+}
+
 // The fuel that counts, from the purchase at `first` up to and including the one at `last`.
 pub fn History.fuel_through(self, first: Size, last: Size) -> Fuel {
   claim result.units == @counted_before(last + 1) - @counted_before(first)

@@ -31,6 +31,7 @@ data Row { purchase: Purchase, note: Text = "", omitted_after: Size = 0 }
 
 const odd_note = "<- odd one out"
 const doubtful_note = "<- may be mistyped"
+const unclear_title = "no room for this purchase, unless a reading is mistyped"
 
 fn over_tank_flag(history: History, at: Size, units: Units) -> Flag {
   purchase = history.purchases[at]
@@ -137,11 +138,23 @@ fn no_room_flag(history: History, overflow: Overflow, units: Units) -> Flag {
     :unclear(_) => Flag {
       kind: :unclear,
       lines: [line],
-      title: "no room for this purchase, unless a reading is mistyped",
+      title: unclear_title,
       reasons: sums
         + ["A typo in one marked reading would also explain it, so the fuel still counts."],
       rows,
     }
+  }
+}
+
+// This marks no reading, since the one that's in doubt has its own flag.
+fn swipe_flag(history: History, run: Run, units: Units) -> Flag {
+  Flag {
+    kind: :unclear,
+    lines: [history.purchases[run.last].line],
+    title: unclear_title,
+    reasons: overflow_reasons(history, run, units)
+      + ["One of those two readings is already in doubt, so the fuel still counts."],
+    rows: overflow_rows(history, Overflow { run, verdict: :unclear([]) }),
   }
 }
 
@@ -228,6 +241,7 @@ fn flag_for(history: History, finding: Finding, units: Units) -> Flag {
   match finding {
     :over_tank(at) => over_tank_flag(history, at, units)
     :no_room(overflow) => no_room_flag(history, overflow, units)
+    :swipe(run) => swipe_flag(history, run, units)
     :unreadable(at) => unreadable_flag(history, at)
     :dispute(dispute) => dispute_flag(history, dispute, units)
     :jump(from, to) => jump_flag(history, from, to, units)

@@ -168,10 +168,6 @@ pub fn Verdict.suspects(self) -> List<Size> {
   }
 }
 
-// No room this soon after the previous purchase is just what a second swipe looks like, so it's no
-// reason to single out a reading. Clocks aren't trusted enough to rule a typo out, though.
-const same_stop = 1h
-
 fn Conflict.verdict(self, history: History, stretch: [Size], vouched: [Bool]) -> Verdict {
   claim every typo in [@opening.at, @closing] {
     every first_bad: Size {
@@ -197,8 +193,11 @@ fn Conflict.verdict(self, history: History, stretch: [Size], vouched: [Bool]) ->
 
   if suspects.is_empty() { return :impossible }
 
-  elapsed = history.purchases[@last].time - history.purchases[@last - 1].time
-  if suspects is [typo] and @try_typo(history, typo) == :borne_out and elapsed >= same_stop {
+  // No room soon after the previous purchase is just what a second swipe looks like, so it's no
+  // reason to single out a reading. Clocks aren't trusted enough to rule a typo out, though.
+  if suspects is [typo]
+      and @try_typo(history, typo) == :borne_out
+      and not history.is_soon_after_previous(@last) {
     index = stretch.partition_point(at => at < typo)
     if 0 < index < stretch.size - 1 {
       return :odd_reading(stretch[index - 1], typo, stretch[index + 1])

@@ -15,9 +15,12 @@ pub spec fn is_refused(findings: [Finding], at: Int) -> Bool {
 // Whether the purchase is flagged as having no room, and not just by way of an odd reading.
 pub spec fn is_questioned(findings: [Finding], at: Int) -> Bool {
   any finding in findings {
-    finding is :no_room(overflow)
-      and overflow.run.last == at
-      and overflow.verdict is not :odd_reading(_, _, _)
+    match finding {
+      :no_room(overflow) =>
+        overflow.run.last == at and overflow.verdict is not :odd_reading(_, _, _)
+      :swipe(run) => run.last == at
+      else => false
+    }
   }
 }
 
@@ -26,7 +29,7 @@ pub spec fn sets_aside(finding: Finding, at: Int) -> Bool {
     :unreadable(unreadable) => unreadable == at
     :dispute(dispute) => any suspect in dispute.suspects { suspect == at }
     :no_room(overflow) => overflow.verdict.blames(at)
-    :over_tank(_) | :jump(_, _) => false
+    :over_tank(_) | :swipe(_) | :jump(_, _) => false
   }
 }
 

@@ -45,6 +45,6 @@ pub fn suspects_of(finding: Finding) -> List<Size> {
     :dispute(dispute) => dispute.suspects
     :no_room(overflow) => overflow.verdict.suspects()
     :unreadable(at) => [at]
-    :over_tank(_) | :jump(_, _) => []
+    :over_tank(_) | :swipe(_) | :jump(_, _) => []
   }
 }

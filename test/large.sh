@@ -24,3 +24,7 @@ check '500' "1 $all Flags: 199997 impossible, 2 unclear."
 # Every tenth purchase is a second swipe with no reading.
 check '(i % 10 == 5 ? "" : (i - int((i + 5) / 10)) * 300)' \
   "1 $all Flags: 20000 unclear, 20000 odd reading."
+
+# Every tenth is a second swipe with the right reading, just before a long drive.
+check '(i - int((i + 5) / 10)) * 400 + int((i + 4) / 10) * 300' \
+  "1 $all Flags: 20000 unclear, 20000 odd reading."

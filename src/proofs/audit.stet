@@ -8,6 +8,12 @@ spec fn lists_overflows(findings: [Finding], overflows: [Overflow]) -> Bool {
   }
 }
 
+spec fn lists_swipes(findings: [Finding], runs: [Run]) -> Bool {
+  (every run in runs { findings.has(:swipe(run)) }) and every finding in findings {
+    if finding is :swipe(run) { runs.has(run) }
+  }
+}
+
 // Whether the findings list just the readings that aren't trusted, and the jumps.
 spec fn lists_readings(history: History, standings: [Standing], findings: [Finding]) -> Bool {
   (every at, standing in standings {
@@ -108,6 +114,49 @@ proof fn runs_lack_room(history: History, findings: [Finding], overflows: [Overf
   } by {
     no_trip_explains(history, findings, trip, overflow.run)
   }
+}
+
+proof fn swipes_are_flagged(
+  history: History,
+  findings: [Finding],
+  overflows: [Overflow],
+  runs: [Run],
+) {
+  require lists_overflows(findings, overflows), lists_swipes(findings, runs)
+  require room.hides_no_swipe(history, overflows)
+  require every run in runs { swipes.is_swipe(history, overflows, run) }
+  require swipes.misses_no_swipe(history, overflows, runs, history.purchases.size)
+  claim every at in 1..history.purchases.size {
+    if is_second_swipe(history, at) { is_questioned(findings, at) or is_refused(findings, at - 1) }
+  }
+
+  claim every run in runs { lacks_room(history, findings, run) }
+  claim every trip: Trip {
+    every run in runs {
+      not (could_happen(history, trip) and is_innocent(history, findings, trip, run))
+    }
+  }
+
+  prove every run in runs { lacks_room(history, findings, run) } by {
+    all_is_accepted(history, findings, run.opening, run.last)
+  }
+
+  prove every trip: Trip {
+    every run in runs {
+      not (could_happen(history, trip) and is_innocent(history, findings, trip, run))
+    }
+  } by {
+    no_trip_explains(history, findings, trip, run)
+  }
+}
+
+proof fn all_is_accepted(history: History, findings: [Finding], from: Int, end: Int) {
+  require 0 <= from <= end, every at in from..end { not is_refused(findings, at) }
+  claim accepted_before(history, findings, end) - accepted_before(history, findings, from)
+    == history.counted_before(end) - history.counted_before(from)
+  decreases end
+
+  if from < end { all_is_accepted(history, findings, from, end - 1) }
 }
 
 proof fn all_is_accounted_for(
@@ -217,7 +266,7 @@ spec fn is_well_formed(standings: [Standing], finding: Finding) -> Bool {
       and are_in_a_row(standings, dispute.suspects, dispute.before else -1)
       and dispute.odd == dispute.suspects.filter(at => standings.get(at) == :odd)
     :unreadable(at) => standings.get(at) == :unreadable
-    :over_tank(_) | :no_room(_) | :jump(_, _) => true
+    :over_tank(_) | :no_room(_) | :swipe(_) | :jump(_, _) => true
   }
 }
 
@@ -275,6 +324,7 @@ proof fn nothing_to_flag(history: History, standings: [Standing], findings: [Fin
     is_well_formed(standings, finding) and match finding {
       :over_tank(at) => at < standings.size and history.purchases[at].quantity > history.capacity
       :no_room(overflow) => lacks_room(history, findings, overflow.run)
+      :swipe(run) => lacks_room(history, findings, run)
       else => true
     }
   }
@@ -288,6 +338,8 @@ proof fn nothing_to_flag(history: History, standings: [Standing], findings: [Fin
   if findings.first() is some(:no_room(overflow)) {
     no_trip_explains(history, findings, trip, overflow.run)
   }
+
+  if findings.first() is some(:swipe(run)) { no_trip_explains(history, findings, trip, run) }
 
   prove if findings.size > 0 { is_well_formed(standings, findings[0]) }
 }

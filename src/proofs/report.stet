@@ -10,6 +10,7 @@ spec fn label_for(finding: Finding) -> Str {
       :unclear(_) | :this_or_earlier(_) => "UNCLEAR"
       :odd_reading(_, _, _) => "ODD READING"
     }
+    :swipe(_) => "UNCLEAR"
     :unreadable(_) => "ODD READING"
     :dispute(dispute) => if dispute.odd.size == dispute.suspects.size {
       "ODD READING"
@@ -29,6 +30,7 @@ spec fn lines_for(history: History, finding: Finding) -> [Int] {
       :this_or_earlier(earlier) => [earlier, overflow.run.last]
       :odd_reading(_, typo, _) => [typo]
     }
+    :swipe(run) => [run.last]
     :dispute(dispute) => dispute.suspects
   }
 

@@ -17,7 +17,7 @@ spec fn is_fair(history: History, vouched: [Bool], overflows: [Overflow]) -> Boo
 }
 
 // Whether no overflow that may be a second swipe passes as just an odd reading.
-spec fn hides_no_swipe(history: History, overflows: [Overflow]) -> Bool {
+pub spec fn hides_no_swipe(history: History, overflows: [Overflow]) -> Bool {
   every overflow in overflows {
     if overflow.verdict is :odd_reading(_, _, _) {
       history.is_hour_after_previous(overflow.run.last)

@@ -1,0 +1,112 @@
+// Finds the second swipes that room.stet can't see, because it goes by trusted readings only.
+//
+// A true reading can be set aside, as when a long drive on other fuel comes next to it. So
+// purchases made soon after the previous one are checked again, by the readings as they were typed.
+import ./history { History }
+import ./room { Overflow, Run, leaves_out }
+import ./truth { has_reading, has_room_for, is_second_swipe, reading_at }
+
+// Whether the run ends soon after the previous purchase, has no refused fuel, and doesn't fit.
+pub spec fn is_swipe(history: History, overflows: [Overflow], run: Run) -> Bool {
+  not history.is_hour_after_previous(run.last)
+    and has_reading(history, run.opening)
+    and has_reading(history, run.closing)
+    and run.left_out == 0
+    and (every at in run.opening..run.last { not leaves_out(overflows, at) })
+    and not has_room_for(history, run.amount(history), run.opening, run.closing)
+}
+
+// Whether each second swipe before `end` is found, unless the purchase before it was refused.
+pub spec fn misses_no_swipe(
+  history: History,
+  overflows: [Overflow],
+  runs: [Run],
+  end: Int,
+) -> Bool {
+  every at in 1..end {
+    if is_second_swipe(history, at) and not leaves_out(overflows, at - 1) {
+      (any overflow in overflows { overflow.run.last == at }) or any run in runs { run.last == at }
+    }
+  }
+}
+
+// Whether all the fuel bought from `from` on could be gone before the purchase at `to`.
+fn could_be_empty(history: History, from: Size, to: Size) -> Bool {
+  i128(history.fuel_through(from, to - 1).units) * history.vehicle.worst_economy.units
+    <= history.distance(from, to).units * 1000
+}
+
+// What the search by trusted readings made of a purchase.
+type Outcome = unflagged | excused | refused
+
+fn outcomes_of(history: History, overflows: [Overflow]) -> List<Outcome> {
+  proved require room.are_real(history, overflows, history.purchases.size)
+  claim result.size == history.purchases.size
+  claim every at, outcome in result {
+    (outcome == :refused) == leaves_out(overflows, at)
+      and (outcome != :unflagged) == any overflow in overflows { overflow.run.last == at }
+  }
+
+  var outcomes = List.filled(history.purchases.size, Outcome.unflagged)
+  for index, overflow in overflows {
+    invariant every at, outcome in outcomes {
+      (outcome == :refused) == (any i in 0..index {
+        overflows[i].run.last == at and overflows[i].verdict.refuses()
+      }) and (outcome != :unflagged) == any i in 0..index { overflows[i].run.last == at }
+    }
+
+    outcomes[overflow.run.last] = match overflow.verdict {
+      :impossible | :this_or_earlier(_) => :refused
+      :odd_reading(_, _, _) | :unclear(_) => :excused
+    }
+  }
+
+  outcomes
+}
+
+// The runs that end at a second swipe which isn't already one of the overflows.
+pub fn find_hidden(history: History, overflows: [Overflow]) -> List<Run> {
+  proved require room.are_real(history, overflows, history.purchases.size)
+  claim every run in result { is_swipe(history, overflows, run) }
+  claim misses_no_swipe(history, overflows, result, history.purchases.size)
+
+  outcomes = outcomes_of(history, overflows)
+  var runs = List<Run>()
+  var opening: Size? = none  // of the tightest run, which never reaches back past a fault
+  var last_reading: Size = 0
+  for at, purchase in history.purchases {
+    invariant misses_no_swipe(history, overflows, runs, at)
+    invariant if opening is some(from) {
+      from < at
+        and has_reading(history, from)
+        and every other in from..at { not leaves_out(overflows, other) }
+    }
+
+    // The run from the previous purchase is no tighter.
+    invariant if has_reading(history, at - 1) and not leaves_out(overflows, at - 1) {
+      last_reading == at - 1
+        and opening is some(from)
+        and (history.counted_before(at - 1) - history.counted_before(from))
+            * history.vehicle.worst_economy.units
+          >= (reading_at(history, at - 1) - reading_at(history, from)) * 1000
+    }
+
+    if outcomes[at] != :unflagged or history.disagree(last_reading, at) { opening = none }
+    if purchase.reading is none or outcomes[at] == :refused { continue }
+    last_reading = at
+    from = opening else {
+      opening = at
+      continue
+    }
+
+    fits = history.has_room(history.fuel_through(from, at), from, at)
+    prove if is_second_swipe(history, at) and not leaves_out(overflows, at - 1) { not fits }
+    if not fits and history.is_soon_after_previous(at) {
+      runs.push(Run { opening: from, last: at, closing: at, left_out: 0 })
+    }
+
+    if not fits or could_be_empty(history, from, at) { opening = at }
+  }
+
+  runs
+}
