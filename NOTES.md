@@ -54,4 +54,5 @@
 - A bad row stops the run, with its line and no report. That includes a negative quantity (a refund)
   and a vehicle that's listed twice. A bad odometer cell doesn't: it's flagged.
 - A tank is at most 1,000,000 and an economy at most 10,000. A reading above 10^12 is unreadable.
+- A time or a reading that's wider than 40 columns is cut short in the report.
 - The tolerance and the fuel burned are rounded up to a thousandth, in the driver's favor.

@@ -530,10 +530,15 @@ test "a second swipe isn't just an odd reading after a long drive" with scenario
 
 test "one very long cell doesn't widen every row of its table" with scenarios {
   zeros = "0".repeat(2000)
-  row = each("Bus,2026-03-02 08:00,9,{zeros}", "Bus,2026-03-02 08:00:00.{zeros},9,100")
+  bells = "\u{7}".repeat(2000)
+  row = each(
+    "Bus,2026-03-02 08:00,9,{zeros}",
+    "Bus,2026-03-02 08:00,9,{bells}",
+    "Bus,2026-03-02 08:00:00.{zeros},9,100",
+  )
   with_purchases("Bus,2026-03-01 08:00,9,100\n{row}", () => {
     report = run_command("v.csv p.csv").stdout
-    expect report.lines().all(line => line.size <= 100)
-    expect report.contains("000…")
+    expect report.lines().all(line => line.char_count() <= 100)
+    expect report.contains("…")
   })
 }

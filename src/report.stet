@@ -276,6 +276,14 @@ fn Flag.headline(self) -> Text {
   "  {@kind.label}{lines}: {@title}\n"
 }
 
+// Every row is padded to the widest. This is enough for a time with nanoseconds and an offset.
+const widest_cell = 40
+
+// Control characters have no width until they're replaced, so that comes first.
+fn table_cell(typed: Str) -> Text {
+  unicode.truncate(printf.replace_control_chars(typed), widest_cell)
+}
+
 fn Flag.text(self, units: Units) -> Text {
   claim is_headed(result.bytes, @kind.label, @lines)
 
@@ -287,9 +295,9 @@ fn Flag.text(self, units: Units) -> Text {
     purchase = row.purchase
     cells.push([
       "{purchase.line}",
-      purchase.time_as_written,
+      table_cell(purchase.time_as_written),
       figure(purchase.quantity),
-      purchase.reading_as_typed,
+      table_cell(purchase.reading_as_typed),
       row.note,
     ])
     if row.omitted_after > 0 { cells.push(["", "({row.omitted_after} more)"]) }
