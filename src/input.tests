@@ -51,6 +51,10 @@ test "a missing column is named" {
   expect read_cards("") fails BadInput { line: 1, .. }
 }
 
+test "a bad header is refused with its own line, even after blank ones" {
+  expect read_cards("\n\nvehicle,time,quantity\n") fails BadInput { line: 3, .. }
+}
+
 test "purchases go by time, and ties by line" {
   purchases = purchases_of_a("""
     a,2026-03-02 08:00,10,300
