@@ -14,7 +14,7 @@ fn each_row(text: Str, columns: [Str], handle: fn(csv.Reader) fails BadInput) {
     row.rename_columns(name => name.trim().lower_ascii())
     for column in columns {
       if not row.names.any(name => name == column) {
-        fail BadInput { line: 1, message: "the header has no column named {column}" }
+        fail BadInput { line: row.line, message: "the header has no column named {column}" }
       }
     }
 
