@@ -203,9 +203,16 @@ pub fn audit(history: History) -> List<Finding> {
     if is_in_line(history, index) { not is_disputed(result, at) }
   }
 
-  // A jump stops purchases from being compared, so it's only found where two readings disagree.
+  // A jump stops purchases from being compared, so it's only found where two readings disagree, and
+  // neither is disputed, and there's no good one between them.
   claim every finding in result {
-    if finding is :jump(from, to) { readings_disagree(history, from, to) }
+    if finding is :jump(from, to) {
+      from < to
+        and readings_disagree(history, from, to)
+        and not is_disputed(result, from)
+        and not is_disputed(result, to)
+        and every at in from + 1..to { is_set_aside(result, at) }
+    }
   }
 
   // A reading is flagged as unusable exactly when it is.

@@ -57,6 +57,7 @@ fn run(options: Options) -> u8 {
 fn main() -> u8 {
   claim every run(_) returned code { result == code }
   claim if run failed _ { result == 2 }
+  claim cli.read called
   claim after cli.read returned _ { run called }
 
   options = cli.read<Options>("fuelcheck") catch e { return cli.report(e) }
