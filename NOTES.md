@@ -4,10 +4,19 @@
 - **Is there a limit to how far a vehicle may have gone on other fuel?** None is assumed, so that
   rule 1 always holds. With readings of 10000, 1005 and 10100, the first could be the only typo, with
   9,095 mi on other fuel after the second. So lack of room there is UNCLEAR, and not IMPOSSIBLE.
-- **Do rules 1 and 4 have to hold when there's a second fault close by?** They're taken not to, since
-  the figures are then just those of a history with other faults, and no more of them. A typo just
-  before a second swipe looks like a swipe itself, and is IMPOSSIBLE. A good reading between two typos
-  that agree looks odd, and only the readings beyond them can outvote that.
+- **Do rules 1 and 4 have to hold when there's a second fault?** They're taken not to, since the
+  figures are then just those of a history with other faults, and no more of them. A typo just before
+  a second swipe looks like a swipe itself, and is IMPOSSIBLE. Making that UNCLEAR would do the same to
+  real swipes. The faults are usually within two purchases of each other, but can be as far apart as
+  a run is long. A good reading between two typos that agree looks odd, and only the readings beyond
+  them can outvote that.
+- **Should a purchase that was let off as a typo share the blame for more than the next lack of room?**
+  Today it only does if its own reading is set aside. So a swipe that's UNCLEAR, with an earlier
+  reading marked, can on rare occasions get a later good purchase called impossible. Sharing would make
+  that UNCLEAR, but would go beyond rule 7.
+- **Should the fuel settle more ties between readings?** Only the purchases next to them are weighed.
+  So an UNCLEAR flag can mark a good reading along with the typo, although a longer run shows which is
+  which. The alternative is an ODD READING for just the one.
 - **Is a reading set aside if only a later flag marks it as maybe mistyped?** It's taken to be, so
   that no report calls a purchase impossible while it marks one that could share the blame. So a
   new purchase can turn an earlier IMPOSSIBLE into an UNCLEAR.
@@ -41,10 +50,10 @@
 - An impossible purchase's fuel isn't counted against later purchases, but its reading is still used.
 - A reading next to one that was singled out is taken as right. The exception is when that one is in
   order with the other readings within two rows of it, since other fuel could then make it true.
-- A purchase that would fit without an earlier one, whose own lack of room was put down to a typo, is
-  UNCLEAR along with that one. Failing that, one that rule 7 covers is UNCLEAR along with the latest
-  set-aside purchase that would do. Either way, only the earlier one's fuel counts from then on, and
-  its reading keeps its own flag.
+- A purchase that would fit without the previous one that had no room, where that was put down to a
+  typo, is UNCLEAR along with that one. Failing that, one that rule 7 covers is UNCLEAR along with the
+  latest set-aside purchase that would do. Either way, only the earlier one's fuel counts from then on,
+  and its reading keeps its own flag.
 - One or two stray readings in a row are typos. Three that agree with each other are a jump, and so
   are two at either end of a history.
 - Purchases on either side of a jump are checked separately.

@@ -67,7 +67,8 @@ src/main.stet. Fuel "fits" if an empty tank, plus what the worst economy burns, 
 
 **No overflow is missed, or let off without cause.**
 - Between any two readings that aren't flagged, with no jump between them, all the fuel fits, apart
-  from purchases that are flagged as not fitting. A jump is only found where two readings disagree.
+  from purchases that are flagged as not fitting. A jump is only found where two undisputed readings
+  disagree, with none but set-aside ones between them.
 - Fuel that was bought with a mistyped or blank reading counts, there and in a flagged run.
 - Lack of room is only put down to a reading at one end of its run, and only if the purchase fits
   when any unflagged reading on that side takes its place, short of a jump.
@@ -99,8 +100,8 @@ tank and sums that are done separately:
 - all of a flag after its label and lines, including its figures and marked rows, and the headings
   and the summary
 - ties between readings, typos within three readings of each other, and where a jump falls
-- who is blamed when there are several typos, or from just before a bad purchase on. Two typos side
-  by side can get a good purchase called impossible, and so can a typo just before a bad purchase.
+- who is blamed when there are several typos, or from just before a bad purchase on. A typo can get a
+  good purchase called impossible if there's another typo or a bad purchase in or next to its run.
 - whether lack of room that a typo would explain is UNCLEAR or an ODD READING, apart from the hour,
   and which earlier purchase is named when several could share the blame
 - that the check finishes, without a panic, and in good time on 200,000 purchases
