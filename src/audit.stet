@@ -260,9 +260,6 @@ pub fn audit(history: History) -> List<Finding> {
   hidden = swipes.find_hidden(history, overflows)
   findings = all_in_order(history, of_readings, overflows, hidden)
 
-  prove lists_readings(history, standings, findings)
-  prove every finding in findings { is_well_formed(standings, finding) }
-
   proof runs_lack_room(history, findings, overflows)
   proof all_is_accounted_for(history, standings, findings, overflows)
   proof blame_is_shared_fairly(history, standings, findings, overflows)

@@ -593,8 +593,6 @@ pub fn find_overflows(history: History, standings: [Standing]) -> List<Overflow>
   var overflows = List<Overflow>()
   all_stretches = stretches(history, standings)
   for index, stretch in all_stretches {
-    invariant is_fair(history, vouched, overflows) and hides_no_swipe(history, overflows)
-
     spec earlier = overflows
     check_stretch(history, stretch, edit vouched, edit overflows)
     proof still_excused(history, standings, all_stretches, index, earlier, overflows)

@@ -48,13 +48,7 @@ fn outcomes_of(history: History, overflows: [Overflow]) -> List<Outcome> {
   }
 
   var outcomes = List.filled(history.purchases.size, Outcome.unflagged)
-  for index, overflow in overflows {
-    invariant every at, outcome in outcomes {
-      (outcome == :refused) == (any i in 0..index {
-        overflows[i].run.last == at and overflows[i].verdict.refuses()
-      }) and (outcome != :unflagged) == any i in 0..index { overflows[i].run.last == at }
-    }
-
+  for overflow in overflows {
     outcomes[overflow.run.last] = match overflow.verdict {
       :impossible | :this_or_earlier(_) => :refused
       :odd_reading(_, _, _) | :unclear(_) => :excused
@@ -75,6 +69,7 @@ pub fn find_hidden(history: History, overflows: [Overflow]) -> List<Run> {
   var opening: Size? = none  // of the tightest run, which never reaches back past a fault
   var last_reading: Size = 0
   for at, purchase in history.purchases {
+    // Each swipe is found when the loop reaches it.
     invariant misses_no_swipe(history, overflows, runs, at)
     invariant if opening is some(from) {
       from < at

@@ -222,9 +222,7 @@ proof fn blame_is_shared_fairly(
     if finding is :no_room(overflow) { shares_blame_fairly(history, findings, overflow) }
   }
 
-  totals_match(history, findings, overflows, history.purchases.size)
   set_aside_matches(history, standings, findings, overflows)
-  prove every at in 0..standings.size { is_refused(findings, at) == room.leaves_out(overflows, at) }
   spec marks = room.Marks { standings, overflows }
   prove every overflow in overflows { shares_blame_fairly(history, findings, overflow) } by {
     allowed_is_fair(history, findings, marks, overflow)

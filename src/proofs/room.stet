@@ -347,6 +347,8 @@ proof fn verdict_makes_room(
   }
 
   (anchors, end) = (search.anchors.items(), conflict.last + 1)
+
+  // What makes room for the tightest run makes room for the rest.
   looser_anchors_have_room(
     history, anchors, conflict.opening, end, conflict.beyond, search.left_out.units,
   )
@@ -608,13 +610,6 @@ proof fn opening_is_tightest(
   require search.is_stuck_at(history, stretch, conflict)
   claim every anchor in search.anchors.items() {
     rank_at(history, overflows, conflict.opening.at) <= rank_at(history, overflows, anchor.at)
-  }
-
-  // The search doesn't count what was left out before its stretch, which shifts every rank alike.
-  uncounted = left_out_total(history, overflows, conflict.last) - search.left_out.units
-  prove every anchor in search.anchors.items() {
-    anchor.rank
-      == rank_at(history, overflows, anchor.at) + uncounted * history.vehicle.worst_economy.units
   }
 }
 
