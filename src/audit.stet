@@ -6,10 +6,11 @@ import ./readings { Standing, are_linked, is_jump, trusted_before }
 import ./room { Overflow, Run }
 import ./rules { accepted_before, blames_typos_fairly, has_jump_between, is_accounted_for }
 import ./rules { is_disputed, is_innocent, is_refused, is_set_aside, is_singled_out, lacks_room }
-import ./rules { is_questioned, sets_aside, shares_blame_fairly }
+import ./rules { is_called_out, is_questioned, sets_aside, shares_blame_fairly }
 import ./swipes
 import ./truth { Trip, agree_except, could_happen, explained_readings_agree, explains }
-import ./truth { is_blameless, is_in_line, is_second_swipe, readings_disagree, stands_out, usable }
+import ./truth { is_blameless, is_in_line, is_second_swipe, is_unmeasured_swipe }
+import ./truth { readings_disagree, stands_out, usable }
 
 // Readings in a row that aren't trusted, and the trusted ones on either side.
 pub data Dispute {
@@ -245,6 +246,13 @@ pub fn audit(history: History) -> List<Finding> {
         not history.is_hour_after_previous(run.last)
           and not (could_happen(history, trip) and is_innocent(history, result, trip, run))
       }
+    }
+  }
+
+  // Nor does typing something that leaves the distance unknown hide a second swipe.
+  claim every at in 1..history.purchases.size {
+    if is_unmeasured_swipe(history, at) {
+      is_called_out(result, at - 1) or is_called_out(result, at)
     }
   }
 

@@ -24,6 +24,24 @@ pub spec fn is_questioned(findings: [Finding], at: Int) -> Bool {
   }
 }
 
+// Whether the finding is IMPOSSIBLE or UNCLEAR on account of the fuel, and names this purchase.
+pub spec fn calls_out(finding: Finding, at: Int) -> Bool {
+  match finding {
+    :over_tank(oversized) => oversized == at
+    :no_room(overflow) => match overflow.verdict {
+      :impossible | :unclear(_) => overflow.run.last == at
+      :this_or_earlier(earlier) => earlier == at or overflow.run.last == at
+      :odd_reading(_, _, _) => false
+    }
+    :swipe(run) => run.last == at
+    :unreadable(_) | :dispute(_) | :jump(_, _) => false
+  }
+}
+
+pub spec fn is_called_out(findings: [Finding], at: Int) -> Bool {
+  any finding in findings { calls_out(finding, at) }
+}
+
 pub spec fn sets_aside(finding: Finding, at: Int) -> Bool {
   match finding {
     :unreadable(unreadable) => unreadable == at

@@ -136,6 +136,18 @@ pub spec fn is_second_swipe(history: History, at: Int) -> Bool {
     and not has_room_for(history, history.counted(at - 1) + history.counted(at), at - 1, at)
 }
 
+// Whether the purchase and the previous one come to more than a tankful, less than an hour apart,
+// and what was typed with them leaves the distance between them unknown.
+pub spec fn is_unmeasured_swipe(history: History, at: Int) -> Bool {
+  0 < at < history.purchases.size
+    and history.purchases[at - 1].quantity.units + history.purchases[at].quantity.units
+      > history.capacity.units
+    and not history.is_hour_after_previous(at)
+    and (not has_reading(history, at - 1)
+      or not has_reading(history, at)
+      or readings_disagree(history, at - 1, at))
+}
+
 // Whether the usable readings never go back, apart from the one at `typo`.
 pub spec fn rise_except(history: History, typo: Int) -> Bool {
   every from in 0..history.purchases.size {
