@@ -20,10 +20,6 @@
 - **Is a reading set aside if only a later flag marks it as maybe mistyped?** It's taken to be, so
   that no report calls a purchase impossible while it marks one that could share the blame. So a
   new purchase can turn an earlier IMPOSSIBLE into an UNCLEAR.
-- **Should a second swipe be more than an ODD READING when its reading is blank, or disagrees with the
-  one before, and its fuel fits by the next?** Say that 22 gal go in at 48350, and 10 gal five minutes
-  later at 4835. Only the clock shows any lack of room, and times alone convict nobody, so it's an
-  ODD READING. It could be UNCLEAR instead.
 
 ## Rules that must always hold
 1. One mistyped odometer reading never gets a good purchase called impossible.
@@ -36,6 +32,9 @@
    whose reading was set aside: blank, unusable, or marked as odd or as maybe mistyped.
 8. Lack of room less than an hour after the previous purchase is never just an ODD READING, even if
    it only shows by a reading that was set aside.
+9. Whatever is typed for the odometer, if it leaves the distance unknown, two purchases in a row that
+   make more than a tankful within an hour get an IMPOSSIBLE or UNCLEAR flag that names at least one.
+10. Times alone never make a purchase impossible.
 
 ## Other rules
 - A fill with no room that one typo would explain isn't impossible. It's flagged with its figures, as
@@ -46,7 +45,10 @@
   are more than a full tank's range apart.
 - A second swipe that only a set-aside reading shows is UNCLEAR, and its fuel still counts. Its run
   doesn't reach back past two readings that disagree, or past an earlier lack of room.
-- Times alone never make a purchase impossible.
+- A flag for more than a tankful within an hour names the earlier purchase first, and lists just the
+  two, unmarked. Their fuel still counts, no other flag changes, and each pair is judged alone.
+- That flag comes after the later purchase's other flags. A flag for lack of room belongs to the
+  purchase that had none, so it comes later still if it only marks the reading of one in the pair.
 - An impossible purchase's fuel isn't counted against later purchases, but its reading is still used.
 - A reading next to one that was singled out is taken as right. The exception is when that one is in
   order with the other readings within two rows of it, since other fuel could then make it true.

@@ -35,15 +35,19 @@ up to three decimals, and no thousands separators.
 | Flag | What it means |
 |-|-|
 | IMPOSSIBLE | The purchase is bigger than the tank. Or it had no room, even from an empty tank at the worst economy, and neither a single typo nor one earlier purchase with a set-aside reading explains that. Call about these first, and about the purchases listed with them. |
-| UNCLEAR | Something is wrong, and there are several equally good explanations: either of two readings, a reading or a purchase, or either of two purchases. All are shown. |
+| UNCLEAR | Something is wrong, and there are several equally good explanations: either of two readings, a reading or a purchase, or either of two purchases. All are shown. Or two purchases make more than a tankful within an hour, as below. |
 | ODD READING | This reading doesn't fit the ones around it, or isn't a number. If it might instead be a purchase with no room, the flag says so. |
 | ODOMETER JUMP | The readings leap and carry on from there, as with a new odometer or missing purchases. |
 | NOT CHECKED | The vehicle isn't in the vehicles file. |
 
 A bad purchase that just fits, or whose wrong reading looks ordinary, can still show up at a later
-one. The flag then falls on a good purchase, so look at the whole run that it lists. And a second
-swipe whose reading is blank, or disagrees with the one before it, may be only an ODD READING,
-if its fuel fits between the readings on either side.
+one. The flag then falls on a good purchase, so look at the whole run that it lists.
+
+Two purchases in a row are UNCLEAR, as "more than a tankful within an hour", if they're less than an
+hour apart, exceed the tank plus the tolerance together though neither does alone, and have readings
+that give no distance: one is blank or unusable, or the later goes back, or is more than a full
+tank's range on. That flag is left out if an IMPOSSIBLE or UNCLEAR flag for lack of room already
+names the later one in its headline, or if the earlier one had no room and its fuel no longer counts.
 
 ## What's proved and what's tested
 The proofs cover any vehicle, tolerance and history, whenever the check finishes. The claims are at
@@ -59,7 +63,7 @@ src/main.stet. Fuel "fits" if an empty tank, plus what the worst economy burns, 
   that reading, alone or as one of two, and so isn't IMPOSSIBLE. That holds however far the vehicle
   went on other fuel. If there are bad purchases, it still holds of those that come before the first
   of them, except the one just before it. This leaves out a second swipe that only a set-aside reading
-  shows, which is always UNCLEAR, and marks no reading.
+  or the clock shows, which is always UNCLEAR, and marks no reading.
 - No purchase is IMPOSSIBLE for lack of room if it would fit without one earlier purchase whose
   reading is set aside.
 - There's nothing to flag if every purchase went in the tank, and the readings are all right and
@@ -79,8 +83,10 @@ src/main.stet. Fuel "fits" if an empty tank, plus what the worst economy burns, 
 - If two purchases in a row are under an hour apart, and don't fit between their own readings, which
   are in order and in range, then one is IMPOSSIBLE or UNCLEAR, even if a reading is set aside. For a
   longer run with a set-aside reading, that's only tested.
-
-**The right reading is singled out.**
+- If two purchases in a row make more than a tankful within an hour, and their readings give no
+  distance, then an IMPOSSIBLE or UNCLEAR flag names at least one of them. They get the flag for that
+  in exactly the cases given above.
+ reading is singled out.**
 - A reading is singled out if it's out of order or range with both its neighbors, or with the nearest
   two on one side, while the others, up to three on each side, follow on from each other. Its
   neighbors aren't flagged as out of order or range.
@@ -99,6 +105,7 @@ tank and sums that are done separately:
 - reading the files: that each row becomes the right purchase, for the right vehicle
 - all of a flag after its label and lines, including its figures and marked rows, and the headings
   and the summary
+- the order of a vehicle's flags, and that the gaps between times never change what's IMPOSSIBLE
 - ties between readings, typos within three readings of each other, and where a jump falls
 - who is blamed when there are several typos, or from just before a bad purchase on. A typo can get a
   good purchase called impossible if there's another typo or a bad purchase in or next to its run.

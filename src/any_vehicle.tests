@@ -11,7 +11,15 @@ import ./samples
 
 // Amounts are in thousandths.
 data Stop { fuel: Int, reading: Int? }
-data Case { tank: Int, tolerance: Tolerance, worst: Int, best: Int, stops: List<Stop> }
+
+data Case {
+  tank: Int,
+  tolerance: Tolerance,
+  worst: Int,
+  best: Int,
+  stops: List<Stop>,
+  pause: Duration = 24h,
+}
 
 fn Case.capacity(self) -> Int { (@tank * (100 + @tolerance) + 99) / 100 }
 
@@ -64,7 +72,7 @@ fn Case.findings(self) -> List<Finding> {
   purchases = @stops.map(
     stop => samples.purchase(Fuel.units(stop.fuel), stop.reading.map(n => Distance.units(n)))
   )
-  audit.audit(History(vehicle, samples.daily(purchases), @tolerance))
+  audit.audit(History(vehicle, samples.spaced(purchases, @pause), @tolerance))
 }
 
 // Whether these stops fit in a tank that began empty. Fuel is kept as the distance that it's good
@@ -173,11 +181,13 @@ fn decimal(thousandths: Int) -> Text {
 // The purchases file has the newest first.
 fn Case.line(self, at: Size) -> Int { @stops.size - at + 1 }
 
+fn Case.time(self, at: Size) -> Moment { Moment.epoch() + @pause * at }
+
 fn Case.report_text(self) -> Text {
   var rows = "vehicle,time,quantity,odometer\n"
   for at, stop in reverse @stops {
     typed = stop.reading.map(reading => decimal(reading)) else ""
-    rows += "Truck,2026-03-{(at + 1).zero_pad(2)} 08:00,{decimal(stop.fuel)},{typed}\n"
+    rows += "Truck,{@time(at)},{decimal(stop.fuel)},{typed}\n"
   }
 
   vehicles = input.read_vehicles(
@@ -222,6 +232,13 @@ fn Case.figures(self, left: [Stop], finding: Finding) -> List<Text> {
         "{capacity} + {decimal(burned)} = {decimal(room)} gal, so that's {decimal(fuel - room)} gal",
       ]
     }
+    :quick_pair(at) => {
+      fuel = @stops[at - 1].fuel + @stops[at].fuel
+      [
+        "Lines {@line(at - 1)} and {@line(at)} come to {decimal(fuel)} gal",
+        "takes {capacity} gal, so {decimal(fuel - @capacity())} gal had to be burned",
+      ]
+    }
     :dispute(dispute) => {
       var shown = copy dispute.suspects
       if dispute.before is some(at) { shown.insert(0, at) }
@@ -229,7 +246,7 @@ fn Case.figures(self, left: [Stop], finding: Finding) -> List<Text> {
       List.filled_by(shown.size - 1, i => @disagreement(shown[i], shown[i + 1]))
     }
     :jump(from, to) => [@disagreement(from, to)]
-    :unreadable(at) => ["{@line(at)}  2026-03-{(at + 1).zero_pad(2)} 08:00"]
+    :unreadable(at) => ["{@line(at)}  {@time(at)}"]
   }
 }
 
@@ -261,5 +278,9 @@ fn Case.expect_figures(self) {
 
 test "from the files to the report, every flag has the right figures and marks" (seed: u64) {
   var rng = random.new(seed)
-  for _ in 0..10 { draw_case(edit rng).expect_figures() }
+  for _ in 0..10 {
+    case = draw_case(edit rng)
+    case.expect_figures()
+    Case { ..case, pause: 5m }.expect_figures()
+  }
 }

@@ -6,7 +6,7 @@ import ./readings { Standing, are_linked, is_jump, trusted_before }
 import ./room { Overflow, Run }
 import ./rules { accepted_before, blames_typos_fairly, has_jump_between, is_accounted_for }
 import ./rules { is_disputed, is_innocent, is_refused, is_set_aside, is_singled_out, lacks_room }
-import ./rules { is_called_out, is_questioned, sets_aside, shares_blame_fairly }
+import ./rules { covers_pair, is_called_out, is_questioned, sets_aside, shares_blame_fairly }
 import ./swipes
 import ./truth { Trip, agree_except, could_happen, explained_readings_agree, explains }
 import ./truth { is_blameless, is_in_line, is_second_swipe, is_unmeasured_swipe }
@@ -24,6 +24,7 @@ pub type Finding =
   | over_tank(Size)
   | no_room(Overflow)
   | swipe(Run)  // no room soon after the previous purchase, by a reading that's set aside
+  | quick_pair(later: Size)  // over a tankful within an hour, an unknown distance apart
   | unreadable(Size)
   | dispute(Dispute)
   | jump(from: Size, to: Size)  // trusted readings that disagree, as when an odometer is replaced
@@ -31,7 +32,7 @@ pub type Finding =
 // The purchase that a finding is listed at.
 fn Finding.position(self) -> Size {
   match self {
-    :over_tank(at) | :unreadable(at) | :jump(_, at) => at
+    :over_tank(at) | :quick_pair(at) | :unreadable(at) | :jump(_, at) => at
     :no_room(overflow) => overflow.run.last
     :swipe(run) => run.last
     :dispute(dispute) => dispute.suspects[0]
@@ -49,7 +50,10 @@ fn dispute(
 }
 
 fn reading_findings(history: History, standings: [Standing]) -> List<Finding> {
-  claim every finding in result { finding is not (:over_tank(_) | :no_room(_) | :swipe(_)) }
+  claim every finding in result {
+    finding is not (:over_tank(_) | :no_room(_) | :swipe(_) | :quick_pair(_))
+  }
+
   claim lists_readings(history, standings, result)
   claim every finding in result { is_well_formed(standings, finding) }
 
@@ -97,15 +101,17 @@ fn reading_findings(history: History, standings: [Standing]) -> List<Finding> {
   findings
 }
 
-// Adds the purchases that are bigger than the tank, and sorts everything into one list.
+// Adds the purchases that are bigger than the tank, and sorts everything into one list. The sort is
+// stable, so a pair comes after the other findings at its later purchase.
 fn all_in_order(
   history: History,
   take of_readings: List<Finding>,
   overflows: [Overflow],
   hidden: [Run],
+  pairs: [Size],
 ) -> List<Finding> {
   proved require every finding in of_readings {
-    finding is not (:over_tank(_) | :no_room(_) | :swipe(_))
+    finding is not (:over_tank(_) | :no_room(_) | :swipe(_) | :quick_pair(_))
   }
 
   claim every at: Size {
@@ -114,9 +120,11 @@ fn all_in_order(
   }
 
   claim lists_overflows(result, overflows) and lists_swipes(result, hidden)
+  claim every at: Size { result.has(:quick_pair(at)) == pairs.has(at) }
   claim every finding in old of_readings { result.has(finding) }
   claim every finding in result {
-    finding is :over_tank(_) | :no_room(_) | :swipe(_) or (old of_readings).has(finding)
+    finding is :over_tank(_) | :no_room(_) | :swipe(_) | :quick_pair(_)
+      or (old of_readings).has(finding)
   }
 
   var findings = List<Finding>()
@@ -134,6 +142,7 @@ fn all_in_order(
   findings.append(of_readings)
   findings.append(overflows.map(overflow => Finding.no_room(overflow)))
   findings.append(hidden.map(run => Finding.swipe(run)))
+  findings.append(pairs.map(later => Finding.quick_pair(later)))
   findings.sort_by(finding => finding.position())
   findings
 }
@@ -256,6 +265,12 @@ pub fn audit(history: History) -> List<Finding> {
     }
   }
 
+  // Such a pair gets a flag of its own exactly when no other does the job.
+  claim every at: Size {
+    result.has(:quick_pair(at))
+      == (is_unmeasured_swipe(history, at) and not covers_pair(result, at))
+  }
+
   prove every trip: Trip, typo: Size, first_bad: Size {
     if explains(history, trip, typo, first_bad) { agree_except(history, typo, first_bad) }
   } by {
@@ -266,7 +281,8 @@ pub fn audit(history: History) -> List<Finding> {
   of_readings = reading_findings(history, standings)
   overflows = room.find_overflows(history, standings)
   hidden = swipes.find_hidden(history, overflows)
-  findings = all_in_order(history, of_readings, overflows, hidden)
+  pairs = swipes.find_quick_pairs(history, overflows, hidden)
+  findings = all_in_order(history, of_readings, overflows, hidden, pairs)
 
   proof runs_lack_room(history, findings, overflows)
   proof all_is_accounted_for(history, standings, findings, overflows)

@@ -149,7 +149,7 @@ test "what's left once the flags are taken out could have happened" (wilds: List
         left[overflow.run.last].gallons = 0
       }
       :jump(from, to) => jumps.push((from, to))
-      :swipe(_) | :dispute(_) | :unreadable(_) => {}
+      :swipe(_) | :quick_pair(_) | :dispute(_) | :unreadable(_) => {}
     }
   }
 
@@ -282,6 +282,35 @@ table Pause | length: Duration {
   days      | 96h
 }
 
+// The pairs that have to be flagged as more than a tankful within an hour, given the other flags.
+fn quick_pairs(stops: [Stop], pauses: [Pause], findings: [Finding]) -> List<Finding> {
+  var left_out = List<Size>()
+  for finding in findings {
+    if finding is :swipe(run) { left_out.push(run.last) }
+    :no_room(Overflow { run, verdict }) = finding else continue
+    match verdict {
+      :impossible => left_out.extend([run.last, run.last + 1])
+      :this_or_earlier(earlier) => left_out.extend([earlier, run.last, run.last + 1])
+      :unclear(_) => left_out.push(run.last)
+      :odd_reading(_, _, _) => {}
+    }
+  }
+
+  var pairs = List<Finding>()
+  for at in 1..stops.size {
+    (earlier, later) = (stops[at - 1], stops[at])
+    is_measured = (earlier.miles, later.miles) is (some(from), some(to)) and 0 <= to - from <= 625
+    if pauses[at] is :instant | :minutes | :near_hour
+        and max(earlier.gallons, later.gallons) <= tank < earlier.gallons + later.gallons
+        and not is_measured
+        and not left_out.has(at) {
+      pairs.push(:quick_pair(at))
+    }
+  }
+
+  pairs
+}
+
 test "times only matter to lack of room within an hour, where a reading is in doubt" (
   steps: List<(Wild, Pause)>,
 ) {
@@ -301,7 +330,9 @@ test "times only matter to lack of room within an hour, where a reading is in do
   }
 
   findings = audit(History(samples.van(), purchases, 0))
-  expect findings.filter(finding => finding is not :swipe(_)) == expected
+  expect findings.filter(finding => finding is not (:swipe(_) | :quick_pair(_))) == expected
+  expect findings.filter(finding => finding is :quick_pair(_))
+    == quick_pairs(stops, steps.map(((_, pause)) => pause), findings)
 
   marked = expected.flat_map(finding => suspects_of(finding))
   counted = stops.map(stop => if stop.gallons > tank { Stop { ..stop, gallons: 0 } } else { stop })

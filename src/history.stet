@@ -130,3 +130,9 @@ pub fn History.disagree(self, from: Size, to: Size) -> Bool {
 
   @disagreement(from, to) is not none
 }
+
+pub fn History.shows_distance(self, from: Size, to: Size) -> Bool {
+  @purchases[from].reading is not none
+    and @purchases[to].reading is not none
+    and not @disagree(from, to)
+}

@@ -665,3 +665,44 @@ test "three swipes in a row are two pairs" with scenarios {
     4 purchases for 1 vehicle. Flags: 2 unclear, 2 odd reading.
     """)
 }
+
+// Checks the label and lines of each flag, for stops that are a minute apart.
+fn expect_flags_within_an_hour(stops: Str, expected: Str) {
+  var rows = ""
+  for index, stop in stops.words().list() {
+    rows += "Van 1,2026-03-02 08:{index.zero_pad(2)},{stop.replace("@", ",")}\n"
+  }
+
+  with_purchases(rows, () => {
+    report = run_command("v.csv p.csv").stdout
+    flags = report.split_text("\n\n").filter(part => part.starts_with("  "))
+    expect flags.map(flag => flag.cut(':').0.trim()).join("; ") == expected
+  })
+}
+
+test "a pair is flagged if its readings go back, or on by more than a tank's range" with scenarios {
+  (stops, expected) = each(
+    ("20@1000 20@999.999", "UNCLEAR, lines 2, 3; UNCLEAR, lines 2, 3"),
+    ("1@900 20@1000 20@100 1@200", "ODOMETER JUMP, line 4; UNCLEAR, lines 3, 4"),
+    ("20@1000 20@1656.251", "UNCLEAR, lines 2, 3; UNCLEAR, lines 2, 3"),
+    ("20@1000 20@1656.25", ""),
+  )
+  expect_flags_within_an_hour(stops, expected)
+}
+
+test "a pair is left out where another flag does the job" with scenarios {
+  (stops, expected) = each(
+    ("27@1000 20@", "IMPOSSIBLE, line 2; ODD READING, line 3"),
+    ("20@ 27@1000", "ODD READING, line 2; IMPOSSIBLE, line 3"),
+    ("20@650 22@1000 24@10 5@1100 20@1450", "ODD READING, line 4; IMPOSSIBLE, line 4"),
+    ("20@650 22@1000 20@ 21@1350 20@1700 20@2050", "ODD READING, line 4; UNCLEAR, lines 4, 5"),
+  )
+  expect_flags_within_an_hour(stops, expected)
+}
+
+test "a flag on the earlier of a pair doesn't do the job, if its fuel still counts" with scenarios {
+  expect_flags_within_an_hour(
+    "24@1000 24@1015 10@",
+    "UNCLEAR, line 3; ODD READING, line 4; UNCLEAR, lines 3, 4",
+  )
+}

@@ -7,6 +7,7 @@ import ./audit { Dispute, Finding }
 import ./fleet { Card, Distance, Fuel, Purchase, Vehicle }
 import ./history { History, Tolerance }
 import ./room { Overflow, Run }
+import ./rules { calls_out }
 
 // These are only labels. Nothing is converted.
 pub table Units | fuel_label: Str | distance_label: Str | economy_label: Str {
@@ -158,6 +159,23 @@ fn swipe_flag(history: History, run: Run, units: Units) -> Flag {
   }
 }
 
+fn quick_pair_flag(history: History, at: Size, units: Units) -> Flag {
+  (earlier, later) = (history.purchases[at - 1], history.purchases[at])
+  fuel = earlier.quantity + later.quantity
+  Flag {
+    kind: :unclear,
+    lines: [earlier.line, later.line],
+    title: "more than a tankful within an hour",
+    reasons: [
+      "Lines {earlier.line} and {later.line} come to {units.fuel(fuel)}, and their readings don't "
+        + "show how far it was driven.",
+      "An empty tank takes {units.fuel(history.capacity)}, so "
+        + "{units.fuel(fuel - history.capacity)} had to be burned between them.",
+    ],
+    rows: [Row { purchase: earlier }, Row { purchase: later }],
+  }
+}
+
 fn unreadable_flag(history: History, at: Size) -> Flag {
   purchase = history.purchases[at]
   Flag {
@@ -237,11 +255,17 @@ fn jump_flag(history: History, from: Size, to: Size, units: Units) -> Flag {
 
 fn flag_for(history: History, finding: Finding, units: Units) -> Flag {
   claim result.kind.label == label_for(finding) and result.lines == lines_for(history, finding)
+  claim every at, purchase in history.purchases {
+    if calls_out(finding, at) {
+      result.kind is :impossible | :unclear and result.lines.has(purchase.line)
+    }
+  }
 
   match finding {
     :over_tank(at) => over_tank_flag(history, at, units)
     :no_room(overflow) => no_room_flag(history, overflow, units)
     :swipe(run) => swipe_flag(history, run, units)
+    :quick_pair(later) => quick_pair_flag(history, later, units)
     :unreadable(at) => unreadable_flag(history, at)
     :dispute(dispute) => dispute_flag(history, dispute, units)
     :jump(from, to) => jump_flag(history, from, to, units)

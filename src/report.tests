@@ -3,13 +3,14 @@ import ./samples
 
 // Checks that each flag has a reason with a figure in it, and lists the purchases that it names.
 fn expect_figures(vehicle: Vehicle, stops: [(Quantity, Reading?)], tolerance: Tolerance) {
+  pause = each(24h, 5m)
   var purchases = List<Purchase>()
   for at, (quantity, reading) in stops {
     purchases.push(Purchase {
       ..samples.purchase(quantity, none),
       reading,
       line: at + 2,
-      time: Moment.epoch() + 24h * at,
+      time: Moment.epoch() + pause * at,
     })
   }
 

@@ -269,6 +269,15 @@ fn stretches(history: History, standings: [Standing]) -> List<List<Size>> {
 
 pub data Overflow { run: Run, verdict: Verdict }
 
+// Whether the overflow is IMPOSSIBLE or UNCLEAR, and names this purchase.
+pub spec fn Overflow.calls_out(self, at: Int) -> Bool {
+  match @verdict {
+    :impossible | :unclear(_) => @run.last == at
+    :this_or_earlier(earlier) => earlier == at or @run.last == at
+    :odd_reading(_, _, _) => false
+  }
+}
+
 fn runner_up(edit anchors: Heap<Anchor>) -> Anchor? {
   proved require is_by_rank(anchors.items()) and anchors.size > 0
   claim is_by_rank(anchors.items()) and is_permutation(anchors.items(), (old anchors).items())

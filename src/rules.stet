@@ -28,12 +28,9 @@ pub spec fn is_questioned(findings: [Finding], at: Int) -> Bool {
 pub spec fn calls_out(finding: Finding, at: Int) -> Bool {
   match finding {
     :over_tank(oversized) => oversized == at
-    :no_room(overflow) => match overflow.verdict {
-      :impossible | :unclear(_) => overflow.run.last == at
-      :this_or_earlier(earlier) => earlier == at or overflow.run.last == at
-      :odd_reading(_, _, _) => false
-    }
+    :no_room(overflow) => overflow.calls_out(at)
     :swipe(run) => run.last == at
+    :quick_pair(later) => later - 1 == at or later == at
     :unreadable(_) | :dispute(_) | :jump(_, _) => false
   }
 }
@@ -42,12 +39,23 @@ pub spec fn is_called_out(findings: [Finding], at: Int) -> Bool {
   any finding in findings { calls_out(finding, at) }
 }
 
+// Whether another kind of flag does the job, for this purchase and the previous one.
+pub spec fn covers_pair(findings: [Finding], later: Int) -> Bool {
+  is_refused(findings, later - 1) or any finding in findings {
+    match finding {
+      :over_tank(at) => at == later - 1 or at == later
+      :no_room(_) | :swipe(_) => calls_out(finding, later)
+      else => false
+    }
+  }
+}
+
 pub spec fn sets_aside(finding: Finding, at: Int) -> Bool {
   match finding {
     :unreadable(unreadable) => unreadable == at
     :dispute(dispute) => any suspect in dispute.suspects { suspect == at }
     :no_room(overflow) => overflow.verdict.blames(at)
-    :over_tank(_) | :swipe(_) | :jump(_, _) => false
+    :over_tank(_) | :swipe(_) | :quick_pair(_) | :jump(_, _) => false
   }
 }
 

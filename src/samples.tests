@@ -29,14 +29,14 @@ pub fn van_history(stops: Str) -> History {
   daily_history(purchases)
 }
 
-// The same purchases, a day apart.
-pub fn daily(take purchases: List<Purchase>) -> List<Purchase> {
-  for at in 0..purchases.size { purchases[at].time = Moment.epoch() + 24h * at }
+// The same purchases, with this long between each and the next.
+pub fn spaced(take purchases: List<Purchase>, pause: Duration) -> List<Purchase> {
+  for at in 0..purchases.size { purchases[at].time = Moment.epoch() + pause * at }
   purchases
 }
 
 pub fn daily_history(take purchases: List<Purchase>) -> History {
-  History(van(), daily(purchases), 0)
+  History(van(), spaced(purchases, 24h), 0)
 }
 
 // The readings that a finding sets aside.
@@ -45,6 +45,6 @@ pub fn suspects_of(finding: Finding) -> List<Size> {
     :dispute(dispute) => dispute.suspects
     :no_room(overflow) => overflow.verdict.suspects()
     :unreadable(at) => [at]
-    :over_tank(_) | :swipe(_) | :jump(_, _) => []
+    :over_tank(_) | :swipe(_) | :quick_pair(_) | :jump(_, _) => []
   }
 }

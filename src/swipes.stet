@@ -2,9 +2,10 @@
 //
 // A true reading can be set aside, as when a long drive on other fuel comes next to it. So
 // purchases made soon after the previous one are checked again, by the readings as they were typed.
+// Where those give no distance, all that's left to go by is the clock and the size of the tank.
 import ./history { History }
 import ./room { Overflow, Run, leaves_out }
-import ./truth { has_reading, has_room_for, is_second_swipe, reading_at }
+import ./truth { has_reading, has_room_for, is_second_swipe, is_unmeasured_swipe, reading_at }
 
 // Whether the run ends soon after the previous purchase, has no refused fuel, and doesn't fit.
 pub spec fn is_swipe(history: History, overflows: [Overflow], run: Run) -> Bool {
@@ -28,6 +29,18 @@ pub spec fn misses_no_swipe(
       (any overflow in overflows { overflow.run.last == at }) or any run in runs { run.last == at }
     }
   }
+}
+
+spec fn any_calls_out(overflows: [Overflow], hidden: [Run], at: Int) -> Bool {
+  (any overflow in overflows { overflow.calls_out(at) }) or any run in hidden { run.last == at }
+}
+
+pub spec fn is_quick_pair(history: History, overflows: [Overflow], hidden: [Run], at: Int) -> Bool {
+  is_unmeasured_swipe(history, at)
+    and history.purchases[at - 1].quantity <= history.capacity
+    and history.purchases[at].quantity <= history.capacity
+    and not any_calls_out(overflows, hidden, at)
+    and not leaves_out(overflows, at - 1)
 }
 
 // Whether all the fuel bought from `from` on could be gone before the purchase at `to`.
@@ -104,4 +117,48 @@ pub fn find_hidden(history: History, overflows: [Overflow]) -> List<Run> {
   }
 
   runs
+}
+
+// For each purchase, whether an IMPOSSIBLE or UNCLEAR flag for lack of room names it.
+fn called_out(history: History, overflows: [Overflow], hidden: [Run]) -> List<Bool> {
+  claim result.size == history.purchases.size
+  claim every at, is_called_out in result { is_called_out == any_calls_out(overflows, hidden, at) }
+
+  var is_called_out = List.filled(history.purchases.size, false)
+  for overflow in overflows {
+    if overflow.verdict is not :odd_reading(_, _, _) { is_called_out[overflow.run.last] = true }
+    if overflow.verdict is :this_or_earlier(at) { is_called_out[at] = true }
+  }
+
+  for run in hidden { is_called_out[run.last] = true }
+  is_called_out
+}
+
+// Finds two purchases in a row that come to more than a tankful within an hour, an unknown distance
+// apart, where no other flag does the job. It returns the later of each pair.
+pub fn find_quick_pairs(history: History, overflows: [Overflow], hidden: [Run]) -> List<Size> {
+  proved require room.are_real(history, overflows, history.purchases.size)
+  claim every at: Size {
+    result.has(at) == is_quick_pair(history, overflows, hidden, at)
+  }
+
+  outcomes = outcomes_of(history, overflows)
+  is_called_out = called_out(history, overflows, hidden)
+  var pairs = List<Size>()
+  for at in 1..history.purchases.size {
+    invariant every other: Size {
+      pairs.has(other) == (other < at and is_quick_pair(history, overflows, hidden, other))
+    }
+
+    // The fuel of a purchase that's bigger than the tank doesn't count, so it's never in a pair.
+    if history.fuel_through(at - 1, at) > history.capacity
+        and history.is_soon_after_previous(at)
+        and not history.shows_distance(at - 1, at)
+        and not is_called_out[at]
+        and outcomes[at - 1] != :refused {
+      pairs.push(at)
+    }
+  }
+
+  pairs
 }

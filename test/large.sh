@@ -18,13 +18,17 @@ check() {
 
 all='200,000 purchases for 1 vehicle.'
 check 'i * 400' "0 $all Nothing to flag."
-check '(i % 10 == 5 ? 7 : i * 400)' "1 $all Flags: 20000 odd reading."
 check '500' "1 $all Flags: 199997 impossible, 2 unclear."
+
+# Each hundred purchases have the same time, so a wild or blank reading is in up to two pairs.
+check '(i % 10 == 5 ? 7 : i * 400)' "1 $all Flags: 40000 unclear, 20000 odd reading."
+check '""' "1 $all Flags: 198000 unclear, 200000 odd reading."
 
 # Every tenth purchase is a second swipe with no reading.
 check '(i % 10 == 5 ? "" : (i - int((i + 5) / 10)) * 300)' \
   "1 $all Flags: 20000 unclear, 20000 odd reading."
 
-# Every tenth is a second swipe with the right reading, just before a long drive.
+# Every tenth is a second swipe with the right reading, just before a long drive, whose two ends
+# are a pair.
 check '(i - int((i + 5) / 10)) * 400 + int((i + 4) / 10) * 300' \
-  "1 $all Flags: 20000 unclear, 20000 odd reading."
+  "1 $all Flags: 40000 unclear, 20000 odd reading."

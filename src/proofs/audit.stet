@@ -264,7 +264,7 @@ spec fn is_well_formed(standings: [Standing], finding: Finding) -> Bool {
       and are_in_a_row(standings, dispute.suspects, dispute.before else -1)
       and dispute.odd == dispute.suspects.filter(at => standings.get(at) == :odd)
     :unreadable(at) => standings.get(at) == :unreadable
-    :over_tank(_) | :no_room(_) | :swipe(_) | :jump(_, _) => true
+    :over_tank(_) | :no_room(_) | :swipe(_) | :quick_pair(_) | :jump(_, _) => true
   }
 }
 
@@ -323,6 +323,7 @@ proof fn nothing_to_flag(history: History, standings: [Standing], findings: [Fin
       :over_tank(at) => at < standings.size and history.purchases[at].quantity > history.capacity
       :no_room(overflow) => lacks_room(history, findings, overflow.run)
       :swipe(run) => lacks_room(history, findings, run)
+      :quick_pair(later) => is_unmeasured_swipe(history, later)
       else => true
     }
   }

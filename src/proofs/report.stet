@@ -10,7 +10,7 @@ spec fn label_for(finding: Finding) -> Str {
       :unclear(_) | :this_or_earlier(_) => "UNCLEAR"
       :odd_reading(_, _, _) => "ODD READING"
     }
-    :swipe(_) => "UNCLEAR"
+    :swipe(_) | :quick_pair(_) => "UNCLEAR"
     :unreadable(_) => "ODD READING"
     :dispute(dispute) => if dispute.odd.size == dispute.suspects.size {
       "ODD READING"
@@ -23,7 +23,7 @@ spec fn label_for(finding: Finding) -> Str {
 
 // The lines of the purchases file that the finding's flag has to name.
 spec fn lines_for(history: History, finding: Finding) -> [Int] {
-  named: [Size] = match finding {
+  named: [Int] = match finding {
     :over_tank(at) | :unreadable(at) | :jump(_, at) => [at]
     :no_room(overflow) => match overflow.verdict {
       :impossible | :unclear(_) => [overflow.run.last]
@@ -31,10 +31,11 @@ spec fn lines_for(history: History, finding: Finding) -> [Int] {
       :odd_reading(_, typo, _) => [typo]
     }
     :swipe(run) => [run.last]
+    :quick_pair(later) => [later - 1, later]
     :dispute(dispute) => dispute.suspects
   }
 
-  named.map(at => if at < history.purchases.size { history.purchases[at].line } else { 0 })
+  named.map(at => if 0 <= at < history.purchases.size { history.purchases[at].line } else { 0 })
 }
 
 // Whether a flag's text begins with this label and these lines.
