@@ -706,3 +706,31 @@ test "a flag on the earlier of a pair doesn't do the job, if its fuel still coun
     "UNCLEAR, line 3; ODD READING, line 4; UNCLEAR, lines 3, 4",
   )
 }
+
+test "lines of spaces, tabs and commas are skipped in both files, but counted" with scenarios {
+  vehicles = ",,\nvehicle,tank,min_economy,max_economy\nVan 1,25,15,25\n  \n"
+  purchases = " \t\nvehicle,time,quantity,odometer\nVan 1,2026-03-02 08:00,20,48000\n   \n,\n"
+    + "Van 1,2026-03-06 08:00,22,\n , ,,,,\n\t"
+  expected = """
+    Van 1: tank 25 gal (26.25 with tolerance), 15 to 25 mpg
+
+      ODD READING, line 6: the odometer is blank or isn't a usable number
+        The reading was set aside, but not the purchase.
+          line  time              gal  odometer
+             6  2026-03-06 08:00   22
+
+    2 purchases for 1 vehicle. Flags: 1 odd reading.
+    """
+  scenarios.run(main, autostart: false, files: [("v.csv", vehicles), ("p.csv", purchases)], () => {
+    expect run_command("v.csv p.csv") == CommandResult { exit_code: 1, stdout: "{expected}\n" }
+  })
+}
+
+test "a short row after a line of spaces stops the run, with its own line" with scenarios {
+  with_purchases("Van 1,2026-03-02 08:00,20,48000\n   \nVan 1,2026-03-06 08:00,22", () => {
+    expect run_command("v.csv p.csv") == CommandResult {
+      exit_code: 2,
+      stderr: "fuelcheck: p.csv, line 4: a row has a different number of cells than the header\n",
+    }
+  })
+}
