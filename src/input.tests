@@ -85,3 +85,54 @@ test "a damaged file is read or refused" (position: u16, new_byte: u8?) {
   _ = read_vehicles(text) catch e { expect e.line >= 1 }
   _ = read_cards(text) catch e { expect e.line >= 1 }
 }
+
+table Filler | character: Str {
+  space      | " "
+  tab        | "\t"
+  comma      | ","
+}
+
+// These do for either file. The last takes up three lines.
+const rows_of_both: List<Text> = [
+  "vehicle,tank,min_economy,max_economy,time,quantity,odometer",
+  "a,25,15,25,2026-03-01 08:00,9.5,100",
+  "\"b \"\"1\",25,15,25,2026-03-02 08:00,9.5,",
+  "c,25,15,25,2026-03-03 08:00,9.5,\"1\n , \n2\"",
+]
+
+test "adding a blank line changes nothing but line numbers" (fillers: List<Filler>) {
+  (mark, ending) = (each("", "\u{feff}"), each("\n", "\r\n"))
+  blank = fillers.map(filler => filler.character).join("")
+  plain = mark + rows_of_both.join(ending)
+  for at in 0..=rows_of_both.size {
+    var rows = copy rows_of_both
+    rows.insert(at, blank)
+    text = mark + rows.join(ending)
+
+    var expected = read_cards(plain)
+    for _, edit card in expected {
+      for edit purchase in card.purchases {
+        if purchase.line > at { purchase.line += 1 }
+      }
+    }
+
+    expect read_cards(text) == expected
+    expect read_vehicles(text) == read_vehicles(plain)
+  }
+
+  // It may even come before the byte-order mark.
+  expect read_vehicles(blank + ending + plain) == read_vehicles(plain)
+}
+
+test "a blank line inside quotes is part of its cell" {
+  purchases = purchases_of_a("a,2026-03-01 08:00,1,\"1\"\"\n , \n2\"\n")
+  expect purchases.map(purchase => purchase.reading_as_typed) == ["1\"\n , \n2"]
+}
+
+test "any other row with the wrong number of cells is refused" {
+  row = each("\"\"", "\" \",", "\",\"", "\u{a0}", "\u{feff}", ";", " ,x", ",,,,x")
+  expect read_cards("{purchases_header}{row}\n") fails BadInput {
+    line: 2,
+    message: "a row has a different number of cells than the header",
+  }
+}
