@@ -35,6 +35,7 @@
 9. Whatever is typed for the odometer, if it leaves the distance unknown, two purchases in a row that
    make more than a tankful within an hour get an IMPOSSIBLE or UNCLEAR flag that names at least one.
 10. Times alone never make a purchase impossible.
+11. Adding a blank line to a file changes nothing in the report but line numbers.
 
 ## Other rules
 - A fill with no room that one typo would explain isn't impossible. It's flagged with its figures, as
@@ -62,6 +63,7 @@
 - Vehicle names match whatever their case or surrounding spaces. The report goes by name.
 - Purchases with the same time keep the file's order. A repeated row is two purchases.
 - Every time needs a time of day. Either all of a file's times have a UTC offset, or none does.
+- A line inside a quoted cell is part of that cell, even if it looks blank.
 - A bad row stops the run, with its line and no report. That includes a negative quantity (a refund)
   and a vehicle that's listed twice. A bad odometer cell doesn't: it's flagged.
 - A tank is at most 1,000,000 and an economy at most 10,000. A reading above 10^12 is unreadable.

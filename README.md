@@ -24,7 +24,8 @@ That finds a mistyped reading for Van 1, and this for Van 2:
 
 ## The files
 Both are UTF-8 CSV with a header. Columns can be in any order, and others are ignored. Numbers have
-up to three decimals, and no thousands separators.
+up to three decimals, and no thousands separators. A line with nothing but spaces, tabs and commas is
+skipped, before or after the header, and still counts in the line numbers.
 
 | File | Columns |
 |-|-|
@@ -102,7 +103,8 @@ src/main.stet. Fuel "fits" if an empty tank, plus what the worst economy burns, 
 
 **Only tested,** much of it on generated vehicles and histories, against a plain simulation of the
 tank and sums that are done separately:
-- reading the files: that each row becomes the right purchase, for the right vehicle
+- reading the files: that each row becomes the right purchase, for the right vehicle, and that a
+  blank line changes only line numbers
 - all of a flag after its label and lines, including its figures and marked rows, and the headings
   and the summary
 - the order of a vehicle's flags, and that the gaps between times never change what's IMPOSSIBLE

@@ -7,10 +7,35 @@ import ./fleet { TankSize, Vehicle }
 
 pub data BadInput { line: Int, message: Text }
 
+const byte_order_mark = "\u{feff}"
+const filler_set = ascii_set(" \t,")
+
+// The CSV reader only skips a line if it's empty, so this empties each one that has nothing but
+// spaces, tabs and commas. It only skips a byte-order mark at the very start, so that goes first.
+fn with_blank_lines_emptied(text: Str) -> Text {
+  var kept: Text = byte_order_mark
+  var is_before_header = true, is_in_quotes = false
+  for index, as_written in text.split('\n') {
+    if index > 0 { kept.push('\n') }
+    line = if is_before_header { as_written.trim_prefix(byte_order_mark) } else { as_written }
+    rest = line[line.skip(0, filler_set)..]
+    if not is_in_quotes and rest is "" | "\r" {
+      kept += rest
+    } else {
+      kept += line
+      is_before_header = false
+      if line.count("\"") % 2 == 1 { is_in_quotes = not is_in_quotes }
+    }
+  }
+
+  kept
+}
+
 // Calls `handle` with each row that isn't blank, once the header is known to have these columns.
 fn each_row(text: Str, columns: [Str], handle: fn(csv.Reader) fails BadInput) {
+  tidied = with_blank_lines_emptied(text)
   {
-    var row = csv.named_reader(text, ',')
+    var row = csv.named_reader(tidied, ',')
     row.rename_columns(name => name.trim().lower_ascii())
     for column in columns {
       if not row.names.any(name => name == column) {
