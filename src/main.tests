@@ -734,3 +734,28 @@ test "a short row after a line of spaces stops the run, with its own line" with 
     }
   })
 }
+
+test "a time with an offset needs no seconds, and is shown as written" with scenarios {
+  rows = """
+    Van 1,2026-03-02 13:30Z,10,
+    Van 1,2026-03-02T08:00-05:00,22,48000
+    Van 1,2026-03-06T08:00:00-05:00,15,48350
+    """
+  expect_report(rows, """
+    Van 1: tank 25 gal (26.25 with tolerance), 15 to 25 mpg
+
+      ODD READING, line 2: the odometer is blank or isn't a usable number
+        The reading was set aside, but not the purchase.
+          line  time               gal  odometer
+             2  2026-03-02 13:30Z   10
+
+      UNCLEAR, lines 3, 2: more than a tankful within an hour
+        Lines 3 and 2 come to 32 gal, and their readings don't show how far it was driven.
+        An empty tank takes 26.25 gal, so 5.75 gal had to be burned between them.
+          line  time                    gal  odometer
+             3  2026-03-02T08:00-05:00   22     48000
+             2  2026-03-02 13:30Z        10
+
+    3 purchases for 1 vehicle. Flags: 1 unclear, 1 odd reading.
+    """)
+}
