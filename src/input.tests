@@ -136,3 +136,20 @@ test "any other row with the wrong number of cells is refused" {
     message: "a row has a different number of cells than the header",
   }
 }
+
+// These go a little past what's valid.
+type Hour = Int where 0 <= it <= 24
+type Minute = Int where 0 <= it <= 60
+
+test "a time means the same without its :00 seconds" (hour: Hour, minute: Minute) {
+  for day in ["2026-03-02 ", "2026-03-02T", "2026-03-02t", "2026-02-30T", "9999-12-31T"] {
+    start = "{day}{hour.zero_pad(2)}:{minute.zero_pad(2)}"
+    for offset in ["Z", "z", "-05:00", "+05:30", "-0500", "+05", "+24:00", " -05:00", "-", "é"] {
+      expect parse_time("{start}{offset}") == parse_time("{start}:00{offset}")
+    }
+  }
+}
+
+test "only the seconds can be left out" {
+  expect parse_time(each("2026-03-02T08Z", "2026-03-02T08-05:00", "2026-03-02T08:00.5Z")) is none
+}
