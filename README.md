@@ -30,7 +30,7 @@ skipped, before or after the header, and still counts in the line numbers.
 | File | Columns |
 |-|-|
 | Vehicles | `vehicle`, `tank`, `min_economy`, `max_economy`. Economy is mpg or km/L, never L/100 km. |
-| Purchases, in any order | `vehicle`, `time`, `quantity`, `odometer`. A time is like `2026-03-01 14:30` or `2026-03-01T14:30:00-05:00`. |
+| Purchases, in any order | `vehicle`, `time`, `quantity`, `odometer`. A time is like `2026-03-01 14:30` or `2026-03-01T14:30:00-05:00`. Seconds are optional, with or without an offset. |
 
 ## The flags
 | Flag | What it means |

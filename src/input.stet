@@ -103,9 +103,20 @@ pub fn read_vehicles(text: Str) -> Map<Text, Vehicle> {
 
 data Stamp { moment: Moment, has_offset: Bool }
 
+// RFC 3339 needs seconds before an offset, so this adds any that were left out.
+fn standard_form(text: Str) -> Text {
+  var standard = text.replace(" ", "T")
+  minutes_end = "2026-03-01T14:30".size
+  if standard.get(minutes_end) is some('Z' | 'z' | '+' | '-') {
+    standard.insert(minutes_end, ":00")
+  }
+
+  standard
+}
+
 // A time with no offset is read as UTC, which is enough to put such times in order.
 fn parse_time(text: Str) -> Stamp? {
-  standard = text.replace(" ", "T")
+  standard = standard_form(text)
   if time.parse(standard) is some(moment) { return Stamp { moment, has_offset: true } }
 
   (day, time_of_day) = standard.cut('T')
