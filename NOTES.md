@@ -1,35 +1,19 @@
 # Notes
 
 ## Open questions
-- **Is there a limit to how far a vehicle may have gone on other fuel?** None is assumed, so that
-  rule 1 always holds. With readings of 10000, 1005 and 10100, the first could be the only typo, with
-  9,095 mi on other fuel after the second. So lack of room there is UNCLEAR, and not IMPOSSIBLE.
-- **Do rules 1 and 4 have to hold when there's a second fault?** They're taken not to, since the
-  figures are then just those of a history with other faults, and no more of them. A typo just before
-  a second swipe looks like a swipe itself, and is IMPOSSIBLE. Making that UNCLEAR would do the same to
-  real swipes. The faults are usually within two purchases of each other, but can be as far apart as
-  a run is long. A good reading between two typos that agree looks odd, and only the readings beyond
-  them can outvote that.
-- **Should a purchase that was let off as a typo share the blame for more than the next lack of room?**
-  Today it only does if its own reading is set aside. So a swipe that's UNCLEAR, with an earlier
-  reading marked, can on rare occasions get a later good purchase called impossible. Sharing would make
-  that UNCLEAR, but would go beyond rule 7.
-- **Should the fuel settle more ties between readings?** Only the purchases next to them are weighed.
-  So an UNCLEAR flag can mark a good reading along with the typo, although a longer run shows which is
-  which. The alternative is an ODD READING for just the one.
-- **Is a reading set aside if only a later flag marks it as maybe mistyped?** It's taken to be, so
-  that no report calls a purchase impossible while it marks one that could share the blame. So a
-  new purchase can turn an earlier IMPOSSIBLE into an UNCLEAR.
+None.
 
 ## Rules that must always hold
-1. One mistyped odometer reading never gets a good purchase called impossible.
+1. Where one mistyped odometer reading is the only fault, no purchase is called impossible.
 2. A purchase is called impossible only if no starting fuel level could explain it.
 3. Every purchase that's bigger than the tank is reported, and no overflow goes unmentioned.
-4. When a reading's neighbors agree with each other and not with it, it's the one singled out.
+4. Where a mistyped reading is the only fault, and its neighbors agree with each other and not with
+   it, it's the one singled out.
 5. Fuel bought with a mistyped reading still counts.
 6. Every flag shows the figures behind it.
 7. No purchase is called impossible for lack of room if it would fit without one earlier purchase
-   whose reading was set aside: blank, unusable, or marked as odd or as maybe mistyped.
+   whose reading was set aside: blank, unusable, or marked as odd or as maybe mistyped, even
+   if only by a later flag.
 8. Lack of room less than an hour after the previous purchase is never just an ODD READING, even if
    it only shows by a reading that was set aside.
 9. Whatever is typed for the odometer, if it leaves the distance unknown, two purchases in a row that
@@ -44,6 +28,8 @@
   shows where the run began.
 - Driving far on little fuel isn't an exception. The best economy is only used to doubt readings that
   are more than a full tank's range apart.
+- No limit is assumed on the distance driven on other fuel. With readings of 10000, 1005 and 10100, the
+  first could be the only typo, so lack of room there is UNCLEAR, and not IMPOSSIBLE.
 - A second swipe that only a set-aside reading shows is UNCLEAR, and its fuel still counts. Its run
   doesn't reach back past two readings that disagree, or past an earlier lack of room.
 - A flag for more than a tankful within an hour names the earlier purchase first, and lists just the
@@ -57,6 +43,9 @@
   typo, is UNCLEAR along with that one. Failing that, one that rule 7 covers is UNCLEAR along with the
   latest set-aside purchase that would do. Either way, only the earlier one's fuel counts from then on,
   and its reading keeps its own flag.
+- A purchase that was let off as a typo shares the blame only for the next lack of room, unless its own
+  reading is set aside.
+- A new purchase can turn an earlier IMPOSSIBLE into an UNCLEAR, if its flag marks an earlier reading.
 - One or two stray readings in a row are typos. Three that agree with each other are a jump, and so
   are two at either end of a history.
 - Purchases on either side of a jump are checked separately.

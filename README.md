@@ -44,6 +44,9 @@ skipped, before or after the header, and still counts in the line numbers.
 A bad purchase that just fits, or whose wrong reading looks ordinary, can still show up at a later
 one. The flag then falls on a good purchase, so look at the whole run that it lists.
 
+A tie between readings is only weighed by the purchases next to them, and not by longer runs. So an
+UNCLEAR flag can mark a good reading beside the typo.
+
 Two purchases in a row are UNCLEAR, as "more than a tankful within an hour", if they're less than an
 hour apart, exceed the tank plus the tolerance together though neither does alone, and have readings
 that give no distance: one is blank or unusable, or the later goes back, or is more than a full
