@@ -1,7 +1,9 @@
 # Notes
 
 ## Open questions
-None.
+- **Whose flag is "ODD READING, line 4: mistyped, or else line 6 had no room"?** It's taken to be
+  line 6's, where it's listed. So a flag for more than a tankful on lines 3 and 4 comes before it. Only
+  the order depends on this.
 
 ## Rules that must always hold
 1. Where one mistyped odometer reading is the only fault, no purchase is called impossible.
@@ -33,9 +35,8 @@ None.
 - A second swipe that only a set-aside reading shows is UNCLEAR, and its fuel still counts. Its run
   doesn't reach back past two readings that disagree, or past an earlier lack of room.
 - A flag for more than a tankful within an hour names the earlier purchase first, and lists just the
-  two, unmarked. Their fuel still counts, no other flag changes, and each pair is judged alone.
-- That flag comes after the later purchase's other flags. A flag for lack of room belongs to the
-  purchase that had none, so it comes later still if it only marks the reading of one in the pair.
+  two, unmarked. Their fuel still counts, no other flag changes, and each pair is judged alone. It comes
+  after the later purchase's other flags.
 - An impossible purchase's fuel isn't counted against later purchases, but its reading is still used.
 - A reading next to one that was singled out is taken as right. The exception is when that one is in
   order with the other readings within two rows of it, since other fuel could then make it true.
