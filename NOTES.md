@@ -1,9 +1,9 @@
 # Notes
 
 ## Open questions
-- **Whose flag is "ODD READING, line 4: mistyped, or else line 6 had no room"?** It's taken to be
-  line 6's, where it's listed. So a flag for more than a tankful on lines 3 and 4 comes before it. Only
-  the order depends on this.
+- **Can a purchase that's too soon be rule 8's "previous purchase"?** It's taken not to be, since every
+  other flag is what it would be if that row were blank. So lack of room 20 minutes after one, but an
+  hour or more after the last remaining purchase, can be just an ODD READING.
 
 ## Rules that must always hold
 1. Where one mistyped odometer reading is the only fault, no purchase is called impossible.
@@ -15,25 +15,41 @@
 6. Every flag shows the figures behind it.
 7. No purchase is called impossible for lack of room if it would fit without one earlier purchase
    whose reading was set aside: blank, unusable, or marked as odd or as maybe mistyped, even
-   if only by a later flag.
+   if only by a later flag. This doesn't excuse a purchase that's too soon.
 8. Lack of room less than an hour after the previous purchase is never just an ODD READING, even if
    it only shows by a reading that was set aside.
 9. Whatever is typed for the odometer, if it leaves the distance unknown, two purchases in a row that
    make more than a tankful within an hour get an IMPOSSIBLE or UNCLEAR flag that names at least one.
-10. Times alone never make a purchase impossible.
+10. For a vehicle with no top speed, times alone never make a purchase impossible.
 11. Adding a blank line to a file changes nothing in the report but line numbers.
+12. Nothing typed for the odometer changes which purchases are too soon.
+13. A purchase is too soon only if no starting fuel level and no driving within reach could explain it.
+14. A vehicle with no top speed has no purchase that's too soon and no reading that came too fast, so
+    neither the slack nor another vehicle's top speed changes its flags.
+
+Rules 1, 2 and 4 take the top speed and the slack as true.
 
 ## Other rules
+- A flag for a purchase that's too soon shows the run that's most over before rounding, and the shortest
+  if tied. It marks no reading, and goes at its purchase's place. The summary counts it as impossible,
+  and still counts the purchase.
+- Minutes, reach and the fuel that a reach burns are each worked out exactly, and only then rounded up
+  to a thousandth. So the fuel comes from the exact reach, and not from the one that's shown. Times are
+  read to the microsecond.
+- Two readings that are both out of range and out of reach get the sentence about full tanks.
+- "ODD READING, line 4: mistyped, or else line 6 had no room" is listed at line 6's place.
 - A fill with no room that one typo would explain isn't impossible. It's flagged with its figures, as
   UNCLEAR or as an ODD READING, as a vehicle's latest purchase usually is.
 - When several purchases together overflow the tank, the flag goes on the first that doesn't fit, and
   shows where the run began.
 - Driving far on little fuel isn't an exception. The best economy is only used to doubt readings that
   are more than a full tank's range apart.
-- No limit is assumed on the distance driven on other fuel. With readings of 10000, 1005 and 10100, the
-  first could be the only typo, so lack of room there is UNCLEAR, and not IMPOSSIBLE.
+- When a reading is tried as a typo, no limit is assumed on the distance driven on other fuel. With
+  readings of 10000, 1005 and 10100, the first could be the only typo, so lack of room there is
+  UNCLEAR, and not IMPOSSIBLE.
 - A second swipe that only a set-aside reading shows is UNCLEAR, and its fuel still counts. Its run
-  doesn't reach back past two readings that disagree, or past an earlier lack of room.
+  doesn't reach back past two readings that are out of order or range, or past an earlier lack of room.
+  It does reach back past two that only came too fast, even if they make a jump.
 - A flag for more than a tankful within an hour names the earlier purchase first, and lists just the
   two, unmarked. Their fuel still counts, no other flag changes, and each pair is judged alone. It comes
   after the later purchase's other flags.
