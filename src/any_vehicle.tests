@@ -3,7 +3,7 @@
 import random
 import ./audit { Finding }
 import ./fleet { Distance, DistancePerFuel, Fuel, Vehicle }
-import ./history { History, Tolerance }
+import ./history { History, Settings, Tolerance }
 import ./input
 import ./report
 import ./room { Run }
@@ -20,6 +20,8 @@ data Case {
   stops: List<Stop>,
   pause: Duration = 24h,
 }
+
+fn Case.settings(self) -> Settings { Settings { tolerance: @tolerance } }
 
 fn Case.capacity(self) -> Int { (@tank * (100 + @tolerance) + 99) / 100 }
 
@@ -72,7 +74,7 @@ fn Case.findings(self) -> List<Finding> {
   purchases = @stops.map(
     stop => samples.purchase(Fuel.units(stop.fuel), stop.reading.map(n => Distance.units(n)))
   )
-  audit.audit(History(vehicle, samples.spaced(purchases, @pause), @tolerance))
+  audit.audit(History(vehicle, samples.spaced(purchases, @pause), @settings()))
 }
 
 // Whether these stops fit in a tank that began empty. Fuel is kept as the distance that it's good
@@ -193,7 +195,7 @@ fn Case.report_text(self) -> Text {
   vehicles = input.read_vehicles(
     "vehicle,tank,min_economy,max_economy\nTruck,{decimal(@tank)},{decimal(@worst)},{decimal(@best)}\n"
   )
-  report.report(vehicles, input.read_cards(rows), @tolerance, :us).text
+  report.report(vehicles, input.read_cards(rows), @settings(), :us).text
 }
 
 fn Case.miles(self, from: Size, to: Size) -> Int {

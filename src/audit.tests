@@ -1,6 +1,7 @@
 // Checks the audit against a van that's really driven, and against a plain simulation of its tank.
 // Both work in whole gallons, and share no arithmetic with the code.
 import ./fleet { Distance, Fuel }
+import ./history { Settings }
 import ./samples { suspects_of }
 
 const tank = 25
@@ -329,7 +330,7 @@ test "times only matter to lack of room within an hour, where a reading is in do
     }
   }
 
-  findings = audit(History(samples.van(), purchases, 0))
+  findings = audit(History(samples.van(), purchases, Settings {}))
   expect findings.filter(finding => finding is not (:swipe(_) | :quick_pair(_))) == expected
   expect findings.filter(finding => finding is :quick_pair(_))
     == quick_pairs(stops, steps.map(((_, pause)) => pause), findings)
@@ -351,7 +352,7 @@ test "times only matter to lack of room within an hour, where a reading is in do
 fn lacking_room(stops: [Stop], swipe: Size) -> List<Size> {
   var purchases = copy history_of(stops).purchases
   purchases[swipe].time = purchases[swipe - 1].time + 5m
-  audit(History(samples.van(), purchases, 0)).filter_map(finding => match finding {
+  audit(History(samples.van(), purchases, Settings {})).filter_map(finding => match finding {
     :no_room(overflow) => some(overflow.run.last)
     :swipe(run) => some(run.last)
     else => none
@@ -383,7 +384,7 @@ test "one typo only looks like a hidden swipe if it's marked, and at one end of 
       stops[typo].miles = stop.miles.map(miles => miles + slip)
       var purchases = copy history_of(stops).purchases
       for edit purchase in purchases { purchase.time = Moment.epoch() }
-      findings = audit(History(samples.van(), purchases, 0))
+      findings = audit(History(samples.van(), purchases, Settings {}))
       for finding in findings {
         :swipe(run) = finding else continue
         expect typo == run.opening or typo == run.closing

@@ -10,8 +10,15 @@ pub type TankSize = Fuel where 0 < it <= 1_000_000
 pub type Economy = DistancePerFuel where 0 < it <= 10_000
 pub type Reading = Distance where 0 <= it <= 1_000_000_000_000
 
-pub data Vehicle { name: Text, tank: TankSize, worst_economy: Economy, best_economy: Economy }
-  where worst_economy <= best_economy
+pub type TopSpeed = Int where 1 <= it <= 500  // distance per hour
+
+pub data Vehicle {
+  name: Text,
+  tank: TankSize,
+  worst_economy: Economy,
+  best_economy: Economy,
+  top_speed: TopSpeed? = none,
+} where worst_economy <= best_economy
 
 pub data Purchase {
   line: Int,  // in the purchases file

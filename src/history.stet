@@ -1,16 +1,21 @@
 // One vehicle's purchases, oldest first, and what its tank and economy allow between them. A
 // position is an index into the purchases.
-import ./fleet { Distance, Fuel, Purchase, Reading, Vehicle }
+import ./fleet { Distance, Fuel, Purchase, Reading, TopSpeed, Vehicle }
+import ./pace { Pace, Slack }
 import ./truth { readings_disagree }
 
 // How much more than its stated size a tank may take, as a percentage.
 pub type Tolerance = Int where 0 <= it <= 100
+
+// What the command line says of every vehicle.
+pub data Settings { tolerance: Tolerance = 0, top_speed: TopSpeed? = none, slack: Slack = 0 }
 
 pub type Capacity = Fuel where 0 < it <= 2_000_000
 
 pub type History {
   pub readonly vehicle: Vehicle,
   pub readonly capacity: Capacity,  // the tank's size plus the tolerance
+  pub readonly pace: Pace?,         // none if the vehicle has no top speed
   pub readonly purchases: List<Purchase>,
   fuel_before: List<Fuel>,  // running totals of the fuel that counts, with one more for the end
 }
@@ -44,16 +49,22 @@ pub spec fn History.counted_before(self, end: Int) -> Int {
   total_counted(@purchases, @capacity.units, end)
 }
 
-// The capacity is the tank plus the tolerance, rounded up to a thousandth.
+// The capacity is the tank plus the tolerance, rounded up to a thousandth. The vehicle's own top
+// speed overrides the one in the settings.
 pub spec fn History.is_of(
   self,
   vehicle: Vehicle,
   purchases: [Purchase],
-  tolerance: Tolerance,
+  settings: Settings,
 ) -> Bool {
   @vehicle == vehicle
     and @purchases == purchases
-    and 0 <= @capacity.units * 100 - vehicle.tank.units * (100 + tolerance) < 100
+    and 0 <= @capacity.units * 100 - vehicle.tank.units * (100 + settings.tolerance) < 100
+    and match (vehicle.top_speed, settings.top_speed) {
+      (some(top_speed), _) | (none, some(top_speed)) => @pace
+        == Pace { top_speed, slack: settings.slack }
+      (none, none) => @pace is none
+    }
 }
 
 pub spec fn History.is_hour_after_previous(self, at: Int) -> Bool {
@@ -68,17 +79,19 @@ fn fuel_that_counts(purchase: Purchase, capacity: Capacity) -> Fuel {
 pub fn History.new(
   take vehicle: Vehicle,
   take purchases: List<Purchase>,
-  tolerance: Tolerance,
+  settings: Settings,
 ) -> History {
-  claim result.is_of(old vehicle, old purchases, tolerance)
+  claim result.is_of(old vehicle, old purchases, settings)
 
-  capacity = (vehicle.tank * (100 + tolerance)).div(100, :ceiling)
+  capacity = (vehicle.tank * (100 + settings.tolerance)).div(100, :ceiling)
+  top_speed = vehicle.top_speed else settings.top_speed
+  pace = top_speed.map(speed => Pace { top_speed: speed, slack: settings.slack })
   var fuel_before: List<Fuel> = [0]
   for at, purchase in purchases {
     fuel_before.push(fuel_before[at] + fuel_that_counts(purchase, capacity))
   }
 
-  History { vehicle, capacity, purchases, fuel_before }
+  History { vehicle, capacity, pace, purchases, fuel_before }
 }
 
 pub fn History.exceeds_tank(self, at: Size) -> Bool { @purchases[at].quantity > @capacity }

@@ -3,7 +3,7 @@ import csv
 import time
 import unicode
 import ./fleet { Card, Distance, DistancePerFuel, Economy, Fuel, Purchase, Quantity, Reading }
-import ./fleet { TankSize, Vehicle }
+import ./fleet { TankSize, TopSpeed, Vehicle }
 
 pub data BadInput { line: Int, message: Text }
 
@@ -75,10 +75,20 @@ fn parse_tank(text: Str) -> TankSize? { TankSize.of(try Fuel.read(text)) }
 fn parse_economy(text: Str) -> Economy? { Economy.of(try DistancePerFuel.read(text)) }
 fn parse_quantity(text: Str) -> Quantity? { Quantity.of(try Fuel.read(text)) }
 fn parse_reading(text: Str) -> Reading? { Reading.of(try Distance.read(text)) }
+fn parse_top_speed(text: Str) -> TopSpeed? { TopSpeed.of(try text.to_int()) }
 
 fn economy(row: csv.Reader, column: Str) -> Economy {
   parse_economy(cell(row, column))
     else fail bad_cell(row, column, "above 0 and at most 10000, with up to 3 decimals")
+}
+
+// The column is optional, and so is each of its cells.
+fn own_top_speed(row: csv.Reader) -> TopSpeed? {
+  text = unicode.trim(try row.get("top_speed"))
+  if text.is_empty() { return none }
+  top_speed = parse_top_speed(text)
+    else fail bad_cell(row, "top_speed", "a whole number from 1 to 500, or blank")
+  top_speed
 }
 
 pub fn read_vehicles(text: Str) -> Map<Text, Vehicle> {
@@ -95,7 +105,8 @@ pub fn read_vehicles(text: Str) -> Map<Text, Vehicle> {
     worst_economy = economy(row, "min_economy")
     best_economy = economy(row, "max_economy")
     if best_economy < worst_economy { fail bad_cell(row, "max_economy", "at least min_economy") }
-    vehicles[key] = Vehicle { name, tank, worst_economy, best_economy }
+    top_speed = own_top_speed(row)
+    vehicles[key] = Vehicle { name, tank, worst_economy, best_economy, top_speed }
   })
 
   vehicles

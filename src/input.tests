@@ -29,6 +29,22 @@ test "a bad vehicle is refused with its line" {
   expect read_vehicles("{vehicles_header}a,25,15,25\n{row}\n") fails BadInput { line: 3, .. }
 }
 
+const header_with_speed = "vehicle,tank,min_economy,max_economy, Top_Speed\n"
+
+test "a vehicle's top speed may be blank" {
+  rows = "a,25,15,25,1\nb,25,15,25, 500 \nc,25,15,25,\nd,25,15,25, \n"
+  expect read_vehicles(header_with_speed + rows).values().map(vehicle => vehicle.top_speed)
+    == [some(1), some(500), none, none]
+}
+
+test "a bad top speed is refused with its line" {
+  typed = each("0", "501", "-75", "75.5", "75 mph", "99999999999999999999")
+  expect read_vehicles("{header_with_speed}a,25,15,25,75\nb,25,15,25,{typed}\n") fails BadInput {
+    line: 3,
+    ..,
+  }
+}
+
 test "a bad purchase is refused with its line" {
   row = each(
     ",2026-03-02 08:00,10,100",

@@ -4,8 +4,10 @@
 import cli
 import io
 import printf
-import ./history { Tolerance }
+import ./fleet { TopSpeed }
+import ./history { Settings, Tolerance }
 import ./input
+import ./pace { Slack }
 import ./report
 
 // Flags fuel card purchases that couldn't have happened, and odometer readings that look mistyped.
@@ -13,11 +15,17 @@ data Options {
   vehicles: cli.File,        // CSV with the columns vehicle, tank, min_economy, max_economy
   purchases: cli.File,       // CSV with the columns vehicle, time, quantity, odometer
   tolerance: Tolerance = 5,  // how much more than its size a tank may take
+  top_speed: TopSpeed?,      // the fastest that a vehicle goes, unless it has its own top_speed
+  clock_slack: Slack = 15,   // how far apart the pumps' clocks may be
   metric: Bool,              // label figures as liters and kilometers, and not gallons and miles
 }
 
 Options is cli.Cli {
-  vehicles as "VEHICLES", purchases as "PURCHASES", tolerance as "--tolerance PERCENT"
+  vehicles as "VEHICLES",
+  purchases as "PURCHASES",
+  tolerance as "--tolerance PERCENT",
+  top_speed as "--top-speed SPEED",
+  clock_slack as "--clock-slack MINUTES"
 }
 
 data Failure { message: Text }
@@ -37,8 +45,10 @@ fn run(options: Options) -> u8 {
     }
   }
 
-  claim before report.report(vehicles, cards, tolerance, _) {
-    tolerance == options.tolerance
+  claim before report.report(vehicles, cards, settings, _) {
+    settings.tolerance == options.tolerance
+      and settings.top_speed == options.top_speed
+      and settings.slack == options.clock_slack
       and (any input.read_vehicles(_) returned listed { identical(listed, vehicles) })
       and any input.read_cards(_) returned bought { identical(bought, cards) }
   }
@@ -46,7 +56,13 @@ fn run(options: Options) -> u8 {
   vehicles = load(options.vehicles, text => input.read_vehicles(text))
   cards = load(options.purchases, text => input.read_cards(text))
   units: report.Units = if options.metric { :metric } else { :us }
-  outcome = report.report(vehicles, cards, options.tolerance, units)
+  settings = Settings {
+    tolerance: options.tolerance,
+    top_speed: options.top_speed,
+    slack: options.clock_slack,
+  }
+
+  outcome = report.report(vehicles, cards, settings, units)
   io.write_stdout(outcome.text) catch e {
     fail Failure { message: "the report is incomplete: {e}" }
   }

@@ -759,3 +759,39 @@ test "a time with an offset needs no seconds, and is shown as written" with scen
     3 purchases for 1 vehicle. Flags: 1 unclear, 1 odd reading.
     """)
 }
+
+// Runs a test's commands on a machine with these vehicles, which have a top_speed column.
+fn with_fleet(vehicle_rows: Str, purchase_rows: Str, scene: fn()) {
+  vehicles = "vehicle,tank,min_economy,max_economy,top_speed\n{vehicle_rows}\n"
+  purchases = "vehicle,time,quantity,odometer\n{purchase_rows}\n"
+  scenarios.run(main, autostart: false, files: [("v.csv", vehicles), ("p.csv", purchases)], scene)
+}
+
+test "a bad top speed in the vehicles file stops the run" with scenarios {
+  with_fleet("Van 1,25,15,25,500\nVan 2,25,15,25,0", "Van 1,2026-03-01 08:00,20,48000", () => {
+    expect run_command("v.csv p.csv --top-speed 75") == CommandResult {
+      exit_code: 2,
+      stderr: "fuelcheck: v.csv, line 3: top_speed is \"0\", but must be a whole number from 1 to 500, or blank\n",
+    }
+  })
+}
+
+test "the top speed and the slack are whole numbers within their limits" with scenarios {
+  with_purchases("Van 1,2026-03-01 08:00,20,48000", () => {
+    for good in ["--top-speed 1", "--top-speed 500", "--clock-slack 0", "--clock-slack 1440"] {
+      expect run_command("v.csv p.csv {good}").exit_code == 0
+    }
+
+    for (option, bad) in [
+      ("--top-speed", "0"),
+      ("--top-speed", "501"),
+      ("--top-speed", "7.5"),
+      ("--clock-slack", "-1"),
+      ("--clock-slack", "1441"),
+      ("--clock-slack", "1.5"),
+    ] {
+      outcome = run_command("v.csv p.csv {option} {bad}")
+      expect outcome.exit_code == 2 and outcome.stdout == "" and outcome.stderr.contains(option)
+    }
+  })
+}

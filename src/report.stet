@@ -5,7 +5,7 @@ import printf
 import unicode
 import ./audit { Dispute, Finding }
 import ./fleet { Card, Distance, Fuel, Purchase, Vehicle }
-import ./history { History, Tolerance }
+import ./history { History, Settings }
 import ./room { Overflow, Run }
 import ./rules { calls_out }
 
@@ -359,12 +359,12 @@ fn Report.add_section(
   edit self,
   vehicle: read Vehicle?,
   card: Card,
-  tolerance: Tolerance,
+  settings: Settings,
   units: Units,
 ) {
   claim @sections.size == old @sections.size + 1
     and @sections == old @sections + [@sections[@sections.size - 1]]
-  claim @sections[@sections.size - 1].reports_on(vehicle, card, tolerance)
+  claim @sections[@sections.size - 1].reports_on(vehicle, card, settings)
   claim @text.bytes == (old @text).bytes + @sections[@sections.size - 1].text()
   claim @kinds.size == old @kinds.size + @sections[@sections.size - 1].flags.size
 
@@ -386,7 +386,7 @@ fn Report.add_section(
     return
   }
 
-  history = History(listed, card.purchases, tolerance)
+  history = History(listed, card.purchases, settings)
   findings = audit.audit(history)
   if not findings.is_empty() { @add_heading(heading(history, units)) }
   spec var section = Section { history, findings, heading: @text.bytes[start..], flags: [] }
@@ -410,14 +410,14 @@ fn Report.add_section(
 pub fn report(
   vehicles: Map<Text, Vehicle>,
   cards: Map<Text, Card>,
-  tolerance: Tolerance,
+  settings: Settings,
   units: Units,
 ) -> Report {
   // The text is a section for each card, with its audit's flags, and then the summary.
   claim result.sections.flat_map(section => section.text()).is_prefix_of(result.text.bytes)
   claim result.sections.size == cards.size and every i, key in cards.keys().sorted() {
     cards.get(key) is some(card)
-      and result.sections[i].reports_on(vehicles.get(key), card, tolerance)
+      and result.sections[i].reports_on(vehicles.get(key), card, settings)
   }
 
   claim result.has_flags() == any section in result.sections { section.flags.size > 0 }
@@ -428,12 +428,12 @@ pub fn report(
     invariant report.text.bytes == report.sections.flat_map(section => section.text())
     invariant report.sections.size == index and every i in 0..index {
       cards.get(keys[i]) is some(card)
-        and report.sections[i].reports_on(vehicles.get(keys[i]), card, tolerance)
+        and report.sections[i].reports_on(vehicles.get(keys[i]), card, settings)
     }
 
     card = cards.get(key) else panic("the key came from this map")
     purchase_count += card.purchases.size
-    report.add_section(vehicles.get(key), card, tolerance, units)
+    report.add_section(vehicles.get(key), card, settings, units)
   }
 
   report.text += "{purchase_count.with_noun("purchase", "purchases")} for "

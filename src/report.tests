@@ -1,4 +1,5 @@
 import ./fleet { Quantity, Reading }
+import ./history { Tolerance }
 import ./samples
 
 // Checks that each flag has a reason with a figure in it, and lists the purchases that it names.
@@ -14,7 +15,7 @@ fn expect_figures(vehicle: Vehicle, stops: [(Quantity, Reading?)], tolerance: To
     })
   }
 
-  history = History(vehicle, purchases, tolerance)
+  history = History(vehicle, purchases, Settings { tolerance })
   for finding in audit.audit(history) {
     flag = flag_for(history, finding, :us)
     expect not flag.lines.is_empty()

@@ -1,7 +1,7 @@
 // Builds histories for the tests, and reads their findings.
 import ./audit { Finding }
 import ./fleet { Fuel, Distance, Purchase, Vehicle }
-import ./history { History }
+import ./history { History, Settings }
 
 // A full tank takes the van between 250 and 625 miles.
 pub fn van() -> Vehicle {
@@ -36,7 +36,7 @@ pub fn spaced(take purchases: List<Purchase>, pause: Duration) -> List<Purchase>
 }
 
 pub fn daily_history(take purchases: List<Purchase>) -> History {
-  History(van(), spaced(purchases, 24h), 0)
+  History(van(), spaced(purchases, 24h), Settings {})
 }
 
 // The readings that a finding sets aside.

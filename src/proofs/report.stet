@@ -60,10 +60,10 @@ pub spec fn Section.text(self) -> [u8] { @heading + @flags.flat_map(flag => flag
 
 // Whether the section has a flag for each finding of the audit of this card, in order. A vehicle
 // that isn't listed has one flag.
-pub spec fn Section.reports_on(self, vehicle: Vehicle?, card: Card, tolerance: Tolerance) -> Bool {
+pub spec fn Section.reports_on(self, vehicle: Vehicle?, card: Card, settings: Settings) -> Bool {
   some(listed) = vehicle else return @flags is [flag] and is_headed(flag, "NOT CHECKED", [])
   some(history) = @history else return false
-  history.is_of(listed, card.purchases, tolerance)
+  history.is_of(listed, card.purchases, settings)
     and audit.audit(history) returns _
     and audit.audit(history) == @findings
     and @flags.size == @findings.size
