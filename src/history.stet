@@ -86,6 +86,20 @@ pub fn History.new(
   capacity = (vehicle.tank * (100 + settings.tolerance)).div(100, :ceiling)
   top_speed = vehicle.top_speed else settings.top_speed
   pace = top_speed.map(speed => Pace { top_speed: speed, slack: settings.slack })
+  with_totals(vehicle, capacity, pace, purchases)
+}
+
+// The history as it would be if the file had only the purchases at these positions.
+pub fn History.with_only(self, positions: [Size]) -> History {
+  with_totals(@vehicle, @capacity, @pace, positions.map(at => @purchases[at]))
+}
+
+fn with_totals(
+  take vehicle: Vehicle,
+  capacity: Capacity,
+  pace: Pace?,
+  take purchases: List<Purchase>,
+) -> History {
   var fuel_before: List<Fuel> = [0]
   for at, purchase in purchases {
     fuel_before.push(fuel_before[at] + fuel_that_counts(purchase, capacity))
@@ -95,6 +109,10 @@ pub fn History.new(
 }
 
 pub fn History.exceeds_tank(self, at: Size) -> Bool { @purchases[at].quantity > @capacity }
+
+pub fn History.elapsed(self, from: Size, to: Size) -> Duration {
+  @purchases[to].time - @purchases[from].time
+}
 
 pub fn History.is_soon_after_previous(self, at: Size) -> Bool {
   @purchases[at].time - @purchases[at - 1].time < 1h
