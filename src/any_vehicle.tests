@@ -247,6 +247,7 @@ fn Case.figures(self, left: [Stop], finding: Finding) -> List<Text> {
       if dispute.after is some(at) { shown.push(at) }
       List.filled_by(shown.size - 1, i => @disagreement(shown[i], shown[i + 1]))
     }
+    :too_soon(_) => panic("these cases have no top speed")
     :jump(from, to) => [@disagreement(from, to)]
     :unreadable(at) => ["{@line(at)}  {@time(at)}"]
   }

@@ -7,6 +7,7 @@ import ./room { Overflow, Run }
 import ./rules { accepted_before, blames_typos_fairly, has_jump_between, is_accounted_for }
 import ./rules { is_disputed, is_innocent, is_refused, is_set_aside, is_singled_out, lacks_room }
 import ./rules { covers_pair, is_called_out, is_questioned, sets_aside, shares_blame_fairly }
+import ./screening { Screening, TooSoon }
 import ./swipes
 import ./truth { Trip, agree_except, could_happen, explained_readings_agree, explains }
 import ./truth { is_blameless, is_in_line, is_second_swipe, is_unmeasured_swipe }
@@ -22,6 +23,7 @@ pub data Dispute {
 
 pub type Finding =
   | over_tank(Size)
+  | too_soon(TooSoon)
   | no_room(Overflow)
   | swipe(Run)  // no room soon after the previous purchase, by a reading that's set aside
   | quick_pair(later: Size)  // over a tankful within an hour, an unknown distance apart
@@ -29,10 +31,12 @@ pub type Finding =
   | dispute(Dispute)
   | jump(from: Size, to: Size)  // trusted readings that disagree, as when an odometer is replaced
 
-// The purchase that a finding is listed at.
+// The purchase that a finding is listed at. One that's too soon has no position of its own, so it
+// goes by the next that remains.
 fn Finding.position(self) -> Size {
   match self {
     :over_tank(at) | :quick_pair(at) | :unreadable(at) | :jump(_, at) => at
+    :too_soon(found) => found.place
     :no_room(overflow) => overflow.run.last
     :swipe(run) => run.last
     :dispute(dispute) => dispute.suspects[0]
@@ -296,5 +300,17 @@ pub fn audit(history: History) -> List<Finding> {
     nothing_to_flag(history, standings, findings, trip)
   }
 
+  findings
+}
+
+// The audit of the remaining purchases, with those that came too soon at their places. The sort is
+// stable, so each comes before the findings at the next purchase.
+pub fn all_findings(screening: Screening) -> List<Finding> {
+  of_remaining = audit(screening.remaining)
+  if screening.too_soon.is_empty() { return of_remaining }
+
+  var findings = screening.too_soon.map(found => Finding.too_soon(found))
+  findings.append(of_remaining)
+  findings.sort_by(finding => finding.position())
   findings
 }

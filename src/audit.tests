@@ -150,7 +150,7 @@ test "what's left once the flags are taken out could have happened" (wilds: List
         left[overflow.run.last].gallons = 0
       }
       :jump(from, to) => jumps.push((from, to))
-      :swipe(_) | :quick_pair(_) | :dispute(_) | :unreadable(_) => {}
+      :too_soon(_) | :swipe(_) | :quick_pair(_) | :dispute(_) | :unreadable(_) => {}
     }
   }
 

@@ -4,9 +4,11 @@ import server/scenarios { CommandResult, run_command }
 const vans = "vehicle,tank,min_economy,max_economy\nVan 1,25,15,25\nVan 2,25,15,25\n"
 
 // Runs a test's commands on a machine with the vans in v.csv, and these purchases in p.csv.
-fn with_purchases(rows: Str, scene: fn()) {
+fn with_purchases(rows: Str, scene: fn()) { with_files(vans, rows, scene) }
+
+fn with_files(vehicles: Str, rows: Str, scene: fn()) {
   purchases = "vehicle,time,quantity,odometer\n{rows}\n"
-  scenarios.run(main, autostart: false, files: [("v.csv", vans), ("p.csv", purchases)], scene)
+  scenarios.run(main, autostart: false, files: [("v.csv", vehicles), ("p.csv", purchases)], scene)
 }
 
 test "input that can't be used ends with 2, and no report" with scenarios {
@@ -22,9 +24,12 @@ test "input that can't be used ends with 2, and no report" with scenarios {
   })
 }
 
-fn expect_report(rows: Str, expected: Str) {
-  with_purchases(rows, () => {
-    expect run_command("v.csv p.csv") == CommandResult { exit_code: 1, stdout: "{expected}\n" }
+fn expect_report(rows: Str, expected: Str) { expect_report_with(vans, rows, "", expected) }
+
+fn expect_report_with(vehicles: Str, rows: Str, options: Str, expected: Str) {
+  with_files(vehicles, rows, () => {
+    expect run_command("v.csv p.csv {options}")
+      == CommandResult { exit_code: 1, stdout: "{expected}\n" }
   })
 }
 
@@ -667,14 +672,14 @@ test "three swipes in a row are two pairs" with scenarios {
 }
 
 // Checks the label and lines of each flag, for stops that are a minute apart.
-fn expect_flags_within_an_hour(stops: Str, expected: Str) {
+fn expect_flags_within_an_hour(stops: Str, expected: Str, options: Str = "") {
   var rows = ""
   for index, stop in stops.words().list() {
     rows += "Van 1,2026-03-02 08:{index.zero_pad(2)},{stop.replace("@", ",")}\n"
   }
 
   with_purchases(rows, () => {
-    report = run_command("v.csv p.csv").stdout
+    report = run_command("v.csv p.csv {options}").stdout
     flags = report.split_text("\n\n").filter(part => part.starts_with("  "))
     expect flags.map(flag => flag.cut(':').0.trim()).join("; ") == expected
   })
@@ -760,15 +765,9 @@ test "a time with an offset needs no seconds, and is shown as written" with scen
     """)
 }
 
-// Runs a test's commands on a machine with these vehicles, which have a top_speed column.
-fn with_fleet(vehicle_rows: Str, purchase_rows: Str, scene: fn()) {
-  vehicles = "vehicle,tank,min_economy,max_economy,top_speed\n{vehicle_rows}\n"
-  purchases = "vehicle,time,quantity,odometer\n{purchase_rows}\n"
-  scenarios.run(main, autostart: false, files: [("v.csv", vehicles), ("p.csv", purchases)], scene)
-}
-
 test "a bad top speed in the vehicles file stops the run" with scenarios {
-  with_fleet("Van 1,25,15,25,500\nVan 2,25,15,25,0", "Van 1,2026-03-01 08:00,20,48000", () => {
+  vehicles = "vehicle,tank,min_economy,max_economy,top_speed\nVan 1,25,15,25,500\nVan 2,25,15,25,0"
+  with_files(vehicles, "Van 1,2026-03-01 08:00,20,48000", () => {
     expect run_command("v.csv p.csv --top-speed 75") == CommandResult {
       exit_code: 2,
       stderr: "fuelcheck: v.csv, line 3: top_speed is \"0\", but must be a whole number from 1 to 500, or blank\n",
@@ -793,5 +792,234 @@ test "the top speed and the slack are whole numbers within their limits" with sc
       outcome = run_command("v.csv p.csv {option} {bad}")
       expect outcome.exit_code == 2 and outcome.stdout == "" and outcome.stderr.contains(option)
     }
+  })
+}
+
+test "a second swipe is too soon, however far its reading says that it went" with scenarios {
+  rows = """
+    Van 1,2026-03-01 08:00,20,48000
+    Van 1,2026-03-03 08:00,22,48350
+    Van 1,2026-03-03 08:05,13,48500
+    Van 1,2026-03-05 08:00,21,48700
+    Van 1,2026-03-07 08:00,21,49050
+    """
+  expect_report_with(
+    vans,
+    rows,
+    "--top-speed 75",
+    """
+      Van 1: tank 25 gal (26.25 with tolerance), 15 to 25 mpg
+
+        IMPOSSIBLE, line 4: too soon to have made room
+          The purchases from line 3 through line 4 come to 35 gal.
+          In 5 min, plus 15 for the clocks, the most at 75 mph is 25 mi, which burns at most 1.667 gal at 15 mpg.
+          Even from empty there was room for 26.25 + 1.667 = 27.917 gal, so that's 7.083 gal too much.
+            line  time              gal  odometer
+               3  2026-03-03 08:00   22     48350
+               4  2026-03-03 08:05   13     48500
+
+      5 purchases for 1 vehicle. Flags: 1 impossible.
+      """,
+  )
+}
+
+test "a thousandth too much is too soon, by the vehicle's own top speed if it has one"
+    with scenarios {
+  vehicles = """
+    vehicle,tank,min_economy,max_economy,top_speed
+    Van 1,25,15,25,
+    Van 2,25,15,25,
+    Van 3,25,15,25,90
+    """
+  rows = """
+    Van 1,2026-03-03 08:00,20,48000
+    Van 1,2026-03-03 09:00,10.25,48060
+    Van 2,2026-03-03 08:00,20,17000
+    Van 2,2026-03-03 09:00,10.251,17090
+    Van 3,2026-03-03 08:00,20,9000
+    Van 3,2026-03-03 09:00,10.251,9090
+    """
+  expect_report_with(
+    vehicles,
+    rows,
+    "--top-speed 60 --clock-slack 0",
+    """
+      Van 2: tank 25 gal (26.25 with tolerance), 15 to 25 mpg
+
+        IMPOSSIBLE, line 5: too soon to have made room
+          The purchases from line 4 through line 5 come to 30.251 gal.
+          In 60 min, plus 0 for the clocks, the most at 60 mph is 60 mi, which burns at most 4 gal at 15 mpg.
+          Even from empty there was room for 26.25 + 4 = 30.25 gal, so that's 0.001 gal too much.
+            line  time                 gal  odometer
+               4  2026-03-03 08:00      20     17000
+               5  2026-03-03 09:00  10.251     17090
+
+      6 purchases for 3 vehicles. Flags: 1 impossible.
+      """,
+  )
+}
+
+test "a blank reading doesn't excuse a purchase that's too soon" with scenarios {
+  vehicles = """
+    vehicle,tank,min_economy,max_economy,top_speed
+    Van 1,25,15,25,75
+    Van 2,25,15,25,
+    """
+  rows = """
+    Van 1,2026-03-03 08:00,22,48350
+    Van 1,2026-03-03 08:05,10,
+    Van 2,2026-03-03 08:00,22,17350
+    Van 2,2026-03-03 08:05,10,
+    Van 1,2026-03-06 08:00,10,
+    Van 1,2026-03-06 08:05,22,48750
+    """
+  expect_report_with(
+    vehicles,
+    rows,
+    "",
+    """
+      Van 1: tank 25 gal (26.25 with tolerance), 15 to 25 mpg
+
+        IMPOSSIBLE, line 3: too soon to have made room
+          The purchases from line 2 through line 3 come to 32 gal.
+          In 5 min, plus 15 for the clocks, the most at 75 mph is 25 mi, which burns at most 1.667 gal at 15 mpg.
+          Even from empty there was room for 26.25 + 1.667 = 27.917 gal, so that's 4.083 gal too much.
+            line  time              gal  odometer
+               2  2026-03-03 08:00   22     48350
+               3  2026-03-03 08:05   10
+
+        ODD READING, line 6: the odometer is blank or isn't a usable number
+          The reading was set aside, but not the purchase.
+            line  time              gal  odometer
+               6  2026-03-06 08:00   10
+
+        IMPOSSIBLE, line 7: too soon to have made room
+          The purchases from line 6 through line 7 come to 32 gal.
+          In 5 min, plus 15 for the clocks, the most at 75 mph is 25 mi, which burns at most 1.667 gal at 15 mpg.
+          Even from empty there was room for 26.25 + 1.667 = 27.917 gal, so that's 4.083 gal too much.
+            line  time              gal  odometer
+               6  2026-03-06 08:00   10
+               7  2026-03-06 08:05   22     48750
+
+      Van 2: tank 25 gal (26.25 with tolerance), 15 to 25 mpg
+
+        ODD READING, line 5: the odometer is blank or isn't a usable number
+          The reading was set aside, but not the purchase.
+            line  time              gal  odometer
+               5  2026-03-03 08:05   10
+
+        UNCLEAR, lines 4, 5: more than a tankful within an hour
+          Lines 4 and 5 come to 32 gal, and their readings don't show how far it was driven.
+          An empty tank takes 26.25 gal, so 5.75 gal had to be burned between them.
+            line  time              gal  odometer
+               4  2026-03-03 08:00   22     17350
+               5  2026-03-03 08:05   10
+
+      6 purchases for 2 vehicles. Flags: 2 impossible, 1 unclear, 2 odd reading.
+      """,
+  )
+}
+
+test "a run lists a purchase that's over the tank, but not one that came too soon" with scenarios {
+  rows = """
+    Van 1,2026-03-03 08:00,12,48000
+    Van 1,2026-03-03 08:10,30,48000
+    Van 1,2026-03-03 08:20,12,48000
+    Van 1,2026-03-03 08:30,12,48000
+    Van 1,2026-03-03 08:45,20,48000
+    Van 1,2026-03-03 09:00,2,48000
+    """
+  expect_report_with(
+    vans,
+    rows,
+    "--top-speed 60",
+    """
+      Van 1: tank 25 gal (26.25 with tolerance), 15 to 25 mpg
+
+        IMPOSSIBLE, line 3: more than the tank holds
+          An empty tank takes 26.25 gal, so 30 gal is 3.75 gal too much.
+            line  time              gal  odometer
+               3  2026-03-03 08:10   30     48000
+
+        IMPOSSIBLE, line 5: too soon to have made room
+          The purchases from line 2 through line 5 come to 36 gal.
+          In 30 min, plus 15 for the clocks, the most at 60 mph is 45 mi, which burns at most 3 gal at 15 mpg.
+          Even from empty there was room for 26.25 + 3 = 29.25 gal, so that's 6.75 gal too much.
+            line  time              gal  odometer
+               2  2026-03-03 08:00   12     48000
+               3  2026-03-03 08:10   30     48000  (over the tank, not counted)
+               4  2026-03-03 08:20   12     48000
+               5  2026-03-03 08:30   12     48000
+
+        IMPOSSIBLE, line 6: too soon to have made room
+          The purchases from line 2 through line 6 come to 44 gal.
+          In 45 min, plus 15 for the clocks, the most at 60 mph is 60 mi, which burns at most 4 gal at 15 mpg.
+          Even from empty there was room for 26.25 + 4 = 30.25 gal, so that's 13.75 gal too much.
+            line  time              gal  odometer
+               2  2026-03-03 08:00   12     48000
+               3  2026-03-03 08:10   30     48000  (over the tank, not counted)
+               4  2026-03-03 08:20   12     48000
+               6  2026-03-03 08:45   20     48000
+
+      6 purchases for 1 vehicle. Flags: 3 impossible.
+      """,
+  )
+}
+
+test "minutes, reach and fuel are rounded up, and labeled in metric" with scenarios {
+  vehicles = """
+    vehicle,tank,min_economy,max_economy
+    Car 7,60,8.5,14
+    """
+  rows = """
+    Car 7,2026-03-03T07:04:20Z,30,91300
+    Car 7,2026-03-03T08:00+01:00,50,91000
+    """
+  expect_report_with(
+    vehicles,
+    rows,
+    "--metric --top-speed 110 --clock-slack 10",
+    """
+      Car 7: tank 60 L (63 with tolerance), 8.5 to 14 km/L
+
+        IMPOSSIBLE, line 2: too soon to have made room
+          The purchases from line 3 through line 2 come to 80 L.
+          In 4.334 min, plus 10 for the clocks, the most at 110 km/h is 26.278 km, which burns at most 3.092 L at 8.5 km/L.
+          Even from empty there was room for 63 + 3.092 = 66.092 L, so that's 13.908 L too much.
+            line  time                     L  odometer
+               3  2026-03-03T08:00+01:00  50     91000
+               2  2026-03-03T07:04:20Z    30     91300
+
+      2 purchases for 1 vehicle. Flags: 1 impossible.
+      """,
+  )
+}
+
+test "a purchase that's too soon is listed between the flags of its neighbors" with scenarios {
+  expect_flags_within_an_hour(
+    "20@ 20@ 20@ 99@",
+    "ODD READING, line 2; IMPOSSIBLE, line 3; IMPOSSIBLE, line 4; IMPOSSIBLE, line 5; "
+      + "ODD READING, line 5",
+    "--top-speed 75",
+  )
+}
+
+test "the fuel burned comes from the exact reach, and not the rounded one" with scenarios {
+  vehicles = "vehicle,tank,min_economy,max_economy\nRig,25,0.1,1"
+  with_files(vehicles, "Rig,2026-03-02 08:00,25,1\nRig,2026-03-02 08:01,0.168,1", () => {
+    expect run_command("v.csv p.csv --top-speed 1 --clock-slack 0 --tolerance 0").stdout
+      .contains("the most at 1 mph is 0.017 mi, which burns at most 0.167 gal at 0.1 mpg.")
+  })
+}
+
+test "a long run that's too soon is shortened, without the rows that were taken out"
+    with scenarios {
+  rows = "10 20 1 1 1 1 1 1 1 1 1 1 20".words().map(fuel => "Van 1,2026-03-02 08:00,{fuel},500")
+  with_purchases(rows.join("\n"), () => {
+    expect run_command("v.csv p.csv --top-speed 75").stdout.contains("""
+      2  2026-03-02 08:00   10       500
+                  (2 more)
+               6  2026-03-02 08:00    1       500
+      """)
   })
 }

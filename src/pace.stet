@@ -1,9 +1,11 @@
 // What the clock says of how far a vehicle can have gone. Each figure is worked out exactly, and
 // only then rounded up, in the driver's favor.
-import ./fleet { Economy, Fuel, TopSpeed }
+import ./fleet { Distance, Economy, Fuel, TopSpeed }
 
 // How far apart two pumps' clocks may be, in minutes.
 pub type Slack = Int where 0 <= it <= 1440
+
+pub type Minutes = Decimal(3)
 
 pub data Pace { top_speed: TopSpeed, slack: Slack }
 
@@ -17,8 +19,15 @@ fn divided_up(amount: i128, divisor: Int) -> Int {
   Int((amount + divisor - 1).floor_div(divisor))
 }
 
+pub fn in_minutes(elapsed: Duration) -> Minutes { Minutes.units(elapsed.micros().ceil_div(60_000)) }
+
 fn Pace.exact_reach(self, elapsed: Duration) -> i128 {
   i128(elapsed.micros() + @slack * 60_000_000) * @top_speed
+}
+
+// The distance at top speed, in this time plus the slack.
+pub fn Pace.reach(self, elapsed: Duration) -> Distance {
+  Distance.units(divided_up(@exact_reach(elapsed), 1000 * per_millionth))
 }
 
 // The fuel that the reach burns.

@@ -6,13 +6,15 @@ import unicode
 import ./audit { Dispute, Finding }
 import ./fleet { Card, Distance, Fuel, Purchase, Vehicle }
 import ./history { History, Settings }
-import ./room { Overflow, Run }
+import ./pace { Pace, in_minutes }
+import ./room { Overflow, Run, Verdict }
 import ./rules { calls_out }
+import ./screening { Screening, TooSoon, screen }
 
 // These are only labels. Nothing is converted.
-pub table Units | fuel_label: Str | distance_label: Str | economy_label: Str {
-  us            | "gal"           | "mi"                | "mpg"
-  metric        | "L"             | "km"                | "km/L"
+pub table Units | fuel_label: Str | distance_label: Str | economy_label: Str | speed_label: Str {
+  us            | "gal"           | "mi"                | "mpg"              | "mph"
+  metric        | "L"             | "km"                | "km/L"             | "km/h"
 }
 
 fn figure<D: Decimal>(value: D) -> Text { value.text().without_trailing_zeros() }
@@ -48,13 +50,23 @@ fn over_tank_flag(history: History, at: Size, units: Units) -> Flag {
   }
 }
 
+fn burning_text(history: History, burned: Fuel, units: Units) -> Text {
+  "which burns at most {units.fuel(burned)} at {figure(history.vehicle.worst_economy)} "
+    + "{units.economy_label}"
+}
+
+fn excess_text(history: History, fuel: Fuel, burned: Fuel, units: Units) -> Text {
+  room = history.capacity + burned
+  "Even from empty there was room for {figure(history.capacity)} + {figure(burned)} = "
+    + "{units.fuel(room)}, so that's {units.fuel(fuel - room)} too much."
+}
+
 // The sums that show why a run of purchases doesn't fit.
 fn overflow_reasons(history: History, run: Run, units: Units) -> List<Text> {
   opening_line = history.purchases[run.opening].line
   fuel = run.fuel(history)
   distance = history.distance(run.opening, run.closing)
   burned = history.most_burned(distance)
-  room = history.capacity + burned
   omitted = if run.left_out > 0 {
     ", not counting {units.fuel(run.left_out)} that had no room"
   } else {
@@ -65,10 +77,8 @@ fn overflow_reasons(history: History, run: Run, units: Units) -> List<Text> {
     "The purchases from line {opening_line} through line {history.purchases[run.last].line} "
       + "come to {units.fuel(fuel)}{omitted}.",
     "From line {opening_line} to line {history.purchases[run.closing].line} is "
-      + "{units.distance(distance)}, which burns at most {units.fuel(burned)} at "
-      + "{figure(history.vehicle.worst_economy)} {units.economy_label}.",
-    "Even from empty there was room for {figure(history.capacity)} + {figure(burned)} = "
-      + "{units.fuel(room)}, so that's {units.fuel(fuel - room)} too much.",
+      + "{units.distance(distance)}, {burning_text(history, burned, units)}.",
+    excess_text(history, fuel, burned, units),
   ]
 }
 
@@ -81,12 +91,16 @@ fn overflow_rows(history: History, overflow: Overflow) -> List<Row> {
   for at in max(run.opening, run.last - most_rows_before_last)..=run.last { shown.push(at) }
   if overflow.verdict is :odd_reading(before, _, after) { shown.extend([before, after]) }
   if overflow.verdict is :this_or_earlier(at) { shown.push(at) }
+  run_rows(history, shown, overflow.verdict)
+}
+
+fn run_rows(history: History, take shown: List<Size>, verdict: Verdict) -> List<Row> {
   shown.sort()
   shown.dedup()
 
   var rows = List<Row>()
   for index, at in shown {
-    note = match overflow.verdict {
+    note = match verdict {
       :odd_reading(_, typo, _) if at == typo => odd_note
       :unclear(suspects) if suspects.has(at) => doubtful_note
       else => if history.exceeds_tank(at) { "(over the tank, not counted)" } else { "" }
@@ -97,6 +111,34 @@ fn overflow_rows(history: History, overflow: Overflow) -> List<Row> {
   }
 
   rows
+}
+
+// This follows the word "in".
+fn reach_text(pace: Pace, elapsed: Duration, units: Units) -> Text {
+  "{figure(in_minutes(elapsed))} min, plus {pace.slack} for the clocks, the most at "
+    + "{pace.top_speed} {units.speed_label} is {units.distance(pace.reach(elapsed))}"
+}
+
+fn too_soon_flag(history: History, found: TooSoon, units: Units) -> Flag {
+  pace = history.pace else panic("nothing is too soon without a top speed")
+  (first, purchase) = (history.purchases[found.opening], found.purchase)
+  elapsed = purchase.time - first.time
+  fuel = history.fuel_through(found.opening, found.place - 1) + purchase.quantity
+  burned = pace.most_burned(elapsed, history.vehicle.worst_economy)
+  var shown: List<Size> = [found.opening]
+  for at in max(found.opening, found.place - most_rows_before_last)..found.place { shown.push(at) }
+  Flag {
+    kind: :impossible,
+    lines: [purchase.line],
+    title: "too soon to have made room",
+    reasons: [
+      "The purchases from line {first.line} through line {purchase.line} "
+        + "come to {units.fuel(fuel)}.",
+      "In {reach_text(pace, elapsed, units)}, {burning_text(history, burned, units)}.",
+      excess_text(history, fuel, burned, units),
+    ],
+    rows: run_rows(history, shown, :impossible) + [Row { purchase }],
+  }
 }
 
 fn agreement_text(history: History, from: Size, to: Size, units: Units) -> Text {
@@ -263,6 +305,7 @@ fn flag_for(history: History, finding: Finding, units: Units) -> Flag {
 
   match finding {
     :over_tank(at) => over_tank_flag(history, at, units)
+    :too_soon(found) => too_soon_flag(history, found, units)
     :no_room(overflow) => no_room_flag(history, overflow, units)
     :swipe(run) => swipe_flag(history, run, units)
     :quick_pair(later) => quick_pair_flag(history, later, units)
@@ -377,6 +420,7 @@ fn Report.add_section(
       @sections + [
         Section {
           history: none,
+          screening: none,
           findings: [],
           heading: @text.bytes[start..middle],
           flags: [@text.bytes[middle..]],
@@ -386,13 +430,25 @@ fn Report.add_section(
     return
   }
 
-  history = History(listed, card.purchases, settings)
-  findings = audit.audit(history)
+  unscreened = History(listed, card.purchases, settings)
+  spec whole = unscreened
+  screened = screen(unscreened)
+  history = screened.remaining
+  findings = audit.all_findings(screened)
   if not findings.is_empty() { @add_heading(heading(history, units)) }
-  spec var section = Section { history, findings, heading: @text.bytes[start..], flags: [] }
+  spec var section = Section {
+    history: whole,
+    screening: screened,
+    findings,
+    heading: @text.bytes[start..],
+    flags: [],
+  }
+
   for index, finding in findings {
     invariant @text.bytes == (old @text).bytes + section.text() and @sections == old @sections
-    invariant section.history == history and section.findings == findings
+    invariant section.history == whole
+      and section.screening == screened
+      and section.findings == findings
     invariant section.flags.size == index and @kinds.size == old @kinds.size + index
     invariant every i in 0..index {
       is_headed(section.flags[i], label_for(findings[i]), lines_for(history, findings[i]))

@@ -15,9 +15,20 @@ fn expect_figures(vehicle: Vehicle, stops: [(Quantity, Reading?)], tolerance: To
     })
   }
 
-  history = History(vehicle, purchases, Settings { tolerance })
-  for finding in audit.audit(history) {
-    flag = flag_for(history, finding, :us)
+  expect_figures_in(screen(History(Vehicle { ..vehicle, top_speed: none }, purchases, Settings {
+    tolerance,
+  })))
+
+  expect_figures_in(screen(History(vehicle, purchases, Settings {
+    tolerance,
+    top_speed: 75,
+    slack: 15,
+  })))
+}
+
+fn expect_figures_in(screened: Screening) {
+  for finding in audit.all_findings(screened) {
+    flag = flag_for(screened.remaining, finding, :us)
     expect not flag.lines.is_empty()
     expect flag.lines.all(line => flag.rows.any(row => row.purchase.line == line))
     expect finding is :unreadable(_)

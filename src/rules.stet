@@ -31,7 +31,7 @@ pub spec fn calls_out(finding: Finding, at: Int) -> Bool {
     :no_room(overflow) => overflow.calls_out(at)
     :swipe(run) => run.last == at
     :quick_pair(later) => later - 1 == at or later == at
-    :unreadable(_) | :dispute(_) | :jump(_, _) => false
+    :too_soon(_) | :unreadable(_) | :dispute(_) | :jump(_, _) => false
   }
 }
 
@@ -55,7 +55,7 @@ pub spec fn sets_aside(finding: Finding, at: Int) -> Bool {
     :unreadable(unreadable) => unreadable == at
     :dispute(dispute) => any suspect in dispute.suspects { suspect == at }
     :no_room(overflow) => overflow.verdict.blames(at)
-    :over_tank(_) | :swipe(_) | :quick_pair(_) | :jump(_, _) => false
+    :over_tank(_) | :too_soon(_) | :swipe(_) | :quick_pair(_) | :jump(_, _) => false
   }
 }
 

@@ -45,6 +45,6 @@ pub fn suspects_of(finding: Finding) -> List<Size> {
     :dispute(dispute) => dispute.suspects
     :no_room(overflow) => overflow.verdict.suspects()
     :unreadable(at) => [at]
-    :over_tank(_) | :swipe(_) | :quick_pair(_) | :jump(_, _) => []
+    :over_tank(_) | :too_soon(_) | :swipe(_) | :quick_pair(_) | :jump(_, _) => []
   }
 }

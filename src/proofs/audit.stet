@@ -264,6 +264,7 @@ spec fn is_well_formed(standings: [Standing], finding: Finding) -> Bool {
       and are_in_a_row(standings, dispute.suspects, dispute.before else -1)
       and dispute.odd == dispute.suspects.filter(at => standings.get(at) == :odd)
     :unreadable(at) => standings.get(at) == :unreadable
+    :too_soon(_) => false
     :over_tank(_) | :no_room(_) | :swipe(_) | :quick_pair(_) | :jump(_, _) => true
   }
 }

@@ -4,7 +4,7 @@ part of report
 
 spec fn label_for(finding: Finding) -> Str {
   match finding {
-    :over_tank(_) => "IMPOSSIBLE"
+    :over_tank(_) | :too_soon(_) => "IMPOSSIBLE"
     :no_room(overflow) => match overflow.verdict {
       :impossible => "IMPOSSIBLE"
       :unclear(_) | :this_or_earlier(_) => "UNCLEAR"
@@ -24,6 +24,7 @@ spec fn label_for(finding: Finding) -> Str {
 // The lines of the purchases file that the finding's flag has to name.
 spec fn lines_for(history: History, finding: Finding) -> [Int] {
   named: [Int] = match finding {
+    :too_soon(found) => return [found.purchase.line]
     :over_tank(at) | :unreadable(at) | :jump(_, at) => [at]
     :no_room(overflow) => match overflow.verdict {
       :impossible | :unclear(_) => [overflow.run.last]
@@ -51,6 +52,7 @@ spec fn is_headed(text: [u8], label: Str, lines: [Int]) -> Bool {
 // What was found for one vehicle, and the text that it added to the report.
 pub spec data Section {
   history: History?,  // none if the vehicle isn't listed
+  screening: Screening?,
   findings: [Finding],
   heading: [u8],
   flags: [[u8]],
@@ -62,12 +64,14 @@ pub spec fn Section.text(self) -> [u8] { @heading + @flags.flat_map(flag => flag
 // that isn't listed has one flag.
 pub spec fn Section.reports_on(self, vehicle: Vehicle?, card: Card, settings: Settings) -> Bool {
   some(listed) = vehicle else return @flags is [flag] and is_headed(flag, "NOT CHECKED", [])
-  some(history) = @history else return false
+  (some(history), some(screened)) = (@history, @screening) else return false
   history.is_of(listed, card.purchases, settings)
-    and audit.audit(history) returns _
-    and audit.audit(history) == @findings
+    and screen(history) returns _
+    and screen(history) == screened
+    and audit.all_findings(screened) returns _
+    and audit.all_findings(screened) == @findings
     and @flags.size == @findings.size
     and every i, finding in @findings {
-      is_headed(@flags[i], label_for(finding), lines_for(history, finding))
+      is_headed(@flags[i], label_for(finding), lines_for(screened.remaining, finding))
     }
 }
