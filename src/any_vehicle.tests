@@ -2,7 +2,7 @@
 // judge is a plain simulation of the tank, which shares no arithmetic with the code.
 import random
 import ./audit { Finding }
-import ./fleet { Distance, DistancePerFuel, Fuel, Vehicle }
+import ./fleet { Distance, DistancePerFuel, Fuel, TopSpeed, Vehicle }
 import ./history { History, Settings, Tolerance }
 import ./input
 import ./report
@@ -19,9 +19,10 @@ data Case {
   best: Int,
   stops: List<Stop>,
   pause: Duration = 24h,
+  top_speed: TopSpeed? = none,
 }
 
-fn Case.settings(self) -> Settings { Settings { tolerance: @tolerance } }
+fn Case.settings(self) -> Settings { Settings { tolerance: @tolerance, top_speed: @top_speed } }
 
 fn Case.capacity(self) -> Int { (@tank * (100 + @tolerance) + 99) / 100 }
 
@@ -161,6 +162,13 @@ test "the flags agree with a simulated tank" (seed: u64) {
   for _ in 0..40 { draw_case(edit rng).expect_rules() }
 }
 
+test "the flags agree with a simulated tank, where readings come too fast" (seed: u64) {
+  var rng = random.new(seed)
+  for _ in 0..20 {
+    Case { ..draw_case(edit rng), pause: 1h, top_speed: draw_amount(edit rng, 2) }.expect_rules()
+  }
+}
+
 test "the drawn histories get every verdict" {
   var rng = random.new(1), verdicts = List<room.Verdict>()
   for _ in 0..200 {
@@ -247,7 +255,7 @@ fn Case.figures(self, left: [Stop], finding: Finding) -> List<Text> {
       if dispute.after is some(at) { shown.push(at) }
       List.filled_by(shown.size - 1, i => @disagreement(shown[i], shown[i + 1]))
     }
-    :too_soon(_) => panic("these cases have no top speed")
+    :too_soon(_) => panic("these cases aren't screened")
     :jump(from, to) => [@disagreement(from, to)]
     :unreadable(at) => ["{@line(at)}  {@time(at)}"]
   }

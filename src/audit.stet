@@ -235,7 +235,7 @@ pub fn audit(history: History) -> List<Finding> {
   }
 
   // An honest history has nothing to flag, if its readings are right and never a tank's range
-  // apart.
+  // apart, or out of reach.
   claim every trip: Trip {
     if is_blameless(history, trip) { result.is_empty() }
   }

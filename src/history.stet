@@ -146,14 +146,15 @@ pub fn History.range(self) -> Distance {
   Distance.units((@capacity.units * @vehicle.best_economy.units).ceil_div(1000))
 }
 
-pub type Disagreement = backward | too_far
+pub type Disagreement = backward | too_far | too_fast
 
 // Why two readings can't both be right, whatever was bought, or none if they can. Each stop may
 // have left the tank full. An unreadable reading disagrees with nothing.
 pub fn History.disagreement(self, from: Size, to: Size) -> Disagreement? {
   distance = (try @purchases[to].reading) - (try @purchases[from].reading)
   if distance < 0 { return :backward }
-  if distance.units > i128(@range().units) * (to - from) { :too_far } else { none }
+  if distance.units > i128(@range().units) * (to - from) { return :too_far }
+  if distance > (try @pace).reach(@elapsed(from, to)) { :too_fast } else { none }
 }
 
 pub fn History.disagree(self, from: Size, to: Size) -> Bool {

@@ -1023,3 +1023,108 @@ test "a long run that's too soon is shortened, without the rows that were taken 
       """)
   })
 }
+
+test "readings that came too fast are tied or singled out, and give a pair no distance"
+    with scenarios {
+  rows = """
+    Van 1,2026-03-01 08:00,20,48000
+    Van 1,2026-03-03 08:00,17,48350
+    Van 1,2026-03-03 08:05,10,48500
+    Van 1,2026-03-05 08:00,15,48800
+    Van 2,2026-03-03 06:00,10,17000
+    Van 2,2026-03-03 09:00,8,17150
+    Van 2,2026-03-03 11:45,7,17580
+    Van 2,2026-03-05 08:00,15,17650
+    """
+  expect_report_with(
+    vans,
+    rows,
+    "--top-speed 75",
+    """
+      Van 1: tank 25 gal (26.25 with tolerance), 15 to 25 mpg
+
+        UNCLEAR, lines 3, 4: these readings can't all be right
+          From line 3 to line 4 is 150 mi, but in 5 min, plus 15 for the clocks, the most at 75 mph is 25 mi.
+          Lines 2 and 5 agree with each other, 800 mi apart.
+          The fuel bought with a marked reading still counts.
+            line  time              gal  odometer
+               2  2026-03-01 08:00   20     48000
+               3  2026-03-03 08:00   17     48350  <- may be mistyped
+               4  2026-03-03 08:05   10     48500  <- may be mistyped
+               5  2026-03-05 08:00   15     48800
+
+        UNCLEAR, lines 3, 4: more than a tankful within an hour
+          Lines 3 and 4 come to 27 gal, and their readings don't show how far it was driven.
+          An empty tank takes 26.25 gal, so 0.75 gal had to be burned between them.
+            line  time              gal  odometer
+               3  2026-03-03 08:00   17     48350
+               4  2026-03-03 08:05   10     48500
+
+      Van 2: tank 25 gal (26.25 with tolerance), 15 to 25 mpg
+
+        ODD READING, line 8: probably mistyped
+          From line 7 to line 8 is 430 mi, but in 165 min, plus 15 for the clocks, the most at 75 mph is 225 mi.
+          Lines 7 and 9 agree with each other, 500 mi apart.
+          The fuel bought with a marked reading still counts.
+            line  time              gal  odometer
+               7  2026-03-03 09:00    8     17150
+               8  2026-03-03 11:45    7     17580  <- odd one out
+               9  2026-03-05 08:00   15     17650
+
+      8 purchases for 2 vehicles. Flags: 2 unclear, 1 odd reading.
+      """,
+  )
+}
+
+test "a second swipe's run reaches back past a reading that came too fast" with scenarios {
+  rows = """
+    Van 1,2026-03-01 08:00,20,48000
+    Van 1,2026-03-03 08:00,10,48100
+    Van 1,2026-03-03 08:05,10,48140
+    Van 1,2026-03-06 08:00,10,48500
+    """
+  expect_report_with(
+    vans,
+    rows,
+    "--top-speed 75",
+    """
+      Van 1: tank 25 gal (26.25 with tolerance), 15 to 25 mpg
+
+        ODD READING, line 4: probably mistyped
+          From line 3 to line 4 is 40 mi, but in 5 min, plus 15 for the clocks, the most at 75 mph is 25 mi.
+          Lines 3 and 5 agree with each other, 400 mi apart.
+          The fuel bought with a marked reading still counts.
+            line  time              gal  odometer
+               3  2026-03-03 08:00   10     48100
+               4  2026-03-03 08:05   10     48140  <- odd one out
+               5  2026-03-06 08:00   10     48500
+
+        UNCLEAR, line 4: no room for this purchase, unless a reading is mistyped
+          The purchases from line 2 through line 4 come to 40 gal.
+          From line 2 to line 4 is 140 mi, which burns at most 9.334 gal at 15 mpg.
+          Even from empty there was room for 26.25 + 9.334 = 35.584 gal, so that's 4.416 gal too much.
+          One of those two readings is already in doubt, so the fuel still counts.
+            line  time              gal  odometer
+               2  2026-03-01 08:00   20     48000
+               3  2026-03-03 08:00   10     48100
+               4  2026-03-03 08:05   10     48140
+
+      4 purchases for 1 vehicle. Flags: 1 unclear, 1 odd reading.
+      """,
+  )
+}
+
+test "readings may be just their reach apart, and beyond that they can be a jump" with scenarios {
+  (stops, expected) = each(
+    ("1@1000 1@1018.667", ""),
+    ("1@1000 1@1018.668", "UNCLEAR, lines 2, 3"),
+    ("1@999 1@1000 1@1100 1@1101", "ODOMETER JUMP, line 4"),
+  )
+  expect_flags_within_an_hour(stops, expected, "--top-speed 70")
+}
+
+test "readings that are out of range too get the sentence about full tanks" with scenarios {
+  with_purchases("Van 1,2026-03-02 08:00,1,1000\nVan 1,2026-03-02 08:05,1,2000", () => {
+    expect run_command("v.csv p.csv --top-speed 75") == run_command("v.csv p.csv")
+  })
+}

@@ -241,6 +241,11 @@ fn disagreement_text(history: History, from: Size, to: Size, units: Units) -> Te
         + "{tanks.with_noun("full tank", "full tanks")} is {units.distance(history.range() * tanks)}. "
         + "Was fuel bought without the card?"
     }
+    :too_fast => {
+      pace = history.pace else panic("nothing is too fast without a top speed")
+      "{span} is {units.distance(distance)}, but in "
+        + "{reach_text(pace, history.elapsed(from, to), units)}."
+    }
   }
 }
 

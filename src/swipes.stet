@@ -99,7 +99,13 @@ pub fn find_hidden(history: History, overflows: [Overflow]) -> List<Run> {
           >= (reading_at(history, at - 1) - reading_at(history, from)) * 1000
     }
 
-    if outcomes[at] != :unflagged or history.disagree(last_reading, at) { opening = none }
+    // A run reaches back past readings that came too fast, or typing extra miles would hide a
+    // swipe.
+    if outcomes[at] != :unflagged
+        or history.disagreement(last_reading, at) is some(:backward | :too_far) {
+      opening = none
+    }
+
     if purchase.reading is none or outcomes[at] == :refused { continue }
     last_reading = at
     from = opening else {

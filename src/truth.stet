@@ -1,6 +1,7 @@
 // What it means for a history to be innocent, in terms of a real tank and a real road. Only claims
 // use this. Amounts are in thousandths.
 import ./history { History }
+import ./pace { Pace }
 
 // What really happened at each purchase.
 pub spec data Trip {
@@ -51,7 +52,7 @@ pub spec fn explains(history: History, trip: Trip, typo: Int, first_bad: Int) ->
 }
 
 // Every purchase went in the tank, every reading is true, and the vehicle never went farther
-// between two of them than a full tank could take it.
+// between two of them than a full tank, or its top speed, could take it.
 pub spec fn is_blameless(history: History, trip: Trip) -> Bool {
   could_happen(history, trip) and every at, purchase in history.purchases {
     trip.pumped[at] == purchase.quantity.units
@@ -73,12 +74,39 @@ pub spec fn reading_at(history: History, at: Int) -> Int {
 }
 
 // Whether the odometer goes back, or on by more than a full tank's range for each stop.
-pub spec fn readings_disagree(history: History, from: Int, to: Int) -> Bool {
+pub spec fn is_out_of_range(history: History, from: Int, to: Int) -> Bool {
   driven = reading_at(history, to) - reading_at(history, from)
   range = (history.capacity.units * history.vehicle.best_economy.units).ceil_div(1000)
   has_reading(history, from)
     and has_reading(history, to)
     and not (0 <= driven <= range * (to - from))
+}
+
+// In microseconds.
+pub spec fn time_at(history: History, at: Int) -> Int {
+  if 0 <= at < history.purchases.size { history.purchases[at].time.micros() } else { 0 }
+}
+
+const micros_per_minute = 60_000_000
+const micros_per_hour = 60 * micros_per_minute
+
+// The reach between two purchases, times the microseconds in an hour, so that nothing is rounded.
+spec fn scaled_reach(history: History, pace: Pace, from: Int, to: Int) -> Int {
+  micros = time_at(history, to) - time_at(history, from) + pace.slack * micros_per_minute
+  micros * pace.top_speed * 1000
+}
+
+// Whether the later reading is more than the reach on, once that's rounded up.
+spec fn is_out_of_reach(history: History, from: Int, to: Int) -> Bool {
+  driven = reading_at(history, to) - reading_at(history, from)
+  has_reading(history, from)
+    and has_reading(history, to)
+    and history.pace is some(pace)
+    and (driven - 1) * micros_per_hour >= scaled_reach(history, pace, from, to)
+}
+
+pub spec fn readings_disagree(history: History, from: Int, to: Int) -> Bool {
+  is_out_of_range(history, from, to) or is_out_of_reach(history, from, to)
 }
 
 // The positions of the readings that are numbers. A reading's neighbors are the ones beside it
@@ -127,12 +155,13 @@ pub spec fn has_room_for(history: History, fuel: Int, from: Int, to: Int) -> Boo
 }
 
 // Whether the purchase came less than an hour after the previous one, and the two don't fit between
-// the readings that were typed with them, which are in order.
+// the readings that were typed with them, which are in order and in range. They may be out of
+// reach.
 pub spec fn is_second_swipe(history: History, at: Int) -> Bool {
   has_reading(history, at - 1)
     and has_reading(history, at)
     and not history.is_hour_after_previous(at)
-    and not readings_disagree(history, at - 1, at)
+    and not is_out_of_range(history, at - 1, at)
     and not has_room_for(history, history.counted(at - 1) + history.counted(at), at - 1, at)
 }
 
