@@ -37,6 +37,8 @@ Rules 1, 2 and 4 take the top speed and the slack as true.
   to a thousandth. So the fuel comes from the exact reach, and not from the one that's shown. Times are
   read to the microsecond.
 - Two readings that are both out of range and out of reach get the sentence about full tanks.
+- Lack of room that one typo would explain is UNCLEAR, and not an ODD READING, if the readings on either
+  side of that typo are out of each other's reach.
 - "ODD READING, line 4: mistyped, or else line 6 had no room" is listed at line 6's place.
 - A fill with no room that one typo would explain isn't impossible. It's flagged with its figures, as
   UNCLEAR or as an ODD READING, as a vehicle's latest purchase usually is.

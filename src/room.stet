@@ -199,7 +199,10 @@ fn Conflict.verdict(self, history: History, stretch: [Size], vouched: [Bool]) ->
       and @try_typo(history, typo) == :borne_out
       and not history.is_soon_after_previous(@last) {
     index = stretch.partition_point(at => at < typo)
-    if 0 < index < stretch.size - 1 {
+
+    // Each step of a stretch gets the slack, so readings two steps apart can still be out of reach.
+    if 0 < index < stretch.size - 1
+        and not history.disagree(stretch[index - 1], stretch[index + 1]) {
       return :odd_reading(stretch[index - 1], typo, stretch[index + 1])
     }
   }

@@ -1,3 +1,4 @@
+import ./history { Settings }
 import ./samples { van_history }
 
 // The positions of the purchases that have no room.
@@ -126,4 +127,13 @@ test "a reading is set aside whichever flag marks it, even a later one" {
   expect verdicts("16@10100 22@10100 6@10100") == [(1, :impossible)]
   expect verdicts("16@10100 22@10100 6@10100 15@10100")
     == [(1, :this_or_earlier(0)), (3, :unclear([0, 3]))]
+}
+
+test "a typo isn't singled out by neighbors that are out of each other's reach" {
+  // The van can go 300 miles in one hour plus the slack, but only 360 in two.
+  (last, verdict) = each(("10360", Verdict.odd_reading(1, 2, 3)), ("10361", Verdict.unclear([2])))
+  purchases = samples.spaced(van_history("24@9750 24@10000 15@10100 5@{last}").purchases, 1h)
+  history = History(samples.van(), purchases, Settings { top_speed: 60, slack: 240 })
+  expect find_overflows(history, readings.standings(history)).map(overflow => overflow.verdict)
+    == [verdict]
 }
