@@ -4,14 +4,15 @@ set -eu
 
 printf 'vehicle,tank,min_economy,max_economy\nVan,25,15,25\n' > vehicles.csv
 
-# Takes an awk expression for the reading of purchase i, and the summary that's expected.
+# Takes an awk expression for the reading of purchase i, the summary that's expected, and any
+# options.
 check() {
   awk 'BEGIN {
     print "vehicle,time,quantity,odometer"
     for (i = 0; i < 200000; i++) printf "Van,%d-01-01 08:00,20,%s\n", 2000 + i / 100, '"$1"'
   }' > purchases.csv
   code=0
-  "$PROGRAM" vehicles.csv purchases.csv > out || code=$?
+  "$PROGRAM" vehicles.csv purchases.csv ${3:-} > out || code=$?
   actual="$code $(tail -n 1 out)"
   [ "$actual" = "$2" ] || { echo "readings $1: expected '$2', but got '$actual'"; exit 1; }
 }
@@ -32,3 +33,10 @@ check '(i % 10 == 5 ? "" : (i - int((i + 5) / 10)) * 300)' \
 # are a pair.
 check '(i - int((i + 5) / 10)) * 400 + int((i + 4) / 10) * 300' \
   "1 $all Flags: 40000 unclear, 20000 odd reading."
+
+# With a top speed, only the first of each hundred has room.
+check 'i * 4' "1 $all Flags: 198000 impossible." '--top-speed 75'
+
+# The widest settings make room for 800 gal more, which is forty purchases.
+check '(int(i / 100) * 41 + i % 100) * 300' "1 $all Flags: 118000 impossible." \
+  '--top-speed 500 --clock-slack 1440'
