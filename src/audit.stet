@@ -275,6 +275,9 @@ pub fn audit(history: History) -> List<Finding> {
       == (is_unmeasured_swipe(history, at) and not covers_pair(result, at))
   }
 
+  // Only the screening calls a purchase too soon.
+  claim every finding in result { finding is not :too_soon(_) }
+
   prove every trip: Trip, typo: Size, first_bad: Size {
     if explains(history, trip, typo, first_bad) { agree_except(history, typo, first_bad) }
   } by {
@@ -306,6 +309,12 @@ pub fn audit(history: History) -> List<Finding> {
 // The audit of the remaining purchases, with those that came too soon at their places. The sort is
 // stable, so each comes before the findings at the next purchase.
 pub fn all_findings(screening: Screening) -> List<Finding> {
+  claim is_permutation(
+    result,
+    screening.too_soon.map(found => Finding.too_soon(found)) + audit(screening.remaining),
+  )
+  claim if screening.too_soon.is_empty() { result == audit(screening.remaining) }
+
   of_remaining = audit(screening.remaining)
   if screening.too_soon.is_empty() { return of_remaining }
 

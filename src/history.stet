@@ -91,6 +91,10 @@ pub fn History.new(
 
 // The history as it would be if the file had only the purchases at these positions.
 pub fn History.with_only(self, positions: [Size]) -> History {
+  claim result.vehicle == @vehicle and result.capacity == @capacity and result.pace == @pace
+  claim result.purchases.size == positions.size
+    and every i, at in positions { @purchases.get(at) == result.purchases[i] }
+
   with_totals(@vehicle, @capacity, @pace, positions.map(at => @purchases[at]))
 }
 

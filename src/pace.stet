@@ -15,6 +15,7 @@ const per_millionth = 3600
 
 fn divided_up(amount: i128, divisor: Int) -> Int {
   require divisor > 0
+  claim (result - 1) * divisor < amount <= result * divisor
 
   Int((amount + divisor - 1).floor_div(divisor))
 }

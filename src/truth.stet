@@ -88,10 +88,10 @@ pub spec fn time_at(history: History, at: Int) -> Int {
 }
 
 const micros_per_minute = 60_000_000
-const micros_per_hour = 60 * micros_per_minute
+pub const micros_per_hour = 60 * micros_per_minute
 
 // The reach between two purchases, times the microseconds in an hour, so that nothing is rounded.
-spec fn scaled_reach(history: History, pace: Pace, from: Int, to: Int) -> Int {
+pub spec fn scaled_reach(history: History, pace: Pace, from: Int, to: Int) -> Int {
   micros = time_at(history, to) - time_at(history, from) + pace.slack * micros_per_minute
   micros * pace.top_speed * 1000
 }
@@ -175,6 +175,40 @@ pub spec fn is_unmeasured_swipe(history: History, at: Int) -> Bool {
     and (not has_reading(history, at - 1)
       or not has_reading(history, at)
       or readings_disagree(history, at - 1, at))
+}
+
+// How far over the run from `earlier[opening]` through the purchase at `at` is, before rounding. It
+// has just the purchases in `earlier`. The scale is the worst economy times an hour's microseconds.
+pub spec fn excess(history: History, earlier: [Int], opening: Int, at: Int) -> Int {
+  (some(pace), some(first)) = (history.pace, earlier.get(opening)) else return 0
+  fuel = earlier[opening..].sum(other => history.counted(other)) + history.counted(at)
+  (fuel - history.capacity.units) * history.vehicle.worst_economy.units * micros_per_hour
+    - scaled_reach(history, pace, first, at) * 1000
+}
+
+// The fuel burned is rounded up, so a run has to be over by a whole thousandth.
+pub spec fn is_over(history: History, earlier: [Int], opening: Int, at: Int) -> Bool {
+  excess(history, earlier, opening, at) >= history.vehicle.worst_economy.units * micros_per_hour
+}
+
+spec fn is_too_soon_after(history: History, earlier: [Int], at: Int) -> Bool {
+  0 <= at < history.purchases.size
+    and history.purchases[at].quantity <= history.capacity
+    and any opening in 0..earlier.size { is_over(history, earlier, opening, at) }
+}
+
+// The positions before `end` of the purchases that aren't too soon.
+pub spec fn remaining_before(history: History, end: Int) -> [Int] {
+  claim every at in result { 0 <= at < end }
+  claim if history.pace is none and end >= 0 { result == range_list(0, end) }
+
+  if end <= 0 { return [] }
+  earlier = remaining_before(history, end - 1)
+  if is_too_soon_after(history, earlier, end - 1) { earlier } else { earlier + [end - 1] }
+}
+
+pub spec fn is_too_soon(history: History, at: Int) -> Bool {
+  is_too_soon_after(history, remaining_before(history, at), at)
 }
 
 // Whether the usable readings never go back, apart from the one at `typo`.
