@@ -5,6 +5,7 @@ part proofs/screening
 import ./fleet { Fuel, Purchase }
 import ./history { History }
 import ./pace { Pace }
+import ./truth { Trip, could_happen, stays_within_reach, went_in }
 import ./truth {
   excess, is_over, is_too_soon, micros_per_hour, remaining_before, scaled_reach, time_at,
 }
@@ -41,6 +42,15 @@ pub fn screen(take history: History) -> Screening {
     result.remaining == old history and result.too_soon.is_empty()
   }
 
+  // Nor does it if the purchases are good, whatever was typed. So all that the audit claims of an
+  // honest history, or of one with a typo, still holds.
+  claim every trip: Trip {
+    if is_honest(old history, trip) {
+      result.remaining == old history and result.too_soon.is_empty()
+    }
+  }
+
+  proof honest_is_never_too_soon(history)
   pace = history.pace else return Screening { remaining: history, too_soon: [] }
   var kept = List<Size>(), too_soon = List<TooSoon>()
 

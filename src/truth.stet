@@ -35,6 +35,11 @@ spec fn leg_could_happen(history: History, trip: Trip, at: Int) -> Bool {
   0 <= driven and burned * history.vehicle.worst_economy.units <= driven * 1000
 }
 
+// Whether all of the purchase's fuel that counts went in the tank.
+pub spec fn went_in(history: History, trip: Trip, at: Int) -> Bool {
+  0 <= at < trip.pumped.size and trip.pumped[at] >= history.counted(at)
+}
+
 // Whether what was typed at this purchase is what the odometer showed.
 pub spec fn is_true(history: History, trip: Trip, at: Int) -> Bool {
   has_reading(history, at)
@@ -94,6 +99,17 @@ pub const micros_per_hour = 60 * micros_per_minute
 pub spec fn scaled_reach(history: History, pace: Pace, from: Int, to: Int) -> Int {
   micros = time_at(history, to) - time_at(history, from) + pace.slack * micros_per_minute
   micros * pace.top_speed * 1000
+}
+
+// The vehicle never went beyond its reach, from any purchase to any later one.
+pub spec fn stays_within_reach(history: History, trip: Trip) -> Bool {
+  pace = history.pace else return true
+  every from in 0..trip.odometer.size {
+    every to in from + 1..trip.odometer.size {
+      (trip.odometer[to] - trip.odometer[from]) * micros_per_hour
+        <= scaled_reach(history, pace, from, to)
+    }
+  }
 }
 
 // Whether the later reading is more than the reach on, once that's rounded up.
