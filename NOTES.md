@@ -4,6 +4,9 @@
 - **Can a purchase that's too soon be rule 8's "previous purchase"?** It's taken not to be, since every
   other flag is what it would be if that row were blank. So lack of room 20 minutes after one, but an
   hour or more after the last remaining purchase, can be just an ODD READING.
+- **Should a second swipe across a too-fast jump have its own wording?** It gets the usual "One of those
+  two readings is already in doubt", though a jump marks neither, and the jump's flag still says that
+  its two sides were checked separately.
 
 ## Rules that must always hold
 1. Where one mistyped odometer reading is the only fault, no purchase is called impossible.
@@ -67,7 +70,8 @@ Rules 1, 2 and 4 take the top speed and the slack as true.
 - A new purchase can turn an earlier IMPOSSIBLE into an UNCLEAR, if its flag marks an earlier reading.
 - One or two stray readings in a row are typos. Three that agree with each other are a jump, and so
   are two at either end of a history.
-- Purchases on either side of a jump are checked separately.
+- Purchases on either side of a jump are checked separately, apart from a second swipe across one that
+  only came too fast.
 - Vehicle names match whatever their case or surrounding spaces. The report goes by name.
 - Purchases with the same time keep the file's order. A repeated row is two purchases.
 - Every time needs a time of day. Either all of a file's times have a UTC offset, or none does.

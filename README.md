@@ -19,6 +19,11 @@ That finds a mistyped reading for Van 1, and this for Van 2:
            6  2026-03-07 12:40    21     17425
 
 - `--tolerance PERCENT` is how much more than its stated size a tank may take. It's 5 by default.
+- `--top-speed SPEED` is the fastest that any vehicle goes, from 1 to 500 mph or km/h. There's none by
+  default.
+- `--clock-slack MINUTES` allows for the pumps' clocks, from 0 to 1440. It's 15 by default. Use 75 for
+  local times that cross a time zone or a clock change, and 1440 where a day's purchases all have one
+  time.
 - `--metric` labels the figures as liters and kilometers. Nothing is converted.
 - It exits with 0 if there's nothing to flag, 1 if there is, and 2 if it couldn't do the check.
 
@@ -29,13 +34,13 @@ skipped, before or after the header, and still counts in the line numbers.
 
 | File | Columns |
 |-|-|
-| Vehicles | `vehicle`, `tank`, `min_economy`, `max_economy`. Economy is mpg or km/L, never L/100 km. |
+| Vehicles | `vehicle`, `tank`, `min_economy`, `max_economy`. Economy is mpg or km/L, never L/100 km. An optional `top_speed`, a whole number, overrides `--top-speed` unless the cell is blank. |
 | Purchases, in any order | `vehicle`, `time`, `quantity`, `odometer`. A time is like `2026-03-01 14:30` or `2026-03-01T14:30:00-05:00`. Seconds are optional, with or without an offset. |
 
 ## The flags
 | Flag | What it means |
 |-|-|
-| IMPOSSIBLE | The purchase is bigger than the tank. Or it had no room, even from an empty tank at the worst economy, and neither a single typo nor one earlier purchase with a set-aside reading explains that. Call about these first, and about the purchases listed with them. |
+| IMPOSSIBLE | The purchase is bigger than the tank, or came too soon. Or it had no room, even from an empty tank at the worst economy, and neither a single typo nor one earlier purchase with a set-aside reading explains that. Call about these first, and about the purchases listed with them. |
 | UNCLEAR | Something is wrong, and there are several equally good explanations: either of two readings, a reading or a purchase, or either of two purchases. All are shown. Or two purchases make more than a tankful within an hour, as below. |
 | ODD READING | This reading doesn't fit the ones around it, or isn't a number. If it might instead be a purchase with no room, the flag says so. |
 | ODOMETER JUMP | The readings leap and carry on from there, as with a new odometer or missing purchases. |
@@ -50,13 +55,36 @@ UNCLEAR flag can mark a good reading beside the typo.
 Two purchases in a row are UNCLEAR, as "more than a tankful within an hour", if they're less than an
 hour apart, exceed the tank plus the tolerance together though neither does alone, and have readings
 that give no distance: one is blank or unusable, or the later goes back, or is more than a full
-tank's range on. That flag is left out if an IMPOSSIBLE or UNCLEAR flag for lack of room already
-names the later one in its headline, or if the earlier one had no room and its fuel no longer counts.
+tank's range or their reach on. That flag is left out if an IMPOSSIBLE or UNCLEAR flag for lack of room
+already names the later one in its headline, or if the earlier one had no room and its fuel no longer
+counts.
+
+## With a top speed
+The *reach* between two purchases is the distance at top speed, in the time between them plus the slack.
+
+- **A purchase is too soon,** and IMPOSSIBLE, if the fuel from some earlier purchase through it exceeds
+  the tank plus the tolerance, plus what their reach burns at the worst economy. This check comes first,
+  goes in order of time and ignores readings. Every other flag is what it would be if that row were a
+  blank line. A purchase that's bigger than the tank is never too soon, and its fuel doesn't count.
+- **Two readings disagree** if the later is more than their reach on, as they do if they're more than a
+  tank's range apart. But a second swipe that has no room even by the typed distance stays UNCLEAR.
 
 ## What's proved and what's tested
 The proofs cover any vehicle, tolerance and history, whenever the check finishes. The claims are at
-the top of `audit` in src/audit.stet, `report` in src/report.stet, and `run` and `main` in
-src/main.stet. Fuel "fits" if an empty tank, plus what the worst economy burns, has room for it.
+the top of `screen` in src/screening.stet, `audit` and `all_findings` in src/audit.stet, `report` in
+src/report.stet, and `run` and `main` in src/main.stet, and in the public lemmas of
+src/proofs/screening.stet. Fuel "fits" if an empty tank, plus what the worst economy burns, has room
+for it.
+
+**The right purchases are too soon.**
+- A purchase is too soon in exactly the cases given above. The run that's chosen for its flag is the one
+  that's most over, and the shortest if tied.
+- Nothing typed for the odometer changes which purchases are too soon.
+- No starting level and no driving within reach explains such a run, whatever other purchases were bad.
+- If the purchases are good and the vehicle stayed within reach, none is too soon. Nor is any if the
+  vehicle has no top speed.
+- All the other findings are those of the history without them. So the next three lists are about the
+  purchases that remain.
 
 **Nobody is blamed without cause.**
 - A purchase is flagged as bigger than the tank exactly when it exceeds the tank plus the tolerance.
@@ -71,7 +99,7 @@ src/main.stet. Fuel "fits" if an empty tank, plus what the worst economy burns, 
 - No purchase is IMPOSSIBLE for lack of room if it would fit without one earlier purchase whose
   reading is set aside.
 - There's nothing to flag if every purchase went in the tank, and the readings are all right and
-  never more than a tank's range apart.
+  never more than a tank's range, or their reach, apart.
 
 **No overflow is missed, or let off without cause.**
 - Between any two readings that aren't flagged, with no jump between them, all the fuel fits, apart
@@ -85,12 +113,13 @@ src/main.stet. Fuel "fits" if an empty tank, plus what the worst economy burns, 
 - Lack of room that's found less than an hour after the previous purchase is never put down to just
   an odd reading.
 - If two purchases in a row are under an hour apart, and don't fit between their own readings, which
-  are in order and in range, then one is IMPOSSIBLE or UNCLEAR, even if a reading is set aside. For a
-  longer run with a set-aside reading, that's only tested.
+  are in order and in range, then one is IMPOSSIBLE or UNCLEAR, even if a reading is set aside or
+  out of reach. For a longer run with a set-aside reading, that's only tested.
 - If two purchases in a row make more than a tankful within an hour, and their readings give no
   distance, then an IMPOSSIBLE or UNCLEAR flag names at least one of them. They get the flag for that
   in exactly the cases given above.
- reading is singled out.**
+
+**The odd reading is singled out.** Here, two readings that are out of reach count as out of range.
 - A reading is singled out if it's out of order or range with both its neighbors, or with the nearest
   two on one side, while the others, up to three on each side, follow on from each other. Its
   neighbors aren't flagged as out of order or range.
@@ -98,9 +127,9 @@ src/main.stet. Fuel "fits" if an empty tank, plus what the worst economy burns, 
 - A reading is flagged as unusable exactly when it was read as unusable.
 
 **The report says what was found.**
-- Every vehicle's purchases are checked in order of time, with its own tank and the chosen tolerance.
-  Each finding gets one flag, which begins with the right label and lines. An unlisted vehicle gets
-  NOT CHECKED.
+- Every vehicle's purchases are checked in order of time, with its own tank, the chosen tolerance and
+  slack, and its own top speed or else the chosen one. Each finding gets one flag, which begins with the
+  right label and lines. An unlisted vehicle gets NOT CHECKED.
 - That report is what's printed. The exit code is then 1 if it has a flag, and 0 if it has none. If a
   file can't be used or the report can't be written, it's 2.
 
@@ -110,7 +139,8 @@ tank and sums that are done separately:
   blank line changes only line numbers
 - all of a flag after its label and lines, including its figures and marked rows, and the headings
   and the summary
-- the order of a vehicle's flags, and that the gaps between times never change what's IMPOSSIBLE
+- the order of a vehicle's flags, and that with no top speed, the gaps between times never change what's
+  IMPOSSIBLE and the slack changes nothing
 - ties between readings, typos within three readings of each other, and where a jump falls
 - who is blamed when there are several typos, or from just before a bad purchase on. A typo can get a
   good purchase called impossible if there's another typo or a bad purchase in or next to its run.
