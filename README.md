@@ -119,7 +119,7 @@ for it.
   distance, then an IMPOSSIBLE or UNCLEAR flag names at least one of them. They get the flag for that
   in exactly the cases given above.
 
-**The odd reading is singled out.** Here, two readings that are out of reach count as out of range.
+**The right reading is singled out.** Here, two readings that are out of reach count as out of range.
 - A reading is singled out if it's out of order or range with both its neighbors, or with the nearest
   two on one side, while the others, up to three on each side, follow on from each other. Its
   neighbors aren't flagged as out of order or range.
