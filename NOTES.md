@@ -1,12 +1,11 @@
 # Notes
 
 ## Open questions
-- **Can a purchase that's too soon be rule 8's "previous purchase"?** It's taken not to be, since every
-  other flag is what it would be if that row were blank. So lack of room 20 minutes after one, but an
-  hour or more after the last remaining purchase, can be just an ODD READING.
-- **Should a second swipe across a too-fast jump have its own wording?** It gets the usual "One of those
-  two readings is already in doubt", though a jump marks neither, and the jump's flag still says that
-  its two sides were checked separately.
+- **Are two fuel purchases still "in a row" with a car wash between them?** They're taken to be, though a
+  purchase of 0 gal would part them. Otherwise buying a wash would hide a second swipe from rules 8 and 9.
+- **Should a visit with no fuel count as a purchase for rule 8's hour?** It does, like a purchase of 0 gal.
+  So lack of room 20 minutes after a wash is UNCLEAR, and not an ODD READING. And if only a wash's reading
+  shows a second swipe, the flag's "no room for this purchase" names the wash.
 
 ## Rules that must always hold
 1. Where one mistyped odometer reading is the only fault, no purchase is called impossible.
@@ -29,10 +28,21 @@
 13. A purchase is too soon only if no starting fuel level and no driving within reach could explain it.
 14. A vehicle with no top speed has no purchase that's too soon and no reading that came too fast, so
     neither the slack nor another vehicle's top speed changes its flags.
+15. The quantity on a row that isn't fuel never changes the report.
+16. Without `--not-fuel`, every row is fuel, and a `product` column is ignored.
 
-Rules 1, 2 and 4 take the top speed and the slack as true.
+Rules 1, 2 and 4 take the top speed and the slack as true. In rules 1 and 4, a reading is still one
+reading when its visit's other products repeat it. In rule 9, the two are fuel, whatever else was bought
+between them.
 
 ## Other rules
+- Rows are one visit if they have the same vehicle, moment and reading, however those are written.
+  Unusable readings have to be typed alike. Another reading at the same time is another visit.
+- A row that only repeats its visit's reading is in no flag's table or "(N more)", except for NOT CHECKED.
+- A visit whose fuel all came too soon is a visit with no fuel, so its other products still give its reading.
+- A purchase that's too soon is nobody's previous purchase, in rule 8.
+- A second swipe across a jump that only came too fast gets the usual "One of those two readings is
+  already in doubt", though a jump marks neither.
 - A flag for a purchase that's too soon shows the run that's most over before rounding, and the shortest
   if tied. It marks no reading, and goes at its purchase's place. The summary counts it as impossible,
   and still counts the purchase.
@@ -73,10 +83,10 @@ Rules 1, 2 and 4 take the top speed and the slack as true.
 - Purchases on either side of a jump are checked separately, apart from a second swipe across one that
   only came too fast.
 - Vehicle names match whatever their case or surrounding spaces. The report goes by name.
-- Purchases with the same time keep the file's order. A repeated row is two purchases.
+- Purchases with the same time keep the file's order. A repeated row of fuel is two purchases.
 - Every time needs a time of day. Either all of a file's times have a UTC offset, or none does.
 - A line inside a quoted cell is part of that cell, even if it looks blank.
-- A bad row stops the run, with its line and no report. That includes a negative quantity (a refund)
+- A bad row stops the run, with its line and no report. That includes a negative quantity of fuel (a refund)
   and a vehicle that's listed twice. A bad odometer cell doesn't: it's flagged.
 - A tank is at most 1,000,000 and an economy at most 10,000. A reading above 10^12 is unreadable.
 - A time or a reading that's wider than 40 columns is cut short in the report.
