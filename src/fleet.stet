@@ -27,7 +27,8 @@ pub data Purchase {
   quantity: Quantity,
   reading: Reading?,  // none if what was typed isn't a usable number
   reading_as_typed: Text,
-}
+  is_fuel: Bool = true,  // false for a product that never goes in the tank
+} where is_fuel or quantity == 0
 
 // One vehicle's purchases, oldest first.
 pub data Card { vehicle_name: Text, purchases: List<Purchase> }

@@ -135,9 +135,19 @@ fn parse_time(text: Str) -> Stamp? {
   Stamp { moment: date.at(try time.TimeOfDay.parse(try time_of_day)), has_offset: false }
 }
 
+// `not_fuel` has the keys of the products' names.
+fn is_fuel_row(row: csv.Reader, not_fuel: [Text]) -> Bool {
+  not_fuel.is_empty() or not not_fuel.has(unicode.name_key(cell(row, "product")))
+}
+
+fn fuel_quantity(row: csv.Reader) -> Quantity {
+  parse_quantity(cell(row, "quantity"))
+    else fail bad_cell(row, "quantity", "0 or more, with up to 3 decimals")
+}
+
 // Purchases made at the same time keep the file's order. Ordering them by their readings would let
 // a typo move one.
-pub fn read_cards(text: Str) -> Map<Text, Card> {
+pub fn read_cards(text: Str, not_fuel: [Text] = []) -> Map<Text, Card> {
   claim if succeeds {
     every _, card in result {
       every i in 1..card.purchases.size { card.purchases[i - 1].time <= card.purchases[i].time }
@@ -146,7 +156,10 @@ pub fn read_cards(text: Str) -> Map<Text, Card> {
 
   var cards = Map<Text, Card>()
   var has_offsets: Bool? = none
-  each_row(text, ["vehicle", "time", "quantity", "odometer"], row => {
+  var columns: List<Str> = ["vehicle", "time", "quantity", "odometer"]
+  if not not_fuel.is_empty() { columns.push("product") }
+  not_fuel_keys = not_fuel.map(product => unicode.name_key(product))
+  each_row(text, columns, row => {
     name = vehicle_name(row)
     time_as_written = cell(row, "time")
     stamp = parse_time(time_as_written)
@@ -156,8 +169,8 @@ pub fn read_cards(text: Str) -> Map<Text, Card> {
     }
 
     has_offsets = stamp.has_offset
-    quantity = parse_quantity(cell(row, "quantity"))
-      else fail bad_cell(row, "quantity", "0 or more, with up to 3 decimals")
+    is_fuel = is_fuel_row(row, not_fuel_keys)
+    quantity: Quantity = if is_fuel { fuel_quantity(row) } else { 0 }
 
     // Drivers type the reading, so a bad one is something to report and not a broken file.
     reading_as_typed = cell(row, "odometer")
@@ -171,6 +184,7 @@ pub fn read_cards(text: Str) -> Map<Text, Card> {
       quantity,
       reading,
       reading_as_typed,
+      is_fuel,
     })
   })
 

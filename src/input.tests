@@ -169,3 +169,38 @@ test "a time means the same without its :00 seconds" (hour: Hour, minute: Minute
 test "only the seconds can be left out" {
   expect parse_time(each("2026-03-02T08Z", "2026-03-02T08-05:00", "2026-03-02T08:00.5Z")) is none
 }
+
+const header_with_product = "vehicle,time, Product ,quantity,odometer\n"
+
+test "a row isn't fuel if its whole product matches, whatever the case or spaces" {
+  (product, is_fuel) = each(
+    ("def", false),
+    ("\u{a0}CAR WASH ", false),
+    ("CAFE\u{301}", false),
+    ("", true),
+    ("car", true),
+    ("car  wash", true),
+    ("Diesel with DEF", true),
+  )
+  text = "{header_with_product}a,2026-03-01 08:00,{product},8,100\n"
+  purchase = read_cards(text, ["DEF", " car wash", "café"]).values()[0].purchases[0]
+  expect purchase.is_fuel == is_fuel and purchase.reading == 100
+  expect purchase.quantity == if is_fuel { 8 } else { 0 }
+}
+
+test "the quantity of a row that isn't fuel is never read" (anything: Text) {
+  quantity = each("", "-8", "one", "99999999999999999999", "\"{anything.replace("\"", "\"\"")}\"")
+  start = "{header_with_product}a,2026-03-01 08:00,DEF"
+  expect read_cards("{start},{quantity},100", ["DEF"]) == read_cards("{start},8,100", ["DEF"])
+}
+
+test "a row that isn't fuel still needs a good vehicle and time" {
+  row = each(",2026-03-02 08:00", "a,2026-03-02", "a,2026-03-02T08:00Z")
+  text = "{header_with_product}a,2026-03-01 08:00,Diesel,10,50\n{row},DEF,1,100\n"
+  expect read_cards(text, ["DEF"]) fails BadInput { line: 3, .. }
+}
+
+test "with no names, the product column is ignored" {
+  expect read_cards("{header_with_product}a,2026-03-01 08:00,{each("DEF", "")},8,100\n")
+    == read_cards("{purchases_header}a,2026-03-01 08:00,8,100\n")
+}

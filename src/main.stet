@@ -4,11 +4,15 @@
 import cli
 import io
 import printf
+import unicode
 import ./fleet { TopSpeed }
 import ./history { Settings, Tolerance }
 import ./input
 import ./pace { Slack }
 import ./report
+
+type Names = Text
+  where it.split(',').all(name => not unicode.trim(name).is_empty()), "can't have an empty name"
 
 // Flags fuel card purchases that couldn't have happened, and odometer readings that look mistyped.
 data Options {
@@ -17,6 +21,7 @@ data Options {
   tolerance: Tolerance = 5,  // how much more than its size a tank may take
   top_speed: TopSpeed?,      // the fastest that a vehicle goes, unless it has its own top_speed
   clock_slack: Slack = 15,   // how far apart the pumps' clocks may be
+  not_fuel: Names?,          // products that never go in the tank, separated by commas
   metric: Bool,              // label figures as liters and kilometers, and not gallons and miles
 }
 
@@ -25,7 +30,8 @@ Options is cli.Cli {
   purchases as "PURCHASES",
   tolerance as "--tolerance PERCENT",
   top_speed as "--top-speed SPEED",
-  clock_slack as "--clock-slack MINUTES"
+  clock_slack as "--clock-slack MINUTES",
+  not_fuel as "--not-fuel NAMES"
 }
 
 data Failure { message: Text }
@@ -50,11 +56,12 @@ fn run(options: Options) -> u8 {
       and settings.top_speed == options.top_speed
       and settings.slack == options.clock_slack
       and (any input.read_vehicles(_) returned listed { identical(listed, vehicles) })
-      and any input.read_cards(_) returned bought { identical(bought, cards) }
+      and any input.read_cards(_, _) returned bought { identical(bought, cards) }
   }
 
   vehicles = load(options.vehicles, text => input.read_vehicles(text))
-  cards = load(options.purchases, text => input.read_cards(text))
+  not_fuel = options.not_fuel.map(names => names.split(',').map(name => "{name}")) else []
+  cards = load(options.purchases, text => input.read_cards(text, not_fuel))
   units: report.Units = if options.metric { :metric } else { :us }
   settings = Settings {
     tolerance: options.tolerance,

@@ -1128,3 +1128,66 @@ test "readings that are out of range too get the sentence about full tanks" with
     expect run_command("v.csv p.csv --top-speed 75") == run_command("v.csv p.csv")
   })
 }
+
+const truck_and_van = "vehicle,tank,min_economy,max_economy\nTruck 1,100,5,8\nVan 1,25,15,25\n"
+const not_fuel_option = "--not-fuel 'DEF,reefer,car wash'"
+
+fn with_products(rows: Str, scene: fn()) {
+  purchases = "vehicle,time,product,quantity,odometer\n{rows}\n"
+  scenarios.run(
+    main,
+    autostart: false,
+    files: [("v.csv", truck_and_van), ("p.csv", purchases)],
+    scene,
+  )
+}
+
+test "reefer fuel only counts against the tank without --not-fuel" with scenarios {
+  rows = """
+    Truck 1,2026-03-02 08:00,Diesel,90,50000
+    Truck 1,2026-03-02 08:00,DEF,8,50000
+    Truck 1,2026-03-03 08:00,Diesel,85,50550
+    Truck 1,2026-03-03 08:00,Reefer,40,50550
+    Truck 1,2026-03-04 08:00,Diesel,80,51050
+    Truck 1,2026-03-04 17:00,Car wash,1,51400
+    Truck 1,2026-03-05 08:00,Diesel,88,51600
+    """
+  with_products(rows, () => {
+    expect run_command("v.csv p.csv --top-speed 75 {not_fuel_option}").exit_code == 0
+    counted = """
+      Truck 1: tank 100 gal (105 with tolerance), 5 to 8 mpg
+
+        IMPOSSIBLE, line 5: too soon to have made room
+          The purchases from line 4 through line 5 come to 125 gal.
+          In 0 min, plus 15 for the clocks, the most at 75 mph is 18.75 mi, which burns at most 3.75 gal at 5 mpg.
+          Even from empty there was room for 105 + 3.75 = 108.75 gal, so that's 16.25 gal too much.
+            line  time              gal  odometer
+               4  2026-03-03 08:00   85     50550
+               5  2026-03-03 08:00   40     50550
+
+      7 purchases for 1 vehicle. Flags: 1 impossible.
+      """
+    expect run_command("v.csv p.csv --top-speed 75")
+      == CommandResult { exit_code: 1, stdout: "{counted}\n" }
+  })
+}
+
+test "--not-fuel needs a product column" with scenarios {
+  with_purchases("Van 1,2026-03-02 08:00,20,10000", () => {
+    expect run_command("v.csv p.csv {not_fuel_option}") == CommandResult {
+      exit_code: 2,
+      stderr: "fuelcheck: p.csv, line 1: the header has no column named product\n",
+    }
+  })
+}
+
+test "--not-fuel can't have an empty name" with scenarios {
+  with_products("Van 1,2026-03-02 08:00,Unleaded,20,10000", () => {
+    for names in ["DEF, ,reefer", "", "DEF,", ",DEF", "DEF,\u{a0}"] {
+      expect run_command("v.csv p.csv --not-fuel '{names}'") == CommandResult {
+        exit_code: 2,
+        stderr: "fuelcheck: --not-fuel: can't have an empty name (see --help)\n",
+      }
+    }
+  })
+}
