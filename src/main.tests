@@ -1153,7 +1153,8 @@ test "reefer fuel only counts against the tank without --not-fuel" with scenario
     Truck 1,2026-03-05 08:00,Diesel,88,51600
     """
   with_products(rows, () => {
-    expect run_command("v.csv p.csv --top-speed 75 {not_fuel_option}").exit_code == 0
+    expect run_command("v.csv p.csv --top-speed 75 {not_fuel_option}")
+      == CommandResult { stdout: "7 purchases (3 not fuel) for 1 vehicle. Nothing to flag.\n" }
     counted = """
       Truck 1: tank 100 gal (105 with tolerance), 5 to 8 mpg
 
@@ -1190,4 +1191,121 @@ test "--not-fuel can't have an empty name" with scenarios {
       }
     }
   })
+}
+
+fn expect_report_of_products(rows: Str, options: Str, expected: Str) {
+  with_products(rows, () => {
+    expect run_command("v.csv p.csv {options}")
+      == CommandResult { exit_code: 1, stdout: "{expected}\n" }
+  })
+}
+
+test "a car wash's reading is checked, and its row says that it isn't fuel" with scenarios {
+  expect_report_of_products(
+    """
+      Van 1,2026-03-02 08:00,Unleaded,20,10000
+      Van 1,2026-03-04 08:00,Unleaded,18,10350
+      Van 1,2026-03-05 12:00, CAR WASH ,,1050
+      Van 1,2026-03-06 08:00,Unleaded,19,10700
+      Van 1,2026-03-08 08:00,Unleaded,20,11050
+      """,
+    "--not-fuel 'def, Car Wash'",
+    """
+      Van 1: tank 25 gal (26.25 with tolerance), 15 to 25 mpg
+
+        ODD READING, line 4: probably mistyped
+          From line 3 to line 4 the odometer goes back 9300 mi.
+          From line 4 to line 5 is 9650 mi, but the most on 1 full tank is 656.25 mi. Was fuel bought without the card?
+          Lines 3 and 5 agree with each other, 350 mi apart.
+          The fuel bought with a marked reading still counts.
+            line  time                   gal  odometer
+               3  2026-03-04 08:00        18     10350
+               4  2026-03-05 12:00  not fuel      1050  <- odd one out
+               5  2026-03-06 08:00        19     10700
+
+      5 purchases (1 not fuel) for 1 vehicle. Flags: 1 odd reading.
+      """,
+  )
+}
+
+test "a car wash's reading can rule out a typo" with scenarios {
+  expect_report_of_products(
+    """
+      Van 1,2026-03-02 08:00,Unleaded,20,10000
+      Van 1,2026-03-04 08:00,Unleaded,20,10300
+      Van 1,2026-03-05 08:00,Unleaded,20,10330
+      Van 1,2026-03-06 12:00,Car wash,one,10345
+      """,
+    not_fuel_option,
+    """
+      Van 1: tank 25 gal (26.25 with tolerance), 15 to 25 mpg
+
+        IMPOSSIBLE, line 4: not driven far enough to make room
+          The purchases from line 3 through line 4 come to 40 gal.
+          From line 3 to line 4 is 30 mi, which burns at most 2 gal at 15 mpg.
+          Even from empty there was room for 26.25 + 2 = 28.25 gal, so that's 11.75 gal too much.
+          No single mistyped reading explains this.
+            line  time              gal  odometer
+               3  2026-03-04 08:00   20     10300
+               4  2026-03-05 08:00   20     10330
+
+      4 purchases (1 not fuel) for 1 vehicle. Flags: 1 impossible.
+      """,
+  )
+}
+
+test "a blank product is fuel, and so is one that only contains a name" with scenarios {
+  expect_report_of_products(
+    """
+      Truck 1,2026-03-02 08:00,Reefer,120,50000
+      Truck 1,2026-03-03 08:00,,110,50500
+      Truck 1,2026-03-04 08:00,DEF,-8,50900
+      Truck 1,2026-03-05 08:00,Diesel with DEF,106,51300
+      """,
+    not_fuel_option,
+    """
+      Truck 1: tank 100 gal (105 with tolerance), 5 to 8 mpg
+
+        IMPOSSIBLE, line 3: more than the tank holds
+          An empty tank takes 105 gal, so 110 gal is 5 gal too much.
+            line  time              gal  odometer
+               3  2026-03-03 08:00  110     50500
+
+        IMPOSSIBLE, line 5: more than the tank holds
+          An empty tank takes 105 gal, so 106 gal is 1 gal too much.
+            line  time              gal  odometer
+               5  2026-03-05 08:00  106     51300
+
+      4 purchases (2 not fuel) for 1 vehicle. Flags: 2 impossible.
+      """,
+  )
+}
+
+test "the summary doesn't mention rows that aren't fuel, if there are none" with scenarios {
+  with_products("Van 1,2026-03-02 08:00,Unleaded,20,10000", () => {
+    expect run_command("v.csv p.csv {not_fuel_option}")
+      == CommandResult { stdout: "1 purchase for 1 vehicle. Nothing to flag.\n" }
+  })
+}
+
+test "an unlisted vehicle's rows that aren't fuel are listed and counted" with scenarios {
+  expect_report_of_products(
+    """
+      Bus,2026-03-02 08:00,Diesel,50,100
+      Bus,2026-03-02 08:00,DEF,5,100
+      Van 1,2026-03-02 08:00,Car wash,1,10000
+      """,
+    not_fuel_option,
+    """
+      Bus
+
+        NOT CHECKED: no tank size or economy
+          This vehicle isn't in the vehicles file.
+            line  time                   gal  odometer
+               2  2026-03-02 08:00        50       100
+               3  2026-03-02 08:00  not fuel       100
+
+      3 purchases (2 not fuel) for 2 vehicles. Flags: 1 not checked.
+      """,
+  )
 }

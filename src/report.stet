@@ -368,7 +368,7 @@ fn Flag.text(self, units: Units) -> Text {
     cells.push([
       "{purchase.line}",
       table_cell(purchase.time_as_written),
-      figure(purchase.quantity),
+      if purchase.is_fuel { figure(purchase.quantity) } else { "not fuel" },
       table_cell(purchase.reading_as_typed),
       row.note,
     ])
@@ -483,7 +483,7 @@ pub fn report(
 
   claim result.has_flags() == any section in result.sections { section.flags.size > 0 }
 
-  var report = Report {}, purchase_count = 0
+  var report = Report {}, purchase_count = 0, not_fuel_count = 0
   keys = cards.keys().sorted()
   for index, key in keys {
     invariant report.text.bytes == report.sections.flat_map(section => section.text())
@@ -494,10 +494,12 @@ pub fn report(
 
     card = cards.get(key) else panic("the key came from this map")
     purchase_count += card.purchases.size
+    not_fuel_count += card.purchases.count(purchase => not purchase.is_fuel)
     report.add_section(vehicles.get(key), card, settings, units)
   }
 
-  report.text += "{purchase_count.with_noun("purchase", "purchases")} for "
+  not_fuel = if not_fuel_count > 0 { " ({not_fuel_count.with_commas()} not fuel)" } else { "" }
+  report.text += "{purchase_count.with_noun("purchase", "purchases")}{not_fuel} for "
     + "{cards.size.with_noun("vehicle", "vehicles")}. {tally(report.kinds)}\n"
   report
 }
