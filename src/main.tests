@@ -1309,3 +1309,62 @@ test "an unlisted vehicle's rows that aren't fuel are listed and counted" with s
       """,
   )
 }
+
+test "a typo on every row of its visit is still the odd one out" with scenarios {
+  expect_report_of_products(
+    """
+      Truck 1,2026-03-02 08:00,Diesel,90,50000
+      Truck 1,2026-03-03 08:00,DEF,8,5055
+      Truck 1,2026-03-03 08:00,Diesel,85,5055
+      Truck 1,2026-03-03 08:00,Reefer,40,5055
+      Truck 1,2026-03-04 08:00,Diesel,80,51050
+      """,
+    not_fuel_option,
+    """
+      Truck 1: tank 100 gal (105 with tolerance), 5 to 8 mpg
+
+        ODD READING, line 4: probably mistyped
+          From line 2 to line 4 the odometer goes back 44945 mi.
+          From line 4 to line 6 is 45995 mi, but the most on 1 full tank is 840 mi. Was fuel bought without the card?
+          Lines 2 and 6 agree with each other, 1050 mi apart.
+          The fuel bought with a marked reading still counts.
+            line  time              gal  odometer
+               2  2026-03-02 08:00   90     50000
+               4  2026-03-03 08:00   85      5055  <- odd one out
+               6  2026-03-04 08:00   80     51050
+
+      5 purchases (2 not fuel) for 1 vehicle. Flags: 1 odd reading.
+      """,
+  )
+}
+
+test "a visit whose fuel came too soon still gives its reading" with scenarios {
+  expect_report_of_products(
+    """
+      Truck 1,2026-03-02 08:00,DEF,8,50000
+      Truck 1,2026-03-02 08:00,Diesel,90,50000
+      Truck 1,2026-03-02 08:00,Reefer,40,50000
+      Truck 1,2026-03-02 08:05,Diesel,90,
+      Truck 1,2026-03-02 08:05,DEF,8,
+      """,
+    "--top-speed 75 {not_fuel_option}",
+    """
+      Truck 1: tank 100 gal (105 with tolerance), 5 to 8 mpg
+
+        IMPOSSIBLE, line 5: too soon to have made room
+          The purchases from line 3 through line 5 come to 180 gal.
+          In 5 min, plus 15 for the clocks, the most at 75 mph is 25 mi, which burns at most 5 gal at 5 mpg.
+          Even from empty there was room for 105 + 5 = 110 gal, so that's 70 gal too much.
+            line  time              gal  odometer
+               3  2026-03-02 08:00   90     50000
+               5  2026-03-02 08:05   90
+
+        ODD READING, line 6: the odometer is blank or isn't a usable number
+          The reading was set aside, but not the purchase.
+            line  time                   gal  odometer
+               6  2026-03-02 08:05  not fuel
+
+      5 purchases (3 not fuel) for 1 vehicle. Flags: 1 impossible, 1 odd reading.
+      """,
+  )
+}

@@ -10,6 +10,7 @@ import ./pace { Pace, in_minutes }
 import ./room { Overflow, Run, Verdict }
 import ./rules { calls_out }
 import ./screening { Screening, TooSoon, screen }
+import ./visits { without_repeats }
 
 // These are only labels. Nothing is converted.
 pub table Units | fuel_label: Str | distance_label: Str | economy_label: Str | speed_label: Str {
@@ -437,7 +438,7 @@ fn Report.add_section(
 
   unscreened = History(listed, card.purchases, settings)
   spec whole = unscreened
-  screened = screen(unscreened)
+  screened = without_repeats(screen(unscreened))
   history = screened.remaining
   findings = audit.all_findings(screened)
   if not findings.is_empty() { @add_heading(heading(history, units)) }

@@ -67,7 +67,8 @@ pub spec fn Section.reports_on(self, vehicle: Vehicle?, card: Card, settings: Se
   (some(history), some(screened)) = (@history, @screening) else return false
   history.is_of(listed, card.purchases, settings)
     and screen(history) returns _
-    and screen(history) == screened
+    and without_repeats(screen(history)) returns _
+    and without_repeats(screen(history)) == screened
     and audit.all_findings(screened) returns _
     and audit.all_findings(screened) == @findings
     and @flags.size == @findings.size
