@@ -11,7 +11,7 @@ import ./screening { Screening, TooSoon }
 import ./swipes
 import ./truth { Trip, agree_except, could_happen, explained_readings_agree, explains }
 import ./truth { is_blameless, is_in_line, is_second_swipe, is_unmeasured_swipe }
-import ./truth { readings_disagree, stands_out, usable }
+import ./truth { previous_fuel, readings_disagree, stands_out, usable }
 
 // Readings in a row that aren't trusted, and the trusted ones on either side.
 pub data Dispute {
@@ -265,14 +265,15 @@ pub fn audit(history: History) -> List<Finding> {
   // Nor does typing something that leaves the distance unknown hide a second swipe.
   claim every at in 1..history.purchases.size {
     if is_unmeasured_swipe(history, at) {
-      is_called_out(result, at - 1) or is_called_out(result, at)
+      is_called_out(history, result, previous_fuel(history, at))
+        or is_called_out(history, result, at)
     }
   }
 
   // Such a pair gets a flag of its own exactly when no other does the job.
   claim every at: Size {
     result.has(:quick_pair(at))
-      == (is_unmeasured_swipe(history, at) and not covers_pair(result, at))
+      == (is_unmeasured_swipe(history, at) and not covers_pair(history, result, at))
   }
 
   // Only the screening calls a purchase too soon.

@@ -2,7 +2,7 @@
 // position is an index into the purchases.
 import ./fleet { Distance, Fuel, Purchase, Reading, TopSpeed, Vehicle }
 import ./pace { Pace, Slack }
-import ./truth { readings_disagree }
+import ./truth { previous_fuel, readings_disagree }
 
 // How much more than its stated size a tank may take, as a percentage.
 pub type Tolerance = Int where 0 <= it <= 100
@@ -118,8 +118,17 @@ pub fn History.elapsed(self, from: Size, to: Size) -> Duration {
   @purchases[to].time - @purchases[from].time
 }
 
-pub fn History.is_soon_after_previous(self, at: Size) -> Bool {
-  @purchases[at].time - @purchases[at - 1].time < 1h
+pub fn History.is_within_an_hour(self, from: Size, to: Size) -> Bool { @elapsed(from, to) < 1h }
+
+pub fn History.is_soon_after_previous(self, at: Size) -> Bool { @is_within_an_hour(at - 1, at) }
+
+// The fuel purchase that the one at `at` follows, whatever else was bought between them. A row that
+// isn't fuel follows none.
+pub fn History.follows(self, at: Size) -> Size? {
+  claim (result else -1) == if @purchases[at].is_fuel { previous_fuel(self, at) } else { -1 }
+
+  if not @purchases[at].is_fuel { return none }
+  @purchases[..at].find_last_where(purchase => purchase.is_fuel)
 }
 
 // The fuel that counts, from the purchase at `first` up to and including the one at `last`.
@@ -167,8 +176,10 @@ pub fn History.disagree(self, from: Size, to: Size) -> Bool {
   @disagreement(from, to) is not none
 }
 
+// Whether the readings show a distance that one tank could cover.
 pub fn History.shows_distance(self, from: Size, to: Size) -> Bool {
   @purchases[from].reading is not none
     and @purchases[to].reading is not none
     and not @disagree(from, to)
+    and @distance(from, to) <= @range()
 }

@@ -671,6 +671,12 @@ test "three swipes in a row are two pairs" with scenarios {
     """)
 }
 
+// The label and lines of each flag.
+fn headlines(report: Str) -> Text {
+  flags = report.split_text("\n\n").filter(part => part.starts_with("  "))
+  flags.map(flag => flag.cut(':').0.trim()).join("; ")
+}
+
 // Checks the label and lines of each flag, for stops that are a minute apart.
 fn expect_flags_within_an_hour(stops: Str, expected: Str, options: Str = "") {
   var rows = ""
@@ -679,9 +685,7 @@ fn expect_flags_within_an_hour(stops: Str, expected: Str, options: Str = "") {
   }
 
   with_purchases(rows, () => {
-    report = run_command("v.csv p.csv {options}").stdout
-    flags = report.split_text("\n\n").filter(part => part.starts_with("  "))
-    expect flags.map(flag => flag.cut(':').0.trim()).join("; ") == expected
+    expect headlines(run_command("v.csv p.csv {options}").stdout) == expected
   })
 }
 
@@ -1367,4 +1371,58 @@ test "a visit whose fuel came too soon still gives its reading" with scenarios {
       5 purchases (3 not fuel) for 1 vehicle. Flags: 1 impossible, 1 odd reading.
       """,
   )
+}
+
+// Checks the label and lines of each flag, for stops such as "20@1000 wash@1000" at these times.
+fn expect_flags_with_washes(stops: Str, times: Str, expected: Str) {
+  var rows = ""
+  for index, stop in stops.words().list() {
+    product = if stop.starts_with("wash") { "Car wash" } else { "Unleaded" }
+    rows += "Van 1,2026-03-02 {times.words().list()[index]},{product},{stop.replace("@", ",")}\n"
+  }
+
+  with_products(rows, () => {
+    expect headlines(run_command("v.csv p.csv {not_fuel_option}").stdout) == expected
+  })
+}
+
+test "a car wash doesn't hide more than a tankful within an hour" with scenarios {
+  expect_report_of_products(
+    """
+      Van 1,2026-03-02 08:00,Unleaded,20,10000
+      Van 1,2026-03-02 08:05,Car wash,1,10000
+      Van 1,2026-03-02 08:10,Unleaded,20,
+      """,
+    not_fuel_option,
+    """
+      Van 1: tank 25 gal (26.25 with tolerance), 15 to 25 mpg
+
+        ODD READING, line 4: the odometer is blank or isn't a usable number
+          The reading was set aside, but not the purchase.
+            line  time              gal  odometer
+               4  2026-03-02 08:10   20
+
+        UNCLEAR, lines 2, 4: more than a tankful within an hour
+          Lines 2 and 4 come to 40 gal, and their readings don't show how far it was driven.
+          An empty tank takes 26.25 gal, so 13.75 gal had to be burned between them.
+            line  time              gal  odometer
+               2  2026-03-02 08:00   20     10000
+               4  2026-03-02 08:10   20
+
+      3 purchases (1 not fuel) for 1 vehicle. Flags: 1 unclear, 1 odd reading.
+      """,
+  )
+}
+
+test "a pair's hour runs from its first fuel, and not from a car wash" with scenarios {
+  expect_flags_with_washes("20@1000 wash@1000 20@", "08:00 08:55 09:00", "ODD READING, line 4")
+}
+
+test "a pair's distance comes from its own readings, or by way of a car wash's" with scenarios {
+  (stops, expected) = each(
+    ("20@1000 wash@ 20@1656.25", "ODD READING, line 3"),
+    ("20@1000 wash@ 20@1656.251", "ODD READING, line 3; UNCLEAR, lines 2, 4"),
+    ("20@1000 wash@1400 20@1800", ""),
+  )
+  expect_flags_with_washes(stops, "08:00 08:05 08:10", expected)
 }

@@ -10,6 +10,7 @@ import ./pace { Pace, in_minutes }
 import ./room { Overflow, Run, Verdict }
 import ./rules { calls_out }
 import ./screening { Screening, TooSoon, screen }
+import ./truth
 import ./visits { without_repeats }
 
 // These are only labels. Nothing is converted.
@@ -203,7 +204,8 @@ fn swipe_flag(history: History, run: Run, units: Units) -> Flag {
 }
 
 fn quick_pair_flag(history: History, at: Size, units: Units) -> Flag {
-  (earlier, later) = (history.purchases[at - 1], history.purchases[at])
+  from = history.follows(at) else panic("a pair has an earlier purchase")
+  (earlier, later) = (history.purchases[from], history.purchases[at])
   fuel = earlier.quantity + later.quantity
   Flag {
     kind: :unclear,
@@ -304,7 +306,7 @@ fn jump_flag(history: History, from: Size, to: Size, units: Units) -> Flag {
 fn flag_for(history: History, finding: Finding, units: Units) -> Flag {
   claim result.kind.label == label_for(finding) and result.lines == lines_for(history, finding)
   claim every at, purchase in history.purchases {
-    if calls_out(finding, at) {
+    if calls_out(history, finding, at) {
       result.kind is :impossible | :unclear and result.lines.has(purchase.line)
     }
   }

@@ -3,7 +3,7 @@
 import ./audit { Finding }
 import ./history { History }
 import ./room { Overflow, Run }
-import ./truth { Trip, has_reading, has_room_for, is_true }
+import ./truth { Trip, has_reading, has_room_for, is_true, previous_fuel }
 
 // Whether the purchase is flagged as having no room, with no typo to account for that.
 pub spec fn is_refused(findings: [Finding], at: Int) -> Bool {
@@ -25,26 +25,27 @@ pub spec fn is_questioned(findings: [Finding], at: Int) -> Bool {
 }
 
 // Whether the finding is IMPOSSIBLE or UNCLEAR on account of the fuel, and names this purchase.
-pub spec fn calls_out(finding: Finding, at: Int) -> Bool {
+pub spec fn calls_out(history: History, finding: Finding, at: Int) -> Bool {
   match finding {
     :over_tank(oversized) => oversized == at
     :no_room(overflow) => overflow.calls_out(at)
     :swipe(run) => run.last == at
-    :quick_pair(later) => later - 1 == at or later == at
+    :quick_pair(later) => previous_fuel(history, later) == at or later == at
     :too_soon(_) | :unreadable(_) | :dispute(_) | :jump(_, _) => false
   }
 }
 
-pub spec fn is_called_out(findings: [Finding], at: Int) -> Bool {
-  any finding in findings { calls_out(finding, at) }
+pub spec fn is_called_out(history: History, findings: [Finding], at: Int) -> Bool {
+  any finding in findings { calls_out(history, finding, at) }
 }
 
-// Whether another kind of flag does the job, for this purchase and the previous one.
-pub spec fn covers_pair(findings: [Finding], later: Int) -> Bool {
-  is_refused(findings, later - 1) or any finding in findings {
+// Whether another kind of flag does the job, for this purchase and the previous one of fuel.
+pub spec fn covers_pair(history: History, findings: [Finding], later: Int) -> Bool {
+  earlier = previous_fuel(history, later)
+  is_refused(findings, earlier) or any finding in findings {
     match finding {
-      :over_tank(at) => at == later - 1 or at == later
-      :no_room(_) | :swipe(_) => calls_out(finding, later)
+      :over_tank(at) => at == earlier or at == later
+      :no_room(_) | :swipe(_) => calls_out(history, finding, later)
       else => false
     }
   }

@@ -5,7 +5,8 @@
 // Where those give no distance, all that's left to go by is the clock and the size of the tank.
 import ./history { History }
 import ./room { Overflow, Run, leaves_out }
-import ./truth { has_reading, has_room_for, is_second_swipe, is_unmeasured_swipe, reading_at }
+import ./truth { has_reading, has_room_for, is_second_swipe, is_unmeasured_swipe, previous_fuel }
+import ./truth { reading_at }
 
 // Whether the run ends soon after the previous purchase, has no refused fuel, and doesn't fit.
 pub spec fn is_swipe(history: History, overflows: [Overflow], run: Run) -> Bool {
@@ -36,11 +37,12 @@ spec fn any_calls_out(overflows: [Overflow], hidden: [Run], at: Int) -> Bool {
 }
 
 pub spec fn is_quick_pair(history: History, overflows: [Overflow], hidden: [Run], at: Int) -> Bool {
+  from = previous_fuel(history, at)
   is_unmeasured_swipe(history, at)
-    and history.purchases[at - 1].quantity <= history.capacity
+    and history.purchases[from].quantity <= history.capacity
     and history.purchases[at].quantity <= history.capacity
     and not any_calls_out(overflows, hidden, at)
-    and not leaves_out(overflows, at - 1)
+    and not leaves_out(overflows, from)
 }
 
 // Whether all the fuel bought from `from` on could be gone before the purchase at `to`.
@@ -140,8 +142,19 @@ fn called_out(history: History, overflows: [Overflow], hidden: [Run]) -> List<Bo
   is_called_out
 }
 
-// Finds two purchases in a row that come to more than a tankful within an hour, an unknown distance
-// apart, where no other flag does the job. It returns the later of each pair.
+// Whether two fuel purchases in a row are a known distance apart, by their own readings or by way
+// of those between them.
+fn is_measured(history: History, from: Size, to: Size) -> Bool {
+  if history.shows_distance(from, to) { return true }
+  for at in from..to {
+    if not history.shows_distance(at, at + 1) { return false }
+  }
+
+  true
+}
+
+// Finds two fuel purchases in a row that come to more than a tankful within an hour, an unknown
+// distance apart, where no other flag does the job. It returns the later of each pair.
 pub fn find_quick_pairs(history: History, overflows: [Overflow], hidden: [Run]) -> List<Size> {
   proved require room.are_real(history, overflows, history.purchases.size)
   claim every at: Size {
@@ -156,12 +169,14 @@ pub fn find_quick_pairs(history: History, overflows: [Overflow], hidden: [Run]) 
       pairs.has(other) == (other < at and is_quick_pair(history, overflows, hidden, other))
     }
 
+    from = history.follows(at) else continue
+
     // The fuel of a purchase that's bigger than the tank doesn't count, so it's never in a pair.
-    if history.fuel_through(at - 1, at) > history.capacity
-        and history.is_soon_after_previous(at)
-        and not history.shows_distance(at - 1, at)
+    if history.fuel_through(from, at) > history.capacity
+        and history.is_within_an_hour(from, at)
+        and not is_measured(history, from, at)
         and not is_called_out[at]
-        and outcomes[at - 1] != :refused {
+        and outcomes[from] != :refused {
       pairs.push(at)
     }
   }

@@ -78,13 +78,16 @@ pub spec fn reading_at(history: History, at: Int) -> Int {
   }
 }
 
+spec fn tank_range(history: History) -> Int {
+  (history.capacity.units * history.vehicle.best_economy.units).ceil_div(1000)
+}
+
 // Whether the odometer goes back, or on by more than a full tank's range for each stop.
 pub spec fn is_out_of_range(history: History, from: Int, to: Int) -> Bool {
   driven = reading_at(history, to) - reading_at(history, from)
-  range = (history.capacity.units * history.vehicle.best_economy.units).ceil_div(1000)
   has_reading(history, from)
     and has_reading(history, to)
-    and not (0 <= driven <= range * (to - from))
+    and not (0 <= driven <= tank_range(history) * (to - from))
 }
 
 // In microseconds.
@@ -170,6 +173,28 @@ pub spec fn has_room_for(history: History, fuel: Int, from: Int, to: Int) -> Boo
     < (reading_at(history, to) - reading_at(history, from)) * 1000
 }
 
+pub spec fn is_fuel(history: History, at: Int) -> Bool {
+  0 <= at < history.purchases.size and history.purchases[at].is_fuel
+}
+
+// The position of the latest fuel purchase before `end`, or -1.
+pub spec fn previous_fuel(history: History, end: Int) -> Int {
+  claim -1 <= result < max(end, 0)
+  claim result < 0 or is_fuel(history, result)
+  claim every at in result + 1..end { not is_fuel(history, at) }
+
+  if end <= 0 { return -1 }
+  if is_fuel(history, end - 1) { end - 1 } else { previous_fuel(history, end - 1) }
+}
+
+// Whether the purchase is fuel, and came less than an hour after the previous one that was.
+pub spec fn is_quick_refill(history: History, at: Int) -> Bool {
+  from = previous_fuel(history, at)
+  is_fuel(history, at)
+    and from >= 0
+    and time_at(history, at) - time_at(history, from) < micros_per_hour
+}
+
 // Whether the purchase came less than an hour after the previous one, and the two don't fit between
 // the readings that were typed with them, which are in order and in range. They may be out of
 // reach.
@@ -181,16 +206,23 @@ pub spec fn is_second_swipe(history: History, at: Int) -> Bool {
     and not has_room_for(history, history.counted(at - 1) + history.counted(at), at - 1, at)
 }
 
-// Whether the purchase and the previous one come to more than a tankful, less than an hour apart,
-// and what was typed with them leaves the distance between them unknown.
+// Whether two readings, with no fuel between them, leave the distance unknown.
+pub spec fn gives_no_distance(history: History, from: Int, to: Int) -> Bool {
+  not has_reading(history, from)
+    or not has_reading(history, to)
+    or readings_disagree(history, from, to)
+    or reading_at(history, to) - reading_at(history, from) > tank_range(history)
+}
+
+// Whether the purchase and the previous one of fuel come to more than a tankful, less than an hour
+// apart, and what was typed with them, and between them, leaves the distance unknown.
 pub spec fn is_unmeasured_swipe(history: History, at: Int) -> Bool {
-  0 < at < history.purchases.size
-    and history.purchases[at - 1].quantity.units + history.purchases[at].quantity.units
+  from = previous_fuel(history, at)
+  is_quick_refill(history, at)
+    and history.purchases[from].quantity.units + history.purchases[at].quantity.units
       > history.capacity.units
-    and not history.is_hour_after_previous(at)
-    and (not has_reading(history, at - 1)
-      or not has_reading(history, at)
-      or readings_disagree(history, at - 1, at))
+    and gives_no_distance(history, from, at)
+    and any step in from..at { gives_no_distance(history, step, step + 1) }
 }
 
 // How far over the run from `earlier[opening]` through the purchase at `at` is, before rounding. It

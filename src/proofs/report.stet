@@ -32,7 +32,7 @@ spec fn lines_for(history: History, finding: Finding) -> [Int] {
       :odd_reading(_, typo, _) => [typo]
     }
     :swipe(run) => [run.last]
-    :quick_pair(later) => [later - 1, later]
+    :quick_pair(later) => [truth.previous_fuel(history, later), later]
     :dispute(dispute) => dispute.suspects
   }
 
