@@ -249,7 +249,9 @@ pub fn audit(history: History) -> List<Finding> {
 
   // And setting a reading aside never hides a second swipe.
   claim every at in 1..history.purchases.size {
-    if is_second_swipe(history, at) { is_questioned(result, at) or is_refused(result, at - 1) }
+    if is_second_swipe(history, at) {
+      is_questioned(result, at) or is_refused(result, previous_fuel(history, at))
+    }
   }
 
   // No starting level explains a run that's flagged that way, either.

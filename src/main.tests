@@ -1426,3 +1426,19 @@ test "a pair's distance comes from its own readings, or by way of a car wash's" 
   )
   expect_flags_with_washes(stops, "08:00 08:05 08:10", expected)
 }
+
+test "a car wash's wild reading doesn't hide a second swipe before a long drive" with scenarios {
+  expect_flags_with_washes(
+    "20@9650 20@10000 wash@5 20@10000 20@10700 20@11050",
+    "01:00 08:00 08:05 08:10 15:00 22:00",
+    "ODD READING, lines 4, 5; UNCLEAR, line 5",
+  )
+}
+
+test "nor do car washes whose readings make a jump" with scenarios {
+  expect_flags_with_washes(
+    "20@9650 20@10000 wash@5 wash@5 wash@5 wash@5 20@10000 20@10350",
+    "01:00 08:00 08:01 08:02 08:03 08:04 08:10 15:00",
+    "ODOMETER JUMP, line 4; ODOMETER JUMP, line 8; UNCLEAR, line 8",
+  )
+}

@@ -6,7 +6,11 @@
 import ./history { History }
 import ./room { Overflow, Run, leaves_out }
 import ./truth { has_reading, has_room_for, is_second_swipe, is_unmeasured_swipe, previous_fuel }
-import ./truth { reading_at }
+import ./truth { is_fuel, reading_at }
+
+pub spec fn refuses_no_fuel(history: History, overflows: [Overflow], from: Int, end: Int) -> Bool {
+  every at in from..end { not (is_fuel(history, at) and leaves_out(overflows, at)) }
+}
 
 // Whether the run ends soon after the previous purchase, has no refused fuel, and doesn't fit.
 pub spec fn is_swipe(history: History, overflows: [Overflow], run: Run) -> Bool {
@@ -14,11 +18,11 @@ pub spec fn is_swipe(history: History, overflows: [Overflow], run: Run) -> Bool 
     and has_reading(history, run.opening)
     and has_reading(history, run.closing)
     and run.left_out == 0
-    and (every at in run.opening..run.last { not leaves_out(overflows, at) })
+    and refuses_no_fuel(history, overflows, run.opening, run.last)
     and not has_room_for(history, run.amount(history), run.opening, run.closing)
 }
 
-// Whether each second swipe before `end` is found, unless the purchase before it was refused.
+// Whether each second swipe before `end` is found, unless the fuel before it was refused.
 pub spec fn misses_no_swipe(
   history: History,
   overflows: [Overflow],
@@ -26,7 +30,7 @@ pub spec fn misses_no_swipe(
   end: Int,
 ) -> Bool {
   every at in 1..end {
-    if is_second_swipe(history, at) and not leaves_out(overflows, at - 1) {
+    if is_second_swipe(history, at) and not leaves_out(overflows, previous_fuel(history, at)) {
       (any overflow in overflows { overflow.run.last == at }) or any run in runs { run.last == at }
     }
   }
@@ -73,6 +77,16 @@ fn outcomes_of(history: History, overflows: [Overflow]) -> List<Outcome> {
   outcomes
 }
 
+// The fuel purchase that this one follows within an hour, if their own readings leave it no room.
+fn first_swipe(history: History, at: Size) -> Size? {
+  from = try history.follows(at)
+  is_crowded = history.is_within_an_hour(from, at)
+    and history.purchases[from].reading is not none
+    and history.distance(from, at) >= 0
+    and not history.has_room(history.fuel_through(from, at), from, at)
+  if is_crowded { from } else { none }
+}
+
 // The runs that end at a second swipe which isn't already one of the overflows.
 pub fn find_hidden(history: History, overflows: [Overflow]) -> List<Run> {
   proved require room.are_real(history, overflows, history.purchases.size)
@@ -87,18 +101,17 @@ pub fn find_hidden(history: History, overflows: [Overflow]) -> List<Run> {
     // Each swipe is found when the loop reaches it.
     invariant misses_no_swipe(history, overflows, runs, at)
     invariant if opening is some(from) {
-      from < at
-        and has_reading(history, from)
-        and every other in from..at { not leaves_out(overflows, other) }
+      from < at and has_reading(history, from) and refuses_no_fuel(history, overflows, from, at)
     }
 
-    // The run from the previous purchase is no tighter.
-    invariant if has_reading(history, at - 1) and not leaves_out(overflows, at - 1) {
-      last_reading == at - 1
-        and opening is some(from)
-        and (history.counted_before(at - 1) - history.counted_before(from))
+    // The run from the previous fuel purchase is no tighter.
+    invariant {
+      previous = previous_fuel(history, at)
+      if opening is some(from) and from <= previous and has_reading(history, previous) {
+        (history.counted_before(previous) - history.counted_before(from))
             * history.vehicle.worst_economy.units
-          >= (reading_at(history, at - 1) - reading_at(history, from)) * 1000
+          >= (reading_at(history, previous) - reading_at(history, from)) * 1000
+      }
     }
 
     // A run reaches back past readings that came too fast, or typing extra miles would hide a
@@ -110,13 +123,25 @@ pub fn find_hidden(history: History, overflows: [Overflow]) -> List<Run> {
 
     if purchase.reading is none or outcomes[at] == :refused { continue }
     last_reading = at
+
+    // Nor can a reading that's typed for a car wash part two swipes.
+    if outcomes[at] == :unflagged
+        and first_swipe(history, at) is some(first)
+        and outcomes[first] != :refused {
+      opening = min(opening else first, first)
+    }
+
     from = opening else {
       opening = at
       continue
     }
 
     fits = history.has_room(history.fuel_through(from, at), from, at)
-    prove if is_second_swipe(history, at) and not leaves_out(overflows, at - 1) { not fits }
+    prove if is_second_swipe(history, at)
+        and not leaves_out(overflows, previous_fuel(history, at)) {
+      not fits
+    }
+
     if not fits and history.is_soon_after_previous(at) {
       runs.push(Run { opening: from, last: at, closing: at, left_out: 0 })
     }

@@ -195,15 +195,17 @@ pub spec fn is_quick_refill(history: History, at: Int) -> Bool {
     and time_at(history, at) - time_at(history, from) < micros_per_hour
 }
 
-// Whether the purchase came less than an hour after the previous one, and the two don't fit between
-// the readings that were typed with them, which are in order and in range. They may be out of
-// reach.
+// Whether the purchase came less than an hour after the previous one of fuel, and so after any row
+// between them, and the two don't fit between the readings that were typed with them, which are in
+// order and in range. They may be out of reach.
 pub spec fn is_second_swipe(history: History, at: Int) -> Bool {
-  has_reading(history, at - 1)
-    and has_reading(history, at)
+  from = previous_fuel(history, at)
+  is_quick_refill(history, at)
     and not history.is_hour_after_previous(at)
-    and not is_out_of_range(history, at - 1, at)
-    and not has_room_for(history, history.counted(at - 1) + history.counted(at), at - 1, at)
+    and has_reading(history, from)
+    and has_reading(history, at)
+    and not is_out_of_range(history, from, at)
+    and not has_room_for(history, history.counted(from) + history.counted(at), from, at)
 }
 
 // Whether two readings, with no fuel between them, leave the distance unknown.

@@ -127,7 +127,9 @@ proof fn swipes_are_flagged(
   require every run in runs { swipes.is_swipe(history, overflows, run) }
   require swipes.misses_no_swipe(history, overflows, runs, history.purchases.size)
   claim every at in 1..history.purchases.size {
-    if is_second_swipe(history, at) { is_questioned(findings, at) or is_refused(findings, at - 1) }
+    if is_second_swipe(history, at) {
+      is_questioned(findings, at) or is_refused(findings, previous_fuel(history, at))
+    }
   }
 
   claim every run in runs { lacks_room(history, findings, run) }
@@ -151,7 +153,11 @@ proof fn swipes_are_flagged(
 }
 
 proof fn all_is_accepted(history: History, findings: [Finding], from: Int, end: Int) {
-  require 0 <= from <= end, every at in from..end { not is_refused(findings, at) }
+  require 0 <= from <= end,
+    every at in from..end {
+      not (truth.is_fuel(history, at) and is_refused(findings, at))
+    }
+
   claim accepted_before(history, findings, end) - accepted_before(history, findings, from)
     == history.counted_before(end) - history.counted_before(from)
   decreases end
