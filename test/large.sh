@@ -4,6 +4,13 @@ set -eu
 
 printf 'vehicle,tank,min_economy,max_economy\nVan,25,15,25\n' > vehicles.csv
 
+expect_summary() {
+  code=0
+  "$PROGRAM" vehicles.csv purchases.csv ${3:-} > out || code=$?
+  actual="$code $(tail -n 1 out)"
+  [ "$actual" = "$2" ] || { echo "readings $1: expected '$2', but got '$actual'"; exit 1; }
+}
+
 # Takes an awk expression for the reading of purchase i, the summary that's expected, and any
 # options.
 check() {
@@ -11,10 +18,7 @@ check() {
     print "vehicle,time,quantity,odometer"
     for (i = 0; i < 200000; i++) printf "Van,%d-01-01 08:00,20,%s\n", 2000 + i / 100, '"$1"'
   }' > purchases.csv
-  code=0
-  "$PROGRAM" vehicles.csv purchases.csv ${3:-} > out || code=$?
-  actual="$code $(tail -n 1 out)"
-  [ "$actual" = "$2" ] || { echo "readings $1: expected '$2', but got '$actual'"; exit 1; }
+  expect_summary "$@"
 }
 
 all='200,000 purchases for 1 vehicle.'
@@ -40,3 +44,26 @@ check 'i * 4' "1 $all Flags: 198000 impossible." '--top-speed 75'
 # The widest settings make room for 800 gal more, which is forty purchases.
 check '(int(i / 100) * 41 + i % 100) * 300' "1 $all Flags: 118000 impossible." \
   '--top-speed 500 --clock-slack 1440'
+
+# Takes awk expressions for the product and the reading of row i, and then as above. Every row has
+# the same time.
+check_products() {
+  awk 'BEGIN {
+    print "vehicle,time,product,quantity,odometer"
+    for (i = 0; i < 200000; i++) printf "Van,2026-01-01 08:00,%s,20,%s\n", '"$1, $2"'
+  }' > purchases.csv
+  expect_summary "$2" "$3" "--not-fuel DEF ${4:-}"
+}
+
+half='200,000 purchases (100,000 not fuel) for 1 vehicle.'
+
+# All the DEF is listed first, far from the fuel that it was bought with.
+check_products '(i < 100000 ? "DEF" : "Diesel")' 'i % 100000 * 400' "0 $half Nothing to flag."
+
+# Each fill but the first is too soon, and leaves its DEF to give the reading.
+check_products '(i % 2 ? "DEF" : "Diesel")' 'int(i / 2) / 1000' "1 $half Flags: 99999 impossible." \
+  '--top-speed 75'
+
+# All the other rows come between one pair.
+check_products '(i % 199999 ? "DEF" : "Diesel")' '(i == 199999 ? "" : i)' \
+  '1 200,000 purchases (199,998 not fuel) for 1 vehicle. Flags: 1 unclear, 1 odd reading.'
