@@ -145,6 +145,10 @@ fn fuel_quantity(row: csv.Reader) -> Quantity {
     else fail bad_cell(row, "quantity", "0 or more, with up to 3 decimals")
 }
 
+spec fn are_all_fuel(cards: Map<Text, Card>) -> Bool {
+  every _, card in cards { card.purchases.all(purchase => purchase.is_fuel) }
+}
+
 // Purchases made at the same time keep the file's order. Ordering them by their readings would let
 // a typo move one.
 pub fn read_cards(text: Str, not_fuel: [Text] = []) -> Map<Text, Card> {
@@ -154,12 +158,17 @@ pub fn read_cards(text: Str, not_fuel: [Text] = []) -> Map<Text, Card> {
     }
   }
 
+  // With no names, every row is fuel.
+  claim if succeeds and not_fuel.is_empty() { are_all_fuel(result) }
+
   var cards = Map<Text, Card>()
   var has_offsets: Bool? = none
   var columns: List<Str> = ["vehicle", "time", "quantity", "odometer"]
   if not not_fuel.is_empty() { columns.push("product") }
   not_fuel_keys = not_fuel.map(product => unicode.name_key(product))
   each_row(text, columns, row => {
+    invariant if not_fuel.is_empty() { are_all_fuel(cards) }
+
     name = vehicle_name(row)
     time_as_written = cell(row, "time")
     stamp = parse_time(time_as_written)

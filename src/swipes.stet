@@ -6,7 +6,7 @@
 import ./history { History }
 import ./room { Overflow, Run, leaves_out }
 import ./truth { has_reading, has_room_for, is_second_swipe, is_unmeasured_swipe, previous_fuel }
-import ./truth { is_fuel, reading_at }
+import ./truth { is_fuel, is_unmeasured, reading_at }
 
 pub spec fn refuses_no_fuel(history: History, overflows: [Overflow], from: Int, end: Int) -> Bool {
   every at in from..end { not (is_fuel(history, at) and leaves_out(overflows, at)) }
@@ -79,12 +79,22 @@ fn outcomes_of(history: History, overflows: [Overflow]) -> List<Outcome> {
 
 // The fuel purchase that this one follows within an hour, if their own readings leave it no room.
 fn first_swipe(history: History, at: Size) -> Size? {
+  claim if is_second_swipe(history, at) { result is not none }
+  claim if result is some(from) {
+    from == previous_fuel(history, at) and has_reading(history, from)
+  }
+
   from = try history.follows(at)
-  is_crowded = history.is_within_an_hour(from, at)
-    and history.purchases[from].reading is not none
-    and history.distance(from, at) >= 0
-    and not history.has_room(history.fuel_through(from, at), from, at)
-  if is_crowded { from } else { none }
+  proof truth.only_fuel_counts(history, at)
+  if not history.is_within_an_hour(from, at) or history.purchases[from].reading is none {
+    return none
+  }
+
+  fuel = history.fuel_through(from, at)
+  prove fuel.units == history.counted(from) + history.counted(at)
+  fits = history.has_room(fuel, from, at)
+  prove fits == has_room_for(history, fuel.units, from, at)
+  if history.distance(from, at) >= 0 and not fits { from } else { none }
 }
 
 // The runs that end at a second swipe which isn't already one of the overflows.
@@ -137,6 +147,7 @@ pub fn find_hidden(history: History, overflows: [Overflow]) -> List<Run> {
     }
 
     fits = history.has_room(history.fuel_through(from, at), from, at)
+    proof truth.only_fuel_counts(history, at)
     prove if is_second_swipe(history, at)
         and not leaves_out(overflows, previous_fuel(history, at)) {
       not fits
@@ -170,6 +181,8 @@ fn called_out(history: History, overflows: [Overflow], hidden: [Run]) -> List<Bo
 // Whether two fuel purchases in a row are a known distance apart, by their own readings or by way
 // of those between them.
 fn is_measured(history: History, from: Size, to: Size) -> Bool {
+  claim result == not is_unmeasured(history, from, to)
+
   if history.shows_distance(from, to) { return true }
   for at in from..to {
     if not history.shows_distance(at, at + 1) { return false }
@@ -195,6 +208,7 @@ pub fn find_quick_pairs(history: History, overflows: [Overflow], hidden: [Run]) 
     }
 
     from = history.follows(at) else continue
+    proof truth.only_fuel_counts(history, at)
 
     // The fuel of a purchase that's bigger than the tank doesn't count, so it's never in a pair.
     if history.fuel_through(from, at) > history.capacity

@@ -209,11 +209,17 @@ pub spec fn is_second_swipe(history: History, at: Int) -> Bool {
 }
 
 // Whether two readings, with no fuel between them, leave the distance unknown.
-pub spec fn gives_no_distance(history: History, from: Int, to: Int) -> Bool {
+spec fn gives_no_distance(history: History, from: Int, to: Int) -> Bool {
   not has_reading(history, from)
     or not has_reading(history, to)
     or readings_disagree(history, from, to)
     or reading_at(history, to) - reading_at(history, from) > tank_range(history)
+}
+
+// Whether the readings between them don't bridge the two either.
+pub spec fn is_unmeasured(history: History, from: Int, to: Int) -> Bool {
+  gives_no_distance(history, from, to)
+    and any step in from..to { gives_no_distance(history, step, step + 1) }
 }
 
 // Whether the purchase and the previous one of fuel come to more than a tankful, less than an hour
@@ -223,8 +229,7 @@ pub spec fn is_unmeasured_swipe(history: History, at: Int) -> Bool {
   is_quick_refill(history, at)
     and history.purchases[from].quantity.units + history.purchases[at].quantity.units
       > history.capacity.units
-    and gives_no_distance(history, from, at)
-    and any step in from..at { gives_no_distance(history, step, step + 1) }
+    and is_unmeasured(history, from, at)
 }
 
 // How far over the run from `earlier[opening]` through the purchase at `at` is, before rounding. It
@@ -289,6 +294,15 @@ pub spec fn all_fits(history: History, from: Int, last: Int, to: Int) -> Bool {
   fuel = history.counted_before(last + 1) - history.counted_before(from)
   not (has_reading(history, from) and has_reading(history, to))
     or has_room_for(history, fuel, from, to)
+}
+
+// No fuel is bought between the previous fuel purchase and `end`.
+pub proof fn only_fuel_counts(history: History, end: Int) {
+  require 0 <= end <= history.purchases.size
+  claim history.counted_before(end) == history.counted_before(previous_fuel(history, end) + 1)
+  decreases end
+
+  if end > 0 { only_fuel_counts(history, end - 1) }
 }
 
 proof fn legs_add_up(history: History, trip: Trip, from: Int, to: Int) {
