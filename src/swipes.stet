@@ -85,7 +85,6 @@ fn first_swipe(history: History, at: Size) -> Size? {
   }
 
   from = try history.follows(at)
-  proof truth.only_fuel_counts(history, at)
   if not history.is_within_an_hour(from, at) or history.purchases[from].reading is none {
     return none
   }
