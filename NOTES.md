@@ -32,17 +32,19 @@
 16. Without `--not-fuel`, every row is fuel, and a `product` column is ignored.
 
 Rules 1, 2 and 4 take the top speed and the slack as true. In rules 1 and 4, a reading is still one
-reading when its visit's other products repeat it. In rule 9, the two are fuel, whatever else was bought
-between them.
+reading when its visit's rows that aren't fuel repeat it. In rule 9, the two are fuel, whatever else was
+bought between them.
 
 ## Other rules
 - Rows are one visit if they have the same vehicle, moment and reading, however those are written.
   Unusable readings have to be typed alike. Another reading at the same time is another visit.
 - A row that only repeats its visit's reading is in no flag's table or "(N more)", except for NOT CHECKED.
 - A visit whose fuel all came too soon is a visit with no fuel, so its other products still give its reading.
+- The summary's count of rows that aren't fuel has thousands separators, like its count of purchases.
+- If `--not-fuel` is given twice, the last list is used.
 - A purchase that's too soon is nobody's previous purchase, in rule 8.
-- A second swipe across a jump that only came too fast gets the usual "One of those two readings is
-  already in doubt", though a jump marks neither.
+- A second swipe across a jump gets the usual "One of those two readings is already in doubt", though a
+  jump marks neither.
 - A flag for a purchase that's too soon shows the run that's most over before rounding, and the shortest
   if tied. It marks no reading, and goes at its purchase's place. The summary counts it as impossible,
   and still counts the purchase.
@@ -64,7 +66,8 @@ between them.
   UNCLEAR, and not IMPOSSIBLE.
 - A second swipe that only a set-aside reading shows is UNCLEAR, and its fuel still counts. Its run
   doesn't reach back past two readings that are out of order or range, or past an earlier lack of room.
-  It does reach back past two that only came too fast, even if they make a jump.
+  It does reach back past two that only came too fast, even if they make a jump. It also reaches past any
+  reading of a visit with no fuel, to a fuel purchase within the hour that alone leaves it no room.
 - A flag for more than a tankful within an hour names the earlier purchase first, and lists just the
   two, unmarked. Their fuel still counts, no other flag changes, and each pair is judged alone. It comes
   after the later purchase's other flags.
@@ -81,9 +84,10 @@ between them.
 - One or two stray readings in a row are typos. Three that agree with each other are a jump, and so
   are two at either end of a history.
 - Purchases on either side of a jump are checked separately, apart from a second swipe across one that
-  only came too fast.
+  only came too fast, or that comes from the reading of a visit with no fuel.
 - Vehicle names match whatever their case or surrounding spaces. The report goes by name.
-- Purchases with the same time keep the file's order. A repeated row of fuel is two purchases.
+- Purchases with the same time keep the file's order. A repeated row of fuel is two purchases, and two
+  readings.
 - Every time needs a time of day. Either all of a file's times have a UTC offset, or none does.
 - A line inside a quoted cell is part of that cell, even if it looks blank.
 - A bad row stops the run, with its line and no report. That includes a negative quantity of fuel (a refund)

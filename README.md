@@ -24,6 +24,8 @@ That finds a mistyped reading for Van 1, and this for Van 2:
 - `--clock-slack MINUTES` allows for the pumps' clocks, from 0 to 1440. It's 15 by default. Use 75 for
   local times that cross a time zone or a clock change, and 1440 where a day's purchases all have one
   time.
+- `--not-fuel NAMES` lists the products that never go in the tank, with commas, like
+  `--not-fuel "DEF,reefer,car wash"`. No name may be empty. There are none by default.
 - `--metric` labels the figures as liters and kilometers. Nothing is converted.
 - It exits with 0 if there's nothing to flag, 1 if there is, and 2 if it couldn't do the check.
 
@@ -35,7 +37,7 @@ skipped, before or after the header, and still counts in the line numbers.
 | File | Columns |
 |-|-|
 | Vehicles | `vehicle`, `tank`, `min_economy`, `max_economy`. Economy is mpg or km/L, never L/100 km. An optional `top_speed`, a whole number, overrides `--top-speed` unless the cell is blank. |
-| Purchases, in any order | `vehicle`, `time`, `quantity`, `odometer`. A time is like `2026-03-01 14:30` or `2026-03-01T14:30:00-05:00`. Seconds are optional, with or without an offset. |
+| Purchases, in any order | `vehicle`, `time`, `quantity`, `odometer`. A time is like `2026-03-01 14:30` or `2026-03-01T14:30:00-05:00`. Seconds are optional, with or without an offset. `--not-fuel` needs a `product` column too, which is otherwise ignored. |
 
 ## The flags
 | Flag | What it means |
@@ -69,12 +71,26 @@ The *reach* between two purchases is the distance at top speed, in the time betw
 - **Two readings disagree** if the later is more than their reach on, as they do if they're more than a
   tank's range apart. But a second swipe that has no room even by the typed distance stays UNCLEAR.
 
+## With `--not-fuel`
+A row isn't fuel if its whole `product` cell is one of the names, whatever the case or surrounding spaces.
+Every other row is fuel, even if its product is blank.
+
+- **Its quantity is never read,** so it may be blank, negative or a word. Its vehicle and time must still
+  be good. A flag's table shows the quantity as `not fuel`, and the summary counts such rows:
+  `7 purchases (3 not fuel) for 1 vehicle.`
+- **A visit's reading counts once.** Rows with the same vehicle, time and reading are one visit. A row that
+  isn't fuel is left out of the checks if its visit has fuel, or an earlier row. So a typo that's repeated
+  for DEF and reefer fuel is still one typo.
+- **A visit with no fuel still gives a reading,** which is checked and used like that of a purchase of 0 gal.
+- **It can't hide a second swipe.** Two fuel purchases are still "in a row" with a car wash between them.
+  They have a distance if their own readings give one, or if each step by way of the wash does.
+
 ## What's proved and what's tested
 The proofs cover any vehicle, tolerance and history, whenever the check finishes. The claims are at
-the top of `screen` in src/screening.stet, `audit` and `all_findings` in src/audit.stet, `report` in
-src/report.stet, and `run` and `main` in src/main.stet, and in the public lemmas of
-src/proofs/screening.stet. Fuel "fits" if an empty tank, plus what the worst economy burns, has room
-for it.
+the top of `screen` in src/screening.stet, `without_repeats` in src/visits.stet, `audit` and
+`all_findings` in src/audit.stet, `read_cards` in src/input.stet, `report` in src/report.stet, and `run`
+and `main` in src/main.stet, and in the public lemmas of src/proofs/screening.stet. Fuel "fits" if an
+empty tank, plus what the worst economy burns, has room for it.
 
 **The right purchases are too soon.**
 - A purchase is too soon in exactly the cases given above. The run that's chosen for its flag is the one
@@ -83,8 +99,15 @@ for it.
 - No starting level and no driving within reach explains such a run, whatever other purchases were bad.
 - If the purchases are good and the vehicle stayed within reach, none is too soon. Nor is any if the
   vehicle has no top speed.
-- All the other findings are those of the history without them. So the next three lists are about the
-  purchases that remain.
+- All the other findings are those of the history without them, and without the repeats below.
+
+**A row that isn't fuel never repeats a reading.**
+- Of the rows that aren't too soon, just those are left out that aren't fuel, and whose visit has fuel or
+  an earlier row. No fuel is lost, and nor is any visit's reading.
+- If the file is read with no names, every row is fuel. If every row is fuel, none is left out.
+
+The next three lists are about the purchases that remain. Two rows of fuel are two readings, even at one
+visit.
 
 **Nobody is blamed without cause.**
 - A purchase is flagged as bigger than the tank exactly when it exceeds the tank plus the tolerance.
@@ -112,12 +135,13 @@ for it.
   the run shown and in each shorter one that begins at an unflagged reading.
 - Lack of room that's found less than an hour after the previous purchase is never put down to just
   an odd reading.
-- If two purchases in a row are under an hour apart, and don't fit between their own readings, which
+- If two fuel purchases in a row are under an hour apart, and don't fit between their own readings, which
   are in order and in range, then one is IMPOSSIBLE or UNCLEAR, even if a reading is set aside or
-  out of reach. For a longer run with a set-aside reading, that's only tested.
-- If two purchases in a row make more than a tankful within an hour, and their readings give no
-  distance, then an IMPOSSIBLE or UNCLEAR flag names at least one of them. They get the flag for that
-  in exactly the cases given above.
+  out of reach, and whatever else was bought between them. For a longer run with a set-aside reading,
+  that's only tested.
+- If two fuel purchases in a row make more than a tankful within an hour, and the readings give no
+  distance between them, then an IMPOSSIBLE or UNCLEAR flag names at least one of them. They get the flag
+  for that in exactly the cases given above.
 
 **The right reading is singled out.** Here, two readings that are out of reach count as out of range.
 - A reading is singled out if it's out of order or range with both its neighbors, or with the nearest
@@ -137,6 +161,10 @@ for it.
 tank and sums that are done separately:
 - reading the files: that each row becomes the right purchase, for the right vehicle, and that a
   blank line changes only line numbers
+- which rows `--not-fuel` matches, that their quantities never change the report, and that without it the
+  products don't either
+- that a visit with no fuel is otherwise like a purchase of 0 gal, and that the run for a purchase that's too
+  soon never begins at a row that's left out
 - all of a flag after its label and lines, including its figures and marked rows, and the headings
   and the summary
 - the order of a vehicle's flags, and that with no top speed, the gaps between times never change what's
