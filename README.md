@@ -86,11 +86,17 @@ Every other row is fuel, even if its product is blank.
   They have a distance if their own readings give one, or if each step by way of the wash does.
 
 ## What's proved and what's tested
-The proofs cover any vehicle, tolerance and history, whenever the check finishes. The claims are at
-the top of `screen` in src/screening.stet, `without_repeats` in src/visits.stet, `audit` and
-`all_findings` in src/audit.stet, `read_cards` in src/input.stet, `report` in src/report.stet, and `run`
-and `main` in src/main.stet, and in the public lemmas of src/proofs/screening.stet. Fuel "fits" if an
-empty tank, plus what the worst economy burns, has room for it.
+The proofs cover any vehicle, tolerance and history, whenever the check finishes. They take three things
+for granted, and an honest purchase can be called IMPOSSIBLE where one isn't so:
+- **The purchases happened in the order of their times,** and in the file's order where times are equal.
+  So if a day's purchases all have one time, list them oldest first.
+- **Each row that's checked has a reading of its own.** A typo counts as two if it's on two rows of fuel at
+  one visit, or on a wash that's rung up a minute later.
+- **The vehicle never does worse than its worst economy,** even when it idles.
+
+Below, a purchase is *good* if it all went in the tank. A *run* is the purchases from one through a later
+one. Its fuel *fits* if an empty tank, plus what the worst economy burns, has room for it. A reading is *set
+aside* if it's flagged as unusable, odd or maybe mistyped.
 
 **The right purchases are too soon.**
 - A purchase is too soon in exactly the cases given above. The run that's chosen for its flag is the one
@@ -99,15 +105,14 @@ empty tank, plus what the worst economy burns, has room for it.
 - No starting level and no driving within reach explains such a run, whatever other purchases were bad.
 - If the purchases are good and the vehicle stayed within reach, none is too soon. Nor is any if the
   vehicle has no top speed.
-- All the other findings are those of the history without them, and without the repeats below.
+- The other checks run as if the purchases that are too soon weren't there.
 
-**A row that isn't fuel never repeats a reading.**
-- Of the rows that aren't too soon, just those are left out that aren't fuel, and whose visit has fuel or
-  an earlier row. No fuel is lost, and nor is any visit's reading.
-- If the file is read with no names, every row is fuel. If every row is fuel, none is left out.
+**A row that isn't fuel never repeats its visit's reading.**
+- Such a row is left out exactly when its visit has an earlier row, or fuel that isn't too soon. That loses
+  no fuel, and no visit's reading.
+- With no `--not-fuel` names, every row is read as fuel. If every row is fuel, none is left out.
 
-The next three lists are about the purchases that remain. Two rows of fuel are two readings, even at one
-visit.
+The next three lists are about the rows that remain, once those two kinds are left out.
 
 **Nobody is blamed without cause.**
 - A purchase is flagged as bigger than the tank exactly when it exceeds the tank plus the tolerance.
@@ -116,18 +121,19 @@ visit.
   the tank, and that no other flag took out.
 - If the purchases are good and one reading is wrong, by any amount, any lack of room is put down to
   that reading, alone or as one of two, and so isn't IMPOSSIBLE. That holds however far the vehicle
-  went on other fuel. If there are bad purchases, it still holds of those that come before the first
-  of them, except the one just before it. This leaves out a second swipe that only a set-aside reading
-  or the clock shows, which is always UNCLEAR, and marks no reading.
+  went on other fuel. If there are bad purchases, it holds of those before the first bad one, apart from
+  the one just before it.
+- The typo can still get good purchases flagged as a second swipe, if they're under an hour apart. That
+  flag is always UNCLEAR, and marks no reading.
 - No purchase is IMPOSSIBLE for lack of room if it would fit without one earlier purchase whose
   reading is set aside.
-- There's nothing to flag if every purchase went in the tank, and the readings are all right and
-  never more than a tank's range, or their reach, apart.
+- None of these rows is flagged if the purchases are good, and each reading is right, and is within a
+  tank's range and within reach of the one before.
 
 **No overflow is missed, or let off without cause.**
 - Between any two readings that aren't flagged, with no jump between them, all the fuel fits, apart
-  from purchases that are flagged as not fitting. A jump is only found where two undisputed readings
-  disagree, with none but set-aside ones between them.
+  from purchases that are flagged as not fitting.
+- A jump is only found where two undisputed readings disagree, with none but set-aside ones between them.
 - Fuel that was bought with a mistyped or blank reading counts, there and in a flagged run.
 - Lack of room is only put down to a reading at one end of its run, and only if the purchase fits
   when any unflagged reading on that side takes its place, short of a jump.
@@ -137,17 +143,20 @@ visit.
   an odd reading.
 - If two fuel purchases in a row are under an hour apart, and don't fit between their own readings, which
   are in order and in range, then one is IMPOSSIBLE or UNCLEAR, even if a reading is set aside or
-  out of reach, and whatever else was bought between them. For a longer run with a set-aside reading,
-  that's only tested.
+  out of reach, and whatever else was bought between them.
 - If two fuel purchases in a row make more than a tankful within an hour, and the readings give no
   distance between them, then an IMPOSSIBLE or UNCLEAR flag names at least one of them. They get the flag
   for that in exactly the cases given above.
+
+Those last two rules are what's proved of "It can't hide a second swipe", and they only cover pairs. With
+no top speed, lack of room can still be missed if it takes three swipes and a reading is set aside, if a
+fuel row of 0 gal parts the two, or if their readings, or a wash's, show miles that weren't driven.
 
 **The right reading is singled out.** Here, two readings that are out of reach count as out of range.
 - A reading is singled out if it's out of order or range with both its neighbors, or with the nearest
   two on one side, while the others, up to three on each side, follow on from each other. Its
   neighbors aren't flagged as out of order or range.
-- Nor is any reading that, with two on each side, is in order and in range.
+- A reading isn't flagged as out of order or range if it, and the two on each side, follow on from each other.
 - A reading is flagged as unusable exactly when it was read as unusable.
 
 **The report says what was found.**
@@ -159,8 +168,8 @@ visit.
 
 **Only tested,** much of it on generated vehicles and histories, against a plain simulation of the
 tank and sums that are done separately:
-- reading the files: that each row becomes the right purchase, for the right vehicle, and that a
-  blank line changes only line numbers
+- reading the files: that good ones are accepted and bad ones refused, that each row becomes the right
+  vehicle or the right vehicle's purchase, and that a blank line changes only line numbers
 - which rows `--not-fuel` matches, that their quantities never change the report, and that without it the
   products don't either
 - that a visit with no fuel is otherwise like a purchase of 0 gal, and that the run for a purchase that's too
@@ -169,6 +178,7 @@ tank and sums that are done separately:
   and the summary
 - the order of a vehicle's flags, and that with no top speed, the gaps between times never change what's
   IMPOSSIBLE and the slack changes nothing
+- a second swipe that only shows in a run of three or more with a set-aside reading
 - ties between readings, typos within three readings of each other, and where a jump falls
 - who is blamed when there are several typos, or from just before a bad purchase on. A typo can get a
   good purchase called impossible if there's another typo or a bad purchase in or next to its run.
@@ -178,3 +188,7 @@ tank and sums that are done separately:
 
 Indexes, overflow and the order of a run's positions are checked at run time, wherever the compiler
 hasn't ruled a fault out. A failed check ends the program with 101.
+
+The claims are at the top of `screen` in src/screening.stet, `without_repeats` in src/visits.stet, `audit`
+and `all_findings` in src/audit.stet, `read_cards` in src/input.stet, `report` in src/report.stet, and `run`
+and `main` in src/main.stet, and in the public lemmas of src/proofs/screening.stet.
