@@ -82,3 +82,95 @@ README.md or NOTES.md allows each of these, but each could hurt. Purchases are w
    - So do 25 @ 10000 and 25 with a blank reading, five minutes apart, with a fuel row of 0 gal between them.
 5. **If `--not-fuel` is given twice, the first list is dropped with no warning.** With `--not-fuel DEF
    --not-fuel x`, 50 gal of DEF is IMPOSSIBLE.
+
+## 2027-01-07, a second look, at 6c26ff6
+The code is the same as in the review above, so its findings stand, and aren't repeated.
+
+### What was tried
+- About a million generated histories, of kinds that it doesn't list: two typos, 2 to 10 readings apart; an
+  odometer that's replaced or set back; a new odometer with a typo near it; and a theft, alone or with a typo
+  3 or 6 rows away. They showed bug 1 and gap 7. A new odometer with a typo near it never gave an IMPOSSIBLE.
+- The wording of the flags in 200,000 wild histories. Each run's total was right, each had an excess, and each
+  disputed reading came with figures. That showed bug 2 and gap 2.
+- Lack of room that takes both the clock and the readings to see, and a day's purchases at one time with a typo.
+- CR line ends, inch and ditto marks, near misses for a column's name, exponents and fractions of a second.
+- A million rows that go backward, alternate between two odometers, are a third or half blank, or are for an
+  unlisted vehicle. Each took under 5 s, and the most memory seen was 1.1 GB. Nothing panicked.
+
+Every case uses the vehicles file above.
+
+### Bugs, worst first
+
+**1. Good purchases are IMPOSSIBLE if the odometer goes back a few hundred miles and carries on from there.**
+Between lines 4 and 5, it was replaced with one that reads 800 mi less. Every reading was typed correctly:
+
+    vehicle,time,quantity,odometer
+    Van,2026-03-01 08:00,20,50000
+    Van,2026-03-03 08:00,20,50300
+    Van,2026-03-05 08:00,20,50600
+    Van,2026-03-07 08:00,20,50100
+    Van,2026-03-09 08:00,20,50600
+    Van,2026-03-11 08:00,20,50900
+    Van,2026-03-13 08:00,20,51200
+
+- *Right answer:* an ODOMETER JUMP at line 5 and nothing IMPOSSIBLE, as it says if the new one reads 10,000 mi
+  less. README.md gives that flag where "the readings leap and carry on from there, as with a new odometer", and
+  NOTES.md says "Three that agree with each other are a jump". Here four do, and the fuel fits on both sides.
+- *It printed:* an ODD READING for line 5, `IMPOSSIBLE, line 5` and `IMPOSSIBLE, line 6`, and no jump. Of 40,000
+  honest vans whose reading fell by up to 700 mi and carried on, 4,837 got an IMPOSSIBLE. Of 40,000 where it fell
+  by more, none did. It also happens when a nearly new van's odometer starts again from 0.
+
+**2. A flag says that the fuel "still counts" when it doesn't, and its total then doesn't match its table.**
+This is only wording: the verdicts are right.
+
+    vehicle,time,quantity,odometer
+    Van,2026-03-01 08:00,40,10400
+    Van,2026-03-02 08:00,20,
+    Van,2026-03-03 08:00,25,10450
+
+- *Right answer:* line 4's flag shows that line 2 is "(over the tank, not counted)", as other tables do. SPEC.md
+  says "Every flag shows the figures behind it" (rule 6).
+- *It printed:* "The purchases from line 2 through line 4 come to 45 gal" and "so the fuel still counts", over
+  rows of 40, 20 and 25 gal. The only note on line 2 is "<- may be mistyped". Likewise, with 20 @ 9700,
+  20 @ 10000, 40 @ 1030 and 20 @ 10600, it says of the 40 gal, "The fuel bought with a marked reading still counts".
+
+**3. Times with no offset are only read to the millisecond.** This is unlikely to hurt anyone.
+
+    vehicle,time,quantity,odometer
+    Van,2026-03-01 08:00:00.000002,1,11
+    Van,2026-03-01 08:00:00.000001,1,10
+
+- *Right answer:* nothing to flag, as it says with a `Z` after each time. NOTES.md says "Times are read to the
+  microsecond".
+- *It printed:* `UNCLEAR, lines 2, 3`, since "the odometer goes back 1 mi".
+
+### Known gaps, for the owner to decide
+Purchases are written as gal @ odometer, and are on different days unless times are given.
+
+1. **Even with a top speed, a blank reading can hide a second swipe.** With `--top-speed 75`, take 25 @ 10000,
+   then the next day 5 @ 10075 at 08:00 and 20 with a blank reading at 08:10, then 20 @ 10700. The 20 gal at 08:10
+   needs a reading of 10357, and the van can't have been past 10107. It only gets an ODD READING, for the blank.
+   With 10080 typed, it's UNCLEAR, and "A typo in one marked reading would also explain it", though none within
+   reach would. README.md only warns of such misses "with no top speed".
+2. **An impossible purchase's fuel can make the next good one too soon.** With `--top-speed 75`, take 20 @ 9700,
+   25 @ 10000, then the next day 25 @ 10150 at 08:00 and 10 @ 10170 at 08:30, then 20 @ 10500. The second 25 gal
+   is IMPOSSIBLE, and so is the 10 gal, only because of it. With no top speed, the 10 gal isn't flagged. That
+   follows README.md, but NOTES.md says "An impossible purchase's fuel isn't counted against later purchases".
+3. **`--clock-slack` doesn't apply to "within an hour".** Where a day's purchases all have one time, one typo
+   gets two honest fills flagged, even with `--top-speed 75 --clock-slack 1440`. Take 20 @ 10000, then
+   20 @ 10300 and 20 @ 1060 (for 10600) on one day, then 20 @ 10900. Both are "more than a tankful within an hour".
+4. **A driver who types 0 four times running gets a good purchase called IMPOSSIBLE.** Take 20 gal each at 9700,
+   10000, 0, 0, 0, 0, 11500 and 11800. The zeros are taken for a new odometer that never moved.
+5. **Some slips turn a check off with no warning.**
+   - A column headed `Top Speed` is ignored, and the report doesn't say whether a vehicle has a top speed. So
+     25 @ 100 and 25 @ 500, five minutes apart, give "Nothing to flag".
+   - A product with a comma can't be named. `--not-fuel "Diesel, reefer"` leaves that product as fuel, and stops
+     checking `Diesel`. The summary's count is the only sign.
+   - Ditto marks (a lone `"`) in the last column of two rows make one quoted cell, and the second row vanishes.
+     A purchase of 90 gal there gave "Nothing to flag".
+6. **One inch mark stops the whole run,** as in an unquoted `22" wiper`, even in a column that's ignored. That
+   isn't strict CSV, and the message gives the line, but an export that lists other products could have it.
+7. **A good purchase can be the only IMPOSSIBLE one.** Of 10,000 vans that don't always fill up, each with one
+   theft and no typo, 293 had the flag on another purchase. README.md says to look at the whole run, but the
+   table leaves out the middle of a long one. Two typos five readings apart convicted a good purchase too, but
+   in only 1 of 60,000 histories.
