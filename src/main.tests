@@ -1442,3 +1442,59 @@ test "nor do car washes whose readings make a jump" with scenarios {
     "ODOMETER JUMP, line 4; ODOMETER JUMP, line 8; UNCLEAR, line 8",
   )
 }
+
+test "a reading of zero is unusable, and is shown as typed" with scenarios {
+  expect_report(
+    """
+      Van 1,2026-03-01 08:00,20,9700
+      Van 1,2026-03-02 08:00,20,10000
+      Van 1,2026-03-03 08:00,20,0
+      Van 1,2026-03-04 08:00,20,0
+      Van 1,2026-03-05 08:00,20,0.0
+      Van 1,2026-03-06 08:00,20,000000
+      Van 1,2026-03-07 08:00,20,11500
+      Van 1,2026-03-08 08:00,20,11800
+      Van 2,2026-03-01 08:00,22,17000
+      Van 2,2026-03-01 08:05,10,0
+      """,
+    """
+      Van 1: tank 25 gal (26.25 with tolerance), 15 to 25 mpg
+
+        ODD READING, line 4: the odometer is blank or isn't a usable number
+          The reading was set aside, but not the purchase.
+            line  time              gal  odometer
+               4  2026-03-03 08:00   20         0
+
+        ODD READING, line 5: the odometer is blank or isn't a usable number
+          The reading was set aside, but not the purchase.
+            line  time              gal  odometer
+               5  2026-03-04 08:00   20         0
+
+        ODD READING, line 6: the odometer is blank or isn't a usable number
+          The reading was set aside, but not the purchase.
+            line  time              gal  odometer
+               6  2026-03-05 08:00   20       0.0
+
+        ODD READING, line 7: the odometer is blank or isn't a usable number
+          The reading was set aside, but not the purchase.
+            line  time              gal  odometer
+               7  2026-03-06 08:00   20    000000
+
+      Van 2: tank 25 gal (26.25 with tolerance), 15 to 25 mpg
+
+        ODD READING, line 11: the odometer is blank or isn't a usable number
+          The reading was set aside, but not the purchase.
+            line  time              gal  odometer
+              11  2026-03-01 08:05   10         0
+
+        UNCLEAR, lines 10, 11: more than a tankful within an hour
+          Lines 10 and 11 come to 32 gal, and their readings don't show how far it was driven.
+          An empty tank takes 26.25 gal, so 5.75 gal had to be burned between them.
+            line  time              gal  odometer
+              10  2026-03-01 08:00   22     17000
+              11  2026-03-01 08:05   10         0
+
+      10 purchases for 2 vehicles. Flags: 1 unclear, 5 odd reading.
+      """,
+  )
+}
