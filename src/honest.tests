@@ -1,0 +1,64 @@
+// Checks that an honest van isn't blamed, however its purchases are typed and listed. These go from
+// the files to the report, since the claims start from purchases that are already read and in
+// order.
+import random
+import ./history { Settings }
+import ./input
+import ./report
+
+const vehicles = "vehicle,tank,min_economy,max_economy\nVan,25,10,25"
+
+// The slack is what README.md advises where a day's purchases have one time.
+const at_60_mph = Settings { top_speed: 60, slack: 1440 }
+
+data Row { day: Int, gallons: Int, typed: Text }
+
+fn report_for(rows: [Row], settings: Settings) -> Text {
+  var text = "vehicle,time,quantity,odometer\n"
+  for row in rows {
+    text += "Van,{Moment.epoch() + 24h * row.day},{row.gallons},{row.typed}\n"
+  }
+
+  report.report(input.read_vehicles(vehicles), input.read_cards(text), settings, :us).text
+}
+
+// The label and lines of each flag.
+fn headlines(rows: [Row], settings: Settings) -> List<Text> {
+  parts = report_for(rows, settings).split_text("\n\n")
+  parts.filter(part => part.starts_with("  ")).map(flag => "{flag.cut(':').0.trim()}")
+}
+
+fn convicts(rows: [Row], settings: Settings) -> Bool {
+  headlines(rows, settings).any(headline => headline.starts_with("IMPOSSIBLE"))
+}
+
+// The van does its worst economy, and is mostly filled to the brim, up to three times a day.
+fn draw_fills(edit rng: random.Rng) -> List<Row> {
+  var fills = List<Row>(), miles = 1000, level = 0
+  for day in 0..rng.below(7) {
+    for _ in 0..=rng.below(3) {
+      gallons = if rng.below(4) == 0 { 1 + rng.below(25 - level) } else { 25 - level }
+      fills.push(Row { day, gallons, typed: "{miles}" })
+      burned = 1 + rng.below(level + gallons)
+      level += gallons - burned
+      miles += burned * 10
+    }
+  }
+
+  fills
+}
+
+test "zeros are flagged like blanks, and never make an honest purchase impossible" (seed: u64) {
+  var rng = random.new(seed)
+  (zero, settings) = (each("0", "0.0", "000000", "-0", "+0.000"), each(Settings {}, at_60_mph))
+  var with_zeros = draw_fills(edit rng)
+  var with_blanks = copy with_zeros
+  for at in 0..with_zeros.size {
+    if rng.below(3) == 0 { continue }
+    with_zeros[at].typed = zero
+    with_blanks[at].typed = ""
+  }
+
+  expect not convicts(with_zeros, settings)
+  expect headlines(with_zeros, settings) == headlines(with_blanks, settings)
+}
