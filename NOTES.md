@@ -30,6 +30,7 @@
     neither the slack nor another vehicle's top speed changes its flags.
 15. The quantity on a row that isn't fuel never changes the report.
 16. Without `--not-fuel`, every row is fuel, and a `product` column is ignored.
+17. Readings of 0 never make a purchase impossible in an otherwise honest history.
 
 Rules 1, 2 and 4 take the top speed and the slack as true. In rules 1 and 4, a reading is still one
 reading when its visit's rows that aren't fuel repeat it. In rule 9, the two are fuel, whatever else was
@@ -37,7 +38,8 @@ bought between them.
 
 ## Other rules
 - Rows are one visit if they have the same vehicle, moment and reading, however those are written.
-  Unusable readings have to be typed alike. Another reading at the same time is another visit.
+  Unusable readings have to be typed alike, even `0` and `0.0`. Another reading at the same time is
+  another visit.
 - A row that only repeats its visit's reading is in no flag's table or "(N more)", except for NOT CHECKED.
 - A visit whose fuel all came too soon is a visit with no fuel, so its other products still give its reading.
 - The summary's count of rows that aren't fuel has thousands separators, like its count of purchases.

@@ -39,12 +39,16 @@ skipped, before or after the header, and still counts in the line numbers.
 | Vehicles | `vehicle`, `tank`, `min_economy`, `max_economy`. Economy is mpg or km/L, never L/100 km. An optional `top_speed`, a whole number, overrides `--top-speed` unless the cell is blank. |
 | Purchases, in any order | `vehicle`, `time`, `quantity`, `odometer`. A time is like `2026-03-01 14:30` or `2026-03-01T14:30:00-05:00`. Seconds are optional, with or without an offset. `--not-fuel` needs a `product` column too, which is otherwise ignored. |
 
+A reading of zero, however it's written, is unusable, like a blank, and tables show it as typed. So a
+true reading of 0 is flagged. Any other figure is taken as a reading, so a made-up one that keeps being
+typed, like 1 or 999999, can still get a good purchase called IMPOSSIBLE.
+
 ## The flags
 | Flag | What it means |
 |-|-|
 | IMPOSSIBLE | The purchase is bigger than the tank, or came too soon. Or it had no room, even from an empty tank at the worst economy, and neither a single typo nor one earlier purchase with a set-aside reading explains that. Call about these first, and about the purchases listed with them. |
 | UNCLEAR | Something is wrong, and there are several equally good explanations: either of two readings, a reading or a purchase, or either of two purchases. All are shown. Or two purchases make more than a tankful within an hour, as below. |
-| ODD READING | This reading doesn't fit the ones around it, or isn't a number. If it might instead be a purchase with no room, the flag says so. |
+| ODD READING | This reading doesn't fit the ones around it, or isn't a usable number. If it might instead be a purchase with no room, the flag says so. |
 | ODOMETER JUMP | The readings leap and carry on from there, as with a new odometer or missing purchases. |
 | NOT CHECKED | The vehicle isn't in the vehicles file. |
 
@@ -170,6 +174,7 @@ fuel row of 0 gal parts the two, or if their readings, or a wash's, show miles t
 tank and sums that are done separately:
 - reading the files: that good ones are accepted and bad ones refused, that each row becomes the right
   vehicle or the right vehicle's purchase, and that a blank line changes only line numbers
+- that every way of writing zero is read as unusable, so that zeros get the same flags as blanks
 - which rows `--not-fuel` matches, that their quantities never change the report, and that without it the
   products don't either
 - that a visit with no fuel is otherwise like a purchase of 0 gal, and that the run for a purchase that's too

@@ -54,7 +54,7 @@ fn draw_case(edit rng: random.Rng) -> Case {
     odometer += burned * worst / 1000 + rng.below(2)
     reading: Int? = match rng.below(12) {
       0 | 1 => none
-      2 => rng.below(2 * odometer)
+      2 => samples.as_read(rng.below(2 * odometer))
       else => odometer
     }
 

@@ -2,7 +2,7 @@
 // Both work in whole gallons, and share no arithmetic with the code.
 import ./fleet { Distance, Fuel }
 import ./history { Settings }
-import ./samples { suspects_of }
+import ./samples { as_read, suspects_of }
 
 const tank = 25
 const worst_mpg = 10
@@ -52,7 +52,7 @@ test "one typo gets at most one flag, which names it" (
   trip = honest_trip(starting_level, legs)
   for typo, stop in trip {
     miles = stop.miles else panic("an honest trip has every reading")
-    for wrong in [typed, miles - 200, miles - 30, miles + 30, miles + 200, miles * 10] {
+    for wrong in [as_read(typed), miles - 200, miles - 30, miles + 30, miles + 200, miles * 10] {
       var stops = copy trip
       stops[typo].miles = wrong
       findings = findings_for(stops)
@@ -111,7 +111,7 @@ fn wild_stops(wilds: [Wild]) -> List<Stop> {
   for wild in wilds {
     tens += wild.tens_driven
     miles: Int? = if wild.is_typed == 3 { wild.typed_tens.map(n => n * 10) } else { tens * 10 }
-    stops.push(Stop { gallons: wild.gallons, miles })
+    stops.push(Stop { gallons: wild.gallons, miles: as_read(miles) })
   }
 
   stops

@@ -8,7 +8,9 @@ pub type DistancePerFuel = Decimal(3)
 pub type Quantity = Fuel where it >= 0
 pub type TankSize = Fuel where 0 < it <= 1_000_000
 pub type Economy = DistancePerFuel where 0 < it <= 10_000
-pub type Reading = Distance where 0 <= it <= 1_000_000_000_000
+
+// A driver who skips the odometer may type 0, so that's never taken for a reading.
+pub type Reading = Distance where 0 < it <= 1_000_000_000_000
 
 pub type TopSpeed = Int where 1 <= it <= 500  // distance per hour
 

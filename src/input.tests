@@ -87,7 +87,7 @@ test "offsets count toward the order" {
 }
 
 test "a reading that isn't a number keeps its purchase" {
-  typed = each("", "1O400", "-5", "99999999999999999999")
+  typed = each("", "1O400", "0", "0.000", "-0", "-5", "99999999999999999999")
   [purchase] = purchases_of_a("a,2026-03-01 08:00,10.5,{typed}\n") else panic("there's one row")
   expect purchase.quantity == 10.5 and purchase.reading is none
   expect purchase.reading_as_typed == typed

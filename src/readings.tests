@@ -12,7 +12,7 @@ test "readings that rise by no more than a tank's range are trusted" {
 }
 
 test "a reading is odd when its neighbors agree" {
-  typo = each("1040", "9000", "0", "104000", "14000")
+  typo = each("1040", "9000", "0.001", "104000", "14000")
   expect letters("20@9600 20@10000 20@{typo} 20@10800 20@11200") == "ttott"
   expect letters("20@10000 20@{typo} 20@10800") == "tot"
 }

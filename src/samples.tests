@@ -19,6 +19,11 @@ pub fn purchase(quantity: Fuel, reading: Distance?) -> Purchase {
   }
 }
 
+// The reading that a drawn number gives, once it's typed and read.
+pub fn as_read(typed: Int?) -> Int? {
+  if typed == 0 { none } else { typed }
+}
+
 // Reads stops such as "20@10400 5@?", which is 20 gallons at 10,400 miles and 5 with no reading.
 pub fn van_history(stops: Str) -> History {
   purchases = stops.words().map(stop => {

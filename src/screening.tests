@@ -8,9 +8,12 @@ import ./samples
 // position. The van burns at most a gallon in ten minutes.
 fn screened(stops: Str, slack: Slack = 0) -> Screening {
   var purchases = List<Purchase>()
-  for line, stop in samples.van_history(stops).purchases {
-    minute = (stop.reading else panic("a stop has a minute")).to_int(:floor)
-    purchases.push(Purchase { ..stop, line, time: Moment.epoch() + 1m * minute, reading: none })
+  for line, stop in stops.words().list() {
+    (gallons, rest) = stop.cut('@')
+    fuel = Fuel.read(gallons) else panic("a stop has a quantity")
+    minute = rest?.to_int() else panic("a stop has a minute")
+    time = Moment.epoch() + 1m * minute
+    purchases.push(Purchase { ..samples.purchase(fuel, none), line, time })
   }
 
   screen(History(samples.van(), purchases, Settings { top_speed: 60, slack }))
@@ -83,7 +86,7 @@ test "the search agrees with trying every run, whatever the readings" (
   for line in 0..20 {
     second += rng.below(3) * rng.below(seconds_per_tank / 2 + 1)
     fuel = if rng.below(2) == 0 { rng.below(27_000) } else { rng.below(7) * 5000 }
-    reading: Distance? = if rng.below(4) == 0 { none } else { Distance(rng.below(1000)) }
+    reading: Distance? = if rng.below(4) == 0 { none } else { Distance(1 + rng.below(1000)) }
     stops.push(Stop { second, fuel })
     time = Moment.epoch() + 1s * second
     purchases.push(Purchase { ..samples.purchase(Fuel.units(fuel), reading), line, time })

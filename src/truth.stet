@@ -363,12 +363,12 @@ pub proof fn explained_readings_agree(history: History, trip: Trip, typo: Int, f
 // The definitions above aren't empty: a van that fills up, burns it all and fills up again is
 // innocent, whatever is typed the second time.
 pub proof fn two_full_tanks_are_explained(history: History) {
-  require history.purchases.size == 2, history.purchases[0].reading == 0
+  require history.purchases.size == 2, history.purchases[0].reading == 1
   require history.capacity == 25, history.purchases.all(purchase => purchase.quantity == 25)
   require history.vehicle.worst_economy == 10, history.vehicle.best_economy == 20
   claim explains(
     history,
-    Trip { odometer: [0, 250_000], level: [0, 0], pumped: [25_000, 25_000] },
+    Trip { odometer: [1000, 251_000], level: [0, 0], pumped: [25_000, 25_000] },
     typo: 1,
     first_bad: 2,
   )
