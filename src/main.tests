@@ -1498,3 +1498,34 @@ test "a reading of zero is unusable, and is shown as typed" with scenarios {
       """,
   )
 }
+
+test "in a newest-first file, equal times are taken from the bottom up" with scenarios {
+  rows = """
+    Van 1,2026-03-03 00:00,24,51380
+    Van 1,2026-03-03 00:00,24,51020
+    Van 1,2026-03-02 00:00,24,50660
+    Van 1,2026-03-02 00:00,20,50300
+    Van 1,2026-03-01 00:00,25,50000
+    Van 2,2026-03-03 00:00,20,17350
+    Van 2,2026-03-03 00:00,20,17000
+    """
+  with_purchases(rows, () => {
+    expect run_command("v.csv p.csv --top-speed 75 --clock-slack 1440")
+      == CommandResult { stdout: "7 purchases for 2 vehicles. Nothing to flag.\n" }
+  })
+}
+
+test "unless more of the file's times go back than forward, they keep its order" with scenarios {
+  rows = """
+    Van 1,2026-03-02 00:00,20,50300
+    Van 1,2026-03-02 00:00,20,50600
+    Van 1,2026-03-01 00:00,20,50000
+    Van 2,2026-03-01 00:00,20,17000
+    Van 2,2026-03-02 00:00,20,17300
+    Van 2,2026-03-02 00:00,20,17600
+    """
+  with_purchases(rows, () => {
+    expect run_command("v.csv p.csv")
+      == CommandResult { stdout: "6 purchases for 2 vehicles. Nothing to flag.\n" }
+  })
+}
