@@ -62,3 +62,12 @@ test "zeros are flagged like blanks, and never make an honest purchase impossibl
   expect not convicts(with_zeros, settings)
   expect headlines(with_zeros, settings) == headlines(with_blanks, settings)
 }
+
+test "an honest van has nothing to flag, whichever way its file runs" (seed: u64) {
+  var rng = random.new(seed)
+  (fills, settings) = (draw_fills(edit rng), each(Settings {}, at_60_mph))
+  expect headlines(fills, settings) == []
+
+  // A file of just one day has nothing to show which way it runs.
+  if fills.any(fill => fill.day > 0) { expect headlines(fills.reversed(), settings) == [] }
+}

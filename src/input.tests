@@ -204,3 +204,40 @@ test "with no names, the product column is ignored" {
   expect read_cards("{header_with_product}a,2026-03-01 08:00,{each("DEF", "")},8,100\n")
     == read_cards("{purchases_header}a,2026-03-01 08:00,8,100\n")
 }
+
+type OneOfThree = Int where 0 <= it <= 2
+data DrawnRow { vehicle: OneOfThree, day: OneOfThree, is_fuel: Bool }
+
+// Each vehicle's rows in the order that they're taken, by the numbers that they're given here.
+fn order_taken(numbered: [(Int, DrawnRow)]) -> List<List<Text>> {
+  var text: Text = header_with_product
+  for (number, row) in numbered {
+    product = if row.is_fuel { "Diesel" } else { "DEF" }
+    text += "{row.vehicle},2026-03-0{row.day + 1} 00:00,{product},1,{number}\n"
+  }
+
+  cards = read_cards(text, ["DEF"]).values().sorted_by(card => card.vehicle_name[..])
+  cards.map(card => card.purchases.map(purchase => purchase.reading_as_typed))
+}
+
+test "equal times go the way of the whole file, so reversing it changes no order" (
+  rows: List<DrawnRow>,
+) {
+  var back = 0, forward = 0
+  for at, row in rows {
+    above = rows[..at].last_where(other => other.vehicle == row.vehicle) else continue
+    if row.day < above.day { back += 1 }
+    if row.day > above.day { forward += 1 }
+  }
+
+  numbered = List.filled_by(rows.size, at => (at + 1, rows[at]))
+  in_order = numbered.sorted_by(((n, row)) => (row.day, if back > forward { -n } else { n }))
+  var expected = List<List<Text>>()
+  for vehicle in 0..=2 {
+    own = in_order.filter(((_, row)) => row.vehicle == vehicle)
+    if not own.is_empty() { expected.push(own.map(((number, _)) => "{number}")) }
+  }
+
+  expect order_taken(numbered) == expected
+  if back != forward { expect order_taken(numbered.reversed()) == expected }
+}
