@@ -31,6 +31,7 @@
 15. The quantity on a row that isn't fuel never changes the report.
 16. Without `--not-fuel`, every row is fuel, and a `product` column is ignored.
 17. Readings of 0 never make a purchase impossible in an otherwise honest history.
+18. A newest-first file gets the same flags as its rows in reverse, apart from line numbers.
 
 Rules 1, 2 and 4 take the top speed and the slack as true. In rules 1 and 4, a reading is still one
 reading when its visit's rows that aren't fuel repeat it. In rule 9, the two are fuel, whatever else was
@@ -88,8 +89,10 @@ bought between them.
 - Purchases on either side of a jump are checked separately, apart from a second swipe across one that
   only came too fast, or that comes from the reading of a visit with no fuel.
 - Vehicle names match whatever their case or surrounding spaces. The report goes by name.
-- Purchases with the same time keep the file's order. A repeated row of fuel is two purchases, and two
-  readings.
+- Every row counts toward whether the file is newest first, even if it isn't fuel, is too soon or is for an
+  unlisted vehicle. Such a vehicle's name is shown as on its top row, whichever way the file runs.
+- A flag lists its lines and rows oldest first, so in a newest-first file their numbers go down.
+- A repeated row of fuel is two purchases, and two readings.
 - Every time needs a time of day. Either all of a file's times have a UTC offset, or none does.
 - A line inside a quoted cell is part of that cell, even if it looks blank.
 - A bad row stops the run, with its line and no report. That includes a negative quantity of fuel (a refund)

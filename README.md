@@ -43,6 +43,11 @@ A reading of zero, however it's written, is unusable, like a blank, and tables s
 true reading of 0 is flagged. Any other figure is taken as a reading, so a made-up one that keeps being
 typed, like 1 or 999999, can still get a good purchase called IMPOSSIBLE.
 
+Each row's time is compared with that of the same vehicle's row above it. If, over the whole file, more go
+back than forward, the file is *newest first*, and purchases with the same time are taken from the bottom up.
+Otherwise they keep the file's order. So equal times must be listed in the same direction as the rest of the
+file, and oldest first if nothing shows a direction, as in a file of one day with one time.
+
 ## The flags
 | Flag | What it means |
 |-|-|
@@ -71,7 +76,8 @@ The *reach* between two purchases is the distance at top speed, in the time betw
 - **A purchase is too soon,** and IMPOSSIBLE, if the fuel from some earlier purchase through it exceeds
   the tank plus the tolerance, plus what their reach burns at the worst economy. This check comes first,
   goes in order of time and ignores readings. Every other flag is what it would be if that row were a
-  blank line. A purchase that's bigger than the tank is never too soon, and its fuel doesn't count.
+  blank line, though it counts toward the file's direction. A purchase that's bigger than the tank is
+  never too soon, and its fuel doesn't count.
 - **Two readings disagree** if the later is more than their reach on, as they do if they're more than a
   tank's range apart. But a second swipe that has no room even by the typed distance stays UNCLEAR.
 
@@ -92,8 +98,8 @@ Every other row is fuel, even if its product is blank.
 ## What's proved and what's tested
 The proofs cover any vehicle, tolerance and history, whenever the check finishes. They take three things
 for granted, and an honest purchase can be called IMPOSSIBLE where one isn't so:
-- **The purchases happened in the order of their times,** and in the file's order where times are equal.
-  So if a day's purchases all have one time, list them oldest first.
+- **The purchases happened in the order of their times,** and where times are equal, they're listed in the
+  same direction as the rest of the file.
 - **Each row that's checked has a reading of its own.** A typo counts as two if it's on two rows of fuel at
   one visit, or on a wash that's rung up a minute later.
 - **The vehicle never does worse than its worst economy,** even when it idles.
@@ -175,6 +181,7 @@ tank and sums that are done separately:
 - reading the files: that good ones are accepted and bad ones refused, that each row becomes the right
   vehicle or the right vehicle's purchase, and that a blank line changes only line numbers
 - that every way of writing zero is read as unusable, so that zeros get the same flags as blanks
+- which files are newest first, and that their purchases are taken in the same order as their rows in reverse
 - which rows `--not-fuel` matches, that their quantities never change the report, and that without it the
   products don't either
 - that a visit with no fuel is otherwise like a purchase of 0 gal, and that the run for a purchase that's too

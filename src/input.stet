@@ -149,8 +149,22 @@ spec fn are_all_fuel(cards: Map<Text, Card>) -> Bool {
   every _, card in cards { card.purchases.all(purchase => purchase.is_fuel) }
 }
 
-// Purchases made at the same time keep the file's order. Ordering them by their readings would let
-// a typo move one.
+// Whether more times go back than forward, from the same vehicle's row above. The cards are still
+// in the file's order.
+fn is_newest_first(cards: Map<Text, Card>) -> Bool {
+  var back = 0, forward = 0
+  for _, card in cards {
+    for at in 1..card.purchases.size {
+      (above, own) = (card.purchases[at - 1].time, card.purchases[at].time)
+      if own < above { back += 1 } else if own > above { forward += 1 }
+    }
+  }
+
+  back > forward
+}
+
+// Purchases made at the same time keep the file's order, or go from the bottom up if it's newest
+// first. Ordering them by their readings would let a typo move one.
 pub fn read_cards(text: Str, not_fuel: [Text] = []) -> Map<Text, Card> {
   claim if succeeds {
     every _, card in result {
@@ -197,6 +211,11 @@ pub fn read_cards(text: Str, not_fuel: [Text] = []) -> Map<Text, Card> {
     })
   })
 
-  for _, edit card in cards { card.purchases.sort_by(purchase => purchase.time) }
+  is_bottom_up = is_newest_first(cards)
+  for _, edit card in cards {
+    if is_bottom_up { card.purchases.reverse() }
+    card.purchases.sort_by(purchase => purchase.time)
+  }
+
   cards
 }
