@@ -22,27 +22,27 @@ check() {
 }
 
 all='200,000 purchases for 1 vehicle.'
-check 'i * 400' "0 $all Nothing to flag."
+check '1 + i * 400' "0 $all Nothing to flag."
 check '500' "1 $all Flags: 199997 impossible, 2 unclear."
 
 # Each hundred purchases have the same time, so a wild or blank reading is in up to two pairs.
-check '(i % 10 == 5 ? 7 : i * 400)' "1 $all Flags: 40000 unclear, 20000 odd reading."
+check '(i % 10 == 5 ? 7 : 1 + i * 400)' "1 $all Flags: 40000 unclear, 20000 odd reading."
 check '""' "1 $all Flags: 198000 unclear, 200000 odd reading."
 
 # Every tenth purchase is a second swipe with no reading.
-check '(i % 10 == 5 ? "" : (i - int((i + 5) / 10)) * 300)' \
+check '(i % 10 == 5 ? "" : 1 + (i - int((i + 5) / 10)) * 300)' \
   "1 $all Flags: 20000 unclear, 20000 odd reading."
 
 # Every tenth is a second swipe with the right reading, just before a long drive, whose two ends
 # are a pair.
-check '(i - int((i + 5) / 10)) * 400 + int((i + 4) / 10) * 300' \
+check '1 + (i - int((i + 5) / 10)) * 400 + int((i + 4) / 10) * 300' \
   "1 $all Flags: 40000 unclear, 20000 odd reading."
 
 # With a top speed, only the first of each hundred has room.
-check 'i * 4' "1 $all Flags: 198000 impossible." '--top-speed 75'
+check '1 + i * 4' "1 $all Flags: 198000 impossible." '--top-speed 75'
 
 # The widest settings make room for 800 gal more, which is forty purchases.
-check '(int(i / 100) * 41 + i % 100) * 300' "1 $all Flags: 118000 impossible." \
+check '1 + (int(i / 100) * 41 + i % 100) * 300' "1 $all Flags: 118000 impossible." \
   '--top-speed 500 --clock-slack 1440'
 
 # Takes awk expressions for the product and the reading of row i, and then as above. Every row has
@@ -58,12 +58,13 @@ check_products() {
 half='200,000 purchases (100,000 not fuel) for 1 vehicle.'
 
 # All the DEF is listed first, far from the fuel that it was bought with.
-check_products '(i < 100000 ? "DEF" : "Diesel")' 'i % 100000 * 400' "0 $half Nothing to flag."
+check_products '(i < 100000 ? "DEF" : "Diesel")' '1 + i % 100000 * 400' \
+  "0 $half Nothing to flag."
 
 # Each fill but the first is too soon, and leaves its DEF to give the reading.
-check_products '(i % 2 ? "DEF" : "Diesel")' 'int(i / 2) / 1000' "1 $half Flags: 99999 impossible." \
-  '--top-speed 75'
+check_products '(i % 2 ? "DEF" : "Diesel")' '(1 + int(i / 2)) / 1000' \
+  "1 $half Flags: 99999 impossible." '--top-speed 75'
 
 # All the other rows come between one pair.
-check_products '(i % 199999 ? "DEF" : "Diesel")' '(i == 199999 ? "" : i)' \
+check_products '(i % 199999 ? "DEF" : "Diesel")' '(i == 199999 ? "" : 1 + i)' \
   '1 200,000 purchases (199,998 not fuel) for 1 vehicle. Flags: 1 unclear, 1 odd reading.'
