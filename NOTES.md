@@ -1,14 +1,17 @@
 # Notes
 
 ## Open questions
-- **Are two fuel purchases still "in a row" with a car wash between them?** They're taken to be, though a
-  purchase of 0 gal would part them. Otherwise buying a wash would hide a second swipe from rules 8 and 9.
-- **Should a visit with no fuel count as a purchase for rule 8's hour?** It does, like a purchase of 0 gal.
-  So lack of room 20 minutes after a wash is UNCLEAR, and not an ODD READING. And if only a wash's reading
-  shows a second swipe, the flag's "no room for this purchase" names the wash.
+- **Does a wash between a visit's rows of fuel, at the same moment, stop them from following one another?**
+  It's taken to only if it has a usable reading that isn't theirs. They may then be two fills with a drive
+  between them, and joining those lets one typo convict, against rule 1. The cost is that if they really
+  were one fill, a typo on it counts as two.
+- **Should a split fill be joined if it was mistyped as the reading of the fill next to it, at the same
+  time?** The two are then one visit. If they make more than a tankful, all their rows stay separate, like a
+  second swipe's, so that typo counts once for each row, and can still convict.
 
 ## Rules that must always hold
-1. Where one mistyped odometer reading is the only fault, no purchase is called impossible.
+1. Where one mistyped odometer reading is the only fault, no purchase is called impossible, even if its
+   fill took several rows.
 2. A purchase is called impossible only if no starting fuel level could explain it.
 3. Every purchase that's bigger than the tank is reported, and no overflow goes unmentioned.
 4. Where a mistyped reading is the only fault, and its neighbors agree with each other and not with
@@ -22,7 +25,8 @@
    it only shows by a reading that was set aside.
 9. Whatever is typed for the odometer, if it leaves the distance unknown, two purchases in a row that
    make more than a tankful within an hour get an IMPOSSIBLE or UNCLEAR flag that names at least one.
-10. For a vehicle with no top speed, times alone never make a purchase impossible.
+10. For a vehicle with no top speed, times alone never make a purchase impossible, apart from saying which
+    rows are one visit.
 11. Adding a blank line to a file changes nothing in the report but line numbers.
 12. Nothing typed for the odometer changes which purchases are too soon.
 13. A purchase is too soon only if no starting fuel level and no driving within reach could explain it.
@@ -34,13 +38,18 @@
 18. A newest-first file gets the same flags as its rows in reverse, apart from line numbers.
 
 Rules 1, 2 and 4 take the top speed and the slack as true. In rules 1 and 4, a reading is still one
-reading when its visit's rows that aren't fuel repeat it. In rule 9, the two are fuel, whatever else was
-bought between them.
+reading when its visit's rows that aren't fuel repeat it. In rule 8, a visit with no fuel counts as a
+purchase. In rule 9, the two are fuel, whatever else was bought between them. Rows that are joined are one
+purchase, in all but rules 12 and 13, which go by rows.
 
 ## Other rules
 - Rows are one visit if they have the same vehicle, moment and reading, however those are written.
   Unusable readings have to be typed alike, even `0` and `0.0`. Another reading at the same time is
   another visit.
+- A joined purchase has the line, time and reading of the row that's taken first, which is the bottom one in
+  a newest-first file. It counts as one in "(N more)". NOT CHECKED joins nothing, since the tank is unknown.
+- A row that's too soon doesn't part its visit's other rows of fuel, and isn't in their total. Its flag
+  shows and counts that whole total, even if some of it is listed after the row.
 - A row that only repeats its visit's reading is in no flag's table or "(N more)", except for NOT CHECKED.
 - A visit whose fuel all came too soon is a visit with no fuel, so its other products still give its reading.
 - The summary's count of rows that aren't fuel has thousands separators, like its count of purchases.
@@ -92,7 +101,7 @@ bought between them.
 - Every row counts toward whether the file is newest first, even if it isn't fuel, is too soon or is for an
   unlisted vehicle. Such a vehicle's name is shown as on its top row, whichever way the file runs.
 - A flag lists its lines and rows oldest first, so in a newest-first file their numbers go down.
-- A repeated row of fuel is two purchases, and two readings.
+- If only a wash's reading shows a second swipe, the flag's "no room for this purchase" names the wash.
 - Every time needs a time of day. Either all of a file's times have a UTC offset, or none does.
 - A line inside a quoted cell is part of that cell, even if it looks blank.
 - A bad row stops the run, with its line and no report. That includes a negative quantity of fuel (a refund)

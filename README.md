@@ -70,6 +70,14 @@ tank's range or their reach on. That flag is left out if an IMPOSSIBLE or UNCLEA
 already names the later one in its headline, or if the earlier one had no room and its fuel no longer
 counts.
 
+## A fill in several rows
+Rows with the same vehicle, time and reading are one *visit*. A visit's rows of fuel that follow one another
+are joined into one purchase of their total, at the first one's line, if that total is within the tank plus
+the tolerance. So a typo that's on each of them is still one typo. If the total is more, they all stay
+separate, and are checked like any second swipe. Which rows are too soon is decided first.
+
+A table shows such a purchase as one row, ending with `(total of lines 4, 5)`. The summary counts every row.
+
 ## With a top speed
 The *reach* between two purchases is the distance at top speed, in the time between them plus the slack.
 
@@ -88,9 +96,8 @@ Every other row is fuel, even if its product is blank.
 - **Its quantity is never read,** so it may be blank, negative or a word. Its vehicle and time must still
   be good. A flag's table shows the quantity as `not fuel`, and the summary counts such rows:
   `7 purchases (3 not fuel) for 1 vehicle.`
-- **A visit's reading counts once.** Rows with the same vehicle, time and reading are one visit. A row that
-  isn't fuel is left out of the checks if its visit has fuel, or an earlier row. So a typo that's repeated
-  for DEF and reefer fuel is still one typo.
+- **A visit's reading counts once.** A row that isn't fuel is left out of the checks if its visit has fuel, or
+  an earlier row. So a typo that's repeated for DEF and reefer fuel is still one typo.
 - **A visit with no fuel still gives a reading,** which is checked and used like that of a purchase of 0 gal.
 - **It can't hide a second swipe.** Two fuel purchases are still "in a row" with a car wash between them.
   They have a distance if their own readings give one, or if each step by way of the wash does.
@@ -100,8 +107,9 @@ The proofs cover any vehicle, tolerance and history, whenever the check finishes
 for granted, and an honest purchase can be called IMPOSSIBLE where one isn't so:
 - **The purchases happened in the order of their times,** and where times are equal, they're listed in the
   same direction as the rest of the file.
-- **Each row that's checked has a reading of its own.** A typo counts as two if it's on two rows of fuel at
-  one visit, or on a wash that's rung up a minute later.
+- **Each purchase that's checked has a reading of its own.** A typo counts as two if it's on two rows of fuel
+  that aren't joined: a minute apart, with other fuel or another usable reading between them, or at a visit of
+  more than a tankful. So it does if it's on a wash that's rung up a minute later.
 - **The vehicle never does worse than its worst economy,** even when it idles.
 
 Below, a purchase is *good* if it all went in the tank. A *run* is the purchases from one through a later
@@ -122,7 +130,8 @@ aside* if it's flagged as unusable, odd or maybe mistyped.
   no fuel, and no visit's reading.
 - With no `--not-fuel` names, every row is read as fuel. If every row is fuel, none is left out.
 
-The next three lists are about the rows that remain, once those two kinds are left out.
+The next three lists are about the purchases that remain, once those two kinds of row are left out and each
+fill's rows are joined.
 
 **Nobody is blamed without cause.**
 - A purchase is flagged as bigger than the tank exactly when it exceeds the tank plus the tolerance.
@@ -137,7 +146,7 @@ The next three lists are about the rows that remain, once those two kinds are le
   flag is always UNCLEAR, and marks no reading.
 - No purchase is IMPOSSIBLE for lack of room if it would fit without one earlier purchase whose
   reading is set aside.
-- None of these rows is flagged if the purchases are good, and each reading is right, and is within a
+- None of these purchases is flagged if the purchases are good, and each reading is right, and is within a
   tank's range and within reach of the one before.
 
 **No overflow is missed, or let off without cause.**
@@ -182,13 +191,14 @@ tank and sums that are done separately:
   vehicle or the right vehicle's purchase, and that a blank line changes only line numbers
 - that every way of writing zero is read as unusable, so that zeros get the same flags as blanks
 - which files are newest first, and that their purchases are taken in the same order as their rows in reverse
+- which rows are joined, and that one typo on a fill's rows then makes nothing IMPOSSIBLE
 - which rows `--not-fuel` matches, that their quantities never change the report, and that without it the
   products don't either
 - that a visit with no fuel is otherwise like a purchase of 0 gal, and that the run for a purchase that's too
   soon never begins at a row that's left out
 - all of a flag after its label and lines, including its figures and marked rows, and the headings
   and the summary
-- the order of a vehicle's flags, and that with no top speed, the gaps between times never change what's
+- the order of a vehicle's flags, and that with no top speed, the gaps between visits never change what's
   IMPOSSIBLE and the slack changes nothing
 - a second swipe that only shows in a run of three or more with a set-aside reading
 - ties between readings, typos within three readings of each other, and where a jump falls

@@ -29,7 +29,8 @@ pub data Purchase {
   quantity: Quantity,
   reading: Reading?,  // none if what was typed isn't a usable number
   reading_as_typed: Text,
-  is_fuel: Bool = true,  // false for a product that never goes in the tank
+  is_fuel: Bool = true,         // false for a product that never goes in the tank
+  later_lines: List<Int> = [],  // of the other rows in its quantity, if its fill took several
 } where is_fuel or quantity == 0
 
 // One vehicle's purchases, oldest first.

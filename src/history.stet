@@ -95,7 +95,11 @@ pub fn History.with_only(self, positions: [Size]) -> History {
   claim result.purchases.size == positions.size
     and every i, at in positions { @purchases.get(at) == result.purchases[i] }
 
-  with_totals(@vehicle, @capacity, @pace, positions.map(at => @purchases[at]))
+  @with_purchases(positions.map(at => @purchases[at]))
+}
+
+pub fn History.with_purchases(self, take purchases: List<Purchase>) -> History {
+  with_totals(@vehicle, @capacity, @pace, purchases)
 }
 
 fn with_totals(

@@ -1018,12 +1018,13 @@ test "the fuel burned comes from the exact reach, and not the rounded one" with 
 
 test "a long run that's too soon is shortened, without the rows that were taken out"
     with scenarios {
-  rows = "10 20 1 1 1 1 1 1 1 1 1 1 20".words().map(fuel => "Van 1,2026-03-02 08:00,{fuel},500")
+  fuel = "10 20 1 1 1 1 1 1 1 1 1 1 20".words().list()
+  rows = List.filled_by(fuel.size, at => "Van 1,2026-03-02 08:00,{fuel[at]},{500 + at}")
   with_purchases(rows.join("\n"), () => {
     expect run_command("v.csv p.csv --top-speed 75").stdout.contains("""
       2  2026-03-02 08:00   10       500
                   (2 more)
-               6  2026-03-02 08:00    1       500
+               6  2026-03-02 08:00    1       504
       """)
   })
 }

@@ -4,6 +4,7 @@ part proofs/report
 import printf
 import unicode
 import ./audit { Dispute, Finding }
+import ./fills { with_fills_joined }
 import ./fleet { Card, Distance, Fuel, Purchase, Vehicle }
 import ./history { History, Settings }
 import ./pace { Pace, in_minutes }
@@ -359,6 +360,12 @@ fn table_cell(typed: Str) -> Text {
   unicode.truncate(printf.replace_control_chars(typed), widest_cell)
 }
 
+fn Row.ending(self) -> Text {
+  if @purchase.later_lines.is_empty() { return @note }
+  later = @purchase.later_lines.map(line => ", {line}").join("")
+  "{@note} (total of lines {@purchase.line}{later})".trim_start()
+}
+
 fn Flag.text(self, units: Units) -> Text {
   claim is_headed(result.bytes, @kind.label, @lines)
 
@@ -373,7 +380,7 @@ fn Flag.text(self, units: Units) -> Text {
       table_cell(purchase.time_as_written),
       if purchase.is_fuel { figure(purchase.quantity) } else { "not fuel" },
       table_cell(purchase.reading_as_typed),
-      row.note,
+      row.ending(),
     ])
     if row.omitted_after > 0 { cells.push(["", "({row.omitted_after} more)"]) }
   }
@@ -440,7 +447,7 @@ fn Report.add_section(
 
   unscreened = History(listed, card.purchases, settings)
   spec whole = unscreened
-  screened = without_repeats(screen(unscreened))
+  screened = with_fills_joined(without_repeats(screen(unscreened)))
   history = screened.remaining
   findings = audit.all_findings(screened)
   if not findings.is_empty() { @add_heading(heading(history, units)) }

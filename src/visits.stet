@@ -30,9 +30,9 @@ spec fn kept_before(purchases: [Purchase], end: Int) -> [Int] {
   range_list(0, end).filter(at => not is_repeat(purchases, at))
 }
 
-data Visit { time: Moment, reading: Reading?, unusable: Text }
+pub data Visit { time: Moment, reading: Reading?, unusable: Text }
 
-fn visit_of(purchase: Purchase) -> Visit {
+pub fn visit_of(purchase: Purchase) -> Visit {
   unusable = if purchase.reading is none { purchase.reading_as_typed[..] } else { "" }
   Visit { time: purchase.time, reading: purchase.reading, unusable }
 }

@@ -20,7 +20,7 @@ test "a visit with no fuel keeps its first row" {
   expect kept_lines("08:00,DEF,100 08:00,DEF,100 09:00,Diesel,100") == [2, 4]
 }
 
-test "a repeated row of fuel is still two purchases" {
+test "a repeated row of fuel is never left out" {
   expect kept_lines("08:00,Diesel,100 08:00,DEF,100 08:00,Diesel,100") == [2, 4]
 }
 

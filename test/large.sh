@@ -11,12 +11,12 @@ expect_summary() {
   [ "$actual" = "$2" ] || { echo "readings $1: expected '$2', but got '$actual'"; exit 1; }
 }
 
-# Takes an awk expression for the reading of purchase i, the summary that's expected, and any
-# options.
+# Takes an awk expression for the reading of purchase i, the summary that's expected, any options,
+# and the quantity if it isn't 20.
 check() {
   awk 'BEGIN {
     print "vehicle,time,quantity,odometer"
-    for (i = 0; i < 200000; i++) printf "Van,%d-01-01 08:00,20,%s\n", 2000 + i / 100, '"$1"'
+    for (i = 0; i < 200000; i++) printf "Van,%d-01-01 08:00,'"${4:-20}"',%s\n", 2000 + i / 100, '"$1"'
   }' > purchases.csv
   expect_summary "$@"
 }
@@ -37,6 +37,11 @@ check '(i % 10 == 5 ? "" : 1 + (i - int((i + 5) / 10)) * 300)' \
 # are a pair.
 check '1 + (i - int((i + 5) / 10)) * 400 + int((i + 4) / 10) * 300' \
   "1 $all Flags: 40000 unclear, 20000 odd reading."
+
+# Every fill takes two rows, and then a hundred, of which one in ten is mistyped.
+check '(int(i / 2) + 1) * 400' "0 $all Nothing to flag." '' 10
+check '(int(i / 100) % 10 == 5 ? 7 : (int(i / 100) + 1) * 400)' "1 $all Flags: 200 odd reading." \
+  '' 0.2
 
 # With a top speed, only the first of each hundred has room.
 check '1 + i * 4' "1 $all Flags: 198000 impossible." '--top-speed 75'

@@ -68,7 +68,8 @@ pub spec fn Section.reports_on(self, vehicle: Vehicle?, card: Card, settings: Se
   history.is_of(listed, card.purchases, settings)
     and screen(history) returns _
     and without_repeats(screen(history)) returns _
-    and without_repeats(screen(history)) == screened
+    and with_fills_joined(without_repeats(screen(history))) returns _
+    and with_fills_joined(without_repeats(screen(history))) == screened
     and audit.all_findings(screened) returns _
     and audit.all_findings(screened) == @findings
     and @flags.size == @findings.size
