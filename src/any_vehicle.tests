@@ -266,6 +266,23 @@ fn marked_lines(flag: Str) -> List<Int> {
   flag.lines().filter(row => row.contains("<- ")).filter_map(row => row.words().first()?.to_int())
 }
 
+// A reader has to be able to tell which fuel counts. So a row that's over the tank says that it
+// doesn't, if it's marked or its table is added up, and nothing says that a marked one's does.
+fn Case.expect_uncounted_rows(self, finding: Finding, flag: Str) {
+  var marks_oversized = false
+  for row in flag.lines() {
+    line = row.words().first()?.to_int() else continue
+    is_oversized = @stops[@stops.size + 1 - line].fuel > @capacity()
+    is_marked = row.contains("<- ")
+    expect row.ends_with(" (over the tank, not counted)")
+      == (is_oversized and (is_marked or flag.contains("The purchases from line")))
+    if is_oversized and is_marked { marks_oversized = true }
+  }
+
+  expect flag.contains("The fuel bought with a marked reading still counts.")
+    == (finding is :dispute(_) and not marks_oversized)
+}
+
 fn Case.expect_figures(self) {
   findings = @findings()
   flags = @report_text().split_text("\n\n").filter(part => part.starts_with("  "))
@@ -277,6 +294,7 @@ fn Case.expect_figures(self) {
     phrases = @figures(left, finding)
     expect phrases.any(phrase => not phrase.is_empty())
     for phrase in phrases { expect flags[index].contains(phrase) }
+    @expect_uncounted_rows(finding, flags[index])
     if finding is not :unreadable(_) {
       expect marked_lines(flags[index]) == samples.suspects_of(finding).map(at => @line(at))
     }
