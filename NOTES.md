@@ -80,6 +80,9 @@ purchase, in all but rules 12 and 13, which go by rows.
   doesn't reach back past two readings that are out of order or range, or past an earlier lack of room.
   It does reach back past two that only came too fast, even if they make a jump. It also reaches past any
   reading of a visit with no fuel, to a fuel purchase within the hour that alone leaves it no room.
+- A flag that marks a row that's over the tank leaves out "The fuel bought with a marked reading still
+  counts", even if it marks others too. A flag for lack of room keeps its own "still counts", which is about
+  the purchase that had no room.
 - A flag for more than a tankful within an hour names the earlier purchase first, and lists just the
   two, unmarked. Their fuel still counts, no other flag changes, and each pair is judged alone. It comes
   after the later purchase's other flags.

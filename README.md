@@ -60,6 +60,9 @@ file, and oldest first if nothing shows a direction, as in a file of one day wit
 A bad purchase that just fits, or whose wrong reading looks ordinary, can still show up at a later
 one. The flag then falls on a good purchase, so look at the whole run that it lists.
 
+The fuel of a purchase that's bigger than the tank never counts against others. Its row ends with
+`(over the tank, not counted)` if it's marked, or in a table of purchases that are added up.
+
 A tie between readings is only weighed by the purchases next to them, and not by longer runs. So an
 UNCLEAR flag can mark a good reading beside the typo.
 

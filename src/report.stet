@@ -37,6 +37,7 @@ data Row { purchase: Purchase, note: Text = "", omitted_after: Size = 0 }
 
 const odd_note = "<- odd one out"
 const doubtful_note = "<- may be mistyped"
+const uncounted_note = "(over the tank, not counted)"
 const unclear_title = "no room for this purchase, unless a reading is mistyped"
 
 fn over_tank_flag(history: History, at: Size, units: Units) -> Flag {
@@ -97,18 +98,24 @@ fn overflow_rows(history: History, overflow: Overflow) -> List<Row> {
   run_rows(history, shown, overflow.verdict)
 }
 
+// The mark may be empty.
+fn note_for(history: History, at: Size, mark: Str) -> Text {
+  if history.exceeds_tank(at) { "{mark} {uncounted_note}".trim_start() } else { mark }
+}
+
 fn run_rows(history: History, take shown: List<Size>, verdict: Verdict) -> List<Row> {
   shown.sort()
   shown.dedup()
 
   var rows = List<Row>()
   for index, at in shown {
-    note = match verdict {
+    mark = match verdict {
       :odd_reading(_, typo, _) if at == typo => odd_note
       :unclear(suspects) if suspects.has(at) => doubtful_note
-      else => if history.exceeds_tank(at) { "(over the tank, not counted)" } else { "" }
+      else => ""
     }
 
+    note = note_for(history, at, mark)
     omitted_after = if shown.get(index + 1) is some(next) { next - at - 1 } else { 0 }
     rows.push(Row { purchase: history.purchases[at], note, omitted_after })
   }
@@ -262,12 +269,10 @@ fn dispute_flag(history: History, dispute: Dispute, units: Units) -> Flag {
   odd = Set.of(dispute.odd)
   var reasons = List<Text>()
   for index, at in shown {
-    note = if at == dispute.before or at == dispute.after {
+    note: Text = if at == dispute.before or at == dispute.after {
       ""
-    } else if odd.has(at) {
-      odd_note
     } else {
-      doubtful_note
+      note_for(history, at, if odd.has(at) { odd_note } else { doubtful_note })
     }
 
     rows.push(Row { purchase: history.purchases[at], note })
@@ -280,7 +285,10 @@ fn dispute_flag(history: History, dispute: Dispute, units: Units) -> Flag {
     reasons.push(agreement_text(history, from, to, units))
   }
 
-  reasons.push("The fuel bought with a marked reading still counts.")
+  if not dispute.suspects.any(at => history.exceeds_tank(at)) {
+    reasons.push("The fuel bought with a marked reading still counts.")
+  }
+
   is_settled = dispute.odd.size == dispute.suspects.size
   Flag {
     kind: if is_settled { :odd_reading } else { :unclear },
