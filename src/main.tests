@@ -1716,3 +1716,34 @@ test "a marked row that's over the tank says that it isn't counted" with scenari
       """,
   )
 }
+
+fn expect_result(vehicles: Str, purchases: Str, expected: CommandResult) {
+  scenarios.run(main, autostart: false, files: [("v.csv", vehicles), ("p.csv", purchases)], () => {
+    expect run_command("v.csv p.csv") == expected
+  })
+}
+
+test "ignored columns may share a name, in either file" with scenarios {
+  expect_result(
+    "vehicle,Note,tank,min_economy,max_economy,note\nVan 1,a,25,15,25,b\n",
+    """
+      Tax,vehicle,time,product,Product,quantity,odometer,Tax
+      1.2,Van 1,2026-03-01 08:00,Unleaded,01,20,10000,0.4
+      """,
+    CommandResult { stdout: "1 purchase for 1 vehicle. Nothing to flag.\n" },
+  )
+}
+
+test "a column that's used can't be there twice, and is named" with scenarios {
+  expect_result(
+    vans,
+    """
+      vehicle,time,quantity,odometer,Tax,Tax,Quantity
+      Van 1,2026-03-01 08:00,20,10000,1.2,0.4,90
+      """,
+    CommandResult {
+      exit_code: 2,
+      stderr: "fuelcheck: p.csv, line 1: the header has more than one column named quantity\n",
+    },
+  )
+}
