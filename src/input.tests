@@ -241,3 +241,54 @@ test "equal times go the way of the whole file, so reversing it changes no order
   expect order_taken(numbered) == expected
   if back != forward { expect order_taken(numbered.reversed()) == expected }
 }
+
+// A header and a row that do for either file, with these columns added.
+fn with_columns(names: [Str], at_front: Bool) -> Text {
+  var header = rows_of_both[0].split(',').list(), row = rows_of_both[1].split(',').list()
+  for name in names {
+    at = if at_front { 0 } else { header.size }
+    header.insert(at, name)
+    row.insert(at, "7")
+  }
+
+  "{header.join(",")}\n{row.join(",")}\n"
+}
+
+const spare_names: List<Text> = ["Tax", " tax", "", "Note", "product", "Product"]
+type SpareName = Int where 0 <= it <= 5
+
+test "ignored columns change nothing, whatever they're named" (drawn: List<SpareName>) {
+  (names, at_front) = (drawn.map(at => spare_names[at][..]), each(false, true))
+  plain = with_columns([], at_front)
+
+  // Each file ignores the other's columns too.
+  expect read_vehicles(with_columns(names + ["time", "odometer"], at_front)) == read_vehicles(plain)
+  expect read_cards(with_columns(names + ["tank", "top_speed", "top_speed"], at_front))
+    == read_cards(plain)
+}
+
+test "any column that's used is refused by name, if it's there twice" {
+  for name in ["vehicle", "tank", "min_economy", "max_economy", "top_speed"] {
+    text = with_columns(["Tax", "Tax", "top_speed", " {name.upper_ascii()}"], each(false, true))
+    refusal = {
+      _ = read_vehicles(text)
+      ""
+    } catch e {
+      e.message
+    }
+
+    expect refusal == "the header has more than one column named {name}"
+  }
+
+  for name in ["vehicle", "time", "quantity", "odometer", "product"] {
+    text = with_columns(["Tax", "Tax", "product", " {name.upper_ascii()}"], false)
+    refusal = {
+      _ = read_cards(text, ["DEF"])
+      ""
+    } catch e {
+      e.message
+    }
+
+    expect refusal == "the header has more than one column named {name}"
+  }
+}
