@@ -30,9 +30,10 @@ That finds a mistyped reading for Van 1, and this for Van 2:
 - It exits with 0 if there's nothing to flag, 1 if there is, and 2 if it couldn't do the check.
 
 ## The files
-Both are UTF-8 CSV with a header. Columns can be in any order, and others are ignored. Numbers have
-up to three decimals, and no thousands separators. A line with nothing but spaces, tabs and commas is
-skipped, before or after the header, and still counts in the line numbers.
+Both are UTF-8 CSV with a header. Columns can be in any order, and others are ignored. Ignored columns may
+share a name, but one that's used stops the run if it's there twice. Numbers have up to three decimals, and
+no thousands separators. A line with nothing but spaces, tabs and commas is skipped, before or after the
+header, and still counts in the line numbers.
 
 | File | Columns |
 |-|-|

@@ -31,38 +31,60 @@ fn with_blank_lines_emptied(text: Str) -> Text {
   kept
 }
 
-// Calls `handle` with each row that isn't blank, once the header is known to have these columns.
-fn each_row(text: Str, columns: [Str], handle: fn(csv.Reader) fails BadInput) {
-  tidied = with_blank_lines_emptied(text)
-  {
-    var row = csv.named_reader(tidied, ',')
-    row.rename_columns(name => name.trim().lower_ascii())
-    for column in columns {
-      if not row.names.any(name => name == column) {
-        fail BadInput { line: row.line, message: "the header has no column named {column}" }
-      }
-    }
+data Row { line: Size, names: [Text], cells: [Text] }
 
-    while row.next() {
-      if row.row.any(cell => not cell.is_blank()) { handle(row) }
+fn Row.get(self, column: Str) -> Str? { @cells[try @names.find_where(name => name == column)] }
+
+fn check_header(line: Size, names: [Text], required: [Str], optional: [Str]) {
+  for column in required + optional {
+    if names.count(name => name == column) > 1 {
+      fail BadInput { line, message: "the header has more than one column named {column}" }
     }
-  } catch csv.ParseError(e) {
-    fail BadInput { line: e.line, message: "{e.kind.message()}" }
+  }
+
+  for column in required {
+    if not names.any(name => name == column) {
+      fail BadInput { line, message: "the header has no column named {column}" }
+    }
   }
 }
 
-fn cell(row: csv.Reader, column: Str) -> Text {
+// Calls `handle` with each row that isn't blank, once the header is known to have these columns.
+// `csv.named_reader` won't do, since it refuses any repeated name, even of a column that's ignored.
+fn each_row(text: Str, required: [Str], optional: [Str], handle: fn(Row) fails BadInput) {
+  tidied = with_blank_lines_emptied(text)
+  {
+    var reader = csv.reader(tidied, ',')
+    names = if reader.next() { reader.row.map(name => name.trim().lower_ascii()) } else { [] }
+    check_header(reader.line, names, required, optional)
+    reader.max_cells = names.size  // so a row that's too long fails with :too_many_cells
+    while reader.next() {
+      if reader.row.size < names.size {
+        fail csv.ParseError { line: reader.line, kind: :wrong_cell_count }
+      }
+
+      if reader.row.any(cell => not cell.is_blank()) {
+        handle(Row { line: reader.line, names, cells: reader.row })
+      }
+    }
+  } catch csv.ParseError(e) {
+    kind: csv.ErrorKind = if e.kind == :too_many_cells { :wrong_cell_count } else { e.kind }
+    fail BadInput { line: e.line, message: "{kind.message()}" }
+  }
+}
+
+fn cell(row: Row, column: Str) -> Text {
   unicode.trim(row.get(column) else panic("the header was checked"))
 }
 
-fn bad_cell(row: csv.Reader, column: Str, expected: Str) -> BadInput {
+fn bad_cell(row: Row, column: Str, expected: Str) -> BadInput {
   BadInput {
     line: row.line,
     message: "{column} is \"{cell(row, column)}\", but must be {expected}",
   }
 }
 
-fn vehicle_name(row: csv.Reader) -> Text {
+fn vehicle_name(row: Row) -> Text {
   name = cell(row, "vehicle")
   if name.is_empty() {
     fail BadInput { line: row.line, message: "the vehicle is blank" }
@@ -77,13 +99,13 @@ fn parse_quantity(text: Str) -> Quantity? { Quantity.of(try Fuel.read(text)) }
 fn parse_reading(text: Str) -> Reading? { Reading.of(try Distance.read(text)) }
 fn parse_top_speed(text: Str) -> TopSpeed? { TopSpeed.of(try text.to_int()) }
 
-fn economy(row: csv.Reader, column: Str) -> Economy {
+fn economy(row: Row, column: Str) -> Economy {
   parse_economy(cell(row, column))
     else fail bad_cell(row, column, "above 0 and at most 10000, with up to 3 decimals")
 }
 
 // The column is optional, and so is each of its cells.
-fn own_top_speed(row: csv.Reader) -> TopSpeed? {
+fn own_top_speed(row: Row) -> TopSpeed? {
   text = unicode.trim(try row.get("top_speed"))
   if text.is_empty() { return none }
   top_speed = parse_top_speed(text)
@@ -93,7 +115,7 @@ fn own_top_speed(row: csv.Reader) -> TopSpeed? {
 
 pub fn read_vehicles(text: Str) -> Map<Text, Vehicle> {
   var vehicles = Map<Text, Vehicle>()
-  each_row(text, ["vehicle", "tank", "min_economy", "max_economy"], row => {
+  each_row(text, ["vehicle", "tank", "min_economy", "max_economy"], ["top_speed"], row => {
     name = vehicle_name(row)
     key = unicode.name_key(name)
     if vehicles.has(key) {
@@ -136,11 +158,11 @@ fn parse_time(text: Str) -> Stamp? {
 }
 
 // `not_fuel` has the keys of the products' names.
-fn is_fuel_row(row: csv.Reader, not_fuel: [Text]) -> Bool {
+fn is_fuel_row(row: Row, not_fuel: [Text]) -> Bool {
   not_fuel.is_empty() or not not_fuel.has(unicode.name_key(cell(row, "product")))
 }
 
-fn fuel_quantity(row: csv.Reader) -> Quantity {
+fn fuel_quantity(row: Row) -> Quantity {
   parse_quantity(cell(row, "quantity"))
     else fail bad_cell(row, "quantity", "0 or more, with up to 3 decimals")
 }
@@ -180,7 +202,7 @@ pub fn read_cards(text: Str, not_fuel: [Text] = []) -> Map<Text, Card> {
   var columns: List<Str> = ["vehicle", "time", "quantity", "odometer"]
   if not not_fuel.is_empty() { columns.push("product") }
   not_fuel_keys = not_fuel.map(product => unicode.name_key(product))
-  each_row(text, columns, row => {
+  each_row(text, columns, [], row => {
     invariant if not_fuel.is_empty() { are_all_fuel(cards) }
 
     name = vehicle_name(row)
