@@ -134,8 +134,16 @@ aside* if it's flagged as unusable, odd or maybe mistyped.
   no fuel, and no visit's reading.
 - With no `--not-fuel` names, every row is read as fuel. If every row is fuel, none is left out.
 
-The next three lists are about the purchases that remain, once those two kinds of row are left out and each
-fill's rows are joined.
+**A typo on a fill's rows is one typo.** This is about the rows that remain, once those two kinds are left out.
+- If those rows are good, and every usable reading is right, apart from that of one row or of the rows of one
+  fill, then nothing is IMPOSSIBLE for lack of room. A fill is a visit's rows of fuel that follow one another,
+  if their total is within the tank plus the tolerance.
+- Each purchase is one row as it was, or the total of some of a visit's rows of fuel that follow one another,
+  at the first one's line. Such a total is never bigger than the tank plus the tolerance.
+- Joining rows doesn't change the total of the fuel that counts, or which rows are too soon, and keeps every
+  row that's bigger than the tank.
+
+The next three lists are about the purchases that remain, once each fill's rows are joined too.
 
 **Nobody is blamed without cause.**
 - A purchase is flagged as bigger than the tank exactly when it exceeds the tank plus the tolerance.
@@ -195,7 +203,7 @@ tank and sums that are done separately:
   vehicle or the right vehicle's purchase, and that a blank line changes only line numbers
 - that every way of writing zero is read as unusable, so that zeros get the same flags as blanks
 - which files are newest first, and that their purchases are taken in the same order as their rows in reverse
-- which rows are joined, and that one typo on a fill's rows then makes nothing IMPOSSIBLE
+- that all of a fill's rows are joined, and where the run for a purchase that's too soon then begins
 - which rows `--not-fuel` matches, that their quantities never change the report, and that without it the
   products don't either
 - that a visit with no fuel is otherwise like a purchase of 0 gal, and that the run for a purchase that's too
@@ -215,6 +223,7 @@ tank and sums that are done separately:
 Indexes, overflow and the order of a run's positions are checked at run time, wherever the compiler
 hasn't ruled a fault out. A failed check ends the program with 101.
 
-The claims are at the top of `screen` in src/screening.stet, `without_repeats` in src/visits.stet, `audit`
-and `all_findings` in src/audit.stet, `read_cards` in src/input.stet, `report` in src/report.stet, and `run`
-and `main` in src/main.stet, and in the public lemmas of src/proofs/screening.stet.
+The claims are at the top of `screen` in src/screening.stet, `without_repeats` in src/visits.stet,
+`with_fills_joined` in src/fills.stet, `audit` and `all_findings` in src/audit.stet, `read_cards` in
+src/input.stet, `report` in src/report.stet, and `run` and `main` in src/main.stet, and in the public lemmas
+of src/proofs/screening.stet.

@@ -11,7 +11,7 @@ import ./screening { Screening, TooSoon }
 import ./swipes
 import ./truth { Trip, agree_except, could_happen, explained_readings_agree, explains }
 import ./truth { is_blameless, is_in_line, is_second_swipe, is_unmeasured_swipe }
-import ./truth { previous_fuel, readings_disagree, stands_out, usable }
+import ./truth { has_one_typo, previous_fuel, readings_disagree, stands_out, usable }
 
 // Readings in a row that aren't trusted, and the trusted ones on either side.
 pub data Dispute {
@@ -169,6 +169,11 @@ pub fn audit(history: History) -> List<Finding> {
         }
       }
     }
+  }
+
+  // The same goes for a typo on several rows of one fill, which `with_fills_joined` leaves as one.
+  claim every finding in result {
+    if has_one_typo(history) and finding is :no_room(overflow) { not overflow.verdict.refuses() }
   }
 
   // A run that's flagged doesn't fit, and has all the fuel that wasn't already refused, even if it

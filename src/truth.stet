@@ -289,6 +289,11 @@ pub spec fn agree_except(history: History, typo: Int, first_bad: Int) -> Bool {
   }
 }
 
+// Whether all the purchases agree in that way, apart from one reading.
+pub spec fn has_one_typo(history: History) -> Bool {
+  any typo in 0..history.purchases.size { agree_except(history, typo, history.purchases.size + 1) }
+}
+
 // Whether all the fuel from `from` through `last` fits by the reading at `to`, if both are usable.
 pub spec fn all_fits(history: History, from: Int, last: Int, to: Int) -> Bool {
   fuel = history.counted_before(last + 1) - history.counted_before(from)

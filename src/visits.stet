@@ -5,7 +5,7 @@
 import ./fleet { Purchase, Reading }
 import ./screening { Screening, TooSoon }
 
-spec fn is_same_visit(a: Purchase, b: Purchase) -> Bool {
+pub spec fn is_same_visit(a: Purchase, b: Purchase) -> Bool {
   a.time == b.time
     and a.reading == b.reading
     and (a.reading is not none or a.reading_as_typed == b.reading_as_typed)
