@@ -25,11 +25,6 @@ fn last_of_fill(rows: [Purchase], first: Size) -> Size {
   visit = visit_of(rows[first])
   var last = first
   for at in first + 1..rows.size {
-    invariant last < at and follow_on(rows, first, last)
-    invariant every other in last + 1..at {
-      not rows[other].is_fuel and rows[other].reading is none
-    }
-
     if rows[at].is_fuel and visit_of(rows[at]) == visit {
       last = at
     } else if rows[at].is_fuel or rows[at].reading is not none {
@@ -62,6 +57,8 @@ fn spans_of(history: History) -> List<Span> {
     invariant first <= rows.size and every span in spans { span.last < first }
     invariant are_in_order(history, spans) and keep_totals(history, spans)
     invariant fuel_in(history, spans) == history.counted_before(first)
+
+    // No fill so far has been cut in two.
     invariant every from: Size, to: Size {
       if from < first and is_one_entry(history, from, to) { cover(spans, from, to) }
     }

@@ -144,11 +144,8 @@ proof fn run_fits(
   claim has_room_for(after, fuel_between(after, from, to), from, to)
 
   (start, end) = (spans[from].first, spans[to].last)
-  prove spans[to].is_sound(before)
-  prove reading_at(after, from) == reading_at(before, start)
   prove has_reading(before, spans[to].first) and reading_at(after, to) == reading_at(before, end)
   joined_totals_match(before, after, spans, from)
-  joined_totals_match(before, after, spans, to)
   prove fuel_between(after, from, to) == fuel_between(before, start, end)
   truth.pumped_fuel_fits(before, trip, start, end, end)
   all_was_pumped(before, trip, first, last, start, end)
@@ -170,6 +167,7 @@ proof fn others_agree(
   require spans[typo].first <= first, last <= spans[typo].last
   claim agree_except(after, typo, spans.size + 1)
 
+  // No other purchase begins or ends at a wrong reading.
   prove every i, span in spans {
     if i != typo and has_reading(after, i) {
       is_true(before, trip, span.first) and is_true(before, trip, span.last)
@@ -225,10 +223,7 @@ proof fn rows_are_unchanged(history: History, spans: [Span]) {
   require are_in_order(history, spans), spans.size == history.purchases.size
   claim is_joined_by(history, history, spans)
 
-  prove every i in 0..spans.size { spans[i].first == i } by {
-    spans_advance(history, spans, 0, i)
-    spans_advance(history, spans, i, spans.size - 1)
-  }
+  prove every i in 0..spans.size { spans[i].first == i } by { spans_advance(history, spans, 0, i) }
 
   prove every i in 0..spans.size { spans[i].last == i } by {
     prove spans[spans[i].last].first == spans[i].last
