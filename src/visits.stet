@@ -129,6 +129,14 @@ pub fn without_repeats(take screening: Screening) -> Screening {
   if screening.remaining.purchases.all(purchase => purchase.is_fuel) { return screening }
 
   kept = positions_to_keep(screening.remaining.purchases)
+
+  // Fuel is always kept, so a run that began at some can be renumbered.
+  prove every found in screening.too_soon {
+    if screening.remaining.purchases.get(found.opening) is some(first) and first.is_fuel {
+      kept.has(found.opening)
+    }
+  }
+
   Screening {
     remaining: screening.remaining.with_only(kept),
     too_soon: screening.too_soon.map(found => renumbered(found, kept)),
