@@ -1,18 +1,10 @@
 # Notes
 
-## Open questions
-- **Does a wash between a visit's rows of fuel, at the same moment, stop them from following one another?**
-  It's taken to only if it has a usable reading that isn't theirs. They may then be two fills with a drive
-  between them, and joining those lets one typo convict, against rule 1. The cost is that if they really
-  were one fill, a typo on it counts as two.
-- **Should a split fill be joined if it was mistyped as the reading of the fill next to it, at the same
-  time?** The two are then one visit. If they make more than a tankful, all their rows stay separate, like a
-  second swipe's, so that typo counts once for each row, and can still convict.
-
 ## Rules that must always hold
-1. Where one mistyped odometer reading is the only fault, no purchase is called impossible, even if its
-   fill took several rows.
-2. A purchase is called impossible only if no starting fuel level could explain it.
+1. Where one mistyped odometer reading is the only fault, no purchase is called impossible. That covers a
+   typo on every row of a fill, if those rows are joined.
+2. A purchase is called impossible only if no starting fuel level could explain it, and too soon only if no
+   driving within reach could either.
 3. Every purchase that's bigger than the tank is reported, and no overflow goes unmentioned.
 4. Where a mistyped reading is the only fault, and its neighbors agree with each other and not with
    it, it's the one singled out.
@@ -26,21 +18,18 @@
 9. Whatever is typed for the odometer, if it leaves the distance unknown, two purchases in a row that
    make more than a tankful within an hour get an IMPOSSIBLE or UNCLEAR flag that names at least one.
 10. For a vehicle with no top speed, times alone never make a purchase impossible, apart from saying which
-    rows are one visit.
-11. Adding a blank line to a file changes nothing in the report but line numbers.
+    rows are one visit. No reading comes too fast, and neither the slack nor another vehicle's top speed
+    changes its flags.
+11. Adding a blank line to a file changes nothing in the report but line numbers. Nor does reversing the
+    rows of a newest-first file change its flags.
 12. Nothing typed for the odometer changes which purchases are too soon.
-13. A purchase is too soon only if no starting fuel level and no driving within reach could explain it.
-14. A vehicle with no top speed has no purchase that's too soon and no reading that came too fast, so
-    neither the slack nor another vehicle's top speed changes its flags.
-15. The quantity on a row that isn't fuel never changes the report.
-16. Without `--not-fuel`, every row is fuel, and a `product` column is ignored.
-17. Readings of 0 never make a purchase impossible in an otherwise honest history.
-18. A newest-first file gets the same flags as its rows in reverse, apart from line numbers.
+13. The quantity on a row that isn't fuel never changes the report.
+14. Readings of 0 never make a purchase impossible in an otherwise honest history.
 
 Rules 1, 2 and 4 take the top speed and the slack as true. In rules 1 and 4, a reading is still one
 reading when its visit's rows that aren't fuel repeat it. In rule 8, a visit with no fuel counts as a
-purchase. In rule 9, the two are fuel, whatever else was bought between them. Rows that are joined are one
-purchase, in all but rules 12 and 13, which go by rows.
+purchase, and a purchase that's too soon doesn't. In rule 9, the two are fuel, whatever else was bought
+between them. Rows that are joined are one purchase, except that being too soon goes by rows.
 
 ## Other rules
 - Rows are one visit if they have the same vehicle, moment and reading, however those are written.
@@ -54,15 +43,14 @@ purchase, in all but rules 12 and 13, which go by rows.
 - A visit whose fuel all came too soon is a visit with no fuel, so its other products still give its reading.
 - The summary's count of rows that aren't fuel has thousands separators, like its count of purchases.
 - If `--not-fuel` is given twice, the last list is used.
-- A purchase that's too soon is nobody's previous purchase, in rule 8.
 - A second swipe across a jump gets the usual "One of those two readings is already in doubt", though a
   jump marks neither.
 - A flag for a purchase that's too soon shows the run that's most over before rounding, and the shortest
   if tied. It marks no reading, and goes at its purchase's place. The summary counts it as impossible,
   and still counts the purchase.
 - Minutes, reach and the fuel that a reach burns are each worked out exactly, and only then rounded up
-  to a thousandth. So the fuel comes from the exact reach, and not from the one that's shown. Times are
-  read to the microsecond.
+  to a thousandth. So the fuel comes from the exact reach, and not from the one that's shown.
+- Times with an offset are read to the microsecond, and those with none to the millisecond.
 - Two readings that are both out of range and out of reach get the sentence about full tanks.
 - Lack of room that one typo would explain is UNCLEAR, and not an ODD READING, if the readings on either
   side of that typo are out of each other's reach.
@@ -84,9 +72,10 @@ purchase, in all but rules 12 and 13, which go by rows.
   counts", even if it marks others too. A flag for lack of room keeps its own "still counts", which is about
   the purchase that had no room.
 - A flag for more than a tankful within an hour names the earlier purchase first, and lists just the
-  two, unmarked. Their fuel still counts, no other flag changes, and each pair is judged alone. It comes
-  after the later purchase's other flags.
-- An impossible purchase's fuel isn't counted against later purchases, but its reading is still used.
+  two, unmarked. Their fuel still counts, and each pair is judged alone. It comes after
+  the later purchase's other flags.
+- A purchase that's impossible for lack of room by the readings is *refused*. Its fuel no longer takes room
+  from later purchases, but it still counts toward their being too soon, and its reading is still used.
 - A reading next to one that was singled out is taken as right. The exception is when that one is in
   order with the other readings within two rows of it, since other fuel could then make it true.
 - A purchase that would fit without the previous one that had no room, where that was put down to a
@@ -96,8 +85,9 @@ purchase, in all but rules 12 and 13, which go by rows.
 - A purchase that was let off as a typo shares the blame only for the next lack of room, unless its own
   reading is set aside.
 - A new purchase can turn an earlier IMPOSSIBLE into an UNCLEAR, if its flag marks an earlier reading.
-- One or two stray readings in a row are typos. Three that agree with each other are a jump, and so
-  are two at either end of a history.
+- One or two stray readings in a row are typos. Three that agree with each other are usually a jump, and
+  so are two at either end of a history. After a small setback they may not be, since the readings soon
+  pass the old ones, and a typo or two can explain that.
 - Purchases on either side of a jump are checked separately, apart from a second swipe across one that
   only came too fast, or that comes from the reading of a visit with no fuel.
 - Vehicle names match whatever their case or surrounding spaces. The report goes by name.
