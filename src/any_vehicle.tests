@@ -7,7 +7,8 @@ import ./history { History, Settings, Tolerance }
 import ./input
 import ./report
 import ./room { Run }
-import ./samples
+import ./tests/helpers/reports { flags_of }
+import ./tests/helpers/samples
 
 // Amounts are in thousandths.
 data Stop { fuel: Int, reading: Int? }
@@ -285,7 +286,7 @@ fn Case.expect_uncounted_rows(self, finding: Finding, flag: Str) {
 
 fn Case.expect_figures(self) {
   findings = @findings()
-  flags = @report_text().split_text("\n\n").filter(part => part.starts_with("  "))
+  flags = flags_of(@report_text())
   expect flags.size == findings.size
 
   var left =

@@ -2,7 +2,7 @@
 // Both work in whole gallons, and share no arithmetic with the code.
 import ./fleet { Distance, Fuel }
 import ./history { Settings }
-import ./samples { as_read, suspects_of }
+import ./tests/helpers/samples { as_read, suspects_of }
 
 const tank = 25
 const worst_mpg = 10

@@ -1,6 +1,6 @@
 import ./history { Settings }
 import ./input
-import ./samples
+import ./tests/helpers/samples
 
 // Reads rows such as "10@100 DEF@100", which have one time and are numbered from 2.
 fn joined(rows: Str, settings: Settings) -> Screening {

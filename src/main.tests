@@ -1,5 +1,6 @@
 // These tests run the real main on a simulated machine.
 import server/scenarios { CommandResult, run_command }
+import ./tests/helpers/reports { headlines }
 
 const vans = "vehicle,tank,min_economy,max_economy\nVan 1,25,15,25\nVan 2,25,15,25\n"
 
@@ -671,12 +672,6 @@ test "three swipes in a row are two pairs" with scenarios {
     """)
 }
 
-// The label and lines of each flag.
-fn headlines(report: Str) -> Text {
-  flags = report.split_text("\n\n").filter(part => part.starts_with("  "))
-  flags.map(flag => flag.cut(':').0.trim()).join("; ")
-}
-
 // Checks the label and lines of each flag, for stops that are a minute apart.
 fn expect_flags_within_an_hour(stops: Str, expected: Str, options: Str = "") {
   var rows = ""
@@ -685,7 +680,7 @@ fn expect_flags_within_an_hour(stops: Str, expected: Str, options: Str = "") {
   }
 
   with_purchases(rows, () => {
-    expect headlines(run_command("v.csv p.csv {options}").stdout) == expected
+    expect headlines(run_command("v.csv p.csv {options}").stdout).join("; ") == expected
   })
 }
 
@@ -1383,7 +1378,7 @@ fn expect_flags_with_washes(stops: Str, times: Str, expected: Str) {
   }
 
   with_products(rows, () => {
-    expect headlines(run_command("v.csv p.csv {not_fuel_option}").stdout) == expected
+    expect headlines(run_command("v.csv p.csv {not_fuel_option}").stdout).join("; ") == expected
   })
 }
 

@@ -1,42 +1,17 @@
 // Checks the rules on rows that aren't fuel from the files to the report, on generated histories.
 import random
 import ./history { Settings }
-import ./input
-import ./report
+import ./tests/helpers/drawn { Row, at_60_mph, report_for }
+import ./tests/helpers/reports { convicts, flags_of }
 
-// The van takes 25 gallons and does 10 to 25 mpg, so at 60 mph it burns a gallon in ten minutes.
-const vehicles = "vehicle,tank,min_economy,max_economy\nVan,25,10,25"
-const at_60_mph = Settings { top_speed: 60, slack: 15 }
+const not_fuel: List<Text> = ["DEF", "Wash"]
 
-data Row { minute: Int, product: Text = "Diesel", quantity: Text, typed: Text }
-
-fn Row.is_fuel(self) -> Bool { @product == "Diesel" }
-
-// A row that's none is a blank line, so row i is always on line i + 2.
-fn report_for(rows: [Row?], settings: Settings, not_fuel: [Text] = ["DEF", "Wash"]) -> Text {
-  var text = "vehicle,time,product,quantity,odometer\n"
-  for line in rows {
-    if line is some(row) {
-      text += "Van,{Moment.epoch() + 1m * row.minute},{row.product},{row.quantity},{row.typed}"
-    }
-
-    text += "\n"
-  }
-
-  report.report(input.read_vehicles(vehicles), input.read_cards(text, not_fuel), settings, :us).text
-}
-
-fn flags_for(rows: [Row?], settings: Settings) -> List<Text> {
-  parts = report_for(rows, settings).split_text("\n\n")
-  parts.filter(part => part.starts_with("  ")).map(flag => "{flag.trim()}")
-}
-
-fn changed(rows: [Row?], change: fn(Row) -> Row?) -> List<Row?> {
-  rows.map(line => if line is some(row) { change(row) } else { none })
+fn flags_for(rows: [Row], settings: Settings) -> List<Text> {
+  flags_of(report_for(rows, settings, not_fuel))
 }
 
 // Adds a visit, with up to two rows of DEF on each side of its own.
-fn add_visit(edit rows: List<Row?>, edit rng: random.Rng, row: Row) {
+fn add_visit(edit rows: List<Row>, edit rng: random.Rng, row: Row) {
   def = Row { ..row, product: "DEF", quantity: "{rng.below(40)}" }
   for _ in 0..rng.below(3) { rows.push(def) }
   rows.push(row)
@@ -44,8 +19,8 @@ fn add_visit(edit rows: List<Row?>, edit rng: random.Rng, row: Row) {
 }
 
 // Any visits at all, at least `pause` minutes apart. A third are for a wash.
-fn draw_rows(edit rng: random.Rng, pause: Int) -> List<Row?> {
-  var rows = List<Row?>(), minute = 0, miles = 1000
+fn draw_rows(edit rng: random.Rng, pause: Int) -> List<Row> {
+  var rows = List<Row>(), minute = 0, miles = 1000
   for _ in 0..rng.below(14) {
     minute += pause + rng.below(3) * rng.below(60)
     miles += rng.below(200) - 10
@@ -65,28 +40,28 @@ fn draw_rows(edit rng: random.Rng, pause: Int) -> List<Row?> {
 test "the quantity on a row that isn't fuel never changes the report" (seed: u64) {
   var rng = random.new(seed)
   (rows, settings) = (draw_rows(edit rng, 0), each(Settings {}, at_60_mph))
-  expected = report_for(rows, settings)
+  expected = report_for(rows, settings, not_fuel)
   for quantity in ["", "-8", "one", "9999"] {
-    retyped = changed(rows, row => if row.is_fuel() { row } else { Row { ..row, quantity } })
-    expect report_for(retyped, settings) == expected
+    retyped = rows.map(row => if row.is_fuel() { row } else { Row { ..row, quantity } })
+    expect report_for(retyped, settings, not_fuel) == expected
   }
 }
 
 test "with no names, the products never change the report" (seed: u64) {
   var rng = random.new(seed)
   (rows, settings) = (draw_rows(edit rng, 0), each(Settings {}, at_60_mph))
-  expect report_for(rows, settings, [])
-    == report_for(changed(rows, row => Row { ..row, product: "Diesel" }), settings)
+  expect report_for(rows, settings)
+    == report_for(rows.map(row => Row { ..row, product: "Diesel" }), settings, not_fuel)
 }
 
 test "DEF that's bought with fuel changes no flag" (seed: u64) {
   var rng = random.new(seed)
-  rows = changed(draw_rows(edit rng, 0), row => {
+  rows = draw_rows(edit rng, 0).map(row => {
     if row.product == "Wash" { Row { ..row, product: "Diesel" } } else { row }
   })
 
   expect flags_for(rows, Settings {})
-    == flags_for(changed(rows, row => if row.is_fuel() { row } else { none }), Settings {})
+    == flags_for(rows.map(row => if row.is_fuel() { row } else { row.blanked() }), Settings {})
 }
 
 // A table's columns are as wide as their cells, so this leaves out the padding.
@@ -94,8 +69,8 @@ fn unpadded(flags: [Text]) -> List<Text> { flags.map(flag => flag.words().list()
 
 test "a wash is a purchase of 0 gal, unless it's between two fills within an hour" (seed: u64) {
   var rng = random.new(seed)
-  rows = changed(draw_rows(edit rng, 30), row => if row.product == "DEF" { none } else { row })
-  as_fuel = changed(rows, row => {
+  rows = draw_rows(edit rng, 30).map(row => if row.product == "DEF" { row.blanked() } else { row })
+  as_fuel = rows.map(row => {
     if row.is_fuel() { row } else { Row { ..row, product: "Diesel", quantity: "0" } }
   })
 
@@ -112,14 +87,14 @@ test "blanking a row that's too soon changes no other flag, whatever came with i
     others = flags.filter(flag => not flag.starts_with("IMPOSSIBLE, line {at + 2}: too soon"))
     if others.size == flags.size { continue }
     var blanked = copy rows
-    blanked[at] = none
+    blanked[at].is_blank = true
     expect flags_for(blanked, at_60_mph) == others
   }
 }
 
 // The van never stops and burns all that it can. Each visit fills it to the brim, or is for a wash.
-fn draw_honest_rows(edit rng: random.Rng) -> List<Row?> {
-  var rows = List<Row?>(), miles = 1000, room = 25
+fn draw_honest_rows(edit rng: random.Rng) -> List<Row> {
+  var rows = List<Row>(), miles = 1000, room = 25
   for _ in 0..rng.below(9) {
     product = if room < 25 and rng.below(3) == 0 { "Wash" } else { "Diesel" }
     row = Row { minute: miles, product, quantity: "{room}", typed: "{miles}" }
@@ -137,10 +112,10 @@ test "an honest van has no flag, and a typo at one visit makes nothing impossibl
   var rng = random.new(seed)
   (rows, settings) = (draw_honest_rows(edit rng), each(Settings {}, at_60_mph))
   expect flags_for(rows, settings) == []
-  for minute in Set.of(rows.filter_map(row => row?.minute)) {
+  for minute in Set.of(rows.map(row => row.minute)) {
     typed = "{minute + rng.below(2001) - 1000}"
-    mistyped = changed(rows, row => if row.minute == minute { Row { ..row, typed } } else { row })
-    expect not flags_for(mistyped, settings).any(flag => flag.starts_with("IMPOSSIBLE"))
+    mistyped = rows.map(row => if row.minute == minute { Row { ..row, typed } } else { row })
+    expect not convicts(report_for(mistyped, settings, not_fuel))
   }
 }
 
@@ -156,7 +131,7 @@ test "nothing that's bought or typed between two swipes hides them" (seed: u64) 
   var rng = random.new(seed)
   var rows = draw_rows(edit rng, 0)
   first = Row { minute: rng.below(600), quantity: "20", typed: "{1000 + rng.below(1000)}" }
-  rows = changed(rows, row => if 0 <= row.minute - first.minute < 60 { none } else { row })
+  rows = rows.map(row => if 0 <= row.minute - first.minute < 60 { row.blanked() } else { row })
   rows.push(first)
   first_line = rows.size + 1
   wild = "{rng.below(3000)}"

@@ -1,4 +1,4 @@
-import ./samples { van_history }
+import ./tests/helpers/samples { van_history }
 
 // One letter for each reading: the first of its standing's name.
 fn letters(stops: Str) -> Text {

@@ -1,6 +1,6 @@
 import ./fleet { Quantity, Reading }
 import ./history { Tolerance }
-import ./samples
+import ./tests/helpers/samples
 
 // Checks that each flag has a reason with a figure in it, and lists the purchases that it names.
 fn expect_figures(vehicle: Vehicle, stops: [(Quantity, Reading?)], tolerance: Tolerance) {

@@ -1,5 +1,5 @@
 import ./history { Settings }
-import ./samples { van_history }
+import ./tests/helpers/samples { van_history }
 
 // The positions of the purchases that have no room.
 fn overflowing(stops: Str) -> List<Size> {

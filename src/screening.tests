@@ -2,7 +2,7 @@ import random
 import ./fleet { Distance, DistancePerFuel, TopSpeed, Vehicle }
 import ./history { Settings }
 import ./pace { Slack }
-import ./samples
+import ./tests/helpers/samples
 
 // Reads stops such as "20@5", which is 20 gallons at minute 5. Each purchase's line is its
 // position. The van burns at most a gallon in ten minutes.

@@ -1,6 +1,6 @@
 import ./history { History, Settings }
 import ./input
-import ./samples
+import ./tests/helpers/samples
 
 // The lines that are kept of rows such as "08:00,DEF,100", which are numbered from 2.
 fn kept_lines(rows: Str) -> List<Int> {

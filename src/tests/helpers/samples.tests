@@ -1,7 +1,7 @@
 // Builds histories for the tests, and reads their findings.
-import ./audit { Finding }
-import ./fleet { Fuel, Distance, Purchase, Vehicle }
-import ./history { History, Settings }
+import ../../audit { Finding }
+import ../../fleet { Fuel, Distance, Purchase, Vehicle }
+import ../../history { History, Settings }
 
 // A full tank takes the van between 250 and 625 miles.
 pub fn van() -> Vehicle {
