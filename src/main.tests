@@ -1,19 +1,18 @@
 // These tests run the real main on a simulated machine.
 import server/scenarios { CommandResult, run_command }
-import ./tests/helpers/reports { headlines }
+import ./tests/helpers/command {
+  a_minute_apart, daily, expect_flags, expect_report, not_fuel_option,
+}
+import ./tests/helpers/command { rows_of, run_on, usual_header, usual_vehicles, with_product }
 
-const vans = "vehicle,tank,min_economy,max_economy\nVan 1,25,15,25\nVan 2,25,15,25\n"
-
-// Runs a test's commands on a machine with the vans in v.csv, and these purchases in p.csv.
-fn with_purchases(rows: Str, scene: fn()) { with_files(vans, rows, scene) }
-
-fn with_files(vehicles: Str, rows: Str, scene: fn()) {
-  purchases = "vehicle,time,quantity,odometer\n{rows}\n"
+// Runs a test's commands on a simulated machine that has these files, as v.csv and p.csv. It's here
+// because no other file can name `main`.
+pub fn with_files(vehicles: Str, purchases: Str, scene: fn()) {
   scenarios.run(main, autostart: false, files: [("v.csv", vehicles), ("p.csv", purchases)], scene)
 }
 
 test "input that can't be used ends with 2, and no report" with scenarios {
-  with_purchases("Van 1,2026-03-01 08:00,lots,100", () => {
+  with_files(usual_vehicles, "{usual_header}\nVan 1,2026-03-01 08:00,lots,100\n", () => {
     expect run_command("v.csv p.csv") == CommandResult {
       exit_code: 2,
       stderr: "fuelcheck: p.csv, line 2: quantity is \"lots\", but must be 0 or more, with up to 3 decimals\n",
@@ -25,73 +24,47 @@ test "input that can't be used ends with 2, and no report" with scenarios {
   })
 }
 
-fn expect_report(rows: Str, expected: Str) { expect_report_with(vans, rows, "", expected) }
-
-fn expect_report_with(vehicles: Str, rows: Str, options: Str, expected: Str) {
-  with_files(vehicles, rows, () => {
-    expect run_command("v.csv p.csv {options}")
-      == CommandResult { exit_code: 1, stdout: "{expected}\n" }
-  })
-}
-
 test "with nothing to flag, it says so and ends with 0" with scenarios {
-  with_purchases("Van 1,2026-03-01 08:00,26.25,100", () => {
-    expect run_command("v.csv p.csv")
-      == CommandResult { stdout: "1 purchase for 1 vehicle. Nothing to flag.\n" }
-  })
+  rows = "Van 1,2026-03-01 08:00,26.25,100"
+  expect run_on(rows) == CommandResult { stdout: "1 purchase for 1 vehicle. Nothing to flag.\n" }
 }
 
 test "a purchase that's bigger than the tank" with scenarios {
-  expect_report(
-    "van 1,2026-03-01 08:00,26.251,100",
-    """
-      Van 1: tank 25 gal (26.25 with tolerance), 15 to 25 mpg
+  rows = "van 1,2026-03-01 08:00,26.251,100"
+  expect_report(run_on(rows), """
+    Van 1: tank 25 gal (26.25 with tolerance), 15 to 25 mpg
 
-        IMPOSSIBLE, line 2: more than the tank holds
-          An empty tank takes 26.25 gal, so 26.251 gal is 0.001 gal too much.
-            line  time                 gal  odometer
-               2  2026-03-01 08:00  26.251       100
+      IMPOSSIBLE, line 2: more than the tank holds
+        An empty tank takes 26.25 gal, so 26.251 gal is 0.001 gal too much.
+          line  time                 gal  odometer
+             2  2026-03-01 08:00  26.251       100
 
-      1 purchase for 1 vehicle. Flags: 1 impossible.
-      """,
-  )
+    1 purchase for 1 vehicle. Flags: 1 impossible.
+    """)
 }
 
 test "the tolerance and the units can be chosen" with scenarios {
-  with_purchases("Van 1,2026-03-01 08:00,26,100", () => {
-    expect run_command("v.csv p.csv --tolerance 0 --metric").stdout.contains("26 L is 1 L too much")
-    expect run_command("v.csv p.csv --tolerance 101").exit_code == 2
-  })
+  rows = "Van 1,2026-03-01 08:00,26,100"
+  expect run_on(rows, "--tolerance 0 --metric").stdout.contains("26 L is 1 L too much")
+  expect run_on(rows, "--tolerance 101").exit_code == 2
 }
 
 test "an unlisted vehicle is flagged, and its name is made safe to show" with scenarios {
-  expect_report(
-    "Bus\u{1b},2026-03-01 08:00,99,100\nVan 2,2026-03-01 08:00,9,100",
-    """
-      Bus\u{fffd}
+  rows = "Bus\u{1b},2026-03-01 08:00,99,100\nVan 2,2026-03-01 08:00,9,100"
+  expect_report(run_on(rows), """
+    Bus\u{fffd}
 
-        NOT CHECKED: no tank size or economy
-          This vehicle isn't in the vehicles file.
-            line  time              gal  odometer
-               2  2026-03-01 08:00   99       100
+      NOT CHECKED: no tank size or economy
+        This vehicle isn't in the vehicles file.
+          line  time              gal  odometer
+             2  2026-03-01 08:00   99       100
 
-      2 purchases for 2 vehicles. Flags: 1 not checked.
-      """,
-  )
-}
-
-// Turns stops such as "20@10400" into Van 1's purchases, one each day.
-fn daily(stops: Str) -> Text {
-  var rows = ""
-  for index, stop in stops.words().list() {
-    rows += "Van 1,2026-03-{(index + 1).zero_pad(2)} 08:00,{stop.replace("@", ",")}\n"
-  }
-
-  rows
+    2 purchases for 2 vehicles. Flags: 1 not checked.
+    """)
 }
 
 test "a mistyped reading is singled out" with scenarios {
-  expect_report(daily("20@10000 20@1040 20@10800"), """
+  expect_report(run_on(daily("20@10000 20@1040 20@10800")), """
     Van 1: tank 25 gal (26.25 with tolerance), 15 to 25 mpg
 
       ODD READING, line 3: probably mistyped
@@ -109,7 +82,7 @@ test "a mistyped reading is singled out" with scenarios {
 }
 
 test "equally good explanations are reported together" with scenarios {
-  expect_report(daily("5@10000 5@9900"), """
+  expect_report(run_on(daily("5@10000 5@9900")), """
     Van 1: tank 25 gal (26.25 with tolerance), 15 to 25 mpg
 
       UNCLEAR, lines 2, 3: these readings can't all be right
@@ -124,7 +97,7 @@ test "equally good explanations are reported together" with scenarios {
 }
 
 test "an unreadable reading, and a new odometer" with scenarios {
-  expect_report(daily("20@10000 20@1O400 20@10800 20@100 20@500"), """
+  expect_report(run_on(daily("20@10000 20@1O400 20@10800 20@100 20@500")), """
     Van 1: tank 25 gal (26.25 with tolerance), 15 to 25 mpg
 
       ODD READING, line 3: the odometer is blank or isn't a usable number
@@ -144,7 +117,7 @@ test "an unreadable reading, and a new odometer" with scenarios {
 }
 
 test "a purchase with no room" with scenarios {
-  expect_report(daily("24@9600 24@10000 24@10015 24@10400"), """
+  expect_report(run_on(daily("24@9600 24@10000 24@10015 24@10400")), """
     Van 1: tank 25 gal (26.25 with tolerance), 15 to 25 mpg
 
       IMPOSSIBLE, line 4: not driven far enough to make room
@@ -161,17 +134,16 @@ test "a purchase with no room" with scenarios {
 }
 
 test "a long run is shortened, and says what wasn't counted" with scenarios {
-  with_purchases(daily("2@500 ".repeat(11) + "30@500 9@500 9@500 9@500 9@500"), () => {
-    report = run_command("v.csv p.csv").stdout
-    expect report.contains(
-      "line 2 through line 15 come to 31 gal, not counting 9 gal that had no room."
-    )
-    expect report.contains("(4 more)") and report.contains("(over the tank, not counted)")
-  })
+  rows = daily("2@500 ".repeat(11) + "30@500 9@500 9@500 9@500 9@500")
+  report = run_on(rows).stdout
+  expect report.contains(
+    "line 2 through line 15 come to 31 gal, not counting 9 gal that had no room."
+  )
+  expect report.contains("(4 more)") and report.contains("(over the tank, not counted)")
 }
 
 test "a reading that leaves no room, between two that agree" with scenarios {
-  expect_report(daily("24@9640 24@10000 24@10150 24@10750"), """
+  expect_report(run_on(daily("24@9640 24@10000 24@10150 24@10750")), """
     Van 1: tank 25 gal (26.25 with tolerance), 15 to 25 mpg
 
       ODD READING, line 4: mistyped, or else line 4 had no room
@@ -190,7 +162,7 @@ test "a reading that leaves no room, between two that agree" with scenarios {
 }
 
 test "no room, where a typo is as good an explanation" with scenarios {
-  expect_report(daily("24@10000 24@10015"), """
+  expect_report(run_on(daily("24@10000 24@10015")), """
     Van 1: tank 25 gal (26.25 with tolerance), 15 to 25 mpg
 
       UNCLEAR, line 3: no room for this purchase, unless a reading is mistyped
@@ -207,23 +179,18 @@ test "no room, where a typo is as good an explanation" with scenarios {
 }
 
 test "a later overflow points back to a purchase that's in doubt" with scenarios {
-  with_purchases(daily("24@9640 24@10000 15@10015 5@10375 25@10525 20@10825"), () => {
-    report = run_command("v.csv p.csv").stdout
-    expect report.contains("UNCLEAR, lines 4, 6: no room for both of these purchases")
-    expect report.contains(
-      "Line 6 would fit without the 15 gal on line 4, which is already in doubt."
-    )
-  })
+  rows = daily("24@9640 24@10000 15@10015 5@10375 25@10525 20@10825")
+  report = run_on(rows).stdout
+  expect report.contains("UNCLEAR, lines 4, 6: no room for both of these purchases")
+  expect report.contains(
+    "Line 6 would fit without the 15 gal on line 4, which is already in doubt."
+  )
 }
 
 test "a second swipe at the same stop isn't put down to an odd reading" with scenarios {
   rows = daily("24@9640 24@10000 24@10150 24@10750")
-  with_purchases(rows.replace("03-03 08:00", "03-02 08:59"), () => {
-    report = run_command("v.csv p.csv").stdout
-    expect report.contains(
-      "UNCLEAR, line 4: no room for this purchase, unless a reading is mistyped"
-    )
-  })
+  report = run_on(rows.replace("03-03 08:00", "03-02 08:59")).stdout
+  expect report.contains("UNCLEAR, line 4: no room for this purchase, unless a reading is mistyped")
 }
 
 test "a swipe with a mistyped reading doesn't get the next purchase called impossible"
@@ -236,7 +203,7 @@ test "a swipe with a mistyped reading doesn't get the next purchase called impos
     Van 1,2026-03-14 08:00,20,49050
     Van 1,2026-03-18 08:00,20,49400
     """
-  expect_report(rows, """
+  expect_report(run_on(rows), """
     Van 1: tank 25 gal (26.25 with tolerance), 15 to 25 mpg
 
       ODD READING, line 4: probably mistyped
@@ -272,7 +239,7 @@ test "a swipe with a blank reading doesn't get the next purchase called impossib
     Van 1,2026-03-14 08:00,20,49050
     Van 1,2026-03-18 08:00,20,49400
     """
-  expect_report(rows, """
+  expect_report(run_on(rows), """
     Van 1: tank 25 gal (26.25 with tolerance), 15 to 25 mpg
 
       ODD READING, line 4: the odometer is blank or isn't a usable number
@@ -303,7 +270,7 @@ test "a swipe with the right reading is impossible itself" with scenarios {
     Van 1,2026-03-14 08:00,20,49050
     Van 1,2026-03-18 08:00,20,49400
     """
-  expect_report(rows, """
+  expect_report(run_on(rows), """
     Van 1: tank 25 gal (26.25 with tolerance), 15 to 25 mpg
 
       IMPOSSIBLE, line 4: not driven far enough to make room
@@ -329,7 +296,7 @@ test "of several set-aside purchases that would make room, the latest is named" 
     Van 1,2026-03-14 08:00,20,49050
     Van 1,2026-03-18 08:00,20,49400
     """
-  expect_report(rows, """
+  expect_report(run_on(rows), """
     Van 1: tank 25 gal (26.25 with tolerance), 15 to 25 mpg
 
       ODD READING, line 4: the odometer is blank or isn't a usable number
@@ -366,7 +333,7 @@ test "a purchase with no room even without the set-aside one is impossible" with
     Van 1,2026-03-14 08:00,20,48750
     Van 1,2026-03-18 08:00,20,49100
     """
-  expect_report(rows, """
+  expect_report(run_on(rows), """
     Van 1: tank 25 gal (26.25 with tolerance), 15 to 25 mpg
 
       ODD READING, line 4: probably mistyped
@@ -401,7 +368,7 @@ test "a purchase can be impossible although its own reading was set aside" with 
     Van 1,2026-03-08 08:00,5,48450
     Van 1,2026-03-14 08:00,20,48800
     """
-  expect_report(rows, """
+  expect_report(run_on(rows), """
     Van 1: tank 25 gal (26.25 with tolerance), 15 to 25 mpg
 
       ODD READING, line 4: probably mistyped
@@ -436,7 +403,7 @@ test "a second swipe isn't an odd reading, even if its run began days before" wi
     Van 1,2026-03-10 08:00,12,48700
     Van 1,2026-03-14 08:00,20,49050
     """
-  expect_report(rows, """
+  expect_report(run_on(rows), """
     Van 1: tank 25 gal (26.25 with tolerance), 15 to 25 mpg
 
       UNCLEAR, line 4: no room for this purchase, unless a reading is mistyped
@@ -461,7 +428,7 @@ test "a full hour after the previous purchase, it can be an odd reading" with sc
     Van 1,2026-03-10 08:00,12,48700
     Van 1,2026-03-14 08:00,20,49050
     """
-  expect_report(rows, """
+  expect_report(run_on(rows), """
     Van 1: tank 25 gal (26.25 with tolerance), 15 to 25 mpg
 
       ODD READING, line 4: mistyped, or else line 4 had no room
@@ -483,12 +450,11 @@ test "a full hour after the previous purchase, it can be an odd reading" with sc
 test "an earlier typo doesn't share the blame for a purchase that has no room without it"
     with scenarios {
   // Line 4 should be 10360. Lines 5 and 6 come to 34 gal at one reading, whatever line 4 was.
-  with_purchases(daily("24@9640 24@10000 24@10150 24@10710 10@10710 24@11080"), () => {
-    report = run_command("v.csv p.csv").stdout
-    expect report.contains("ODD READING, line 4:")
-    expect not report.contains("would fit without")
-    expect report.contains("IMPOSSIBLE, line 6: not driven far enough to make room")
-  })
+  rows = daily("24@9640 24@10000 24@10150 24@10710 10@10710 24@11080")
+  report = run_on(rows).stdout
+  expect report.contains("ODD READING, line 4:")
+  expect not report.contains("would fit without")
+  expect report.contains("IMPOSSIBLE, line 6: not driven far enough to make room")
 }
 
 test "a second swipe isn't just an odd reading when a long drive follows" with scenarios {
@@ -500,7 +466,7 @@ test "a second swipe isn't just an odd reading when a long drive follows" with s
     Van 1,2026-03-14 08:00,21,49050
     Van 1,2026-03-18 08:00,20,49400
     """
-  expect_report(rows, """
+  expect_report(run_on(rows), """
     Van 1: tank 25 gal (26.25 with tolerance), 15 to 25 mpg
 
       ODD READING, line 4: probably mistyped
@@ -527,11 +493,9 @@ test "a second swipe isn't just an odd reading when a long drive follows" with s
 
 test "a second swipe isn't just an odd reading after a long drive" with scenarios {
   rows = daily("20@47650 20@48000 22@48700 20@48700 20@49050")
-  with_purchases(rows.replace("03-04 08:00", "03-03 08:05"), () => {
-    report = run_command("v.csv p.csv").stdout
-    expect report.contains("UNCLEAR, line 5: no room for this purchase")
-    expect report.contains("line 4 through line 5 come to 42 gal")
-  })
+  report = run_on(rows.replace("03-04 08:00", "03-03 08:05")).stdout
+  expect report.contains("UNCLEAR, line 5: no room for this purchase")
+  expect report.contains("line 4 through line 5 come to 42 gal")
 }
 
 test "one very long cell doesn't widen every row of its table" with scenarios {
@@ -542,11 +506,10 @@ test "one very long cell doesn't widen every row of its table" with scenarios {
     "Bus,2026-03-02 08:00,9,{bells}",
     "Bus,2026-03-02 08:00:00.{zeros},9,100",
   )
-  with_purchases("Bus,2026-03-01 08:00,9,100\n{row}", () => {
-    report = run_command("v.csv p.csv").stdout
-    expect report.lines().all(line => line.char_count() <= 100)
-    expect report.contains("…")
-  })
+  rows = "Bus,2026-03-01 08:00,9,100\n{row}"
+  report = run_on(rows).stdout
+  expect report.lines().all(line => line.char_count() <= 100)
+  expect report.contains("…")
 }
 
 test "a second swipe with a mistyped reading is more than a tankful within an hour" with scenarios {
@@ -557,7 +520,7 @@ test "a second swipe with a mistyped reading is more than a tankful within an ho
     Van 1,2026-03-10 08:00,17,48700
     Van 1,2026-03-14 08:00,20,49050
     """
-  expect_report(rows, """
+  expect_report(run_on(rows), """
     Van 1: tank 25 gal (26.25 with tolerance), 15 to 25 mpg
 
       ODD READING, line 4: probably mistyped
@@ -589,7 +552,7 @@ test "a thousandth over a tankful is enough, and the blank reading may come firs
     Van 1,2026-03-10 08:00,17,48700
     Van 1,2026-03-14 08:00,20,49050
     """
-  expect_report(rows, """
+  expect_report(run_on(rows), """
     Van 1: tank 25 gal (26.25 with tolerance), 15 to 25 mpg
 
       ODD READING, line 3: the odometer is blank or isn't a usable number
@@ -617,7 +580,7 @@ test "just a tankful, or a full hour between the two, is only an odd reading" wi
     Van 1,2026-03-10 09:00,10,
     Van 1,2026-03-14 08:00,18,49050
     """
-  expect_report(rows, """
+  expect_report(run_on(rows), """
     Van 1: tank 25 gal (26.25 with tolerance), 15 to 25 mpg
 
       ODD READING, line 4: the odometer is blank or isn't a usable number
@@ -641,7 +604,7 @@ test "three swipes in a row are two pairs" with scenarios {
     Van 1,2026-03-06 08:05,25,
     Van 1,2026-03-06 08:10,25,
     """
-  expect_report(rows, """
+  expect_report(run_on(rows), """
     Van 1: tank 25 gal (26.25 with tolerance), 15 to 25 mpg
 
       ODD READING, line 4: the odometer is blank or isn't a usable number
@@ -672,18 +635,6 @@ test "three swipes in a row are two pairs" with scenarios {
     """)
 }
 
-// Checks the label and lines of each flag, for stops that are a minute apart.
-fn expect_flags_within_an_hour(stops: Str, expected: Str, options: Str = "") {
-  var rows = ""
-  for index, stop in stops.words().list() {
-    rows += "Van 1,2026-03-02 08:{index.zero_pad(2)},{stop.replace("@", ",")}\n"
-  }
-
-  with_purchases(rows, () => {
-    expect headlines(run_command("v.csv p.csv {options}").stdout).join("; ") == expected
-  })
-}
-
 test "a pair is flagged if its readings go back, or on by more than a tank's range" with scenarios {
   (stops, expected) = each(
     ("20@1000 20@999.999", "UNCLEAR, lines 2, 3; UNCLEAR, lines 2, 3"),
@@ -691,7 +642,7 @@ test "a pair is flagged if its readings go back, or on by more than a tank's ran
     ("20@1000 20@1656.251", "UNCLEAR, lines 2, 3; UNCLEAR, lines 2, 3"),
     ("20@1000 20@1656.25", ""),
   )
-  expect_flags_within_an_hour(stops, expected)
+  expect_flags(run_on(a_minute_apart(stops)), expected)
 }
 
 test "a pair is left out where another flag does the job" with scenarios {
@@ -701,12 +652,12 @@ test "a pair is left out where another flag does the job" with scenarios {
     ("20@650 22@1000 24@10 5@1100 20@1450", "ODD READING, line 4; IMPOSSIBLE, line 4"),
     ("20@650 22@1000 20@ 21@1350 20@1700 20@2050", "ODD READING, line 4; UNCLEAR, lines 4, 5"),
   )
-  expect_flags_within_an_hour(stops, expected)
+  expect_flags(run_on(a_minute_apart(stops)), expected)
 }
 
 test "a flag on the earlier of a pair doesn't do the job, if its fuel still counts" with scenarios {
-  expect_flags_within_an_hour(
-    "24@1000 24@1015 10@",
+  expect_flags(
+    run_on(a_minute_apart("24@1000 24@1015 10@")),
     "UNCLEAR, line 3; ODD READING, line 4; UNCLEAR, lines 3, 4",
   )
 }
@@ -725,18 +676,15 @@ test "lines of spaces, tabs and commas are skipped in both files, but counted" w
 
     2 purchases for 1 vehicle. Flags: 1 odd reading.
     """
-  scenarios.run(main, autostart: false, files: [("v.csv", vehicles), ("p.csv", purchases)], () => {
-    expect run_command("v.csv p.csv") == CommandResult { exit_code: 1, stdout: "{expected}\n" }
-  })
+  with_files(vehicles, purchases, () => { expect_report(run_command("v.csv p.csv"), expected) })
 }
 
 test "a short row after a line of spaces stops the run, with its own line" with scenarios {
-  with_purchases("Van 1,2026-03-02 08:00,20,48000\n   \nVan 1,2026-03-06 08:00,22", () => {
-    expect run_command("v.csv p.csv") == CommandResult {
-      exit_code: 2,
-      stderr: "fuelcheck: p.csv, line 4: a row has a different number of cells than the header\n",
-    }
-  })
+  rows = "Van 1,2026-03-02 08:00,20,48000\n   \nVan 1,2026-03-06 08:00,22"
+  expect run_on(rows) == CommandResult {
+    exit_code: 2,
+    stderr: "fuelcheck: p.csv, line 4: a row has a different number of cells than the header\n",
+  }
 }
 
 test "a time with an offset needs no seconds, and is shown as written" with scenarios {
@@ -745,7 +693,7 @@ test "a time with an offset needs no seconds, and is shown as written" with scen
     Van 1,2026-03-02T08:00-05:00,22,48000
     Van 1,2026-03-06T08:00:00-05:00,15,48350
     """
-  expect_report(rows, """
+  expect_report(run_on(rows), """
     Van 1: tank 25 gal (26.25 with tolerance), 15 to 25 mpg
 
       ODD READING, line 2: the odometer is blank or isn't a usable number
@@ -766,32 +714,30 @@ test "a time with an offset needs no seconds, and is shown as written" with scen
 
 test "a bad top speed in the vehicles file stops the run" with scenarios {
   vehicles = "vehicle,tank,min_economy,max_economy,top_speed\nVan 1,25,15,25,500\nVan 2,25,15,25,0"
-  with_files(vehicles, "Van 1,2026-03-01 08:00,20,48000", () => {
-    expect run_command("v.csv p.csv --top-speed 75") == CommandResult {
-      exit_code: 2,
-      stderr: "fuelcheck: v.csv, line 3: top_speed is \"0\", but must be a whole number from 1 to 500, or blank\n",
-    }
-  })
+  rows = "Van 1,2026-03-01 08:00,20,48000"
+  expect run_on(rows, "--top-speed 75", vehicles) == CommandResult {
+    exit_code: 2,
+    stderr: "fuelcheck: v.csv, line 3: top_speed is \"0\", but must be a whole number from 1 to 500, or blank\n",
+  }
 }
 
 test "the top speed and the slack are whole numbers within their limits" with scenarios {
-  with_purchases("Van 1,2026-03-01 08:00,20,48000", () => {
-    for good in ["--top-speed 1", "--top-speed 500", "--clock-slack 0", "--clock-slack 1440"] {
-      expect run_command("v.csv p.csv {good}").exit_code == 0
-    }
+  rows = "Van 1,2026-03-01 08:00,20,48000"
+  for good in ["--top-speed 1", "--top-speed 500", "--clock-slack 0", "--clock-slack 1440"] {
+    expect run_on(rows, good).exit_code == 0
+  }
 
-    for (option, bad) in [
-      ("--top-speed", "0"),
-      ("--top-speed", "501"),
-      ("--top-speed", "7.5"),
-      ("--clock-slack", "-1"),
-      ("--clock-slack", "1441"),
-      ("--clock-slack", "1.5"),
-    ] {
-      outcome = run_command("v.csv p.csv {option} {bad}")
-      expect outcome.exit_code == 2 and outcome.stdout == "" and outcome.stderr.contains(option)
-    }
-  })
+  for (option, bad) in [
+    ("--top-speed", "0"),
+    ("--top-speed", "501"),
+    ("--top-speed", "7.5"),
+    ("--clock-slack", "-1"),
+    ("--clock-slack", "1441"),
+    ("--clock-slack", "1.5"),
+  ] {
+    outcome = run_on(rows, "{option} {bad}")
+    expect outcome.exit_code == 2 and outcome.stdout == "" and outcome.stderr.contains(option)
+  }
 }
 
 test "a second swipe is too soon, however far its reading says that it went" with scenarios {
@@ -802,24 +748,19 @@ test "a second swipe is too soon, however far its reading says that it went" wit
     Van 1,2026-03-05 08:00,21,48700
     Van 1,2026-03-07 08:00,21,49050
     """
-  expect_report_with(
-    vans,
-    rows,
-    "--top-speed 75",
-    """
-      Van 1: tank 25 gal (26.25 with tolerance), 15 to 25 mpg
+  expect_report(run_on(rows, "--top-speed 75"), """
+    Van 1: tank 25 gal (26.25 with tolerance), 15 to 25 mpg
 
-        IMPOSSIBLE, line 4: too soon to have made room
-          The purchases from line 3 through line 4 come to 35 gal.
-          In 5 min, plus 15 for the clocks, the most at 75 mph is 25 mi, which burns at most 1.667 gal at 15 mpg.
-          Even from empty there was room for 26.25 + 1.667 = 27.917 gal, so that's 7.083 gal too much.
-            line  time              gal  odometer
-               3  2026-03-03 08:00   22     48350
-               4  2026-03-03 08:05   13     48500
+      IMPOSSIBLE, line 4: too soon to have made room
+        The purchases from line 3 through line 4 come to 35 gal.
+        In 5 min, plus 15 for the clocks, the most at 75 mph is 25 mi, which burns at most 1.667 gal at 15 mpg.
+        Even from empty there was room for 26.25 + 1.667 = 27.917 gal, so that's 7.083 gal too much.
+          line  time              gal  odometer
+             3  2026-03-03 08:00   22     48350
+             4  2026-03-03 08:05   13     48500
 
-      5 purchases for 1 vehicle. Flags: 1 impossible.
-      """,
-  )
+    5 purchases for 1 vehicle. Flags: 1 impossible.
+    """)
 }
 
 test "a thousandth too much is too soon, by the vehicle's own top speed if it has one"
@@ -838,24 +779,19 @@ test "a thousandth too much is too soon, by the vehicle's own top speed if it ha
     Van 3,2026-03-03 08:00,20,9000
     Van 3,2026-03-03 09:00,10.251,9090
     """
-  expect_report_with(
-    vehicles,
-    rows,
-    "--top-speed 60 --clock-slack 0",
-    """
-      Van 2: tank 25 gal (26.25 with tolerance), 15 to 25 mpg
+  expect_report(run_on(rows, "--top-speed 60 --clock-slack 0", vehicles), """
+    Van 2: tank 25 gal (26.25 with tolerance), 15 to 25 mpg
 
-        IMPOSSIBLE, line 5: too soon to have made room
-          The purchases from line 4 through line 5 come to 30.251 gal.
-          In 60 min, plus 0 for the clocks, the most at 60 mph is 60 mi, which burns at most 4 gal at 15 mpg.
-          Even from empty there was room for 26.25 + 4 = 30.25 gal, so that's 0.001 gal too much.
-            line  time                 gal  odometer
-               4  2026-03-03 08:00      20     17000
-               5  2026-03-03 09:00  10.251     17090
+      IMPOSSIBLE, line 5: too soon to have made room
+        The purchases from line 4 through line 5 come to 30.251 gal.
+        In 60 min, plus 0 for the clocks, the most at 60 mph is 60 mi, which burns at most 4 gal at 15 mpg.
+        Even from empty there was room for 26.25 + 4 = 30.25 gal, so that's 0.001 gal too much.
+          line  time                 gal  odometer
+             4  2026-03-03 08:00      20     17000
+             5  2026-03-03 09:00  10.251     17090
 
-      6 purchases for 3 vehicles. Flags: 1 impossible.
-      """,
-  )
+    6 purchases for 3 vehicles. Flags: 1 impossible.
+    """)
 }
 
 test "a blank reading doesn't excuse a purchase that's too soon" with scenarios {
@@ -872,51 +808,46 @@ test "a blank reading doesn't excuse a purchase that's too soon" with scenarios 
     Van 1,2026-03-06 08:00,10,
     Van 1,2026-03-06 08:05,22,48750
     """
-  expect_report_with(
-    vehicles,
-    rows,
-    "",
-    """
-      Van 1: tank 25 gal (26.25 with tolerance), 15 to 25 mpg
+  expect_report(run_on(rows, vehicles: vehicles), """
+    Van 1: tank 25 gal (26.25 with tolerance), 15 to 25 mpg
 
-        IMPOSSIBLE, line 3: too soon to have made room
-          The purchases from line 2 through line 3 come to 32 gal.
-          In 5 min, plus 15 for the clocks, the most at 75 mph is 25 mi, which burns at most 1.667 gal at 15 mpg.
-          Even from empty there was room for 26.25 + 1.667 = 27.917 gal, so that's 4.083 gal too much.
-            line  time              gal  odometer
-               2  2026-03-03 08:00   22     48350
-               3  2026-03-03 08:05   10
+      IMPOSSIBLE, line 3: too soon to have made room
+        The purchases from line 2 through line 3 come to 32 gal.
+        In 5 min, plus 15 for the clocks, the most at 75 mph is 25 mi, which burns at most 1.667 gal at 15 mpg.
+        Even from empty there was room for 26.25 + 1.667 = 27.917 gal, so that's 4.083 gal too much.
+          line  time              gal  odometer
+             2  2026-03-03 08:00   22     48350
+             3  2026-03-03 08:05   10
 
-        ODD READING, line 6: the odometer is blank or isn't a usable number
-          The reading was set aside, but not the purchase.
-            line  time              gal  odometer
-               6  2026-03-06 08:00   10
+      ODD READING, line 6: the odometer is blank or isn't a usable number
+        The reading was set aside, but not the purchase.
+          line  time              gal  odometer
+             6  2026-03-06 08:00   10
 
-        IMPOSSIBLE, line 7: too soon to have made room
-          The purchases from line 6 through line 7 come to 32 gal.
-          In 5 min, plus 15 for the clocks, the most at 75 mph is 25 mi, which burns at most 1.667 gal at 15 mpg.
-          Even from empty there was room for 26.25 + 1.667 = 27.917 gal, so that's 4.083 gal too much.
-            line  time              gal  odometer
-               6  2026-03-06 08:00   10
-               7  2026-03-06 08:05   22     48750
+      IMPOSSIBLE, line 7: too soon to have made room
+        The purchases from line 6 through line 7 come to 32 gal.
+        In 5 min, plus 15 for the clocks, the most at 75 mph is 25 mi, which burns at most 1.667 gal at 15 mpg.
+        Even from empty there was room for 26.25 + 1.667 = 27.917 gal, so that's 4.083 gal too much.
+          line  time              gal  odometer
+             6  2026-03-06 08:00   10
+             7  2026-03-06 08:05   22     48750
 
-      Van 2: tank 25 gal (26.25 with tolerance), 15 to 25 mpg
+    Van 2: tank 25 gal (26.25 with tolerance), 15 to 25 mpg
 
-        ODD READING, line 5: the odometer is blank or isn't a usable number
-          The reading was set aside, but not the purchase.
-            line  time              gal  odometer
-               5  2026-03-03 08:05   10
+      ODD READING, line 5: the odometer is blank or isn't a usable number
+        The reading was set aside, but not the purchase.
+          line  time              gal  odometer
+             5  2026-03-03 08:05   10
 
-        UNCLEAR, lines 4, 5: more than a tankful within an hour
-          Lines 4 and 5 come to 32 gal, and their readings don't show how far it was driven.
-          An empty tank takes 26.25 gal, so 5.75 gal had to be burned between them.
-            line  time              gal  odometer
-               4  2026-03-03 08:00   22     17350
-               5  2026-03-03 08:05   10
+      UNCLEAR, lines 4, 5: more than a tankful within an hour
+        Lines 4 and 5 come to 32 gal, and their readings don't show how far it was driven.
+        An empty tank takes 26.25 gal, so 5.75 gal had to be burned between them.
+          line  time              gal  odometer
+             4  2026-03-03 08:00   22     17350
+             5  2026-03-03 08:05   10
 
-      6 purchases for 2 vehicles. Flags: 2 impossible, 1 unclear, 2 odd reading.
-      """,
-  )
+    6 purchases for 2 vehicles. Flags: 2 impossible, 1 unclear, 2 odd reading.
+    """)
 }
 
 test "a run lists a purchase that's over the tank, but not one that came too soon" with scenarios {
@@ -928,41 +859,36 @@ test "a run lists a purchase that's over the tank, but not one that came too soo
     Van 1,2026-03-03 08:45,20,48000
     Van 1,2026-03-03 09:00,2,48000
     """
-  expect_report_with(
-    vans,
-    rows,
-    "--top-speed 60",
-    """
-      Van 1: tank 25 gal (26.25 with tolerance), 15 to 25 mpg
+  expect_report(run_on(rows, "--top-speed 60"), """
+    Van 1: tank 25 gal (26.25 with tolerance), 15 to 25 mpg
 
-        IMPOSSIBLE, line 3: more than the tank holds
-          An empty tank takes 26.25 gal, so 30 gal is 3.75 gal too much.
-            line  time              gal  odometer
-               3  2026-03-03 08:10   30     48000
+      IMPOSSIBLE, line 3: more than the tank holds
+        An empty tank takes 26.25 gal, so 30 gal is 3.75 gal too much.
+          line  time              gal  odometer
+             3  2026-03-03 08:10   30     48000
 
-        IMPOSSIBLE, line 5: too soon to have made room
-          The purchases from line 2 through line 5 come to 36 gal.
-          In 30 min, plus 15 for the clocks, the most at 60 mph is 45 mi, which burns at most 3 gal at 15 mpg.
-          Even from empty there was room for 26.25 + 3 = 29.25 gal, so that's 6.75 gal too much.
-            line  time              gal  odometer
-               2  2026-03-03 08:00   12     48000
-               3  2026-03-03 08:10   30     48000  (over the tank, not counted)
-               4  2026-03-03 08:20   12     48000
-               5  2026-03-03 08:30   12     48000
+      IMPOSSIBLE, line 5: too soon to have made room
+        The purchases from line 2 through line 5 come to 36 gal.
+        In 30 min, plus 15 for the clocks, the most at 60 mph is 45 mi, which burns at most 3 gal at 15 mpg.
+        Even from empty there was room for 26.25 + 3 = 29.25 gal, so that's 6.75 gal too much.
+          line  time              gal  odometer
+             2  2026-03-03 08:00   12     48000
+             3  2026-03-03 08:10   30     48000  (over the tank, not counted)
+             4  2026-03-03 08:20   12     48000
+             5  2026-03-03 08:30   12     48000
 
-        IMPOSSIBLE, line 6: too soon to have made room
-          The purchases from line 2 through line 6 come to 44 gal.
-          In 45 min, plus 15 for the clocks, the most at 60 mph is 60 mi, which burns at most 4 gal at 15 mpg.
-          Even from empty there was room for 26.25 + 4 = 30.25 gal, so that's 13.75 gal too much.
-            line  time              gal  odometer
-               2  2026-03-03 08:00   12     48000
-               3  2026-03-03 08:10   30     48000  (over the tank, not counted)
-               4  2026-03-03 08:20   12     48000
-               6  2026-03-03 08:45   20     48000
+      IMPOSSIBLE, line 6: too soon to have made room
+        The purchases from line 2 through line 6 come to 44 gal.
+        In 45 min, plus 15 for the clocks, the most at 60 mph is 60 mi, which burns at most 4 gal at 15 mpg.
+        Even from empty there was room for 26.25 + 4 = 30.25 gal, so that's 13.75 gal too much.
+          line  time              gal  odometer
+             2  2026-03-03 08:00   12     48000
+             3  2026-03-03 08:10   30     48000  (over the tank, not counted)
+             4  2026-03-03 08:20   12     48000
+             6  2026-03-03 08:45   20     48000
 
-      6 purchases for 1 vehicle. Flags: 3 impossible.
-      """,
-  )
+    6 purchases for 1 vehicle. Flags: 3 impossible.
+    """)
 }
 
 test "minutes, reach and fuel are rounded up, and labeled in metric" with scenarios {
@@ -974,54 +900,45 @@ test "minutes, reach and fuel are rounded up, and labeled in metric" with scenar
     Car 7,2026-03-03T07:04:20Z,30,91300
     Car 7,2026-03-03T08:00+01:00,50,91000
     """
-  expect_report_with(
-    vehicles,
-    rows,
-    "--metric --top-speed 110 --clock-slack 10",
-    """
-      Car 7: tank 60 L (63 with tolerance), 8.5 to 14 km/L
+  expect_report(run_on(rows, "--metric --top-speed 110 --clock-slack 10", vehicles), """
+    Car 7: tank 60 L (63 with tolerance), 8.5 to 14 km/L
 
-        IMPOSSIBLE, line 2: too soon to have made room
-          The purchases from line 3 through line 2 come to 80 L.
-          In 4.334 min, plus 10 for the clocks, the most at 110 km/h is 26.278 km, which burns at most 3.092 L at 8.5 km/L.
-          Even from empty there was room for 63 + 3.092 = 66.092 L, so that's 13.908 L too much.
-            line  time                     L  odometer
-               3  2026-03-03T08:00+01:00  50     91000
-               2  2026-03-03T07:04:20Z    30     91300
+      IMPOSSIBLE, line 2: too soon to have made room
+        The purchases from line 3 through line 2 come to 80 L.
+        In 4.334 min, plus 10 for the clocks, the most at 110 km/h is 26.278 km, which burns at most 3.092 L at 8.5 km/L.
+        Even from empty there was room for 63 + 3.092 = 66.092 L, so that's 13.908 L too much.
+          line  time                     L  odometer
+             3  2026-03-03T08:00+01:00  50     91000
+             2  2026-03-03T07:04:20Z    30     91300
 
-      2 purchases for 1 vehicle. Flags: 1 impossible.
-      """,
-  )
+    2 purchases for 1 vehicle. Flags: 1 impossible.
+    """)
 }
 
 test "a purchase that's too soon is listed between the flags of its neighbors" with scenarios {
-  expect_flags_within_an_hour(
-    "20@ 20@ 20@ 99@",
+  expect_flags(
+    run_on(a_minute_apart("20@ 20@ 20@ 99@"), "--top-speed 75"),
     "ODD READING, line 2; IMPOSSIBLE, line 3; IMPOSSIBLE, line 4; IMPOSSIBLE, line 5; "
       + "ODD READING, line 5",
-    "--top-speed 75",
   )
 }
 
 test "the fuel burned comes from the exact reach, and not the rounded one" with scenarios {
   vehicles = "vehicle,tank,min_economy,max_economy\nRig,25,0.1,1"
-  with_files(vehicles, "Rig,2026-03-02 08:00,25,1\nRig,2026-03-02 08:01,0.168,1", () => {
-    expect run_command("v.csv p.csv --top-speed 1 --clock-slack 0 --tolerance 0").stdout
-      .contains("the most at 1 mph is 0.017 mi, which burns at most 0.167 gal at 0.1 mpg.")
-  })
+  rows = "Rig,2026-03-02 08:00,25,1\nRig,2026-03-02 08:01,0.168,1"
+  expect run_on(rows, "--top-speed 1 --clock-slack 0 --tolerance 0", vehicles).stdout
+    .contains("the most at 1 mph is 0.017 mi, which burns at most 0.167 gal at 0.1 mpg.")
 }
 
 test "a long run that's too soon is shortened, without the rows that were taken out"
     with scenarios {
   fuel = "10 20 1 1 1 1 1 1 1 1 1 1 20".words().list()
   rows = List.filled_by(fuel.size, at => "Van 1,2026-03-02 08:00,{fuel[at]},{500 + at}")
-  with_purchases(rows.join("\n"), () => {
-    expect run_command("v.csv p.csv --top-speed 75").stdout.contains("""
-      2  2026-03-02 08:00   10       500
-                  (2 more)
-               6  2026-03-02 08:00    1       504
-      """)
-  })
+  expect run_on(rows.join("\n"), "--top-speed 75").stdout.contains("""
+    2  2026-03-02 08:00   10       500
+                (2 more)
+             6  2026-03-02 08:00    1       504
+    """)
 }
 
 test "readings that came too fast are tied or singled out, and give a pair no distance"
@@ -1036,44 +953,39 @@ test "readings that came too fast are tied or singled out, and give a pair no di
     Van 2,2026-03-03 11:45,7,17580
     Van 2,2026-03-05 08:00,15,17650
     """
-  expect_report_with(
-    vans,
-    rows,
-    "--top-speed 75",
-    """
-      Van 1: tank 25 gal (26.25 with tolerance), 15 to 25 mpg
+  expect_report(run_on(rows, "--top-speed 75"), """
+    Van 1: tank 25 gal (26.25 with tolerance), 15 to 25 mpg
 
-        UNCLEAR, lines 3, 4: these readings can't all be right
-          From line 3 to line 4 is 150 mi, but in 5 min, plus 15 for the clocks, the most at 75 mph is 25 mi.
-          Lines 2 and 5 agree with each other, 800 mi apart.
-          The fuel bought with a marked reading still counts.
-            line  time              gal  odometer
-               2  2026-03-01 08:00   20     48000
-               3  2026-03-03 08:00   17     48350  <- may be mistyped
-               4  2026-03-03 08:05   10     48500  <- may be mistyped
-               5  2026-03-05 08:00   15     48800
+      UNCLEAR, lines 3, 4: these readings can't all be right
+        From line 3 to line 4 is 150 mi, but in 5 min, plus 15 for the clocks, the most at 75 mph is 25 mi.
+        Lines 2 and 5 agree with each other, 800 mi apart.
+        The fuel bought with a marked reading still counts.
+          line  time              gal  odometer
+             2  2026-03-01 08:00   20     48000
+             3  2026-03-03 08:00   17     48350  <- may be mistyped
+             4  2026-03-03 08:05   10     48500  <- may be mistyped
+             5  2026-03-05 08:00   15     48800
 
-        UNCLEAR, lines 3, 4: more than a tankful within an hour
-          Lines 3 and 4 come to 27 gal, and their readings don't show how far it was driven.
-          An empty tank takes 26.25 gal, so 0.75 gal had to be burned between them.
-            line  time              gal  odometer
-               3  2026-03-03 08:00   17     48350
-               4  2026-03-03 08:05   10     48500
+      UNCLEAR, lines 3, 4: more than a tankful within an hour
+        Lines 3 and 4 come to 27 gal, and their readings don't show how far it was driven.
+        An empty tank takes 26.25 gal, so 0.75 gal had to be burned between them.
+          line  time              gal  odometer
+             3  2026-03-03 08:00   17     48350
+             4  2026-03-03 08:05   10     48500
 
-      Van 2: tank 25 gal (26.25 with tolerance), 15 to 25 mpg
+    Van 2: tank 25 gal (26.25 with tolerance), 15 to 25 mpg
 
-        ODD READING, line 8: probably mistyped
-          From line 7 to line 8 is 430 mi, but in 165 min, plus 15 for the clocks, the most at 75 mph is 225 mi.
-          Lines 7 and 9 agree with each other, 500 mi apart.
-          The fuel bought with a marked reading still counts.
-            line  time              gal  odometer
-               7  2026-03-03 09:00    8     17150
-               8  2026-03-03 11:45    7     17580  <- odd one out
-               9  2026-03-05 08:00   15     17650
+      ODD READING, line 8: probably mistyped
+        From line 7 to line 8 is 430 mi, but in 165 min, plus 15 for the clocks, the most at 75 mph is 225 mi.
+        Lines 7 and 9 agree with each other, 500 mi apart.
+        The fuel bought with a marked reading still counts.
+          line  time              gal  odometer
+             7  2026-03-03 09:00    8     17150
+             8  2026-03-03 11:45    7     17580  <- odd one out
+             9  2026-03-05 08:00   15     17650
 
-      8 purchases for 2 vehicles. Flags: 2 unclear, 1 odd reading.
-      """,
-  )
+    8 purchases for 2 vehicles. Flags: 2 unclear, 1 odd reading.
+    """)
 }
 
 test "a second swipe's run reaches back past a reading that came too fast" with scenarios {
@@ -1083,35 +995,30 @@ test "a second swipe's run reaches back past a reading that came too fast" with 
     Van 1,2026-03-03 08:05,10,48140
     Van 1,2026-03-06 08:00,10,48500
     """
-  expect_report_with(
-    vans,
-    rows,
-    "--top-speed 75",
-    """
-      Van 1: tank 25 gal (26.25 with tolerance), 15 to 25 mpg
+  expect_report(run_on(rows, "--top-speed 75"), """
+    Van 1: tank 25 gal (26.25 with tolerance), 15 to 25 mpg
 
-        ODD READING, line 4: probably mistyped
-          From line 3 to line 4 is 40 mi, but in 5 min, plus 15 for the clocks, the most at 75 mph is 25 mi.
-          Lines 3 and 5 agree with each other, 400 mi apart.
-          The fuel bought with a marked reading still counts.
-            line  time              gal  odometer
-               3  2026-03-03 08:00   10     48100
-               4  2026-03-03 08:05   10     48140  <- odd one out
-               5  2026-03-06 08:00   10     48500
+      ODD READING, line 4: probably mistyped
+        From line 3 to line 4 is 40 mi, but in 5 min, plus 15 for the clocks, the most at 75 mph is 25 mi.
+        Lines 3 and 5 agree with each other, 400 mi apart.
+        The fuel bought with a marked reading still counts.
+          line  time              gal  odometer
+             3  2026-03-03 08:00   10     48100
+             4  2026-03-03 08:05   10     48140  <- odd one out
+             5  2026-03-06 08:00   10     48500
 
-        UNCLEAR, line 4: no room for this purchase, unless a reading is mistyped
-          The purchases from line 2 through line 4 come to 40 gal.
-          From line 2 to line 4 is 140 mi, which burns at most 9.334 gal at 15 mpg.
-          Even from empty there was room for 26.25 + 9.334 = 35.584 gal, so that's 4.416 gal too much.
-          One of those two readings is already in doubt, so the fuel still counts.
-            line  time              gal  odometer
-               2  2026-03-01 08:00   20     48000
-               3  2026-03-03 08:00   10     48100
-               4  2026-03-03 08:05   10     48140
+      UNCLEAR, line 4: no room for this purchase, unless a reading is mistyped
+        The purchases from line 2 through line 4 come to 40 gal.
+        From line 2 to line 4 is 140 mi, which burns at most 9.334 gal at 15 mpg.
+        Even from empty there was room for 26.25 + 9.334 = 35.584 gal, so that's 4.416 gal too much.
+        One of those two readings is already in doubt, so the fuel still counts.
+          line  time              gal  odometer
+             2  2026-03-01 08:00   20     48000
+             3  2026-03-03 08:00   10     48100
+             4  2026-03-03 08:05   10     48140
 
-      4 purchases for 1 vehicle. Flags: 1 unclear, 1 odd reading.
-      """,
-  )
+    4 purchases for 1 vehicle. Flags: 1 unclear, 1 odd reading.
+    """)
 }
 
 test "readings may be just their reach apart, and beyond that they can be a jump" with scenarios {
@@ -1120,26 +1027,12 @@ test "readings may be just their reach apart, and beyond that they can be a jump
     ("1@1000 1@1018.668", "UNCLEAR, lines 2, 3"),
     ("1@999 1@1000 1@1100 1@1101", "ODOMETER JUMP, line 4"),
   )
-  expect_flags_within_an_hour(stops, expected, "--top-speed 70")
+  expect_flags(run_on(a_minute_apart(stops), "--top-speed 70"), expected)
 }
 
 test "readings that are out of range too get the sentence about full tanks" with scenarios {
-  with_purchases("Van 1,2026-03-02 08:00,1,1000\nVan 1,2026-03-02 08:05,1,2000", () => {
-    expect run_command("v.csv p.csv --top-speed 75") == run_command("v.csv p.csv")
-  })
-}
-
-const truck_and_van = "vehicle,tank,min_economy,max_economy\nTruck 1,100,5,8\nVan 1,25,15,25\n"
-const not_fuel_option = "--not-fuel 'DEF,reefer,car wash'"
-
-fn with_products(rows: Str, scene: fn()) {
-  purchases = "vehicle,time,product,quantity,odometer\n{rows}\n"
-  scenarios.run(
-    main,
-    autostart: false,
-    files: [("v.csv", truck_and_van), ("p.csv", purchases)],
-    scene,
-  )
+  rows = "Van 1,2026-03-02 08:00,1,1000\nVan 1,2026-03-02 08:05,1,2000"
+  expect run_on(rows, "--top-speed 75") == run_on(rows)
 }
 
 test "reefer fuel only counts against the tank without --not-fuel" with scenarios {
@@ -1152,266 +1045,230 @@ test "reefer fuel only counts against the tank without --not-fuel" with scenario
     Truck 1,2026-03-04 17:00,Car wash,1,51400
     Truck 1,2026-03-05 08:00,Diesel,88,51600
     """
-  with_products(rows, () => {
-    expect run_command("v.csv p.csv --top-speed 75 {not_fuel_option}")
-      == CommandResult { stdout: "7 purchases (3 not fuel) for 1 vehicle. Nothing to flag.\n" }
-    counted = """
-      Truck 1: tank 100 gal (105 with tolerance), 5 to 8 mpg
+  expect run_on(rows, "--top-speed 75 {not_fuel_option}", header: with_product)
+    == CommandResult { stdout: "7 purchases (3 not fuel) for 1 vehicle. Nothing to flag.\n" }
+  counted = """
+    Truck 1: tank 100 gal (105 with tolerance), 5 to 8 mpg
 
-        IMPOSSIBLE, line 5: too soon to have made room
-          The purchases from line 4 through line 5 come to 125 gal.
-          In 0 min, plus 15 for the clocks, the most at 75 mph is 18.75 mi, which burns at most 3.75 gal at 5 mpg.
-          Even from empty there was room for 105 + 3.75 = 108.75 gal, so that's 16.25 gal too much.
-            line  time              gal  odometer
-               4  2026-03-03 08:00   85     50550
-               5  2026-03-03 08:00   40     50550
+      IMPOSSIBLE, line 5: too soon to have made room
+        The purchases from line 4 through line 5 come to 125 gal.
+        In 0 min, plus 15 for the clocks, the most at 75 mph is 18.75 mi, which burns at most 3.75 gal at 5 mpg.
+        Even from empty there was room for 105 + 3.75 = 108.75 gal, so that's 16.25 gal too much.
+          line  time              gal  odometer
+             4  2026-03-03 08:00   85     50550
+             5  2026-03-03 08:00   40     50550
 
-      7 purchases for 1 vehicle. Flags: 1 impossible.
-      """
-    expect run_command("v.csv p.csv --top-speed 75")
-      == CommandResult { exit_code: 1, stdout: "{counted}\n" }
-  })
+    7 purchases for 1 vehicle. Flags: 1 impossible.
+    """
+  expect_report(run_on(rows, "--top-speed 75", header: with_product), counted)
 }
 
 test "--not-fuel needs a product column" with scenarios {
-  with_purchases("Van 1,2026-03-02 08:00,20,10000", () => {
-    expect run_command("v.csv p.csv {not_fuel_option}") == CommandResult {
-      exit_code: 2,
-      stderr: "fuelcheck: p.csv, line 1: the header has no column named product\n",
-    }
-  })
+  rows = "Van 1,2026-03-02 08:00,20,10000"
+  expect run_on(rows, not_fuel_option) == CommandResult {
+    exit_code: 2,
+    stderr: "fuelcheck: p.csv, line 1: the header has no column named product\n",
+  }
 }
 
 test "--not-fuel can't have an empty name" with scenarios {
-  with_products("Van 1,2026-03-02 08:00,Unleaded,20,10000", () => {
-    for names in ["DEF, ,reefer", "", "DEF,", ",DEF", "DEF,\u{a0}"] {
-      expect run_command("v.csv p.csv --not-fuel '{names}'") == CommandResult {
-        exit_code: 2,
-        stderr: "fuelcheck: --not-fuel: can't have an empty name (see --help)\n",
-      }
+  rows = "Van 1,2026-03-02 08:00,Unleaded,20,10000"
+  for names in ["DEF, ,reefer", "", "DEF,", ",DEF", "DEF,\u{a0}"] {
+    expect run_on(rows, "--not-fuel '{names}'", header: with_product) == CommandResult {
+      exit_code: 2,
+      stderr: "fuelcheck: --not-fuel: can't have an empty name (see --help)\n",
     }
-  })
-}
-
-fn expect_report_of_products(rows: Str, options: Str, expected: Str) {
-  with_products(rows, () => {
-    expect run_command("v.csv p.csv {options}")
-      == CommandResult { exit_code: 1, stdout: "{expected}\n" }
-  })
+  }
 }
 
 test "a car wash's reading is checked, and its row says that it isn't fuel" with scenarios {
-  expect_report_of_products(
+  rows = """
+    Van 1,2026-03-02 08:00,Unleaded,20,10000
+    Van 1,2026-03-04 08:00,Unleaded,18,10350
+    Van 1,2026-03-05 12:00, CAR WASH ,,1050
+    Van 1,2026-03-06 08:00,Unleaded,19,10700
+    Van 1,2026-03-08 08:00,Unleaded,20,11050
     """
-      Van 1,2026-03-02 08:00,Unleaded,20,10000
-      Van 1,2026-03-04 08:00,Unleaded,18,10350
-      Van 1,2026-03-05 12:00, CAR WASH ,,1050
-      Van 1,2026-03-06 08:00,Unleaded,19,10700
-      Van 1,2026-03-08 08:00,Unleaded,20,11050
-      """,
-    "--not-fuel 'def, Car Wash'",
-    """
-      Van 1: tank 25 gal (26.25 with tolerance), 15 to 25 mpg
+  expect_report(run_on(rows, "--not-fuel 'def, Car Wash'", header: with_product), """
+    Van 1: tank 25 gal (26.25 with tolerance), 15 to 25 mpg
 
-        ODD READING, line 4: probably mistyped
-          From line 3 to line 4 the odometer goes back 9300 mi.
-          From line 4 to line 5 is 9650 mi, but the most on 1 full tank is 656.25 mi. Was fuel bought without the card?
-          Lines 3 and 5 agree with each other, 350 mi apart.
-          The fuel bought with a marked reading still counts.
-            line  time                   gal  odometer
-               3  2026-03-04 08:00        18     10350
-               4  2026-03-05 12:00  not fuel      1050  <- odd one out
-               5  2026-03-06 08:00        19     10700
+      ODD READING, line 4: probably mistyped
+        From line 3 to line 4 the odometer goes back 9300 mi.
+        From line 4 to line 5 is 9650 mi, but the most on 1 full tank is 656.25 mi. Was fuel bought without the card?
+        Lines 3 and 5 agree with each other, 350 mi apart.
+        The fuel bought with a marked reading still counts.
+          line  time                   gal  odometer
+             3  2026-03-04 08:00        18     10350
+             4  2026-03-05 12:00  not fuel      1050  <- odd one out
+             5  2026-03-06 08:00        19     10700
 
-      5 purchases (1 not fuel) for 1 vehicle. Flags: 1 odd reading.
-      """,
-  )
+    5 purchases (1 not fuel) for 1 vehicle. Flags: 1 odd reading.
+    """)
 }
 
 test "a car wash's reading can rule out a typo" with scenarios {
-  expect_report_of_products(
+  rows = """
+    Van 1,2026-03-02 08:00,Unleaded,20,10000
+    Van 1,2026-03-04 08:00,Unleaded,20,10300
+    Van 1,2026-03-05 08:00,Unleaded,20,10330
+    Van 1,2026-03-06 12:00,Car wash,one,10345
     """
-      Van 1,2026-03-02 08:00,Unleaded,20,10000
-      Van 1,2026-03-04 08:00,Unleaded,20,10300
-      Van 1,2026-03-05 08:00,Unleaded,20,10330
-      Van 1,2026-03-06 12:00,Car wash,one,10345
-      """,
-    not_fuel_option,
-    """
-      Van 1: tank 25 gal (26.25 with tolerance), 15 to 25 mpg
+  expect_report(run_on(rows, not_fuel_option, header: with_product), """
+    Van 1: tank 25 gal (26.25 with tolerance), 15 to 25 mpg
 
-        IMPOSSIBLE, line 4: not driven far enough to make room
-          The purchases from line 3 through line 4 come to 40 gal.
-          From line 3 to line 4 is 30 mi, which burns at most 2 gal at 15 mpg.
-          Even from empty there was room for 26.25 + 2 = 28.25 gal, so that's 11.75 gal too much.
-          No single mistyped reading explains this.
-            line  time              gal  odometer
-               3  2026-03-04 08:00   20     10300
-               4  2026-03-05 08:00   20     10330
+      IMPOSSIBLE, line 4: not driven far enough to make room
+        The purchases from line 3 through line 4 come to 40 gal.
+        From line 3 to line 4 is 30 mi, which burns at most 2 gal at 15 mpg.
+        Even from empty there was room for 26.25 + 2 = 28.25 gal, so that's 11.75 gal too much.
+        No single mistyped reading explains this.
+          line  time              gal  odometer
+             3  2026-03-04 08:00   20     10300
+             4  2026-03-05 08:00   20     10330
 
-      4 purchases (1 not fuel) for 1 vehicle. Flags: 1 impossible.
-      """,
-  )
+    4 purchases (1 not fuel) for 1 vehicle. Flags: 1 impossible.
+    """)
 }
 
 test "a blank product is fuel, and so is one that only contains a name" with scenarios {
-  expect_report_of_products(
+  rows = """
+    Truck 1,2026-03-02 08:00,Reefer,120,50000
+    Truck 1,2026-03-03 08:00,,110,50500
+    Truck 1,2026-03-04 08:00,DEF,-8,50900
+    Truck 1,2026-03-05 08:00,Diesel with DEF,106,51300
     """
-      Truck 1,2026-03-02 08:00,Reefer,120,50000
-      Truck 1,2026-03-03 08:00,,110,50500
-      Truck 1,2026-03-04 08:00,DEF,-8,50900
-      Truck 1,2026-03-05 08:00,Diesel with DEF,106,51300
-      """,
-    not_fuel_option,
-    """
-      Truck 1: tank 100 gal (105 with tolerance), 5 to 8 mpg
+  expect_report(run_on(rows, not_fuel_option, header: with_product), """
+    Truck 1: tank 100 gal (105 with tolerance), 5 to 8 mpg
 
-        IMPOSSIBLE, line 3: more than the tank holds
-          An empty tank takes 105 gal, so 110 gal is 5 gal too much.
-            line  time              gal  odometer
-               3  2026-03-03 08:00  110     50500
+      IMPOSSIBLE, line 3: more than the tank holds
+        An empty tank takes 105 gal, so 110 gal is 5 gal too much.
+          line  time              gal  odometer
+             3  2026-03-03 08:00  110     50500
 
-        IMPOSSIBLE, line 5: more than the tank holds
-          An empty tank takes 105 gal, so 106 gal is 1 gal too much.
-            line  time              gal  odometer
-               5  2026-03-05 08:00  106     51300
+      IMPOSSIBLE, line 5: more than the tank holds
+        An empty tank takes 105 gal, so 106 gal is 1 gal too much.
+          line  time              gal  odometer
+             5  2026-03-05 08:00  106     51300
 
-      4 purchases (2 not fuel) for 1 vehicle. Flags: 2 impossible.
-      """,
-  )
+    4 purchases (2 not fuel) for 1 vehicle. Flags: 2 impossible.
+    """)
 }
 
 test "the summary doesn't mention rows that aren't fuel, if there are none" with scenarios {
-  with_products("Van 1,2026-03-02 08:00,Unleaded,20,10000", () => {
-    expect run_command("v.csv p.csv {not_fuel_option}")
-      == CommandResult { stdout: "1 purchase for 1 vehicle. Nothing to flag.\n" }
-  })
+  rows = "Van 1,2026-03-02 08:00,Unleaded,20,10000"
+  expect run_on(rows, not_fuel_option, header: with_product)
+    == CommandResult { stdout: "1 purchase for 1 vehicle. Nothing to flag.\n" }
 }
 
 test "an unlisted vehicle's rows that aren't fuel are listed and counted" with scenarios {
-  expect_report_of_products(
+  rows = """
+    Bus,2026-03-02 08:00,Diesel,50,100
+    Bus,2026-03-02 08:00,DEF,5,100
+    Van 1,2026-03-02 08:00,Car wash,1,10000
     """
-      Bus,2026-03-02 08:00,Diesel,50,100
-      Bus,2026-03-02 08:00,DEF,5,100
-      Van 1,2026-03-02 08:00,Car wash,1,10000
-      """,
-    not_fuel_option,
-    """
-      Bus
+  expect_report(run_on(rows, not_fuel_option, header: with_product), """
+    Bus
 
-        NOT CHECKED: no tank size or economy
-          This vehicle isn't in the vehicles file.
-            line  time                   gal  odometer
-               2  2026-03-02 08:00        50       100
-               3  2026-03-02 08:00  not fuel       100
+      NOT CHECKED: no tank size or economy
+        This vehicle isn't in the vehicles file.
+          line  time                   gal  odometer
+             2  2026-03-02 08:00        50       100
+             3  2026-03-02 08:00  not fuel       100
 
-      3 purchases (2 not fuel) for 2 vehicles. Flags: 1 not checked.
-      """,
-  )
+    3 purchases (2 not fuel) for 2 vehicles. Flags: 1 not checked.
+    """)
 }
 
 test "a typo on every row of its visit is still the odd one out" with scenarios {
-  expect_report_of_products(
+  rows = """
+    Truck 1,2026-03-02 08:00,Diesel,90,50000
+    Truck 1,2026-03-03 08:00,DEF,8,5055
+    Truck 1,2026-03-03 08:00,Diesel,85,5055
+    Truck 1,2026-03-03 08:00,Reefer,40,5055
+    Truck 1,2026-03-04 08:00,Diesel,80,51050
     """
-      Truck 1,2026-03-02 08:00,Diesel,90,50000
-      Truck 1,2026-03-03 08:00,DEF,8,5055
-      Truck 1,2026-03-03 08:00,Diesel,85,5055
-      Truck 1,2026-03-03 08:00,Reefer,40,5055
-      Truck 1,2026-03-04 08:00,Diesel,80,51050
-      """,
-    not_fuel_option,
-    """
-      Truck 1: tank 100 gal (105 with tolerance), 5 to 8 mpg
+  expect_report(run_on(rows, not_fuel_option, header: with_product), """
+    Truck 1: tank 100 gal (105 with tolerance), 5 to 8 mpg
 
-        ODD READING, line 4: probably mistyped
-          From line 2 to line 4 the odometer goes back 44945 mi.
-          From line 4 to line 6 is 45995 mi, but the most on 1 full tank is 840 mi. Was fuel bought without the card?
-          Lines 2 and 6 agree with each other, 1050 mi apart.
-          The fuel bought with a marked reading still counts.
-            line  time              gal  odometer
-               2  2026-03-02 08:00   90     50000
-               4  2026-03-03 08:00   85      5055  <- odd one out
-               6  2026-03-04 08:00   80     51050
+      ODD READING, line 4: probably mistyped
+        From line 2 to line 4 the odometer goes back 44945 mi.
+        From line 4 to line 6 is 45995 mi, but the most on 1 full tank is 840 mi. Was fuel bought without the card?
+        Lines 2 and 6 agree with each other, 1050 mi apart.
+        The fuel bought with a marked reading still counts.
+          line  time              gal  odometer
+             2  2026-03-02 08:00   90     50000
+             4  2026-03-03 08:00   85      5055  <- odd one out
+             6  2026-03-04 08:00   80     51050
 
-      5 purchases (2 not fuel) for 1 vehicle. Flags: 1 odd reading.
-      """,
-  )
+    5 purchases (2 not fuel) for 1 vehicle. Flags: 1 odd reading.
+    """)
 }
 
 test "a visit whose fuel came too soon still gives its reading" with scenarios {
-  expect_report_of_products(
+  rows = """
+    Truck 1,2026-03-02 08:00,DEF,8,50000
+    Truck 1,2026-03-02 08:00,Diesel,90,50000
+    Truck 1,2026-03-02 08:00,Reefer,40,50000
+    Truck 1,2026-03-02 08:05,Diesel,90,
+    Truck 1,2026-03-02 08:05,DEF,8,
     """
-      Truck 1,2026-03-02 08:00,DEF,8,50000
-      Truck 1,2026-03-02 08:00,Diesel,90,50000
-      Truck 1,2026-03-02 08:00,Reefer,40,50000
-      Truck 1,2026-03-02 08:05,Diesel,90,
-      Truck 1,2026-03-02 08:05,DEF,8,
-      """,
-    "--top-speed 75 {not_fuel_option}",
-    """
-      Truck 1: tank 100 gal (105 with tolerance), 5 to 8 mpg
+  expect_report(run_on(rows, "--top-speed 75 {not_fuel_option}", header: with_product), """
+    Truck 1: tank 100 gal (105 with tolerance), 5 to 8 mpg
 
-        IMPOSSIBLE, line 5: too soon to have made room
-          The purchases from line 3 through line 5 come to 180 gal.
-          In 5 min, plus 15 for the clocks, the most at 75 mph is 25 mi, which burns at most 5 gal at 5 mpg.
-          Even from empty there was room for 105 + 5 = 110 gal, so that's 70 gal too much.
-            line  time              gal  odometer
-               3  2026-03-02 08:00   90     50000
-               5  2026-03-02 08:05   90
+      IMPOSSIBLE, line 5: too soon to have made room
+        The purchases from line 3 through line 5 come to 180 gal.
+        In 5 min, plus 15 for the clocks, the most at 75 mph is 25 mi, which burns at most 5 gal at 5 mpg.
+        Even from empty there was room for 105 + 5 = 110 gal, so that's 70 gal too much.
+          line  time              gal  odometer
+             3  2026-03-02 08:00   90     50000
+             5  2026-03-02 08:05   90
 
-        ODD READING, line 6: the odometer is blank or isn't a usable number
-          The reading was set aside, but not the purchase.
-            line  time                   gal  odometer
-               6  2026-03-02 08:05  not fuel
+      ODD READING, line 6: the odometer is blank or isn't a usable number
+        The reading was set aside, but not the purchase.
+          line  time                   gal  odometer
+             6  2026-03-02 08:05  not fuel
 
-      5 purchases (3 not fuel) for 1 vehicle. Flags: 1 impossible, 1 odd reading.
-      """,
-  )
+    5 purchases (3 not fuel) for 1 vehicle. Flags: 1 impossible, 1 odd reading.
+    """)
 }
 
-// Checks the label and lines of each flag, for stops such as "20@1000 wash@1000" at these times.
-fn expect_flags_with_washes(stops: Str, times: Str, expected: Str) {
-  var rows = ""
-  for index, stop in stops.words().list() {
-    product = if stop.starts_with("wash") { "Car wash" } else { "Unleaded" }
-    rows += "Van 1,2026-03-02 {times.words().list()[index]},{product},{stop.replace("@", ",")}\n"
-  }
-
-  with_products(rows, () => {
-    expect headlines(run_command("v.csv p.csv {not_fuel_option}").stdout).join("; ") == expected
+// Runs stops such as "20@1000 wash@1000", at these times of one day.
+fn run_with_washes(stops: Str, times: Str) -> CommandResult {
+  rows = rows_of(stops, index => {
+    product = if stops.words().list()[index].starts_with("wash") { "Car wash" } else { "Unleaded" }
+    "2026-03-02 {times.words().list()[index]},{product}"
   })
+
+  run_on(rows, not_fuel_option, header: with_product)
 }
 
 test "a car wash doesn't hide more than a tankful within an hour" with scenarios {
-  expect_report_of_products(
+  rows = """
+    Van 1,2026-03-02 08:00,Unleaded,20,10000
+    Van 1,2026-03-02 08:05,Car wash,1,10000
+    Van 1,2026-03-02 08:10,Unleaded,20,
     """
-      Van 1,2026-03-02 08:00,Unleaded,20,10000
-      Van 1,2026-03-02 08:05,Car wash,1,10000
-      Van 1,2026-03-02 08:10,Unleaded,20,
-      """,
-    not_fuel_option,
-    """
-      Van 1: tank 25 gal (26.25 with tolerance), 15 to 25 mpg
+  expect_report(run_on(rows, not_fuel_option, header: with_product), """
+    Van 1: tank 25 gal (26.25 with tolerance), 15 to 25 mpg
 
-        ODD READING, line 4: the odometer is blank or isn't a usable number
-          The reading was set aside, but not the purchase.
-            line  time              gal  odometer
-               4  2026-03-02 08:10   20
+      ODD READING, line 4: the odometer is blank or isn't a usable number
+        The reading was set aside, but not the purchase.
+          line  time              gal  odometer
+             4  2026-03-02 08:10   20
 
-        UNCLEAR, lines 2, 4: more than a tankful within an hour
-          Lines 2 and 4 come to 40 gal, and their readings don't show how far it was driven.
-          An empty tank takes 26.25 gal, so 13.75 gal had to be burned between them.
-            line  time              gal  odometer
-               2  2026-03-02 08:00   20     10000
-               4  2026-03-02 08:10   20
+      UNCLEAR, lines 2, 4: more than a tankful within an hour
+        Lines 2 and 4 come to 40 gal, and their readings don't show how far it was driven.
+        An empty tank takes 26.25 gal, so 13.75 gal had to be burned between them.
+          line  time              gal  odometer
+             2  2026-03-02 08:00   20     10000
+             4  2026-03-02 08:10   20
 
-      3 purchases (1 not fuel) for 1 vehicle. Flags: 1 unclear, 1 odd reading.
-      """,
-  )
+    3 purchases (1 not fuel) for 1 vehicle. Flags: 1 unclear, 1 odd reading.
+    """)
 }
 
 test "a pair's hour runs from its first fuel, and not from a car wash" with scenarios {
-  expect_flags_with_washes("20@1000 wash@1000 20@", "08:00 08:55 09:00", "ODD READING, line 4")
+  outcome = run_with_washes("20@1000 wash@1000 20@", "08:00 08:55 09:00")
+  expect_flags(outcome, "ODD READING, line 4")
 }
 
 test "a pair's distance comes from its own readings, or by way of a car wash's" with scenarios {
@@ -1420,79 +1277,77 @@ test "a pair's distance comes from its own readings, or by way of a car wash's" 
     ("20@1000 wash@ 20@1656.251", "ODD READING, line 3; UNCLEAR, lines 2, 4"),
     ("20@1000 wash@1400 20@1800", ""),
   )
-  expect_flags_with_washes(stops, "08:00 08:05 08:10", expected)
+  expect_flags(run_with_washes(stops, "08:00 08:05 08:10"), expected)
 }
 
 test "a car wash's wild reading doesn't hide a second swipe before a long drive" with scenarios {
-  expect_flags_with_washes(
+  outcome = run_with_washes(
     "20@9650 20@10000 wash@5 20@10000 20@10700 20@11050",
     "01:00 08:00 08:05 08:10 15:00 22:00",
-    "ODD READING, lines 4, 5; UNCLEAR, line 5",
   )
+  expect_flags(outcome, "ODD READING, lines 4, 5; UNCLEAR, line 5")
 }
 
 test "nor do car washes whose readings make a jump" with scenarios {
-  expect_flags_with_washes(
+  outcome = run_with_washes(
     "20@9650 20@10000 wash@5 wash@5 wash@5 wash@5 20@10000 20@10350",
     "01:00 08:00 08:01 08:02 08:03 08:04 08:10 15:00",
-    "ODOMETER JUMP, line 4; ODOMETER JUMP, line 8; UNCLEAR, line 8",
   )
+  expect_flags(outcome, "ODOMETER JUMP, line 4; ODOMETER JUMP, line 8; UNCLEAR, line 8")
 }
 
 test "a reading of zero is unusable, and is shown as typed" with scenarios {
-  expect_report(
+  rows = """
+    Van 1,2026-03-01 08:00,20,9700
+    Van 1,2026-03-02 08:00,20,10000
+    Van 1,2026-03-03 08:00,20,0
+    Van 1,2026-03-04 08:00,20,0
+    Van 1,2026-03-05 08:00,20,0.0
+    Van 1,2026-03-06 08:00,20,000000
+    Van 1,2026-03-07 08:00,20,11500
+    Van 1,2026-03-08 08:00,20,11800
+    Van 2,2026-03-01 08:00,22,17000
+    Van 2,2026-03-01 08:05,10,0
     """
-      Van 1,2026-03-01 08:00,20,9700
-      Van 1,2026-03-02 08:00,20,10000
-      Van 1,2026-03-03 08:00,20,0
-      Van 1,2026-03-04 08:00,20,0
-      Van 1,2026-03-05 08:00,20,0.0
-      Van 1,2026-03-06 08:00,20,000000
-      Van 1,2026-03-07 08:00,20,11500
-      Van 1,2026-03-08 08:00,20,11800
-      Van 2,2026-03-01 08:00,22,17000
-      Van 2,2026-03-01 08:05,10,0
-      """,
-    """
-      Van 1: tank 25 gal (26.25 with tolerance), 15 to 25 mpg
+  expect_report(run_on(rows), """
+    Van 1: tank 25 gal (26.25 with tolerance), 15 to 25 mpg
 
-        ODD READING, line 4: the odometer is blank or isn't a usable number
-          The reading was set aside, but not the purchase.
-            line  time              gal  odometer
-               4  2026-03-03 08:00   20         0
+      ODD READING, line 4: the odometer is blank or isn't a usable number
+        The reading was set aside, but not the purchase.
+          line  time              gal  odometer
+             4  2026-03-03 08:00   20         0
 
-        ODD READING, line 5: the odometer is blank or isn't a usable number
-          The reading was set aside, but not the purchase.
-            line  time              gal  odometer
-               5  2026-03-04 08:00   20         0
+      ODD READING, line 5: the odometer is blank or isn't a usable number
+        The reading was set aside, but not the purchase.
+          line  time              gal  odometer
+             5  2026-03-04 08:00   20         0
 
-        ODD READING, line 6: the odometer is blank or isn't a usable number
-          The reading was set aside, but not the purchase.
-            line  time              gal  odometer
-               6  2026-03-05 08:00   20       0.0
+      ODD READING, line 6: the odometer is blank or isn't a usable number
+        The reading was set aside, but not the purchase.
+          line  time              gal  odometer
+             6  2026-03-05 08:00   20       0.0
 
-        ODD READING, line 7: the odometer is blank or isn't a usable number
-          The reading was set aside, but not the purchase.
-            line  time              gal  odometer
-               7  2026-03-06 08:00   20    000000
+      ODD READING, line 7: the odometer is blank or isn't a usable number
+        The reading was set aside, but not the purchase.
+          line  time              gal  odometer
+             7  2026-03-06 08:00   20    000000
 
-      Van 2: tank 25 gal (26.25 with tolerance), 15 to 25 mpg
+    Van 2: tank 25 gal (26.25 with tolerance), 15 to 25 mpg
 
-        ODD READING, line 11: the odometer is blank or isn't a usable number
-          The reading was set aside, but not the purchase.
-            line  time              gal  odometer
-              11  2026-03-01 08:05   10         0
+      ODD READING, line 11: the odometer is blank or isn't a usable number
+        The reading was set aside, but not the purchase.
+          line  time              gal  odometer
+            11  2026-03-01 08:05   10         0
 
-        UNCLEAR, lines 10, 11: more than a tankful within an hour
-          Lines 10 and 11 come to 32 gal, and their readings don't show how far it was driven.
-          An empty tank takes 26.25 gal, so 5.75 gal had to be burned between them.
-            line  time              gal  odometer
-              10  2026-03-01 08:00   22     17000
-              11  2026-03-01 08:05   10         0
+      UNCLEAR, lines 10, 11: more than a tankful within an hour
+        Lines 10 and 11 come to 32 gal, and their readings don't show how far it was driven.
+        An empty tank takes 26.25 gal, so 5.75 gal had to be burned between them.
+          line  time              gal  odometer
+            10  2026-03-01 08:00   22     17000
+            11  2026-03-01 08:05   10         0
 
-      10 purchases for 2 vehicles. Flags: 1 unclear, 5 odd reading.
-      """,
-  )
+    10 purchases for 2 vehicles. Flags: 1 unclear, 5 odd reading.
+    """)
 }
 
 test "in a newest-first file, equal times are taken from the bottom up" with scenarios {
@@ -1505,10 +1360,8 @@ test "in a newest-first file, equal times are taken from the bottom up" with sce
     Van 2,2026-03-03 00:00,20,17350
     Van 2,2026-03-03 00:00,20,17000
     """
-  with_purchases(rows, () => {
-    expect run_command("v.csv p.csv --top-speed 75 --clock-slack 1440")
-      == CommandResult { stdout: "7 purchases for 2 vehicles. Nothing to flag.\n" }
-  })
+  expect run_on(rows, "--top-speed 75 --clock-slack 1440")
+    == CommandResult { stdout: "7 purchases for 2 vehicles. Nothing to flag.\n" }
 }
 
 test "unless more of the file's times go back than forward, they keep its order" with scenarios {
@@ -1520,225 +1373,206 @@ test "unless more of the file's times go back than forward, they keep its order"
     Van 2,2026-03-02 00:00,20,17300
     Van 2,2026-03-02 00:00,20,17600
     """
-  with_purchases(rows, () => {
-    expect run_command("v.csv p.csv")
-      == CommandResult { stdout: "6 purchases for 2 vehicles. Nothing to flag.\n" }
-  })
+  expect run_on(rows) == CommandResult { stdout: "6 purchases for 2 vehicles. Nothing to flag.\n" }
 }
 
 test "a typo is one typo, even if its fill took two rows" with scenarios {
-  expect_report(
+  rows = """
+    Van 1,2026-03-01 08:00,20,9700
+    Van 1,2026-03-02 08:00,20,10000
+    Van 1,2026-03-03 08:00,10,10580
+    Van 1,2026-03-03 08:00,10,10580
+    Van 1,2026-03-05 08:00,20,10600
+    Van 1,2026-03-07 08:00,20,10900
+    Van 2,2026-03-01 08:00,20,10000
+    Van 2,2026-03-02 08:00,20,10300
+    Van 2,2026-03-03 08:00,12,10310
+    Van 2,2026-03-03 08:00,8,10310
+    Van 2,2026-03-04 08:00,20,10900
+    Van 2,2026-03-05 08:00,20,11200
     """
-      Van 1,2026-03-01 08:00,20,9700
-      Van 1,2026-03-02 08:00,20,10000
-      Van 1,2026-03-03 08:00,10,10580
-      Van 1,2026-03-03 08:00,10,10580
-      Van 1,2026-03-05 08:00,20,10600
-      Van 1,2026-03-07 08:00,20,10900
-      Van 2,2026-03-01 08:00,20,10000
-      Van 2,2026-03-02 08:00,20,10300
-      Van 2,2026-03-03 08:00,12,10310
-      Van 2,2026-03-03 08:00,8,10310
-      Van 2,2026-03-04 08:00,20,10900
-      Van 2,2026-03-05 08:00,20,11200
-      """,
-    """
-      Van 1: tank 25 gal (26.25 with tolerance), 15 to 25 mpg
+  expect_report(run_on(rows), """
+    Van 1: tank 25 gal (26.25 with tolerance), 15 to 25 mpg
 
-        ODD READING, line 4: mistyped, or else line 6 had no room
-          The purchases from line 4 through line 6 come to 40 gal.
-          From line 4 to line 6 is 20 mi, which burns at most 1.334 gal at 15 mpg.
-          Even from empty there was room for 26.25 + 1.334 = 27.584 gal, so that's 12.416 gal too much.
-          Lines 3 and 6 agree with each other, 600 mi apart.
-          Without the marked reading the fuel fits, so it still counts.
-            line  time              gal  odometer
-               3  2026-03-02 08:00   20     10000
-               4  2026-03-03 08:00   20     10580  <- odd one out (total of lines 4, 5)
-               6  2026-03-05 08:00   20     10600
+      ODD READING, line 4: mistyped, or else line 6 had no room
+        The purchases from line 4 through line 6 come to 40 gal.
+        From line 4 to line 6 is 20 mi, which burns at most 1.334 gal at 15 mpg.
+        Even from empty there was room for 26.25 + 1.334 = 27.584 gal, so that's 12.416 gal too much.
+        Lines 3 and 6 agree with each other, 600 mi apart.
+        Without the marked reading the fuel fits, so it still counts.
+          line  time              gal  odometer
+             3  2026-03-02 08:00   20     10000
+             4  2026-03-03 08:00   20     10580  <- odd one out (total of lines 4, 5)
+             6  2026-03-05 08:00   20     10600
 
-      Van 2: tank 25 gal (26.25 with tolerance), 15 to 25 mpg
+    Van 2: tank 25 gal (26.25 with tolerance), 15 to 25 mpg
 
-        ODD READING, line 10: mistyped, or else line 10 had no room
-          The purchases from line 9 through line 10 come to 40 gal.
-          From line 9 to line 10 is 10 mi, which burns at most 0.667 gal at 15 mpg.
-          Even from empty there was room for 26.25 + 0.667 = 26.917 gal, so that's 13.083 gal too much.
-          Lines 9 and 12 agree with each other, 600 mi apart.
-          Without the marked reading the fuel fits, so it still counts.
-            line  time              gal  odometer
-               9  2026-03-02 08:00   20     10300
-              10  2026-03-03 08:00   20     10310  <- odd one out (total of lines 10, 11)
-              12  2026-03-04 08:00   20     10900
+      ODD READING, line 10: mistyped, or else line 10 had no room
+        The purchases from line 9 through line 10 come to 40 gal.
+        From line 9 to line 10 is 10 mi, which burns at most 0.667 gal at 15 mpg.
+        Even from empty there was room for 26.25 + 0.667 = 26.917 gal, so that's 13.083 gal too much.
+        Lines 9 and 12 agree with each other, 600 mi apart.
+        Without the marked reading the fuel fits, so it still counts.
+          line  time              gal  odometer
+             9  2026-03-02 08:00   20     10300
+            10  2026-03-03 08:00   20     10310  <- odd one out (total of lines 10, 11)
+            12  2026-03-04 08:00   20     10900
 
-      12 purchases for 2 vehicles. Flags: 2 odd reading.
-      """,
-  )
+    12 purchases for 2 vehicles. Flags: 2 odd reading.
+    """)
 }
 
 test "a visit's rows are one purchase up to a tankful, and separate beyond it" with scenarios {
-  expect_report(
+  rows = """
+    Van 1,2026-03-01 08:00,20,10000
+    Van 1,2026-03-02 08:00,13.25,10400
+    Van 1,2026-03-02 08:00,13,10400
+    Van 1,2026-03-03 08:00,20,1070
+    Van 1,2026-03-04 08:00,20,11000
+    Van 1,2026-03-05 08:00,20,11300
+    Van 2,2026-03-01 08:00,20,17000
+    Van 2,2026-03-02 08:00,13.251,17400
+    Van 2,2026-03-02 08:00,13,17400
+    Van 2,2026-03-03 08:00,20,17750
     """
-      Van 1,2026-03-01 08:00,20,10000
-      Van 1,2026-03-02 08:00,13.25,10400
-      Van 1,2026-03-02 08:00,13,10400
-      Van 1,2026-03-03 08:00,20,1070
-      Van 1,2026-03-04 08:00,20,11000
-      Van 1,2026-03-05 08:00,20,11300
-      Van 2,2026-03-01 08:00,20,17000
-      Van 2,2026-03-02 08:00,13.251,17400
-      Van 2,2026-03-02 08:00,13,17400
-      Van 2,2026-03-03 08:00,20,17750
-      """,
-    """
-      Van 1: tank 25 gal (26.25 with tolerance), 15 to 25 mpg
+  expect_report(run_on(rows), """
+    Van 1: tank 25 gal (26.25 with tolerance), 15 to 25 mpg
 
-        ODD READING, line 5: probably mistyped
-          From line 3 to line 5 the odometer goes back 9330 mi.
-          From line 5 to line 6 is 9930 mi, but the most on 1 full tank is 656.25 mi. Was fuel bought without the card?
-          Lines 3 and 6 agree with each other, 600 mi apart.
-          The fuel bought with a marked reading still counts.
-            line  time                gal  odometer
-               3  2026-03-02 08:00  26.25     10400  (total of lines 3, 4)
-               5  2026-03-03 08:00     20      1070  <- odd one out
-               6  2026-03-04 08:00     20     11000
+      ODD READING, line 5: probably mistyped
+        From line 3 to line 5 the odometer goes back 9330 mi.
+        From line 5 to line 6 is 9930 mi, but the most on 1 full tank is 656.25 mi. Was fuel bought without the card?
+        Lines 3 and 6 agree with each other, 600 mi apart.
+        The fuel bought with a marked reading still counts.
+          line  time                gal  odometer
+             3  2026-03-02 08:00  26.25     10400  (total of lines 3, 4)
+             5  2026-03-03 08:00     20      1070  <- odd one out
+             6  2026-03-04 08:00     20     11000
 
-      Van 2: tank 25 gal (26.25 with tolerance), 15 to 25 mpg
+    Van 2: tank 25 gal (26.25 with tolerance), 15 to 25 mpg
 
-        UNCLEAR, line 10: no room for this purchase, unless a reading is mistyped
-          The purchases from line 9 through line 10 come to 26.251 gal.
-          From line 9 to line 10 is 0 mi, which burns at most 0 gal at 15 mpg.
-          Even from empty there was room for 26.25 + 0 = 26.25 gal, so that's 0.001 gal too much.
-          A typo in one marked reading would also explain it, so the fuel still counts.
-            line  time                 gal  odometer
-               9  2026-03-02 08:00  13.251     17400  <- may be mistyped
-              10  2026-03-02 08:00      13     17400  <- may be mistyped
+      UNCLEAR, line 10: no room for this purchase, unless a reading is mistyped
+        The purchases from line 9 through line 10 come to 26.251 gal.
+        From line 9 to line 10 is 0 mi, which burns at most 0 gal at 15 mpg.
+        Even from empty there was room for 26.25 + 0 = 26.25 gal, so that's 0.001 gal too much.
+        A typo in one marked reading would also explain it, so the fuel still counts.
+          line  time                 gal  odometer
+             9  2026-03-02 08:00  13.251     17400  <- may be mistyped
+            10  2026-03-02 08:00      13     17400  <- may be mistyped
 
-      10 purchases for 2 vehicles. Flags: 1 unclear, 1 odd reading.
-      """,
-  )
+    10 purchases for 2 vehicles. Flags: 1 unclear, 1 odd reading.
+    """)
 }
 
 test "a split fill is one row in the run of a purchase that's too soon" with scenarios {
-  expect_report_with(
-    vans,
+  rows = """
+    Van 1,2026-03-02 08:05,20,10000
+    Van 1,2026-03-02 08:00,8,10000
+    Van 1,2026-03-02 08:00,12,10000
+    Van 1,2026-03-01 08:00,10,9700
+    Van 1,2026-03-01 08:00,10,9700
+    Van 2,2026-03-01 08:00,10,17000
+    Van 2,2026-03-01 08:00,20,17000
+    Van 2,2026-03-01 08:00,5,17000
     """
-      Van 1,2026-03-02 08:05,20,10000
-      Van 1,2026-03-02 08:00,8,10000
-      Van 1,2026-03-02 08:00,12,10000
-      Van 1,2026-03-01 08:00,10,9700
-      Van 1,2026-03-01 08:00,10,9700
-      Van 2,2026-03-01 08:00,10,17000
-      Van 2,2026-03-01 08:00,20,17000
-      Van 2,2026-03-01 08:00,5,17000
-      """,
-    "--top-speed 75",
-    """
-      Van 1: tank 25 gal (26.25 with tolerance), 15 to 25 mpg
+  expect_report(run_on(rows, "--top-speed 75"), """
+    Van 1: tank 25 gal (26.25 with tolerance), 15 to 25 mpg
 
-        IMPOSSIBLE, line 2: too soon to have made room
-          The purchases from line 4 through line 2 come to 40 gal.
-          In 5 min, plus 15 for the clocks, the most at 75 mph is 25 mi, which burns at most 1.667 gal at 15 mpg.
-          Even from empty there was room for 26.25 + 1.667 = 27.917 gal, so that's 12.083 gal too much.
-            line  time              gal  odometer
-               4  2026-03-02 08:00   20     10000  (total of lines 4, 3)
-               2  2026-03-02 08:05   20     10000
+      IMPOSSIBLE, line 2: too soon to have made room
+        The purchases from line 4 through line 2 come to 40 gal.
+        In 5 min, plus 15 for the clocks, the most at 75 mph is 25 mi, which burns at most 1.667 gal at 15 mpg.
+        Even from empty there was room for 26.25 + 1.667 = 27.917 gal, so that's 12.083 gal too much.
+          line  time              gal  odometer
+             4  2026-03-02 08:00   20     10000  (total of lines 4, 3)
+             2  2026-03-02 08:05   20     10000
 
-      Van 2: tank 25 gal (26.25 with tolerance), 15 to 25 mpg
+    Van 2: tank 25 gal (26.25 with tolerance), 15 to 25 mpg
 
-        IMPOSSIBLE, line 7: too soon to have made room
-          The purchases from line 9 through line 7 come to 35 gal.
-          In 0 min, plus 15 for the clocks, the most at 75 mph is 18.75 mi, which burns at most 1.25 gal at 15 mpg.
-          Even from empty there was room for 26.25 + 1.25 = 27.5 gal, so that's 7.5 gal too much.
-            line  time              gal  odometer
-               9  2026-03-01 08:00   25     17000  (total of lines 9, 8)
-               7  2026-03-01 08:00   10     17000
+      IMPOSSIBLE, line 7: too soon to have made room
+        The purchases from line 9 through line 7 come to 35 gal.
+        In 0 min, plus 15 for the clocks, the most at 75 mph is 18.75 mi, which burns at most 1.25 gal at 15 mpg.
+        Even from empty there was room for 26.25 + 1.25 = 27.5 gal, so that's 7.5 gal too much.
+          line  time              gal  odometer
+             9  2026-03-01 08:00   25     17000  (total of lines 9, 8)
+             7  2026-03-01 08:00   10     17000
 
-      8 purchases for 2 vehicles. Flags: 2 impossible.
-      """,
-  )
+    8 purchases for 2 vehicles. Flags: 2 impossible.
+    """)
 }
 
 test "a marked row that's over the tank says that it isn't counted" with scenarios {
-  expect_report(
+  rows = """
+    Van 1,2026-03-01 08:00,40,10400
+    Van 1,2026-03-02 08:00,20,
+    Van 1,2026-03-03 08:00,25,10450
+    Van 2,2026-03-01 08:00,20,9700
+    Van 2,2026-03-02 08:00,20,10000
+    Van 2,2026-03-03 08:00,40,1030
+    Van 2,2026-03-04 08:00,20,10600
     """
-      Van 1,2026-03-01 08:00,40,10400
-      Van 1,2026-03-02 08:00,20,
-      Van 1,2026-03-03 08:00,25,10450
-      Van 2,2026-03-01 08:00,20,9700
-      Van 2,2026-03-02 08:00,20,10000
-      Van 2,2026-03-03 08:00,40,1030
-      Van 2,2026-03-04 08:00,20,10600
-      """,
-    """
-      Van 1: tank 25 gal (26.25 with tolerance), 15 to 25 mpg
+  expect_report(run_on(rows), """
+    Van 1: tank 25 gal (26.25 with tolerance), 15 to 25 mpg
 
-        IMPOSSIBLE, line 2: more than the tank holds
-          An empty tank takes 26.25 gal, so 40 gal is 13.75 gal too much.
-            line  time              gal  odometer
-               2  2026-03-01 08:00   40     10400
+      IMPOSSIBLE, line 2: more than the tank holds
+        An empty tank takes 26.25 gal, so 40 gal is 13.75 gal too much.
+          line  time              gal  odometer
+             2  2026-03-01 08:00   40     10400
 
-        ODD READING, line 3: the odometer is blank or isn't a usable number
-          The reading was set aside, but not the purchase.
-            line  time              gal  odometer
-               3  2026-03-02 08:00   20
+      ODD READING, line 3: the odometer is blank or isn't a usable number
+        The reading was set aside, but not the purchase.
+          line  time              gal  odometer
+             3  2026-03-02 08:00   20
 
-        UNCLEAR, line 4: no room for this purchase, unless a reading is mistyped
-          The purchases from line 2 through line 4 come to 45 gal.
-          From line 2 to line 4 is 50 mi, which burns at most 3.334 gal at 15 mpg.
-          Even from empty there was room for 26.25 + 3.334 = 29.584 gal, so that's 15.416 gal too much.
-          A typo in one marked reading would also explain it, so the fuel still counts.
-            line  time              gal  odometer
-               2  2026-03-01 08:00   40     10400  <- may be mistyped (over the tank, not counted)
-               3  2026-03-02 08:00   20
-               4  2026-03-03 08:00   25     10450  <- may be mistyped
+      UNCLEAR, line 4: no room for this purchase, unless a reading is mistyped
+        The purchases from line 2 through line 4 come to 45 gal.
+        From line 2 to line 4 is 50 mi, which burns at most 3.334 gal at 15 mpg.
+        Even from empty there was room for 26.25 + 3.334 = 29.584 gal, so that's 15.416 gal too much.
+        A typo in one marked reading would also explain it, so the fuel still counts.
+          line  time              gal  odometer
+             2  2026-03-01 08:00   40     10400  <- may be mistyped (over the tank, not counted)
+             3  2026-03-02 08:00   20
+             4  2026-03-03 08:00   25     10450  <- may be mistyped
 
-      Van 2: tank 25 gal (26.25 with tolerance), 15 to 25 mpg
+    Van 2: tank 25 gal (26.25 with tolerance), 15 to 25 mpg
 
-        IMPOSSIBLE, line 7: more than the tank holds
-          An empty tank takes 26.25 gal, so 40 gal is 13.75 gal too much.
-            line  time              gal  odometer
-               7  2026-03-03 08:00   40      1030
+      IMPOSSIBLE, line 7: more than the tank holds
+        An empty tank takes 26.25 gal, so 40 gal is 13.75 gal too much.
+          line  time              gal  odometer
+             7  2026-03-03 08:00   40      1030
 
-        ODD READING, line 7: probably mistyped
-          From line 6 to line 7 the odometer goes back 8970 mi.
-          From line 7 to line 8 is 9570 mi, but the most on 1 full tank is 656.25 mi. Was fuel bought without the card?
-          Lines 6 and 8 agree with each other, 600 mi apart.
-            line  time              gal  odometer
-               6  2026-03-02 08:00   20     10000
-               7  2026-03-03 08:00   40      1030  <- odd one out (over the tank, not counted)
-               8  2026-03-04 08:00   20     10600
+      ODD READING, line 7: probably mistyped
+        From line 6 to line 7 the odometer goes back 8970 mi.
+        From line 7 to line 8 is 9570 mi, but the most on 1 full tank is 656.25 mi. Was fuel bought without the card?
+        Lines 6 and 8 agree with each other, 600 mi apart.
+          line  time              gal  odometer
+             6  2026-03-02 08:00   20     10000
+             7  2026-03-03 08:00   40      1030  <- odd one out (over the tank, not counted)
+             8  2026-03-04 08:00   20     10600
 
-      7 purchases for 2 vehicles. Flags: 2 impossible, 1 unclear, 2 odd reading.
-      """,
-  )
-}
-
-fn expect_result(vehicles: Str, purchases: Str, expected: CommandResult) {
-  scenarios.run(main, autostart: false, files: [("v.csv", vehicles), ("p.csv", purchases)], () => {
-    expect run_command("v.csv p.csv") == expected
-  })
+    7 purchases for 2 vehicles. Flags: 2 impossible, 1 unclear, 2 odd reading.
+    """)
 }
 
 test "ignored columns may share a name, in either file" with scenarios {
-  expect_result(
-    "vehicle,Note,tank,min_economy,max_economy,note\nVan 1,a,25,15,25,b\n",
+  vehicles = "vehicle,Note,tank,min_economy,max_economy,note\nVan 1,a,25,15,25,b\n"
+  purchases = """
+    Tax,vehicle,time,product,Product,quantity,odometer,Tax
+    1.2,Van 1,2026-03-01 08:00,Unleaded,01,20,10000,0.4
     """
-      Tax,vehicle,time,product,Product,quantity,odometer,Tax
-      1.2,Van 1,2026-03-01 08:00,Unleaded,01,20,10000,0.4
-      """,
-    CommandResult { stdout: "1 purchase for 1 vehicle. Nothing to flag.\n" },
-  )
+  with_files(vehicles, purchases, () => {
+    expect run_command("v.csv p.csv")
+      == CommandResult { stdout: "1 purchase for 1 vehicle. Nothing to flag.\n" }
+  })
 }
 
 test "a column that's used can't be there twice, and is named" with scenarios {
-  expect_result(
-    vans,
+  purchases = """
+    vehicle,time,quantity,odometer,Tax,Tax,Quantity
+    Van 1,2026-03-01 08:00,20,10000,1.2,0.4,90
     """
-      vehicle,time,quantity,odometer,Tax,Tax,Quantity
-      Van 1,2026-03-01 08:00,20,10000,1.2,0.4,90
-      """,
-    CommandResult {
+  with_files(usual_vehicles, purchases, () => {
+    expect run_command("v.csv p.csv") == CommandResult {
       exit_code: 2,
       stderr: "fuelcheck: p.csv, line 1: the header has more than one column named quantity\n",
-    },
-  )
+    }
+  })
 }
