@@ -4,14 +4,14 @@ import ./history { Settings }
 import ./pace { Slack }
 import ./tests/helpers/samples
 
-// Reads stops such as "20@5", which is 20 gallons at minute 5. Each purchase's line is its
+// Reads stops such as "20/5min", which is 20 gallons at minute 5. Each purchase's line is its
 // position. The van burns at most a gallon in ten minutes.
 fn screened(stops: Str, slack: Slack = 0) -> Screening {
   var purchases = List<Purchase>()
   for line, stop in stops.words().list() {
-    (gallons, rest) = stop.cut('@')
+    (gallons, rest) = stop.cut('/')
     fuel = Fuel.read(gallons) else panic("a stop has a quantity")
-    minute = rest?.to_int() else panic("a stop has a minute")
+    minute = rest?.trim_suffix("min").to_int() else panic("a stop has a minute")
     time = Moment.epoch() + 1m * minute
     purchases.push(Purchase { ..samples.purchase(fuel, none), line, time })
   }
@@ -26,29 +26,29 @@ fn Screening.runs(self) -> List<(Int, Int)> {
 
 test "a purchase may fill all the room that the time and the slack could make" {
   expect screened("").runs() == []
-  expect screened("25@0 6@60").runs() == []
-  expect screened("25@0 6.001@60").runs() == [(0, 1)]
-  expect screened("25@0 7.5@60", slack: 15).runs() == []
-  expect screened("25@0 7.501@60", slack: 15).runs() == [(0, 1)]
+  expect screened("25/0min 6/60min").runs() == []
+  expect screened("25/0min 6.001/60min").runs() == [(0, 1)]
+  expect screened("25/0min 7.5/60min", slack: 15).runs() == []
+  expect screened("25/0min 7.501/60min", slack: 15).runs() == [(0, 1)]
 }
 
 test "a run gets the slack only once" {
-  expect screened("25@0 1@0 1@0", slack: 15).runs() == [(0, 2)]
+  expect screened("25/0min 1/0min 1/0min", slack: 15).runs() == [(0, 2)]
 }
 
 test "a long wait can't empty the tank more than once" {
-  expect screened("1@0 20@9000 20@9005").runs() == [(1, 2)]
+  expect screened("1/0min 20/9000min 20/9005min").runs() == [(1, 2)]
 }
 
 test "the run that's most over is shown, and the shortest if tied" {
-  expect screened("1.001@0 20@10 20@20").runs() == [(0, 2)]
-  expect screened("1@0 20@10 20@20").runs() == [(1, 2)]
-  expect screened("0@0 99@0 20@0 20@0").runs() == [(2, 3)]
+  expect screened("1.001/0min 20/10min 20/20min").runs() == [(0, 2)]
+  expect screened("1/0min 20/10min 20/20min").runs() == [(1, 2)]
+  expect screened("0/0min 99/0min 20/0min 20/0min").runs() == [(2, 3)]
 }
 
 test "fuel doesn't count if it's over the tank, or came too soon" {
-  expect screened("20@0 25.001@0 5@0").runs() == []
-  expect screened("20@0 25@0 5@0").runs() == [(0, 1)]
+  expect screened("20/0min 25.001/0min 5/0min").runs() == []
+  expect screened("20/0min 25/0min 5/0min").runs() == [(0, 1)]
 }
 
 // Amounts are in thousandths.
