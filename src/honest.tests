@@ -2,31 +2,15 @@
 // the files to the report, since the claims start from purchases that are already read and in
 // order.
 import random
-import ./history { Settings }
-import ./tests/helpers/drawn { Row, at_60_mph_by_day, report_for }
+import /src/history { Settings }
+import ./tests/helpers/drawn { Row, at_60_mph_by_day, draw_honest_fills, report_for }
 import ./tests/helpers/reports { convicts, headlines }
-
-// The van does its worst economy, and is mostly filled to the brim, up to three times a day.
-fn draw_fills(edit rng: random.Rng) -> List<Row> {
-  var fills = List<Row>(), miles = 1000, level = 0
-  for day in 0..rng.below(7) {
-    for _ in 0..=rng.below(3) {
-      gallons = if rng.below(4) == 0 { 1 + rng.below(25 - level) } else { 25 - level }
-      fills.push(Row { minute: day * 1440, quantity: "{gallons}", typed: "{miles}" })
-      burned = 1 + rng.below(level + gallons)
-      level += gallons - burned
-      miles += burned * 10
-    }
-  }
-
-  fills
-}
 
 test "zeros are flagged like blanks, and never make an honest purchase impossible" (seed: u64) {
   var rng = random.new(seed)
   (zero, settings) =
     (each("0", "0.0", "000000", "-0", "+0.000"), each(Settings {}, at_60_mph_by_day))
-  var with_zeros = draw_fills(edit rng)
+  var with_zeros = draw_honest_fills(edit rng)
   var with_blanks = copy with_zeros
   for at in 0..with_zeros.size {
     if rng.below(3) == 0 { continue }
@@ -36,17 +20,6 @@ test "zeros are flagged like blanks, and never make an honest purchase impossibl
 
   expect not convicts(report_for(with_zeros, settings))
   expect headlines(report_for(with_zeros, settings)) == headlines(report_for(with_blanks, settings))
-}
-
-test "an honest van has nothing to flag, whichever way its file runs" (seed: u64) {
-  var rng = random.new(seed)
-  (fills, settings) = (draw_fills(edit rng), each(Settings {}, at_60_mph_by_day))
-  expect headlines(report_for(fills, settings)) == []
-
-  // A file of just one day has nothing to show which way it runs.
-  if fills.any(fill => fill.minute > 0) {
-    expect headlines(report_for(fills.reversed(), settings)) == []
-  }
 }
 
 const only_def: List<Text> = ["DEF"]
@@ -69,7 +42,7 @@ fn split(fill: Row, edit rng: random.Rng, with_def: Bool) -> List<Row> {
 
 test "one typo makes nothing impossible, however many rows each fill took" (seed: u64) {
   var rng = random.new(seed)
-  (fills, settings) = (draw_fills(edit rng), each(Settings {}, at_60_mph_by_day))
+  (fills, settings) = (draw_honest_fills(edit rng), each(Settings {}, at_60_mph_by_day))
   with_def = each(false, true)
   for typo, fill in fills {
     // It ends in 5, so it's no other fill's reading. The next test has those.
@@ -84,7 +57,7 @@ test "one typo makes nothing impossible, however many rows each fill took" (seed
 // Two fills at one time then look like one visit, though the van was driven between them.
 test "nor does typing another fill's reading, even with a stop for DEF between them" (seed: u64) {
   var rng = random.new(seed)
-  (fills, settings) = (draw_fills(edit rng), each(Settings {}, at_60_mph_by_day))
+  (fills, settings) = (draw_honest_fills(edit rng), each(Settings {}, at_60_mph_by_day))
   for later in 1..fills.size {
     miles = fills[later - 1].miles()
     for (typo, repeated) in [(later, later - 1), (later - 1, later)] {

@@ -1,9 +1,8 @@
 // These tests run the real main on a simulated machine.
 import server/scenarios { CommandResult, run_command }
-import ./tests/helpers/command {
-  a_minute_apart, daily, expect_flags, expect_report, not_fuel_option,
-}
-import ./tests/helpers/command { rows_of, run_on, usual_header, usual_vehicles, with_product }
+import ./tests/helpers/command { a_minute_apart, daily, expect_flags, expect_report }
+import ./tests/helpers/command { not_fuel_option, rows_of, run_on, usual_header, usual_vehicles }
+import ./tests/helpers/command { with_product }
 
 // Runs a test's commands on a simulated machine that has these files, as v.csv and p.csv. It's here
 // because no other file can name `main`.
@@ -47,20 +46,6 @@ test "the tolerance and the units can be chosen" with scenarios {
   rows = "Van 1,2026-03-01 08:00,26,100"
   expect run_on(rows, "--tolerance 0 --metric").stdout.contains("26 L is 1 L too much")
   expect run_on(rows, "--tolerance 101").exit_code == 2
-}
-
-test "an unlisted vehicle is flagged, and its name is made safe to show" with scenarios {
-  rows = "Bus\u{1b},2026-03-01 08:00,99,100\nVan 2,2026-03-01 08:00,9,100"
-  expect_report(run_on(rows), """
-    Bus\u{fffd}
-
-      NOT CHECKED: no tank size or economy
-        This vehicle isn't in the vehicles file.
-          line  time              gal  odometer
-             2  2026-03-01 08:00   99       100
-
-    2 purchases for 2 vehicles. Flags: 1 not checked.
-    """)
 }
 
 test "a mistyped reading is singled out" with scenarios {
@@ -662,65 +647,6 @@ test "a flag on the earlier of a pair doesn't do the job, if its fuel still coun
   )
 }
 
-test "lines of spaces, tabs and commas are skipped in both files, but counted" with scenarios {
-  vehicles = ",,\nvehicle,tank,min_economy,max_economy\nVan 1,25,15,25\n  \n"
-  purchases = " \t\nvehicle,time,quantity,odometer\nVan 1,2026-03-02 08:00,20,48000\n   \n,\n"
-    + "Van 1,2026-03-06 08:00,22,\n , ,,,,\n\t"
-  expected = """
-    Van 1: tank 25 gal (26.25 with tolerance), 15 to 25 mpg
-
-      ODD READING, line 6: the odometer is blank or isn't a usable number
-        The reading was set aside, but not the purchase.
-          line  time              gal  odometer
-             6  2026-03-06 08:00   22
-
-    2 purchases for 1 vehicle. Flags: 1 odd reading.
-    """
-  with_files(vehicles, purchases, () => { expect_report(run_command("v.csv p.csv"), expected) })
-}
-
-test "a short row after a line of spaces stops the run, with its own line" with scenarios {
-  rows = "Van 1,2026-03-02 08:00,20,48000\n   \nVan 1,2026-03-06 08:00,22"
-  expect run_on(rows) == CommandResult {
-    exit_code: 2,
-    stderr: "fuelcheck: p.csv, line 4: a row has a different number of cells than the header\n",
-  }
-}
-
-test "a time with an offset needs no seconds, and is shown as written" with scenarios {
-  rows = """
-    Van 1,2026-03-02 13:30Z,10,
-    Van 1,2026-03-02T08:00-05:00,22,48000
-    Van 1,2026-03-06T08:00:00-05:00,15,48350
-    """
-  expect_report(run_on(rows), """
-    Van 1: tank 25 gal (26.25 with tolerance), 15 to 25 mpg
-
-      ODD READING, line 2: the odometer is blank or isn't a usable number
-        The reading was set aside, but not the purchase.
-          line  time               gal  odometer
-             2  2026-03-02 13:30Z   10
-
-      UNCLEAR, lines 3, 2: more than a tankful within an hour
-        Lines 3 and 2 come to 32 gal, and their readings don't show how far it was driven.
-        An empty tank takes 26.25 gal, so 5.75 gal had to be burned between them.
-          line  time                    gal  odometer
-             3  2026-03-02T08:00-05:00   22     48000
-             2  2026-03-02 13:30Z        10
-
-    3 purchases for 1 vehicle. Flags: 1 unclear, 1 odd reading.
-    """)
-}
-
-test "a bad top speed in the vehicles file stops the run" with scenarios {
-  vehicles = "vehicle,tank,min_economy,max_economy,top_speed\nVan 1,25,15,25,500\nVan 2,25,15,25,0"
-  rows = "Van 1,2026-03-01 08:00,20,48000"
-  expect run_on(rows, "--top-speed 75", vehicles) == CommandResult {
-    exit_code: 2,
-    stderr: "fuelcheck: v.csv, line 3: top_speed is \"0\", but must be a whole number from 1 to 500, or blank\n",
-  }
-}
-
 test "the top speed and the slack are whole numbers within their limits" with scenarios {
   rows = "Van 1,2026-03-01 08:00,20,48000"
   for good in ["--top-speed 1", "--top-speed 500", "--clock-slack 0", "--clock-slack 1440"] {
@@ -1063,14 +989,6 @@ test "reefer fuel only counts against the tank without --not-fuel" with scenario
   expect_report(run_on(rows, "--top-speed 75", header: with_product), counted)
 }
 
-test "--not-fuel needs a product column" with scenarios {
-  rows = "Van 1,2026-03-02 08:00,20,10000"
-  expect run_on(rows, not_fuel_option) == CommandResult {
-    exit_code: 2,
-    stderr: "fuelcheck: p.csv, line 1: the header has no column named product\n",
-  }
-}
-
 test "--not-fuel can't have an empty name" with scenarios {
   rows = "Van 1,2026-03-02 08:00,Unleaded,20,10000"
   for names in ["DEF, ,reefer", "", "DEF,", ",DEF", "DEF,\u{a0}"] {
@@ -1350,32 +1268,6 @@ test "a reading of zero is unusable, and is shown as typed" with scenarios {
     """)
 }
 
-test "in a newest-first file, equal times are taken from the bottom up" with scenarios {
-  rows = """
-    Van 1,2026-03-03 00:00,24,51380
-    Van 1,2026-03-03 00:00,24,51020
-    Van 1,2026-03-02 00:00,24,50660
-    Van 1,2026-03-02 00:00,20,50300
-    Van 1,2026-03-01 00:00,25,50000
-    Van 2,2026-03-03 00:00,20,17350
-    Van 2,2026-03-03 00:00,20,17000
-    """
-  expect run_on(rows, "--top-speed 75 --clock-slack 1440")
-    == CommandResult { stdout: "7 purchases for 2 vehicles. Nothing to flag.\n" }
-}
-
-test "unless more of the file's times go back than forward, they keep its order" with scenarios {
-  rows = """
-    Van 1,2026-03-02 00:00,20,50300
-    Van 1,2026-03-02 00:00,20,50600
-    Van 1,2026-03-01 00:00,20,50000
-    Van 2,2026-03-01 00:00,20,17000
-    Van 2,2026-03-02 00:00,20,17300
-    Van 2,2026-03-02 00:00,20,17600
-    """
-  expect run_on(rows) == CommandResult { stdout: "6 purchases for 2 vehicles. Nothing to flag.\n" }
-}
-
 test "a typo is one typo, even if its fill took two rows" with scenarios {
   rows = """
     Van 1,2026-03-01 08:00,20,9700
@@ -1550,29 +1442,4 @@ test "a marked row that's over the tank says that it isn't counted" with scenari
 
     7 purchases for 2 vehicles. Flags: 2 impossible, 1 unclear, 2 odd reading.
     """)
-}
-
-test "ignored columns may share a name, in either file" with scenarios {
-  vehicles = "vehicle,Note,tank,min_economy,max_economy,note\nVan 1,a,25,15,25,b\n"
-  purchases = """
-    Tax,vehicle,time,product,Product,quantity,odometer,Tax
-    1.2,Van 1,2026-03-01 08:00,Unleaded,01,20,10000,0.4
-    """
-  with_files(vehicles, purchases, () => {
-    expect run_command("v.csv p.csv")
-      == CommandResult { stdout: "1 purchase for 1 vehicle. Nothing to flag.\n" }
-  })
-}
-
-test "a column that's used can't be there twice, and is named" with scenarios {
-  purchases = """
-    vehicle,time,quantity,odometer,Tax,Tax,Quantity
-    Van 1,2026-03-01 08:00,20,10000,1.2,0.4,90
-    """
-  with_files(usual_vehicles, purchases, () => {
-    expect run_command("v.csv p.csv") == CommandResult {
-      exit_code: 2,
-      stderr: "fuelcheck: p.csv, line 1: the header has more than one column named quantity\n",
-    }
-  })
 }

@@ -1,5 +1,6 @@
 // Takes a van's generated rows from the files to the report. The claims can't cover that, since
 // they start from purchases that are already read and in order.
+import random
 import /src/history { Settings }
 import /src/input
 import /src/report
@@ -38,4 +39,20 @@ pub fn report_for(rows: [Row], settings: Settings, not_fuel: [Text] = []) -> Tex
   }
 
   report.report(input.read_vehicles(vehicles), input.read_cards(text, not_fuel), settings, :us).text
+}
+
+// The van does its worst economy, and is mostly filled to the brim, up to three times a day.
+pub fn draw_honest_fills(edit rng: random.Rng) -> List<Row> {
+  var fills = List<Row>(), miles = 1000, level = 0
+  for day in 0..rng.below(7) {
+    for _ in 0..=rng.below(3) {
+      gallons = if rng.below(4) == 0 { 1 + rng.below(25 - level) } else { 25 - level }
+      fills.push(Row { minute: day * 1440, quantity: "{gallons}", typed: "{miles}" })
+      burned = 1 + rng.below(level + gallons)
+      level += gallons - burned
+      miles += burned * 10
+    }
+  }
+
+  fills
 }
