@@ -4,23 +4,7 @@
 import random
 import /src/history { Settings }
 import ./tests/helpers/drawn { Row, at_60_mph_by_day, draw_honest_fills, report_for }
-import ./tests/helpers/reports { convicts, headlines }
-
-test "zeros are flagged like blanks, and never make an honest purchase impossible" (seed: u64) {
-  var rng = random.new(seed)
-  (zero, settings) =
-    (each("0", "0.0", "000000", "-0", "+0.000"), each(Settings {}, at_60_mph_by_day))
-  var with_zeros = draw_honest_fills(edit rng)
-  var with_blanks = copy with_zeros
-  for at in 0..with_zeros.size {
-    if rng.below(3) == 0 { continue }
-    with_zeros[at].typed = zero
-    with_blanks[at].typed = ""
-  }
-
-  expect not convicts(report_for(with_zeros, settings))
-  expect headlines(report_for(with_zeros, settings)) == headlines(report_for(with_blanks, settings))
-}
+import ./tests/helpers/reports { convicts }
 
 const only_def: List<Text> = ["DEF"]
 

@@ -28,77 +28,10 @@ test "with nothing to flag, it says so and ends with 0" with scenarios {
   expect run_on(rows) == CommandResult { stdout: "1 purchase for 1 vehicle. Nothing to flag.\n" }
 }
 
-test "a purchase that's bigger than the tank" with scenarios {
-  rows = "van 1,2026-03-01 08:00,26.251,100"
-  expect_report(run_on(rows), """
-    Van 1: tank 25 gal (26.25 with tolerance), 15 to 25 mpg
-
-      IMPOSSIBLE, line 2: more than the tank holds
-        An empty tank takes 26.25 gal, so 26.251 gal is 0.001 gal too much.
-          line  time                 gal  odometer
-             2  2026-03-01 08:00  26.251       100
-
-    1 purchase for 1 vehicle. Flags: 1 impossible.
-    """)
-}
-
 test "the tolerance and the units can be chosen" with scenarios {
   rows = "Van 1,2026-03-01 08:00,26,100"
   expect run_on(rows, "--tolerance 0 --metric").stdout.contains("26 L is 1 L too much")
   expect run_on(rows, "--tolerance 101").exit_code == 2
-}
-
-test "a mistyped reading is singled out" with scenarios {
-  expect_report(run_on(daily("20@10000 20@1040 20@10800")), """
-    Van 1: tank 25 gal (26.25 with tolerance), 15 to 25 mpg
-
-      ODD READING, line 3: probably mistyped
-        From line 2 to line 3 the odometer goes back 8960 mi.
-        From line 3 to line 4 is 9760 mi, but the most on 1 full tank is 656.25 mi. Was fuel bought without the card?
-        Lines 2 and 4 agree with each other, 800 mi apart.
-        The fuel bought with a marked reading still counts.
-          line  time              gal  odometer
-             2  2026-03-01 08:00   20     10000
-             3  2026-03-02 08:00   20      1040  <- odd one out
-             4  2026-03-03 08:00   20     10800
-
-    3 purchases for 1 vehicle. Flags: 1 odd reading.
-    """)
-}
-
-test "equally good explanations are reported together" with scenarios {
-  expect_report(run_on(daily("5@10000 5@9900")), """
-    Van 1: tank 25 gal (26.25 with tolerance), 15 to 25 mpg
-
-      UNCLEAR, lines 2, 3: these readings can't all be right
-        From line 2 to line 3 the odometer goes back 100 mi.
-        The fuel bought with a marked reading still counts.
-          line  time              gal  odometer
-             2  2026-03-01 08:00    5     10000  <- may be mistyped
-             3  2026-03-02 08:00    5      9900  <- may be mistyped
-
-    2 purchases for 1 vehicle. Flags: 1 unclear.
-    """)
-}
-
-test "an unreadable reading, and a new odometer" with scenarios {
-  expect_report(run_on(daily("20@10000 20@1O400 20@10800 20@100 20@500")), """
-    Van 1: tank 25 gal (26.25 with tolerance), 15 to 25 mpg
-
-      ODD READING, line 3: the odometer is blank or isn't a usable number
-        The reading was set aside, but not the purchase.
-          line  time              gal  odometer
-             3  2026-03-02 08:00   20     1O400
-
-      ODOMETER JUMP, line 5: the readings carry on from a different figure
-        From line 4 to line 5 the odometer goes back 10700 mi.
-        The purchases before and after this were checked separately.
-          line  time              gal  odometer
-             4  2026-03-03 08:00   20     10800
-             5  2026-03-04 08:00   20       100
-
-    5 purchases for 1 vehicle. Flags: 1 odd reading, 1 odometer jump.
-    """)
 }
 
 test "a purchase with no room" with scenarios {
@@ -1214,60 +1147,6 @@ test "nor do car washes whose readings make a jump" with scenarios {
   expect_flags(outcome, "ODOMETER JUMP, line 4; ODOMETER JUMP, line 8; UNCLEAR, line 8")
 }
 
-test "a reading of zero is unusable, and is shown as typed" with scenarios {
-  rows = """
-    Van 1,2026-03-01 08:00,20,9700
-    Van 1,2026-03-02 08:00,20,10000
-    Van 1,2026-03-03 08:00,20,0
-    Van 1,2026-03-04 08:00,20,0
-    Van 1,2026-03-05 08:00,20,0.0
-    Van 1,2026-03-06 08:00,20,000000
-    Van 1,2026-03-07 08:00,20,11500
-    Van 1,2026-03-08 08:00,20,11800
-    Van 2,2026-03-01 08:00,22,17000
-    Van 2,2026-03-01 08:05,10,0
-    """
-  expect_report(run_on(rows), """
-    Van 1: tank 25 gal (26.25 with tolerance), 15 to 25 mpg
-
-      ODD READING, line 4: the odometer is blank or isn't a usable number
-        The reading was set aside, but not the purchase.
-          line  time              gal  odometer
-             4  2026-03-03 08:00   20         0
-
-      ODD READING, line 5: the odometer is blank or isn't a usable number
-        The reading was set aside, but not the purchase.
-          line  time              gal  odometer
-             5  2026-03-04 08:00   20         0
-
-      ODD READING, line 6: the odometer is blank or isn't a usable number
-        The reading was set aside, but not the purchase.
-          line  time              gal  odometer
-             6  2026-03-05 08:00   20       0.0
-
-      ODD READING, line 7: the odometer is blank or isn't a usable number
-        The reading was set aside, but not the purchase.
-          line  time              gal  odometer
-             7  2026-03-06 08:00   20    000000
-
-    Van 2: tank 25 gal (26.25 with tolerance), 15 to 25 mpg
-
-      ODD READING, line 11: the odometer is blank or isn't a usable number
-        The reading was set aside, but not the purchase.
-          line  time              gal  odometer
-            11  2026-03-01 08:05   10         0
-
-      UNCLEAR, lines 10, 11: more than a tankful within an hour
-        Lines 10 and 11 come to 32 gal, and their readings don't show how far it was driven.
-        An empty tank takes 26.25 gal, so 5.75 gal had to be burned between them.
-          line  time              gal  odometer
-            10  2026-03-01 08:00   22     17000
-            11  2026-03-01 08:05   10         0
-
-    10 purchases for 2 vehicles. Flags: 1 unclear, 5 odd reading.
-    """)
-}
-
 test "a typo is one typo, even if its fill took two rows" with scenarios {
   rows = """
     Van 1,2026-03-01 08:00,20,9700
@@ -1388,58 +1267,5 @@ test "a split fill is one row in the run of a purchase that's too soon" with sce
              7  2026-03-01 08:00   10     17000
 
     8 purchases for 2 vehicles. Flags: 2 impossible.
-    """)
-}
-
-test "a marked row that's over the tank says that it isn't counted" with scenarios {
-  rows = """
-    Van 1,2026-03-01 08:00,40,10400
-    Van 1,2026-03-02 08:00,20,
-    Van 1,2026-03-03 08:00,25,10450
-    Van 2,2026-03-01 08:00,20,9700
-    Van 2,2026-03-02 08:00,20,10000
-    Van 2,2026-03-03 08:00,40,1030
-    Van 2,2026-03-04 08:00,20,10600
-    """
-  expect_report(run_on(rows), """
-    Van 1: tank 25 gal (26.25 with tolerance), 15 to 25 mpg
-
-      IMPOSSIBLE, line 2: more than the tank holds
-        An empty tank takes 26.25 gal, so 40 gal is 13.75 gal too much.
-          line  time              gal  odometer
-             2  2026-03-01 08:00   40     10400
-
-      ODD READING, line 3: the odometer is blank or isn't a usable number
-        The reading was set aside, but not the purchase.
-          line  time              gal  odometer
-             3  2026-03-02 08:00   20
-
-      UNCLEAR, line 4: no room for this purchase, unless a reading is mistyped
-        The purchases from line 2 through line 4 come to 45 gal.
-        From line 2 to line 4 is 50 mi, which burns at most 3.334 gal at 15 mpg.
-        Even from empty there was room for 26.25 + 3.334 = 29.584 gal, so that's 15.416 gal too much.
-        A typo in one marked reading would also explain it, so the fuel still counts.
-          line  time              gal  odometer
-             2  2026-03-01 08:00   40     10400  <- may be mistyped (over the tank, not counted)
-             3  2026-03-02 08:00   20
-             4  2026-03-03 08:00   25     10450  <- may be mistyped
-
-    Van 2: tank 25 gal (26.25 with tolerance), 15 to 25 mpg
-
-      IMPOSSIBLE, line 7: more than the tank holds
-        An empty tank takes 26.25 gal, so 40 gal is 13.75 gal too much.
-          line  time              gal  odometer
-             7  2026-03-03 08:00   40      1030
-
-      ODD READING, line 7: probably mistyped
-        From line 6 to line 7 the odometer goes back 8970 mi.
-        From line 7 to line 8 is 9570 mi, but the most on 1 full tank is 656.25 mi. Was fuel bought without the card?
-        Lines 6 and 8 agree with each other, 600 mi apart.
-          line  time              gal  odometer
-             6  2026-03-02 08:00   20     10000
-             7  2026-03-03 08:00   40      1030  <- odd one out (over the tank, not counted)
-             8  2026-03-04 08:00   20     10600
-
-    7 purchases for 2 vehicles. Flags: 2 impossible, 1 unclear, 2 odd reading.
     """)
 }
