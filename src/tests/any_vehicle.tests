@@ -1,14 +1,14 @@
 // Checks the rules on lack of room for any tank, economy and tolerance, to the last thousandth. The
 // judge is a plain simulation of the tank, which shares no arithmetic with the code.
 import random
-import ./audit { Finding }
-import ./fleet { Distance, DistancePerFuel, Fuel, TopSpeed, Vehicle }
-import ./history { History, Settings, Tolerance }
-import ./input
-import ./report
-import ./room { Run }
-import ./tests/helpers/reports { flags_of }
-import ./tests/helpers/samples
+import ../audit { Finding }
+import ../fleet { Distance, DistancePerFuel, Fuel, TopSpeed, Vehicle }
+import ../history { History, Settings, Tolerance }
+import ../input
+import ../report
+import ../room { Run }
+import ./helpers/reports { flags_of }
+import ./helpers/samples
 
 // Amounts are in thousandths.
 data Stop { fuel: Int, reading: Int? }
