@@ -108,3 +108,14 @@ test "an unlisted vehicle is flagged, and its name is made safe to show" with sc
     2 purchases for 2 vehicles. Flags: 1 not checked.
     """)
 }
+
+test "a refund stops the run, with its line" with scenarios {
+  rows = """
+    Van 1,2026-03-01 08:00,40,10000
+    Van 1,2026-03-02 08:00,-20,10300
+    """
+  expect run_on(rows) == CommandResult {
+    exit_code: 2,
+    stderr: "fuelcheck: p.csv, line 3: quantity is \"-20\", but must be 0 or more, with up to 3 decimals\n",
+  }
+}

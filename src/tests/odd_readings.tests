@@ -113,6 +113,63 @@ test "a reading of zero is unusable, and is shown as typed" with scenarios {
     """)
 }
 
+test "an odometer that starts again is one jump, and vehicles are listed by name" with scenarios {
+  rows = """
+    Van 1,2026-03-01 08:00,20,50000
+    Van 1,2026-03-03 08:00,20,50300
+    Van 1,2026-03-05 08:00,20,50600
+    Van 1,2026-03-07 08:00,20,100
+    Van 1,2026-03-09 08:00,20,400
+    Van 1,2026-03-11 08:00,20,700
+    Bus 9,2026-03-02 09:00,60,81000
+    """
+  expect_report(run_on(rows), """
+    Bus 9
+
+      NOT CHECKED: no tank size or economy
+        This vehicle isn't in the vehicles file.
+          line  time              gal  odometer
+             8  2026-03-02 09:00   60     81000
+
+    Van 1: tank 25 gal (26.25 with tolerance), 15 to 25 mpg
+
+      ODOMETER JUMP, line 5: the readings carry on from a different figure
+        From line 4 to line 5 the odometer goes back 50500 mi.
+        The purchases before and after this were checked separately.
+          line  time              gal  odometer
+             4  2026-03-05 08:00   20     50600
+             5  2026-03-07 08:00   20       100
+
+    7 purchases for 2 vehicles. Flags: 1 odometer jump, 1 not checked.
+    """)
+}
+
+test "two typos in a row are one flag, even if they agree with each other" with scenarios {
+  rows = """
+    Van 1,2026-03-01 08:00,20,10000
+    Van 1,2026-03-03 08:00,20,1030
+    Van 1,2026-03-05 08:00,20,1060
+    Van 1,2026-03-07 08:00,20,10900
+    Van 1,2026-03-09 08:00,20,11200
+    """
+  expect_report(run_on(rows), """
+    Van 1: tank 25 gal (26.25 with tolerance), 15 to 25 mpg
+
+      ODD READING, lines 3, 4: probably mistyped
+        From line 2 to line 3 the odometer goes back 8970 mi.
+        From line 4 to line 5 is 9840 mi, but the most on 1 full tank is 656.25 mi. Was fuel bought without the card?
+        Lines 2 and 5 agree with each other, 900 mi apart.
+        The fuel bought with a marked reading still counts.
+          line  time              gal  odometer
+             2  2026-03-01 08:00   20     10000
+             3  2026-03-03 08:00   20      1030  <- odd one out
+             4  2026-03-05 08:00   20      1060  <- odd one out
+             5  2026-03-07 08:00   20     10900
+
+    5 purchases for 1 vehicle. Flags: 1 odd reading.
+    """)
+}
+
 test "zeros are flagged like blanks, and never make an honest purchase impossible" (seed: u64) {
   var rng = random.new(seed)
   (zero, settings) =

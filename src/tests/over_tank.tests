@@ -68,3 +68,20 @@ test "a marked row that's over the tank says that it isn't counted" with scenari
     7 purchases for 2 vehicles. Flags: 2 impossible, 1 unclear, 2 odd reading.
     """)
 }
+
+test "a purchase may be just the tank plus the chosen tolerance" with scenarios {
+  rows = """
+    Van 1,2026-03-01 08:00,27.5,10000
+    Van 1,2026-03-03 08:00,27.501,10450
+    """
+  expect_report(run_on(rows, "--tolerance 10"), """
+    Van 1: tank 25 gal (27.5 with tolerance), 15 to 25 mpg
+
+      IMPOSSIBLE, line 3: more than the tank holds
+        An empty tank takes 27.5 gal, so 27.501 gal is 0.001 gal too much.
+          line  time                 gal  odometer
+             3  2026-03-03 08:00  27.501     10450
+
+    2 purchases for 1 vehicle. Flags: 1 impossible.
+    """)
+}

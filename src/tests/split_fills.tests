@@ -2,7 +2,7 @@
 import random
 import server/scenarios
 import /src/history { Settings }
-import ./helpers/command { expect_report, run_on }
+import ./helpers/command { expect_report, run_on, with_product }
 import ./helpers/drawn { Row, at_60_mph_by_day, draw_honest_fills, report_for }
 import ./helpers/reports { convicts }
 
@@ -126,6 +126,80 @@ test "a split fill is one row in the run of a purchase that's too soon" with sce
              7  2026-03-01 08:00   10     17000
 
     8 purchases for 2 vehicles. Flags: 2 impossible.
+    """)
+}
+
+test "in a newest-first file, a split fill is at its bottom row" with scenarios {
+  rows = """
+    Van 1,2026-03-07 08:00,20,10900
+    Van 1,2026-03-05 08:00,20,10600
+    Van 1,2026-03-03 08:00,8,1030
+    Van 1,2026-03-03 08:00,12,1030
+    Van 1,2026-03-02 08:00,20,10000
+    Van 1,2026-03-01 08:00,20,9700
+    """
+  expect_report(run_on(rows), """
+    Van 1: tank 25 gal (26.25 with tolerance), 15 to 25 mpg
+
+      ODD READING, line 5: probably mistyped
+        From line 6 to line 5 the odometer goes back 8970 mi.
+        From line 5 to line 3 is 9570 mi, but the most on 1 full tank is 656.25 mi. Was fuel bought without the card?
+        Lines 6 and 3 agree with each other, 600 mi apart.
+        The fuel bought with a marked reading still counts.
+          line  time              gal  odometer
+             6  2026-03-02 08:00   20     10000
+             5  2026-03-03 08:00   20      1030  <- odd one out (total of lines 5, 4)
+             3  2026-03-05 08:00   20     10600
+
+    6 purchases for 1 vehicle. Flags: 1 odd reading.
+    """)
+}
+
+test "a row that's too soon is shown after the whole of its visit's fill" with scenarios {
+  rows = """
+    Van 1,2026-03-01 08:00,20,10000
+    Van 1,2026-03-02 08:00,15,10300
+    Van 1,2026-03-02 08:00,20,10300
+    Van 1,2026-03-02 08:00,5,10300
+    Van 1,2026-03-03 08:00,20,10600
+    """
+  expect_report(run_on(rows, "--top-speed 75"), """
+    Van 1: tank 25 gal (26.25 with tolerance), 15 to 25 mpg
+
+      IMPOSSIBLE, line 4: too soon to have made room
+        The purchases from line 3 through line 4 come to 40 gal.
+        In 0 min, plus 15 for the clocks, the most at 75 mph is 18.75 mi, which burns at most 1.25 gal at 15 mpg.
+        Even from empty there was room for 26.25 + 1.25 = 27.5 gal, so that's 12.5 gal too much.
+          line  time              gal  odometer
+             3  2026-03-02 08:00   20     10300  (total of lines 3, 5)
+             4  2026-03-02 08:00   20     10300
+
+    5 purchases for 1 vehicle. Flags: 1 impossible.
+    """)
+}
+
+test "a wash with another usable reading parts a fill's rows" with scenarios {
+  rows = """
+    Van 1,2026-03-01 08:00,Unleaded,20,10000
+    Van 1,2026-03-02 08:00,Unleaded,12,10300
+    Van 1,2026-03-02 08:00,Car wash,1,1030
+    Van 1,2026-03-02 08:00,Premium,8,10300
+    Van 1,2026-03-03 08:00,Unleaded,20,10600
+    """
+  expect_report(run_on(rows, "--not-fuel 'car wash'", header: with_product), """
+    Van 1: tank 25 gal (26.25 with tolerance), 15 to 25 mpg
+
+      ODD READING, line 4: probably mistyped
+        From line 3 to line 4 the odometer goes back 9270 mi.
+        From line 4 to line 5 is 9270 mi, but the most on 1 full tank is 656.25 mi. Was fuel bought without the card?
+        Lines 3 and 5 agree with each other, 0 mi apart.
+        The fuel bought with a marked reading still counts.
+          line  time                   gal  odometer
+             3  2026-03-02 08:00        12     10300
+             4  2026-03-02 08:00  not fuel      1030  <- odd one out
+             5  2026-03-02 08:00         8     10300
+
+    5 purchases (1 not fuel) for 1 vehicle. Flags: 1 odd reading.
     """)
 }
 
