@@ -131,7 +131,7 @@ test "no starting level explains a run that's flagged" (wilds: List<Wild>) {
     for at in run.last - run.opening + 1..flagged.size { flagged[at].gallons = 0 }
     for level in 0..=tank { expect not tank_holds(flagged, level) }
     expect run.fuel(history_of(stops)) == Fuel(flagged.sum(stop => stop.gallons))
-    if overflow.verdict.suspects().is_empty() { counted[run.last].gallons = 0 }
+    if overflow.verdict.is_refusal() { counted[run.last].gallons = 0 }
   }
 }
 
@@ -146,9 +146,7 @@ test "what's left once the flags are taken out could have happened" (wilds: List
         expect stops[at].gallons > tank
         left[at].gallons = 0
       }
-      :no_room(overflow) => if overflow.verdict.suspects().is_empty() {
-        left[overflow.run.last].gallons = 0
-      }
+      :no_room(overflow) => if overflow.verdict.is_refusal() { left[overflow.run.last].gallons = 0 }
       :jump(from, to) => jumps.push((from, to))
       :too_soon(_) | :swipe(_) | :quick_pair(_) | :dispute(_) | :unreadable(_) => {}
     }
@@ -236,7 +234,7 @@ fn expect_blame_is_shared(stops: [Stop]) {
   for finding in findings {
     :no_room(overflow) = finding else continue
     run = overflow.run
-    if not overflow.verdict.suspects().is_empty() {
+    if not overflow.verdict.is_refusal() {
       excused = run.last
       continue
     }
@@ -285,14 +283,14 @@ table Pause | length: Duration {
 
 // The pairs that have to be flagged as more than a tankful within an hour, given the other flags.
 fn quick_pairs(stops: [Stop], pauses: [Pause], findings: [Finding]) -> List<Finding> {
-  var left_out = List<Size>()
+  var covered = List<Size>()
   for finding in findings {
-    if finding is :swipe(run) { left_out.push(run.last) }
+    if finding is :swipe(run) { covered.push(run.last) }
     :no_room(Overflow { run, verdict }) = finding else continue
     match verdict {
-      :impossible => left_out.extend([run.last, run.last + 1])
-      :this_or_earlier(earlier) => left_out.extend([earlier, run.last, run.last + 1])
-      :unclear(_) => left_out.push(run.last)
+      :impossible => covered.extend([run.last, run.last + 1])
+      :this_or_earlier(earlier) => covered.extend([earlier, run.last, run.last + 1])
+      :unclear(_) => covered.push(run.last)
       :odd_reading(_, _, _) => {}
     }
   }
@@ -304,7 +302,7 @@ fn quick_pairs(stops: [Stop], pauses: [Pause], findings: [Finding]) -> List<Find
     if pauses[at] is :instant | :minutes | :near_hour
         and max(earlier.gallons, later.gallons) <= tank < earlier.gallons + later.gallons
         and not is_measured
-        and not left_out.has(at) {
+        and not covered.has(at) {
       pairs.push(:quick_pair(at))
     }
   }

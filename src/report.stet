@@ -71,8 +71,8 @@ fn overflow_reasons(history: History, run: Run, units: Units) -> List<Text> {
   fuel = run.fuel(history)
   distance = history.distance(run.opening, run.closing)
   burned = history.most_burned(distance)
-  omitted = if run.left_out > 0 {
-    ", not counting {units.fuel(run.left_out)} that had no room"
+  omitted = if run.refused > 0 {
+    ", not counting {units.fuel(run.refused)} that had no room"
   } else {
     ""
   }

@@ -20,12 +20,11 @@ pub data Run {
   opening: Size,
   last: Size,
   closing: Size,
-  left_out: Quantity,  // the fuel of purchases in the run that were found impossible
+  // the fuel of earlier purchases in the run that had no room, and doesn't count
+  refused: Quantity,
 } where opening < last <= closing
 
-pub fn Run.fuel(self, history: History) -> Fuel {
-  history.fuel_through(@opening, @last) - @left_out
-}
+pub fn Run.fuel(self, history: History) -> Fuel { history.fuel_through(@opening, @last) - @refused }
 
 fn Run.fits(self, history: History) -> Bool {
   claim if all_fits(history, @opening, @last, @closing) { result }
@@ -38,34 +37,34 @@ fn Run.fits(self, history: History) -> Bool {
 fn Run.fits_without(self, history: History, at: Size) -> Bool {
   claim result == @has_room_without(history, at)
 
-  Run { ..self, left_out: @left_out + history.fuel_through(at, at) }.fits(history)
+  Run { ..self, refused: @refused + history.fuel_through(at, at) }.fits(history)
 }
 
 // A trusted reading where a run can begin.
 data Anchor {
   at: Size,
-  left_out_before: Fuel,
+  refused_before: Fuel,
 
   // The fuel counted before here, as a distance at the worst economy, less the reading. Whatever
   // purchase a run ends at, it has the least room if it begins at the anchor with the lowest rank.
   rank: i128,
 }
 
-fn Anchor.new(history: History, at: Size, left_out_before: Fuel) -> Anchor {
-  claim result.at == at and result.left_out_before == left_out_before and result.is_ranked(history)
+fn Anchor.new(history: History, at: Size, refused_before: Fuel) -> Anchor {
+  claim result.at == at and result.refused_before == refused_before and result.is_ranked(history)
 
-  counted = history.fuel_through(0, at) - history.fuel_through(at, at) - left_out_before
+  counted = history.fuel_through(0, at) - history.fuel_through(at, at) - refused_before
   rank =
     i128(counted.units) * history.vehicle.worst_economy.units - history.reading(at).units * 1000
-  Anchor { at, left_out_before, rank }
+  Anchor { at, refused_before, rank }
 }
 
 // Of two anchors that tie, the later gives the shorter run to show.
 fn is_tighter(a: Anchor, b: Anchor) -> Bool { (a.rank, b.at) < (b.rank, a.at) }
 
-// `left_out` is the total so far.
-fn Anchor.run(self, last: Size, closing: Size, left_out: Fuel) -> Run {
-  Run { opening: @at, last, closing, left_out: left_out - @left_out_before }
+// `refused` is the total so far.
+fn Anchor.run(self, last: Size, closing: Size, refused: Fuel) -> Run {
+  Run { opening: @at, last, closing, refused: refused - @refused_before }
 }
 
 // A run that doesn't fit, and what would take the place of either of its readings.
@@ -73,7 +72,7 @@ data Conflict {
   opening: Anchor,
   last: Size,
   closing: Size,
-  left_out: Fuel,      // the total so far
+  refused: Fuel,       // the total so far
   runner_up: Anchor?,  // the next tightest anchor
   beyond: Size?,       // the trusted reading after `closing`
 }
@@ -81,11 +80,11 @@ data Conflict {
     and not (runner_up is some(other) and other.at == opening.at)
     and not (beyond is some(at) and at <= closing)
 
-fn Conflict.run(self) -> Run { @opening.run(@last, @closing, @left_out) }
+fn Conflict.run(self) -> Run { @opening.run(@last, @closing, @refused) }
 
 // With no reading at one end, the vehicle may have gone any distance.
-fn fits(history: History, opening: Anchor?, last: Size, closing: Size?, left_out: Fuel) -> Bool {
-  claim result == has_room_from(history, opening, last + 1, closing, left_out.units)
+fn fits(history: History, opening: Anchor?, last: Size, closing: Size?, refused: Fuel) -> Bool {
+  claim result == has_room_from(history, opening, last + 1, closing, refused.units)
   claim if opening is some(anchor) and closing is some(end) {
     has_reading(history, anchor.at) and has_reading(history, end)
   }
@@ -97,7 +96,7 @@ fn fits(history: History, opening: Anchor?, last: Size, closing: Size?, left_out
   }
 
   (some(anchor), some(end)) = (opening, closing) else return true
-  anchor.run(last, end, left_out).fits(history)
+  anchor.run(last, end, refused).fits(history)
 }
 
 type Theory =
@@ -120,26 +119,26 @@ fn Conflict.try_typo(self, history: History, typo: Size) -> Theory {
 
   opening: Anchor? = if typo == @opening.at { @runner_up } else { @opening }
   closing: Size? = if typo == @closing { @beyond } else { @closing }
-  if not fits(history, opening, @last, closing, @left_out) { return :ruled_out }
+  if not fits(history, opening, @last, closing, @refused) { return :ruled_out }
 
   // Moving a reading takes room from its other side, so the next purchase has to fit too.
   has_own_reading = @last == @closing
   next_closing = if has_own_reading { @beyond } else { closing }
   own: Anchor? = if has_own_reading and typo != @last {
-    Anchor(history, @last, @left_out)
+    Anchor(history, @last, @refused)
   } else {
     none
   }
 
-  if fits(history, opening, @last + 1, next_closing, @left_out)
-      and fits(history, own, @last + 1, next_closing, @left_out) {
+  if fits(history, opening, @last + 1, next_closing, @refused)
+      and fits(history, own, @last + 1, next_closing, @refused) {
     return :borne_out
   }
 
   // The next purchase only tells against the typo if it would fit without this one's fuel.
   typed_closing: Size? = if has_own_reading { @beyond } else { @closing }
-  left_out = @left_out + history.fuel_through(@last, @last)
-  if fits(history, @opening, @last + 1, typed_closing, left_out) { :ruled_out } else { :possible }
+  refused = @refused + history.fuel_through(@last, @last)
+  if fits(history, @opening, @last + 1, typed_closing, refused) { :ruled_out } else { :possible }
 }
 
 pub type Verdict =
@@ -157,8 +156,18 @@ pub spec fn Verdict.blames(self, typo: Int) -> Bool {
   }
 }
 
-// Whether the verdict is that the fuel can't be counted, since no typo makes room for it.
 pub spec fn Verdict.refuses(self) -> Bool { self is :impossible | :this_or_earlier(_) }
+
+// Whether the purchase's fuel is refused. No typo makes room for it, so it may all have gone
+// elsewhere, and it mustn't crowd out later purchases.
+pub fn Verdict.is_refusal(self) -> Bool {
+  claim result == @refuses()
+
+  match self {
+    :impossible | :this_or_earlier(_) => true
+    :odd_reading(_, _, _) | :unclear(_) => false
+  }
+}
 
 pub fn Verdict.suspects(self) -> List<Size> {
   match self {
@@ -297,7 +306,7 @@ fn runner_up(edit anchors: Heap<Anchor>) -> Anchor? {
 // methods take them for their claims.
 data Search {
   anchors: Heap<Anchor> = Heap(),
-  left_out: Fuel = 0,
+  refused: Fuel = 0,
   next: Size = 0,  // the first of the stretch's readings that's still ahead, and still trusted
 }
 
@@ -310,8 +319,8 @@ fn Search.conflict_at(
   at: Size,
 ) -> Conflict? {
   proved require is_in_order(history, stretch) and @next < stretch.size
-  proved require @is_sound(history, stretch, overflows, at, at) and not leaves_out(overflows, at)
-  claim @left_out == old @left_out and @next == old @next
+  proved require @is_sound(history, stretch, overflows, at, at) and not is_refused_by(overflows, at)
+  claim @refused == old @refused and @next == old @next
   claim match result {
     none => @is_sound(history, stretch, overflows, at, at + 1)
     some(conflict) => @is_sound(history, stretch, overflows, at, at)
@@ -321,13 +330,13 @@ fn Search.conflict_at(
 
   closing = stretch[@next]
   opening = try @anchors.peek()
-  if fits(history, opening, at, closing, @left_out) { return none }
+  if fits(history, opening, at, closing, @refused) { return none }
 
   Conflict {
     opening,
     last: at,
     closing,
-    left_out: @left_out,
+    refused: @refused,
     runner_up: runner_up(edit @anchors),
     beyond: stretch.get(@next + 1),
   }
@@ -351,12 +360,12 @@ fn Search.settle(
   claim is_excused_in(history, stretch, overflows, overflows[overflows.size - 1])
   claim adds_from(history, old overflows, overflows, conflict.last)
   claim @is_sound(history, stretch, overflows, conflict.last, conflict.last + 1)
-  claim @left_out.units - old @left_out.units
-    == left_out_total(history, overflows, conflict.last + 1)
-      - left_out_total(history, overflows, conflict.last)
+  claim @refused.units - old @refused.units
+    == refused_total(history, overflows, conflict.last + 1)
+      - refused_total(history, overflows, conflict.last)
 
   proof verdict_makes_room(history, stretch, overflows, self, conflict, verdict)
-  suspects = verdict.suspects()
+  (suspects, is_refused) = (verdict.suspects(), verdict.is_refusal())
   overflow = Overflow { run: conflict.run(), verdict }
   proof one_more_overflow(history, overflows, overflow)
   proof excuse_holds(history, stretch, overflows, self, conflict, overflow)
@@ -365,10 +374,8 @@ fn Search.settle(
     is_suspected(overflows, at) == (is_suspected(old overflows, at) or suspects.has(at))
   }
 
-  // Fuel that no typo makes room for may all have gone elsewhere, so it mustn't crowd out later
-  // purchases.
-  if suspects.is_empty() {
-    @left_out += history.fuel_through(conflict.last, conflict.last)
+  if is_refused {
+    @refused += history.fuel_through(conflict.last, conflict.last)
   }
 
   if suspects.has(conflict.opening.at) { @anchors.pop((a, b) => is_tighter(a, b)) }
@@ -388,16 +395,16 @@ fn Search.pass(
   stretch: [Size],
   overflows: [Overflow],
   at: Size,
-  left_out_before: Fuel,
+  refused_before: Fuel,
 ) {
   proved require is_in_order(history, stretch)
     and @is_sound(history, stretch, overflows, at, at + 1)
-  proved require @left_out.units - left_out_before.units
-    == left_out_total(history, overflows, at + 1) - left_out_total(history, overflows, at)
+  proved require @refused.units - refused_before.units
+    == refused_total(history, overflows, at + 1) - refused_total(history, overflows, at)
   claim @is_sound(history, stretch, overflows, at + 1, at + 1)
 
   if stretch.get(@next) != at { return }
-  anchor = Anchor(history, at, left_out_before)
+  anchor = Anchor(history, at, refused_before)
   @anchors.push(anchor, (a, b) => is_tighter(a, b))
   @next += 1
 }
@@ -426,7 +433,7 @@ fn check_stretch(
       and misses_none(history, stretch, overflows, at)
 
     if search.next == stretch.size { break }
-    left_out_before = search.left_out
+    refused_before = search.refused
     spec earlier = overflows
     if search.conflict_at(history, stretch, overflows, at) is some(conflict) {
       verdict = conflict.verdict(history, stretch, vouched)
@@ -441,7 +448,7 @@ fn check_stretch(
     }
 
     proof misses_none_at(history, stretch, overflows, search, at)
-    search.pass(history, stretch, overflows, at, left_out_before)
+    search.pass(history, stretch, overflows, at, refused_before)
   }
 }
 
@@ -451,27 +458,27 @@ fn check_stretch(
 data Past {
   doubted: List<Size> = [],    // set-aside purchases that count, each bigger than any later one
   anchors: List<Anchor> = [],  // the other readings, each tighter than any later one
-  left_out: Fuel = 0,
+  refused: Fuel = 0,
   marks: ProofOnly<Marks>,
 }
 
-fn Past.add(edit self, history: History, at: Size, is_set_aside: Bool, is_left_out: Bool) {
+fn Past.add(edit self, history: History, at: Size, is_set_aside: Bool, is_refused: Bool) {
   proved require @is_sound(history, at)
   proved require is_set_aside == @marks.sets_aside(at)
-    and is_left_out == leaves_out(@marks.overflows, at)
+    and is_refused == is_refused_by(@marks.overflows, at)
   claim @is_sound(history, at + 1) and @marks == old @marks
 
   fuel = history.fuel_through(at, at)
   if not is_set_aside {
-    anchor = Anchor(history, at, @left_out)
+    anchor = Anchor(history, at, @refused)
     @anchors.truncate(@anchors.partition_point(other => is_tighter(other, anchor)))
     @anchors.push(anchor)
-  } else if not is_left_out {
+  } else if not is_refused {
     @doubted.truncate(@doubted.partition_point(other => history.fuel_through(other, other) > fuel))
     @doubted.push(at)
   }
 
-  if is_left_out { @left_out += fuel }
+  if is_refused { @refused += fuel }
 }
 
 // Whether the run's last purchase would fit without the fuel at `earlier`.
@@ -482,9 +489,10 @@ fn Past.fits_without(self, history: History, run: Run, earlier: Size) -> Bool {
 
   if earlier < run.opening or not run.fits_without(history, earlier) { return false }
 
-  // Leaving it out is no help to the runs that begin after it, so the tightest has to fit as it is.
+  // Doing without it is no help to the runs that begin after it, so the tightest has to fit as it
+  // is.
   tightest: Anchor? = @anchors.get(@anchors.partition_point(anchor => anchor.at <= earlier))
-  fits(history, tightest, run.last, run.closing, @left_out)
+  fits(history, tightest, run.last, run.closing, @refused)
 }
 
 // The purchase in doubt without which the run's last one would fit. `excused` is the previous run
@@ -495,7 +503,7 @@ fn Past.sharer_of_blame(self, history: History, run: Run, excused: Run?) -> Size
   proved require if excused is some(previous) {
     previous.last < run.last
       and was_excused(@marks.overflows, previous.last)
-      and not leaves_out(@marks.overflows, previous.last)
+      and not is_refused_by(@marks.overflows, previous.last)
   }
 
   claim match result {
@@ -505,7 +513,7 @@ fn Past.sharer_of_blame(self, history: History, run: Run, excused: Run?) -> Size
 
   // If that purchase was bad after all, there was no typo, so its run's first reading counts again.
   if excused is some(previous) and @fits_without(history, run, previous.last) {
-    whole = Run { ..run, opening: previous.opening, left_out: previous.left_out }
+    whole = Run { ..run, opening: previous.opening, refused: previous.refused }
     if whole.fits_without(history, previous.last) { return previous.last }
   }
 
@@ -544,8 +552,8 @@ fn set_aside(standings: [Standing], overflows: [Overflow]) -> List<Bool> {
   is_set_aside
 }
 
-// Has an impossible purchase share the blame with an earlier one, where it can. Its fuel is left
-// out either way, so this can wait until it's known which readings the whole report marks.
+// Has an impossible purchase share the blame with an earlier one, where it can. Its fuel is
+// refused either way, so this can wait until it's known which readings the whole report marks.
 fn share_blame(history: History, standings: [Standing], edit overflows: List<Overflow>) {
   proved require standings.size == history.purchases.size
     and are_real(history, overflows, standings.size)
@@ -564,21 +572,21 @@ fn share_blame(history: History, standings: [Standing], edit overflows: List<Ove
     invariant if excused is some(previous) {
       previous.last < next
         and was_excused(marks.overflows, previous.last)
-        and not leaves_out(marks.overflows, previous.last)
+        and not is_refused_by(marks.overflows, previous.last)
     }
 
     edit overflow = overflows[index]
     last = overflow.run.last
-    for at in next..last { past.add(history, at, is_set_aside[at], is_left_out: false) }
+    for at in next..last { past.add(history, at, is_set_aside[at], is_refused: false) }
 
     if overflow.verdict == :impossible
         and past.sharer_of_blame(history, overflow.run, excused) is some(at) {
       overflow.verdict = :this_or_earlier(at)
     }
 
-    is_left_out = overflow.verdict.suspects().is_empty()
-    past.add(history, last, is_set_aside[last], is_left_out)
-    excused = if is_left_out { none } else { overflow.run }
+    is_refused = overflow.verdict.is_refusal()
+    past.add(history, last, is_set_aside[last], is_refused)
+    excused = if is_refused { none } else { overflow.run }
     next = last + 1
   }
 }

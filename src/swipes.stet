@@ -4,12 +4,12 @@
 // purchases made soon after the previous one are checked again, by the readings as they were typed.
 // Where those give no distance, all that's left to go by is the clock and the size of the tank.
 import ./history { History }
-import ./room { Overflow, Run, leaves_out }
+import ./room { Overflow, Run, is_refused_by }
 import ./truth { has_reading, has_room_for, is_second_swipe, is_unmeasured_swipe, previous_fuel }
 import ./truth { is_fuel, is_unmeasured, reading_at }
 
 pub spec fn refuses_no_fuel(history: History, overflows: [Overflow], from: Int, end: Int) -> Bool {
-  every at in from..end { not (is_fuel(history, at) and leaves_out(overflows, at)) }
+  every at in from..end { not (is_fuel(history, at) and is_refused_by(overflows, at)) }
 }
 
 // Whether the run ends soon after the previous purchase, has no refused fuel, and doesn't fit.
@@ -17,7 +17,7 @@ pub spec fn is_swipe(history: History, overflows: [Overflow], run: Run) -> Bool 
   not history.is_hour_after_previous(run.last)
     and has_reading(history, run.opening)
     and has_reading(history, run.closing)
-    and run.left_out == 0
+    and run.refused == 0
     and refuses_no_fuel(history, overflows, run.opening, run.last)
     and not has_room_for(history, run.amount(history), run.opening, run.closing)
 }
@@ -30,7 +30,7 @@ pub spec fn misses_no_swipe(
   end: Int,
 ) -> Bool {
   every at in 1..end {
-    if is_second_swipe(history, at) and not leaves_out(overflows, previous_fuel(history, at)) {
+    if is_second_swipe(history, at) and not is_refused_by(overflows, previous_fuel(history, at)) {
       (any overflow in overflows { overflow.run.last == at }) or any run in runs { run.last == at }
     }
   }
@@ -46,7 +46,7 @@ pub spec fn is_quick_pair(history: History, overflows: [Overflow], hidden: [Run]
     and history.purchases[from].quantity <= history.capacity
     and history.purchases[at].quantity <= history.capacity
     and not any_calls_out(overflows, hidden, at)
-    and not leaves_out(overflows, from)
+    and not is_refused_by(overflows, from)
 }
 
 // Whether all the fuel bought from `from` on could be gone before the purchase at `to`.
@@ -62,16 +62,13 @@ fn outcomes_of(history: History, overflows: [Overflow]) -> List<Outcome> {
   proved require room.are_real(history, overflows, history.purchases.size)
   claim result.size == history.purchases.size
   claim every at, outcome in result {
-    (outcome == :refused) == leaves_out(overflows, at)
+    (outcome == :refused) == is_refused_by(overflows, at)
       and (outcome != :unflagged) == any overflow in overflows { overflow.run.last == at }
   }
 
   var outcomes = List.filled(history.purchases.size, Outcome.unflagged)
   for overflow in overflows {
-    outcomes[overflow.run.last] = match overflow.verdict {
-      :impossible | :this_or_earlier(_) => :refused
-      :odd_reading(_, _, _) | :unclear(_) => :excused
-    }
+    outcomes[overflow.run.last] = if overflow.verdict.is_refusal() { :refused } else { :excused }
   }
 
   outcomes
@@ -148,12 +145,12 @@ pub fn find_hidden(history: History, overflows: [Overflow]) -> List<Run> {
     fits = history.has_room(history.fuel_through(from, at), from, at)
     proof truth.only_fuel_counts(history, at)
     prove if is_second_swipe(history, at)
-        and not leaves_out(overflows, previous_fuel(history, at)) {
+        and not is_refused_by(overflows, previous_fuel(history, at)) {
       not fits
     }
 
     if not fits and history.is_soon_after_previous(at) {
-      runs.push(Run { opening: from, last: at, closing: at, left_out: 0 })
+      runs.push(Run { opening: from, last: at, closing: at, refused: 0 })
     }
 
     if not fits or could_be_empty(history, from, at) { opening = at }

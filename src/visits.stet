@@ -26,7 +26,7 @@ spec fn is_given(purchases: [Purchase], at: Int) -> Bool {
 }
 
 // The positions before `end` of the rows that aren't repeats.
-spec fn kept_before(purchases: [Purchase], end: Int) -> [Int] {
+spec fn unrepeated_before(purchases: [Purchase], end: Int) -> [Int] {
   range_list(0, end).filter(at => not is_repeat(purchases, at))
 }
 
@@ -39,7 +39,7 @@ pub fn visit_of(purchase: Purchase) -> Visit {
 
 // The positions of all the fuel, and of the first row of each visit that has none.
 fn positions_to_keep(purchases: [Purchase]) -> List<Size> {
-  claim result == kept_before(purchases, purchases.size)
+  claim result == unrepeated_before(purchases, purchases.size)
   claim every at in 0..purchases.size { is_repeat(purchases, at) or result.has(at) }
   claim every at in 0..purchases.size { is_given(purchases, at) }
 
@@ -55,7 +55,7 @@ fn positions_to_keep(purchases: [Purchase]) -> List<Size> {
   }
 
   for at, purchase in purchases {
-    invariant kept == kept_before(purchases, at)
+    invariant kept == unrepeated_before(purchases, at)
     invariant every visit: Visit {
       seen.has(visit) == any other in 0..purchases.size {
         (purchases[other].is_fuel or other < at) and visit_of(purchases[other]) == visit
@@ -90,7 +90,7 @@ pub fn without_repeats(take screening: Screening) -> Screening {
   // Just the repeats are left out.
   claim {
     (before, after) = ((old screening).remaining, result.remaining)
-    positions = kept_before(before.purchases, before.purchases.size)
+    positions = unrepeated_before(before.purchases, before.purchases.size)
     after.vehicle == before.vehicle
       and after.capacity == before.capacity
       and after.pace == before.pace

@@ -57,7 +57,7 @@ proof fn totals_match(history: History, findings: [Finding], overflows: [Overflo
   require lists_overflows(findings, overflows)
   claim every at in 0..=end {
     accepted_before(history, findings, at)
-      == history.counted_before(at) - room.left_out_total(history, overflows, at)
+      == history.counted_before(at) - room.refused_total(history, overflows, at)
   }
 
   decreases end
@@ -191,8 +191,8 @@ proof fn allowed_is_fair(
 ) {
   require lists_overflows(findings, marks.overflows)
   require every at in 0..=overflow.run.last {
-    accepted_before(history, findings, at) == room.kept_before(history, marks.overflows, at)
-      and is_refused(findings, at) == room.leaves_out(marks.overflows, at)
+    accepted_before(history, findings, at) == room.accepted_total(history, marks.overflows, at)
+      and is_refused(findings, at) == room.is_refused_by(marks.overflows, at)
       and is_set_aside(findings, at) == marks.sets_aside(at)
   }
 

@@ -25,42 +25,42 @@ pub spec fn hides_no_swipe(history: History, overflows: [Overflow]) -> Bool {
   }
 }
 
-pub spec fn leaves_out(overflows: [Overflow], at: Int) -> Bool {
+pub spec fn is_refused_by(overflows: [Overflow], at: Int) -> Bool {
   any overflow in overflows { overflow.run.last == at and overflow.verdict.refuses() }
 }
 
-pub spec fn left_out_total(history: History, overflows: [Overflow], end: Int) -> Int {
+pub spec fn refused_total(history: History, overflows: [Overflow], end: Int) -> Int {
   if end <= 0 { return 0 }
-  left_out_total(history, overflows, end - 1)
-    + if leaves_out(overflows, end - 1) { history.counted(end - 1) } else { 0 }
+  refused_total(history, overflows, end - 1)
+    + if is_refused_by(overflows, end - 1) { history.counted(end - 1) } else { 0 }
 }
 
-proof fn same_left_out(history: History, a: [Overflow], b: [Overflow], end: Int) {
-  require every at in 0..end { leaves_out(a, at) == leaves_out(b, at) }
+proof fn same_refused(history: History, a: [Overflow], b: [Overflow], end: Int) {
+  require every at in 0..end { is_refused_by(a, at) == is_refused_by(b, at) }
   claim every at in 0..=end {
-    left_out_total(history, a, at) == left_out_total(history, b, at)
+    refused_total(history, a, at) == refused_total(history, b, at)
   }
 
   decreases end
 
-  if end > 0 { same_left_out(history, a, b, end - 1) }
+  if end > 0 { same_refused(history, a, b, end - 1) }
 }
 
 pub spec fn Run.amount(self, history: History) -> Int {
-  history.counted_before(@last + 1) - history.counted_before(@opening) - @left_out.units
+  history.counted_before(@last + 1) - history.counted_before(@opening) - @refused.units
 }
 
 spec fn Run.has_room(self, history: History) -> Bool {
   has_room_for(history, @amount(history), @opening, @closing)
 }
 
-// The run leaves out just the fuel that was refused before its last purchase, and doesn't fit.
+// The run counts all but the fuel that was refused before its last purchase, and doesn't fit.
 pub spec fn is_real(history: History, overflows: [Overflow], run: Run) -> Bool {
   has_reading(history, run.opening)
     and has_reading(history, run.closing)
-    and run.left_out.units
-      == left_out_total(history, overflows, run.last)
-        - left_out_total(history, overflows, run.opening)
+    and run.refused.units
+      == refused_total(history, overflows, run.last)
+        - refused_total(history, overflows, run.opening)
     and not run.has_room(history)
 }
 
@@ -81,7 +81,7 @@ pub spec fn is_suspected(overflows: [Overflow], at: Int) -> Bool {
 // Whether `after` only adds overflows, of purchases from `start` on.
 spec fn adds_from(history: History, before: [Overflow], after: [Overflow], start: Int) -> Bool {
   (every overflow in before { after.has(overflow) }) and every at in 0..=start {
-    left_out_total(history, after, at) == left_out_total(history, before, at)
+    refused_total(history, after, at) == refused_total(history, before, at)
   }
 }
 
@@ -90,12 +90,12 @@ proof fn one_more_overflow(history: History, overflows: [Overflow], overflow: Ov
   require are_real(history, overflows, overflow.run.last), is_real(history, overflows, overflow.run)
   claim are_real(history, overflows + [overflow], overflow.run.last + 1)
   claim every at in 0..=overflow.run.last {
-    left_out_total(history, overflows + [overflow], at) == left_out_total(history, overflows, at)
+    refused_total(history, overflows + [overflow], at) == refused_total(history, overflows, at)
   }
 
-  claim leaves_out(overflows + [overflow], overflow.run.last) == overflow.verdict.refuses()
+  claim is_refused_by(overflows + [overflow], overflow.run.last) == overflow.verdict.refuses()
 
-  same_left_out(history, overflows + [overflow], overflows, overflow.run.last)
+  same_refused(history, overflows + [overflow], overflows, overflow.run.last)
 }
 
 // Sharing the blame changes nothing but who's named.
@@ -111,14 +111,14 @@ proof fn sharing_keeps_totals(history: History, before: [Overflow], after: [Over
   require only_shares_blame(before, after), are_real(history, before, history.purchases.size)
   claim are_real(history, after, history.purchases.size)
   claim every at in 0..=history.purchases.size {
-    left_out_total(history, after, at) == left_out_total(history, before, at)
+    refused_total(history, after, at) == refused_total(history, before, at)
   }
 
   claim every at in 0..history.purchases.size {
     is_suspected(after, at) == is_suspected(before, at)
   }
 
-  same_left_out(history, after, before, history.purchases.size)
+  same_refused(history, after, before, history.purchases.size)
 }
 
 spec fn is_in_order(history: History, stretch: [Size]) -> Bool {
@@ -132,13 +132,14 @@ spec fn is_in_order(history: History, stretch: [Size]) -> Bool {
     }
 }
 
-pub spec fn kept_before(history: History, overflows: [Overflow], end: Int) -> Int {
-  history.counted_before(end) - left_out_total(history, overflows, end)
+// All the fuel that counts before `end`, less what was refused.
+pub spec fn accepted_total(history: History, overflows: [Overflow], end: Int) -> Int {
+  history.counted_before(end) - refused_total(history, overflows, end)
 }
 
-// Whether the fuel that's kept fits between two readings, unless one of them is suspected.
+// Whether the fuel that's accepted fits between two readings, unless one of them is suspected.
 pub spec fn is_clear(history: History, overflows: [Overflow], from: Int, to: Int) -> Bool {
-  fuel = kept_before(history, overflows, to + 1) - kept_before(history, overflows, from)
+  fuel = accepted_total(history, overflows, to + 1) - accepted_total(history, overflows, from)
   is_suspected(overflows, from)
     or is_suspected(overflows, to)
     or has_room_for(history, fuel, from, to)
@@ -207,23 +208,22 @@ proof fn still_misses_none(
 spec fn Anchor.is_ranked(self, history: History) -> Bool {
   has_reading(history, @at)
     and @rank
-      == (history.counted_before(@at) - @left_out_before.units)
-          * history.vehicle.worst_economy.units
+      == (history.counted_before(@at) - @refused_before.units) * history.vehicle.worst_economy.units
         - reading_at(history, @at) * 1000
 }
 
-// Whether the fuel from the anchor up to `end` fits by the closing reading. `left_out` is the total
+// Whether the fuel from the anchor up to `end` fits by the closing reading. `refused` is the total
 // so far.
 spec fn has_room_from(
   history: History,
   opening: Anchor?,
   end: Int,
   closing: Size?,
-  left_out: Int,
+  refused: Int,
 ) -> Bool {
   (some(anchor), some(to)) = (opening, closing) else return true
   bought = history.counted_before(end) - history.counted_before(anchor.at)
-  has_room_for(history, bought - (left_out - anchor.left_out_before.units), anchor.at, to)
+  has_room_for(history, bought - (refused - anchor.refused_before.units), anchor.at, to)
 }
 
 // This is why only the tightest anchor has to be tried.
@@ -233,12 +233,12 @@ proof fn looser_anchors_have_room(
   tightest: Anchor,
   end: Int,
   closing: Size?,
-  left_out: Int,
+  refused: Int,
 ) {
   require tightest.is_ranked(history), every anchor in anchors { anchor.is_ranked(history) }
   claim every anchor in anchors {
-    if tightest.rank <= anchor.rank and has_room_from(history, tightest, end, closing, left_out) {
-      has_room_from(history, anchor, end, closing, left_out)
+    if tightest.rank <= anchor.rank and has_room_from(history, tightest, end, closing, refused) {
+      has_room_from(history, anchor, end, closing, refused)
     }
   }
 }
@@ -271,20 +271,20 @@ spec fn Search.is_sound(
       anchor.at < at and stretch.has(anchor.at) and anchor.is_ranked(history)
     })
     and (every anchor in anchors {
-      @left_out.units - anchor.left_out_before.units
-        == left_out_total(history, overflows, end) - left_out_total(history, overflows, anchor.at)
+      @refused.units - anchor.refused_before.units
+        == refused_total(history, overflows, end) - refused_total(history, overflows, anchor.at)
     })
     and (every i in 0..@next {
       is_suspected(overflows, stretch[i]) or any anchor in anchors { anchor.at == stretch[i] }
     })
     and every anchor in anchors {
       is_suspected(overflows, anchor.at)
-        or has_room_from(history, anchor, end, stretch.get(@next), @left_out.units)
+        or has_room_from(history, anchor, end, stretch.get(@next), @refused.units)
     }
 }
 
 spec fn Search.is_stuck_at(self, history: History, stretch: [Size], conflict: Conflict) -> Bool {
-  conflict.left_out == @left_out
+  conflict.refused == @refused
     and stretch.get(@next) == conflict.closing
     and stretch.get(@next + 1) == conflict.beyond
     and @anchors.size > 0
@@ -295,14 +295,14 @@ spec fn Search.is_stuck_at(self, history: History, stretch: [Size], conflict: Co
       conflict.opening,
       conflict.last + 1,
       conflict.closing,
-      @left_out.units,
+      @refused.units,
     )
 }
 
 spec fn Conflict.fits_without(self, history: History, typo: Int) -> Bool {
   opening: Anchor? = if typo == @opening.at { @runner_up } else { @opening }
   closing: Size? = if typo == @closing { @beyond } else { @closing }
-  has_room_from(history, opening, @last + 1, closing, @left_out.units)
+  has_room_from(history, opening, @last + 1, closing, @refused.units)
 }
 
 // The verdict refuses the fuel, or else blames one or both of the run's readings, and the run fits
@@ -329,20 +329,14 @@ proof fn verdict_makes_room(
   require search.is_stuck_at(history, stretch, conflict), conflict.is_answered_by(history, verdict)
   claim if verdict.blames(conflict.closing) {
     every anchor in search.anchors.items() {
-      has_room_from(history, anchor, conflict.last + 1, conflict.beyond, search.left_out.units)
+      has_room_from(history, anchor, conflict.last + 1, conflict.beyond, search.refused.units)
     }
   }
 
   claim if verdict.blames(conflict.opening.at) {
     every anchor in search.anchors.items() {
       anchor.at == conflict.opening.at
-        or has_room_from(
-          history,
-          anchor,
-          conflict.last + 1,
-          conflict.closing,
-          search.left_out.units,
-        )
+        or has_room_from(history, anchor, conflict.last + 1, conflict.closing, search.refused.units)
     }
   }
 
@@ -350,7 +344,7 @@ proof fn verdict_makes_room(
 
   // What makes room for the tightest run makes room for the rest.
   looser_anchors_have_room(
-    history, anchors, conflict.opening, end, conflict.beyond, search.left_out.units,
+    history, anchors, conflict.opening, end, conflict.beyond, search.refused.units,
   )
 }
 
@@ -401,13 +395,13 @@ pub spec fn Marks.sets_aside(self, at: Int) -> Bool {
 
 // Whether the run's last purchase fits from `from` on, without the fuel at `earlier`.
 pub spec fn Marks.fit_from(self, history: History, run: Run, from: Int, earlier: Int) -> Bool {
-  spared = if from <= earlier and not leaves_out(@overflows, earlier) {
+  spared = if from <= earlier and not is_refused_by(@overflows, earlier) {
     history.counted(earlier)
   } else {
     0
   }
 
-  has_room_for(history, kept_from(history, @overflows, from, run) - spared, from, run.closing)
+  has_room_for(history, accepted_from(history, @overflows, from, run) - spared, from, run.closing)
 }
 
 pub spec fn Marks.leave_no_excuse(self, history: History, run: Run) -> Bool {
@@ -424,14 +418,14 @@ pub spec fn Marks.leave_no_excuse(self, history: History, run: Run) -> Bool {
 spec fn Marks.fit_after(self, history: History, run: Run, earlier: Int) -> Bool {
   every from in earlier + 1..run.last {
     @sets_aside(from)
-      or has_room_for(history, kept_from(history, @overflows, from, run), from, run.closing)
+      or has_room_for(history, accepted_from(history, @overflows, from, run), from, run.closing)
   }
 }
 
 spec fn Marks.let_share(self, history: History, run: Run, earlier: Int) -> Bool {
   run.is_eased_by(history, earlier)
     and @fit_after(history, run, earlier)
-    and not leaves_out(@overflows, earlier)
+    and not is_refused_by(@overflows, earlier)
     and (@sets_aside(earlier) or was_excused(@overflows, earlier))
 }
 
@@ -446,11 +440,11 @@ pub spec fn Marks.allow(self, history: History, overflow: Overflow) -> Bool {
 
 spec fn Past.is_sound(self, history: History, end: Int) -> Bool {
   overflows = @marks.overflows
-  @left_out.units == left_out_total(history, overflows, end)
+  @refused.units == refused_total(history, overflows, end)
     and (every anchor in @anchors {
       anchor.at < end
         and not @marks.sets_aside(anchor.at)
-        and anchor.left_out_before.units == left_out_total(history, overflows, anchor.at)
+        and anchor.refused_before.units == refused_total(history, overflows, anchor.at)
     })
     and (every anchor in @anchors {
       anchor.is_ranked(history) and anchor.rank == rank_at(history, overflows, anchor.at)
@@ -466,7 +460,7 @@ spec fn Past.is_sound(self, history: History, end: Int) -> Bool {
       }
     })
     and (every at in @doubted {
-      at < end and @marks.sets_aside(at) and not leaves_out(overflows, at)
+      at < end and @marks.sets_aside(at) and not is_refused_by(overflows, at)
     })
     and (every i in 0..@doubted.size {
       every j in i + 1..@doubted.size {
@@ -474,7 +468,7 @@ spec fn Past.is_sound(self, history: History, end: Int) -> Bool {
       }
     })
     and every at in 0..end {
-      if @marks.sets_aside(at) and not leaves_out(overflows, at) {
+      if @marks.sets_aside(at) and not is_refused_by(overflows, at) {
         any other in @doubted {
           other >= at and history.counted(other) >= history.counted(at)
         }
@@ -500,21 +494,21 @@ proof fn sharing_keeps_marks(
 
   sharing_keeps_totals(history, before, after)
   prove every at in 0..standings.size {
-    leaves_out(after, at) == leaves_out(before, at)
+    is_refused_by(after, at) == is_refused_by(before, at)
       and was_excused(after, at) == was_excused(before, at)
   }
 }
 
-// The run's last purchase, and the fuel that's kept from `from` up to it.
-pub spec fn kept_from(history: History, overflows: [Overflow], from: Int, run: Run) -> Int {
-  kept_before(history, overflows, run.last)
-    - kept_before(history, overflows, from)
+// The run's last purchase, and the fuel that's accepted from `from` up to it.
+pub spec fn accepted_from(history: History, overflows: [Overflow], from: Int, run: Run) -> Int {
+  accepted_total(history, overflows, run.last)
+    - accepted_total(history, overflows, from)
     + history.counted(run.last)
 }
 
 // The rank that an anchor would have here.
 spec fn rank_at(history: History, overflows: [Overflow], at: Int) -> Int {
-  kept_before(history, overflows, at) * history.vehicle.worst_economy.units
+  accepted_total(history, overflows, at) * history.vehicle.worst_economy.units
     - reading_at(history, at) * 1000
 }
 
@@ -552,7 +546,7 @@ spec fn is_excused_in(
       if overflow.verdict.blames(run.opening)
           and from < run.last
           and not is_suspected(overflows, from) {
-        has_room_for(history, kept_from(history, overflows, from, run), from, run.closing)
+        has_room_for(history, accepted_from(history, overflows, from, run), from, run.closing)
       }
     }
 }
@@ -583,7 +577,7 @@ pub spec fn is_excused(
       if overflow.verdict.blames(run.opening)
           and are_linked(history, standings, from, run.closing)
           and not is_suspected(overflows, from) {
-        has_room_for(history, kept_from(history, overflows, from, run), from, run.closing)
+        has_room_for(history, accepted_from(history, overflows, from, run), from, run.closing)
       }
     }
 }

@@ -130,7 +130,7 @@ fn Case.expect_rules(self) {
     :no_room(overflow) = finding else continue
     run = overflow.run
     expect not @holds_run(left.map(stop => Stop { ..stop, reading: none }), run)
-    if not overflow.verdict.suspects().is_empty() {
+    if not overflow.verdict.is_refusal() {
       excused = run.last
       continue
     }
@@ -300,7 +300,7 @@ fn Case.expect_figures(self) {
       expect marked_lines(flags[index]) == samples.suspects_of(finding).map(at => @line(at))
     }
 
-    if finding is :no_room(overflow) and overflow.verdict.suspects().is_empty() {
+    if finding is :no_room(overflow) and overflow.verdict.is_refusal() {
       left[overflow.run.last].fuel = 0
     }
   }
