@@ -214,7 +214,7 @@ test "a swipe with a wild or blank reading never gets a good purchase called imp
 
 // Whether the run's last purchase fits without the fuel at `earlier`. The run keeps the readings at
 // its ends, which are the ones that its flag shows.
-fn fits_without(stops: [Stop], marked: [Size], run: room.Run, earlier: Size) -> Bool {
+fn fits_without_fuel(stops: [Stop], marked: [Size], run: room.Run, earlier: Size) -> Bool {
   var left = copy stops
   for at in marked {
     if at != run.opening and at != run.closing { left[at].miles = none }
@@ -239,12 +239,13 @@ fn expect_blame_is_shared(stops: [Stop]) {
       continue
     }
 
-    latest = marked.filter(at => at < run.last and fits_without(counted, marked, run, at)).last()
+    latest =
+      marked.filter(at => at < run.last and fits_without_fuel(counted, marked, run, at)).last()
     match overflow.verdict {
       // The previous purchase with no room goes first, if it was put down to a typo.
       :this_or_earlier(earlier) => {
         expect earlier == latest or earlier == excused
-        expect fits_without(counted, marked, run, earlier)
+        expect fits_without_fuel(counted, marked, run, earlier)
       }
       else => expect latest is none
     }

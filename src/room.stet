@@ -34,8 +34,8 @@ fn Run.fits(self, history: History) -> Bool {
   history.has_room(@fuel(history), @opening, @closing)
 }
 
-fn Run.fits_without(self, history: History, at: Size) -> Bool {
-  claim result == @has_room_without(history, at)
+fn Run.fits_without_fuel(self, history: History, at: Size) -> Bool {
+  claim result == @has_room_without_fuel(history, at)
 
   Run { ..self, refused: @refused + history.fuel_through(at, at) }.fits(history)
 }
@@ -115,7 +115,7 @@ fn Conflict.try_typo(self, history: History, typo: Size) -> Theory {
     }
   }
 
-  claim if result != :ruled_out { @fits_without(history, typo) }
+  claim if result != :ruled_out { @fits_without_reading(history, typo) }
 
   opening: Anchor? = if typo == @opening.at { @runner_up } else { @opening }
   closing: Size? = if typo == @closing { @beyond } else { @closing }
@@ -482,12 +482,12 @@ fn Past.add(edit self, history: History, at: Size, is_set_aside: Bool, is_refuse
 }
 
 // Whether the run's last purchase would fit without the fuel at `earlier`.
-fn Past.fits_without(self, history: History, run: Run, earlier: Size) -> Bool {
+fn Past.fits_without_fuel(self, history: History, run: Run, earlier: Size) -> Bool {
   proved require @is_sound(history, run.last) and is_real(history, @marks.overflows, run)
   proved require earlier < run.last
   claim result == (run.is_eased_by(history, earlier) and @marks.fit_after(history, run, earlier))
 
-  if earlier < run.opening or not run.fits_without(history, earlier) { return false }
+  if earlier < run.opening or not run.fits_without_fuel(history, earlier) { return false }
 
   // Doing without it is no help to the runs that begin after it, so the tightest has to fit as it
   // is.
@@ -512,16 +512,16 @@ fn Past.sharer_of_blame(self, history: History, run: Run, excused: Run?) -> Size
   }
 
   // If that purchase was bad after all, there was no typo, so its run's first reading counts again.
-  if excused is some(previous) and @fits_without(history, run, previous.last) {
+  if excused is some(previous) and @fits_without_fuel(history, run, previous.last) {
     whole = Run { ..run, opening: previous.opening, refused: previous.refused }
-    if whole.fits_without(history, previous.last) { return previous.last }
+    if whole.fits_without_fuel(history, previous.last) { return previous.last }
   }
 
-  big_enough = @doubted.partition_point(at => run.fits_without(history, at))
-  prove if big_enough > 0 { run.has_room_without(history, @doubted[big_enough - 1]) }
-  prove every i in big_enough..@doubted.size { not run.has_room_without(history, @doubted[i]) }
+  big_enough = @doubted.partition_point(at => run.fits_without_fuel(history, at))
+  prove if big_enough > 0 { run.has_room_without_fuel(history, @doubted[big_enough - 1]) }
+  prove every i in big_enough..@doubted.size { not run.has_room_without_fuel(history, @doubted[i]) }
   earlier = try @doubted[..big_enough].last()
-  if @fits_without(history, run, earlier) { earlier } else { none }
+  if @fits_without_fuel(history, run, earlier) { earlier } else { none }
 }
 
 // For each reading, whether any flag marks it.

@@ -118,7 +118,7 @@ pub spec fn is_accounted_for(history: History, findings: [Finding], from: Int, t
 
 // Whether the run's last purchase would fit without the fuel at `earlier`. It has to fit in the run
 // that's shown, and in each shorter one that begins at a reading which isn't set aside.
-pub spec fn would_fit_without(
+pub spec fn would_fit_without_fuel(
   history: History,
   findings: [Finding],
   run: Run,
@@ -158,11 +158,12 @@ pub spec fn shares_blame_fairly(history: History, findings: [Finding], overflow:
   run = overflow.run
   match overflow.verdict {
     :impossible => every earlier in 0..run.last {
-      not (is_set_aside(findings, earlier) and would_fit_without(history, findings, run, earlier))
+      not (is_set_aside(findings, earlier)
+        and would_fit_without_fuel(history, findings, run, earlier))
     }
     :this_or_earlier(earlier) => run.opening <= earlier < run.last
       and is_in_doubt(findings, earlier)
-      and would_fit_without(history, findings, run, earlier)
+      and would_fit_without_fuel(history, findings, run, earlier)
     :unclear(_) | :odd_reading(_, _, _) => true
   }
 }

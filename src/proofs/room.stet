@@ -299,7 +299,7 @@ spec fn Search.is_stuck_at(self, history: History, stretch: [Size], conflict: Co
     )
 }
 
-spec fn Conflict.fits_without(self, history: History, typo: Int) -> Bool {
+spec fn Conflict.fits_without_reading(self, history: History, typo: Int) -> Bool {
   opening: Anchor? = if typo == @opening.at { @runner_up } else { @opening }
   closing: Size? = if typo == @closing { @beyond } else { @closing }
   has_room_from(history, opening, @last + 1, closing, @refused.units)
@@ -309,8 +309,8 @@ spec fn Conflict.fits_without(self, history: History, typo: Int) -> Bool {
 // without each one that it blames.
 spec fn Conflict.is_answered_by(self, history: History, verdict: Verdict) -> Bool {
   verdict.refuses() == not (verdict.blames(@opening.at) or verdict.blames(@closing))
-    and (if verdict.blames(@opening.at) { @fits_without(history, @opening.at) })
-    and (if verdict.blames(@closing) { @fits_without(history, @closing) })
+    and (if verdict.blames(@opening.at) { @fits_without_reading(history, @opening.at) })
+    and (if verdict.blames(@closing) { @fits_without_reading(history, @closing) })
     and every at: Size {
       if verdict.blames(at) { at == @opening.at or at == @closing }
     }
@@ -361,13 +361,13 @@ proof fn misses_none_at(
   claim misses_none(history, stretch, overflows, at + 1)
 }
 
-spec fn Run.has_room_without(self, history: History, at: Int) -> Bool {
+spec fn Run.has_room_without_fuel(self, history: History, at: Int) -> Bool {
   has_room_for(history, @amount(history) - history.counted(at), @opening, @closing)
 }
 
 // Whether the run has an earlier purchase at `at`, and fits without its fuel.
 spec fn Run.is_eased_by(self, history: History, at: Int) -> Bool {
-  @opening <= at < @last and @has_room_without(history, at)
+  @opening <= at < @last and @has_room_without_fuel(history, at)
 }
 
 // Whether the purchase had no room, and that was put down to a typo.
