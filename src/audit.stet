@@ -3,15 +3,17 @@ part proofs/audit
 
 import ./history { History }
 import ./readings { Standing, are_linked, is_jump, trusted_before }
-import ./room { Overflow, Run }
+import ./room
 import ./rules { accepted_before, blames_typos_fairly, has_jump_between, is_accounted_for }
 import ./rules { is_disputed, is_innocent, is_refused, is_set_aside, is_singled_out, lacks_room }
 import ./rules { covers_pair, is_called_out, is_questioned, sets_aside, shares_blame_fairly }
+import ./runs { Run }
 import ./screening { Screening, TooSoon }
 import ./swipes
 import ./truth { Trip, agree_except, could_happen, explained_readings_agree, explains }
 import ./truth { is_blameless, is_in_line, is_second_swipe, is_unmeasured_swipe }
 import ./truth { has_one_typo, previous_fuel, readings_disagree, stands_out, usable }
+import ./verdicts { Overflow }
 
 // Readings in a row that aren't trusted, and the trusted ones on either side.
 pub data Dispute {

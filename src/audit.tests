@@ -214,7 +214,7 @@ test "a swipe with a wild or blank reading never gets a good purchase called imp
 
 // Whether the run's last purchase fits without the fuel at `earlier`. The run keeps the readings at
 // its ends, which are the ones that its flag shows.
-fn fits_without_fuel(stops: [Stop], marked: [Size], run: room.Run, earlier: Size) -> Bool {
+fn fits_without_fuel(stops: [Stop], marked: [Size], run: Run, earlier: Size) -> Bool {
   var left = copy stops
   for at in marked {
     if at != run.opening and at != run.closing { left[at].miles = none }

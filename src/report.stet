@@ -8,10 +8,11 @@ import ./fills { with_fills_joined }
 import ./fleet { Card, Distance, Fuel, Purchase, Vehicle }
 import ./history { History, Settings }
 import ./pace { Pace, in_minutes }
-import ./room { Overflow, Run, Verdict }
 import ./rules { calls_out }
+import ./runs { Run }
 import ./screening { Screening, TooSoon, screen }
 import ./truth
+import ./verdicts { Overflow, Verdict }
 import ./visits { without_repeats }
 
 // These are only labels. Nothing is converted.

@@ -10,62 +10,14 @@
 // bad purchase could as well be an earlier one, whose reading was set aside.
 part proofs/room
 
-import ./fleet { Fuel, Quantity }
+import ./fleet { Fuel }
 import ./history { History }
 import ./readings { Standing, are_linked, is_jump, trusted_are_readable, trusted_before }
-import ./truth { agree_except, all_fits, has_reading, has_room_for, reading_at, rise_except }
-
-// The purchases from `opening` through `last`, and the reading that the last was made by.
-pub data Run {
-  opening: Size,
-  last: Size,
-  closing: Size,
-  // the fuel of earlier purchases in the run that had no room, and doesn't count
-  refused: Quantity,
-} where opening < last <= closing
-
-pub fn Run.fuel(self, history: History) -> Fuel { history.fuel_through(@opening, @last) - @refused }
-
-fn Run.fits(self, history: History) -> Bool {
-  claim if all_fits(history, @opening, @last, @closing) { result }
-  claim has_reading(history, @opening) and has_reading(history, @closing)
-  claim result == @has_room(history)
-
-  history.has_room(@fuel(history), @opening, @closing)
-}
-
-fn Run.fits_without_fuel(self, history: History, at: Size) -> Bool {
-  claim result == @has_room_without_fuel(history, at)
-
-  Run { ..self, refused: @refused + history.fuel_through(at, at) }.fits(history)
-}
-
-// A trusted reading where a run can begin.
-data Anchor {
-  at: Size,
-  refused_before: Fuel,
-
-  // The fuel counted before here, as a distance at the worst economy, less the reading. Whatever
-  // purchase a run ends at, it has the least room if it begins at the anchor with the lowest rank.
-  rank: i128,
-}
-
-fn Anchor.new(history: History, at: Size, refused_before: Fuel) -> Anchor {
-  claim result.at == at and result.refused_before == refused_before and result.is_ranked(history)
-
-  counted = history.fuel_through(0, at) - history.fuel_through(at, at) - refused_before
-  rank =
-    i128(counted.units) * history.vehicle.worst_economy.units - history.reading(at).units * 1000
-  Anchor { at, refused_before, rank }
-}
-
-// Of two anchors that tie, the later gives the shorter run to show.
-fn is_tighter(a: Anchor, b: Anchor) -> Bool { (a.rank, b.at) < (b.rank, a.at) }
-
-// `refused` is the total so far.
-fn Anchor.run(self, last: Size, closing: Size, refused: Fuel) -> Run {
-  Run { opening: @at, last, closing, refused: refused - @refused_before }
-}
+import ./runs { Anchor, Run, fits, has_room_from, is_tighter, looser_anchors_have_room }
+import ./truth { agree_except, has_reading, has_room_for, reading_at, rise_except }
+import ./verdicts { Overflow, Verdict, accepted_from, accepted_total, are_real, hides_no_swipe }
+import ./verdicts { is_real, is_refused_by, is_suspected, one_more_overflow, rank_at }
+import ./verdicts { refused_total, same_refused, shares_no_blame, was_excused }
 
 // A run that doesn't fit, and what would take the place of either of its readings.
 data Conflict {
@@ -81,23 +33,6 @@ data Conflict {
     and not (beyond is some(at) and at <= closing)
 
 fn Conflict.run(self) -> Run { @opening.run(@last, @closing, @refused) }
-
-// With no reading at one end, the vehicle may have gone any distance.
-fn fits(history: History, opening: Anchor?, last: Size, closing: Size?, refused: Fuel) -> Bool {
-  claim result == has_room_from(history, opening, last + 1, closing, refused.units)
-  claim if opening is some(anchor) and closing is some(end) {
-    has_reading(history, anchor.at) and has_reading(history, end)
-  }
-
-  claim every typo: Size, first_bad: Size {
-    if agree_except(history, typo, first_bad) and last < first_bad and not result {
-      (opening is some(anchor) and anchor.at == typo) or closing == typo
-    }
-  }
-
-  (some(anchor), some(end)) = (opening, closing) else return true
-  anchor.run(last, end, refused).fits(history)
-}
 
 type Theory =
   | ruled_out
@@ -139,42 +74,6 @@ fn Conflict.try_typo(self, history: History, typo: Size) -> Theory {
   typed_closing: Size? = if has_own_reading { @beyond } else { @closing }
   refused = @refused + history.fuel_through(@last, @last)
   if fits(history, @opening, @last + 1, typed_closing, refused) { :ruled_out } else { :possible }
-}
-
-pub type Verdict =
-  | impossible
-  | odd_reading(before: Size, at: Size, after: Size)  // a typo between readings that agree
-  | unclear(suspects: List<Size>)  // a typo in any one of these would explain it
-  | this_or_earlier(Size)  // it would fit without an earlier purchase that's already in doubt
-
-// Whether the verdict puts an overflow down to this reading, alone or as one of two.
-pub spec fn Verdict.blames(self, typo: Int) -> Bool {
-  match self {
-    :impossible | :this_or_earlier(_) => false
-    :odd_reading(_, at, _) => at == typo
-    :unclear(suspects) => any at in suspects { at == typo }
-  }
-}
-
-pub spec fn Verdict.refuses(self) -> Bool { self is :impossible | :this_or_earlier(_) }
-
-// Whether the purchase's fuel is refused. No typo makes room for it, so it may all have gone
-// elsewhere, and it mustn't crowd out later purchases.
-pub fn Verdict.is_refusal(self) -> Bool {
-  claim result == @refuses()
-
-  match self {
-    :impossible | :this_or_earlier(_) => true
-    :odd_reading(_, _, _) | :unclear(_) => false
-  }
-}
-
-pub fn Verdict.suspects(self) -> List<Size> {
-  match self {
-    :impossible | :this_or_earlier(_) => []
-    :odd_reading(_, at, _) => [at]
-    :unclear(suspects) => suspects
-  }
 }
 
 fn Conflict.verdict(self, history: History, stretch: [Size], vouched: [Bool]) -> Verdict {
@@ -277,17 +176,6 @@ fn stretches(history: History, standings: [Standing]) -> List<List<Size>> {
 
   if not stretch.is_empty() { stretches.push(stretch) }
   stretches
-}
-
-pub data Overflow { run: Run, verdict: Verdict }
-
-// Whether the overflow is IMPOSSIBLE or UNCLEAR, and names this purchase.
-pub spec fn Overflow.calls_out(self, at: Int) -> Bool {
-  match @verdict {
-    :impossible | :unclear(_) => @run.last == at
-    :this_or_earlier(earlier) => earlier == at or @run.last == at
-    :odd_reading(_, _, _) => false
-  }
 }
 
 fn runner_up(edit anchors: Heap<Anchor>) -> Anchor? {

@@ -2,8 +2,9 @@
 // they use nothing of the search that makes the findings. Amounts are in thousandths.
 import ./audit { Finding }
 import ./history { History }
-import ./room { Overflow, Run }
+import ./runs { Run }
 import ./truth { Trip, has_reading, has_room_for, is_true, previous_fuel }
+import ./verdicts { Overflow }
 
 // Whether the purchase is flagged as having no room, with no typo to account for that.
 pub spec fn is_refused(findings: [Finding], at: Int) -> Bool {

@@ -4,9 +4,10 @@
 // purchases made soon after the previous one are checked again, by the readings as they were typed.
 // Where those give no distance, all that's left to go by is the clock and the size of the tank.
 import ./history { History }
-import ./room { Overflow, Run, is_refused_by }
+import ./runs { Run }
 import ./truth { has_reading, has_room_for, is_second_swipe, is_unmeasured_swipe, previous_fuel }
 import ./truth { is_fuel, is_unmeasured, reading_at }
+import ./verdicts { Overflow, is_refused_by }
 
 pub spec fn refuses_no_fuel(history: History, overflows: [Overflow], from: Int, end: Int) -> Bool {
   every at in from..end { not (is_fuel(history, at) and is_refused_by(overflows, at)) }
@@ -59,7 +60,7 @@ fn could_be_empty(history: History, from: Size, to: Size) -> Bool {
 type Outcome = unflagged | excused | refused
 
 fn outcomes_of(history: History, overflows: [Overflow]) -> List<Outcome> {
-  proved require room.are_real(history, overflows, history.purchases.size)
+  proved require verdicts.are_real(history, overflows, history.purchases.size)
   claim result.size == history.purchases.size
   claim every at, outcome in result {
     (outcome == :refused) == is_refused_by(overflows, at)
@@ -95,7 +96,7 @@ fn first_swipe(history: History, at: Size) -> Size? {
 
 // The runs that end at a second swipe which isn't already one of the overflows.
 pub fn find_hidden(history: History, overflows: [Overflow]) -> List<Run> {
-  proved require room.are_real(history, overflows, history.purchases.size)
+  proved require verdicts.are_real(history, overflows, history.purchases.size)
   claim every run in result { is_swipe(history, overflows, run) }
   claim misses_no_swipe(history, overflows, result, history.purchases.size)
 
@@ -190,7 +191,7 @@ fn is_measured(history: History, from: Size, to: Size) -> Bool {
 // Finds two fuel purchases in a row that come to more than a tankful within an hour, an unknown
 // distance apart, where no other flag does the job. It returns the later of each pair.
 pub fn find_quick_pairs(history: History, overflows: [Overflow], hidden: [Run]) -> List<Size> {
-  proved require room.are_real(history, overflows, history.purchases.size)
+  proved require verdicts.are_real(history, overflows, history.purchases.size)
   claim every at: Size {
     result.has(at) == is_quick_pair(history, overflows, hidden, at)
   }

@@ -38,7 +38,7 @@ proof fn set_aside_matches(
 ) {
   require lists_readings(history, standings, findings), lists_overflows(findings, overflows)
   claim every at, standing in standings {
-    is_set_aside(findings, at) == (standing != :trusted or room.is_suspected(overflows, at))
+    is_set_aside(findings, at) == (standing != :trusted or verdicts.is_suspected(overflows, at))
   }
 }
 
@@ -57,7 +57,7 @@ proof fn totals_match(history: History, findings: [Finding], overflows: [Overflo
   require lists_overflows(findings, overflows)
   claim every at in 0..=end {
     accepted_before(history, findings, at)
-      == history.counted_before(at) - room.refused_total(history, overflows, at)
+      == history.counted_before(at) - verdicts.refused_total(history, overflows, at)
   }
 
   decreases end
@@ -93,7 +93,7 @@ proof fn no_trip_explains(history: History, findings: [Finding], trip: Trip, run
 
 proof fn runs_lack_room(history: History, findings: [Finding], overflows: [Overflow]) {
   require lists_overflows(findings, overflows)
-  require room.are_real(history, overflows, history.purchases.size)
+  require verdicts.are_real(history, overflows, history.purchases.size)
   claim every finding in findings {
     if finding is :no_room(overflow) { lacks_room(history, findings, overflow.run) }
   }
@@ -123,7 +123,7 @@ proof fn swipes_are_flagged(
   runs: [Run],
 ) {
   require lists_overflows(findings, overflows), lists_swipes(findings, runs)
-  require room.hides_no_swipe(history, overflows)
+  require verdicts.hides_no_swipe(history, overflows)
   require every run in runs { swipes.is_swipe(history, overflows, run) }
   require swipes.misses_no_swipe(history, overflows, runs, history.purchases.size)
   claim every at in 1..history.purchases.size {
@@ -191,12 +191,12 @@ proof fn allowed_is_fair(
 ) {
   require lists_overflows(findings, marks.overflows)
   require every at in 0..=overflow.run.last {
-    accepted_before(history, findings, at) == room.accepted_total(history, marks.overflows, at)
-      and is_refused(findings, at) == room.is_refused_by(marks.overflows, at)
+    accepted_before(history, findings, at) == verdicts.accepted_total(history, marks.overflows, at)
+      and is_refused(findings, at) == verdicts.is_refused_by(marks.overflows, at)
       and is_set_aside(findings, at) == marks.sets_aside(at)
   }
 
-  require marks.allow(history, overflow), room.is_real(history, marks.overflows, overflow.run)
+  require marks.allow(history, overflow), verdicts.is_real(history, marks.overflows, overflow.run)
   require room.is_excused(history, marks.standings, marks.overflows, overflow)
   claim shares_blame_fairly(history, findings, overflow)
 
@@ -218,7 +218,7 @@ proof fn blame_is_shared_fairly(
 ) {
   require lists_readings(history, standings, findings), lists_overflows(findings, overflows)
   require standings.size == history.purchases.size,
-    room.are_real(history, overflows, standings.size)
+    verdicts.are_real(history, overflows, standings.size)
   require every overflow in overflows {
     room.Marks { standings, overflows }.allow(history, overflow)
       and room.is_excused(history, standings, overflows, overflow)
@@ -243,7 +243,7 @@ proof fn typos_are_blamed_fairly(
 ) {
   require lists_readings(history, standings, findings), lists_overflows(findings, overflows)
   require standings.size == history.purchases.size,
-    room.are_real(history, overflows, standings.size)
+    verdicts.are_real(history, overflows, standings.size)
   require every overflow in overflows { room.is_excused(history, standings, overflows, overflow) }
   claim every finding in findings {
     if finding is :no_room(overflow) { blames_typos_fairly(history, findings, overflow) }

@@ -16,86 +16,11 @@ spec fn is_fair(history: History, vouched: [Bool], overflows: [Overflow]) -> Boo
   }
 }
 
-// Whether no overflow that may be a second swipe passes as just an odd reading.
-pub spec fn hides_no_swipe(history: History, overflows: [Overflow]) -> Bool {
-  every overflow in overflows {
-    if overflow.verdict is :odd_reading(_, _, _) {
-      history.is_hour_after_previous(overflow.run.last)
-    }
-  }
-}
-
-pub spec fn is_refused_by(overflows: [Overflow], at: Int) -> Bool {
-  any overflow in overflows { overflow.run.last == at and overflow.verdict.refuses() }
-}
-
-pub spec fn refused_total(history: History, overflows: [Overflow], end: Int) -> Int {
-  if end <= 0 { return 0 }
-  refused_total(history, overflows, end - 1)
-    + if is_refused_by(overflows, end - 1) { history.counted(end - 1) } else { 0 }
-}
-
-proof fn same_refused(history: History, a: [Overflow], b: [Overflow], end: Int) {
-  require every at in 0..end { is_refused_by(a, at) == is_refused_by(b, at) }
-  claim every at in 0..=end {
-    refused_total(history, a, at) == refused_total(history, b, at)
-  }
-
-  decreases end
-
-  if end > 0 { same_refused(history, a, b, end - 1) }
-}
-
-pub spec fn Run.amount(self, history: History) -> Int {
-  history.counted_before(@last + 1) - history.counted_before(@opening) - @refused.units
-}
-
-spec fn Run.has_room(self, history: History) -> Bool {
-  has_room_for(history, @amount(history), @opening, @closing)
-}
-
-// The run counts all but the fuel that was refused before its last purchase, and doesn't fit.
-pub spec fn is_real(history: History, overflows: [Overflow], run: Run) -> Bool {
-  has_reading(history, run.opening)
-    and has_reading(history, run.closing)
-    and run.refused.units
-      == refused_total(history, overflows, run.last)
-        - refused_total(history, overflows, run.opening)
-    and not run.has_room(history)
-}
-
-// The overflows are real, in order, and all before `end`.
-pub spec fn are_real(history: History, overflows: [Overflow], end: Int) -> Bool {
-  (every overflow in overflows {
-    overflow.run.last < end and is_real(history, overflows, overflow.run)
-  })
-    and every i in 0..overflows.size {
-      every j in i + 1..overflows.size { overflows[i].run.last < overflows[j].run.last }
-    }
-}
-
-pub spec fn is_suspected(overflows: [Overflow], at: Int) -> Bool {
-  any overflow in overflows { overflow.verdict.blames(at) }
-}
-
 // Whether `after` only adds overflows, of purchases from `start` on.
 spec fn adds_from(history: History, before: [Overflow], after: [Overflow], start: Int) -> Bool {
   (every overflow in before { after.has(overflow) }) and every at in 0..=start {
     refused_total(history, after, at) == refused_total(history, before, at)
   }
-}
-
-// What adding an overflow does to the totals.
-proof fn one_more_overflow(history: History, overflows: [Overflow], overflow: Overflow) {
-  require are_real(history, overflows, overflow.run.last), is_real(history, overflows, overflow.run)
-  claim are_real(history, overflows + [overflow], overflow.run.last + 1)
-  claim every at in 0..=overflow.run.last {
-    refused_total(history, overflows + [overflow], at) == refused_total(history, overflows, at)
-  }
-
-  claim is_refused_by(overflows + [overflow], overflow.run.last) == overflow.verdict.refuses()
-
-  same_refused(history, overflows + [overflow], overflows, overflow.run.last)
 }
 
 // Sharing the blame changes nothing but who's named.
@@ -130,11 +55,6 @@ spec fn is_in_order(history: History, stretch: [Size]) -> Bool {
           and reading_at(history, stretch[i]) <= reading_at(history, stretch[j])
       }
     }
-}
-
-// All the fuel that counts before `end`, less what was refused.
-pub spec fn accepted_total(history: History, overflows: [Overflow], end: Int) -> Int {
-  history.counted_before(end) - refused_total(history, overflows, end)
 }
 
 // Whether the fuel that's accepted fits between two readings, unless one of them is suspected.
@@ -203,44 +123,6 @@ proof fn still_misses_none(
 ) {
   require misses_none(history, stretch, before, end), adds_from(history, before, after, end)
   claim misses_none(history, stretch, after, end)
-}
-
-spec fn Anchor.is_ranked(self, history: History) -> Bool {
-  has_reading(history, @at)
-    and @rank
-      == (history.counted_before(@at) - @refused_before.units) * history.vehicle.worst_economy.units
-        - reading_at(history, @at) * 1000
-}
-
-// Whether the fuel from the anchor up to `end` fits by the closing reading. `refused` is the total
-// so far.
-spec fn has_room_from(
-  history: History,
-  opening: Anchor?,
-  end: Int,
-  closing: Size?,
-  refused: Int,
-) -> Bool {
-  (some(anchor), some(to)) = (opening, closing) else return true
-  bought = history.counted_before(end) - history.counted_before(anchor.at)
-  has_room_for(history, bought - (refused - anchor.refused_before.units), anchor.at, to)
-}
-
-// This is why only the tightest anchor has to be tried.
-proof fn looser_anchors_have_room(
-  history: History,
-  anchors: [Anchor],
-  tightest: Anchor,
-  end: Int,
-  closing: Size?,
-  refused: Int,
-) {
-  require tightest.is_ranked(history), every anchor in anchors { anchor.is_ranked(history) }
-  claim every anchor in anchors {
-    if tightest.rank <= anchor.rank and has_room_from(history, tightest, end, closing, refused) {
-      has_room_from(history, anchor, end, closing, refused)
-    }
-  }
 }
 
 spec fn is_by_rank(anchors: [Anchor]) -> Bool { is_heap(anchors, (a, b) => is_tighter(a, b)) }
@@ -361,31 +243,6 @@ proof fn misses_none_at(
   claim misses_none(history, stretch, overflows, at + 1)
 }
 
-spec fn Run.has_room_without_fuel(self, history: History, at: Int) -> Bool {
-  has_room_for(history, @amount(history) - history.counted(at), @opening, @closing)
-}
-
-// Whether the run has an earlier purchase at `at`, and fits without its fuel.
-spec fn Run.is_eased_by(self, history: History, at: Int) -> Bool {
-  @opening <= at < @last and @has_room_without_fuel(history, at)
-}
-
-// Whether the purchase had no room, and that was put down to a typo.
-pub spec fn was_excused(overflows: [Overflow], at: Int) -> Bool {
-  any overflow in overflows { overflow.run.last == at and not overflow.verdict.refuses() }
-}
-
-// What the search says of each verdict, before the blame is shared.
-spec fn shares_no_blame(overflows: [Overflow]) -> Bool {
-  every overflow in overflows {
-    match overflow.verdict {
-      :this_or_earlier(_) => false
-      :unclear(suspects) => suspects.size > 0
-      :impossible | :odd_reading(_, _, _) => true
-    }
-  }
-}
-
 // Everything that the report objects to.
 pub spec data Marks { standings: [Standing], overflows: [Overflow] }
 
@@ -497,19 +354,6 @@ proof fn sharing_keeps_marks(
     is_refused_by(after, at) == is_refused_by(before, at)
       and was_excused(after, at) == was_excused(before, at)
   }
-}
-
-// The run's last purchase, and the fuel that's accepted from `from` up to it.
-pub spec fn accepted_from(history: History, overflows: [Overflow], from: Int, run: Run) -> Int {
-  accepted_total(history, overflows, run.last)
-    - accepted_total(history, overflows, from)
-    + history.counted(run.last)
-}
-
-// The rank that an anchor would have here.
-spec fn rank_at(history: History, overflows: [Overflow], at: Int) -> Int {
-  accepted_total(history, overflows, at) * history.vehicle.worst_economy.units
-    - reading_at(history, at) * 1000
 }
 
 spec fn blames_only_its_ends(overflow: Overflow) -> Bool {

@@ -6,9 +6,10 @@ import ../fleet { Distance, DistancePerFuel, Fuel, TopSpeed, Vehicle }
 import ../history { History, Settings, Tolerance }
 import ../input
 import ../report
-import ../room { Run }
+import ../runs { Run }
 import ./helpers/reports { flags_of }
 import ./helpers/samples
+import ../verdicts { Overflow, Verdict }
 
 // Amounts are in thousandths.
 data Stop { fuel: Int, reading: Int? }
@@ -171,7 +172,7 @@ test "the flags agree with a simulated tank, where readings come too fast" (seed
 }
 
 test "the drawn histories get every verdict" {
-  var rng = random.new(1), verdicts = List<room.Verdict>()
+  var rng = random.new(1), verdicts = List<Verdict>()
   for _ in 0..200 {
     for finding in draw_case(edit rng).findings() {
       if finding is :no_room(overflow) { verdicts.push(overflow.verdict) }
@@ -231,7 +232,7 @@ fn Case.figures(self, left: [Stop], finding: Finding) -> List<Text> {
       fuel = @stops[at].fuel
       ["takes {capacity} gal, so {decimal(fuel)} gal is {decimal(fuel - @capacity())} gal too much"]
     }
-    :no_room(room.Overflow { run, .. }) | :swipe(run) => {
+    :no_room(Overflow { run, .. }) | :swipe(run) => {
       fuel = left[run.opening..=run.last].sum(stop => stop.fuel)
       miles = @miles(run.opening, run.closing)
       burned = (miles * 1000 + @worst - 1) / @worst
