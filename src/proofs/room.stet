@@ -181,23 +181,6 @@ spec fn Search.is_stuck_at(self, history: History, stretch: [Size], conflict: Co
     )
 }
 
-spec fn Conflict.fits_without_reading(self, history: History, typo: Int) -> Bool {
-  opening: Anchor? = if typo == @opening.at { @runner_up } else { @opening }
-  closing: Size? = if typo == @closing { @beyond } else { @closing }
-  has_room_from(history, opening, @last + 1, closing, @refused.units)
-}
-
-// The verdict refuses the fuel, or else blames one or both of the run's readings, and the run fits
-// without each one that it blames.
-spec fn Conflict.is_answered_by(self, history: History, verdict: Verdict) -> Bool {
-  verdict.refuses() == not (verdict.blames(@opening.at) or verdict.blames(@closing))
-    and (if verdict.blames(@opening.at) { @fits_without_reading(history, @opening.at) })
-    and (if verdict.blames(@closing) { @fits_without_reading(history, @closing) })
-    and every at: Size {
-      if verdict.blames(at) { at == @opening.at or at == @closing }
-    }
-}
-
 // Whichever reading is blamed, all the runs that do without it have room.
 proof fn verdict_makes_room(
   history: History,

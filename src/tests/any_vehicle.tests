@@ -1,15 +1,15 @@
 // Checks the rules on lack of room for any tank, economy and tolerance, to the last thousandth. The
 // judge is a plain simulation of the tank, which shares no arithmetic with the code.
 import random
-import ../audit { Finding }
-import ../fleet { Distance, DistancePerFuel, Fuel, TopSpeed, Vehicle }
-import ../history { History, Settings, Tolerance }
-import ../input
-import ../report
-import ../runs { Run }
+import /src/audit { Finding }
+import /src/fleet { Distance, DistancePerFuel, Fuel, TopSpeed, Vehicle }
+import /src/history { History, Settings, Tolerance }
+import /src/input
+import /src/report
+import /src/runs { Run }
 import ./helpers/reports { flags_of }
 import ./helpers/samples
-import ../verdicts { Overflow, Verdict }
+import /src/verdicts { Overflow, Verdict }
 
 // Amounts are in thousandths.
 data Stop { fuel: Int, reading: Int? }

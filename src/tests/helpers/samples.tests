@@ -1,7 +1,10 @@
 // Builds histories for the tests, and reads their findings.
-import ../../audit { Finding }
-import ../../fleet { Fuel, Distance, Purchase, Vehicle }
-import ../../history { History, Settings }
+import /src/audit { Finding }
+import /src/fleet { Fuel, Distance, Purchase, Vehicle }
+import /src/history { History, Settings }
+import /src/readings
+import /src/room
+import /src/verdicts { Overflow, Verdict }
 
 // A full tank takes the van between 250 and 625 miles.
 pub fn van() -> Vehicle {
@@ -42,6 +45,15 @@ pub fn spaced(take purchases: List<Purchase>, pause: Duration) -> List<Purchase>
 
 pub fn daily_history(take purchases: List<Purchase>) -> History {
   History(van(), spaced(purchases, 24h), Settings {})
+}
+
+pub fn overflows_in(history: History) -> List<Overflow> {
+  room.find_overflows(history, readings.standings(history))
+}
+
+// The position of each purchase that has no room, and its verdict.
+pub fn verdicts_for(stops: Str) -> List<(Size, Verdict)> {
+  overflows_in(van_history(stops)).map(overflow => (overflow.run.last, overflow.verdict))
 }
 
 // The readings that a finding sets aside.
