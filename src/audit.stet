@@ -1,6 +1,7 @@
 // Decides what to flag in one vehicle's history.
 part proofs/audit
 
+import ./blame
 import ./history { History }
 import ./readings { Standing, are_linked, is_jump, trusted_before }
 import ./room

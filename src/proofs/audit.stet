@@ -186,7 +186,7 @@ proof fn all_is_accounted_for(
 proof fn allowed_is_fair(
   history: History,
   findings: [Finding],
-  marks: room.Marks,
+  marks: blame.Marks,
   overflow: Overflow,
 ) {
   require lists_overflows(findings, marks.overflows)
@@ -220,7 +220,7 @@ proof fn blame_is_shared_fairly(
   require standings.size == history.purchases.size,
     verdicts.are_real(history, overflows, standings.size)
   require every overflow in overflows {
-    room.Marks { standings, overflows }.allow(history, overflow)
+    blame.Marks { standings, overflows }.allow(history, overflow)
       and room.is_excused(history, standings, overflows, overflow)
   }
 
@@ -229,7 +229,7 @@ proof fn blame_is_shared_fairly(
   }
 
   set_aside_matches(history, standings, findings, overflows)
-  spec marks = room.Marks { standings, overflows }
+  spec marks = blame.Marks { standings, overflows }
   prove every overflow in overflows { shares_blame_fairly(history, findings, overflow) } by {
     allowed_is_fair(history, findings, marks, overflow)
   }
