@@ -10,7 +10,7 @@ import ./rules { is_disputed, is_innocent, is_refused, is_set_aside, is_singled_
 import ./rules { covers_pair, is_called_out, is_questioned, sets_aside, shares_blame_fairly }
 import ./runs { Run }
 import ./screening { Screening, TooSoon }
-import ./swipes
+import ./swipes { Swipes }
 import ./truth { Trip, agree_except, could_happen, explained_readings_agree, explains }
 import ./truth { is_blameless, is_in_line, is_second_swipe, is_unmeasured_swipe }
 import ./truth { has_one_typo, previous_fuel, readings_disagree, stands_out, usable }
@@ -298,8 +298,7 @@ pub fn audit(history: History) -> List<Finding> {
   standings = readings.standings(history)
   of_readings = reading_findings(history, standings)
   overflows = room.find_overflows(history, standings)
-  hidden = swipes.find_hidden(history, overflows)
-  pairs = swipes.find_quick_pairs(history, overflows, hidden)
+  Swipes { hidden, pairs } = swipes.find_swipes(history, overflows)
   findings = all_in_order(history, of_readings, overflows, hidden, pairs)
 
   proof runs_lack_room(history, findings, overflows)

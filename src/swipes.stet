@@ -59,13 +59,16 @@ fn could_be_empty(history: History, from: Size, to: Size) -> Bool {
 // What the search by trusted readings made of a purchase.
 type Outcome = unflagged | excused | refused
 
-fn outcomes_of(history: History, overflows: [Overflow]) -> List<Outcome> {
-  proved require verdicts.are_real(history, overflows, history.purchases.size)
-  claim result.size == history.purchases.size
-  claim every at, outcome in result {
+spec fn are_outcomes(history: History, overflows: [Overflow], outcomes: [Outcome]) -> Bool {
+  outcomes.size == history.purchases.size and every at, outcome in outcomes {
     (outcome == :refused) == is_refused_by(overflows, at)
       and (outcome != :unflagged) == any overflow in overflows { overflow.run.last == at }
   }
+}
+
+fn outcomes_of(history: History, overflows: [Overflow]) -> List<Outcome> {
+  proved require verdicts.are_real(history, overflows, history.purchases.size)
+  claim are_outcomes(history, overflows, result)
 
   var outcomes = List.filled(history.purchases.size, Outcome.unflagged)
   for overflow in overflows {
@@ -95,12 +98,11 @@ fn first_swipe(history: History, at: Size) -> Size? {
 }
 
 // The runs that end at a second swipe which isn't already one of the overflows.
-pub fn find_hidden(history: History, overflows: [Overflow]) -> List<Run> {
-  proved require verdicts.are_real(history, overflows, history.purchases.size)
+fn find_hidden(history: History, overflows: [Overflow], outcomes: [Outcome]) -> List<Run> {
+  proved require are_outcomes(history, overflows, outcomes)
   claim every run in result { is_swipe(history, overflows, run) }
   claim misses_no_swipe(history, overflows, result, history.purchases.size)
 
-  outcomes = outcomes_of(history, overflows)
   var runs = List<Run>()
   var opening: Size? = none  // of the tightest run, which never reaches back past a fault
   var last_reading: Size = 0
@@ -190,13 +192,17 @@ fn is_measured(history: History, from: Size, to: Size) -> Bool {
 
 // Finds two fuel purchases in a row that come to more than a tankful within an hour, an unknown
 // distance apart, where no other flag does the job. It returns the later of each pair.
-pub fn find_quick_pairs(history: History, overflows: [Overflow], hidden: [Run]) -> List<Size> {
-  proved require verdicts.are_real(history, overflows, history.purchases.size)
+fn find_quick_pairs(
+  history: History,
+  overflows: [Overflow],
+  outcomes: [Outcome],
+  hidden: [Run],
+) -> List<Size> {
+  proved require are_outcomes(history, overflows, outcomes)
   claim every at: Size {
     result.has(at) == is_quick_pair(history, overflows, hidden, at)
   }
 
-  outcomes = outcomes_of(history, overflows)
   is_called_out = called_out(history, overflows, hidden)
   var pairs = List<Size>()
   for at in 1..history.purchases.size {
@@ -218,4 +224,20 @@ pub fn find_quick_pairs(history: History, overflows: [Overflow], hidden: [Run]) 
   }
 
   pairs
+}
+
+pub data Swipes { hidden: List<Run>, pairs: List<Size> }
+
+pub fn find_swipes(history: History, overflows: [Overflow]) -> Swipes {
+  proved require verdicts.are_real(history, overflows, history.purchases.size)
+  claim every run in result.hidden { is_swipe(history, overflows, run) }
+  claim misses_no_swipe(history, overflows, result.hidden, history.purchases.size)
+  claim every at: Size {
+    result.pairs.has(at) == is_quick_pair(history, overflows, result.hidden, at)
+  }
+
+  outcomes = outcomes_of(history, overflows)
+  hidden = find_hidden(history, overflows, outcomes)
+  pairs = find_quick_pairs(history, overflows, outcomes, hidden)
+  Swipes { hidden, pairs }
 }
