@@ -50,12 +50,6 @@ pub spec fn is_quick_pair(history: History, overflows: [Overflow], hidden: [Run]
     and not is_refused_by(overflows, from)
 }
 
-// Whether all the fuel bought from `from` on could be gone before the purchase at `to`.
-fn could_be_empty(history: History, from: Size, to: Size) -> Bool {
-  i128(history.fuel_through(from, to - 1).units) * history.vehicle.worst_economy.units
-    <= history.distance(from, to).units * 1000
-}
-
 // What the search by trusted readings made of a purchase.
 type Outcome = unflagged | excused | refused
 
@@ -78,17 +72,39 @@ fn outcomes_of(history: History, overflows: [Overflow]) -> List<Outcome> {
   outcomes
 }
 
-// The fuel purchase that this one follows within an hour, if their own readings leave it no room.
-fn first_swipe(history: History, at: Size) -> Size? {
-  claim if is_second_swipe(history, at) { result is not none }
+// Whether all the fuel bought from `from` on could be gone before the purchase at `to`.
+fn could_be_empty(history: History, from: Size, to: Size) -> Bool {
+  fuel = history.fuel_through(from, to) - history.fuel_through(to, to)
+  i128(fuel.units) * history.vehicle.worst_economy.units <= history.distance(from, to).units * 1000
+}
+
+// Whether a run can carry on from one reading to the next. It stops at an overflow, and at readings
+// that are out of order or range. It goes past those that only came too fast, or typing extra miles
+// would hide a swipe.
+fn carries_on(history: History, outcomes: [Outcome], from: Size, to: Size) -> Bool {
+  outcomes[from + 1..=to].all(outcome => outcome == :unflagged)
+    and history.disagreement(from, to) is not some(:backward | :too_far)
+}
+
+// The fuel purchase that this one follows within an hour, if their own readings leave it no room
+// and no overflow accounts for that. Nothing that's typed for a car wash between them matters.
+fn first_swipe(history: History, outcomes: [Outcome], at: Size) -> Size? {
+  claim if is_second_swipe(history, at)
+      and outcomes[at] == :unflagged
+      and outcomes[previous_fuel(history, at)] != :refused {
+    result is not none
+  }
+
   claim if result is some(from) {
-    from == previous_fuel(history, at) and has_reading(history, from)
+    from == previous_fuel(history, at) and has_reading(history, from) and outcomes[from] != :refused
   }
 
   from = try history.follows(at)
   if not history.is_within_an_hour(from, at) or history.purchases[from].reading is none {
     return none
   }
+
+  if outcomes[at] != :unflagged or outcomes[from] == :refused { return none }
 
   fuel = history.fuel_through(from, at)
   prove fuel.units == history.counted(from) + history.counted(at)
@@ -97,57 +113,55 @@ fn first_swipe(history: History, at: Size) -> Size? {
   if history.distance(from, at) >= 0 and not fits { from } else { none }
 }
 
+// The tightest run that ends at the latest reading, for the next purchase to carry on.
+data Trail { opening: Size, latest: Size }
+
+// The run has no refused fuel, and the one from the previous fuel purchase is no tighter.
+spec fn Trail.is_sound(self, history: History, overflows: [Overflow], end: Int) -> Bool {
+  previous = previous_fuel(history, end)
+  @opening <= @latest < end
+    and has_reading(history, @opening)
+    and refuses_no_fuel(history, overflows, @opening, @latest + 1)
+    and if @opening <= previous
+        and has_reading(history, previous)
+        and not is_refused_by(overflows, previous) {
+          (history.counted_before(previous) - history.counted_before(@opening))
+              * history.vehicle.worst_economy.units
+            >= (reading_at(history, previous) - reading_at(history, @opening)) * 1000
+        }
+}
+
+// Where the run that ends at `at` begins. It goes back along the trail, or to a first swipe if
+// that's farther. With neither, it's just the one purchase.
+fn opening_for(history: History, outcomes: [Outcome], trail: Trail?, at: Size) -> Size {
+  along_trail = if trail is some(run) and carries_on(history, outcomes, run.latest, at) {
+    run.opening
+  } else {
+    at
+  }
+
+  min(along_trail, first_swipe(history, outcomes, at) else at)
+}
+
 // The runs that end at a second swipe which isn't already one of the overflows.
 fn find_hidden(history: History, overflows: [Overflow], outcomes: [Outcome]) -> List<Run> {
   proved require are_outcomes(history, overflows, outcomes)
   claim every run in result { is_swipe(history, overflows, run) }
   claim misses_no_swipe(history, overflows, result, history.purchases.size)
 
-  var runs = List<Run>()
-  var opening: Size? = none  // of the tightest run, which never reaches back past a fault
-  var last_reading: Size = 0
+  var runs = List<Run>(), trail: Trail? = none
   for at, purchase in history.purchases {
     // Each swipe is found when the loop reaches it.
     invariant misses_no_swipe(history, overflows, runs, at)
-    invariant if opening is some(from) {
-      from < at and has_reading(history, from) and refuses_no_fuel(history, overflows, from, at)
-    }
-
-    // The run from the previous fuel purchase is no tighter.
-    invariant {
-      previous = previous_fuel(history, at)
-      if opening is some(from) and from <= previous and has_reading(history, previous) {
-        (history.counted_before(previous) - history.counted_before(from))
-            * history.vehicle.worst_economy.units
-          >= (reading_at(history, previous) - reading_at(history, from)) * 1000
-      }
-    }
-
-    // A run reaches back past readings that came too fast, or typing extra miles would hide a
-    // swipe.
-    if outcomes[at] != :unflagged
-        or history.disagreement(last_reading, at) is some(:backward | :too_far) {
-      opening = none
-    }
+    invariant if trail is some(run) { run.is_sound(history, overflows, at) }
 
     if purchase.reading is none or outcomes[at] == :refused { continue }
-    last_reading = at
 
-    // Nor can a reading that's typed for a car wash part two swipes.
-    if outcomes[at] == :unflagged
-        and first_swipe(history, at) is some(first)
-        and outcomes[first] != :refused {
-      opening = min(opening else first, first)
-    }
-
-    from = opening else {
-      opening = at
-      continue
-    }
-
+    from = opening_for(history, outcomes, trail, at)
     fits = history.has_room(history.fuel_through(from, at), from, at)
     proof truth.only_fuel_counts(history, at)
     prove if is_second_swipe(history, at)
+        and outcomes[at] == :unflagged
         and not is_refused_by(overflows, previous_fuel(history, at)) {
       not fits
     }
@@ -156,7 +170,8 @@ fn find_hidden(history: History, overflows: [Overflow], outcomes: [Outcome]) -> 
       runs.push(Run { opening: from, last: at, closing: at, refused: 0 })
     }
 
-    if not fits or could_be_empty(history, from, at) { opening = at }
+    starts_afresh = not fits or could_be_empty(history, from, at)
+    trail = Trail { opening: if starts_afresh { at } else { from }, latest: at }
   }
 
   runs
