@@ -3,13 +3,14 @@ part proofs/audit
 
 import ./blame
 import ./history { History }
+import ./prepare { Prepared }
 import ./readings { Standing, are_linked, is_jump, trusted_before }
 import ./room
 import ./rules { accepted_before, blames_typos_fairly, has_jump_between, is_accounted_for }
 import ./rules { is_disputed, is_innocent, is_refused, is_set_aside, is_singled_out, lacks_room }
 import ./rules { covers_pair, is_called_out, is_questioned, sets_aside, shares_blame_fairly }
 import ./runs { Run }
-import ./screening { Screening, TooSoon }
+import ./screening { TooSoon }
 import ./swipes { Swipes }
 import ./truth { Trip, agree_except, could_happen, explained_readings_agree, explains }
 import ./truth { is_blameless, is_in_line, is_second_swipe, is_unmeasured_swipe }
@@ -318,17 +319,17 @@ pub fn audit(history: History) -> List<Finding> {
 
 // The audit of the remaining purchases, with those that came too soon at their places. The sort is
 // stable, so each comes before the findings at the next purchase.
-pub fn all_findings(screening: Screening) -> List<Finding> {
+pub fn all_findings(prepared: Prepared) -> List<Finding> {
   claim is_permutation(
     result,
-    screening.too_soon.map(found => Finding.too_soon(found)) + audit(screening.remaining),
+    prepared.too_soon.map(found => Finding.too_soon(found)) + audit(prepared.history),
   )
-  claim if screening.too_soon.is_empty() { result == audit(screening.remaining) }
+  claim if prepared.too_soon.is_empty() { result == audit(prepared.history) }
 
-  of_remaining = audit(screening.remaining)
-  if screening.too_soon.is_empty() { return of_remaining }
+  of_remaining = audit(prepared.history)
+  if prepared.too_soon.is_empty() { return of_remaining }
 
-  var findings = screening.too_soon.map(found => Finding.too_soon(found))
+  var findings = prepared.too_soon.map(found => Finding.too_soon(found))
   findings.append(of_remaining)
   findings.sort_by(finding => finding.position())
   findings

@@ -1,12 +1,9 @@
 // Joins the rows of a fill that was rung up in parts, as for two grades of fuel. The driver typed
 // its reading once, and a typo on several rows would pass for readings that agree.
-//
-// This comes after the screening, which goes by rows, and after a visit's repeats are left out.
 part proofs/fills
 
 import ./fleet { Purchase }
-import ./history { History }
-import ./screening { Screening, TooSoon }
+import ./history { History, Shortened, is_rising }
 import ./truth { Trip, agree_except, all_fits, could_happen, has_reading, has_room_for, is_fuel }
 import ./truth { has_one_typo, is_true, reading_at }
 import ./visits { is_same_visit, visit_of }
@@ -101,29 +98,19 @@ fn Span.purchase(self, history: History) -> Purchase {
   }
 }
 
-// A run begins at fuel, and `fuel_at` has the positions of the spans that are. It can begin partway
-// through one, after rows of 0 gal.
-fn renumbered(found: TooSoon, spans: [Span], fuel_at: [Size]) -> TooSoon {
-  TooSoon {
-    purchase: found.purchase,
-    opening: fuel_at[fuel_at.partition_point(at => spans[at].last < found.opening)],
-    place: spans.partition_point(span => span.first < found.place),
-  }
-}
-
-pub fn with_fills_joined(take screening: Screening) -> Screening {
+pub fn with_fills_joined(take history: History) -> Shortened {
   // If the purchases are good, and the one wrong reading is on one row or on the rows of one fill,
   // then it's on just one purchase.
   claim every trip: Trip, first: Size, last: Size {
-    rows = (old screening).remaining
+    rows = old history
     if is_honest_except(rows, trip, first, last) and is_one_entry(rows, first, last) {
-      has_one_typo(result.remaining)
+      has_one_typo(result.history)
     }
   }
 
   // Only rows of one visit are joined, and never into more than a tankful.
-  claim every purchase in result.remaining.purchases {
-    rows = (old screening).remaining
+  claim every purchase in result.history.purchases {
+    rows = old history
     any first in 0..rows.purchases.size {
       any last in first..rows.purchases.size { is_made_of(rows, purchase, first, last) }
     }
@@ -131,7 +118,7 @@ pub fn with_fills_joined(take screening: Screening) -> Screening {
 
   // No fuel is lost, and nor is a row that's bigger than the tank.
   claim {
-    (before, after) = ((old screening).remaining, result.remaining)
+    (before, after) = (old history, result.history)
     after.vehicle == before.vehicle
       and after.capacity == before.capacity
       and after.pace == before.pace
@@ -141,17 +128,18 @@ pub fn with_fills_joined(take screening: Screening) -> Screening {
       }
   }
 
-  // The same purchases are too soon.
-  claim result.too_soon.map(found => found.purchase)
-    == (old screening).too_soon.map(found => found.purchase)
+  // Each row of fuel can be found again, in the last purchase of fuel that begins by then.
+  claim can_be_found_again(old history, result)
 
-  history = screening.remaining
   spans = spans_of(history)
+  origins = spans.map(span => span.first)
+  prove every at in 0..history.purchases.size { cover(spans, at, at) }
   if spans.size == history.purchases.size {
     proof rows_are_unchanged(history, spans)
     proof typos_stay_single(history, history, spans)
     prove every at, row in history.purchases { is_made_of(history, row, at, at) }
-    return screening
+    proof fuel_is_found_again(history, Shortened { history, origins }, spans)
+    return Shortened { history, origins }
   }
 
   joined = history.with_purchases(spans.map(span => span.purchase(history)))
@@ -162,15 +150,7 @@ pub fn with_fills_joined(take screening: Screening) -> Screening {
   prove is_joined_by(history, joined, spans)
   proof joined_totals_match(history, joined, spans, spans.size)
   proof typos_stay_single(history, joined, spans)
-  prove every at in 0..history.purchases.size { cover(spans, at, at) }
+  proof fuel_is_found_again(history, Shortened { history: joined, origins }, spans)
 
-  var fuel_at = List<Size>()
-  for at, purchase in joined.purchases {
-    if purchase.is_fuel { fuel_at.push(at) }
-  }
-
-  Screening {
-    remaining: joined,
-    too_soon: screening.too_soon.map(found => renumbered(found, spans, fuel_at)),
-  }
+  Shortened { history: joined, origins }
 }

@@ -1,17 +1,17 @@
 import ./history { Settings }
 import ./input
+import ./prepare { Prepared, prepare }
 import ./tests/helpers/samples
 
 // Reads rows such as "10@100 DEF@100", which have one time and are numbered from 2.
-fn joined(rows: Str, settings: Settings) -> Screening {
+fn joined(rows: Str, settings: Settings) -> Prepared {
   var text = "vehicle,time,product,quantity,odometer\n"
   for row in rows.words() {
     text += "Van,2026-03-02 08:00,{row.cut('@').0},{row.replace("@", ",")}\n"
   }
 
   card = input.read_cards(text, ["DEF"]).values()[0]
-  screened = screening.screen(History(samples.van(), card.purchases, settings))
-  with_fills_joined(visits.without_repeats(screened))
+  prepare(History(samples.van(), card.purchases, settings))
 }
 
 // The lines of each purchase, as in "2+3 4".
@@ -21,7 +21,7 @@ fn lines_of(purchases: [Purchase]) -> Text {
     .join(" ")
 }
 
-fn grouping(rows: Str) -> Text { lines_of(joined(rows, Settings {}).remaining.purchases) }
+fn grouping(rows: Str) -> Text { lines_of(joined(rows, Settings {}).history.purchases) }
 
 test "a visit's rows of fuel are one purchase, if they all fit in the tank" {
   expect grouping("10@100 10@100.0 5@100 5@200 0@200") == "2+3+4 5+6"
@@ -45,9 +45,9 @@ test "a row that isn't fuel doesn't, if it has their reading or none" {
 
 // The lines of each run that's too soon, and then its fuel.
 fn runs_too_soon(rows: Str) -> List<Text> {
-  screened = joined(rows, Settings { top_speed: 60 })
-  screened.too_soon.map(found => {
-    run = screened.remaining.purchases[found.opening..found.place] + [found.purchase]
+  prepared = joined(rows, Settings { top_speed: 60 })
+  prepared.too_soon.map(found => {
+    run = prepared.history.purchases[found.opening..found.place] + [found.purchase]
     "{lines_of(run)}: {run.sum(purchase => purchase.quantity.to_int(:floor))}"
   })
 }

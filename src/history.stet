@@ -89,6 +89,16 @@ pub fn History.new(
   with_totals(vehicle, capacity, pace, purchases)
 }
 
+// A history that a step may have taken rows from. `origins` has the position that each purchase, or
+// its first row, had before that.
+pub data Shortened { history: History, origins: List<Size> }
+
+pub spec fn is_rising(positions: [Size]) -> Bool {
+  every i in 0..positions.size {
+    every j in i + 1..positions.size { positions[i] < positions[j] }
+  }
+}
+
 // The history as it would be if the file had only the purchases at these positions.
 pub fn History.with_only(self, positions: [Size]) -> History {
   claim result.vehicle == @vehicle and result.capacity == @capacity and result.pace == @pace
@@ -99,6 +109,9 @@ pub fn History.with_only(self, positions: [Size]) -> History {
 }
 
 pub fn History.with_purchases(self, take purchases: List<Purchase>) -> History {
+  claim result.vehicle == @vehicle and result.capacity == @capacity and result.pace == @pace
+  claim result.purchases == old purchases
+
   with_totals(@vehicle, @capacity, @pace, purchases)
 }
 

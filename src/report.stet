@@ -1,19 +1,18 @@
-// Words the findings for the fleet manager.
+// Has each vehicle's purchases checked, and words the findings for the fleet manager.
 part proofs/report
 
 import printf
 import unicode
 import ./audit { Dispute, Finding }
-import ./fills { with_fills_joined }
 import ./fleet { Card, Distance, Fuel, Purchase, Vehicle }
 import ./history { History, Settings }
 import ./pace { Pace, in_minutes }
+import ./prepare { Prepared, prepare }
 import ./rules { calls_out }
 import ./runs { Run }
-import ./screening { Screening, TooSoon, screen }
+import ./screening { TooSoon }
 import ./truth
 import ./verdicts { Overflow, Verdict }
-import ./visits { without_repeats }
 
 // These are only labels. Nothing is converted.
 pub table Units | fuel_label: Str | distance_label: Str | economy_label: Str | speed_label: Str {
@@ -444,7 +443,7 @@ fn Report.add_section(
       @sections + [
         Section {
           history: none,
-          screening: none,
+          prepared: none,
           findings: [],
           heading: @text.bytes[start..middle],
           flags: [@text.bytes[middle..]],
@@ -454,15 +453,15 @@ fn Report.add_section(
     return
   }
 
-  unscreened = History(listed, card.purchases, settings)
-  spec whole = unscreened
-  screened = with_fills_joined(without_repeats(screen(unscreened)))
-  history = screened.remaining
-  findings = audit.all_findings(screened)
+  rows = History(listed, card.purchases, settings)
+  spec whole = rows
+  prepared = prepare(rows)
+  history = prepared.history
+  findings = audit.all_findings(prepared)
   if not findings.is_empty() { @add_heading(heading(history, units)) }
   spec var section = Section {
     history: whole,
-    screening: screened,
+    prepared,
     findings,
     heading: @text.bytes[start..],
     flags: [],
@@ -471,7 +470,7 @@ fn Report.add_section(
   for index, finding in findings {
     invariant @text.bytes == (old @text).bytes + section.text() and @sections == old @sections
     invariant section.history == whole
-      and section.screening == screened
+      and section.prepared == prepared
       and section.findings == findings
     invariant section.flags.size == index and @kinds.size == old @kinds.size + index
     invariant every i in 0..index {

@@ -15,20 +15,20 @@ fn expect_figures(vehicle: Vehicle, stops: [(Quantity, Reading?)], tolerance: To
     })
   }
 
-  expect_figures_in(screen(History(Vehicle { ..vehicle, top_speed: none }, purchases, Settings {
+  expect_figures_in(prepare(History(Vehicle { ..vehicle, top_speed: none }, purchases, Settings {
     tolerance,
   })))
 
-  expect_figures_in(screen(History(vehicle, purchases, Settings {
+  expect_figures_in(prepare(History(vehicle, purchases, Settings {
     tolerance,
     top_speed: 75,
     slack: 15,
   })))
 }
 
-fn expect_figures_in(screened: Screening) {
-  for finding in audit.all_findings(screened) {
-    flag = flag_for(screened.remaining, finding, :us)
+fn expect_figures_in(prepared: Prepared) {
+  for finding in audit.all_findings(prepared) {
+    flag = flag_for(prepared.history, finding, :us)
     expect not flag.lines.is_empty()
     expect flag.lines.all(line => flag.rows.any(row => row.purchase.line == line))
     expect finding is :unreadable(_)

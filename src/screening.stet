@@ -1,5 +1,5 @@
-// Takes out the purchases that came too soon for any driving to have made room. This comes before
-// the other checks, which never see those purchases, and it doesn't look at readings.
+// Takes out the purchases that came too soon for any driving to have made room. It doesn't look
+// at readings, and the other checks never see those purchases.
 part proofs/screening
 
 import ./fleet { Fuel, Purchase }

@@ -1,9 +1,7 @@
 // Leaves out the rows that aren't fuel and only repeat their visit's reading. The driver typed it
 // once, and if its copies counted, a typo could outvote the good readings around it.
-//
-// This comes after the screening, since a visit whose fuel came too soon is a visit with no fuel.
 import ./fleet { Purchase, Reading }
-import ./screening { Screening, TooSoon }
+import ./history { History, Shortened, is_rising }
 
 pub spec fn is_same_visit(a: Purchase, b: Purchase) -> Bool {
   a.time == b.time
@@ -70,75 +68,43 @@ fn positions_to_keep(purchases: [Purchase]) -> List<Size> {
   kept
 }
 
-// The run that's most over never begins at a row with no fuel, so its opening is kept.
-fn renumbered(found: TooSoon, kept: [Size]) -> TooSoon {
-  proved require every i in 0..kept.size {
-    every j in i + 1..kept.size { kept[i] < kept[j] }
-  }
-
-  claim result.purchase == found.purchase
-  claim if kept.has(found.opening) { kept.get(result.opening) == found.opening }
-
-  TooSoon {
-    purchase: found.purchase,
-    opening: kept.partition_point(at => at < found.opening),
-    place: kept.partition_point(at => at < found.place),
-  }
-}
-
-pub fn without_repeats(take screening: Screening) -> Screening {
+pub fn without_repeats(take rows: History) -> Shortened {
   // Just the repeats are left out.
   claim {
-    (before, after) = ((old screening).remaining, result.remaining)
+    (before, after) = (old rows, result.history)
     positions = unrepeated_before(before.purchases, before.purchases.size)
     after.vehicle == before.vehicle
       and after.capacity == before.capacity
       and after.pace == before.pace
       and after.purchases.size == positions.size
+      and result.origins == positions
       and every i, at in positions { before.purchases.get(at) == after.purchases[i] }
   }
 
   // No fuel is lost, and nor is any visit's reading.
-  claim every purchase in (old screening).remaining.purchases {
-    (not purchase.is_fuel or result.remaining.purchases.has(purchase))
-      and any other in result.remaining.purchases { is_same_visit(other, purchase) }
+  claim every purchase in (old rows).purchases {
+    (not purchase.is_fuel or result.history.purchases.has(purchase))
+      and any other in result.history.purchases { is_same_visit(other, purchase) }
   }
 
   // A row that isn't fuel never gives a reading a second vote.
-  claim every at, purchase in result.remaining.purchases {
-    every other_at, other in result.remaining.purchases {
+  claim every at, purchase in result.history.purchases {
+    every other_at, other in result.history.purchases {
       purchase.is_fuel or other_at == at or not is_same_visit(other, purchase)
     }
   }
 
-  // The same purchases are too soon, and a run that began at fuel still begins there.
-  claim result.too_soon.size == (old screening).too_soon.size
-    and every i, found in (old screening).too_soon {
-      result.too_soon[i].purchase == found.purchase
-        and if (old screening).remaining.purchases.get(found.opening) is some(first)
-            and first.is_fuel {
-              result.remaining.purchases.get(result.too_soon[i].opening) == first
-            }
-    }
+  // Each row of fuel can be found again.
+  claim is_rising(result.origins)
+    and every at, row in (old rows).purchases { not row.is_fuel or result.origins.has(at) }
 
   // If every row is fuel, nothing changes.
-  claim if (old screening).remaining.purchases.all(purchase => purchase.is_fuel) {
-    result == old screening
+  claim if (old rows).purchases.all(purchase => purchase.is_fuel) { result.history == old rows }
+
+  if rows.purchases.all(purchase => purchase.is_fuel) {
+    return Shortened { origins: List.filled_by(rows.purchases.size, at => at), history: rows }
   }
 
-  if screening.remaining.purchases.all(purchase => purchase.is_fuel) { return screening }
-
-  kept = positions_to_keep(screening.remaining.purchases)
-
-  // Fuel is always kept, so a run that began at some can be renumbered.
-  prove every found in screening.too_soon {
-    if screening.remaining.purchases.get(found.opening) is some(first) and first.is_fuel {
-      kept.has(found.opening)
-    }
-  }
-
-  Screening {
-    remaining: screening.remaining.with_only(kept),
-    too_soon: screening.too_soon.map(found => renumbered(found, kept)),
-  }
+  kept = positions_to_keep(rows.purchases)
+  Shortened { history: rows.with_only(kept), origins: kept }
 }

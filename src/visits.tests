@@ -1,4 +1,4 @@
-import ./history { History, Settings }
+import ./history { Settings }
 import ./input
 import ./tests/helpers/samples
 
@@ -6,8 +6,8 @@ import ./tests/helpers/samples
 fn kept_lines(rows: Str) -> List<Int> {
   lines = rows.words().map(row => "Van,20,2026-03-02 {row}\n").join("")
   card = input.read_cards("vehicle,quantity,time,product,odometer\n{lines}", ["DEF"]).values()[0]
-  screened = screening.screen(History(samples.van(), card.purchases, Settings {}))
-  without_repeats(screened).remaining.purchases.map(purchase => purchase.line)
+  without_repeats(History(samples.van(), card.purchases, Settings {})).history.purchases
+    .map(purchase => purchase.line)
 }
 
 test "a visit's fuel gives its reading, wherever it's listed" {

@@ -54,6 +54,35 @@ spec fn is_made_of(history: History, purchase: Purchase, first: Int, last: Int) 
     and is_same_visit(purchase, row)
 }
 
+// Whether the purchase at `index` is the row at `at`, or a total that includes it.
+pub spec fn has_row(rows: History, joined: Shortened, index: Int, at: Int) -> Bool {
+  (some(purchase), some(first)) =
+    (joined.history.purchases.get(index), joined.origins.get(index)) else return false
+  first <= at and any last in at..rows.purchases.size { is_made_of(rows, purchase, first, last) }
+}
+
+// Whether the purchase at `index` is the last of fuel to begin at the row `at` or before it.
+pub spec fn is_last_fuel_by(history: History, origins: [Size], index: Int, at: Int) -> Bool {
+  0 <= index < origins.size
+    and is_fuel(history, index)
+    and origins[index] <= at
+    and every later in index + 1..origins.size {
+      not is_fuel(history, later) or origins[later] > at
+    }
+}
+
+pub spec fn can_be_found_again(rows: History, joined: Shortened) -> Bool {
+  joined.origins.size == joined.history.purchases.size
+    and is_rising(joined.origins)
+    and every at, row in rows.purchases {
+      every index in 0..joined.origins.size {
+        if row.is_fuel and is_last_fuel_by(joined.history, joined.origins, index, at) {
+          has_row(rows, joined, index, at)
+        }
+      }
+    }
+}
+
 spec fn fuel_in(history: History, spans: [Span]) -> Int {
   spans.sum(span => fuel_between(history, span.first, span.last))
 }
@@ -222,10 +251,23 @@ proof fn spans_advance(history: History, spans: [Span], from: Int, to: Int) {
 proof fn rows_are_unchanged(history: History, spans: [Span]) {
   require are_in_order(history, spans), spans.size == history.purchases.size
   claim is_joined_by(history, history, spans)
+  claim every i, span in spans { span.first == i and span.last == i }
 
   prove every i in 0..spans.size { spans[i].first == i } by { spans_advance(history, spans, 0, i) }
 
   prove every i in 0..spans.size { spans[i].last == i } by {
     prove spans[spans[i].last].first == spans[i].last
   }
+}
+
+// A row of fuel is inside a span of fuel, and no other such span begins between them.
+proof fn fuel_is_found_again(rows: History, joined: Shortened, spans: [Span]) {
+  require are_in_order(rows, spans), every at in 0..rows.purchases.size { cover(spans, at, at) }
+  require joined.origins.size == spans.size, joined.history.purchases.size == spans.size
+  require every i, span in spans {
+    joined.origins[i] == span.first
+      and is_made_of(rows, joined.history.purchases[i], span.first, span.last)
+  }
+
+  claim can_be_found_again(rows, joined)
 }

@@ -52,7 +52,7 @@ spec fn is_headed(text: [u8], label: Str, lines: [Int]) -> Bool {
 // What was found for one vehicle, and the text that it added to the report.
 pub spec data Section {
   history: History?,  // none if the vehicle isn't listed
-  screening: Screening?,
+  prepared: Prepared?,
   findings: [Finding],
   heading: [u8],
   flags: [[u8]],
@@ -64,16 +64,14 @@ pub spec fn Section.text(self) -> [u8] { @heading + @flags.flat_map(flag => flag
 // that isn't listed has one flag.
 pub spec fn Section.reports_on(self, vehicle: Vehicle?, card: Card, settings: Settings) -> Bool {
   some(listed) = vehicle else return @flags is [flag] and is_headed(flag, "NOT CHECKED", [])
-  (some(history), some(screened)) = (@history, @screening) else return false
+  (some(history), some(prepared)) = (@history, @prepared) else return false
   history.is_of(listed, card.purchases, settings)
-    and screen(history) returns _
-    and without_repeats(screen(history)) returns _
-    and with_fills_joined(without_repeats(screen(history))) returns _
-    and with_fills_joined(without_repeats(screen(history))) == screened
-    and audit.all_findings(screened) returns _
-    and audit.all_findings(screened) == @findings
+    and prepare(history) returns _
+    and prepare(history) == prepared
+    and audit.all_findings(prepared) returns _
+    and audit.all_findings(prepared) == @findings
     and @flags.size == @findings.size
     and every i, finding in @findings {
-      is_headed(@flags[i], label_for(finding), lines_for(screened.remaining, finding))
+      is_headed(@flags[i], label_for(finding), lines_for(prepared.history, finding))
     }
 }
