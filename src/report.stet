@@ -8,11 +8,12 @@ import ./fleet { Card, Distance, Fuel, Purchase, Vehicle }
 import ./history { History, Settings }
 import ./pace { Pace, in_minutes }
 import ./prepare { Prepared, prepare }
+import ./rows { Mark, Row, counted_row, run_rows }
 import ./rules { calls_out }
 import ./runs { Run }
 import ./screening { TooSoon }
 import ./truth
-import ./verdicts { Overflow, Verdict }
+import ./verdicts { Overflow }
 
 // These are only labels. Nothing is converted.
 pub table Units | fuel_label: Str | distance_label: Str | economy_label: Str | speed_label: Str {
@@ -33,11 +34,7 @@ table Kind      | label: Str {
 }
 
 data Flag { kind: Kind, lines: List<Int>, title: Text, reasons: List<Text>, rows: List<Row> }
-data Row { purchase: Purchase, note: Text = "", omitted_after: Size = 0 }
 
-const odd_note = "<- odd one out"
-const doubtful_note = "<- may be mistyped"
-const uncounted_note = "(over the tank, not counted)"
 const unclear_title = "no room for this purchase, unless a reading is mistyped"
 
 fn over_tank_flag(history: History, at: Size, units: Units) -> Flag {
@@ -86,41 +83,13 @@ fn overflow_reasons(history: History, run: Run, units: Units) -> List<Text> {
   ]
 }
 
-// A run can be as long as the history, so the middle of a long one isn't listed.
-const most_rows_before_last = 8
-
-fn overflow_rows(history: History, overflow: Overflow) -> List<Row> {
-  run = overflow.run
-  var shown: List<Size> = [run.opening, run.closing]
-  for at in max(run.opening, run.last - most_rows_before_last)..=run.last { shown.push(at) }
-  if overflow.verdict is :odd_reading(before, _, after) { shown.extend([before, after]) }
-  if overflow.verdict is :this_or_earlier(at) { shown.push(at) }
-  run_rows(history, shown, overflow.verdict)
-}
-
-// The mark may be empty.
-fn note_for(history: History, at: Size, mark: Str) -> Text {
-  if history.exceeds_tank(at) { "{mark} {uncounted_note}".trim_start() } else { mark }
-}
-
-fn run_rows(history: History, take shown: List<Size>, verdict: Verdict) -> List<Row> {
-  shown.sort()
-  shown.dedup()
-
-  var rows = List<Row>()
-  for index, at in shown {
-    mark = match verdict {
-      :odd_reading(_, typo, _) if at == typo => odd_note
-      :unclear(suspects) if suspects.has(at) => doubtful_note
-      else => ""
-    }
-
-    note = note_for(history, at, mark)
-    omitted_after = if shown.get(index + 1) is some(next) { next - at - 1 } else { 0 }
-    rows.push(Row { purchase: history.purchases[at], note, omitted_after })
-  }
-
-  rows
+fn overflow_rows(
+  history: History,
+  run: Run,
+  others: [Size] = [],
+  marks: [(Size, Mark)] = [],
+) -> List<Row> {
+  run_rows(history, run.opening, run.last, [run.last, run.closing] + others, marks)
 }
 
 // This follows the word "in".
@@ -135,8 +104,6 @@ fn too_soon_flag(history: History, found: TooSoon, units: Units) -> Flag {
   elapsed = purchase.time - first.time
   fuel = history.fuel_through(found.opening, found.place - 1) + purchase.quantity
   burned = pace.most_burned(elapsed, history.vehicle.worst_economy)
-  var shown: List<Size> = [found.opening]
-  for at in max(found.opening, found.place - most_rows_before_last)..found.place { shown.push(at) }
   Flag {
     kind: :impossible,
     lines: [purchase.line],
@@ -147,7 +114,7 @@ fn too_soon_flag(history: History, found: TooSoon, units: Units) -> Flag {
       "In {reach_text(pace, elapsed, units)}, {burning_text(history, burned, units)}.",
       excess_text(history, fuel, burned, units),
     ],
-    rows: run_rows(history, shown, :impossible) + [Row { purchase }],
+    rows: run_rows(history, found.opening, found.place) + [Row { purchase }],
   }
 }
 
@@ -157,16 +124,16 @@ fn agreement_text(history: History, from: Size, to: Size, units: Units) -> Text 
 }
 
 fn no_room_flag(history: History, overflow: Overflow, units: Units) -> Flag {
-  line = history.purchases[overflow.run.last].line
-  sums = overflow_reasons(history, overflow.run, units)
-  rows = overflow_rows(history, overflow)
+  run = overflow.run
+  line = history.purchases[run.last].line
+  sums = overflow_reasons(history, run, units)
   match overflow.verdict {
     :impossible => Flag {
       kind: :impossible,
       lines: [line],
       title: "not driven far enough to make room",
       reasons: sums + ["No single mistyped reading explains this."],
-      rows,
+      rows: overflow_rows(history, run),
     }
     :odd_reading(before, typo, after) => Flag {
       kind: :odd_reading,
@@ -176,7 +143,7 @@ fn no_room_flag(history: History, overflow: Overflow, units: Units) -> Flag {
         agreement_text(history, before, after, units),
         "Without the marked reading the fuel fits, so it still counts.",
       ],
-      rows,
+      rows: overflow_rows(history, run, others: [before, after], marks: [(typo, :odd)]),
     }
     :this_or_earlier(at) => Flag {
       kind: :unclear,
@@ -186,15 +153,15 @@ fn no_room_flag(history: History, overflow: Overflow, units: Units) -> Flag {
         "Line {line} would fit without the {units.fuel(history.purchases[at].quantity)} on line "
           + "{history.purchases[at].line}, which is already in doubt.",
       ],
-      rows,
+      rows: overflow_rows(history, run, others: [at]),
     }
-    :unclear(_) => Flag {
+    :unclear(suspects) => Flag {
       kind: :unclear,
       lines: [line],
       title: unclear_title,
       reasons: sums
         + ["A typo in one marked reading would also explain it, so the fuel still counts."],
-      rows,
+      rows: overflow_rows(history, run, marks: suspects.map(at => (at, Mark.doubtful))),
     }
   }
 }
@@ -207,7 +174,7 @@ fn swipe_flag(history: History, run: Run, units: Units) -> Flag {
     title: unclear_title,
     reasons: overflow_reasons(history, run, units)
       + ["One of those two readings is already in doubt, so the fuel still counts."],
-    rows: overflow_rows(history, Overflow { run, verdict: :unclear([]) }),
+    rows: overflow_rows(history, run),
   }
 }
 
@@ -269,13 +236,14 @@ fn dispute_flag(history: History, dispute: Dispute, units: Units) -> Flag {
   odd = Set.of(dispute.odd)
   var reasons = List<Text>()
   for index, at in shown {
-    note: Text = if at == dispute.before or at == dispute.after {
-      ""
-    } else {
-      note_for(history, at, if odd.has(at) { odd_note } else { doubtful_note })
-    }
+    rows.push(
+      if at == dispute.before or at == dispute.after {
+        Row { purchase: history.purchases[at] }
+      } else {
+        counted_row(history, at, if odd.has(at) { :odd } else { :doubtful })
+      }
+    )
 
-    rows.push(Row { purchase: history.purchases[at], note })
     if index > 0 and disagreement_text(history, shown[index - 1], at, units) is some(reason) {
       reasons.push(reason)
     }
@@ -366,12 +334,6 @@ const widest_cell = 40
 // Control characters have no width until they're replaced, so that comes first.
 fn table_cell(typed: Str) -> Text {
   unicode.truncate(printf.replace_control_chars(typed), widest_cell)
-}
-
-fn Row.ending(self) -> Text {
-  if @purchase.later_lines.is_empty() { return @note }
-  later = @purchase.later_lines.map(line => ", {line}").join("")
-  "{@note} (total of lines {@purchase.line}{later})".trim_start()
 }
 
 fn Flag.text(self, units: Units) -> Text {
