@@ -61,7 +61,7 @@ fn spans_of(history: History) -> List<Span> {
     }
 
     last = last_of_fill(rows, first)
-    is_one_purchase = is_within_tank(history, first, last)
+    is_one_purchase = first == last or is_within_tank(history, first, last)
     spans.push(Span { first, last: if is_one_purchase { last } else { first } })
     for at in first + 1..last + 1 {
       invariant every span in spans {

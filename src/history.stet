@@ -180,7 +180,7 @@ pub type Disagreement = backward | too_far | too_fast
 
 // Why two readings can't both be right, whatever was bought, or none if they can. Each stop may
 // have left the tank full. An unreadable reading disagrees with nothing.
-pub fn History.disagreement(self, from: Size, to: Size) -> Disagreement? {
+pub inline fn History.disagreement(self, from: Size, to: Size) -> Disagreement? {
   distance = (try @purchases[to].reading) - (try @purchases[from].reading)
   if distance < 0 { return :backward }
   if distance.units > i128(@range().units) * (to - from) { return :too_far }

@@ -8,7 +8,7 @@ pub table Mark | note: Str {
 }
 
 pub data Row {
-  purchase: Purchase,
+  purchase: read Purchase,
   mark: Mark? = none,
   is_uncounted: Bool = false,  // whether to say that it's over the tank
   omitted_after: Size = 0,
