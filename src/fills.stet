@@ -68,7 +68,6 @@ fn spans_of(history: History) -> List<Span> {
         span.first < at and span.last < if is_one_purchase { last + 1 } else { at }
       }
 
-      invariant are_in_order(history, spans) and keep_totals(history, spans)
       invariant fuel_in(history, spans)
         == history.counted_before(if is_one_purchase { last + 1 } else { at })
       invariant every from: Size, to: Size {
@@ -133,12 +132,9 @@ pub fn with_fills_joined(take history: History) -> Shortened {
 
   spans = spans_of(history)
   origins = spans.map(span => span.first)
-  prove every at in 0..history.purchases.size { cover(spans, at, at) }
   if spans.size == history.purchases.size {
     proof rows_are_unchanged(history, spans)
     proof typos_stay_single(history, history, spans)
-    prove every at, row in history.purchases { is_made_of(history, row, at, at) }
-    proof fuel_is_found_again(history, Shortened { history, origins }, spans)
     return Shortened { history, origins }
   }
 
@@ -147,7 +143,6 @@ pub fn with_fills_joined(take history: History) -> Shortened {
     is_made_of(history, joined.purchases[i], span.first, span.last)
   }
 
-  prove is_joined_by(history, joined, spans)
   proof joined_totals_match(history, joined, spans, spans.size)
   proof typos_stay_single(history, joined, spans)
   proof fuel_is_found_again(history, Shortened { history: joined, origins }, spans)

@@ -20,10 +20,6 @@ fn fuel_positions(history: History) -> List<Size> {
 
   var positions = List<Size>()
   for at, purchase in history.purchases {
-    invariant is_rising(positions) and every other: Size {
-      positions.has(other) == (other < at and is_fuel(history, other))
-    }
-
     if purchase.is_fuel { positions.push(at) }
   }
 

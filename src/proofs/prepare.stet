@@ -39,6 +39,8 @@ spec fn are_carried_over(rows: History, too_soon: [TooSoon]) -> Bool {
     }
 }
 
+// A row of fuel is never a repeat, so it's still there to be joined, and the last purchase of fuel
+// that begins by then has it.
 proof fn run_keeps_its_opening(
   rows: History,
   unrepeated: Shortened,
@@ -61,10 +63,5 @@ proof fn run_keeps_its_opening(
     any at, origin in unrepeated.origins {
       origin == found.opening and has_row(unrepeated.history, joined, moved.opening, at)
     }
-  }
-
-  if is_fuel(rows, found.opening) and unrepeated.origins.find(found.opening) is some(at) {
-    prove is_last_fuel_by(joined.history, joined.origins, moved.opening, at)
-    prove has_row(unrepeated.history, joined, moved.opening, at)
   }
 }

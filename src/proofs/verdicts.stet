@@ -120,6 +120,4 @@ pub proof fn one_more_overflow(history: History, overflows: [Overflow], overflow
   }
 
   claim is_refused_by(overflows + [overflow], overflow.run.last) == overflow.verdict.refuses()
-
-  same_refused(history, overflows + [overflow], overflows, overflow.run.last)
 }
