@@ -115,7 +115,8 @@ if it all went in the tank, in the order of its time, and the vehicle kept to it
 
 - **The right purchases are too soon.** A purchase that isn't itself over the tank is too soon exactly when the
   fuel from some earlier one through it exceeds a tankful, plus what could be burned at top speed in that time
-  and the slack. No good history has one, and nothing typed for the odometer changes which they are.
+  and the slack. Fuel that was over the tank or too soon doesn't count. If the purchases are good, none is too
+  soon, and nothing typed for the odometer changes which are.
 - **Preparing the other rows loses no fuel.** A row that isn't fuel is only left out if it repeats its visit's
   reading, and only one visit's rows are ever joined.
 
